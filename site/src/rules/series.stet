@@ -54,7 +54,7 @@ pub data Name {
   key id: NameId,
   owner: Party,
   text: Text,
-  reveal: Reveal = :known,
+  revealed: Reveal = :known,
   spellings: Map<LanguageId, Text> = Map(),
 }
 

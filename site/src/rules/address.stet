@@ -1,0 +1,106 @@
+// How one person addresses another at a point of the story. Every screen gets its answer here.
+import ./identity { covers, seen_as }
+import ./series { Address, EpisodeId, LanguageId, Name, NameId, Party, PersonId, Rule, Series }
+
+// One person speaking to another in the scene at `time`, each as they appear on screen.
+pub data Exchange { language: LanguageId, time: Size, speaker: PersonId, listener: PersonId }
+
+// The form and the name are settled separately, so a rule that gives one leaves the other alone.
+// `story_name` is the name that they'd use if nothing had to be kept from the audience.
+pub type Question = form | name | story_name
+
+// The speaker keeps up a disguise for as long as it fools the listener.
+pub fn Exchange.true_speaker(self, series: Series) -> PersonId {
+  seen_as(series, @speaker, @listener, @time)
+}
+
+pub fn Exchange.true_listener(self, series: Series) -> PersonId {
+  seen_as(series, @listener, @speaker, @time)
+}
+
+// This goes by the order of airing. A flashback is no excuse, and nor is a scene set years later.
+pub fn is_revealed(series: Series, name: Name, episode: EpisodeId) -> Bool {
+  match name.revealed {
+    :known => true
+    :episode(id) => {
+      series.episode_place(id) is some(revealed)
+        and series.episode_place(episode) is some(now)
+        and revealed <= now
+    }
+    :not_yet => false
+  }
+}
+
+// The weights make a rule that names one person beat any rule that names none.
+table weight(party: Party) -> Int {
+  :person(_) => 3
+  :group(_)  => 1
+  :anyone    => 0
+}
+
+pub fn closeness(rule: Rule) -> Int { weight(rule.speaker) + weight(rule.listener) }
+
+// The closer rule wins, and of two that are as close, the one that began later in the story.
+pub fn beats(series: Series, rule: Rule, other: Rule) -> Bool {
+  if closeness(rule) != closeness(other) { return closeness(rule) > closeness(other) }
+  series.time_of(rule.since) > series.time_of(other.since)
+}
+
+// Whether a rule is about these two people, and has begun.
+pub fn is_in_force(series: Series, rule: Rule, exchange: Exchange) -> Bool {
+  rule.language == exchange.language
+    and covers(series, rule.speaker, exchange.true_speaker(series), exchange.time)
+    and covers(series, rule.listener, exchange.true_listener(series), exchange.time)
+    and series.time_of(rule.since) <= exchange.time
+}
+
+fn can_offer(series: Series, id: NameId, exchange: Exchange, must_be_revealed: Bool) -> Bool {
+  name = series.name(id) else return false
+  scene = series.scenes.get(exchange.time) else return false
+  covers(series, name.owner, exchange.true_listener(series), exchange.time)
+    and (not must_be_revealed or is_revealed(series, name, scene.episode))
+}
+
+pub fn answers(series: Series, rule: Rule, exchange: Exchange, question: Question) -> Bool {
+  is_in_force(series, rule, exchange) and match question {
+    :form => rule.form is not none
+    :name => rule.name is some(id) and can_offer(series, id, exchange, true)
+    :story_name => rule.name is some(id) and can_offer(series, id, exchange, false)
+  }
+}
+
+// The position of the rule that settles a question. A tie goes to the rule that was recorded last.
+pub fn deciding_rule(series: Series, exchange: Exchange, question: Question) -> Size? {
+  claim (result is none) == series.rules.all(rule => not answers(series, rule, exchange, question))
+  claim if result is some(best) {
+    best < series.rules.size
+      and answers(series, series.rules[best], exchange, question)
+      and every at, rule in series.rules {
+        if answers(series, rule, exchange, question) {
+          not beats(series, rule, series.rules[best])
+            and (at <= best or beats(series, series.rules[best], rule))
+        }
+      }
+  }
+
+  var best: Size? = none
+  for at, rule in series.rules {
+    if not answers(series, rule, exchange, question) { continue }
+    if best is some(leader) and beats(series, series.rules[leader], rule) { continue }
+    best = at
+  }
+
+  best
+}
+
+pub fn rule_for(series: Series, exchange: Exchange, question: Question) -> read Rule? {
+  series.rules[try deciding_rule(series, exchange, question)]
+}
+
+// What the guide recommends. A name that's still a secret gives way to the best one that isn't.
+pub fn advice(series: Series, exchange: Exchange) -> Address {
+  Address {
+    form: rule_for(series, exchange, :form)?.form,
+    name: rule_for(series, exchange, :name)?.name,
+  }
+}

@@ -1,0 +1,37 @@
+// Who someone is at a point of the story: the groups that they're in, and whom they pass for.
+import ./series { Membership, Party, PersonId, Series }
+
+pub fn is_current(series: Series, membership: Membership, time: Int) -> Bool {
+  series.time_of(membership.since) <= time
+    and (membership.until is not some(end) or time < series.time_of(:scene(end)))
+}
+
+// Whether a rule or a name that's for `party` is for this person at this time.
+pub fn covers(series: Series, party: Party, person: PersonId, time: Int) -> Bool {
+  match party {
+    :person(id) => id == person
+    :group(id) => {
+      group = series.group(id) else return false
+      group.members.any(member => member.who == person and is_current(series, member, time))
+    }
+    :anyone => true
+  }
+}
+
+// The character behind a disguise. A character is just themselves.
+pub fn real_self(series: Series, person: PersonId) -> PersonId {
+  series.person(person)?.wearer else person
+}
+
+// What a character knows, they know in their own disguises too.
+pub fn sees_through(series: Series, viewer: PersonId, disguise: PersonId, time: Int) -> Bool {
+  worn = series.person(disguise) else return false
+  worn.insights.any(insight => {
+    insight.who == real_self(series, viewer) and series.time_of(insight.since) <= time
+  })
+}
+
+// Who `person` is in the eyes of `viewer`. A disguise holds until the viewer sees through it.
+pub fn seen_as(series: Series, person: PersonId, viewer: PersonId, time: Int) -> PersonId {
+  if sees_through(series, viewer, person, time) { real_self(series, person) } else { person }
+}

@@ -1,8 +1,9 @@
 // A small series for the rules' tests to add to.
 import ./address { Exchange }
 import ./series {
-  Episode, EpisodeId, Form, FormId, Group, GroupId, Insight, Language, LanguageId, Membership, Name,
-  NameId, Party, Person, PersonId, Rule, RuleId, Scene, SceneId, Series, Since,
+  Address, Line, LineId, Episode, EpisodeId, Form, FormId, Group, GroupId, Insight, Language,
+  LanguageId, Membership, Name, NameId, Party, Person, PersonId, Rule, RuleId, Scene, SceneId,
+  Series, Since,
 }
 
 pub const french = LanguageId(1)
@@ -106,4 +107,18 @@ pub fn add_rule(
 
 pub fn exchange_at(time: Size, speaker: PersonId, listener: PersonId) -> Exchange {
   Exchange { language: french, time, speaker, listener }
+}
+
+// A French subtitle in which Ann speaks to Bob, five seconds into the scene at `time`.
+pub fn line_at(series: Series, time: Size, form: FormId? = none, name: NameId? = none) -> Line {
+  scene = series.scenes[time]
+  Line {
+    id: LineId(200 + time),
+    language: french,
+    episode: scene.episode,
+    at: scene.starts + 5,
+    speaker: ann,
+    listener: bob,
+    used: Address { form, name },
+  }
 }

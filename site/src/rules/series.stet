@@ -10,6 +10,7 @@ pub type NameId = distinct Int
 pub type EpisodeId = distinct Int
 pub type SceneId = distinct Int
 pub type RuleId = distinct Int
+pub type LineId = distinct Int
 
 pub table Tone | label: Str {
   familiar     | "Familiar"
@@ -84,6 +85,21 @@ pub data Rule {
 // The form and the name that one person uses for another, as far as either is known.
 pub data Address { form: FormId? = none, name: NameId? = none }
 
+// A logged subtitle. Its timecode says which scene it's in. `seen` is what the guide said when
+// someone last looked at it, which is how a later change to the guide gets noticed.
+pub data Line {
+  key id: LineId,
+  language: LanguageId,
+  episode: EpisodeId,
+  at: Timecode,
+  speaker: PersonId,
+  listener: PersonId,
+  text: Text = "",
+  used: Address,
+  is_deliberate: Bool = false,
+  seen: Address = Address {},
+}
+
 pub data Series {
   title: Text,
   languages: List<Language> = [],
@@ -93,6 +109,7 @@ pub data Series {
   episodes: List<Episode> = [],  // These are in the order that they air.
   scenes: List<Scene> = [],      // These are in the order that they happen in the story.
   rules: List<Rule> = [],
+  lines: List<Line> = [],
 }
 
 pub Series is Json

@@ -1,0 +1,96 @@
+// Checks logged subtitles against the guide, and finds those that a change has affected.
+import ./address { Exchange, advice, is_revealed }
+import ./series { Address, Line, Name, Series }
+import ./spotting
+
+pub table Verdict | label: Str   | is_problem: Bool {
+  spoiler         | "Spoiler"    | true
+  wrong_form      | "Wrong form" | true
+  wrong_name      | "Wrong name" | true
+  no_scene        | "No scene"   | false
+  no_rule         | "No rule"    | false
+  deliberate      | "On purpose" | false
+  agrees          | "Agrees"     | false
+}
+
+pub fn exchange_of(series: Series, line: Line) -> Exchange? {
+  time = try series.time_on_screen(line.episode, line.at)
+  Exchange { language: line.language, time, speaker: line.speaker, listener: line.listener }
+}
+
+// What the guide says for a subtitle. One that has no name in it can't get the name wrong, so the
+// name is left out, and likewise the form.
+pub fn expected(series: Series, line: Line) -> Address {
+  claim if exchange_of(series, line) is some(exchange) {
+    (line.used.form is none or result.form == advice(series, exchange).form)
+      and (line.used.name is none or result.name == advice(series, exchange).name)
+  }
+
+  exchange = exchange_of(series, line) else return Address {}
+  whole = advice(series, exchange)
+  Address {
+    form: if line.used.form is none { none } else { whole.form },
+    name: if line.used.name is none { none } else { whole.name },
+  }
+}
+
+// A secret that the subtitle gives away, whether it's said to its owner or only about them.
+pub fn spoiled_name(series: Series, line: Line) -> read Name? {
+  series.names.first_where(name => {
+    not is_revealed(series, name, line.episode)
+      and (line.used.name == name.id or is_let_slip(series, name, line))
+  })
+}
+
+// A word that's also a name that the audience knows gives nothing away.
+fn is_let_slip(series: Series, secret: Name, line: Line) -> Bool {
+  spelling = secret.spelled_in(line.language)
+  spotting.mentions(line.text, spelling) and not series.names.any(other => {
+    other.spelled_in(line.language) == spelling and is_revealed(series, other, line.episode)
+  })
+}
+
+pub fn verdict(series: Series, line: Line) -> Verdict {
+  // A subtitle passes just when it's in a scene, spoils nothing and uses what the guide says.
+  claim (result == :agrees)
+    == (exchange_of(series, line) is not none
+      and spoiled_name(series, line) is none
+      and line.used == expected(series, line))
+
+  // Nothing excuses the use of a name before its episode.
+  claim every name in series.names {
+    if line.used.name == name.id and not is_revealed(series, name, line.episode) {
+      result == :spoiler
+    }
+  }
+
+  if spoiled_name(series, line) is not none { return :spoiler }
+  if exchange_of(series, line) is none { return :no_scene }
+  wanted = expected(series, line)
+  if line.used == wanted { return :agrees }
+  if line.is_deliberate { return :deliberate }
+  if wanted.form is not none and line.used.form != wanted.form { return :wrong_form }
+  if wanted.name is not none and line.used.name != wanted.name { return :wrong_name }
+  :no_rule
+}
+
+pub fn needs_another_look(series: Series, line: Line) -> Bool {
+  line.seen != expected(series, line)
+}
+
+// The subtitles for which the guide says something different after a change, and no others.
+pub fn affected_lines(before: Series, after: Series) -> List<Line> {
+  claim every line in after.lines {
+    result.has(line) == (expected(before, line) != expected(after, line))
+  }
+
+  claim every line in result { after.lines.has(line) }
+
+  // One that had been looked at stays listed until someone looks again, or the change is taken
+  // back.
+  claim every line in result {
+    needs_another_look(before, line) or needs_another_look(after, line)
+  }
+
+  after.lines.filter(line => expected(before, line) != expected(after, line))
+}

@@ -1,0 +1,74 @@
+// Compares the order in which scenes air with the order in which they happen.
+import ./series { EpisodeId, Scene, Series }
+
+// This only labels a scene. The advice goes by its place in the story, whatever it's called.
+pub table Tense | label: Str {
+  present       | ""
+  flashback     | "Flashback"
+  flash_forward | "Flash-forward"
+}
+
+pub data Airing { key time: Size, scene: Scene, episode_number: Int, tense: Tense }
+
+// Sorting scenes by this puts them in the order that they air.
+pub fn airing_key(series: Series, scene: Scene) -> (Int, Int) {
+  (series.episode_place(scene.episode) else series.episodes.size, scene.starts)
+}
+
+// Every scene, in the order that it airs.
+pub fn airings(series: Series) -> List<Airing> {
+  keys = series.scenes.map(scene => airing_key(series, scene))
+  times = List<Size>.filled_by(keys.size, time => time).sorted_by(time => keys[time])
+  tenses = tenses_of(times)
+  List.filled_by(times.size, at => {
+    time = times[at]
+    Airing { time, scene: series.scenes[time], episode_number: keys[time].0 + 1, tense: tenses[at] }
+  })
+}
+
+pub fn airings_in(series: Series, episode: EpisodeId) -> List<Airing> {
+  airings(series).filter(airing => airing.scene.episode == episode)
+}
+
+// The present is the longest chain of scenes that air in the order that they happen. Where there's
+// a choice, the scene that airs first is the present, since flashbacks are the more common.
+fn tenses_of(times: [Size]) -> List<Tense> {
+  lengths = chain_lengths(times)
+  var tenses = List<Tense>(), remaining = lengths.max() else 0, now = -1
+  for at, time in times {
+    if time < now {
+      tenses.push(:flashback)
+    } else if lengths[at] == remaining {
+      tenses.push(:present)
+      (now, remaining) = (time, remaining - 1)
+    } else {
+      tenses.push(:flash_forward)
+    }
+  }
+
+  tenses
+}
+
+// For each scene, the length of the longest such chain that starts with it.
+fn chain_lengths(times: [Size]) -> List<Int> {
+  var lengths = List.filled(times.size, 1)
+  for at in reverse 0..times.size {
+    for next in at + 1..times.size {
+      if times[next] > times[at] { lengths[at] = max(lengths[at], lengths[next] + 1) }
+    }
+  }
+
+  lengths
+}
+
+// The time at which a scene that isn't a flashback would go into the story: straight after the last
+// scene of the present that airs before it.
+pub fn time_as_aired(series: Series, scene: Scene) -> Size {
+  present = airings(series).filter(airing => airing.tense == :present)
+  place = airing_key(series, scene)
+  if present.last_where(airing => airing_key(series, airing.scene) <= place) is some(previous) {
+    return previous.time + 1
+  }
+
+  present.first()?.time else 0
+}

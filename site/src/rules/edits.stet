@@ -1,0 +1,141 @@
+// Every change that can be made to a series.
+import ./checking
+import ./chronology
+import ./series {
+  Episode, EpisodeId, Group, GroupId, Language, LanguageId, Line, LineId, Name, NameId, Party,
+  Person, PersonId, Rule, RuleId, Scene, SceneId, Series,
+}
+import ./soundness { Fault }
+
+// Where a scene goes in the story.
+pub type Placement = unchanged | as_aired | before(SceneId) | last
+
+// A `put` adds its entry, or replaces the one that has the same id.
+pub type Edit =
+  | retitle(Text)
+  | put_language(Language)
+  | put_person(Person)
+  | put_group(Group)
+  | put_name(Name)
+  | put_episode(Episode)
+  | put_scene(Scene, Placement)
+  | put_rule(Rule)
+  | put_lines(List<Line>)
+  | move_episode(id: EpisodeId, before: EpisodeId?)
+  | mark_seen(List<LineId>)
+  | remove_language(LanguageId)
+  | remove_person(PersonId)
+  | remove_group(GroupId)
+  | remove_name(NameId)
+  | remove_episode(EpisodeId)
+  | remove_scene(SceneId)
+  | remove_rule(RuleId)
+  | remove_line(LineId)
+  | replace_all(Series)
+
+// The series after an edit. It fails if that wouldn't be sound.
+pub fn applied(series: Series, change: Edit) -> Series fails Fault {
+  var after = copy series
+  apply(edit after, change)
+  soundness.check(after)
+  after
+}
+
+fn apply(edit series: Series, change: Edit) {
+  match change {
+    :retitle(title) => series.title = title
+    :put_language(language) => put(edit series.languages, language, it => it.id)
+    :put_person(person) => put(edit series.people, person, it => it.id)
+    :put_group(group) => put(edit series.groups, group, it => it.id)
+    :put_name(name) => put(edit series.names, name, it => it.id)
+    :put_episode(episode) => put(edit series.episodes, episode, it => it.id)
+    :put_scene(scene, placement) => put_scene(edit series, scene, placement)
+    :put_rule(rule) => put(edit series.rules, rule, it => it.id)
+    :put_lines(lines) => for line in lines { put_line(edit series, line) }
+    :move_episode(id, before) => move_episode(edit series, id, before)
+    :mark_seen(ids) => mark_seen(edit series, Set.of(ids))
+    :remove_language(id) => remove_language(edit series, id)
+    :remove_person(id) => remove_person(edit series, id)
+    :remove_group(id) => remove_group(edit series, id)
+    :remove_name(id) => series.names.retain(it => it.id != id)
+    :remove_episode(id) => series.episodes.retain(it => it.id != id)
+    :remove_scene(id) => series.scenes.retain(it => it.id != id)
+    :remove_rule(id) => series.rules.retain(it => it.id != id)
+    :remove_line(id) => series.lines.retain(it => it.id != id)
+    :replace_all(other) => series = other
+  }
+}
+
+fn put<T: Copy + Owned, Id: Equal>(edit entries: List<T>, entry: T, id_of: fn(T) -> Id) {
+  from entry
+
+  match entries.find_where(other => id_of(other) == id_of(entry)) {
+    some(at) => entries[at] = entry
+    none => entries.push(entry)
+  }
+}
+
+fn put_scene(edit series: Series, scene: Scene, placement: Placement) {
+  old_time = series.scene_time(scene.id)
+  series.scenes.retain(other => other.id != scene.id)
+  time = match placement {
+    :unchanged => old_time else fail Fault.gone
+    :as_aired => chronology.time_as_aired(series, scene)
+    :before(next) => series.scene_time(next) else fail Fault.gone
+    :last => series.scenes.size
+  }
+
+  series.scenes.insert(time, scene)
+}
+
+fn move_episode(edit series: Series, id: EpisodeId, before: EpisodeId?) {
+  episode = series.episodes.remove(series.episode_place(id) else fail Fault.gone)
+  place = match before {
+    some(next) => series.episode_place(next) else fail Fault.gone
+    none => series.episodes.size
+  }
+
+  series.episodes.insert(place, episode)
+}
+
+// Whoever saves a subtitle has just looked at it.
+fn put_line(edit series: Series, line: Line) {
+  seen = checking.expected(series, line)
+  put(edit series.lines, Line { ..line, seen }, it => it.id)
+}
+
+fn mark_seen(edit series: Series, ids: Set<LineId>) {
+  for at in 0..series.lines.size {
+    if ids.has(series.lines[at].id) {
+      series.lines[at].seen = checking.expected(series, series.lines[at])
+    }
+  }
+}
+
+fn remove_language(edit series: Series, id: LanguageId) {
+  series.languages.retain(language => language.id != id)
+  series.rules.retain(rule => rule.language != id)
+  series.lines.retain(line => line.language != id)
+  for edit name in series.names { name.spellings.retain((language, _) => language != id) }
+}
+
+// A character's disguises go with them.
+fn remove_person(edit series: Series, id: PersonId) {
+  gone = series.people.filter(it => it.id == id or it.wearer == id).map(it => it.id)
+  series.people.retain(person => not gone.has(person.id))
+  series.lines.retain(line => not gone.has(line.speaker) and not gone.has(line.listener))
+  for edit person in series.people { person.insights.retain(insight => insight.who != id) }
+  for edit group in series.groups { group.members.retain(member => not gone.has(member.who)) }
+  for edit scene in series.scenes { scene.cast.retain(person => not gone.has(person)) }
+  for person in gone { forget(edit series, :person(person)) }
+}
+
+fn remove_group(edit series: Series, id: GroupId) {
+  series.groups.retain(group => group.id != id)
+  forget(edit series, :group(id))
+}
+
+fn forget(edit series: Series, party: Party) {
+  series.names.retain(name => name.owner != party)
+  series.rules.retain(rule => rule.speaker != party and rule.listener != party)
+}

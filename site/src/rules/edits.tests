@@ -1,0 +1,120 @@
+import ./helpers {
+  add_rule, ann, bob, bobby, cat, crew, du, episode_one, episode_three, episode_two, french, german,
+  line_at, monk, prince, scene_at, since, small_series, tu, vous,
+}
+import ./series { Address, Insight, Membership }
+
+// Ann switches to tu at time 2, and has a subtitle at each of times 1 to 3.
+fn logged_series() -> Series {
+  var series = small_series()
+  add_rule(edit series, :group(crew), :group(crew), :start, form: vous)
+  add_rule(edit series, :person(ann), :person(bob), since(2), form: tu, name: bobby)
+  lines = [
+    line_at(series, 1, form: vous),
+    line_at(series, 2, form: tu),
+    line_at(series, 3, form: tu),
+  ]
+  applied(series, :put_lines(lines))
+}
+
+fn to_look_at(series: Series) -> List<Bool> {
+  series.lines.map(line => checking.needs_another_look(series, line))
+}
+
+test "a moved turning point's subtitles stay listed until they're seen, or it's moved back" {
+  series = logged_series()
+  expect to_look_at(series) == [false, false, false]
+  moved = applied(series, :put_rule(Rule { ..series.rules[1], since: since(4) }))
+  expect to_look_at(moved) == [false, true, true]
+  expect to_look_at(applied(moved, :mark_seen([moved.lines[1].id]))) == [false, false, true]
+  expect to_look_at(applied(moved, :put_rule(series.rules[1]))) == [false, false, false]
+}
+
+test "making a scene a flashback lists its subtitles too" {
+  series = logged_series()
+  moved = applied(series, :put_scene(series.scenes[3], :before(scene_at(1))))
+  expect moved.scenes.map(scene => scene.id) == [0, 3, 1, 2, 4].map(time => scene_at(time))
+  expect to_look_at(moved) == [false, false, true]
+  expect applied(series, :put_scene(series.scenes[3], :unchanged)) == series
+}
+
+test "episodes can be put in another order" {
+  moved = applied(small_series(), :move_episode(episode_one, episode_three))
+  expect moved.episodes.map(episode => episode.id) == [episode_two, episode_one, episode_three]
+  expect applied(moved, :move_episode(episode_two, none)).episodes[2].id == episode_two
+}
+
+test "a character takes their disguises, names, rules and subtitles with them" {
+  after = applied(logged_series(), :remove_person(bob))
+  expect after.people.map(person => person.id) == [ann, cat]
+  expect after.names.is_empty() and after.lines.is_empty() and after.rules.size == 1
+  expect after.scenes[0].cast == [ann] and after.groups[0].members.size == 2
+  expect applied(logged_series(), :remove_person(ann)).people[2].insights.is_empty()
+}
+
+test "a language or a group takes its rules with it" {
+  series = logged_series()
+  expect applied(series, :remove_language(german)).rules == series.rules
+  expect applied(series, :remove_group(crew)).rules == series.rules[1..]
+  after = applied(series, :remove_language(french))
+  expect after.rules.is_empty() and after.lines.is_empty()
+  expect applied(after, :remove_language(german)) fails Fault.no_language
+}
+
+test "what's still in use can't be removed" {
+  series = logged_series()
+  expect applied(series, :remove_name(bobby)) fails Fault.lost_name
+  expect applied(series, :remove_scene(scene_at(2))) fails Fault.insight_lost_scene
+  expect applied(series, :remove_scene(scene_at(4))) fails Fault.member_lost_scene
+  expect applied(series, :remove_episode(episode_two)) fails Fault.name_lost_episode
+  expect applied(series, :remove_episode(episode_one)) fails Fault.scene_lost_episode
+  without_tu = Language { ..series.languages[0], forms: [series.languages[0].forms[1]] }
+  expect applied(series, :put_language(without_tu)) fails Fault.lost_form
+  moved = applied(series, :put_rule(Rule { ..series.rules[1], since: since(3) }))
+  expect applied(moved, :remove_scene(scene_at(3))) fails Fault.rule_lost_scene
+}
+
+test "a turning point has to make sense" {
+  series = logged_series()
+  rule = series.rules[1]
+  expect applied(series, :put_rule(Rule { ..rule, id: RuleId(1) })) fails Fault.rules_collide
+  expect applied(series, :put_rule(Rule {
+    ..rule,
+    form: none,
+    name: none,
+  })) fails Fault.says_nothing
+
+  expect applied(series, :put_rule(Rule {
+    ..rule,
+    speaker: :person(bob),
+  })) fails Fault.talks_to_self
+
+  expect applied(series, :put_rule(Rule { ..rule, form: du })) fails Fault.lost_form
+  expect applied(series, :put_rule(Rule {
+    ..rule,
+    listener: :person(monk),
+  })) fails Fault.name_of_another
+}
+
+test "so do people, groups and scenes" {
+  series = small_series()
+  expect applied(series, :put_person(Person { id: cat, label: "ANN" })) fails Fault.name_taken
+  expect applied(series, :put_person(Person { id: cat, label: " " })) fails Fault.unnamed
+  expect applied(series, :put_person(Person {
+    id: cat,
+    label: "Cat",
+    wearer: monk,
+  })) fails Fault.bad_disguise
+
+  never_in = Membership { who: ann, since: since(2), until: scene_at(2) }
+  expect applied(series, :put_group(Group {
+    id: crew,
+    label: "Crew",
+    members: [never_in],
+  })) fails Fault.leaves_too_soon
+
+  expect applied(
+    series,
+    :put_scene(Scene { ..series.scenes[1], id: SceneId(1) }, :last),
+  ) fails Fault.scenes_collide
+}

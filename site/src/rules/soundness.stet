@@ -1,0 +1,160 @@
+// What has to hold of a series for it to be saved. Every edit and every opened file is checked.
+import unicode
+import ./series { Group, Language, Line, Name, NameId, Party, Person, Rule, Scene, Series, Since }
+
+// Each message has to make sense for a form, for a removal and for a file.
+pub table Fault      | message: Str {
+  repeated_id        | "Two entries have the same id."
+  untitled           | "It needs a title."
+  unnamed            | "It needs a name."
+  name_taken         | "That name is already taken."
+  no_language        | "A series needs at least one language."
+  no_form            | "A language needs at least one form, and each form needs its word."
+  repeated_form      | "Two forms have the same word."
+  bad_disguise       | "A disguise is worn by a character, and seen through by the others."
+  listed_twice       | "Someone is listed twice."
+  leaves_too_soon    | "Someone would leave a group before they had been in it."
+  scenes_collide     | "Another scene of that episode starts at the same time."
+  rules_collide      | "These two already have a turning point there. Edit that one instead."
+  says_nothing       | "Choose a form, a name or both."
+  talks_to_self      | "The speaker and the listener are the same."
+  name_of_another    | "A turning point would use someone else's name."
+  lost_person        | "It refers to a character or a group that isn't in the series."
+  lost_language      | "It refers to a language that isn't in the series."
+  lost_form          | "A turning point or a subtitle would be left without its form."
+  lost_name          | "A turning point or a subtitle would be left without its name."
+  rule_lost_scene    | "A turning point would be left without its scene."
+  member_lost_scene  | "Joining or leaving a group would be left without its scene."
+  insight_lost_scene | "Seeing through a disguise would be left without its scene."
+  scene_lost_episode | "A scene would be left without its episode."
+  line_lost_episode  | "A subtitle would be left without its episode."
+  name_lost_episode  | "A name would be left without the episode that reveals it."
+  gone               | "That has been removed in the meantime."
+}
+
+// Fails with the first fault that it finds.
+pub fn check(series: Series) {
+  ensure(not series.title.is_blank(), :untitled)
+  ensure(not series.languages.is_empty(), :no_language)
+  check_ids(series)
+  check_labels(series.languages.map(it => it.name))
+  check_labels(series.people.map(it => it.label) + series.groups.map(it => it.label))
+  for language in series.languages { check_language(language) }
+  for person in series.people { check_person(series, person) }
+  for group in series.groups { check_group(series, group) }
+  for name in series.names { check_name(series, name) }
+  for scene in series.scenes { check_scene(series, scene) }
+  for rule in series.rules { check_rule(series, rule) }
+  for line in series.lines { check_line(series, line) }
+  ensure(are_distinct(series.scenes.map(it => (it.episode, it.starts))), :scenes_collide)
+  ensure(
+    are_distinct(series.rules.map(it => (it.language, it.speaker, it.listener, it.since))),
+    :rules_collide,
+  )
+}
+
+fn ensure(holds: Bool, fault: Fault) {
+  if not holds { fail fault }
+}
+
+fn are_distinct<T: Key + Copy>(items: [T]) -> Bool { Set.of(items).size == items.size }
+
+fn check_ids(series: Series) {
+  ensure(are_distinct(series.languages.map(it => it.id)), :repeated_id)
+  ensure(are_distinct(series.people.map(it => it.id)), :repeated_id)
+  ensure(are_distinct(series.groups.map(it => it.id)), :repeated_id)
+  ensure(are_distinct(series.names.map(it => it.id)), :repeated_id)
+  ensure(are_distinct(series.episodes.map(it => it.id)), :repeated_id)
+  ensure(are_distinct(series.scenes.map(it => it.id)), :repeated_id)
+  ensure(are_distinct(series.rules.map(it => it.id)), :repeated_id)
+  ensure(are_distinct(series.lines.map(it => it.id)), :repeated_id)
+}
+
+fn check_labels(labels: [Text]) {
+  ensure(labels.all(label => not label.is_blank()), :unnamed)
+  ensure(are_distinct(labels.map(label => unicode.lower(label))), :name_taken)
+}
+
+fn check_language(language: Language) {
+  forms = language.forms
+  ensure(not forms.is_empty() and forms.all(form => not form.word.is_blank()), :no_form)
+  ensure(are_distinct(forms.map(form => form.id)), :repeated_id)
+  ensure(are_distinct(forms.map(form => form.word)), :repeated_form)
+}
+
+fn has_place(series: Series, since: Since) -> Bool { series.time_of(since) < series.scenes.size }
+
+fn has_party(series: Series, party: Party) -> Bool {
+  match party {
+    :person(id) => series.person(id) is not none
+    :group(id) => series.group(id) is not none
+    :anyone => true
+  }
+}
+
+fn check_person(series: Series, person: Person) {
+  wearer = person.wearer else return ensure(person.insights.is_empty(), :bad_disguise)
+  characters = person.insights.map(insight => insight.who) + [wearer]
+  ensure(are_distinct(characters), :listed_twice)
+  for id in characters {
+    character = series.person(id) else fail Fault.lost_person
+    ensure(character.wearer is none, :bad_disguise)
+  }
+
+  ensure(person.insights.all(insight => has_place(series, insight.since)), :insight_lost_scene)
+}
+
+fn check_group(series: Series, group: Group) {
+  ensure(are_distinct(group.members), :listed_twice)
+  for member in group.members {
+    ensure(series.person(member.who) is not none, :lost_person)
+    ensure(has_place(series, member.since), :member_lost_scene)
+    if member.until is some(end) {
+      ensure(has_place(series, :scene(end)), :member_lost_scene)
+      ensure(series.time_of(member.since) < series.time_of(:scene(end)), :leaves_too_soon)
+    }
+  }
+}
+
+fn check_name(series: Series, name: Name) {
+  ensure(
+    not name.text.is_blank() and name.spellings.all((_, text) => not text.is_blank()),
+    :unnamed,
+  )
+  ensure(has_party(series, name.owner), :lost_person)
+  ensure(name.spellings.all((id, _) => series.language(id) is not none), :lost_language)
+  ensure(
+    name.revealed is not :episode(id) or series.episode_place(id) is not none,
+    :name_lost_episode,
+  )
+}
+
+fn check_scene(series: Series, scene: Scene) {
+  ensure(not scene.title.is_blank(), :untitled)
+  ensure(series.episode_place(scene.episode) is not none, :scene_lost_episode)
+  ensure(scene.cast.all(id => series.person(id) is not none), :lost_person)
+  ensure(are_distinct(scene.cast), :listed_twice)
+}
+
+fn check_rule(series: Series, rule: Rule) {
+  language = series.language(rule.language) else fail Fault.lost_language
+  ensure(has_party(series, rule.speaker) and has_party(series, rule.listener), :lost_person)
+  ensure(rule.speaker is not :person(_) or rule.speaker != rule.listener, :talks_to_self)
+  ensure(rule.form is not none or rule.name is not none, :says_nothing)
+  ensure(has_place(series, rule.since), :rule_lost_scene)
+  ensure(rule.form is not some(id) or language.form(id) is not none, :lost_form)
+  if rule.name is some(id) {
+    name = series.name(id) else fail Fault.lost_name
+    ensure(name.owner is not :person(_) or name.owner == rule.listener, :name_of_another)
+  }
+}
+
+fn check_line(series: Series, line: Line) {
+  language = series.language(line.language) else fail Fault.lost_language
+  ensure(series.episode_place(line.episode) is not none, :line_lost_episode)
+  ensure([line.speaker, line.listener].all(id => series.person(id) is not none), :lost_person)
+  ensure(line.speaker != line.listener, :talks_to_self)
+  ensure(line.used.form is not none or line.used.name is not none, :says_nothing)
+  ensure(line.used.form is not some(id) or language.form(id) is not none, :lost_form)
+  ensure(line.used.name is not some(id) or series.name(id) is not none, :lost_name)
+}

@@ -67,8 +67,6 @@ fn apply(edit series: Series, change: Edit) {
 }
 
 fn put<T: Copy + Owned, Id: Equal>(edit entries: List<T>, entry: T, id_of: fn(T) -> Id) {
-  from entry
-
   match entries.find_where(other => id_of(other) == id_of(entry)) {
     some(at) => entries[at] = entry
     none => entries.push(entry)

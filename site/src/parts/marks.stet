@@ -1,0 +1,42 @@
+// The small labels that every screen uses, so that a form has the same color everywhere.
+import icons { Icon }
+import ../register
+import ../rules/chronology { Tense }
+import ../rules/series { Address, FormId }
+import ../rules/words
+
+pub view FormMark(form: FormId?) {
+  if words.form_of(register.series, register.language.id, form) is some(found) {
+    <span class="form" data-tone={found.tone} translate="no">{found.word}</span>
+  } else {
+    <span class="form">"no rule"</span>
+  }
+}
+
+// A form and then a name, leaving out whichever is missing.
+pub view AddressMark(address: Address) {
+  <span class="address">
+    if address.form is not none or address.name is none { <FormMark form={address.form}/> }
+    if address.name is some(id) {
+      " "
+      <span class="name" translate="no">
+        {words.name(register.series, register.language.id, id)}
+      </span>
+    }
+  </span>
+}
+
+pub view TenseMark(tense: Tense) {
+  if tense != :present {
+    <span class="tense">
+      <Icon name={if tense == :flashback { icons.rewind } else { icons.fast_forward }}/>
+      {tense.label}
+    </span>
+  }
+}
+
+pub view Cautions(cautions: [Text]) {
+  for caution in cautions {
+    <p class="caution"><Icon name={icons.info}/>{caution}</p>
+  }
+}

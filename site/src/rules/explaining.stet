@@ -1,0 +1,65 @@
+// The advice for an exchange, with the reasons for it and anything that a translator should know.
+import ./address { Exchange, Question, advice, answers, beats, is_revealed, rule_for }
+import ./series { Address, Rule, Series }
+import ./words
+
+pub data Explained {
+  exchange: Exchange,
+  address: Address,
+  form_rule: Rule?,
+  name_rule: Rule?,
+  cautions: List<Text>,
+}
+
+pub fn explain(series: Series, exchange: Exchange) -> Explained {
+  claim result.address == advice(series, exchange)
+
+  cautions = [
+    held_back(series, exchange),
+    unmasking(series, exchange),
+    clash(series, exchange, :form),
+    clash(series, exchange, :name),
+  ]
+  Explained {
+    exchange,
+    address: advice(series, exchange),
+    form_rule: rule_for(series, exchange, :form),
+    name_rule: rule_for(series, exchange, :name),
+    cautions: cautions.filter_map(caution => caution),
+  }
+}
+
+// This goes into translators' guides, so it mustn't say what the name is.
+fn held_back(series: Series, exchange: Exchange) -> Text? {
+  rule = try rule_for(series, exchange, :story_name)
+  name = try series.name(try rule.name)
+  if is_revealed(series, name, series.scenes[exchange.time].episode) { return none }
+  :episode(id) =
+    name.revealed else return "Another name is held back, as no episode reveals it yet."
+  "Another name is held back until episode {words.episode_number(series, id)}."
+}
+
+fn unmasking(series: Series, exchange: Exchange) -> Text? {
+  speaker = words.person(series, exchange.speaker)
+  listener = words.person(series, exchange.listener)
+  if exchange.true_listener(series) != exchange.listener {
+    return "{speaker} knows who {listener} is."
+  }
+
+  if exchange.true_speaker(series) != exchange.speaker {
+    return "{listener} knows who {speaker} is."
+  }
+
+  none
+}
+
+// Someone who is in two groups can get two answers that are as close and as recent as each other.
+fn clash(series: Series, exchange: Exchange, question: Question) -> Text? {
+  winner = try rule_for(series, exchange, question)
+  rival = try series.rules.first_where(rule => {
+    differs = if question == :form { rule.form != winner.form } else { rule.name != winner.name }
+    differs and answers(series, rule, exchange, question) and not beats(series, winner, rule)
+  })
+
+  "The rules for {words.parties(series, winner)} and {words.parties(series, rival)} disagree on the {question.name}. A rule for these two would settle it."
+}

@@ -1,0 +1,31 @@
+import ./helpers {
+  add_rule, ann, bob, cat, crew, exchange_at, monk, prince, since, small_series, tu, vous,
+}
+
+test "two rules that tie and disagree are pointed out, until a closer one settles it" {
+  var series = small_series()
+  add_rule(edit series, :group(crew), :anyone, :start, form: tu)
+  add_rule(edit series, :anyone, :group(crew), :start, form: vous)
+  add_rule(edit series, :person(ann), :person(bob), since(2), form: tu)
+  tied = explain(series, exchange_at(1, ann, bob))
+  expect tied.address.form == vous
+  expect tied.cautions == [
+    "The rules for Anyone → Crew and Crew → Anyone disagree on the form. A rule for these two would settle it.",
+  ]
+  expect explain(series, exchange_at(2, ann, bob)).cautions.is_empty()
+}
+
+test "a name that's held back is mentioned, but not given" {
+  var series = small_series()
+  add_rule(edit series, :person(ann), :person(bob), :start, name: prince)
+  expect explain(series, exchange_at(1, ann, bob)).cautions
+    == ["Another name is held back until episode 2."]
+  expect explain(series, exchange_at(2, ann, bob)).cautions.is_empty()
+}
+
+test "seeing through a disguise is mentioned in both directions" {
+  series = small_series()
+  expect explain(series, exchange_at(2, ann, monk)).cautions == ["Ann knows who Monk is."]
+  expect explain(series, exchange_at(2, monk, ann)).cautions == ["Ann knows who Monk is."]
+  expect explain(series, exchange_at(2, cat, monk)).cautions.is_empty()
+}

@@ -1,0 +1,64 @@
+// What the page and its downloads call the things in a series.
+import ./series {
+  Address, EpisodeId, Form, FormId, LanguageId, NameId, Party, PersonId, Rule, Series, Since,
+}
+
+// A sound series has everything that it refers to, apart from what a subtitle's `seen` remembers.
+const removed = "(removed)"
+
+pub fn person(series: Series, id: PersonId) -> Text { series.person(id)?.label else removed }
+
+pub fn party(series: Series, who: Party) -> Text {
+  match who {
+    :person(id) => person(series, id)
+    :group(id) => series.group(id)?.label else removed
+    :anyone => "Anyone"
+  }
+}
+
+pub fn pair(series: Series, speaker: PersonId, listener: PersonId) -> Text {
+  "{person(series, speaker)} → {person(series, listener)}"
+}
+
+pub fn parties(series: Series, rule: Rule) -> Text {
+  "{party(series, rule.speaker)} → {party(series, rule.listener)}"
+}
+
+pub fn episode_number(series: Series, id: EpisodeId) -> Int {
+  (series.episode_place(id) else panic("no episode has this id")) + 1
+}
+
+pub fn episode(series: Series, id: EpisodeId) -> Text {
+  number = episode_number(series, id)
+  title = series.episodes[number - 1].title
+  if title.is_empty() { "Episode {number}" } else { "Episode {number}: {title}" }
+}
+
+pub fn scene(series: Series, time: Size) -> Text {
+  shown = series.scenes[time]
+  "{shown.title} (E{episode_number(series, shown.episode)})"
+}
+
+pub fn place(series: Series, since: Since) -> Text {
+  :scene(id) = since else return "the start"
+  scene(series, series.scene_time(id) else return removed)
+}
+
+pub fn form_of(series: Series, language: LanguageId, id: FormId?) -> read Form? {
+  (try series.language(language)).form(try id)
+}
+
+pub fn name(series: Series, language: LanguageId, id: NameId) -> Text {
+  series.name(id)?.spelled_in(language) else removed
+}
+
+// As in "vous, Madame".
+pub fn address(series: Series, language: LanguageId, said: Address) -> Text {
+  var parts = List<Text>()
+  if said.form is not none {
+    parts.push(form_of(series, language, said.form)?.word else removed)
+  }
+
+  if said.name is some(id) { parts.push(name(series, language, id)) }
+  if parts.is_empty() { "no rule" } else { parts.join(", ") }
+}

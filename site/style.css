@@ -25,3 +25,13 @@ main.flow { max-width: 88rem; min-width: 0 }
 .tools select { flex: 1; min-width: 0 }
 
 .scroller { overflow-x: auto }
+
+dialog.editor { width: min(40rem, 100vw - 1.5rem); max-width: none }
+dialog.editor footer { display: flex; justify-content: flex-end; gap: 0.5rem }
+dialog.editor footer .danger { margin-inline-end: auto }
+dialog.editor fieldset { display: grid; gap: 0.5rem; min-width: 0 }
+dialog.editor fieldset > small { color: var(--muted-foreground) }
+.form-row { display: flex; align-items: center; gap: 0.5rem }
+.form-row > :is(select, input, label) { flex: 1 1 0; min-width: 0 }
+.form-row > label { align-self: start }
+.add-row { justify-self: start }

@@ -1,8 +1,13 @@
 // The frame of the page: its screens, and the controls that are on all of them.
 import icons { Icon }
 import site
+import widgets/dialog
+import widgets/shortcuts { Command }
+import widgets/toasts
+import widgets/tooltips
 import ./parts/choice { Choice, Option }
 import ./register
+import ./screens/cast { Cast }
 import ./screens/lookup { Lookup }
 
 // The screen is in the query string, so the page works in any folder of any static host.
@@ -10,17 +15,38 @@ const config = site.Config { base: "./" }
 
 table Screen | label: Str {
   lookup     | "Look up"
+  cast       | "Cast"
 }
 
 fn Screen.icon(self) -> icons.Drawing {
   match self {
     :lookup => icons.messages_square
+    :cast => icons.users
+  }
+}
+
+type Step = undo | redo
+
+const commands: List<Command<Step>> = [
+  Command { id: :undo, label: "Undo", keys: "mod+z" },
+  Command { id: :redo, label: "Redo", keys: "mod+shift+z" },
+]
+
+fn take_step(step: Step) {
+  match step {
+    :undo => register.go_back()
+    :redo => register.go_forward()
   }
 }
 
 view Page(show: Screen = :lookup) at "/" {
+  var listener = shortcuts.Listener()
+
   <title>"{show.label} · Who Calls Whom What"</title>
-  <div class="shell side">
+  <div
+    class="shell side"
+    on.keydown={if @listener.press(event, commands) is some(step) { take_step(step) }}
+  >
     <header>
       <a class="brand" href="?show=lookup"><Icon name={icons.captions}/>"Who Calls Whom What"</a>
       <nav aria-label="Screens">
@@ -30,19 +56,45 @@ view Page(show: Screen = :lookup) at "/" {
           </a>
         }
       </nav>
-      <div class="tools">
-        <Choice
-          aria-label="Language"
-          options={register.series.languages.map(it => Option { value: it.id, label: it.name })}
-          chosen={register.language.id}
-          on.choose={register.choose_language(value)}
-        />
-      </div>
+      <Tools/>
     </header>
     <main class="flow">
       match show {
         :lookup => <Lookup/>
+        :cast => <Cast/>
       }
     </main>
+    <dialog.ConfirmDialog/>
+    <toasts.ToastList/>
+    <tooltips.Tooltips/>
+  </div>
+}
+
+view Tools() {
+  <div class="tools">
+    <Choice
+      aria-label="Language"
+      options={register.series.languages.map(it => Option { value: it.id, label: it.name })}
+      chosen={register.language.id}
+      on.choose={register.choose_language(value)}
+    />
+    <button
+      class="icon ghost"
+      aria-label="Undo"
+      data-tip="Undo"
+      disabled={not register.can_undo}
+      on.click={take_step(:undo)}
+    >
+      <Icon name={icons.undo_2}/>
+    </button>
+    <button
+      class="icon ghost"
+      aria-label="Redo"
+      data-tip="Redo"
+      disabled={not register.can_redo}
+      on.click={take_step(:redo)}
+    >
+      <Icon name={icons.redo_2}/>
+    </button>
   </div>
 }

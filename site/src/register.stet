@@ -2,8 +2,9 @@
 import json
 import storage
 import extra/undo
+import ./rules/edits { Edit }
 import ./rules/series { LanguageId, Series }
-import ./rules/soundness
+import ./rules/soundness { Fault }
 import ./sample/sample
 
 const sample_series = sample.hotel_meridian()
@@ -19,6 +20,8 @@ live chosen_language = storage.slot("language", LanguageId(0))
 
 pub live series = @store.value
 pub live language = @series.language(@chosen_language.value) else @series.languages[0]
+pub live can_undo = @history.can_undo()
+pub live can_redo = @history.can_redo()
 
 fn read_saved(text: Str) -> Series? {
   saved = try json.try_decode<Series>(text)
@@ -27,3 +30,27 @@ fn read_saved(text: Str) -> Series? {
 }
 
 pub fn choose_language(id: LanguageId) { @chosen_language.set(id) }
+
+// Ids are random, so that a form can have one before it's saved, whatever other tabs are adding.
+pub fn new_id() -> Int { Random.below(1 << 48) }
+
+// Makes an edit as one step for Undo, and returns the series as it was before.
+pub fn make(change: Edit) -> ignorable Series fails Fault {
+  before = @store.change(saved => {
+    after = edits.applied(saved, change)
+    replace(edit saved, after)
+  })
+
+  if before != @series { @history.record(copy before) }
+  before
+}
+
+pub fn go_back() {
+  var version = copy @series
+  if @history.undo(edit version) { @store.set(version) }
+}
+
+pub fn go_forward() {
+  var version = copy @series
+  if @history.redo(edit version) { @store.set(version) }
+}

@@ -132,6 +132,14 @@ pub fn Series.name(self, id: NameId) -> read Name? { @names.first_where(name => 
 
 pub fn Series.rule(self, id: RuleId) -> read Rule? { @rules.first_where(rule => rule.id == id) }
 
+pub fn Series.has_party(self, party: Party) -> Bool {
+  match party {
+    :person(id) => @person(id) is not none
+    :group(id) => @group(id) is not none
+    :anyone => true
+  }
+}
+
 pub fn Name.spelled_in(self, language: LanguageId) -> Text { @spellings.get(language) else @text }
 
 // An episode's place in the order of airing, from 0.

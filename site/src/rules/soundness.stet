@@ -1,6 +1,6 @@
 // What has to hold of a series for it to be saved. Every edit and every opened file is checked.
 import unicode
-import ./series { Group, Language, Line, Name, NameId, Party, Person, Rule, Scene, Series, Since }
+import ./series { Group, Language, Line, Name, NameId, Person, Rule, Scene, Series, Since }
 
 // Each message has to make sense for a form, for a removal and for a file.
 pub table Fault      | message: Str {
@@ -84,14 +84,6 @@ fn check_language(language: Language) {
 
 fn has_place(series: Series, since: Since) -> Bool { series.time_of(since) < series.scenes.size }
 
-fn has_party(series: Series, party: Party) -> Bool {
-  match party {
-    :person(id) => series.person(id) is not none
-    :group(id) => series.group(id) is not none
-    :anyone => true
-  }
-}
-
 fn check_person(series: Series, person: Person) {
   wearer = person.wearer else return ensure(person.insights.is_empty(), :bad_disguise)
   characters = person.insights.map(insight => insight.who) + [wearer]
@@ -121,7 +113,7 @@ fn check_name(series: Series, name: Name) {
     not name.text.is_blank() and name.spellings.all((_, text) => not text.is_blank()),
     :unnamed,
   )
-  ensure(has_party(series, name.owner), :lost_person)
+  ensure(series.has_party(name.owner), :lost_person)
   ensure(name.spellings.all((id, _) => series.language(id) is not none), :lost_language)
   ensure(
     name.revealed is not :episode(id) or series.episode_place(id) is not none,
@@ -138,7 +130,7 @@ fn check_scene(series: Series, scene: Scene) {
 
 fn check_rule(series: Series, rule: Rule) {
   language = series.language(rule.language) else fail Fault.lost_language
-  ensure(has_party(series, rule.speaker) and has_party(series, rule.listener), :lost_person)
+  ensure(series.has_party(rule.speaker) and series.has_party(rule.listener), :lost_person)
   ensure(rule.speaker is not :person(_) or rule.speaker != rule.listener, :talks_to_self)
   ensure(rule.form is not none or rule.name is not none, :says_nothing)
   ensure(has_place(series, rule.since), :rule_lost_scene)

@@ -62,3 +62,18 @@ pub fn address(series: Series, language: LanguageId, said: Address) -> Text {
   if said.name is some(id) { parts.push(name(series, language, id)) }
   if parts.is_empty() { "no rule" } else { parts.join(", ") }
 }
+
+// What a removal takes with it besides the entry itself, as in "2 names and 1 subtitle".
+pub fn losses(before: Series, after: Series) -> Text? {
+  counts = [
+    (before.people.count(it => it.wearer is some(id) and after.person(id) is none), "disguise"),
+    (before.names.count(it => not after.has_party(it.owner)), "name"),
+    (before.rules.size - after.rules.size, "turning point"),
+    (before.lines.size - after.lines.size, "subtitle"),
+  ]
+  var parts = counts
+    .filter(((count, _)) => count > 0)
+    .map(((count, noun)) => count.with_noun(noun, "{noun}s"))
+  last = try parts.pop()
+  if parts.is_empty() { last } else { "{parts.join(", ")} and {last}" }
+}

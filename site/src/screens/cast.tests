@@ -1,0 +1,85 @@
+import test_tabs { css, open_tab, role }
+
+with test_tabs
+
+test "a new character is saved, and can be undone and redone" {
+  tab = open_tab("/?show=cast")
+  tab.click("Add character")
+  tab.type("Working name", "  The Cook ")
+  tab.click("Save")
+  expect tab.texts(css(".people h3")).last() == "The Cook"
+  tab.click("Undo")
+  expect tab.count(css(".people h3")) == 7 and tab.is_disabled("Undo")
+  tab.press("ctrl+shift+z")
+  tab.reload()
+  expect tab.texts(css(".people h3")).last() == "The Cook"
+}
+
+test "a blank or repeated name is refused, and the form stays" {
+  tab = open_tab("/?show=cast")
+  tab.click("Add character")
+  tab.click("Save")
+  expect tab.texts(css("form [role=alert]")) == ["It needs a name."]
+  tab.type("Working name", "nora")
+  tab.click("Save")
+  expect tab.texts(css("form [role=alert]")) == ["That name is already taken."]
+  tab.click("Cancel")
+  expect tab.count(css(".people h3")) == 7 and tab.is_disabled("Undo")
+}
+
+test "Escape asks before it throws away a half-filled form" {
+  tab = open_tab("/?show=cast")
+  tab.click("Edit Nora")
+  tab.press("escape")
+  expect tab.count(css("dialog.editor")) == 0
+  tab.click("Edit Nora")
+  tab.type("Working name", "Eleonora")
+  tab.press("escape")
+  tab.click("Keep editing")
+  expect tab.value("Working name") == "Eleonora"
+  tab.press("escape")
+  tab.click("Discard")
+  expect tab.count(css("dialog.editor")) == 0 and tab.texts(css(".people h3"))[0] == "Nora"
+}
+
+test "removing a character says what goes with them" {
+  tab = open_tab("/?show=cast")
+  tab.click("Edit Clara")
+  tab.click("Remove")
+  expect tab.is_visible("That also removes 1 disguise, 3 names, 11 turning points and 5 subtitles.")
+  tab.click("Remove it all")
+  expect tab.texts(css(".people h3"))
+    == ["Nora", "Felix", "The Countess", "Mrs Brandt", "Inspector Roux"]
+}
+
+test "once the Countess sees through Mr Lark, she speaks to her daughter" {
+  tab = open_tab("/")
+  tab.click("The masked ball")
+  expect tab.texts(css(".said")) == ["vous Monsieur Lark", "vous Madame la Comtesse"]
+  tab.click("Cast")
+  tab.click("Edit Mr Lark")
+  tab.click("Add someone who knows")
+  tab.type("Who knows 2", "The Countess")
+  tab.type("Knows from 2", "The masked ball (E3)")
+  tab.click("Save")
+  expect tab.texts(css(".secret")) == [
+    "Really Clara. Nora knows from Behind the curtain (E3). The Countess knows from The masked ball (E3).",
+  ]
+  tab.click("Look up")
+  expect tab.texts(css(".said")) == ["tu Clara", "vous Mère"]
+}
+
+test "two tabs with open forms keep each other's work, and neither can undo the other's" {
+  (first, second) = (open_tab("/?show=cast"), open_tab("/?show=cast"))
+  for (tab, name) in [(first, "Cook"), (second, "Gardener")] {
+    tab.click("Add character")
+    tab.type("Working name", name)
+  }
+
+  first.click("Save")
+  second.click("Save")
+  expect first.texts(css(".people h3"))[7..] == ["Cook", "Gardener"]
+  expect first.is_disabled("Undo")
+  second.click("Undo")
+  expect first.texts(css(".people h3"))[7..] == ["Cook"]
+}

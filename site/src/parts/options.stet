@@ -1,5 +1,5 @@
 // The options of the selects that several screens and forms have.
-import ../rules/series { PersonId, Series, Since }
+import ../rules/series { PersonId, Reveal, SceneId, Series, Since }
 import ../rules/words
 import ./choice { Option }
 
@@ -24,5 +24,25 @@ pub fn places(series: Series) -> List<Option<Since>> {
     found.push(Option { value: :scene(scene.id), label: words.scene(series, time) })
   }
 
+  found
+}
+
+// The scenes at which something can end.
+pub fn endings(series: Series) -> List<Option<SceneId?>> {
+  var found: List<Option<SceneId?>> = [Option { value: none, label: "The end" }]
+  for time, scene in series.scenes {
+    found.push(Option { value: scene.id, label: words.scene(series, time) })
+  }
+
+  found
+}
+
+pub fn reveals(series: Series) -> List<Option<Reveal>> {
+  var found: List<Option<Reveal>> = [Option { value: :known, label: "From the start" }]
+  for episode in series.episodes {
+    found.push(Option { value: :episode(episode.id), label: words.episode(series, episode.id) })
+  }
+
+  found.push(Option { value: :not_yet, label: "Not in any episode yet" })
   found
 }

@@ -21,3 +21,10 @@
   background: var(--screen-black);
   color: var(--subtitle-yellow);
 }
+
+.members { display: grid; gap: 0.25rem; margin: 0; padding: 0; font-size: 0.87rem; list-style: none }
+.members li { margin: 0 }
+
+.names { display: flex; flex-wrap: wrap; gap: 0.35rem; margin-top: auto; padding-top: 0.3rem }
+.names small { display: inline-flex; align-items: center; gap: 0.2em; color: var(--primary-text) }
+.names small :global(svg) { width: 0.9em; height: 0.9em }

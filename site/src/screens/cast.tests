@@ -83,3 +83,56 @@ test "two tabs with open forms keep each other's work, and neither can undo the 
   second.click("Undo")
   expect first.texts(css(".people h3"))[7..] == ["Cook"]
 }
+
+test "someone who joins a group gets its rules from that scene on" {
+  tab = open_tab("/?show=cast")
+  tab.click("Edit The family")
+  tab.click("Add a member")
+  tab.type("Member 5", "Inspector Roux")
+  tab.type("Joins 5", "The masked ball (E3)")
+  tab.type("Leaves 5", "The empty safe (E1)")
+  tab.click("Save")
+  expect tab.is_visible("Someone would leave a group before they had been in it.")
+  tab.type("Leaves 5", "The quarrel (E4)")
+  tab.click("Remove row 2")
+  tab.click("Save")
+  expect tab.texts(css(".groups .card:nth-child(2) li")) == [
+    "The Countess",
+    "Felix until The station platform (E4)",
+    "Felix from The locket (E4)",
+    "Inspector Roux from The masked ball (E3) until The quarrel (E4)",
+  ]
+  tab.click("Look up")
+  expect tab.is_visible("Inspector Roux → The Countess: vous")
+  tab.click("The masked ball")
+  expect tab.is_visible("Inspector Roux → The Countess: tu")
+}
+
+test "a name has its own spelling in each language, or else the original" {
+  tab = open_tab("/?show=cast")
+  tab.click("Add a name for Felix")
+  tab.type("What Felix can be called", "the Count")
+  tab.type("In German", "Herr Graf")
+  tab.type("In French", " ")
+  tab.type("The audience learns it", "Episode 3: Masks")
+  tab.click("Save")
+  names = css(".people .card:nth-child(2) .names button")
+  expect tab.texts(names) == ["mon trésor", "Félix", "Anton until E4", "the Count until E3", "Name"]
+  tab.type("Language", "German")
+  expect tab.texts(names)
+    == ["mein Schatz", "Felix", "Anton until E4", "Herr Graf until E3", "Name"]
+}
+
+test "a name that's in use stays, and revealing it sooner puts it in the flashback" {
+  tab = open_tab("/?show=cast")
+  tab.click("Edit the name Anton")
+  tab.click("Remove")
+  expect tab.texts(css("form [role=alert]")) == [
+    "This name can't be removed yet. A turning point or a subtitle would be left without its name.",
+  ]
+  tab.type("The audience learns it", "Episode 2: Room Nineteen")
+  tab.click("Save")
+  tab.click("Look up")
+  tab.click("The nursery, 1904")
+  expect tab.texts(css(".said"))[0] == "tu Anton"
+}

@@ -1,0 +1,57 @@
+// The form for a name: how each language spells it, and when the audience learns it.
+import unicode
+import ../parts/choice { Choice }
+import ../parts/options
+import ../register
+import ../rules/series { Name }
+import ../rules/words
+import ./editor { Editor }
+
+fn tidy(draft: Name) -> Name {
+  var name = Name { ..draft, text: unicode.trim(draft.text), spellings: Map() }
+  for language, spelling in draft.spellings {
+    if not unicode.trim(spelling).is_empty() { name.spellings[language] = unicode.trim(spelling) }
+  }
+
+  name
+}
+
+pub view NameForm(name: Name, on.close) {
+  var draft = copy name
+
+  <Editor
+    noun="name"
+    change={:put_name(tidy(@draft))}
+    removal={if register.series.name(name.id) is none { none } else { :remove_name(name.id) }}
+    is_changed={@draft != name}
+    on.close={on.close()}
+  >
+    <label>
+      "What {words.party(register.series, name.owner)} can be called"
+      <input autofocus value={edit @draft.text}/>
+    </label>
+    <label>
+      "The audience learns it"
+      <Choice
+        aria-label="The audience learns it"
+        options={options.reveals(register.series)}
+        chosen={@draft.revealed}
+        on.choose={@draft.revealed = value}
+      />
+      <small>"No earlier episode is told to use it, even in a flashback."</small>
+    </label>
+    <fieldset>
+      <legend>"Where it's translated"</legend>
+      for language in register.series.languages {
+        <label>
+          "In {language.name}"
+          <input
+            placeholder={@draft.text}
+            value={@draft.spellings.get(language.id) else ""}
+            on.input={@draft.spellings[language.id] = value}
+          />
+        </label>
+      }
+    </fieldset>
+  </Editor>
+}

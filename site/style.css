@@ -35,3 +35,5 @@ dialog.editor fieldset > small { color: var(--muted-foreground) }
 .form-row > :is(select, input, label) { flex: 1 1 0; min-width: 0 }
 .form-row > label { align-self: start }
 .add-row { justify-self: start }
+.field { display: grid; gap: 0.35rem }
+.field small { color: var(--muted-foreground) }

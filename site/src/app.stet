@@ -9,6 +9,7 @@ import ./parts/choice { Choice, Option }
 import ./register
 import ./screens/cast { Cast }
 import ./screens/lookup { Lookup }
+import ./screens/scenes { Scenes }
 
 // The screen is in the query string, so the page works in any folder of any static host.
 const config = site.Config { base: "./" }
@@ -16,12 +17,14 @@ const config = site.Config { base: "./" }
 table Screen | label: Str {
   lookup     | "Look up"
   cast       | "Cast"
+  scenes     | "Scenes"
 }
 
 fn Screen.icon(self) -> icons.Drawing {
   match self {
     :lookup => icons.messages_square
     :cast => icons.users
+    :scenes => icons.clapperboard
   }
 }
 
@@ -62,6 +65,7 @@ view Page(show: Screen = :lookup) at "/" {
       match show {
         :lookup => <Lookup/>
         :cast => <Cast/>
+        :scenes => <Scenes/>
       }
     </main>
     <dialog.ConfirmDialog/>

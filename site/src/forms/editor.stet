@@ -5,12 +5,14 @@ import ../register
 import ../rules/edits { Edit }
 import ../rules/words
 
-// `change` saves the form. `removal` removes its entry, and is none while that's new.
+// `change` saves the form. `removal` removes its entry, and is none while that's new. `mistake`
+// is for a field that can't be read, and is shown in place of saving.
 pub view Editor(
   noun: Str,
   change: Edit,
   removal: Edit?,
   is_changed: Bool,
+  mistake: Str? = none,
   on.close,
   children: view(),
 ) {
@@ -64,7 +66,10 @@ pub view Editor(
   }
 
   <dialog.Dialog class="editor" aria-label={@title} on.close={dismiss()}>
-    <form on.submit={make(change)} on.input={@problem = none}>
+    <form
+      on.submit={if mistake is some(message) { @problem = message } else { make(change) }}
+      on.input={@problem = none}
+    >
       <h2>{@title}</h2>
       children()
       if @problem is some(message) { <p class="alert danger" role="alert">{message}</p> }

@@ -1,5 +1,5 @@
 // The options of the selects that several screens and forms have.
-import ../rules/series { PersonId, Reveal, SceneId, Series, Since }
+import ../rules/series { EpisodeId, PersonId, Reveal, SceneId, Series, Since }
 import ../rules/words
 import ./choice { Option }
 
@@ -45,4 +45,11 @@ pub fn reveals(series: Series) -> List<Option<Reveal>> {
 
   found.push(Option { value: :not_yet, label: "Not in any episode yet" })
   found
+}
+
+pub fn episodes(series: Series) -> List<Option<EpisodeId>> {
+  series.episodes.map(episode => Option {
+    value: episode.id,
+    label: words.episode(series, episode.id),
+  })
 }

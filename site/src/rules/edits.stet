@@ -17,11 +17,10 @@ pub type Edit =
   | put_person(Person)
   | put_group(Group)
   | put_name(Name)
-  | put_episode(Episode)
+  | put_episode(episode: Episode, before: EpisodeId?)
   | put_scene(Scene, Placement)
   | put_rule(Rule)
   | put_lines(List<Line>)
-  | move_episode(id: EpisodeId, before: EpisodeId?)
   | mark_seen(List<LineId>)
   | remove_language(LanguageId)
   | remove_person(PersonId)
@@ -48,11 +47,10 @@ fn apply(edit series: Series, change: Edit) {
     :put_person(person) => put(edit series.people, person, it => it.id)
     :put_group(group) => put(edit series.groups, group, it => it.id)
     :put_name(name) => put(edit series.names, name, it => it.id)
-    :put_episode(episode) => put(edit series.episodes, episode, it => it.id)
+    :put_episode(episode, before) => put_episode(edit series, episode, before)
     :put_scene(scene, placement) => put_scene(edit series, scene, placement)
     :put_rule(rule) => put(edit series.rules, rule, it => it.id)
     :put_lines(lines) => for line in lines { put_line(edit series, line) }
-    :move_episode(id, before) => move_episode(edit series, id, before)
     :mark_seen(ids) => mark_seen(edit series, Set.of(ids))
     :remove_language(id) => remove_language(edit series, id)
     :remove_person(id) => remove_person(edit series, id)
@@ -86,8 +84,8 @@ fn put_scene(edit series: Series, scene: Scene, placement: Placement) {
   series.scenes.insert(time, scene)
 }
 
-fn move_episode(edit series: Series, id: EpisodeId, before: EpisodeId?) {
-  episode = series.episodes.remove(series.episode_place(id) else fail Fault.gone)
+fn put_episode(edit series: Series, episode: Episode, before: EpisodeId?) {
+  series.episodes.retain(other => other.id != episode.id)
   place = match before {
     some(next) => series.episode_place(next) else fail Fault.gone
     none => series.episodes.size

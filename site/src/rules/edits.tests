@@ -39,9 +39,10 @@ test "making a scene a flashback lists its subtitles too" {
 }
 
 test "episodes can be put in another order" {
-  moved = applied(small_series(), :move_episode(episode_one, episode_three))
+  series = small_series()
+  moved = applied(series, :put_episode(series.episodes[0], episode_three))
   expect moved.episodes.map(episode => episode.id) == [episode_two, episode_one, episode_three]
-  expect applied(moved, :move_episode(episode_two, none)).episodes[2].id == episode_two
+  expect applied(moved, :put_episode(series.episodes[1], none)).episodes[2].id == episode_two
 }
 
 test "a character takes their disguises, names, rules and subtitles with them" {

@@ -37,3 +37,4 @@ dialog.editor fieldset > small { color: var(--muted-foreground) }
 .add-row { justify-self: start }
 .field { display: grid; gap: 0.35rem }
 .field small { color: var(--muted-foreground) }
+.alert.verdict { display: block; min-height: 3rem; margin: 0 }

@@ -10,12 +10,14 @@ import ./register
 import ./screens/cast { Cast }
 import ./screens/lookup { Lookup }
 import ./screens/scenes { Scenes }
+import ./screens/subtitles { Subtitles }
 
 // The screen is in the query string, so the page works in any folder of any static host.
 const config = site.Config { base: "./" }
 
 table Screen | label: Str {
   lookup     | "Look up"
+  subtitles  | "Subtitles"
   cast       | "Cast"
   scenes     | "Scenes"
 }
@@ -23,6 +25,7 @@ table Screen | label: Str {
 fn Screen.icon(self) -> icons.Drawing {
   match self {
     :lookup => icons.messages_square
+    :subtitles => icons.list_checks
     :cast => icons.users
     :scenes => icons.clapperboard
   }
@@ -64,6 +67,7 @@ view Page(show: Screen = :lookup) at "/" {
     <main class="flow">
       match show {
         :lookup => <Lookup/>
+        :subtitles => <Subtitles/>
         :cast => <Cast/>
         :scenes => <Scenes/>
       }

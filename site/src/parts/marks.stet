@@ -1,6 +1,7 @@
 // The small labels that every screen uses, so that a form has the same color everywhere.
 import icons { Icon }
 import ../register
+import ../rules/checking { Verdict }
 import ../rules/chronology { Tense }
 import ../rules/series { Address, FormId }
 import ../rules/words
@@ -39,4 +40,10 @@ pub view Cautions(cautions: [Text]) {
   for caution in cautions {
     <p class="caution"><Icon name={icons.info}/>{caution}</p>
   }
+}
+
+pub view VerdictMark(verdict: Verdict) {
+  <span class="badge" class.danger={verdict.is_problem} class.success={verdict == :agrees}>
+    {verdict.label}
+  </span>
 }

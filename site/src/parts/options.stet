@@ -1,5 +1,7 @@
 // The options of the selects that several screens and forms have.
-import ../rules/series { EpisodeId, PersonId, Reveal, SceneId, Series, Since }
+import ../rules/series {
+  EpisodeId, FormId, Language, LanguageId, Name, NameId, PersonId, Reveal, SceneId, Series, Since,
+}
 import ../rules/words
 import ./choice { Option }
 
@@ -52,4 +54,19 @@ pub fn episodes(series: Series) -> List<Option<EpisodeId>> {
     value: episode.id,
     label: words.episode(series, episode.id),
   })
+}
+
+pub fn forms(language: Language, without: Str) -> List<Option<FormId?>> {
+  var found: List<Option<FormId?>> = [Option { value: none, label: without }]
+  for form in language.forms { found.push(Option { value: form.id, label: form.word }) }
+  found
+}
+
+pub fn names(offered: [Name], language: LanguageId, without: Str) -> List<Option<NameId?>> {
+  var found: List<Option<NameId?>> = [Option { value: none, label: without }]
+  for name in offered {
+    found.push(Option { value: name.id, label: name.spelled_in(language) })
+  }
+
+  found
 }

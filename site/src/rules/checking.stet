@@ -1,7 +1,8 @@
 // Checks logged subtitles against the guide, and finds those that a change has affected.
 import ./address { Exchange, advice, is_revealed }
-import ./series { Address, Line, Name, Series }
+import ./series { Address, LanguageId, Line, Name, Series }
 import ./spotting
+import ./words
 
 pub table Verdict | label: Str   | is_problem: Bool {
   spoiler         | "Spoiler"    | true
@@ -74,6 +75,25 @@ pub fn verdict(series: Series, line: Line) -> Verdict {
   :no_rule
 }
 
+// The verdict's reason, as a sentence.
+pub fn remark(series: Series, line: Line) -> Text {
+  wanted = words.address(series, line.language, expected(series, line))
+  match verdict(series, line) {
+    :spoiler => {
+      name = spoiled_name(series, line) else panic("a spoiler has a name")
+      "The audience doesn't know the name {name.spelled_in(line.language)} yet."
+    }
+    :wrong_form | :wrong_name | :deliberate => "The guide says {wanted}."
+    :no_scene => "No scene has started by this point of the episode."
+    :no_rule => "The guide has nothing to say about the {unguided_part(series, line)}."
+    :agrees => "That's what the guide says."
+  }
+}
+
+fn unguided_part(series: Series, line: Line) -> Str {
+  if line.used.form != expected(series, line).form { "form" } else { "name" }
+}
+
 pub fn needs_another_look(series: Series, line: Line) -> Bool {
   line.seen != expected(series, line)
 }
@@ -93,4 +113,9 @@ pub fn affected_lines(before: Series, after: Series) -> List<Line> {
   }
 
   after.lines.filter(line => expected(before, line) != expected(after, line))
+}
+
+pub fn in_airing_order(series: Series, language: LanguageId) -> List<Line> {
+  lines = series.lines.filter(line => line.language == language)
+  lines.sorted_by(line => (words.episode_number(series, line.episode), line.at))
 }

@@ -1,5 +1,5 @@
 // Who someone is at a point of the story: the groups that they're in, and whom they pass for.
-import ./series { Membership, Party, PersonId, Series }
+import ./series { Membership, Name, Party, PersonId, Series }
 
 pub fn is_current(series: Series, membership: Membership, time: Int) -> Bool {
   series.time_of(membership.since) <= time
@@ -39,4 +39,22 @@ pub fn seen_as(series: Series, person: PersonId, viewer: PersonId, time: Int) ->
 // Nobody talks to themselves, or to one of their own disguises.
 pub fn can_meet(series: Series, one: PersonId, other: PersonId) -> Bool {
   real_self(series, one) != real_self(series, other)
+}
+
+// The names that a rule could give this listener at some point of the story.
+pub fn names_for(series: Series, listener: Party) -> List<Name> {
+  series.names.filter(
+    name => name.owner == listener or match (name.owner, listener) {
+      (:anyone, _) => true
+      (:group(id), :person(who)) =>
+        series.group(id) is some(group) and group.members.any(it => it.who == who)
+      _ => false
+    }
+  )
+}
+
+// A subtitle may also call a disguise by the name of whoever is under it.
+pub fn names_heard_by(series: Series, listener: PersonId) -> List<Name> {
+  own = names_for(series, :person(listener))
+  own + names_for(series, :person(real_self(series, listener))).filter(name => not own.has(name))
 }

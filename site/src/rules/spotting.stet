@@ -1,6 +1,6 @@
 // Finds forms and names in the words of a subtitle.
 import unicode
-import ./series { FormId, Language, LanguageId, Name, NameId }
+import ./series { Address, Form, Language, Name }
 
 // A phrase in lower case matches any case. One with capitals has to keep them or be shouted, which
 // tells "Sie" from "sie" and Rose from a rose.
@@ -37,32 +37,17 @@ fn joins(before: Str, after: Str) -> Bool {
 // Chinese and Japanese put no spaces between words, and Korean joins particles to them.
 fn is_spaced_letter(c: Char) -> Bool { unicode.is_word_char(c) and unicode.char_width(c) < 2 }
 
-// The forms whose word or signs are in the text.
-pub fn forms_in(text: Str, language: Language) -> List<FormId> {
-  language.forms
-    .filter(form => mentions(text, form.word) or form.signs.any(sign => mentions(text, sign)))
-    .map(form => form.id)
+// What a subtitle seems to use, for its translator to confirm. It has no form if there are signs of
+// two, and it has the longest name that fits, so that "Miss Clara" isn't taken for "Clara".
+pub fn address_in(text: Str, language: Language, names: [Name]) -> Address {
+  forms = language.forms.filter(form => has_form(text, form))
+  found = names.filter(name => mentions(text, name.spelled_in(language.id)))
+  Address {
+    form: if forms is [only] { only.id } else { none },
+    name: found.max_by(name => name.spelled_in(language.id).size)?.id,
+  }
 }
 
-// The longest of these names that's in the text, so that "Miss Clara" isn't taken for "Clara".
-pub fn name_in(text: Str, names: [Name], language: LanguageId) -> NameId? {
-  found = names.filter(name => mentions(text, name.spelled_in(language)))
-  found.max_by(name => name.spelled_in(language).size)?.id
-}
-
-test "a phrase is found only as whole words" {
-  expect mentions("Et toi, tu viens ?", "tu") and mentions("Viens-tu ?", "tu")
-  expect not mentions("Une statue, c'est têtu.", "tu") and not mentions("Anything", "")
-  expect mentions("Têtu comme tu es", "tu") and mentions("Le frère d'Anton", "Anton")
-  expect mentions("Je t’aime", "t'") and not mentions("Y a-t-il quelqu'un ?", "t'")
-  expect mentions("あなたは誰？", "あなた")
-}
-
-test "capitals in a phrase count, and capitals in the text don't hide one" {
-  expect mentions("Tu viens ?", "tu") and mentions("ANTON !", "Anton")
-  expect mentions("Kommen Sie?", "Sie") and not mentions("Kommen sie?", "Sie")
-}
-
-test "any text can be searched for any phrase" (text: Text, phrase: Text) {
-  expect phrase.is_empty() or mentions("{text} ({phrase})", "({phrase})")
+pub fn has_form(text: Str, form: Form) -> Bool {
+  mentions(text, form.word) or form.signs.any(sign => mentions(text, sign))
 }

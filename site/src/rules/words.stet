@@ -1,6 +1,7 @@
 // What the page and its downloads call the things in a series.
+import ./timecode
 import ./series {
-  Address, EpisodeId, Form, FormId, LanguageId, NameId, Party, PersonId, Rule, Series, Since,
+  Address, EpisodeId, Form, FormId, LanguageId, Line, NameId, Party, PersonId, Rule, Series, Since,
 }
 
 // A sound series has everything that it refers to, apart from what a subtitle's `seen` remembers.
@@ -42,6 +43,11 @@ pub fn scene(series: Series, time: Size) -> Text {
 pub fn place(series: Series, since: Since) -> Text {
   :scene(id) = since else return "the start"
   scene(series, series.scene_time(id) else return removed)
+}
+
+// As in "E2 33:41".
+pub fn cue(series: Series, line: Line) -> Text {
+  "E{episode_number(series, line.episode)} {timecode.show(line.at)}"
 }
 
 pub fn form_of(series: Series, language: LanguageId, id: FormId?) -> read Form? {

@@ -1,0 +1,132 @@
+// The form for a subtitle, which is checked against the guide as it's typed.
+import unicode
+import ../parts/choice { Choice, Option }
+import ../parts/marks { VerdictMark }
+import ../parts/options
+import ../register
+import ../rules/checking
+import ../rules/identity
+import ../rules/series { Address, Line, Name, PersonId }
+import ../rules/spotting
+import ../rules/timecode
+import ./editor { Editor }
+
+fn names_for(line: Line) -> List<Name> { identity.names_heard_by(register.series, line.listener) }
+
+fn spotted(line: Line) -> Address {
+  spotting.address_in(line.text, register.language, names_for(line))
+}
+
+// The form and the name follow the text, but one that was picked by hand stays until the text says
+// something new about it.
+fn follow_text(before: Line, take after: Line) -> Line {
+  var line = after
+  (was, now) = (spotted(before), spotted(line))
+  if now.form != was.form { line.used.form = now.form }
+  is_misplaced = line.used.name is some(id) and names_for(line).all(name => name.id != id)
+  if now.name != was.name or is_misplaced { line.used.name = now.name }
+  line
+}
+
+// Those who are in the scene come first.
+fn people_in(time: Size?) -> List<Option<PersonId>> {
+  everyone = options.people(register.series)
+  scene = register.series.scenes[time else return everyone]
+  everyone.sorted_by(option => not scene.cast.has(option.value)).map(option => Option {
+    ..option,
+    heading: if scene.cast.has(option.value) { "In this scene" } else { "Others" },
+  })
+}
+
+pub view LineForm(line: Line, on.close) {
+  var draft = copy line
+  var typed_time = timecode.show(line.at)
+
+  live at = timecode.read(@typed_time)
+  live tidied = Line { ..@draft, text: unicode.trim(@draft.text), at: @at else line.at }
+  live time = register.series.time_on_screen(@tidied.episode, @tidied.at)
+
+  fn update(next: Line) { @draft = follow_text(@draft, next) }
+
+  <Editor
+    noun="subtitle"
+    change={:put_lines([@tidied])}
+    removal={
+      if register.series.lines.any(it => it.id == line.id) { :remove_line(line.id) } else { none }
+    }
+    is_changed={@tidied != line}
+    mistake={
+      if @at is none { "Write the time as minutes and seconds, such as 12:30." } else { none }
+    }
+    on.close={on.close()}
+  >
+    <div class="form-row">
+      <label>
+        "Episode"
+        <Choice
+          options={options.episodes(register.series)}
+          chosen={@draft.episode}
+          on.choose={@draft.episode = value}
+        />
+      </label>
+      <label>
+        "Time"
+        <input aria-label="Time" value={edit @typed_time}/>
+        if @at is not none and @time is some(time) {
+          <small>{register.series.scenes[time].title}</small>
+        }
+      </label>
+    </div>
+    <div class="form-row">
+      <label>
+        "Speaker"
+        <Choice
+          options={people_in(@time)}
+          chosen={@draft.speaker}
+          on.choose={@draft.speaker = value}
+        />
+      </label>
+      <label>
+        "Listener"
+        <Choice
+          options={people_in(@time)}
+          chosen={@draft.listener}
+          on.choose={update(Line { ..@draft, listener: value })}
+        />
+      </label>
+    </div>
+    <label>
+      "Text in {register.language.name}"
+      <input autofocus value={@draft.text} on.input={update(Line { ..@draft, text: value })}/>
+    </label>
+    <div class="form-row">
+      <label>
+        "Form used"
+        <Choice
+          options={options.forms(register.language, "None")}
+          chosen={@draft.used.form}
+          on.choose={@draft.used.form = value}
+        />
+      </label>
+      <label>
+        "Name used"
+        <Choice
+          options={options.names(names_for(@draft), line.language, "None")}
+          chosen={@draft.used.name}
+          on.choose={@draft.used.name = value}
+        />
+      </label>
+    </div>
+    <label>
+      <input type="checkbox" checked={edit @draft.is_deliberate}/>"It breaks the pattern on purpose"
+    </label>
+    <p class="alert verdict" role="status">
+      if @at is none or @tidied.used == Address {} or @tidied.speaker == @tidied.listener {
+        "It's checked against the guide as you type."
+      } else {
+        <VerdictMark verdict={checking.verdict(register.series, @tidied)}/>
+        " {checking.remark(register.series, @tidied)}"
+      }
+    </p>
+  </Editor>
+}

@@ -1,0 +1,67 @@
+import test_tabs { css, open_tab }
+
+with test_tabs
+
+const figures = css(".stats dd")
+const live_verdict = css(".verdict")
+
+test "the sample's mistakes are found and explained" {
+  tab = open_tab("/?show=subtitles")
+  expect tab.texts(figures) == ["15", "12", "3", "0"]
+  expect tab.texts(css("tr:has(.danger) .cue")) == ["E1 12:48", "E2 15:12", "E4 09:30"]
+  expect tab.texts(css(".remark")) == [
+    "The guide says vous, Mère.",
+    "The audience doesn't know the name Anton yet.",
+    "The guide says vous.",
+  ]
+  tab.type("Language", "German")
+  expect tab.texts(figures) == ["4", "3", "1", "0"]
+  expect tab.texts(css(".remark")) == ["The guide says Sie, Komtesse."]
+}
+
+test "a subtitle is read and checked as it's typed" {
+  tab = open_tab("/?show=subtitles")
+  tab.click("Log a subtitle")
+  tab.click("Save")
+  expect tab.is_visible("Choose a form, a name or both.")
+  tab.type("Text in French", "Je t’attendais, Félix.")
+  expect tab.texts(live_verdict) == ["Agrees That's what the guide says."]
+  tab.type("Time", "2:10")
+  expect tab.is_visible("The quarrel")
+  expect tab.texts(live_verdict) == ["Wrong form The guide says vous, Félix."]
+  tab.click("It breaks the pattern on purpose")
+  tab.click("Save")
+  expect tab.texts(figures) == ["16", "12", "3", "0"]
+  expect tab.texts(css("tbody tr:nth-child(12) .cue")) == ["E4 02:10"]
+    and tab.is_visible("On purpose")
+}
+
+test "mending the text mends the verdict" {
+  tab = open_tab("/?show=subtitles")
+  tab.click("Edit E2 15:12")
+  tab.type("Text in French", "Mon trésor, tu vas prendre froid.")
+  tab.click("Save")
+  expect tab.texts(figures) == ["15", "13", "2", "0"]
+  expect tab.is_visible("tu mon trésor")
+}
+
+test "a form that's picked by hand stays, and a name doesn't follow a new listener" {
+  tab = open_tab("/?show=subtitles")
+  tab.click("Log a subtitle")
+  tab.type("Form used", "vous")
+  tab.type("Name used", "Félix")
+  tab.type("Text in French", "Entrez.")
+  expect tab.texts(live_verdict) == ["Wrong form The guide says tu, Félix."]
+  tab.type("Listener", "Inspector Roux")
+  expect tab.texts(live_verdict) == ["Agrees That's what the guide says."]
+  tab.type("Time", "later")
+  tab.click("Save")
+  expect tab.is_visible("Write the time as minutes and seconds, such as 12:30.")
+}
+
+test "a subtitle can be removed" {
+  tab = open_tab("/?show=subtitles")
+  tab.click("Edit E4 09:30")
+  tab.click("Remove")
+  expect tab.texts(figures) == ["14", "12", "2", "0"]
+}

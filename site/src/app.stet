@@ -11,12 +11,14 @@ import ./screens/cast { Cast }
 import ./screens/lookup { Lookup }
 import ./screens/scenes { Scenes }
 import ./screens/subtitles { Subtitles }
+import ./screens/timeline { Timeline }
 
 // The screen is in the query string, so the page works in any folder of any static host.
 const config = site.Config { base: "./" }
 
 table Screen | label: Str {
   lookup     | "Look up"
+  timeline   | "Timeline"
   subtitles  | "Subtitles"
   cast       | "Cast"
   scenes     | "Scenes"
@@ -25,6 +27,7 @@ table Screen | label: Str {
 fn Screen.icon(self) -> icons.Drawing {
   match self {
     :lookup => icons.messages_square
+    :timeline => icons.chart_no_axes_gantt
     :subtitles => icons.list_checks
     :cast => icons.users
     :scenes => icons.clapperboard
@@ -67,6 +70,7 @@ view Page(show: Screen = :lookup) at "/" {
     <main class="flow">
       match show {
         :lookup => <Lookup/>
+        :timeline => <Timeline/>
         :subtitles => <Subtitles/>
         :cast => <Cast/>
         :scenes => <Scenes/>

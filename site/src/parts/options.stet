@@ -1,6 +1,7 @@
 // The options of the selects that several screens and forms have.
 import ../rules/series {
-  EpisodeId, FormId, Language, LanguageId, Name, NameId, PersonId, Reveal, SceneId, Series, Since,
+  EpisodeId, FormId, Language, LanguageId, Name, NameId, Party, PersonId, Reveal, SceneId, Series,
+  Since,
 }
 import ../rules/words
 import ./choice { Option }
@@ -68,5 +69,16 @@ pub fn names(offered: [Name], language: LanguageId, without: Str) -> List<Option
     found.push(Option { value: name.id, label: name.spelled_in(language) })
   }
 
+  found
+}
+
+pub fn parties(series: Series) -> List<Option<Party>> {
+  var found: List<Option<Party>> = people(series)
+    .map(it => Option { value: :person(it.value), label: it.label, heading: it.heading })
+  for group in series.groups {
+    found.push(Option { value: :group(group.id), label: group.label, heading: "Groups" })
+  }
+
+  found.push(Option { value: :anyone, label: "Anyone", heading: "Groups" })
   found
 }

@@ -38,3 +38,9 @@ dialog.editor fieldset > small { color: var(--muted-foreground) }
 .field { display: grid; gap: 0.35rem }
 .field small { color: var(--muted-foreground) }
 .alert.verdict { display: block; min-height: 3rem; margin: 0 }
+
+section.another-look { display: block; padding: 0.7rem 1rem 0.4rem; border: 1px solid var(--primary-text); border-radius: var(--radius); background: light-dark(#fffaee, #231e14) }
+.another-look > header { display: flex; align-items: center; justify-content: space-between; gap: 1rem; margin: 0 0 0.4rem }
+.another-look h2 { margin: 0; font-size: 1.15rem }
+.another-look ul { max-height: 28dvh; margin: 0; padding: 0; overflow-y: auto; list-style: none }
+.badge.waiting { margin-inline-start: auto }

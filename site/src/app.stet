@@ -1,5 +1,6 @@
 // The frame of the page: its screens, and the controls that are on all of them.
 import icons { Icon }
+import router
 import site
 import widgets/dialog
 import widgets/shortcuts { Command }
@@ -48,8 +49,28 @@ fn take_step(step: Step) {
   }
 }
 
+live waiting = register.awaiting_a_look.size
+
+action offer_review() {
+  overlap if running
+
+  notice = "{@waiting.with_noun("subtitle needs", "subtitles need")} another look."
+  if await toasts.show_with_button(notice, "Review", kind: :warning) {
+    router.push("?show=subtitles")
+  }
+}
+
 view Page(show: Screen = :lookup) at "/" {
   var listener = shortcuts.Listener()
+  var last_waiting = @waiting
+
+  // An edit on a screen that doesn't list subtitles can still affect them.
+  task watch_subtitles {
+    restart on @waiting
+
+    if @waiting > @last_waiting and show is not :timeline | :subtitles { offer_review() }
+    @last_waiting = @waiting
+  }
 
   <title>"{show.label} · Who Calls Whom What"</title>
   <div
@@ -62,6 +83,11 @@ view Page(show: Screen = :lookup) at "/" {
         for screen in Screen.all {
           <a href="?show={screen.name}" aria-current={if screen == show { "page" }}>
             <Icon name={screen.icon()}/>{screen.label}
+            if screen == :subtitles and @waiting > 0 {
+              <span class="badge warning waiting">
+                {@waiting}<span class="sr-only">" for another look"</span>
+              </span>
+            }
           </a>
         }
       </nav>

@@ -2,6 +2,8 @@
 import json
 import storage
 import extra/undo
+import widgets/toasts
+import ./rules/checking
 import ./rules/edits { Edit }
 import ./rules/series { LanguageId, Series }
 import ./rules/soundness { Fault }
@@ -16,10 +18,14 @@ var history = undo.History<Series>.new(max_steps: 50)
 live store =
   storage.slot("series", sample_series, from_text: read_saved, on.outside_change: @history.clear())
 
-live chosen_language = storage.slot("language", LanguageId(0))
+live last_language = storage.slot("language", LanguageId(0))
+
+// Each tab keeps to its own language, and a new one starts in the one that was chosen last.
+var chosen_language = @last_language.value
 
 pub live series = @store.value
-pub live language = @series.language(@chosen_language.value) else @series.languages[0]
+pub live language = @series.language(@chosen_language) else @series.languages[0]
+pub live awaiting_a_look = checking.awaiting_a_look(@series)
 pub live can_undo = @history.can_undo()
 pub live can_redo = @history.can_redo()
 
@@ -29,20 +35,27 @@ fn read_saved(text: Str) -> Series? {
   saved
 }
 
-pub fn choose_language(id: LanguageId) { @chosen_language.set(id) }
+pub fn choose_language(id: LanguageId) {
+  @chosen_language = id
+  @last_language.set(id)
+}
 
 // Ids are random, so that a form can have one before it's saved, whatever other tabs are adding.
 pub fn new_id() -> Int { Random.below(1 << 48) }
 
-// Makes an edit as one step for Undo, and returns the series as it was before.
-pub fn make(change: Edit) -> ignorable Series fails Fault {
+// Makes an edit as one step for Undo.
+pub fn make(change: Edit) fails Fault {
   before = @store.change(saved => {
     after = edits.applied(saved, change)
     replace(edit saved, after)
   })
 
-  if before != @series { @history.record(copy before) }
-  before
+  if before != @series { @history.record(before) }
+}
+
+// Makes an edit that has no form in which to show a refusal.
+pub fn attempt(change: Edit, refusal: Str) {
+  make(change) catch fault { toasts.show("{refusal} {fault.message}", kind: :error) }
 }
 
 pub fn go_back() {

@@ -115,7 +115,16 @@ pub fn affected_lines(before: Series, after: Series) -> List<Line> {
   after.lines.filter(line => expected(before, line) != expected(after, line))
 }
 
-pub fn in_airing_order(series: Series, language: LanguageId) -> List<Line> {
-  lines = series.lines.filter(line => line.language == language)
-  lines.sorted_by(line => (words.episode_number(series, line.episode), line.at))
+// The subtitles of every language for which the guide has changed since they were last looked at.
+pub fn awaiting_a_look(series: Series) -> List<Line> {
+  claim every line in series.lines { result.has(line) == (line.seen != expected(series, line)) }
+  claim every line in result { series.lines.has(line) }
+
+  series.lines.filter(line => needs_another_look(series, line))
+}
+
+// One language's share of these subtitles, in the order that they air.
+pub fn in_airing_order(series: Series, lines: [Line], language: LanguageId) -> List<Line> {
+  own = lines.filter(line => line.language == language)
+  own.sorted_by(line => (words.episode_number(series, line.episode), line.at))
 }

@@ -1,6 +1,5 @@
 // The scenes in the order that they air and in the order that they happen, with threads between.
 import extra/sortable { Sortable }
-import widgets/toasts
 import ../forms/episode_form { EpisodeForm }
 import ../forms/scene_form { SceneForm }
 import ../parts/buttons { AddButton, EditButton }
@@ -26,10 +25,7 @@ fn new_scene(episode: EpisodeId) -> Scene {
 fn move_scene(id: SceneId, before: SceneId?) {
   scene = copy register.series.scenes[register.series.scene_time(id) else return]
   placement: Placement = if before is some(next) { :before(next) } else { :last }
-  register.make(:put_scene(scene, placement)) catch fault {
-    toasts.show("{scene.title} can't go there. {fault.message}", kind: :error)
-    return
-  }
+  register.attempt(:put_scene(scene, placement), "{scene.title} can't go there.")
 }
 
 pub view Scenes() {

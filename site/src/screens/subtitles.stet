@@ -2,6 +2,7 @@
 import fields
 import extra/data_table { DataTable }
 import ../forms/line_form { LineForm }
+import ../parts/another_look { AnotherLook }
 import ../parts/buttons { AddButton, EditButton }
 import ../parts/marks { AddressMark, VerdictMark }
 import ../register
@@ -22,7 +23,7 @@ data Row {
 
 Row is fields.Fields
 
-live lines = checking.in_airing_order(register.series, register.language.id)
+live lines = checking.in_airing_order(register.series, register.series.lines, register.language.id)
 live rows = List.filled_by(@lines.size, place => row_for(place, @lines[place]))
 
 fn row_for(place: Int, line: Line) -> Row {
@@ -90,6 +91,7 @@ pub view Subtitles() {
       </AddButton>
     </div>
   </header>
+  <AnotherLook/>
   <dl class="stats">
     <div><dt>"Logged"</dt><dd>{@rows.size.with_commas()}</dd></div>
     <div><dt>"Agree"</dt><dd>{@rows.count(row => row.verdict == :agrees).with_commas()}</dd></div>

@@ -40,6 +40,13 @@ pub fn applied(series: Series, change: Edit) -> Series fails Fault {
   after
 }
 
+// What the series would be with this rule, sound or not, for showing a move before it's made.
+pub fn with_rule(series: Series, rule: Rule) -> Series {
+  var after = copy series
+  put(edit after.rules, rule, it => it.id)
+  after
+}
+
 fn apply(edit series: Series, change: Edit) {
   match change {
     :retitle(title) => series.title = title

@@ -1,4 +1,8 @@
-.chart { max-height: calc(100dvh - 11rem); overflow: auto; border: 1px solid var(--border); border-radius: var(--radius); background: var(--card); isolation: isolate }
+.board { display: flex; flex-direction: column; gap: 0.75rem; max-height: max(26rem, 100dvh - 9.5rem) }
+.board > :global(:not(dialog)) { flex: none; margin: 0 }
+.hint { max-width: none; color: var(--muted-foreground); font-size: 0.85rem }
+
+.board > .chart { flex: 0 1 auto; min-height: 0; overflow: auto; border: 1px solid var(--border); border-radius: var(--radius); background: var(--card); isolation: isolate }
 .lanes { padding-bottom: 0.5rem }
 
 .lanes h2 {
@@ -52,16 +56,22 @@
   display: block;
   max-width: 100%;
   height: 100%;
-  padding: 0 0.5rem;
+  padding: 0 0.15rem 0 0.3rem;
   overflow: hidden;
   border-radius: 6px;
   border-inline-start: 6px solid var(--tone, var(--muted-foreground));
   color: inherit;
-  font-size: 0.82rem;
+  font-size: 0.8rem;
   font-weight: 600;
   text-overflow: ellipsis;
   white-space: nowrap;
+  cursor: grab;
+  user-select: none;
 }
+
+.band button:hover { text-decoration: underline }
+.band.held { z-index: 1; outline: 2px solid var(--tone, var(--foreground)) }
+.band.held button { cursor: grabbing }
 
 @media (max-width: 48rem) {
   .who { flex-basis: 7.5rem; font-size: 0.75rem }

@@ -1,4 +1,4 @@
-import test_tabs { css, open_tab }
+import test_tabs { BrowserTab, css, open_tab }
 
 with test_tabs
 
@@ -28,4 +28,75 @@ test "a new turning point changes one speaker, in one language" {
   expect tab.texts(css(".said")) == ["tu Madame Brandt", "vous Inspecteur"]
   tab.type("Language", "German")
   expect tab.texts(css(".said")) == ["Sie Frau Brandt", "Sie Herr Inspektor"]
+}
+
+const slip = "Felix → Nora: tu, Nora, from On the roof (E2)"
+const cues = css(".another-look .cue")
+
+// Picks up Felix's switch, and holds it over the column with this number, counting from 1.
+fn hold_slip_over(tab: BrowserTab, column: Int) {
+  tab.resize(1440, 900)
+  tab.point_at(slip, 10.0, 10.0)
+  tab.pointer_down()
+  tab.point_at(css("#axis > span:nth-child({column})"), 10.0, 10.0)
+}
+
+test "a drag lists the subtitles that it affects, and they stay listed after the drop" {
+  tab = open_tab("/?show=timeline")
+  hold_slip_over(tab, 11)
+  expect tab.is_visible("From The masked ball (E3), this affects 3 subtitles")
+  expect tab.texts(cues) == ["E2 33:41", "E2 36:10", "E3 01:42"]
+  expect tab.is_disabled("Undo")
+  tab.pointer_up()
+  expect tab.is_visible("3 subtitles need another look") and tab.count(css("dialog.editor")) == 0
+  expect tab.texts(css(".shift"))[0] == "Guide was tu Nora now vous Mademoiselle Keller"
+
+  band = tab.bounding_box("Felix → Nora: tu, Nora, from The masked ball (E3)")
+  expect (band.x - tab.bounding_box(css("#axis > span:nth-child(11)")).x).abs() < 1.0
+  tab.click("Undo")
+  expect tab.count(cues) == 0 and tab.is_visible(slip)
+}
+
+test "Escape calls off a drag" {
+  tab = open_tab("/?show=timeline")
+  hold_slip_over(tab, 11)
+  expect tab.count(cues) == 3
+  tab.press("escape")
+  tab.pointer_up()
+  expect tab.count(cues) == 0 and tab.is_visible(slip) and tab.is_disabled("Undo")
+  expect tab.count(css("dialog.editor")) == 0
+}
+
+test "the arrow keys move a turning point, and moving it back clears the list" {
+  tab = open_tab("/?show=timeline")
+  tab.press_in(slip, "right")
+  expect tab.texts(cues) == ["E2 33:41", "E2 36:10"]
+  tab.press("right")
+  expect tab.count(cues) == 3
+  tab.press("left")
+  tab.press("left")
+  expect tab.count(cues) == 0 and tab.is_focused(slip)
+}
+
+test "a turning point can't land on another in its lane, or leave the story" {
+  tab = open_tab("/?show=timeline")
+  tab.press_in("Nora → Felix: tu, from The last ferry (E4)", "right")
+  expect tab.is_disabled("Undo")
+  tab.press("left")
+  tab.press("left")
+  expect tab.is_visible(
+    "It can't go there. These two already have a turning point there. Edit that one instead."
+  )
+  expect tab.is_focused("Nora → Felix: tu, from The locket (E4)")
+}
+
+test "a turning point can be moved or removed in its form" {
+  tab = open_tab("/?show=timeline")
+  tab.click(slip)
+  tab.type("From", "The station platform (E4)")
+  tab.click("Save")
+  expect tab.texts(cues) == ["E1 01:35", "E4 09:30"]
+  tab.click("Felix → Nora: tu, Nora, from The station platform (E4)")
+  tab.click("Remove")
+  expect tab.texts(cues) == ["E2 33:41", "E2 36:10", "E3 01:42"]
 }

@@ -9,6 +9,7 @@ import widgets/tooltips
 import ./parts/choice { Choice, Option }
 import ./register
 import ./screens/cast { Cast }
+import ./screens/guides { Guides }
 import ./screens/lookup { Lookup }
 import ./screens/scenes { Scenes }
 import ./screens/subtitles { Subtitles }
@@ -20,6 +21,7 @@ const config = site.Config { base: "./" }
 table Screen | label: Str {
   lookup     | "Look up"
   timeline   | "Timeline"
+  guides     | "Guides"
   subtitles  | "Subtitles"
   cast       | "Cast"
   scenes     | "Scenes"
@@ -29,6 +31,7 @@ fn Screen.icon(self) -> icons.Drawing {
   match self {
     :lookup => icons.messages_square
     :timeline => icons.chart_no_axes_gantt
+    :guides => icons.book_open_text
     :subtitles => icons.list_checks
     :cast => icons.users
     :scenes => icons.clapperboard
@@ -97,6 +100,7 @@ view Page(show: Screen = :lookup) at "/" {
       match show {
         :lookup => <Lookup/>
         :timeline => <Timeline/>
+        :guides => <Guides/>
         :subtitles => <Subtitles/>
         :cast => <Cast/>
         :scenes => <Scenes/>

@@ -51,6 +51,7 @@ fn Recorder.add_shared_rules(edit self) {
   @rule(:anyone, :anyone, form: formal, why: "It's 1926, in a grand hotel.")
   @rule(:group(family), :group(family), form: familiar)
   @rule(:anyone, one(:countess), name: :my_lady)
+  @rule(:group(family), one(:countess), name: :mother)
   @rule(:anyone, one(:brandt), name: :mrs_brandt)
   @rule(:anyone, one(:roux), name: :inspector)
   @rule(:anyone, one(:lark), name: :mr_lark)
@@ -74,7 +75,7 @@ fn Recorder.add_shared_rules(edit self) {
 
 fn Recorder.add_french_rules(edit self) {
   (nora, felix, clara) = (one(:nora), one(:felix), one(:clara))
-  @rule(clara, one(:countess), form: formal, name: :mother, why: "She was brought up the old way.")
+  @rule(clara, one(:countess), form: formal, why: "She was brought up the old way.")
   @rule(one(:brandt), :group(staff), form: familiar)
   @rule(felix, nora, at: :roof, form: familiar, name: :nora, why: "It slips out. She lets it pass.")
   @rule(nora, felix, at: :laundry, form: familiar, why: "She returns it the next morning.")
@@ -85,7 +86,6 @@ fn Recorder.add_french_rules(edit self) {
 
 fn Recorder.add_german_rules(edit self) {
   (nora, felix) = (one(:nora), one(:felix))
-  @rule(one(:clara), one(:countess), name: :mother)
   @rule(felix, nora, at: :roof, name: :nora, why: "First names come before du.")
   @rule(felix, nora, at: :laundry, form: familiar, why: "She offers, and he accepts.")
   @rule(nora, felix, at: :laundry, form: familiar, why: "Once it's offered, it isn't taken back.")

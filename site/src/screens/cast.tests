@@ -46,7 +46,7 @@ test "removing a character says what goes with them" {
   tab = open_tab("/?show=cast")
   tab.click("Edit Clara")
   tab.click("Remove")
-  expect tab.is_visible("That also removes 1 disguise, 3 names, 11 turning points and 5 subtitles.")
+  expect tab.is_visible("That also removes 1 disguise, 3 names, 10 turning points and 5 subtitles.")
   tab.click("Remove it all")
   expect tab.texts(css(".people h3"))
     == ["Nora", "Felix", "The Countess", "Mrs Brandt", "Inspector Roux"]

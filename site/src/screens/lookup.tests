@@ -26,7 +26,7 @@ test "a flashback in the last episode goes back to how they spoke then" {
 test "a secret name shows only from the episode that reveals it" {
   tab = open_tab("/")
   tab.click("The nursery, 1904")
-  expect tab.texts(css(".said")) == ["tu mon trésor", "tu Madame la Comtesse"]
+  expect tab.texts(css(".said")) == ["tu mon trésor", "tu Mère"]
   expect tab.is_visible("Another name is held back until episode 4.")
   expect not tab.screen().contains("Anton")
   tab.click("The locket")

@@ -1,0 +1,106 @@
+// What an episode's translator is told. It's made from the advice, and never straight from a rule,
+// so that it can't repeat a name that the advice has held back.
+import ./address { Exchange, advice, is_revealed }
+import ./chronology { Airing }
+import ./explaining
+import ./identity { can_meet }
+import ./series { Address, EpisodeId, LanguageId, Name, PersonId, Series }
+import ./spotting
+
+pub data Guide { episode: EpisodeId, language: LanguageId, scenes: List<SceneGuide> }
+pub data SceneGuide { airing: Airing, entries: List<Entry> }
+
+// `was` is how the speaker put it when these two were last on screen together, if that differs.
+pub data Entry { exchange: Exchange, address: Address, was: Address?, notes: List<Text> }
+
+// The entry is the advice for its two people, in this scene and this language.
+spec fn is_faithful(series: Series, language: LanguageId, time: Size, entry: Entry) -> Bool {
+  entry.exchange.language == language
+    and entry.exchange.time == time
+    and entry.address == advice(series, entry.exchange)
+}
+
+spec fn is_spoiler_free(series: Series, episode: EpisodeId, said: Address) -> Bool {
+  said.name is not some(id)
+    or (series.name(id) is some(name) and is_revealed(series, name, episode))
+}
+
+pub fn guide(series: Series, language: LanguageId, episode: EpisodeId) -> Guide {
+  claim every scene in result.scenes {
+    every entry in scene.entries {
+      is_faithful(series, language, scene.airing.time, entry)
+        and is_spoiler_free(series, episode, entry.address)
+    }
+  }
+
+  aired = chronology.airings(series)
+  var scenes = List<SceneGuide>()
+  for at, airing in aired {
+    scene = series.scenes[airing.time]
+    if scene.episode != episode { continue }
+    entries = pairs(series, scene.cast).map(((speaker, listener)) => {
+      entry(series, Exchange { language, time: airing.time, speaker, listener }, aired[..at])
+    })
+
+    scenes.push(SceneGuide { airing, entries })
+  }
+
+  Guide { episode, language, scenes }
+}
+
+// Everyone with everyone else, each followed by the reply.
+fn pairs(series: Series, cast: [PersonId]) -> List<(PersonId, PersonId)> {
+  var found = List<(PersonId, PersonId)>()
+  for at, one in cast {
+    for other in cast[at + 1..] {
+      if can_meet(series, one, other) { found.extend([(one, other), (other, one)]) }
+    }
+  }
+
+  found
+}
+
+fn entry(series: Series, exchange: Exchange, earlier: [Airing]) -> Entry {
+  claim result.exchange == exchange and result.address == advice(series, exchange)
+
+  explained = explaining.explain(series, exchange)
+  last_time = last_address(series, exchange, earlier)
+  Entry {
+    exchange,
+    address: explained.address,
+    was: if last_time == explained.address { none } else { last_time },
+    notes: reasons(series, explained) + explained.cautions,
+  }
+}
+
+// A flashback is compared with the present, but the present isn't compared with a flashback.
+fn last_address(series: Series, exchange: Exchange, earlier: [Airing]) -> Address? {
+  meeting = try earlier.last_where(airing => {
+    airing.tense == :present
+      and airing.scene.cast.has(exchange.speaker)
+      and airing.scene.cast.has(exchange.listener)
+  })
+
+  advice(series, Exchange { ..exchange, time: meeting.time })
+}
+
+// The editor's reasons for the turning points in this very scene, unless they let a secret out.
+fn reasons(series: Series, explained: explaining.Explained) -> List<Text> {
+  scene = series.scenes[explained.exchange.time]
+  secrets = series.names.filter(name => not is_revealed(series, name, scene.episode))
+  var found = List<Text>()
+  for rule in [explained.form_rule, explained.name_rule].filter_map(rule => rule) {
+    if rule.since != :scene(scene.id) or rule.why.is_empty() or found.has(rule.why) { continue }
+    if not secrets.any(name => is_named_in(rule.why, name)) { found.push(rule.why) }
+  }
+
+  found
+}
+
+fn is_named_in(text: Str, name: Name) -> Bool {
+  spotting.mentions(text, name.text) or name.spellings.any((_, it) => spotting.mentions(text, it))
+}
+
+pub fn names_revealed(series: Series, episode: EpisodeId) -> List<Name> {
+  series.names.filter(name => name.revealed == :episode(episode))
+}

@@ -1,0 +1,42 @@
+// A guide as plain text, to send to a translator.
+import ./guide { Entry, Guide, SceneGuide }
+import ./series { Name, LanguageId, Series }
+import ./timecode
+import ./words
+
+pub fn heading(series: Series, written: Guide) -> Text {
+  "{series.title}: forms of address in {series.language(written.language)?.name else ""}"
+}
+
+pub fn revelation(series: Series, language: LanguageId, name: Name) -> Text {
+  "This episode reveals that {words.party(series, name.owner)} can be called {name.spelled_in(language)}."
+}
+
+pub fn text(series: Series, written: Guide) -> Text {
+  var lines: List<Text> = [heading(series, written), words.episode(series, written.episode)]
+  for name in guide.names_revealed(series, written.episode) {
+    lines.push(revelation(series, written.language, name))
+  }
+
+  for scene in written.scenes {
+    lines.push("\n{scene_heading(scene)}")
+    for entry in scene.entries { lines.append(entry_lines(series, entry)) }
+  }
+
+  lines.join("\n") + "\n"
+}
+
+fn scene_heading(scene: SceneGuide) -> Text {
+  title = "{timecode.show(scene.airing.scene.starts)}  {scene.airing.scene.title}"
+  if scene.airing.tense == :present { title } else { "{title} [{scene.airing.tense.label}]" }
+}
+
+fn entry_lines(series: Series, entry: Entry) -> List<Text> {
+  asked = entry.exchange
+  var line = "  {words.pair(series, asked.speaker, asked.listener)}: {words.address(series, asked.language, entry.address)}"
+  if entry.was is some(was) {
+    line.add(" (last time: {words.address(series, asked.language, was)})")
+  }
+
+  [line] + entry.notes.map(note => "      {note}")
+}

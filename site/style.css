@@ -44,3 +44,4 @@ section.another-look { display: block; padding: 0.7rem 1rem 0.4rem; border: 1px 
 .another-look h2 { margin: 0; font-size: 1.15rem }
 .another-look ul { max-height: 28dvh; margin: 0; padding: 0; overflow-y: auto; list-style: none }
 .badge.waiting { padding-inline: 0.45em; border-radius: 1em; background: var(--subtitle-yellow); color: var(--screen-black); font-weight: 700 }
+.form-row > input.long { flex-grow: 2.2 }

@@ -12,6 +12,7 @@ import ./screens/cast { Cast }
 import ./screens/guides { Guides }
 import ./screens/lookup { Lookup }
 import ./screens/scenes { Scenes }
+import ./screens/settings { Settings }
 import ./screens/subtitles { Subtitles }
 import ./screens/timeline { Timeline }
 
@@ -25,6 +26,7 @@ table Screen | label: Str {
   subtitles  | "Subtitles"
   cast       | "Cast"
   scenes     | "Scenes"
+  series     | "Series"
 }
 
 fn Screen.icon(self) -> icons.Drawing {
@@ -35,6 +37,7 @@ fn Screen.icon(self) -> icons.Drawing {
     :subtitles => icons.list_checks
     :cast => icons.users
     :scenes => icons.clapperboard
+    :series => icons.settings
   }
 }
 
@@ -97,6 +100,11 @@ view Page(show: Screen = :lookup) at "/" {
       <Tools/>
     </header>
     <main class="flow">
+      if register.is_unreadable {
+        <p class="alert danger" role="alert">
+          "The series that's saved in this browser can't be read, so this is the sample. If you have its file, open that under Series."
+        </p>
+      }
       match show {
         :lookup => <Lookup/>
         :timeline => <Timeline/>
@@ -104,6 +112,7 @@ view Page(show: Screen = :lookup) at "/" {
         :subtitles => <Subtitles/>
         :cast => <Cast/>
         :scenes => <Scenes/>
+        :series => <Settings/>
       }
     </main>
     <dialog.ConfirmDialog/>

@@ -14,3 +14,42 @@ test "two tabs can work in different languages" {
   second.type("Language", "German")
   expect first.texts(css(".said")) == ["tu Nora", "vous Félix"]
 }
+
+test "a series can be built from nothing, and each empty screen says what it needs" {
+  tab = open_tab("/")
+  tab.click("Start your own")
+  tab.click("Start a new series")
+  tab.type("Title", "Canal Street")
+  tab.type("Start from", "Dutch")
+  tab.click("Save")
+  for screen in ["Look up", "Timeline", "Guides", "Scenes", "Cast"] {
+    tab.click(screen)
+    expect tab.count(css("main .empty")) == 1
+  }
+
+  for name in ["Anke", "Bram"] {
+    tab.click("Add character")
+    tab.type("Working name", name)
+    tab.click("Save")
+  }
+
+  tab.click("Subtitles")
+  expect tab.is_disabled("Log a subtitle")
+  tab.click("Scenes")
+  tab.click("Add episode")
+  tab.click("Save")
+  tab.click("Add a scene to Episode 1")
+  tab.type("Title", "The bridge")
+  tab.click("Save")
+  tab.click("Timeline")
+  tab.click("Add turning point")
+  tab.type("Form", "u")
+  tab.click("Save")
+  tab.click("Subtitles")
+  tab.click("Log a subtitle")
+  tab.type("Text in Dutch", "Is dit jouw fiets?")
+  tab.click("Save")
+  expect tab.texts(css(".remark")) == ["The guide says u."]
+  tab.click("Look up")
+  expect tab.texts(css(".said")) == ["u", "no rule"]
+}

@@ -1,15 +1,15 @@
 // The series that's open, which is saved in the browser, and the language that's being worked on.
-import json
 import storage
 import extra/undo
 import widgets/toasts
 import ./rules/checking
 import ./rules/edits { Edit }
 import ./rules/series { LanguageId, Series }
+import ./rules/series_file
 import ./rules/soundness { Fault }
 import ./sample/sample
 
-const sample_series = sample.hotel_meridian()
+pub const sample_series = sample.hotel_meridian()
 
 // Each step holds a whole series.
 var history = undo.History<Series>.new(max_steps: 50)
@@ -26,13 +26,12 @@ var chosen_language = @last_language.value
 pub live series = @store.value
 pub live language = @series.language(@chosen_language) else @series.languages[0]
 pub live awaiting_a_look = checking.awaiting_a_look(@series)
+pub live is_unreadable = @store.is_unreadable
 pub live can_undo = @history.can_undo()
 pub live can_redo = @history.can_redo()
 
 fn read_saved(text: Str) -> Series? {
-  saved = try json.try_decode<Series>(text)
-  soundness.check(saved) catch _ { return none }
-  saved
+  series_file.read(text) catch _ { return none }
 }
 
 pub fn choose_language(id: LanguageId) {

@@ -3,12 +3,17 @@ import icons { Icon }
 import ../register
 import ../rules/checking { Verdict }
 import ../rules/chronology { Tense }
-import ../rules/series { Address, FormId }
+import ../rules/series { Address, Form, FormId }
 import ../rules/words
 
+pub view FormWord(form: Form) {
+  <span class="form" data-tone={form.tone} translate="no">{form.word}</span>
+}
+
+// A form of the language that's being worked on.
 pub view FormMark(form: FormId?) {
   if words.form_of(register.series, register.language.id, form) is some(found) {
-    <span class="form" data-tone={found.tone} translate="no">{found.word}</span>
+    <FormWord form={found}/>
   } else {
     <span class="form">"no rule"</span>
   }

@@ -58,6 +58,9 @@ pub view Lookup() {
         "Pick a scene and two people to see how they speak to each other in {register.language.name}."
       </p>
     </hgroup>
+    if register.series.title == register.sample_series.title {
+      <p class="muted">"This series is made up. " <a href="?show=series">"Start your own"</a></p>
+    }
   </header>
   if @current is some(airing) and pair_in(airing) is some(pair) {
     <Reel time={airing.time}/>

@@ -1,0 +1,18 @@
+// A series as JSON, for the browser's storage and for a file to pass around the team.
+import json
+import ./series { Series }
+import ./soundness
+
+pub data Unreadable { reason: Text }
+
+pub fn write(series: Series) -> Text { json.encode(series) }
+
+pub fn read(text: Str) -> Series fails Unreadable {
+  series = json.try_decode<Series>(text)
+    else fail Unreadable { reason: "It isn't a series that this page saved." }
+  soundness.check(series) catch fault {
+    fail Unreadable { reason: "It's damaged. {fault.message}" }
+  }
+
+  series
+}

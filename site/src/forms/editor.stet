@@ -13,12 +13,13 @@ pub view Editor(
   removal: Edit?,
   is_changed: Bool,
   mistake: Str? = none,
+  heading: Str? = none,
   on.close,
   children: view(),
 ) {
   var problem: Text? = none
 
-  live title = if removal is none { "New {noun}" } else { "Edit {noun}" }
+  live title = heading else if removal is none { "New {noun}" } else { "Edit {noun}" }
 
   fn make(wanted: Edit) {
     register.make(wanted) catch fault {

@@ -3,8 +3,8 @@
 import ./address { Exchange, advice, is_revealed }
 import ./chronology { Airing }
 import ./explaining
-import ./identity { can_meet }
-import ./series { Address, EpisodeId, LanguageId, Name, PersonId, Series }
+import ./identity { pairs }
+import ./series { Address, EpisodeId, LanguageId, Name, Series }
 import ./spotting
 
 pub data Guide { episode: EpisodeId, language: LanguageId, scenes: List<SceneGuide> }
@@ -46,18 +46,6 @@ pub fn guide(series: Series, language: LanguageId, episode: EpisodeId) -> Guide 
   }
 
   Guide { episode, language, scenes }
-}
-
-// Everyone with everyone else, each followed by the reply.
-fn pairs(series: Series, cast: [PersonId]) -> List<(PersonId, PersonId)> {
-  var found = List<(PersonId, PersonId)>()
-  for at, one in cast {
-    for other in cast[at + 1..] {
-      if can_meet(series, one, other) { found.extend([(one, other), (other, one)]) }
-    }
-  }
-
-  found
 }
 
 fn entry(series: Series, exchange: Exchange, earlier: [Airing]) -> Entry {

@@ -58,3 +58,15 @@ pub fn names_heard_by(series: Series, listener: PersonId) -> List<Name> {
   own = names_for(series, :person(listener))
   own + names_for(series, :person(real_self(series, listener))).filter(name => not own.has(name))
 }
+
+// Everyone with everyone else, each followed by the reply.
+pub fn pairs(series: Series, cast: [PersonId]) -> List<(PersonId, PersonId)> {
+  var found = List<(PersonId, PersonId)>()
+  for at, one in cast {
+    for other in cast[at + 1..] {
+      if can_meet(series, one, other) { found.extend([(one, other), (other, one)]) }
+    }
+  }
+
+  found
+}

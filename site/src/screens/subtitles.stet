@@ -1,6 +1,8 @@
 // The subtitles that have been logged in one language, each with its verdict.
 import fields
+import icons { Icon }
 import extra/data_table { DataTable }
+import ../forms/import_form { ImportForm }
 import ../forms/line_form { LineForm }
 import ../parts/another_look { AnotherLook }
 import ../parts/buttons { AddButton, EditButton }
@@ -75,6 +77,7 @@ fn new_line() -> Line? {
 
 pub view Subtitles() {
   var editing: Line? = none
+  var is_importing = false
 
   live can_log = register.series.people.size >= 2 and not register.series.episodes.is_empty()
   live table =
@@ -86,6 +89,9 @@ pub view Subtitles() {
       <p>"What has been written in {register.language.name}, checked against the guide."</p>
     </hgroup>
     <div class="row">
+      <button disabled={not @can_log} on.click={@is_importing = true}>
+        <Icon name={icons.file_up}/>"Check a file"
+      </button>
       <AddButton class="primary" disabled={not @can_log} on.click={@editing = new_line()}>
         "Log a subtitle"
       </AddButton>
@@ -124,6 +130,9 @@ pub view Subtitles() {
       }
     }
   </DataTable>
+  if @is_importing and register.series.episodes.first() is some(first) {
+    <ImportForm key="file" first_episode={first.id} on.close={@is_importing = false}/>
+  }
   if @editing is some(line) {
     <LineForm key={line.id} line={line} on.close={@editing = none}/>
   }

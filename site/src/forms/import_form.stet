@@ -1,0 +1,144 @@
+// The form that reads a subtitle file, and logs the lines for which someone says who is speaking.
+import browser
+import uploads
+import ../parts/choice { Choice, Option }
+import ../parts/marks { VerdictMark }
+import ../parts/options
+import ../register
+import ../rules/checking
+import ../rules/cues { Cue }
+import ../rules/importing
+import ../rules/series { EpisodeId, Line, LineId, PersonId }
+import ../rules/timecode
+import ../rules/words
+import ./editor { Editor }
+
+type Pair = (PersonId, PersonId)
+
+// A cue of the file, with the id that it gets if it's logged.
+data Draft { key id: LineId, cue: Cue, pair: Pair? = none }
+
+fn line_for(episode: EpisodeId, draft: Draft) -> Line? {
+  importing.line_from(
+    register.series,
+    register.language,
+    episode,
+    draft.cue,
+    try draft.pair,
+    draft.id,
+  )
+}
+
+pub view ImportForm(first_episode: EpisodeId, on.close) {
+  var episode = first_episode
+  var found = List<Cue>()
+  var drafts = List<Draft>()
+  var problem: Text? = none
+
+  live lines = @drafts.filter_map(draft => line_for(@episode, draft))
+
+  fn start_over() {
+    wanted = importing.worth_logging(register.series, register.language, @episode, @found)
+    @drafts = wanted.map(cue => Draft { id: LineId(register.new_id()), cue })
+  }
+
+  action read_file(file: File) {
+    restart if running
+
+    text = await Files.read_text(file)
+    @found = cues.read(text else "")
+    @problem = if text is none {
+      "{Files.name(file)} isn't UTF-8 text. Save it as that, and try again."
+    } else if @found.is_empty() {
+      "{Files.name(file)} has no subtitles in SRT or WebVTT form."
+    } else {
+      none
+    }
+
+    start_over()
+  }
+
+  <Editor
+    noun="file"
+    heading="Check a subtitle file in {register.language.name}"
+    change={:put_lines(@lines)}
+    removal={none}
+    is_changed={not @lines.is_empty()}
+    mistake={
+      if @lines.is_empty() {
+        "Choose a file, and say who speaks at least one of its lines."
+      } else {
+        none
+      }
+    }
+    on.close={on.close()}
+  >
+    <div class="form-row">
+      <Choice
+        aria-label="Episode of the file"
+        options={options.episodes(register.series)}
+        chosen={@episode}
+        on.choose={
+          @episode = value
+          start_over()
+        }
+      />
+      <uploads.FileButton
+        accept=".srt,.vtt"
+        multiple={false}
+        on.files={for file in value { read_file(file) }}
+      >
+        "Choose an SRT or VTT file"
+      </uploads.FileButton>
+    </div>
+    if @problem is some(message) { <p class="alert danger" role="alert">{message}</p> }
+    if not @found.is_empty() {
+      <p class="muted summary">
+        "Of {@found.size.with_noun("subtitle", "subtitles")}, {@drafts.size} can be logged for a form or a name. Say who speaks to whom, and Save logs the {@lines.size} that you've done."
+      </p>
+      <ul class="drafts">
+        for at, draft in @drafts row_height 64 {
+          <DraftRow episode={@episode} draft={draft} on.choose={@drafts[at].pair = value}/>
+        }
+      </ul>
+    }
+  </Editor>
+}
+
+view DraftRow(episode: EpisodeId, draft: Draft, on.choose: Pair?) {
+  live time = timecode.show(draft.cue.at)
+  live pairs = importing.pairs_for(register.series, episode, draft.cue)
+
+  <li>
+    <span><time>{@time}</time>" {draft.cue.text}"</span>
+    if @pairs.is_empty() {
+      <small>"No scene with two people is on screen then."</small>
+    } else {
+      <Choice
+        aria-label="Who speaks at {@time}"
+        options={pair_options(@pairs)}
+        chosen={draft.pair}
+        on.choose={on.choose(value)}
+      />
+    }
+    if line_for(episode, draft) is some(line) {
+      <small class="finding">
+        <VerdictMark verdict={checking.verdict(register.series, line)}/>
+        " {checking.remark(register.series, line)}"
+      </small>
+    } else if draft.pair is not none {
+      <small class="finding">
+        "It has no one form, and no name for this listener, so it's left out."
+      </small>
+    }
+  </li>
+}
+
+fn pair_options(pairs: [Pair]) -> List<Option<Pair?>> {
+  var found: List<Option<Pair?>> = [Option { value: none, label: "Leave out" }]
+  for pair in pairs {
+    found.push(Option { value: pair, label: words.pair(register.series, pair.0, pair.1) })
+  }
+
+  found
+}

@@ -1,0 +1,186 @@
+// Random edits to a small series, after which the page's answers are compared with a plain model.
+// The model plays the story from its beginning, and shares none of the code that it checks.
+import ./checking
+import ./edits { Edit }
+import ./guide
+import ./guide_text
+import ./helpers {
+  ann, bob, bobby, brother, cat, crew, episode_two, french, line_at, monk, prince, scene_at, since,
+  small_series, tu, vous,
+}
+import ./series { Address, EpisodeId, Line, LineId, Party, RuleId, Since }
+import ./series_file
+
+type Time = Int where 0 <= it <= 4
+type Who = Int where 0 <= it <= 3
+type Side = Int where 0 <= it <= 5
+type Said = Int where 0 <= it <= 5
+
+type Step =
+  | rule(speaker: Side, listener: Side, from: Time?, said: Said)
+  | move_rule(which: Who, to: Time)
+  | move_scene(which: Time, before: Time)
+  | air_last(which: Who)
+  | log(time: Time, speaker: Who, listener: Who, said: Said)
+
+const people = [ann, bob, cat, monk]
+
+const sides: List<Party> = [
+  :anyone,
+  :group(crew),
+  :person(bob),
+  :person(ann),
+  :person(cat),
+  :person(monk),
+]
+
+const sayings = [
+  Address { form: tu },
+  Address { form: vous },
+  Address { name: prince },
+  Address { form: tu, name: bobby },
+  Address { form: vous, name: prince },
+  Address { name: brother },
+]
+
+fn edit_for(series: Series, step: Step) -> Edit? {
+  match step {
+    :rule(speaker, listener, from, said) => :put_rule(Rule {
+      id: RuleId(series.rules.size),
+      language: french,
+      speaker: sides[speaker],
+      listener: sides[listener],
+      since: from.map(time => since(time)) else :start,
+      form: sayings[said].form,
+      name: sayings[said].name,
+    })
+    :move_rule(which, to) => :put_rule(Rule { ..try series.rules.get(which), since: since(to) })
+    :move_scene(which, before) => :put_scene(series.scenes[which], :before(scene_at(before)))
+    :air_last(which) => :put_episode(try series.episodes.get(which), none)
+    :log(time, speaker, listener, said) => :put_lines([
+      Line {
+        ..line_at(series, time),
+        id: LineId(series.lines.size),
+        speaker: people[speaker],
+        listener: people[listener],
+        used: sayings[said],
+      },
+    ])
+  }
+}
+
+// A step that's refused is skipped, as it would be on the page.
+fn after_step(series: Series, step: Step) -> Series {
+  edits.applied(series, edit_for(series, step) else return series) catch _ { series }
+}
+
+fn after_steps(steps: [Step]) -> Series {
+  var series = small_series()
+  for step in steps { series = after_step(series, step) }
+  series
+}
+
+fn is_prince_known(series: Series, episode: EpisodeId) -> Bool {
+  for aired in series.episodes {
+    if aired.id == episode_two { return true }
+    if aired.id == episode { break }
+  }
+
+  false
+}
+
+// The parties that someone counts as, closest first.
+fn model_parties(person: PersonId, past: [Since]) -> List<Party> {
+  is_crew = person == ann
+    or person == bob
+    or (person == cat and past.has(since(2)) and not past.has(since(4)))
+  if is_crew { [:person(person), :group(crew), :anyone] } else { [:person(person), :anyone] }
+}
+
+// The kinds of rule, from the weakest to the strongest, as README.md lists them.
+table model_level(speaker: Party, listener: Party) -> Int {
+  :anyone    | :anyone    => 0
+  :anyone    | :group(_)  => 1
+  :group(_)  | :anyone    => 1
+  :group(_)  | :group(_)  => 2
+  :anyone    | :person(_) => 3
+  :person(_) | :anyone    => 3
+  :group(_)  | :person(_) => 4
+  :person(_) | :group(_)  => 4
+  :person(_) | :person(_) => 5
+}
+
+fn model_advice(series: Series, time: Size, speaker: PersonId, listener: PersonId) -> Address {
+  var past: List<Since> = [:start]
+  for scene in series.scenes[..time + 1] { past.push(:scene(scene.id)) }
+  is_unmasked = past.has(since(2)) and (speaker == ann or listener == ann)
+  from = if is_unmasked and speaker == monk { bob } else { speaker }
+  to = if is_unmasked and listener == monk { bob } else { listener }
+  var allowed: List<NameId> = if to == monk { [brother] } else if to == bob { [bobby] } else { [] }
+  if to == bob and is_prince_known(series, series.scenes[time].episode) { allowed.push(prince) }
+
+  var said = Address {}
+  for level in 0..=5 {
+    for moment in past {
+      for rule in series.rules {
+        if rule.since != moment or model_level(rule.speaker, rule.listener) != level { continue }
+        if not model_parties(from, past).has(rule.speaker) { continue }
+        if not model_parties(to, past).has(rule.listener) { continue }
+        if rule.form is not none { said.form = rule.form }
+        if rule.name is some(name) and allowed.has(name) { said.name = name }
+      }
+    }
+  }
+
+  said
+}
+
+fn model_expected(series: Series, line: Line) -> Address {
+  time = series.scenes.find_where(
+    scene => scene.episode == line.episode and scene.starts + 5 == line.at
+  ) else panic("each line is five seconds into a scene")
+  var said = model_advice(series, time, line.speaker, line.listener)
+  if line.used.form is none { said.form = none }
+  if line.used.name is none { said.name = none }
+  said
+}
+
+test "the advice agrees with the model" (steps: List<Step>) {
+  series = after_steps(steps)
+  for time in 0..5 {
+    for speaker in people {
+      for listener in people {
+        exchange = Exchange { language: french, time, speaker, listener }
+        expect advice(series, exchange) == model_advice(series, time, speaker, listener)
+      }
+    }
+  }
+}
+
+test "just the subtitles whose answer has changed since they were logged need another look" (
+  steps: List<Step>,
+) {
+  var series = small_series(), when_logged = List<Address>()
+  for step in steps {
+    series = after_step(series, step)
+    for line in series.lines[when_logged.size..] { when_logged.push(model_expected(series, line)) }
+    expect checking.awaiting_a_look(series)
+      == series.lines.filter(line => model_expected(series, line) != when_logged[Int(line.id)])
+  }
+}
+
+test "a guide has every scene and pair of its episode, and no secret" (steps: List<Step>) {
+  series = after_steps(steps)
+  for episode in series.episodes {
+    written = guide.guide(series, french, episode.id)
+    expect written.scenes.size == series.scenes.count(scene => scene.episode == episode.id)
+    expect written.scenes.all(scene => scene.entries.size == 2)
+    expect is_prince_known(series, episode.id)
+      or not guide_text.text(series, written).contains("Prince")
+  }
+}
+
+test "a series reads back from its file" (steps: List<Step>) {
+  series = after_steps(steps)
+  expect series_file.read(series_file.write(series)) == series
+}

@@ -45,3 +45,12 @@ section.another-look { display: block; padding: 0.7rem 1rem 0.4rem; border: 1px 
 .another-look ul { max-height: 28dvh; margin: 0; padding: 0; overflow-y: auto; list-style: none }
 .badge.waiting { padding-inline: 0.45em; border-radius: 1em; background: var(--subtitle-yellow); color: var(--screen-black); font-weight: 700 }
 .form-row > input.long { flex-grow: 2.2 }
+
+@media (max-width: 36rem) {
+  .brand { font-size: 1rem }
+  .form-row { flex-wrap: wrap }
+  .form-row > :is(select, input, label) { flex-basis: 38% }
+  .form-row > select:first-child { flex-basis: 100% }
+  fieldset .form-row { padding-bottom: 0.6rem; border-bottom: 1px solid var(--border) }
+  fieldset .form-row > select:not(:first-child) { flex-basis: 25% }
+}

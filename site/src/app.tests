@@ -53,3 +53,24 @@ test "a series can be built from nothing, and each empty screen says what it nee
   tab.click("Look up")
   expect tab.texts(css(".said")) == ["u", "no rule"]
 }
+
+const screens = ["lookup", "timeline", "guides", "subtitles", "cast", "scenes", "series"]
+
+test "no screen breaks under random use" {
+  set_time_limit(120s)
+  for screen in screens {
+    open_tab("/?show={screen}", browser: screen).run_random_steps(25)
+  }
+}
+
+test "every screen fits a phone" {
+  set_time_limit(120s)
+  tab = open_tab("/")
+  tab.resize(360, 740)
+  for screen in screens {
+    tab.visit("/?show={screen}")
+    expect not tab.overflows_horizontally(css("html"))
+    last_link = tab.bounding_box("Series")
+    expect last_link.x + last_link.width <= 360.0
+  }
+}

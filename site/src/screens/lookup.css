@@ -30,7 +30,7 @@
 /* The answer is set like subtitles on a screen, and a flashback gets the usual sepia. */
 section.frame {
   display: grid;
-  grid-template-rows: auto 1fr auto;
+  grid-template: auto 1fr auto / minmax(0, 1fr);
   gap: 1rem;
   min-height: 26rem;
   padding: 1rem;
@@ -45,7 +45,7 @@ section.frame.faded { background: radial-gradient(120% 90% at 50% 0, #5b4526, #1
 .frame header button { align-self: center; color: inherit }
 .frame hgroup p { font-size: 0.85rem }
 .frame footer { display: flex; justify-content: center; align-items: center; gap: 0.6rem }
-.frame footer :global(select) { width: 11rem; min-width: 0 }
+.frame footer :global(select) { flex: 0 1 11rem; width: 0; min-width: 0 }
 
 .answers { display: grid; align-content: center; gap: 1.4rem }
 .answer { display: grid; gap: 0.15rem }

@@ -116,11 +116,7 @@ pub view Timeline() {
           for at, lane in @all_lanes key (lane.speaker, lane.listener) {
             if at == 0 or is_pair(@all_lanes[at - 1]) != is_pair(lane) {
               <h2>
-                if is_pair(lane) {
-                  "Two people"
-                } else {
-                  "Groups, where two people have no rule of their own"
-                }
+                if is_pair(lane) { "Two people" } else { "Otherwise, by group" }
               </h2>
             }
             <LaneRow lane={lane} drag={@drag} on.open={@editing = value}/>

@@ -39,6 +39,14 @@ pub view PersonForm(person: Person, on.close) {
           on.choose={@draft.wearer = value}
         />
       </label>
+      <label>
+        "The audience learns who it is"
+        <Choice
+          options={options.reveals(register.series)}
+          chosen={@draft.unmasked}
+          on.choose={@draft.unmasked = value}
+        />
+      </label>
       <Insights wearer={wearer} insights={edit @draft.insights}/>
     }
   </Editor>

@@ -1,6 +1,8 @@
 // How one person addresses another at a point of the story. Every screen gets its answer here.
 import ./identity { covers, seen_as }
-import ./series { Address, EpisodeId, LanguageId, Name, NameId, Party, PersonId, Rule, Series }
+import ./series {
+  Address, EpisodeId, LanguageId, Name, NameId, Party, PersonId, Reveal, Rule, Series,
+}
 
 // One person speaking to another in the scene at `time`, each as they appear on screen.
 pub data Exchange { language: LanguageId, time: Size, speaker: PersonId, listener: PersonId }
@@ -19,8 +21,8 @@ pub fn Exchange.true_listener(self, series: Series) -> PersonId {
 }
 
 // This goes by the order of airing. A flashback is no excuse, and nor is a scene set years later.
-pub fn is_revealed(series: Series, name: Name, episode: EpisodeId) -> Bool {
-  match name.revealed {
+pub fn has_aired(series: Series, revelation: Reveal, episode: EpisodeId) -> Bool {
+  match revelation {
     :known => true
     :episode(id) => {
       series.episode_place(id) is some(revealed)
@@ -29,6 +31,23 @@ pub fn is_revealed(series: Series, name: Name, episode: EpisodeId) -> Bool {
     }
     :not_yet => false
   }
+}
+
+pub fn is_revealed(series: Series, name: Name, episode: EpisodeId) -> Bool {
+  has_aired(series, name.revealed, episode)
+}
+
+// Whether this is a disguise whose wearer the audience doesn't know yet.
+pub fn is_mystery(series: Series, id: PersonId, episode: EpisodeId) -> Bool {
+  series.person(id) is some(person) and not has_aired(series, person.unmasked, episode)
+}
+
+// A speaker who is in on a disguise still mustn't be given a name that would let the audience in.
+fn addressee(series: Series, exchange: Exchange, question: Question) -> PersonId {
+  is_kept_up = question == :name
+    and series.scenes.get(exchange.time) is some(scene)
+    and is_mystery(series, exchange.listener, scene.episode)
+  if is_kept_up { exchange.listener } else { exchange.true_listener(series) }
 }
 
 // The weights make a rule that names one person beat any rule that names none.
@@ -47,25 +66,24 @@ pub fn beats(series: Series, rule: Rule, other: Rule) -> Bool {
 }
 
 // Whether a rule is about these two people, and has begun.
-pub fn is_in_force(series: Series, rule: Rule, exchange: Exchange) -> Bool {
+fn is_in_force(series: Series, rule: Rule, exchange: Exchange, question: Question) -> Bool {
   rule.language == exchange.language
     and covers(series, rule.speaker, exchange.true_speaker(series), exchange.time)
-    and covers(series, rule.listener, exchange.true_listener(series), exchange.time)
+    and covers(series, rule.listener, addressee(series, exchange, question), exchange.time)
     and series.time_of(rule.since) <= exchange.time
 }
 
-fn can_offer(series: Series, id: NameId, exchange: Exchange, must_be_revealed: Bool) -> Bool {
+fn can_offer(series: Series, id: NameId, exchange: Exchange, question: Question) -> Bool {
   name = series.name(id) else return false
   scene = series.scenes.get(exchange.time) else return false
-  covers(series, name.owner, exchange.true_listener(series), exchange.time)
-    and (not must_be_revealed or is_revealed(series, name, scene.episode))
+  covers(series, name.owner, addressee(series, exchange, question), exchange.time)
+    and (question == :story_name or is_revealed(series, name, scene.episode))
 }
 
 pub fn answers(series: Series, rule: Rule, exchange: Exchange, question: Question) -> Bool {
-  is_in_force(series, rule, exchange) and match question {
+  is_in_force(series, rule, exchange, question) and match question {
     :form => rule.form is not none
-    :name => rule.name is some(id) and can_offer(series, id, exchange, true)
-    :story_name => rule.name is some(id) and can_offer(series, id, exchange, false)
+    :name | :story_name => rule.name is some(id) and can_offer(series, id, exchange, question)
   }
 }
 

@@ -1,5 +1,6 @@
 // Checks logged subtitles against the guide, and finds those that a change has affected.
-import ./address { Exchange, advice, is_revealed }
+import ./address { Exchange, advice, is_mystery, is_revealed }
+import ./identity
 import ./series { Address, LanguageId, Line, Name, Series }
 import ./spotting
 import ./words
@@ -38,9 +39,16 @@ pub fn expected(series: Series, line: Line) -> Address {
 // A secret that the subtitle gives away, whether it's said to its owner or only about them.
 pub fn spoiled_name(series: Series, line: Line) -> read Name? {
   series.names.first_where(name => {
-    not is_revealed(series, name, line.episode)
-      and (line.used.name == name.id or is_let_slip(series, name, line))
+    if is_revealed(series, name, line.episode) { return unmasks(series, name, line) }
+    line.used.name == name.id or is_let_slip(series, name, line)
   })
+}
+
+// The subtitle calls a disguise by its wearer's name, before the audience knows who that is.
+fn unmasks(series: Series, name: Name, line: Line) -> Bool {
+  line.used.name == name.id
+    and is_mystery(series, line.listener, line.episode)
+    and name.owner == :person(identity.real_self(series, line.listener))
 }
 
 // A word that's also a name that the audience knows gives nothing away.
@@ -81,6 +89,10 @@ pub fn remark(series: Series, line: Line) -> Text {
   match verdict(series, line) {
     :spoiler => {
       name = spoiled_name(series, line) else panic("a spoiler has a name")
+      if is_revealed(series, name, line.episode) {
+        return "The audience doesn't know who {words.person(series, line.listener)} is yet."
+      }
+
       "The audience doesn't know the name {name.spelled_in(line.language)} yet."
     }
     :wrong_form | :wrong_name | :deliberate => "The guide says {wanted}."

@@ -67,7 +67,7 @@ test "what's still in use can't be removed" {
   expect applied(series, :remove_name(bobby)) fails Fault.lost_name
   expect applied(series, :remove_scene(scene_at(2))) fails Fault.insight_lost_scene
   expect applied(series, :remove_scene(scene_at(4))) fails Fault.member_lost_scene
-  expect applied(series, :remove_episode(episode_two)) fails Fault.name_lost_episode
+  expect applied(series, :remove_episode(episode_two)) fails Fault.secret_lost_episode
   expect applied(series, :remove_episode(episode_one)) fails Fault.scene_lost_episode
   without_tu = Language { ..series.languages[0], forms: [series.languages[0].forms[1]] }
   expect applied(series, :put_language(without_tu)) fails Fault.lost_form

@@ -1,6 +1,6 @@
 // The advice for an exchange, with the reasons for it and anything that a translator should know.
-import ./address { Exchange, Question, advice, answers, beats, is_revealed, rule_for }
-import ./series { Address, Rule, Series }
+import ./address { Exchange, Question, advice, answers, beats, rule_for }
+import ./series { Address, Reveal, Rule, Series }
 import ./words
 
 pub data Explained {
@@ -31,12 +31,24 @@ pub fn explain(series: Series, exchange: Exchange) -> Explained {
 
 // This goes into translators' guides, so it mustn't say what the name is.
 fn held_back(series: Series, exchange: Exchange) -> Text? {
-  rule = try rule_for(series, exchange, :story_name)
-  name = try series.name(try rule.name)
-  if is_revealed(series, name, series.scenes[exchange.time].episode) { return none }
-  :episode(id) =
-    name.revealed else return "Another name is held back, as no episode reveals it yet."
-  "Another name is held back until episode {words.episode_number(series, id)}."
+  name = try series.name(try rule_for(series, exchange, :story_name)?.name)
+  if advice(series, exchange).name == name.id { return none }
+  var waits: List<Reveal> = [name.revealed]
+  if exchange.true_listener(series) != exchange.listener {
+    waits.push((try series.person(exchange.listener)).unmasked)
+  }
+
+  if waits.has(:not_yet) {
+    return "Another name is held back, as no episode reveals it yet."
+  }
+
+  numbers = waits.filter_map(wait => if wait is :episode(id) {
+    words.episode_number(series, id)
+  } else {
+    none
+  })
+
+  "Another name is held back until episode {try numbers.max()}."
 }
 
 fn unmasking(series: Series, exchange: Exchange) -> Text? {

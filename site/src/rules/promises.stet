@@ -1,7 +1,7 @@
 // The brief's rules, each stated of `advice` and proved for every series. Nothing here runs.
 import ./address { Exchange, advice, is_revealed }
-import ./identity { covers, real_self }
-import ./series { NameId, PersonId, Rule, Series }
+import ./identity { real_self }
+import ./series { EpisodeId, NameId, PersonId, Reveal, Rule, Series }
 
 spec fn is_disguise(series: Series, id: PersonId) -> Bool { real_self(series, id) != id }
 
@@ -101,22 +101,36 @@ pub proof fn a_pair_beats_its_groups_on_name(series: Series, exchange: Exchange,
   claim advice(series, exchange).name == own.name
 }
 
-// A name that's recommended is known from the start, or else the episode that reveals it is this
-// scene's own or airs before it.
-pub proof fn no_name_comes_early(series: Series, exchange: Exchange, id: NameId) {
-  require advice(series, exchange).name == id
-  claim exchange.time < series.scenes.size
-  claim series.name(id) is some(name) and match name.revealed {
+// The audience has known it from the start, or the episode that reveals it is in the series and
+// `episode` doesn't air before that one.
+spec fn is_known_by(series: Series, revelation: Reveal, episode: EpisodeId) -> Bool {
+  match revelation {
     :known => true
     :not_yet => false
-    :episode(episode) => {
+    :episode(id) => {
       any at in 0..series.episodes.size {
-        series.episodes[at].id == episode and every earlier in 0..at {
-          series.episodes[earlier].id != series.scenes[exchange.time].episode
-        }
+        series.episodes[at].id == id
+          and every earlier in 0..at { series.episodes[earlier].id != episode }
       }
     }
   }
+}
+
+// A name is never recommended before the episode that reveals it.
+pub proof fn no_name_comes_early(series: Series, exchange: Exchange, id: NameId) {
+  require advice(series, exchange).name == id
+  claim exchange.time < series.scenes.size
+  claim series.name(id) is some(name)
+    and is_known_by(series, name.revealed, series.scenes[exchange.time].episode)
+}
+
+// Nor is a disguise called by its wearer's name before the episode that unmasks it.
+pub proof fn no_unmasking_comes_early(series: Series, exchange: Exchange, id: NameId) {
+  require is_disguise(series, exchange.listener) and advice(series, exchange).name == id
+  require series.name(id)?.owner == :person(real_self(series, exchange.listener))
+  claim exchange.time < series.scenes.size
+  claim series.person(exchange.listener) is some(disguise)
+    and is_known_by(series, disguise.unmasked, series.scenes[exchange.time].episode)
 }
 
 // Someone who is fooled by a disguise is never told to use a name of the character under it.

@@ -8,7 +8,7 @@ import ./helpers {
   ann, bob, bobby, brother, cat, crew, episode_two, french, line_at, monk, prince, scene_at, since,
   small_series, tu, vous,
 }
-import ./series { Address, EpisodeId, Line, LineId, Party, RuleId, Since }
+import ./series { Address, EpisodeId, Line, LineId, Party, Person, RuleId, Since }
 import ./series_file
 
 type Time = Int where 0 <= it <= 4
@@ -21,6 +21,7 @@ type Step =
   | move_rule(which: Who, to: Time)
   | move_scene(which: Time, before: Time)
   | air_last(which: Who)
+  | keep_monk_secret
   | log(time: Time, speaker: Who, listener: Who, said: Said)
 
 const people = [ann, bob, cat, monk]
@@ -56,6 +57,7 @@ fn edit_for(series: Series, step: Step) -> Edit? {
     })
     :move_rule(which, to) => :put_rule(Rule { ..try series.rules.get(which), since: since(to) })
     :move_scene(which, before) => :put_scene(series.scenes[which], :before(scene_at(before)))
+    :keep_monk_secret => :put_person(Person { ..series.people[3], unmasked: :episode(episode_two) })
     :air_last(which) => :put_episode(try series.episodes.get(which), none)
     :log(time, speaker, listener, said) => :put_lines([
       Line {
@@ -80,7 +82,7 @@ fn after_steps(steps: [Step]) -> Series {
   series
 }
 
-fn is_prince_known(series: Series, episode: EpisodeId) -> Bool {
+fn has_episode_two_aired(series: Series, episode: EpisodeId) -> Bool {
   for aired in series.episodes {
     if aired.id == episode_two { return true }
     if aired.id == episode { break }
@@ -116,8 +118,17 @@ fn model_advice(series: Series, time: Size, speaker: PersonId, listener: PersonI
   is_unmasked = past.has(since(2)) and (speaker == ann or listener == ann)
   from = if is_unmasked and speaker == monk { bob } else { speaker }
   to = if is_unmasked and listener == monk { bob } else { listener }
-  var allowed: List<NameId> = if to == monk { [brother] } else if to == bob { [bobby] } else { [] }
-  if to == bob and is_prince_known(series, series.scenes[time].episode) { allowed.push(prince) }
+  is_out = has_episode_two_aired(series, series.scenes[time].episode)
+  named = if series.people[3].unmasked == :known or is_out { to } else { listener }
+  var allowed: List<NameId> = if named == monk {
+    [brother]
+  } else if named == bob {
+    [bobby]
+  } else {
+    []
+  }
+
+  if named == bob and is_out { allowed.push(prince) }
 
   var said = Address {}
   for level in 0..=5 {
@@ -125,9 +136,15 @@ fn model_advice(series: Series, time: Size, speaker: PersonId, listener: PersonI
       for rule in series.rules {
         if rule.since != moment or model_level(rule.speaker, rule.listener) != level { continue }
         if not model_parties(from, past).has(rule.speaker) { continue }
-        if not model_parties(to, past).has(rule.listener) { continue }
-        if rule.form is not none { said.form = rule.form }
-        if rule.name is some(name) and allowed.has(name) { said.name = name }
+        if rule.form is not none and model_parties(to, past).has(rule.listener) {
+          said.form = rule.form
+        }
+
+        if rule.name is some(name)
+            and allowed.has(name)
+            and model_parties(named, past).has(rule.listener) {
+          said.name = name
+        }
       }
     }
   }
@@ -175,7 +192,7 @@ test "a guide has every scene and pair of its episode, and no secret" (steps: Li
     written = guide.guide(series, french, episode.id)
     expect written.scenes.size == series.scenes.count(scene => scene.episode == episode.id)
     expect written.scenes.all(scene => scene.entries.size == 2)
-    expect is_prince_known(series, episode.id)
+    expect has_episode_two_aired(series, episode.id)
       or not guide_text.text(series, written).contains("Prince")
   }
 }

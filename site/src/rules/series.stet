@@ -37,6 +37,7 @@ pub data Person {
   about: Text = "",
   wearer: PersonId? = none,
   insights: List<Insight> = [],
+  unmasked: Reveal = :known,  // When the audience learns who the wearer is.
 }
 
 // `until` is the first scene in which the person no longer belongs.
@@ -46,7 +47,7 @@ pub data Group { key id: GroupId, label: Text, members: List<Membership> = [] }
 // Who a rule or a name is for.
 pub type Party = person(PersonId) | group(GroupId) | anyone
 
-// When the audience learns a name. It's `not_yet` if no episode so far gives it away.
+// When the audience learns something. It's `not_yet` if no episode so far gives it away.
 pub type Reveal = known | episode(EpisodeId) | not_yet
 
 // Something to call a person, or a title for a whole group. A language uses `text` unless it has a

@@ -1,35 +1,35 @@
 // What has to hold of a series for it to be saved. Every edit and every opened file is checked.
 import unicode
-import ./series { Group, Language, Line, Name, NameId, Person, Rule, Scene, Series, Since }
+import ./series { Group, Language, Line, Name, NameId, Person, Reveal, Rule, Scene, Series, Since }
 
 // Each message has to make sense for a form, for a removal and for a file.
-pub table Fault      | message: Str {
-  repeated_id        | "Two entries have the same id."
-  untitled           | "It needs a title."
-  unnamed            | "It needs a name."
-  name_taken         | "That name is already taken."
-  no_language        | "A series needs at least one language."
-  no_form            | "A language needs at least one form, and each form needs its word."
-  repeated_form      | "Two forms have the same word."
-  bad_disguise       | "A disguise is worn by a character, and seen through by the others."
-  listed_twice       | "Someone is listed twice."
-  leaves_too_soon    | "Someone would leave a group before they had been in it."
-  scenes_collide     | "Another scene of that episode starts at the same time."
-  rules_collide      | "These two already have a turning point there. Edit that one instead."
-  says_nothing       | "Choose a form, a name or both."
-  talks_to_self      | "The speaker and the listener are the same."
-  name_of_another    | "A turning point would use someone else's name."
-  lost_person        | "It refers to a character or a group that isn't in the series."
-  lost_language      | "It refers to a language that isn't in the series."
-  lost_form          | "A turning point or a subtitle would be left without its form."
-  lost_name          | "A turning point or a subtitle would be left without its name."
-  rule_lost_scene    | "A turning point would be left without its scene."
-  member_lost_scene  | "Joining or leaving a group would be left without its scene."
-  insight_lost_scene | "Seeing through a disguise would be left without its scene."
-  scene_lost_episode | "A scene would be left without its episode."
-  line_lost_episode  | "A subtitle would be left without its episode."
-  name_lost_episode  | "A name would be left without the episode that reveals it."
-  gone               | "That has been removed in the meantime."
+pub table Fault       | message: Str {
+  repeated_id         | "Two entries have the same id."
+  untitled            | "It needs a title."
+  unnamed             | "It needs a name."
+  name_taken          | "That name is already taken."
+  no_language         | "A series needs at least one language."
+  no_form             | "A language needs at least one form, and each form needs its word."
+  repeated_form       | "Two forms have the same word."
+  bad_disguise        | "A disguise is worn by a character, and seen through by the others."
+  listed_twice        | "Someone is listed twice."
+  leaves_too_soon     | "Someone would leave a group before they had been in it."
+  scenes_collide      | "Another scene of that episode starts at the same time."
+  rules_collide       | "These two already have a turning point there. Edit that one instead."
+  says_nothing        | "Choose a form, a name or both."
+  talks_to_self       | "The speaker and the listener are the same."
+  name_of_another     | "A turning point would use someone else's name."
+  lost_person         | "It refers to a character or a group that isn't in the series."
+  lost_language       | "It refers to a language that isn't in the series."
+  lost_form           | "A turning point or a subtitle would be left without its form."
+  lost_name           | "A turning point or a subtitle would be left without its name."
+  rule_lost_scene     | "A turning point would be left without its scene."
+  member_lost_scene   | "Joining or leaving a group would be left without its scene."
+  insight_lost_scene  | "Seeing through a disguise would be left without its scene."
+  scene_lost_episode  | "A scene would be left without its episode."
+  line_lost_episode   | "A subtitle would be left without its episode."
+  secret_lost_episode | "A secret would be left without the episode that reveals it."
+  gone                | "That has been removed in the meantime."
 }
 
 // Fails with the first fault that it finds.
@@ -84,8 +84,15 @@ fn check_language(language: Language) {
 
 fn has_place(series: Series, since: Since) -> Bool { series.time_of(since) < series.scenes.size }
 
+fn has_episode(series: Series, revelation: Reveal) -> Bool {
+  revelation is not :episode(id) or series.episode_place(id) is not none
+}
+
 fn check_person(series: Series, person: Person) {
-  wearer = person.wearer else return ensure(person.insights.is_empty(), :bad_disguise)
+  wearer = person.wearer
+    else return ensure(person.insights.is_empty() and person.unmasked == :known, :bad_disguise)
+
+  ensure(has_episode(series, person.unmasked), :secret_lost_episode)
   characters = person.insights.map(insight => insight.who) + [wearer]
   ensure(are_distinct(characters), :listed_twice)
   for id in characters {
@@ -115,10 +122,7 @@ fn check_name(series: Series, name: Name) {
   )
   ensure(series.has_party(name.owner), :lost_person)
   ensure(name.spellings.all((id, _) => series.language(id) is not none), :lost_language)
-  ensure(
-    name.revealed is not :episode(id) or series.episode_place(id) is not none,
-    :name_lost_episode,
-  )
+  ensure(has_episode(series, name.revealed), :secret_lost_episode)
 }
 
 fn check_scene(series: Series, scene: Scene) {

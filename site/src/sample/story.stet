@@ -79,7 +79,7 @@ fn person(role: Role) -> Person {
   plain = Person { id: role.id(), label: role.label, about: role.about }
   if role != :lark { return plain }
   insight = Insight { who: Role.nora.id(), since: Beat.curtain.since() }
-  Person { ..plain, wearer: Role.clara.id(), insights: [insight] }
+  Person { ..plain, wearer: Role.clara.id(), insights: [insight], unmasked: :episode(EpisodeId(3)) }
 }
 
 fn groups() -> List<Group> {

@@ -6,7 +6,7 @@ import ../forms/name_form { NameForm }
 import ../forms/person_form { PersonForm }
 import ../parts/buttons { AddButton, EditButton }
 import ../register
-import ../rules/series { Group, GroupId, Membership, Name, NameId, Party, Person, PersonId }
+import ../rules/series { Group, GroupId, Membership, Name, NameId, Party, Person, PersonId, Reveal }
 import ../rules/words
 
 type Entry = person(Person) | group(Group) | name(Name)
@@ -83,7 +83,7 @@ view PersonCard(person: Person, on.open: Entry) {
     if not person.about.is_empty() { <p class="muted">{person.about}</p> }
     if person.wearer is some(wearer) {
       <p class="secret">
-        "Really {words.person(register.series, wearer)}."
+        "Really {words.person(register.series, wearer)}{audience_knows(person.unmasked)}."
         for insight in person.insights key insight.who {
           " {words.person(register.series, insight.who)} knows from {words.place(register.series, insight.since)}."
         }
@@ -91,6 +91,15 @@ view PersonCard(person: Person, on.open: Entry) {
     }
     <Names owner={:person(person.id)} on.open={on.open(:name(value))}/>
   </li>
+}
+
+fn audience_knows(unmasked: Reveal) -> Text {
+  match unmasked {
+    :known => ""
+    :episode(id) =>
+      ", as the audience learns in episode {words.episode_number(register.series, id)}"
+    :not_yet => ", which the audience doesn't know"
+  }
 }
 
 view GroupCard(group: Group, on.open: Entry) {

@@ -63,7 +63,7 @@ test "once the Countess sees through Mr Lark, she speaks to her daughter" {
   tab.type("Knows from 2", "The masked ball (E3)")
   tab.click("Save")
   expect tab.texts(css(".secret")) == [
-    "Really Clara. Nora knows from Behind the curtain (E3). The Countess knows from The masked ball (E3).",
+    "Really Clara, as the audience learns in episode 3. Nora knows from Behind the curtain (E3). The Countess knows from The masked ball (E3).",
   ]
   tab.click("Look up")
   expect tab.texts(css(".said")) == ["tu Clara", "vous Mère"]
@@ -135,4 +135,20 @@ test "a name that's in use stays, and revealing it sooner puts it in the flashba
   tab.click("Look up")
   tab.click("The nursery, 1904")
   expect tab.texts(css(".said"))[0] == "tu Anton"
+}
+
+test "a disguise keeps its name until the audience is told, even with someone who knows" {
+  tab = open_tab("/?show=cast")
+  tab.click("Edit Mr Lark")
+  tab.type("The audience learns who it is", "Episode 4: The Heir")
+  tab.click("Save")
+  tab.click("Look up")
+  tab.click("Behind the curtain")
+  expect tab.texts(css(".said")) == ["vous Monsieur Lark", "tu Nora"]
+  expect tab.is_visible("Another name is held back until episode 4.")
+  tab.visit("/?show=subtitles")
+  tab.type("Language", "German")
+  tab.click("Edit E3 32:20")
+  tab.type("Text in German", "Sie können mir vertrauen, Komtesse.")
+  expect tab.texts(css(".verdict")) == ["Spoiler The audience doesn't know who Mr Lark is yet."]
 }

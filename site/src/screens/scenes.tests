@@ -62,7 +62,7 @@ test "an episode can be added in the middle, and removed while it's empty" {
   tab.type("Airs", "Before Episode 4: The Heir")
   tab.click("Save")
   expect tab.texts(css(".aired h3"))[3..] == ["Episode 4", "Episode 5: The Heir"]
-  tab.click("Edit Episode 3: Masks")
+  tab.click("Edit Episode 1: The Night Train")
   tab.click("Remove")
   expect tab.is_visible(
     "This episode can't be removed yet. A scene would be left without its episode."

@@ -74,3 +74,12 @@ test "every screen fits a phone" {
     expect last_link.x + last_link.width <= 360.0
   }
 }
+
+test "a change that the browser has no room for isn't passed off as saved" {
+  tab = open_tab("/?show=cast")
+  tab.set_storage_full(true)
+  tab.click("Add character")
+  tab.type("Working name", "The Cook")
+  tab.click("Save")
+  expect tab.is_visible("Your changes couldn't be saved on this device.")
+}

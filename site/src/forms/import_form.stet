@@ -1,5 +1,4 @@
 // The form that reads a subtitle file, and logs the lines for which someone says who is speaking.
-import browser
 import uploads
 import ../parts/choice { Choice, Option }
 import ../parts/marks { VerdictMark }
@@ -73,7 +72,8 @@ pub view ImportForm(first_episode: EpisodeId, on.close) {
     }
     on.close={on.close()}
   >
-    <div class="form-row">
+    // Closing the file chooser sends a `cancel`, which the dialog would take for Escape.
+    <div class="form-row" on.cancel={event.stop_propagation()}>
       <Choice
         aria-label="Episode of the file"
         options={options.episodes(register.series)}

@@ -1,5 +1,4 @@
 // The guide for each episode's translator, to read, print or download.
-import browser
 import icons { Icon }
 import widgets/tabs
 import ../parts/marks { AddressMark, Cautions, TenseMark }
@@ -19,7 +18,7 @@ live written = @episode.map(id => guide.guide(register.series, register.language
 fn download(shown: Guide) {
   number = words.episode_number(register.series, shown.episode)
   name = "{register.series.title} E{number} {register.language.name}.txt"
-  Files.download(File([guide_text.text(register.series, shown)], name))
+  Files.download(Files.from_bytes(name, "text/plain", guide_text.text(register.series, shown)))
 }
 
 pub view Guides() {

@@ -1,5 +1,4 @@
 // The series as a whole: its title, its languages and its file.
-import browser
 import icons { Icon }
 import unicode
 import uploads
@@ -13,7 +12,8 @@ import ../rules/series { Language, LanguageId, Series }
 import ../rules/series_file
 
 fn save_file() {
-  Files.download(File([series_file.write(register.series)], "{register.series.title}.json"))
+  contents = series_file.write(register.series)
+  Files.download(Files.from_bytes("{register.series.title}.json", "application/json", contents))
 }
 
 pub view Settings() {

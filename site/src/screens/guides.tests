@@ -31,3 +31,10 @@ test "no guide before the last has the secret name, on the screen or in its file
     }
   }
 }
+
+test "the present isn't compared with a flashback" {
+  tab = open_tab("/?show=guides")
+  tab.click("Episode 4")
+  expect tab.texts(css(".sheet section:last-of-type li"))[..2]
+    == ["Nora → Felix tu Félix Last time: vous, Félix She forgives him.", "Felix → Nora tu Nora"]
+}

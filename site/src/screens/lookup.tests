@@ -37,6 +37,7 @@ test "each row of the matrix speaks to each column, and a cell picks that pair" 
   tab = open_tab("/")
   expect tab.texts(css(".matrix tbody tr:nth-child(5) td"))
     == ["tu", "tu", "vous", "vous", "", "vous", "vous"]
+  expect tab.texts(css(".matrix .present")) == ["Nora", "Felix", "Nora", "Felix"]
   tab.click("Clara → The Countess: vous")
   expect tab.texts(css(".said")) == ["vous Mère", "tu Clara"]
   tab.type("First person", "The Countess")

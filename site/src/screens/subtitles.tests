@@ -65,3 +65,12 @@ test "a subtitle can be removed" {
   tab.click("Remove")
   expect tab.texts(figures) == ["14", "12", "2", "0"]
 }
+
+test "a subtitle that the guide has no rule for isn't counted as right or wrong" {
+  tab = open_tab("/?show=timeline")
+  tab.click("Anyone → Anyone: vous, from the start")
+  tab.click("Remove")
+  tab.visit("/?show=subtitles")
+  expect tab.texts(figures) == ["15", "8", "2", "5"]
+  expect tab.texts(css(".remark"))[0] == "The guide has nothing to say about the form."
+}

@@ -46,6 +46,8 @@ test "a drag lists the subtitles that it affects, and they stay listed after the
   hold_slip_over(tab, 11)
   expect tab.is_visible("From The masked ball (E3), this affects 3 subtitles")
   expect tab.texts(cues) == ["E2 33:41", "E2 36:10", "E3 01:42"]
+  expect tab.texts(css(".shift"))[1] == "Guide was tu now vous"
+  expect tab.texts(css(".outcome")) == ["Wrong form", "Wrong form", "Wrong form"]
   expect tab.is_disabled("Undo")
   tab.pointer_up()
   expect tab.is_visible("3 subtitles need another look") and tab.count(css("dialog.editor")) == 0
@@ -99,4 +101,16 @@ test "a turning point can be moved or removed in its form" {
   tab.click("Felix → Nora: tu, Nora, from The station platform (E4)")
   tab.click("Remove")
   expect tab.texts(cues) == ["E2 33:41", "E2 36:10", "E3 01:42"]
+}
+
+test "a band is drawn in its form's color, from its scene to the next turning point" {
+  tab = open_tab("/?show=timeline")
+  tab.resize(1440, 900)
+  quarrel = css(".lanes > h2:first-of-type + .lane .band:nth-child(2)")
+  band = tab.bounding_box(quarrel)
+  expect tab.attribute(quarrel, "data-tone") == "formal"
+  expect (band.x - tab.bounding_box(css("#axis > span", showing: "The quarrel")).x).abs() < 1.0
+  expect (
+    band.x + band.width - tab.bounding_box(css("#axis > span", showing: "The last ferry")).x
+  ).abs() < 1.0
 }

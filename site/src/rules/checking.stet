@@ -28,6 +28,10 @@ pub fn expected(series: Series, line: Line) -> Address {
       and (line.used.name is none or result.name == advice(series, exchange).name)
   }
 
+  claim line.used.form is not none or result.form is none
+  claim line.used.name is not none or result.name is none
+  claim exchange_of(series, line) is not none or result == Address {}
+
   exchange = exchange_of(series, line) else return Address {}
   whole = advice(series, exchange)
   Address {

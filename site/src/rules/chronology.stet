@@ -1,5 +1,5 @@
 // Compares the order in which scenes air with the order in which they happen.
-import ./series { EpisodeId, Scene, Series }
+import ./series { Scene, Series }
 
 // This only labels a scene. The advice goes by its place in the story, whatever it's called.
 pub table Tense | label: Str {
@@ -24,10 +24,6 @@ pub fn airings(series: Series) -> List<Airing> {
     time = times[at]
     Airing { time, scene: series.scenes[time], episode_number: keys[time].0 + 1, tense: tenses[at] }
   })
-}
-
-pub fn airings_in(series: Series, episode: EpisodeId) -> List<Airing> {
-  airings(series).filter(airing => airing.scene.episode == episode)
 }
 
 // The present is the longest chain of scenes that air in the order that they happen. Where there's

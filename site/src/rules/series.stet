@@ -153,6 +153,13 @@ pub fn Series.scene_time(self, id: SceneId) -> Int? { @scenes.find_where(scene =
 
 // The start is before every scene, and a scene that isn't in the story never comes.
 pub fn Series.time_of(self, since: Since) -> Int {
+  claim (result < 0) == (since == :start)
+  claim if since is :scene(id) {
+    result <= @scenes.size
+      and (result == @scenes.size or @scenes[result].id == id)
+      and every earlier in 0..result { @scenes[earlier].id != id }
+  }
+
   match since {
     :start => -1
     :scene(id) => @scene_time(id) else @scenes.size

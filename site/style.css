@@ -9,10 +9,25 @@
 }
 
 /* Each tone has one color, from warm for the familiar to cool for the formal. */
-[data-tone="familiar"] { --tone: light-dark(#b23a1c, #ffab8f); --tone-fill: light-dark(#fde0d4, #55261a) }
-[data-tone="neutral"] { --tone: light-dark(#1e6b4c, #8fdcb8); --tone-fill: light-dark(#d7f0e2, #173f30) }
-[data-tone="formal"] { --tone: light-dark(#24558f, #a5c9f7); --tone-fill: light-dark(#dde9f8, #1f3552) }
-[data-tone="reverent"] { --tone: light-dark(#653a9e, #d0b4fa); --tone-fill: light-dark(#eadffa, #3b2859) }
+[data-tone="familiar"] {
+  --tone: light-dark(#b23a1c, #ffab8f);
+  --tone-fill: light-dark(#fde0d4, #55261a);
+}
+
+[data-tone="neutral"] {
+  --tone: light-dark(#1e6b4c, #8fdcb8);
+  --tone-fill: light-dark(#d7f0e2, #173f30);
+}
+
+[data-tone="formal"] {
+  --tone: light-dark(#24558f, #a5c9f7);
+  --tone-fill: light-dark(#dde9f8, #1f3552);
+}
+
+[data-tone="reverent"] {
+  --tone: light-dark(#653a9e, #d0b4fa);
+  --tone-fill: light-dark(#eadffa, #3b2859);
+}
 
 h1 { font-size: 2.1rem }
 h2 { font-family: var(--font-heading); font-size: 1.4rem }
@@ -39,11 +54,33 @@ dialog.editor fieldset > small { color: var(--muted-foreground) }
 .field small { color: var(--muted-foreground) }
 .alert.verdict { display: block; min-height: 3rem; margin: 0 }
 
-section.another-look { display: block; padding: 0.7rem 1rem 0.4rem; border: 1px solid var(--primary-text); border-radius: var(--radius); background: light-dark(#fffaee, #231e14) }
-.another-look > header { display: flex; align-items: center; justify-content: space-between; gap: 1rem; margin: 0 0 0.4rem }
+section.another-look {
+  display: block;
+  padding: 0.7rem 1rem 0.4rem;
+  border: 1px solid var(--primary-text);
+  border-radius: var(--radius);
+  background: light-dark(#fffaee, #231e14);
+}
+
+.another-look > header {
+  display: flex;
+  align-items: center;
+  justify-content: space-between;
+  gap: 1rem;
+  margin: 0 0 0.4rem;
+}
+
 .another-look h2 { margin: 0; font-size: 1.15rem }
 .another-look ul { max-height: 28dvh; margin: 0; padding: 0; overflow-y: auto; list-style: none }
-.badge.waiting { padding-inline: 0.45em; border-radius: 1em; background: var(--subtitle-yellow); color: var(--screen-black); font-weight: 700 }
+
+.badge.waiting {
+  padding-inline: 0.45em;
+  border-radius: 1em;
+  background: var(--subtitle-yellow);
+  color: var(--screen-black);
+  font-weight: 700;
+}
+
 .form-row > input.long { flex-grow: 2.2 }
 
 @media (max-width: 36rem) {

@@ -1,5 +1,15 @@
 .drafts { max-height: 50dvh; margin: 0; padding: 0 3px; overflow-y: auto; list-style: none }
-li { display: grid; grid-template-columns: minmax(0, 1fr) minmax(0, 13rem); align-items: center; gap: 0.2rem 0.75rem; margin: 0; padding: 0.5rem 0; border-top: 1px solid var(--border) }
+
+li {
+  display: grid;
+  grid-template-columns: minmax(0, 1fr) minmax(0, 13rem);
+  align-items: center;
+  gap: 0.2rem 0.75rem;
+  margin: 0;
+  padding: 0.5rem 0;
+  border-top: 1px solid var(--border);
+}
+
 time, small { color: var(--muted-foreground) }
 .finding { grid-column: 1 / -1 }
 

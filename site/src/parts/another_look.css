@@ -1,4 +1,14 @@
-.change { display: grid; grid-template-columns: 5.2rem minmax(0, 1fr) auto auto; align-items: center; gap: 0.2rem 1rem; margin: 0; padding: 0.3rem 0; border-top: 1px solid var(--border); font-size: 0.9rem }
+.change {
+  display: grid;
+  grid-template-columns: 5.2rem minmax(0, 1fr) auto auto;
+  align-items: center;
+  gap: 0.2rem 1rem;
+  margin: 0;
+  padding: 0.3rem 0;
+  border-top: 1px solid var(--border);
+  font-size: 0.9rem;
+}
+
 .cue { font-variant-numeric: tabular-nums; white-space: nowrap }
 .words { display: grid; line-height: 1.3 }
 .outcome { display: flex; align-items: center; justify-content: flex-end; gap: 0.3rem }

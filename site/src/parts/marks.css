@@ -23,4 +23,11 @@
 .tense :global(svg) { width: 0.9em; height: 0.9em }
 
 .caution { margin: 0; color: var(--primary-text); font-size: 0.85rem }
-.caution :global(svg) { display: inline; width: 1em; height: 1em; margin-inline-end: 0.35em; vertical-align: -0.15em }
+
+.caution :global(svg) {
+  display: inline;
+  width: 1em;
+  height: 1em;
+  margin-inline-end: 0.35em;
+  vertical-align: -0.15em;
+}

@@ -22,7 +22,15 @@
   color: var(--subtitle-yellow);
 }
 
-.members { display: grid; gap: 0.25rem; margin: 0; padding: 0; font-size: 0.87rem; list-style: none }
+.members {
+  display: grid;
+  gap: 0.25rem;
+  margin: 0;
+  padding: 0;
+  font-size: 0.87rem;
+  list-style: none;
+}
+
 .members li { margin: 0 }
 
 .names { display: flex; flex-wrap: wrap; gap: 0.35rem; margin-top: auto; padding-top: 0.3rem }

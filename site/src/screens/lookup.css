@@ -4,8 +4,8 @@
 .episode > div { display: flex; gap: 3px }
 
 .reel button {
-  flex: 1 0 4.4rem;
-  width: 4.4rem;
+  flex: 1 0 4.2rem;
+  width: 4.2rem;
   height: 3.6rem;
   padding: 0.3rem 0.35rem;
   overflow: hidden;
@@ -55,13 +55,35 @@ section.frame.faded { background: radial-gradient(120% 90% at 50% 0, #5b4526, #1
 
 table { width: 100%; border-collapse: collapse }
 th, td { height: auto; padding: 2px; border: 0; background: none }
-th { color: var(--muted-foreground); font-size: 0.75rem; font-weight: 400; line-height: 1.2; white-space: normal }
+
+th {
+  color: var(--muted-foreground);
+  font-size: 0.75rem;
+  font-weight: 400;
+  line-height: 1.2;
+  white-space: normal;
+}
+
 tbody th { padding-inline-end: 0.5rem; text-align: end; vertical-align: middle }
 thead th { text-align: center; vertical-align: bottom }
-td :global(.form) { display: grid; place-items: center; height: 2.45rem; padding: 0 0.3rem; font-size: 0.85rem }
+
+td :global(.form) {
+  display: grid;
+  place-items: center;
+  height: 2.45rem;
+  padding: 0 0.3rem;
+  font-size: 0.85rem;
+}
 
 .matrix { overflow: auto; max-height: 70vh }
-.matrix caption { padding: 0 0 0.6rem; color: var(--muted-foreground); font: 400 0.85rem var(--font-sans); text-align: start }
+
+.matrix caption {
+  padding: 0 0 0.6rem;
+  color: var(--muted-foreground);
+  font: 400 0.85rem var(--font-sans);
+  text-align: start;
+}
+
 .matrix thead th { min-width: 3.7rem }
 .matrix th.present { color: var(--foreground); font-weight: 700 }
 .matrix button { display: block; width: 100%; border-radius: 0.4em }

@@ -198,7 +198,7 @@ view Reason(part: Str, rule: Rule) {
 view Matrix(airing: Airing, pair: Pair) {
   <section class="matrix" aria-label="Everyone in this scene">
     <table>
-      <caption>"Everyone at this point of the story. Each row speaks to each column."</caption>
+      <caption>"Each row speaks to each column. Those in the scene are in bold."</caption>
       <thead>
         <tr>
           <td></td>

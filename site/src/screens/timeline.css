@@ -1,8 +1,23 @@
-.board { display: flex; flex-direction: column; gap: 0.75rem; max-height: max(26rem, 100dvh - 9.5rem) }
+.board {
+  display: flex;
+  flex-direction: column;
+  gap: 0.75rem;
+  max-height: max(26rem, 100dvh - 9.5rem);
+}
+
 .board > :global(:not(dialog)) { flex: none; margin: 0 }
 .hint { max-width: none; color: var(--muted-foreground); font-size: 0.85rem }
 
-.board > .chart { flex: 0 1 auto; min-height: 0; overflow: auto; border: 1px solid var(--border); border-radius: var(--radius); background: var(--card); isolation: isolate }
+.board > .chart {
+  flex: 0 1 auto;
+  min-height: 0;
+  overflow: auto;
+  border: 1px solid var(--border);
+  border-radius: var(--radius);
+  background: var(--card);
+  isolation: isolate;
+}
+
 .lanes { padding-bottom: 0.5rem }
 
 .lanes h2 {
@@ -32,9 +47,22 @@
   line-height: 1.1;
 }
 
-.track { position: relative; flex: 1; min-width: 0; min-height: 2.1rem; background-image: linear-gradient(to right, var(--border) 1px, transparent 0) }
+.track {
+  position: relative;
+  flex: 1;
+  min-width: 0;
+  min-height: 2.1rem;
+  background-image: linear-gradient(to right, var(--border) 1px, transparent 0);
+}
 
-.axis { position: sticky; top: 0; z-index: 3; border-bottom: 1px solid var(--border); background: var(--card) }
+.axis {
+  position: sticky;
+  top: 0;
+  z-index: 3;
+  border-bottom: 1px solid var(--border);
+  background: var(--card);
+}
+
 .axis .track { display: flex; background: none }
 
 .axis .track > span {
@@ -50,7 +78,13 @@
 
 .axis b { display: block; color: var(--muted-foreground) }
 
-.band { position: absolute; inset-block: 3px; border-radius: 6px 0 0 6px; background: var(--tone-fill, var(--muted)); color: var(--tone, var(--foreground)) }
+.band {
+  position: absolute;
+  inset-block: 3px;
+  border-radius: 6px 0 0 6px;
+  background: var(--tone-fill, var(--muted));
+  color: var(--tone, var(--foreground));
+}
 
 .band button {
   display: block;

@@ -66,7 +66,9 @@ action offer_review() {
   }
 }
 
-view Page(show: Screen = :lookup) at "/" {
+live show = Screen.from_name(router.query("show") else "") else :lookup
+
+view Page() {
   var listener = shortcuts.Listener()
   var last_waiting = @waiting
 
@@ -74,11 +76,11 @@ view Page(show: Screen = :lookup) at "/" {
   task watch_subtitles {
     restart on @waiting
 
-    if @waiting > @last_waiting and show is not :timeline | :subtitles { offer_review() }
+    if @waiting > @last_waiting and @show is not :timeline | :subtitles { offer_review() }
     @last_waiting = @waiting
   }
 
-  <title>"{show.label} · Who Calls Whom What"</title>
+  <title>"{@show.label} · Who Calls Whom What"</title>
   <div
     class="shell side"
     on.keydown={if @listener.press(event, commands) is some(step) { take_step(step) }}
@@ -87,7 +89,7 @@ view Page(show: Screen = :lookup) at "/" {
       <a class="brand" href="?show=lookup"><Icon name={icons.captions}/>"Who Calls Whom What"</a>
       <nav aria-label="Screens">
         for screen in Screen.all {
-          <a href="?show={screen.name}" aria-current={if screen == show { "page" }}>
+          <a href="?show={screen.name}" aria-current={if screen == @show { "page" }}>
             <Icon name={screen.icon()}/>{screen.label}
             if screen == :subtitles and @waiting > 0 {
               <span class="badge warning waiting">
@@ -105,7 +107,7 @@ view Page(show: Screen = :lookup) at "/" {
           "The series that's saved in this browser can't be read, so this is the sample. If you have its file, open that under Series."
         </p>
       }
-      match show {
+      match @show {
         :lookup => <Lookup/>
         :timeline => <Timeline/>
         :guides => <Guides/>

@@ -83,3 +83,13 @@ test "a change that the browser has no room for isn't passed off as saved" {
   tab.click("Save")
   expect tab.is_visible("Your changes couldn't be saved on this device.")
 }
+
+test "the screens work from any path, with Back, and without losing Undo" {
+  tab = open_tab("/index.html?show=series")
+  tab.type("Title of the series", "Grand Hotel")
+  tab.click("Look up")
+  expect tab.address() == "/index.html?show=lookup" and tab.texts(css("h1")) == ["Grand Hotel"]
+  tab.back()
+  tab.click("Undo")
+  expect tab.value("Title of the series") == "Hotel Meridian"
+}

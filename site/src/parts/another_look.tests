@@ -1,8 +1,10 @@
-import test_tabs { css, open_tab }
+import test_tabs { BrowserTab, css, open_tab }
 
 with test_tabs
 
 const cues = css(".another-look .cue")
+const figures = css(".stats dd")
+const outcomes = css(".outcome .badge")
 
 test "a change to the story is announced, and its subtitles wait until they're seen" {
   tab = open_tab("/?show=scenes")
@@ -15,7 +17,7 @@ test "a change to the story is announced, and its subtitles wait until they're s
   expect tab.texts(cues) == ["E2 33:58", "E4 09:30"]
   expect tab.texts(css(".shift"))
     == ["Guide was vous Félix now vous mon trésor", "Guide was vous now tu"]
-  expect tab.texts(css(".outcome .badge")) == ["Wrong name", "Agrees"]
+  expect tab.texts(outcomes) == ["Wrong name", "Agrees"]
   tab.click("Mark E4 09:30 as seen")
   expect tab.texts(cues) == ["E2 33:58"] and tab.texts(css(".waiting")) == ["1 for another look"]
   tab.click("Edit the subtitle at E2 33:58")
@@ -34,4 +36,80 @@ test "subtitles that wait in another language aren't hidden" {
   tab.click("Mark all as seen")
   tab.click("1 in German needs another look")
   expect tab.texts(cues) == ["E3 32:20"]
+}
+
+// Changes a name's French spelling, and goes on to the subtitles that this puts up for a look.
+fn respell(tab: BrowserTab, from: Str, to: Str) {
+  tab.click("Cast")
+  tab.click("Edit the name {from}")
+  tab.type("In French", to)
+  tab.click("Save")
+  tab.click(css(`nav a[href="?show=subtitles"]`))
+}
+
+// The cells of the table's row for "Vous avez le vertige, Félix ?" that say what it uses and how
+// it's judged.
+fn vertigo_row(tab: BrowserTab) -> List<Text> { tab.texts(css("tbody tr:nth-child(7) td"))[3..5] }
+
+test "a respelled name lists its subtitle, which no longer agrees" {
+  tab = open_tab("/")
+  respell(tab, "Félix", "Firmin")
+  expect tab.texts(cues) == ["E2 33:58"]
+  expect tab.texts(css(".shift")) == ["Guide was vous Félix now vous Firmin"]
+  expect tab.texts(outcomes) == ["Wrong name"]
+  expect vertigo_row(tab) == ["vous Félix", "Wrong name The guide says vous, Firmin."]
+  expect tab.texts(figures) == ["15", "11", "4", "0"]
+  tab.type("Language", "German")
+  expect tab.count(cues) == 0
+  tab.type("Language", "French")
+  tab.click("Undo")
+  expect tab.count(cues) == 0 and tab.texts(figures) == ["15", "12", "3", "0"]
+}
+
+test "an old spelling stays wrong when it's seen or saved, until the text is corrected" {
+  tab = open_tab("/")
+  respell(tab, "Félix", "Firmin")
+  tab.click("Mark E2 33:58 as seen")
+  tab.reload()
+  expect tab.count(cues) == 0 and vertigo_row(tab)[1].starts_with("Wrong name")
+  tab.click("Edit E2 33:58")
+  expect tab.texts(css(".verdict")) == ["Wrong name The guide says vous, Firmin."]
+  tab.click("Save")
+  expect vertigo_row(tab)[1].starts_with("Wrong name")
+  tab.click("Edit E2 33:58")
+  tab.type("Text in French", "Vous avez le vertige, Firmin ?")
+  tab.click("Save")
+  expect vertigo_row(tab) == ["vous Firmin", "Agrees"]
+}
+
+test "a form's new word lists the subtitles of its own language" {
+  tab = open_tab("/?show=series")
+  tab.click("Edit German")
+  tab.type("Word 2", "Ihr")
+  tab.click("Save")
+  tab.visit("/?show=subtitles")
+  expect tab.count(cues) == 0
+  tab.type("Language", "German")
+  expect tab.texts(cues) == ["E2 33:41", "E3 32:20"]
+  expect tab.texts(css(".shift"))[0] == "Guide was Sie Nora now Ihr Nora"
+  expect tab.texts(outcomes) == ["Wrong form", "Wrong form"]
+  expect tab.texts(figures) == ["4", "2", "2", "0"]
+}
+
+test "only a language's own spelling counts, and a name that was picked by hand still agrees" {
+  tab = open_tab("/?show=cast")
+  tab.click("Edit the name Mademoiselle Keller")
+  tab.type("What Nora can be called", "Miss Kellner")
+  tab.click("Save")
+  expect tab.count(css(".waiting")) == 0
+  tab.click("Subtitles")
+  tab.click("Log a subtitle")
+  tab.type("Episode", "Episode 2: Room Nineteen")
+  tab.type("Time", "34:10")
+  tab.type("Form used", "vous")
+  tab.type("Name used", "Félix")
+  tab.click("Save")
+  respell(tab, "Félix", "Firmin")
+  expect tab.texts(cues) == ["E2 33:58", "E2 34:10"]
+  expect tab.texts(outcomes) == ["Wrong name", "Agrees"]
 }

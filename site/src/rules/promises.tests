@@ -1,12 +1,12 @@
 // Random edits to a small series, after which the page's answers are compared with a plain model.
 // The model plays the story from its beginning, and shares none of the code that it checks.
-import ./checking
+import ./checking { Verdict }
 import ./edits { Edit }
 import ./guide
 import ./guide_text
 import ./helpers {
-  ann, bob, bobby, brother, cat, crew, episode_two, french, line_at, monk, prince, scene_at, since,
-  small_series, tu, vous,
+  add_rule, ann, bob, bobby, brother, cat, crew, episode_two, french, german, line_at, monk, prince,
+  scene_at, since, small_series, tu, vous,
 }
 import ./series { Address, EpisodeId, Line, LineId, Party, Person, RuleId, Since }
 import ./series_file
@@ -183,6 +183,108 @@ test "just the subtitles whose answer has changed since they were logged need an
     for line in series.lines[when_logged.size..] { when_logged.push(model_expected(series, line)) }
     expect checking.awaiting_a_look(series)
       == series.lines.filter(line => model_expected(series, line) != when_logged[Int(line.id)])
+  }
+}
+
+type Choice = Int where 0 <= it <= 2
+
+// What can happen to the words of the guide and of Ann's subtitles, besides any other step.
+type Revision =
+  | step(Step)
+  | respell(name: Choice, place: Choice, spelling: Choice)
+  | reword(is_formal: Bool, word: Choice)
+  | see(Time)
+  | save(Time, is_deliberate: Bool)
+  | retype(Time, is_blank: Bool)
+
+// A form's word and a name's spelling in French, each of which is empty if there's none.
+fn model_words(series: Series, said: Address) -> (Text, Text) {
+  var form_word = "", spelling = ""
+  for form in series.languages[0].forms {
+    if said.form == form.id { form_word = form.word }
+  }
+
+  for name in series.names {
+    if said.name == name.id { spelling = name.spellings.get(french) else name.text }
+  }
+
+  (form_word, spelling)
+}
+
+fn typed_out(series: Series, line: Line) -> Line {
+  (word, spelling) = model_words(series, line.used)
+  Line { ..line, text: "{word} {spelling}" }
+}
+
+fn edit_of(series: Series, revision: Revision) -> Edit? {
+  match revision {
+    :step(:log(..)) => none
+    :step(step) => edit_for(series, step)
+    :respell(which, place, spelling) => {
+      var name = series.names[which]
+      text = "{["Bobby", "Prince", "Brother"][which]}{["", "o", "a"][spelling]}"
+      if place == 0 { name.text = text } else { name.spellings[[french, german][place - 1]] = text }
+      :put_name(name)
+    }
+    :reword(is_formal, word) => {
+      var language = series.languages[0]
+      language.forms[if is_formal { 1 } else { 0 }].word = ["tu", "vous", "thou"][word]
+      :put_language(language)
+    }
+    :see(at) => :mark_seen([series.lines[at].id])
+    :save(at, is_deliberate) => :put_lines([Line { ..series.lines[at], is_deliberate }])
+    :retype(at, true) => :put_lines([Line { ..series.lines[at], text: "" }])
+    :retype(at, false) => :put_lines([typed_out(series, series.lines[at])])
+  }
+}
+
+fn model_answer(series: Series, line: Line) -> (Address, (Text, Text)) {
+  said = model_expected(series, line)
+  (said, model_words(series, said))
+}
+
+// A text here is blank, or else it's just the words that the subtitle used when it was typed.
+fn model_verdict(series: Series, line: Line) -> Verdict {
+  wanted = model_expected(series, line)
+  (word, spelling) = model_words(series, wanted)
+  is_blank = line.text.is_empty()
+  has_form = line.used.form == wanted.form and (is_blank or line.text.starts_with("{word} "))
+  has_name = line.used.name == wanted.name and (is_blank or line.text.ends_with(" {spelling}"))
+  is_wrong_form = wanted.form is not none and not has_form
+  is_wrong_name = wanted.name is not none and not has_name
+  if line.used == wanted and not is_wrong_form and not is_wrong_name { return :agrees }
+  if line.is_deliberate { return :deliberate }
+  if is_wrong_form { :wrong_form } else if is_wrong_name { :wrong_name } else { :no_rule }
+}
+
+test "subtitles are listed and judged by the guide's words, whatever changes those" (
+  revisions: List<Revision>,
+) {
+  var series = small_series()
+  add_rule(edit series, :anyone, :person(bob), since(1), form: vous, name: bobby)
+  add_rule(edit series, :person(ann), :person(bob), since(3), form: tu)
+  lines = [
+    line_at(series, 0, form: vous, name: bobby),
+    line_at(series, 1, form: vous, name: bobby),
+    line_at(series, 2, name: bobby),
+    line_at(series, 3, form: tu),
+    line_at(series, 4, form: vous, name: bobby),
+  ]
+  series = edits.applied(series, :put_lines(lines.map(line => typed_out(series, line))))
+  var last_seen = series.lines.map(line => model_answer(series, line))
+  for revision in revisions {
+    change = edit_of(series, revision) else continue
+    series = edits.applied(series, change) catch _ { continue }
+    series = series_file.read(series_file.write(series))
+    if revision is :see(at) | :save(at, _) | :retype(at, _) {
+      last_seen[at] = model_answer(series, series.lines[at])
+    }
+
+    waiting = checking.awaiting_a_look(series)
+    for place, line in series.lines {
+      expect waiting.has(line) == (model_answer(series, line) != last_seen[place])
+      expect checking.verdict(series, line) == model_verdict(series, line)
+    }
   }
 }
 

@@ -26,11 +26,12 @@ The series is saved in the browser, which has room for about 5 MB. A team passes
 3. **The closest rule wins.** The order is: two people; a person and a group; a person and anyone; two groups; a group and anyone; anyone and anyone. Among equals, the latest in the story wins. If that's a tie too, the one recorded last wins, and the page points out the clash. The form and the name are settled separately.
 4. **A name is never recommended before the episode that reveals it.** This goes by the order of airing. The best name that's already known is recommended in its place, and the guide says that one is held back.
 5. **A disguise counts as a separate person,** in both directions, until the other one sees through it. Even then, it keeps its own names until the episode that tells the audience who it is.
-6. **A subtitle needs another look** when the guide's answer for it has changed since someone last looked, whichever edit did that. Only the parts that it uses count, so a new name doesn't affect a line that has none. It stays listed until it's saved again, it's marked as seen or the change is taken back.
-7. **A slip can be marked as on purpose, but a spoiler can't.**
-8. **Nothing is left dangling.** A character, a group or a language takes what belongs to it when it's removed, after a question. A scene, an episode, a name or a form that something depends on can't be removed.
+6. **A subtitle needs another look** when the guide's answer for it, or that answer's wording in its language, has changed since someone last looked, whichever edit did that. Only the parts that it uses count, so a new name doesn't affect a line that has none. It stays listed until it's saved again, it's marked as seen or the change is taken back.
+7. **An old spelling doesn't agree.** If a subtitle's text has the form's word or the name's spelling that it was logged with, and lacks today's, it's a Wrong form or a Wrong name until the text is corrected. One whose text never had that wording keeps its verdict, and so does one that the guide has no answer for. A respelling that was made before the page kept track of them isn't noticed.
+8. **A slip can be marked as on purpose, but a spoiler can't.**
+9. **Nothing is left dangling.** A character, a group or a language takes what belongs to it when it's removed, after a question. A scene, an episode, a name or a form that something depends on can't be removed.
 
-The brief left the details of 3 and all of 5, 7 and 8 open, so those are this page's own choices.
+The brief left the details of 3 and all of 5, 8 and 9 open, so those are this page's own choices.
 
 Guides show titles and characters' working names as they were typed, so keep secrets out of those.
 
@@ -44,10 +45,10 @@ These hold for every series. The first five are in [promises.stet](site/src/rule
 - No name is recommended before the episode that reveals it.
 - A disguise is never given its wearer's name by someone whom it fools, or before the episode that unmasks it.
 - Each form and name that a guide recommends is the answer for those two people in that scene, and the name has been revealed by that episode.
-- A subtitle is judged by the scene of its episode that started last, at or before its timecode. It agrees just when it's in a scene, no spoiler was found in it, and it uses what the guide says. One that's logged with a name that hasn't been revealed is always a spoiler.
-- The subtitles that a move affects are exactly those whose answer it changes. Those that need another look are exactly those whose answer differs from the one that's stored with them.
+- A subtitle is judged by the scene of its episode that started last, at or before its timecode. It agrees just when it's in a scene, no spoiler was found in it, and it uses what the guide says, in the guide's words. It never agrees if its text was found to have the wording that it was logged with and to lack the guide's. One that's logged with a name that hasn't been revealed is always a spoiler.
+- The subtitles that a move affects are exactly those whose answer it changes. Those that need another look are exactly those whose answer, or its wording, differs from the one that they remember. No edit changes what a subtitle remembers, apart from saving subtitles, marking them as seen and opening another series.
 
-Rule 8 isn't proved. It's checked on every edit and every file that's opened.
+Rule 9 isn't proved. It's checked on every edit and every file that's opened.
 
 ## What's only tested
 

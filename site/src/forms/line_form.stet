@@ -5,6 +5,7 @@ import ../parts/marks { VerdictMark }
 import ../parts/options
 import ../register
 import ../rules/checking
+import ../rules/edits
 import ../rules/identity
 import ../rules/series { Address, Line, Name, PersonId }
 import ../rules/spotting
@@ -13,8 +14,14 @@ import ./editor { Editor }
 
 fn names_for(line: Line) -> List<Name> { identity.names_heard_by(register.series, line.listener) }
 
+// An old spelling that's left in the text still stands for its form or its name.
 fn spotted(line: Line) -> Address {
-  spotting.address_in(line.text, register.language, names_for(line))
+  names = names_for(line)
+  var found = spotting.address_in(line.text, register.language, names)
+  left = checking.outdated(register.series, line)
+  if left.form is some(form) { found.form = form.id }
+  if left.name is some(name) and names.any(it => it.id == name.id) { found.name = name.id }
+  found
 }
 
 // The form and the name follow the text, but one that was picked by hand stays until the text says
@@ -44,6 +51,7 @@ pub view LineForm(line: Line, on.close) {
 
   live at = timecode.read(@typed_time)
   live tidied = Line { ..@draft, text: unicode.trim(@draft.text), at: @at else line.at }
+  live checked = edits.as_saved(register.series, @tidied)
   live time = register.series.time_on_screen(@tidied.episode, @tidied.at)
 
   fn update(next: Line) { @draft = follow_text(@draft, next) }
@@ -124,8 +132,8 @@ pub view LineForm(line: Line, on.close) {
       if @at is none or @tidied.used == Address {} or @tidied.speaker == @tidied.listener {
         "It's checked against the guide as you type."
       } else {
-        <VerdictMark verdict={checking.verdict(register.series, @tidied)}/>
-        " {checking.remark(register.series, @tidied)}"
+        <VerdictMark verdict={checking.verdict(register.series, @checked)}/>
+        " {checking.remark(register.series, @checked)}"
       }
     </p>
   </Editor>

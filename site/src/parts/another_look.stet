@@ -3,10 +3,10 @@ import icons { Icon }
 import ../forms/line_form { LineForm }
 import ../register
 import ../rules/checking { Verdict }
-import ../rules/series { Address, Line }
+import ../rules/series { Line, Wording }
 import ../rules/words
 import ./buttons { EditButton }
-import ./marks { AddressMark, VerdictMark }
+import ./marks { AddressMark, VerdictMark, WordingMark }
 
 live lines =
   checking.in_airing_order(register.series, register.awaiting_a_look, register.language.id)
@@ -29,8 +29,8 @@ pub view AnotherLook() {
           cue = words.cue(register.series, line)
           <Change
             line={line}
-            was={line.seen}
-            now={checking.expected(register.series, line)}
+            was={checking.seen_wording(register.series, line)}
+            now={checking.expected_wording(register.series, line)}
             verdict={checking.verdict(register.series, line)}
           >
             <EditButton what="the subtitle at {cue}" on.click={@editing = line}/>
@@ -67,7 +67,7 @@ view OtherLanguages() {
 }
 
 // One subtitle, with what the guide said for it and what it says now.
-pub view Change(line: Line, was: Address, now: Address, verdict: Verdict, children: view()) {
+pub view Change(line: Line, was: Wording, now: Wording, verdict: Verdict, children: view()) {
   <li class="change">
     <span class="cue">{words.cue(register.series, line)}</span>
     <span class="words">
@@ -78,9 +78,9 @@ pub view Change(line: Line, was: Address, now: Address, verdict: Verdict, childr
     </span>
     <span class="shift">
       <small>"Guide was "</small>
-      <AddressMark address={was}/>
+      <WordingMark wording={was}/>
       <small>" now "</small>
-      <AddressMark address={now}/>
+      <WordingMark wording={now}/>
     </span>
     <span class="outcome"><VerdictMark verdict={verdict}/>children()</span>
   </li>

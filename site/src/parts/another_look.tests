@@ -113,3 +113,43 @@ test "only a language's own spelling counts, and a name that was picked by hand 
   expect tab.texts(cues) == ["E2 33:58", "E2 34:10"]
   expect tab.texts(outcomes) == ["Wrong name", "Agrees"]
 }
+
+test "an old spelling that's left in an edited text still counts, and can be on purpose" {
+  tab = open_tab("/")
+  respell(tab, "Félix", "Firmin")
+  tab.click("Edit E2 33:58")
+  tab.type("Text in French", "Le vertige, Firmin ?")
+  tab.type("Text in French", "Le vertige, Félix ?")
+  expect tab.texts(css(".verdict")) == ["Wrong name The guide says Firmin."]
+  tab.click("It breaks the pattern on purpose")
+  tab.click("Save")
+  expect vertigo_row(tab) == ["Félix", "On purpose The guide says Firmin."]
+  tab.click("Edit E2 33:58")
+  tab.type("Text in French", "Vous avez le vertige ?")
+  tab.click("Save")
+  expect vertigo_row(tab) == ["vous", "Agrees"]
+}
+
+test "saving a subtitle that was open while another tab respelled its name doesn't make it agree" {
+  (translator, editor) = (open_tab("/?show=subtitles"), open_tab("/"))
+  translator.click("Edit E2 33:58")
+  respell(editor, "Félix", "Firmin")
+  expect translator.texts(css(".verdict")) == ["Wrong name The guide says vous, Firmin."]
+  translator.click("Save")
+  expect editor.texts(figures) == ["15", "11", "4", "0"]
+}
+
+// A series in the form that was saved before subtitles kept any wording. The first one's name has
+// been respelled, and the guide's form for the second has changed.
+const saved_without_wording = `{"title":"Old","languages":[{"id":1,"name":"French","forms":[{"id":1,"word":"tu","tone":"familiar","signs":[]},{"id":2,"word":"vous","tone":"formal","signs":[]}]}],"people":[{"id":1,"label":"Ann","about":"","insights":[],"unmasked":"known"},{"id":2,"label":"Bob","about":"","insights":[],"unmasked":"known"}],"groups":[],"names":[{"id":1,"owner":{"person":2},"text":"Bob","revealed":"known","spellings":[[1,"Robert"]]}],"episodes":[{"id":1,"title":""}],"scenes":[{"id":1,"title":"Hall","episode":1,"starts":0,"cast":[1,2]}],"rules":[{"id":1,"language":1,"speaker":"anyone","listener":{"person":2},"since":"start","form":2,"name":1,"why":""}],"lines":[{"id":1,"language":1,"episode":1,"at":1,"speaker":1,"listener":2,"text":"Bob !","used":{"name":1},"is_deliberate":false,"seen":{"name":1}},{"id":2,"language":1,"episode":1,"at":2,"speaker":1,"listener":2,"text":"Viens-tu ?","used":{"form":1},"is_deliberate":false,"seen":{"form":1}},{"id":3,"language":1,"episode":1,"at":3,"speaker":1,"listener":2,"text":"Robert !","used":{"name":1},"is_deliberate":false,"seen":{"name":1}}]}`
+
+test "a series that was saved without wording opens as it was, and notices the next respelling" {
+  tab = open_tab("/?show=subtitles")
+  tab.store(:local, "series", saved_without_wording)
+  tab.reload()
+  expect tab.texts(cues) == ["E1 00:02"] and tab.texts(css(".shift")) == ["Guide was tu now vous"]
+  expect tab.texts(figures) == ["3", "2", "1", "0"]
+  respell(tab, "Robert", "Robin")
+  expect tab.texts(cues) == ["E1 00:01", "E1 00:02", "E1 00:03"]
+  expect tab.texts(outcomes) == ["Agrees", "Wrong form", "Wrong name"]
+}

@@ -3,31 +3,38 @@ import icons { Icon }
 import ../register
 import ../rules/checking { Verdict }
 import ../rules/chronology { Tense }
-import ../rules/series { Address, Form, FormId }
+import ../rules/series { Address, FormId, Tone, Wording }
 import ../rules/words
 
-pub view FormWord(form: Form) {
-  <span class="form" data-tone={form.tone} translate="no">{form.word}</span>
+pub view FormWord(word: Str, tone: Tone?) {
+  <span class="form" data-tone={tone} translate="no">{word}</span>
 }
 
 // A form of the language that's being worked on.
 pub view FormMark(form: FormId?) {
   if words.form_of(register.series, register.language.id, form) is some(found) {
-    <FormWord form={found}/>
+    <FormWord word={found.word} tone={found.tone}/>
   } else {
     <span class="form">"no rule"</span>
   }
 }
 
-// A form and then a name, leaving out whichever is missing.
 pub view AddressMark(address: Address) {
+  <WordingMark wording={words.wording(register.series, register.language.id, address)}/>
+}
+
+// A form and then a name, leaving out whichever is missing.
+pub view WordingMark(wording: Wording) {
   <span class="address">
-    if address.form is not none or address.name is none { <FormMark form={address.form}/> }
-    if address.name is some(id) {
+    if wording.form is some(form) {
+      tone = words.form_of(register.series, register.language.id, form.id)?.tone
+      <FormWord word={form.text} tone={tone}/>
+    } else if wording.name is none {
+      <FormMark form={none}/>
+    }
+    if wording.name is some(name) {
       " "
-      <span class="name" translate="no">
-        {words.name(register.series, register.language.id, id)}
-      </span>
+      <span class="name" translate="no">{name.text}</span>
     }
   </span>
 }

@@ -1,7 +1,7 @@
 // Checks logged subtitles against the guide, and finds those that a change has affected.
 import ./address { Exchange, advice, is_mystery, is_revealed }
 import ./identity
-import ./series { Address, LanguageId, Line, Name, Series }
+import ./series { Address, LanguageId, Line, Name, Series, Term, Wording }
 import ./spotting
 import ./words
 
@@ -40,6 +40,46 @@ pub fn expected(series: Series, line: Line) -> Address {
   }
 }
 
+pub fn expected_wording(series: Series, line: Line) -> Wording {
+  words.wording(series, line.language, expected(series, line))
+}
+
+// What the guide said when someone last looked at a subtitle, in the words that it had then.
+pub fn seen_wording(series: Series, line: Line) -> Wording {
+  line.seen_as else words.wording(series, line.language, line.seen)
+}
+
+// What a subtitle was logged with, in the words that it had then.
+pub fn logged_wording(series: Series, line: Line) -> Wording {
+  line.used_as else words.wording(series, line.language, line.used)
+}
+
+// The parts of that which the text still has, while it lacks today's words for them.
+pub fn outdated(series: Series, line: Line) -> Wording {
+  was = line.used_as else return Wording {}
+  now = words.wording(series, line.language, Address { form: was.form?.id, name: was.name?.id })
+  Wording {
+    form: if lags(line.text, was.form, now.form) { was.form } else { none },
+    name: if lags(line.text, was.name, now.name) { was.name } else { none },
+  }
+}
+
+fn lags<Id>(text: Str, was: Term<Id>?, now: Term<Id>?) -> Bool {
+  was is some(before)
+    and now is some(today)
+    and spotting.mentions(text, before.text)
+    and not spotting.mentions(text, today.text)
+}
+
+// What a subtitle uses, in today's words unless its text has been left with the old ones.
+pub fn used_wording(series: Series, line: Line) -> Wording {
+  (left, today) = (outdated(series, line), words.wording(series, line.language, line.used))
+  Wording {
+    form: if left.form?.id == line.used.form { left.form } else { today.form },
+    name: if left.name?.id == line.used.name { left.name } else { today.name },
+  }
+}
+
 // A secret that the subtitle gives away, whether it's said to its owner or only about them.
 pub fn spoiled_name(series: Series, line: Line) -> read Name? {
   series.names.first_where(name => {
@@ -63,12 +103,29 @@ fn is_let_slip(series: Series, secret: Name, line: Line) -> Bool {
   })
 }
 
+spec fn is_left_behind<Id: Equal>(text: Str, logged: Term<Id>?, wanted: Term<Id>?) -> Bool {
+  logged is some(was)
+    and wanted is some(now)
+    and was.id == now.id
+    and spotting.mentions(text, was.text)
+    and not spotting.mentions(text, now.text)
+}
+
 pub fn verdict(series: Series, line: Line) -> Verdict {
-  // A subtitle passes just when it's in a scene, spoils nothing and uses what the guide says.
+  // A subtitle passes just when it's in a scene, spoils nothing and uses what the guide says, in
+  // the guide's words.
   claim (result == :agrees)
     == (exchange_of(series, line) is not none
       and spoiled_name(series, line) is none
-      and line.used == expected(series, line))
+      and line.used == expected(series, line)
+      and used_wording(series, line) == expected_wording(series, line))
+
+  // It never passes if its text has the word that it was logged with, and lacks the guide's.
+  claim if result == :agrees {
+    spec (was, now) = (logged_wording(series, line), expected_wording(series, line))
+    not is_left_behind(line.text, was.form, now.form)
+      and not is_left_behind(line.text, was.name, now.name)
+  }
 
   // Nothing excuses the use of a name before its episode.
   claim every name in series.names {
@@ -79,11 +136,11 @@ pub fn verdict(series: Series, line: Line) -> Verdict {
 
   if spoiled_name(series, line) is not none { return :spoiler }
   if exchange_of(series, line) is none { return :no_scene }
-  wanted = expected(series, line)
-  if line.used == wanted { return :agrees }
+  (used, wanted) = (used_wording(series, line), expected_wording(series, line))
+  if used == wanted { return :agrees }
   if line.is_deliberate { return :deliberate }
-  if wanted.form is not none and line.used.form != wanted.form { return :wrong_form }
-  if wanted.name is not none and line.used.name != wanted.name { return :wrong_name }
+  if wanted.form is not none and used.form != wanted.form { return :wrong_form }
+  if wanted.name is not none and used.name != wanted.name { return :wrong_name }
   :no_rule
 }
 
@@ -111,7 +168,7 @@ fn unguided_part(series: Series, line: Line) -> Str {
 }
 
 pub fn needs_another_look(series: Series, line: Line) -> Bool {
-  line.seen != expected(series, line)
+  seen_wording(series, line) != expected_wording(series, line)
 }
 
 // The subtitles for which the guide says something different after a change, and no others.
@@ -133,7 +190,10 @@ pub fn affected_lines(before: Series, after: Series) -> List<Line> {
 
 // The subtitles of every language for which the guide has changed since they were last looked at.
 pub fn awaiting_a_look(series: Series) -> List<Line> {
-  claim every line in series.lines { result.has(line) == (line.seen != expected(series, line)) }
+  claim every line in series.lines {
+    result.has(line) == (seen_wording(series, line) != expected_wording(series, line))
+  }
+
   claim every line in result { series.lines.has(line) }
 
   series.lines.filter(line => needs_another_look(series, line))

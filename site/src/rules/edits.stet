@@ -6,6 +6,7 @@ import ./series {
   Person, PersonId, Rule, RuleId, Scene, SceneId, Series,
 }
 import ./soundness { Fault }
+import ./words
 
 // Where a scene goes in the story.
 pub type Placement = unchanged | as_aired | before(SceneId) | last
@@ -32,10 +33,28 @@ pub type Edit =
   | remove_line(LineId)
   | replace_all(Series)
 
+// A series that's opened brings its own subtitles.
+spec fn is_a_look(change: Edit) -> Bool {
+  change is :put_lines(_) | :mark_seen(_) | :replace_all(_)
+}
+
 // The series after an edit. It fails if that wouldn't be sound.
 pub fn applied(series: Series, change: Edit) -> Series fails Fault {
+  // Only a look changes what a subtitle remembers of the guide. So whichever other edit changes the
+  // guide's words for it, it's listed.
+  claim if succeeds and not is_a_look(change) {
+    every line in result.lines {
+      any was in series.lines {
+        was.id == line.id
+          and checking.seen_wording(result, line) == checking.seen_wording(series, was)
+          and checking.logged_wording(result, line) == checking.logged_wording(series, was)
+      }
+    }
+  }
+
   var after = copy series
   apply(edit after, change)
+  if change is not :replace_all(_) { keep_wording(series, edit after) }
   soundness.check(after)
   after
 }
@@ -48,6 +67,8 @@ pub fn with_rule(series: Series, rule: Rule) -> Series {
 }
 
 fn apply(edit series: Series, change: Edit) {
+  claim is_a_look(change) or every line in series.lines { (old series.lines).has(line) }
+
   match change {
     :retitle(title) => series.title = title
     :put_language(language) => put(edit series.languages, language, it => it.id)
@@ -68,6 +89,25 @@ fn apply(edit series: Series, change: Edit) {
     :remove_rule(id) => series.rules.retain(it => it.id != id)
     :remove_line(id) => series.lines.retain(it => it.id != id)
     :replace_all(other) => series = other
+  }
+}
+
+// Where an edit has changed the words for what a subtitle remembers, the subtitle keeps the old
+// ones.
+fn keep_wording(before: Series, edit after: Series) {
+  if after.names == before.names and after.languages == before.languages { return }
+  after.lines = after.lines.map(line => with_old_wording(before, after, line))
+}
+
+fn with_old_wording(before: Series, after: Series, line: Line) -> Line {
+  claim checking.logged_wording(after, result) == checking.logged_wording(before, line)
+  claim checking.seen_wording(after, result) == checking.seen_wording(before, line)
+
+  (used, seen) = (checking.logged_wording(before, line), checking.seen_wording(before, line))
+  Line {
+    ..line,
+    used_as: if used == words.wording(after, line.language, line.used) { none } else { used },
+    seen_as: if seen == words.wording(after, line.language, line.seen) { none } else { seen },
   }
 }
 
@@ -101,17 +141,28 @@ fn put_episode(edit series: Series, episode: Episode, before: EpisodeId?) {
   series.episodes.insert(place, episode)
 }
 
-// Whoever saves a subtitle has just looked at it.
+// Whoever saves a subtitle has just looked at it, but any old words that are left in its text are
+// still old. Those come from the series, since they may have changed while its form was open.
+pub fn as_saved(series: Series, line: Line) -> Line {
+  used = checking.used_wording(series, Line { ..line, used_as: series.line(line.id)?.used_as })
+  is_current = used == words.wording(series, line.language, line.used)
+  as_seen(series, Line { ..line, used_as: if is_current { none } else { used } })
+}
+
+fn as_seen(series: Series, line: Line) -> Line {
+  claim not checking.needs_another_look(series, result)
+
+  Line { ..line, seen: checking.expected(series, line), seen_as: none }
+}
+
 fn put_line(edit series: Series, line: Line) {
-  seen = checking.expected(series, line)
-  put(edit series.lines, Line { ..line, seen }, it => it.id)
+  saved = as_saved(series, line)
+  put(edit series.lines, saved, it => it.id)
 }
 
 fn mark_seen(edit series: Series, ids: Set<LineId>) {
   for at in 0..series.lines.size {
-    if ids.has(series.lines[at].id) {
-      series.lines[at].seen = checking.expected(series, series.lines[at])
-    }
+    if ids.has(series.lines[at].id) { series.lines[at] = as_seen(series, series.lines[at]) }
   }
 }
 

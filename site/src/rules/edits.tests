@@ -119,3 +119,33 @@ test "so do people, groups and scenes" {
     :put_scene(Scene { ..series.scenes[1], id: SceneId(1) }, :last),
   ) fails Fault.scenes_collide
 }
+
+test "the list keeps the spelling of a name that has since been removed" {
+  var series = logged_series()
+  series = applied(series, :put_lines([line_at(series, 3, name: prince)]))
+  series = applied(series, :put_rule(Rule { ..series.rules[1], name: prince }))
+  series = applied(series, :remove_name(bobby))
+  expect words.phrase(checking.seen_wording(series, series.lines[2])) == "Bobby"
+}
+
+test "a text that has today's spelling too agrees, and so does one that only had a form's sign" {
+  var series = logged_series()
+  both = Line { ..line_at(series, 2, name: bobby), text: "Bobby, Sir Bobby !" }
+  sign = Line { ..line_at(series, 3, form: tu), text: "Et toi ?" }
+  series = applied(series, :put_lines([both, sign]))
+  series = applied(series, :put_name(Name { ..series.names[0], text: "Sir Bobby" }))
+  var language = series.languages[0]
+  language.forms[0].word = "thou"
+  series = applied(series, :put_language(language))
+  expect to_look_at(series) == [false, true, true]
+  expect series.lines.all(line => checking.verdict(series, line) == :agrees)
+}
+
+test "a name that's corrected by hand isn't held to the spelling of the one that it replaces" {
+  var series = logged_series()
+  series =
+    applied(series, :put_lines([Line { ..line_at(series, 2, name: prince), text: "Prince" }]))
+  series = applied(series, :put_name(Name { ..series.names[1], text: "Duke" }))
+  series = applied(series, :put_lines([Line { ..series.lines[1], used: Address { name: bobby } }]))
+  expect checking.verdict(series, series.lines[1]) == :agrees
+}

@@ -86,6 +86,10 @@ pub data Rule {
 // The form and the name that one person uses for another, as far as either is known.
 pub data Address { form: FormId? = none, name: NameId? = none }
 
+// An address, with the words that one language had for its form and its name at some time.
+pub data Wording { form: Term<FormId>? = none, name: Term<NameId>? = none }
+pub data Term<Id> { id: Id, text: Text }
+
 // A logged subtitle. Its timecode says which scene it's in. `seen` is what the guide said when
 // someone last looked at it, which is how a later change to the guide gets noticed.
 pub data Line {
@@ -99,6 +103,9 @@ pub data Line {
   used: Address,
   is_deliberate: Bool = false,
   seen: Address = Address {},
+  // The words that `used` and `seen` had at the time. Each is none until an edit changes them.
+  used_as: Wording? = none,
+  seen_as: Wording? = none,
 }
 
 pub data Series {
@@ -132,6 +139,8 @@ pub fn Series.group(self, id: GroupId) -> read Group? {
 pub fn Series.name(self, id: NameId) -> read Name? { @names.first_where(name => name.id == id) }
 
 pub fn Series.rule(self, id: RuleId) -> read Rule? { @rules.first_where(rule => rule.id == id) }
+
+pub fn Series.line(self, id: LineId) -> read Line? { @lines.first_where(line => line.id == id) }
 
 pub fn Series.has_party(self, party: Party) -> Bool {
   match party {

@@ -2,6 +2,7 @@
 import ./timecode
 import ./series {
   Address, EpisodeId, Form, FormId, LanguageId, Line, NameId, Party, PersonId, Rule, Series, Since,
+  Term, Wording,
 }
 
 // A sound series has everything that it refers to, apart from what a subtitle's `seen` remembers.
@@ -58,15 +59,30 @@ pub fn name(series: Series, language: LanguageId, id: NameId) -> Text {
   series.name(id)?.spelled_in(language) else removed
 }
 
-// As in "vous, Madame".
-pub fn address(series: Series, language: LanguageId, said: Address) -> Text {
-  var parts = List<Text>()
-  if said.form is not none {
-    parts.push(form_of(series, language, said.form)?.word else removed)
+// Today's words for an address.
+pub fn wording(series: Series, language: LanguageId, said: Address) -> Wording {
+  claim result.form?.id == said.form and result.name?.id == said.name
+  claim if form_of(series, language, said.form) is some(form) { result.form?.text == form.word }
+  claim if said.name is some(id) and series.name(id) is some(found) {
+    result.name?.text == found.spelled_in(language)
   }
 
-  if said.name is some(id) { parts.push(name(series, language, id)) }
+  Wording {
+    form: said.form.map(id => Term { id, text: form_of(series, language, id)?.word else removed }),
+    name: said.name.map(id => Term { id, text: name(series, language, id) }),
+  }
+}
+
+// As in "vous, Madame".
+pub fn phrase(said: Wording) -> Text {
+  var parts = List<Text>()
+  if said.form is some(form) { parts.push(form.text) }
+  if said.name is some(called) { parts.push(called.text) }
   if parts.is_empty() { "no rule" } else { parts.join(", ") }
+}
+
+pub fn address(series: Series, language: LanguageId, said: Address) -> Text {
+  phrase(wording(series, language, said))
 }
 
 // What a removal takes with it besides the entry itself, as in "2 names and 1 subtitle".

@@ -120,7 +120,7 @@ view LanguageRow(language: Language, on.open) {
       {language.name} <small>{@rule_count.with_noun("turning point", "turning points")}</small>
     </div>
     <span class="forms">
-      for form in language.forms { <FormWord form={form}/> }
+      for form in language.forms { <FormWord word={form.word} tone={form.tone}/> }
     </span>
     <EditButton what={language.name} on.click={on.open()}/>
   </li>

@@ -6,7 +6,7 @@ import ../forms/import_form { ImportForm }
 import ../forms/line_form { LineForm }
 import ../parts/another_look { AnotherLook }
 import ../parts/buttons { AddButton, EditButton }
-import ../parts/marks { AddressMark, VerdictMark }
+import ../parts/marks { VerdictMark, WordingMark }
 import ../register
 import ../rules/checking { Verdict }
 import ../rules/series { Address, Line, LineId }
@@ -35,7 +35,7 @@ fn row_for(place: Int, line: Line) -> Row {
     cue: words.cue(register.series, line),
     pair: words.pair(register.series, line.speaker, line.listener),
     text: line.text,
-    used: words.address(register.series, line.language, line.used),
+    used: words.phrase(checking.used_wording(register.series, line)),
     verdict: checking.verdict(register.series, line),
   }
 }
@@ -59,7 +59,7 @@ const columns = [
 fn new_line() -> Line? {
   (id, language) = (LineId(register.new_id()), register.language.id)
   if register.series.lines.last_where(line => line.language == language) is some(last) {
-    return Line { ..last, id, text: "", used: Address {}, is_deliberate: false }
+    return Line { ..last, id, text: "", used: Address {}, used_as: none, is_deliberate: false }
   }
 
   [speaker, listener, ..] = register.series.people else return none
@@ -122,7 +122,7 @@ pub view Subtitles() {
       if @lines.get(row.place) is some(line) {
         match field {
           "place" => "{row.cue}"
-          "used" => <AddressMark address={line.used}/>
+          "used" => <WordingMark wording={checking.used_wording(register.series, line)}/>
           "verdict" => <Finding line={line} verdict={row.verdict}/>
           "actions" => <EditButton what={row.cue} on.click={@editing = line}/>
           else => "{@table.cell_text(row, field)}"

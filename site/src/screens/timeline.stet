@@ -211,8 +211,8 @@ view Preview(rule: Rule, after: Series) {
       for line in @lines row_height 44 {
         <Change
           line={line}
-          was={checking.expected(register.series, line)}
-          now={checking.expected(after, line)}
+          was={checking.expected_wording(register.series, line)}
+          now={checking.expected_wording(after, line)}
           verdict={checking.verdict(after, line)}
         />
       }

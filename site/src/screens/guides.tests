@@ -1,4 +1,4 @@
-import test_tabs { css, open_tab }
+import test_tabs { BrowserTab, css, open_tab }
 
 with test_tabs
 
@@ -37,4 +37,78 @@ test "the present isn't compared with a flashback" {
   tab.click("Episode 4")
   expect tab.texts(css(".sheet section:last-of-type li"))[..2]
     == ["Nora → Felix tu Félix Last time: vous, Félix She forgives him.", "Felix → Nora tu Nora"]
+}
+
+fn add_turning_point(tab: BrowserTab, pair: (Str, Str), from: Str, form: Str, why: Str = "") {
+  tab.click("Timeline")
+  tab.click("Add turning point")
+  tab.type("Speaker", pair.0)
+  tab.type("Listener", pair.1)
+  tab.type("From", from)
+  tab.type("Form", form)
+  tab.type("Why", why)
+  tab.click("Save")
+}
+
+fn unmask_mr_lark(tab: BrowserTab, episode: Str) {
+  tab.click("Cast")
+  tab.click("Edit Mr Lark")
+  tab.type("The audience learns who it is", episode)
+  tab.click("Save")
+}
+
+// An episode's guide, as it's shown and as it's downloaded.
+fn sheet_and_file(tab: BrowserTab, number: Int) -> [Text; 2] {
+  tab.click("Guides")
+  tab.click("Episode {number}")
+  tab.click("Download")
+  file = tab.downloads().last() else panic("nothing was downloaded")
+  [tab.texts(css(".sheet"))[0], file.text()]
+}
+
+test "a reason under a disguise doesn't name its wearer until the audience knows" {
+  tab = open_tab("/")
+  why = "She has no idea that he is Clara."
+  add_turning_point(tab, ("Nora", "Mr Lark"), "A pianist checks in (E2)", "vous", why: why)
+  copies = sheet_and_file(tab, 2)
+  expect copies[1].contains("Nora → Mr Lark: vous, Monsieur Lark")
+  expect copies.all(text => not text.contains("Clara"))
+  unmask_mr_lark(tab, "Episode 2: Room Nineteen")
+  expect sheet_and_file(tab, 2).all(text => text.contains(why))
+}
+
+test "a reason under other people may name the wearer, but not along with the disguise" {
+  tab = open_tab("/")
+  for (why, is_shown) in [
+    ("She tells him that Mr Lark is Clara.", false),
+    ("They have been talking about Clara.", true),
+  ] {
+    tab.click("Timeline")
+    tab.click("Felix → Nora: tu, Nora, from On the roof (E2)")
+    tab.type("Why", why)
+    tab.click("Save")
+    expect sheet_and_file(tab, 2).all(text => text.contains(why) == is_shown)
+  }
+}
+
+test "a guide doesn't say whose rules disagree under a disguise, though Look up does" {
+  tab = open_tab("/")
+  unmask_mr_lark(tab, "Episode 4: The Heir")
+  tab.click("Timeline")
+  tab.click("Clara → Nora: tu, Nora, from Behind the curtain (E3)")
+  tab.click("Remove")
+  add_turning_point(tab, ("Clara", "Anyone"), "The nursery, 1904 (E2)", "vous")
+  add_turning_point(tab, ("Anyone", "Nora"), "The nursery, 1904 (E2)", "tu")
+  copies = sheet_and_file(tab, 3)
+  expect copies.all(text => not text.contains("Clara"))
+  expect copies[1].contains("Mr Lark → Nora: tu, Mademoiselle Keller")
+  expect tab.texts(css(".sheet section:last-of-type li:last-child .caution")) == [
+    "Nora knows who Mr Lark is.",
+    "Two rules disagree on the form. A rule for these two would settle it.",
+  ]
+  tab.visit("/?show=lookup")
+  tab.click("Behind the curtain")
+  expect tab.is_visible(
+    "The rules for Anyone → Nora and Clara → Anyone disagree on the form. A rule for these two would settle it."
+  )
 }

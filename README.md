@@ -29,11 +29,12 @@ The series is saved in the browser, which has room for about 5 MB. A team passes
 6. **A subtitle needs another look** when the guide's answer for it, or that answer's wording in its language, has changed since someone last looked, whichever edit did that. Only the parts that it uses count, so a new name doesn't affect a line that has none. It stays listed until it's saved again, it's marked as seen or the change is taken back.
 7. **An old spelling doesn't agree.** If a subtitle's text has the form's word or the name's spelling that it was logged with, and lacks today's, it's a Wrong form or a Wrong name until the text is corrected. One whose text never had that wording keeps its verdict, and so does one that the guide has no answer for. A respelling that was made before the page kept track of them isn't noticed.
 8. **A slip can be marked as on purpose, but a spoiler can't.**
-9. **Nothing is left dangling.** A character, a group or a language takes what belongs to it when it's removed, after a question. A scene, an episode, a name or a form that something depends on can't be removed.
+9. **A guide doesn't say who is under a disguise** before the episode that tells the audience. It leaves out a reason that names the wearer, if that stands under an entry for the disguise or names the disguise too. To name someone is to have their working name, or any spelling of one of their own names. Under an entry for the disguise, it says that two rules disagree without saying whose they are. Nor does it announce a new name for one of the two that names the other. Look up and Timeline are the editor's, and hide nothing.
+10. **Nothing is left dangling.** A character, a group or a language takes what belongs to it when it's removed, after a question. A scene, an episode, a name or a form that something depends on can't be removed.
 
-The brief left the details of 3 and all of 5, 8 and 9 open, so those are this page's own choices.
+The brief left the details of 3 and all of 5, 8 and 10 open, so those are this page's own choices.
 
-Guides show titles and characters' working names as they were typed, so keep secrets out of those.
+A reason that tells a secret in other words, such as "He is really the Countess's daughter", isn't caught. Guides also show titles, working names and a disguise's own revealed names as they were typed, so keep secrets out of those.
 
 ## What's proved
 
@@ -48,12 +49,12 @@ These hold for every series. The first five are in [promises.stet](site/src/rule
 - A subtitle is judged by the scene of its episode that started last, at or before its timecode. It agrees just when it's in a scene, no spoiler was found in it, and it uses what the guide says, in the guide's words. It never agrees if its text was found to have the wording that it was logged with and to lack the guide's. One that's logged with a name that hasn't been revealed is always a spoiler.
 - The subtitles that a move affects are exactly those whose answer it changes. Those that need another look are exactly those whose answer, or its wording, differs from the one that they remember. No edit changes what a subtitle remembers, apart from saving subtitles, marking them as seen and opening another series.
 
-Rule 9 isn't proved. It's checked on every edit and every file that's opened.
+Rule 10 isn't proved. It's checked on every edit and every file that's opened.
 
 ## What's only tested
 
 - Who is in a group, who sees through a disguise, the order among the rules for groups, and that saving a turning point or a subtitle stores the right thing. After random edits, these are compared with a plain model.
-- That a guide leaves out no scene or pair, and that its notes and its "last time" lines keep secrets too.
+- That a guide leaves out no scene or pair, and that its notes and its "last time" lines keep secrets too, including all of rule 9.
 - Finding forms and names in a subtitle's words, including spoilers. That matches whole words and knows no grammar, so a plural *vous* looks formal. You can correct what it logs.
 - Reading subtitle files, which have to be UTF-8, and everything that the page draws and does. One test works on a series of 600 scenes and 3,000 subtitles.
 

@@ -11,14 +11,15 @@ pub data Explained {
   cautions: List<Text>,
 }
 
-pub fn explain(series: Series, exchange: Exchange) -> Explained {
+// Whose rules apply to a disguise can show who is under it, so a guide may need them left unnamed.
+pub fn explain(series: Series, exchange: Exchange, names_rules: Bool = true) -> Explained {
   claim result.address == advice(series, exchange)
 
   cautions = [
     held_back(series, exchange),
     unmasking(series, exchange),
-    clash(series, exchange, :form),
-    clash(series, exchange, :name),
+    clash(series, exchange, :form, names_rules),
+    clash(series, exchange, :name, names_rules),
   ]
   Explained {
     exchange,
@@ -66,12 +67,18 @@ fn unmasking(series: Series, exchange: Exchange) -> Text? {
 }
 
 // Someone who is in two groups can get two answers that are as close and as recent as each other.
-fn clash(series: Series, exchange: Exchange, question: Question) -> Text? {
+fn clash(series: Series, exchange: Exchange, question: Question, names_rules: Bool) -> Text? {
   winner = try rule_for(series, exchange, question)
   rival = try series.rules.first_where(rule => {
     differs = if question == :form { rule.form != winner.form } else { rule.name != winner.name }
     differs and answers(series, rule, exchange, question) and not beats(series, winner, rule)
   })
 
-  "The rules for {words.parties(series, winner)} and {words.parties(series, rival)} disagree on the {question.name}. A rule for these two would settle it."
+  rules = if names_rules {
+    "The rules for {words.parties(series, winner)} and {words.parties(series, rival)}"
+  } else {
+    "Two rules"
+  }
+
+  "{rules} disagree on the {question.name}. A rule for these two would settle it."
 }

@@ -1,10 +1,10 @@
 // What an episode's translator is told. It's made from the advice, and never straight from a rule,
 // so that it can't repeat a name that the advice has held back.
-import ./address { Exchange, advice, is_revealed }
+import ./address { Exchange, advice, is_mystery, is_revealed }
 import ./chronology { Airing }
 import ./explaining
 import ./identity { pairs }
-import ./series { Address, EpisodeId, LanguageId, Name, Series }
+import ./series { Address, EpisodeId, LanguageId, Name, PersonId, Series }
 import ./spotting
 
 pub data Guide { episode: EpisodeId, language: LanguageId, scenes: List<SceneGuide> }
@@ -51,7 +51,10 @@ pub fn guide(series: Series, language: LanguageId, episode: EpisodeId) -> Guide 
 fn entry(series: Series, exchange: Exchange, earlier: [Airing]) -> Entry {
   claim result.exchange == exchange and result.address == advice(series, exchange)
 
-  explained = explaining.explain(series, exchange)
+  episode = series.scenes[exchange.time].episode
+  is_masked =
+    is_mystery(series, exchange.speaker, episode) or is_mystery(series, exchange.listener, episode)
+  explained = explaining.explain(series, exchange, names_rules: not is_masked)
   last_time = last_address(series, exchange, earlier)
   Entry {
     exchange,
@@ -76,19 +79,41 @@ fn last_address(series: Series, exchange: Exchange, earlier: [Airing]) -> Addres
 fn reasons(series: Series, explained: explaining.Explained) -> List<Text> {
   scene = series.scenes[explained.exchange.time]
   secrets = series.names.filter(name => not is_revealed(series, name, scene.episode))
+  pair = [explained.exchange.speaker, explained.exchange.listener]
   var found = List<Text>()
   for rule in [explained.form_rule, explained.name_rule].filter_map(rule => rule) {
     if rule.since != :scene(scene.id) or rule.why.is_empty() or found.has(rule.why) { continue }
-    if not secrets.any(name => is_named_in(rule.why, name)) { found.push(rule.why) }
+    if secrets.any(name => is_named_in(rule.why, name)) { continue }
+    if not tells_a_wearer(series, scene.episode, rule.why, about: pair) { found.push(rule.why) }
   }
 
   found
+}
+
+// Whether a text links a disguise to its wearer before the audience knows. It needn't name those
+// whom it's `about`, since they're printed beside it.
+fn tells_a_wearer(series: Series, episode: EpisodeId, text: Str, about: [PersonId] = []) -> Bool {
+  series.people.any(disguise => {
+    wearer = disguise.wearer else return false
+    is_mystery(series, disguise.id, episode)
+      and names_person(series, text, wearer)
+      and (about.has(disguise.id) or names_person(series, text, disguise.id))
+  })
+}
+
+fn names_person(series: Series, text: Str, id: PersonId) -> Bool {
+  (series.person(id) is some(person) and spotting.mentions(text, person.label))
+    or series.names.any(name => name.owner == :person(id) and is_named_in(text, name))
 }
 
 fn is_named_in(text: Str, name: Name) -> Bool {
   spotting.mentions(text, name.text) or name.spellings.any((_, it) => spotting.mentions(text, it))
 }
 
-pub fn names_revealed(series: Series, episode: EpisodeId) -> List<Name> {
-  series.names.filter(name => name.revealed == :episode(episode))
+// A name names its owner, so one that also names their disguise or its wearer isn't announced.
+pub fn names_revealed(series: Series, language: LanguageId, episode: EpisodeId) -> List<Name> {
+  series.names.filter(name => {
+    name.revealed == :episode(episode)
+      and not tells_a_wearer(series, episode, name.spelled_in(language))
+  })
 }

@@ -14,7 +14,7 @@ pub fn revelation(series: Series, language: LanguageId, name: Name) -> Text {
 
 pub fn text(series: Series, written: Guide) -> Text {
   var lines: List<Text> = [heading(series, written), words.episode(series, written.episode)]
-  for name in guide.names_revealed(series, written.episode) {
+  for name in guide.names_revealed(series, written.language, written.episode) {
     lines.push(revelation(series, written.language, name))
   }
 

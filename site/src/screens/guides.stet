@@ -59,7 +59,7 @@ view Sheet(shown: Guide) {
       <p>{guide_text.heading(register.series, shown)}</p>
       <h2>{words.episode(register.series, shown.episode)}</h2>
     </hgroup>
-    for name in guide.names_revealed(register.series, shown.episode) {
+    for name in guide.names_revealed(register.series, shown.language, shown.episode) {
       <p class="revelation">
         <Icon name={icons.lock_open}/>{guide_text.revelation(register.series, shown.language, name)}
       </p>

@@ -65,3 +65,22 @@ test "a file that can't be used says why" {
   tab.click("Save")
   expect tab.is_visible("Choose a file, and say who speaks at least one of its lines.")
 }
+
+const anton_spoiler = "Spoiler The audience doesn't know the name Anton yet."
+
+test "a spoiler that addresses nobody shows before anyone has said who speaks" {
+  tab = open_tab("/?show=subtitles")
+  tab.click("Check a file")
+  tab.type("Episode of the file", "Episode 2: Room Nineteen")
+  choose_file(tab, "02:00 --> 02:02\nAnton est vivant.\n\n02:10 --> 02:12\nIl va pleuvoir.\n")
+  expect tab.texts(css(".finding")) == [anton_spoiler]
+  expect tab.texts(css(".summary"))[0].ends_with("The file has 1 spoiler.")
+  tab.type("Who speaks at 02:00", "Mrs Brandt → Nora")
+  expect tab.texts(css(".finding"))
+    == [anton_spoiler, "It has no one form, and no name for this listener, so it's left out."]
+  tab.click("Save")
+  expect tab.is_visible("Choose a file, and say who speaks at least one of its lines.")
+  tab.type("Episode of the file", "Episode 4: The Heir")
+  expect tab.count(css(".finding")) == 0
+  expect tab.texts(css(".summary"))[0].ends_with("The file has 0 spoilers.")
+}

@@ -74,3 +74,16 @@ test "a subtitle that the guide has no rule for isn't counted as right or wrong"
   expect tab.texts(figures) == ["15", "8", "2", "5"]
   expect tab.texts(css(".remark"))[0] == "The guide has nothing to say about the form."
 }
+
+test "a spoiler that addresses nobody shows as it's typed, and still can't be logged" {
+  tab = open_tab("/?show=subtitles")
+  tab.click("Log a subtitle")
+  tab.type("Episode", "Episode 2: Room Nineteen")
+  tab.type("Time", "02:00")
+  tab.type("Speaker", "Mrs Brandt")
+  tab.type("Listener", "Nora")
+  tab.type("Text in French", "Anton est vivant.")
+  expect tab.texts(live_verdict) == ["Spoiler The audience doesn't know the name Anton yet."]
+  tab.click("Save")
+  expect tab.is_visible("Choose a form, a name or both.")
+}

@@ -84,3 +84,53 @@ test "a spoiler that addresses nobody shows before anyone has said who speaks" {
   expect tab.count(css(".finding")) == 0
   expect tab.texts(css(".summary"))[0].ends_with("The file has 0 spoilers.")
 }
+
+test "every spoiler in a file is shown and counted once, whatever else is true of it" {
+  set_time_limit(120s)
+  tab = open_tab("/?show=subtitles")
+  tab.resize(1200, 2400)
+  tab.click("Edit E2 33:58")
+  tab.type("Text in French", "Vous avez vu Anton ?")
+  tab.click("Save")
+  tab.click("Scenes")
+  tab.click("Edit The linen room")
+  tab.type("Starts at", "1:00")
+  tab.click("Save")
+  tab.visit("/?show=subtitles")
+  tab.click("Check a file")
+  tab.type("Episode of the file", "Episode 2: Room Nineteen")
+
+  // In no scene, with a form, with two forms, with the listener's name, and two that are logged.
+  spoilers = [
+    ("00:10", "Tu connais Anton ?"),
+    ("02:00", "Vous jouez comme Anton."),
+    ("02:10", "Tu ou vous, ANTON ?"),
+    ("02:20", "Anton est là, Nora."),
+    ("15:12", "Anton, tu vas prendre froid."),
+    ("33:58", "Vous avez vu Anton ?"),
+  ]
+  others = [("22:00", "Merci, Clara."), ("36:10", "Pas quand je te regarde.")]
+  blocks = (spoilers[..] + others).map(((at, text)) => "{at} --> 59:00\n{text}\n")
+  choose_file(tab, blocks.join("\n"))
+
+  rows = css("dialog li:has(.danger)")
+  for speakers in ["Leave out", "Mrs Brandt → Nora", "Nora → Inspector Roux"] {
+    for at in ["02:00", "02:10", "02:20"] { tab.type("Who speaks at {at}", speakers) }
+    shown = tab.texts(rows).sorted()
+    expect shown.size == spoilers.size
+    for place, (at, text) in spoilers {
+      expect shown[place].starts_with("{at} {text}") and shown[place].contains(anton_spoiler)
+    }
+
+    expect tab.texts(css(".summary"))[0].ends_with("The file has 6 spoilers.")
+  }
+
+  // This one gives something away only because of whom it's said to.
+  tab.type("Who speaks at 22:00", "Nora → Mr Lark")
+  expect tab.count(rows) == 7 and tab.texts(css(".summary"))[0].ends_with("7 spoilers.")
+  tab.click("Save")
+  tab.click("Check a file")
+  tab.type("Episode of the file", "Episode 2: Room Nineteen")
+  choose_file(tab, "22:00 --> 59:00\nMerci, Clara.")
+  expect tab.count(rows) == 1 and tab.texts(css(".summary"))[0].ends_with("1 spoiler.")
+}

@@ -87,3 +87,24 @@ test "a spoiler that addresses nobody shows as it's typed, and still can't be lo
   tab.click("Save")
   expect tab.is_visible("Choose a form, a name or both.")
 }
+
+test "a secret name that's typed is a spoiler until its episode, whatever else is in the form" {
+  set_time_limit(120s)
+  tab = open_tab("/?show=subtitles")
+  tab.click("Log a subtitle")
+  for (episode, is_secret) in [("Episode 3: Masks", true), ("Episode 4: The Heir", false)] {
+    tab.type("Episode", episode)
+    for time in ["02:00", "later"] {
+      tab.type("Time", time)
+
+      // Nora is the speaker, and Anton is Felix.
+      for listener in ["Felix", "Mrs Brandt", "Nora"] {
+        tab.type("Listener", listener)
+        for text in ["Anton est vivant.", "Vous jouez comme Anton.", "Tu ou vous, ANTON ?"] {
+          tab.type("Text in French", text)
+          expect tab.texts(live_verdict)[0].starts_with("Spoiler") == is_secret
+        }
+      }
+    }
+  }
+}

@@ -14,7 +14,7 @@ It opens on a made-up series, Hotel Meridian, in French and German. Start your o
 - **Look up** answers for any two people in any scene, and gives the rule behind each answer.
 - **Timeline** has the turning points. Drag one, and it lists the subtitles that need another look.
 - **Guides** has a sheet for each episode's translator, to print or download.
-- **Subtitles** checks lines as you type them, or from an SRT or WebVTT file once you've said who is speaking.
+- **Subtitles** checks lines as you type them, or from an SRT or WebVTT file once you've said who is speaking. A secret name shows as a Spoiler at once, even in a line that can't be logged. A file's spoilers are counted, including those that are already logged.
 - **Cast** has the characters, disguises, groups and names. **Scenes** has the order of airing and the order of the story.
 
 The series is saved in the browser, which has room for about 5 MB. A team passes it around as a file. Opening one replaces what's there, so two people's edits aren't merged. Undo goes back 50 steps, until the page is reloaded or another tab makes a change.
@@ -47,6 +47,7 @@ These hold for every series. The first five are in [promises.stet](site/src/rule
 - A disguise is never given its wearer's name by someone whom it fools, or before the episode that unmasks it.
 - Each form and name that a guide recommends is the answer for those two people in that scene, and the name has been revealed by that episode.
 - A subtitle is judged by the scene of its episode that started last, at or before its timecode. It agrees just when it's in a scene, no spoiler was found in it, and it uses what the guide says, in the guide's words. It never agrees if its text was found to have the wording that it was logged with and to lack the guide's. One that's logged with a name that hasn't been revealed is always a spoiler.
+- So is one in whose words such a name is found, unless a name that's known has the same spelling. A file's check never passes over such a subtitle, whether or not it's logged. That the page then shows and counts it is only tested.
 - The subtitles that a move affects are exactly those whose answer it changes. Those that need another look are exactly those whose answer, or its wording, differs from the one that they remember. No edit changes what a subtitle remembers, apart from saving subtitles, marking them as seen and opening another series.
 
 Rule 10 isn't proved. It's checked on every edit and every file that's opened.
@@ -55,7 +56,7 @@ Rule 10 isn't proved. It's checked on every edit and every file that's opened.
 
 - Who is in a group, who sees through a disguise, the order among the rules for groups, and that saving a turning point or a subtitle stores the right thing. After random edits, these are compared with a plain model.
 - That a guide leaves out no scene or pair, and that its notes and its "last time" lines keep secrets too, including all of rule 9.
-- Finding forms and names in a subtitle's words, including spoilers. That matches whole words and knows no grammar, so a plural *vous* looks formal. You can correct what it logs.
+- Finding forms and names in a subtitle's words, including spoilers. That matches whole words and knows no grammar, so a plural *vous* looks formal, and it looks for a name only as the subtitle's language spells it today. You can correct what it logs.
 - Reading subtitle files, which have to be UTF-8, and everything that the page draws and does. One test works on a series of 600 scenes and 3,000 subtitles.
 
 ## The code

@@ -1,4 +1,6 @@
-.drafts { max-height: 50dvh; margin: 0; padding: 0 3px; overflow-y: auto; list-style: none }
+ul { margin: 0; padding: 0 3px; overflow-y: auto; list-style: none }
+.drafts { max-height: 50dvh }
+.logged { max-height: 20dvh }
 
 li {
   display: grid;

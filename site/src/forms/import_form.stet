@@ -7,7 +7,7 @@ import ../register
 import ../rules/checking
 import ../rules/cues { Cue }
 import ../rules/importing
-import ../rules/series { EpisodeId, Line, LineId, PersonId }
+import ../rules/series { EpisodeId, Line, LineId, Name, PersonId }
 import ../rules/timecode
 import ../rules/words
 import ./editor { Editor }
@@ -28,17 +28,28 @@ fn line_for(episode: EpisodeId, draft: Draft) -> Line? {
   )
 }
 
+// A cue needs no speaker, and nothing to log, to give a secret away.
+fn secret_in(episode: EpisodeId, draft: Draft) -> Name? {
+  if line_for(episode, draft) is some(line) { return checking.spoiled_name(register.series, line) }
+  checking.name_let_slip(register.series, register.language.id, episode, draft.cue.text)
+}
+
 pub view ImportForm(first_episode: EpisodeId, on.close) {
   var episode = first_episode
   var found = List<Cue>()
   var drafts = List<Draft>()
+  var logged_spoilers = List<Line>()
   var problem: Text? = none
 
   live lines = @drafts.filter_map(draft => line_for(@episode, draft))
+  live spoiler_count =
+    @logged_spoilers.size + @drafts.count(draft => secret_in(@episode, draft) is not none)
 
   fn start_over() {
     wanted = importing.worth_logging(register.series, register.language, @episode, @found)
     @drafts = wanted.map(cue => Draft { id: LineId(register.new_id()), cue })
+    @logged_spoilers =
+      importing.logged_spoilers(register.series, register.language, @episode, @found)
   }
 
   action read_file(file: File) {
@@ -95,7 +106,19 @@ pub view ImportForm(first_episode: EpisodeId, on.close) {
     if not @found.is_empty() {
       <p class="muted summary">
         "Of {@found.size.with_noun("subtitle", "subtitles")}, {@drafts.size} can be logged for a form or a name. Say who speaks to whom, and Save logs the {@lines.size} that you've done."
+        " The file has {@spoiler_count.with_noun("spoiler", "spoilers")}."
       </p>
+      if not @logged_spoilers.is_empty() {
+        <ul class="logged">
+          for at, line in @logged_spoilers key at {
+            <li>
+              <span><time>{timecode.show(line.at)}</time>" {line.text}"</span>
+              <small>"Already logged."</small>
+              <Finding line={line}/>
+            </li>
+          }
+        </ul>
+      }
       <ul class="drafts">
         for at, draft in @drafts row_height 64 {
           <DraftRow episode={@episode} draft={draft} on.choose={@drafts[at].pair = value}/>
@@ -122,16 +145,28 @@ view DraftRow(episode: EpisodeId, draft: Draft, on.choose: Pair?) {
       />
     }
     if line_for(episode, draft) is some(line) {
-      <small class="finding">
-        <VerdictMark verdict={checking.verdict(register.series, line)}/>
-        " {checking.remark(register.series, line)}"
-      </small>
-    } else if draft.pair is not none {
-      <small class="finding">
-        "It has no one form, and no name for this listener, so it's left out."
-      </small>
+      <Finding line={line}/>
+    } else {
+      if secret_in(episode, draft) is some(secret) {
+        <small class="finding">
+          <VerdictMark verdict={:spoiler}/>
+          " {checking.secret_remark(secret, register.language.id)}"
+        </small>
+      }
+      if draft.pair is not none {
+        <small class="finding">
+          "It has no one form, and no name for this listener, so it's left out."
+        </small>
+      }
     }
   </li>
+}
+
+view Finding(line: Line) {
+  <small class="finding">
+    <VerdictMark verdict={checking.verdict(register.series, line)}/>
+    " {checking.remark(register.series, line)}"
+  </small>
 }
 
 fn pair_options(pairs: [Pair]) -> List<Option<Pair?>> {

@@ -44,7 +44,7 @@ test "a file's new lines that address someone are checked, and logged once" {
     "It has no one form, and no name for this listener, so it's left out.",
   ]
   expect tab.texts(css(".summary")) == [
-    "Of 5 subtitles, 3 can be logged for a form or a name. Say who speaks to whom, and Save logs the 2 that you've done.",
+    "Of 5 subtitles, 3 can be logged for a form or a name. Say who speaks to whom, and Save logs the 2 that you've done. The file has 1 spoiler.",
   ]
   tab.click("Save")
   expect tab.texts(css(".stats dd")) == ["17", "12", "5", "0"]

@@ -52,6 +52,9 @@ pub view LineForm(line: Line, on.close) {
   live at = timecode.read(@typed_time)
   live tidied = Line { ..@draft, text: unicode.trim(@draft.text), at: @at else line.at }
   live checked = edits.as_saved(register.series, @tidied)
+  live is_complete =
+    @at is not none and @tidied.used != Address {} and @tidied.speaker != @tidied.listener
+  live verdict = checking.verdict(register.series, @checked)
   live time = register.series.time_on_screen(@tidied.episode, @tidied.at)
 
   fn update(next: Line) { @draft = follow_text(@draft, next) }
@@ -129,11 +132,11 @@ pub view LineForm(line: Line, on.close) {
       <input type="checkbox" checked={edit @draft.is_deliberate}/>"It breaks the pattern on purpose"
     </label>
     <p class="alert verdict" role="status">
-      if @at is none or @tidied.used == Address {} or @tidied.speaker == @tidied.listener {
-        "It's checked against the guide as you type."
-      } else {
-        <VerdictMark verdict={checking.verdict(register.series, @checked)}/>
+      if @is_complete or @verdict == :spoiler {
+        <VerdictMark verdict={@verdict}/>
         " {checking.remark(register.series, @checked)}"
+      } else {
+        "It's checked against the guide as you type."
       }
     </p>
   </Editor>

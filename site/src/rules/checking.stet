@@ -1,7 +1,7 @@
 // Checks logged subtitles against the guide, and finds those that a change has affected.
 import ./address { Exchange, advice, is_mystery, is_revealed }
 import ./identity
-import ./series { Address, LanguageId, Line, Name, Series, Term, Wording }
+import ./series { Address, EpisodeId, LanguageId, Line, Name, Series, Term, Wording }
 import ./spotting
 import ./words
 
@@ -84,7 +84,27 @@ pub fn used_wording(series: Series, line: Line) -> Wording {
 pub fn spoiled_name(series: Series, line: Line) -> read Name? {
   series.names.first_where(name => {
     if is_revealed(series, name, line.episode) { return unmasks(series, name, line) }
-    line.used.name == name.id or is_let_slip(series, name, line)
+    line.used.name == name.id or is_let_slip(series, name, line.language, line.episode, line.text)
+  })
+}
+
+// A secret that these words give away, whoever says them and to whom.
+pub fn name_let_slip(
+  series: Series,
+  language: LanguageId,
+  episode: EpisodeId,
+  text: Str,
+) -> read Name? {
+  // Any secret name that's found counts, unless the audience knows a name that's spelled the same.
+  claim (result is not none) == series.names.any(secret => {
+    spotting.mentions(text, secret.spelled_in(language)) and series.names.all(name => {
+      name.spelled_in(language) != secret.spelled_in(language)
+        or not is_revealed(series, name, episode)
+    })
+  })
+
+  series.names.first_where(name => {
+    not is_revealed(series, name, episode) and is_let_slip(series, name, language, episode, text)
   })
 }
 
@@ -96,10 +116,16 @@ fn unmasks(series: Series, name: Name, line: Line) -> Bool {
 }
 
 // A word that's also a name that the audience knows gives nothing away.
-fn is_let_slip(series: Series, secret: Name, line: Line) -> Bool {
-  spelling = secret.spelled_in(line.language)
-  spotting.mentions(line.text, spelling) and not series.names.any(other => {
-    other.spelled_in(line.language) == spelling and is_revealed(series, other, line.episode)
+fn is_let_slip(
+  series: Series,
+  secret: Name,
+  language: LanguageId,
+  episode: EpisodeId,
+  text: Str,
+) -> Bool {
+  spelling = secret.spelled_in(language)
+  spotting.mentions(text, spelling) and not series.names.any(other => {
+    other.spelled_in(language) == spelling and is_revealed(series, other, episode)
   })
 }
 
@@ -134,6 +160,9 @@ pub fn verdict(series: Series, line: Line) -> Verdict {
     }
   }
 
+  // Nor words that give one away, whatever the subtitle uses and whomever it's said to.
+  claim name_let_slip(series, line.language, line.episode, line.text) is none or result == :spoiler
+
   if spoiled_name(series, line) is not none { return :spoiler }
   if exchange_of(series, line) is none { return :no_scene }
   (used, wanted) = (used_wording(series, line), expected_wording(series, line))
@@ -154,13 +183,17 @@ pub fn remark(series: Series, line: Line) -> Text {
         return "The audience doesn't know who {words.person(series, line.listener)} is yet."
       }
 
-      "The audience doesn't know the name {name.spelled_in(line.language)} yet."
+      secret_remark(name, line.language)
     }
     :wrong_form | :wrong_name | :deliberate => "The guide says {wanted}."
     :no_scene => "No scene has started by this point of the episode."
     :no_rule => "The guide has nothing to say about the {unguided_part(series, line)}."
     :agrees => "That's what the guide says."
   }
+}
+
+pub fn secret_remark(secret: Name, language: LanguageId) -> Text {
+  "The audience doesn't know the name {secret.spelled_in(language)} yet."
 }
 
 fn unguided_part(series: Series, line: Line) -> Str {

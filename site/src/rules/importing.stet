@@ -1,8 +1,27 @@
 // Turns the cues of a subtitle file into subtitles to log, once someone has said who is speaking.
+import ./checking
 import ./cues { Cue }
 import ./identity
 import ./series { Address, EpisodeId, Language, Line, LineId, PersonId, Series }
 import ./spotting
+
+spec fn is_logged(series: Series, language: Language, episode: EpisodeId, cue: Cue) -> Bool {
+  any line in series.lines {
+    line.language == language.id
+      and line.episode == episode
+      and line.at == cue.at
+      and line.text == cue.text
+  }
+}
+
+spec fn gives_secret_away(
+  series: Series,
+  language: Language,
+  episode: EpisodeId,
+  cue: Cue,
+) -> Bool {
+  checking.name_let_slip(series, language.id, episode, cue.text) is not none
+}
 
 // The cues that address someone, and that haven't been logged already.
 pub fn worth_logging(
@@ -11,12 +30,44 @@ pub fn worth_logging(
   episode: EpisodeId,
   found: [Cue],
 ) -> List<Cue> {
-  logged = series.lines.filter(line => line.language == language.id and line.episode == episode)
+  // A spoiler is never passed over. If it isn't here, it's in `logged_spoilers`.
+  claim every cue in found {
+    if gives_secret_away(series, language, episode, cue) {
+      result.has(cue) != is_logged(series, language, episode, cue)
+    }
+  }
+
+  logged = lines_of(series, language, episode)
   found.filter(cue => {
-    is_new = logged.all(line => line.at != cue.at or line.text != cue.text)
+    is_new = logged.all(line => not is_same(line, cue))
     is_new and spotting.address_in(cue.text, language, series.names) != Address {}
   })
 }
+
+// The spoilers among the cues that have been logged already, as they were logged.
+pub fn logged_spoilers(
+  series: Series,
+  language: Language,
+  episode: EpisodeId,
+  found: [Cue],
+) -> List<Line> {
+  claim every cue in found {
+    if gives_secret_away(series, language, episode, cue)
+        and is_logged(series, language, episode, cue) {
+      result.any(line => line.at == cue.at and line.text == cue.text)
+    }
+  }
+
+  spoilers = lines_of(series, language, episode)
+    .filter(line => checking.spoiled_name(series, line) is not none)
+  found.filter_map(cue => spoilers.first_where(line => is_same(line, cue)))
+}
+
+fn lines_of(series: Series, language: Language, episode: EpisodeId) -> List<Line> {
+  series.lines.filter(line => line.language == language.id and line.episode == episode)
+}
+
+fn is_same(line: Line, cue: Cue) -> Bool { line.at == cue.at and line.text == cue.text }
 
 // Who could be speaking to whom: any two in the cue's scene.
 pub fn pairs_for(series: Series, episode: EpisodeId, cue: Cue) -> List<(PersonId, PersonId)> {

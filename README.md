@@ -57,7 +57,7 @@ Rule 10 isn't proved. It's checked on every edit and every file that's opened.
 - Who is in a group, who sees through a disguise, the order among the rules for groups, and that saving a turning point or a subtitle stores the right thing. After random edits, these are compared with a plain model.
 - That a guide leaves out no scene or pair, and that its notes and its "last time" lines keep secrets too, including all of rule 9.
 - Finding forms and names in a subtitle's words, including spoilers. That matches whole words and knows no grammar, so a plural *vous* looks formal, and it looks for a name only as the subtitle's language spells it today. You can correct what it logs.
-- Reading subtitle files, which have to be UTF-8, and everything that the page draws and does. One test works on a series of 600 scenes and 3,000 subtitles.
+- Reading subtitle files, which have to be UTF-8, and everything that the page draws and does. Two tests work on a series of 600 scenes and 3,000 subtitles, and one of them checks a file of 1,500.
 
 ## The code
 

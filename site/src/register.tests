@@ -104,3 +104,26 @@ test "a series of 600 scenes and 3,000 subtitles can be worked on" with test_tab
   tab.click("Mark all as seen")
   expect tab.texts(css(".stats dd")) == ["3,000", "2,505", "495", "0"]
 }
+
+test "a form that 3,000 subtitles use can be reworded, and a long file checked" with test_tabs {
+  set_time_limit(180s)
+  tab = open_tab("/?show=series")
+  tab.store(:local, "series", series_file.write(long_series()))
+  tab.reload()
+  tab.click("Edit French")
+  tab.type("Word 2", "vos")
+  tab.click("Save")
+  tab.click("Subtitles 2500 for another look")
+  expect tab.texts(css(".stats dd")) == ["3,000", "0", "3,000", "0"]
+
+  // Every hundredth subtitle has a name that episode 11 reveals.
+  blocks = List.filled_by(1500, at => {
+    "{at / 60}:{(at % 60).zero_pad(2)} --> 59:00\nTu as vu Name{if at % 100 == 0 { 80 } else { 1 }} ?\n"
+  })
+
+  tab.click("Check a file")
+  tab.add_file("e1.srt", "text/plain", blocks.join("\n").bytes)
+  tab.type(css("input[type=file]"), "e1.srt")
+  tab.type("Who speaks at 00:01", "Person 0 → Person 1")
+  expect tab.texts(css(".summary"))[0].ends_with("The file has 15 spoilers.")
+}

@@ -5,6 +5,11 @@ import ./series { Address, Form, Language, Name }
 // A phrase in lower case matches any case. One with capitals has to keep them or be shouted, which
 // tells "Sie" from "sie" and Rose from a rose.
 pub fn mentions(text: Str, phrase: Str) -> Bool {
+  // The claims about spoilers and old spellings call this, so they'd say nothing where it didn't
+  // return.
+  claim never panics
+  claim terminates
+
   (whole, part) = (tidy(text), tidy(phrase))
   has_phrase(whole, part)
     or has_phrase(unicode.lower(whole), part)
@@ -13,11 +18,26 @@ pub fn mentions(text: Str, phrase: Str) -> Bool {
 
 fn tidy(text: Str) -> Text { unicode.nfc(text).replace("’", "'") }
 
+// The phrase is at this byte of the text, and isn't part of a longer word there.
+spec fn stands_at(text: Str, phrase: Str, start: Int) -> Bool {
+  appears_at(text, phrase, start)
+    and text.is_boundary(start)
+    and text.is_boundary(start + phrase.size)
+    and not joins(text[..start], phrase)
+    and not joins(phrase, text[start + phrase.size..])
+}
+
 fn has_phrase(text: Str, phrase: Str) -> Bool {
+  // No place is passed over, even one that overlaps a match inside a longer word.
+  claim result == (not phrase.is_empty() and any at in 0..text.size { stands_at(text, phrase, at) })
+
   if phrase.is_empty() { return false }
   var from = 0
   while text.bytes[from..].find_bytes(phrase) is some(offset) {
+    invariant 0 <= from <= text.size and every at in 0..from { not stands_at(text, phrase, at) }
+
     start = from + offset
+    proof utf8_match(text, phrase, start)
     if not joins(text[..start], phrase) and not joins(phrase, text[start + phrase.size..]) {
       return true
     }

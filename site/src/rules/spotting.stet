@@ -16,7 +16,16 @@ pub fn mentions(text: Str, phrase: Str) -> Bool {
     or has_phrase(whole, unicode.upper(part))
 }
 
-fn tidy(text: Str) -> Text { unicode.nfc(text).replace("’", "'") }
+// A file's subtitles are read with plain spaces, whichever kind a name was typed with. Most texts
+// have no others, and taking each one apart would double the time that a long file takes.
+fn tidy(text: Str) -> Text {
+  plain = unicode.nfc(text).replace("’", "'")
+  is_oddly_spaced = plain.contains("  ") or plain.chars.any(c => is_odd_space(c))
+  if is_oddly_spaced { unicode.words(plain).join(" ") } else { plain }
+}
+
+// `unicode.words` splits at a byte order mark too.
+fn is_odd_space(c: Char) -> Bool { (c.is_space() and c != ' ') or c == '\u{feff}' }
 
 // The phrase is at this byte of the text, and isn't part of a longer word there.
 spec fn stands_at(text: Str, phrase: Str, start: Int) -> Bool {

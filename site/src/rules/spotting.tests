@@ -14,6 +14,21 @@ test "capitals in a phrase count, and capitals in the text don't hide one" {
   expect mentions("Kommen Sie?", "Sie") and not mentions("Kommen sie?", "Sie")
 }
 
+// French puts a no-break space after a title, and the page shows two spaces as one.
+test "it makes no difference how the words of a phrase are spaced" {
+  spellings: List<Text> = ["Mme Grey", "Mme\u{a0}Grey", "Mme\u{202f}Grey", "Mme  Grey", "Mme\nGrey"]
+  for typed in spellings {
+    for phrase in spellings { expect mentions("Oui, {typed}\u{a0}!", phrase) }
+    expect not mentions("Oui, MmeGrey !", typed)
+  }
+
+  expect mentions("  (\n)", "(\n)")
+}
+
+test "a phrase is found where it overlaps a match that's inside a longer word" {
+  expect mentions("Lola la la", "la la") and not mentions("Lola la", "la la")
+}
+
 test "any text can be searched for any phrase" (text: Text, phrase: Text) {
   expect phrase.is_empty() or mentions("{text} ({phrase})", "({phrase})")
 }

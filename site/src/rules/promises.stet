@@ -1,6 +1,7 @@
 // The brief's rules, each stated of `advice` and proved for every series. Nothing here runs.
 import ./address { Exchange, advice, is_revealed }
 import ./identity { real_self }
+import ./precedence { is_in_on, wearer_of }
 import ./series { EpisodeId, NameId, PersonId, Reveal, Rule, Series }
 
 spec fn is_disguise(series: Series, id: PersonId) -> Bool { real_self(series, id) != id }
@@ -144,4 +145,30 @@ pub proof fn a_disguise_is_not_given_away(series: Series, exchange: Exchange, id
 
   claim series.name(id) is some(name)
     and name.owner != :person(real_self(series, exchange.listener))
+}
+
+// Nor does a turning point that's about that character, as its speaker or its listener, change
+// anything between the disguise and someone whom it fools.
+pub proof fn a_disguise_has_its_own_rules(
+  before: Series,
+  after: Series,
+  at: Size,
+  exchange: Exchange,
+  disguise: PersonId,
+  fooled: PersonId,
+  wearer: PersonId,
+) {
+  require differs_in_one_rule(before, after, at)
+  require is_about(after.rules[at], wearer)
+  require at == before.rules.size or is_about(before.rules[at], wearer)
+  require wearer_of(before, disguise) == wearer and disguise != wearer
+  require fooled != wearer and wearer_of(before, fooled) != wearer
+  require not is_in_on(before, fooled, disguise, exchange.time)
+  require (exchange.speaker, exchange.listener) == (disguise, fooled)
+    or (exchange.speaker, exchange.listener) == (fooled, disguise)
+  claim advice(after, exchange) == advice(before, exchange)
+}
+
+spec fn is_about(rule: Rule, who: PersonId) -> Bool {
+  rule.speaker == :person(who) or rule.listener == :person(who)
 }

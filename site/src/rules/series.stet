@@ -129,14 +129,25 @@ pub fn Series.language(self, id: LanguageId) -> read Language? {
 pub fn Language.form(self, id: FormId) -> read Form? { @forms.first_where(form => form.id == id) }
 
 pub fn Series.person(self, id: PersonId) -> read Person? {
+  claim if result is some(found) { found.id == id and @people.has(found) }
+  claim result is not none or every person in @people { person.id != id }
+
   @people.first_where(person => person.id == id)
 }
 
 pub fn Series.group(self, id: GroupId) -> read Group? {
+  claim if result is some(found) { found.id == id and @groups.has(found) }
+  claim result is not none or every group in @groups { group.id != id }
+
   @groups.first_where(group => group.id == id)
 }
 
-pub fn Series.name(self, id: NameId) -> read Name? { @names.first_where(name => name.id == id) }
+pub fn Series.name(self, id: NameId) -> read Name? {
+  claim if result is some(found) { found.id == id and @names.has(found) }
+  claim result is not none or every name in @names { name.id != id }
+
+  @names.first_where(name => name.id == id)
+}
 
 pub fn Series.rule(self, id: RuleId) -> read Rule? { @rules.first_where(rule => rule.id == id) }
 
@@ -154,6 +165,9 @@ pub fn Name.spelled_in(self, language: LanguageId) -> Text { @spellings.get(lang
 
 // An episode's place in the order of airing, from 0.
 pub fn Series.episode_place(self, id: EpisodeId) -> Int? {
+  claim if result is some(place) { 0 <= place < @episodes.size and @episodes[place].id == id }
+  claim every earlier in 0..(result else @episodes.size) { @episodes[earlier].id != id }
+
   @episodes.find_where(episode => episode.id == id)
 }
 

@@ -6,6 +6,7 @@ import ./series {
   Person, PersonId, Rule, RuleId, Scene, SceneId, Series,
 }
 import ./soundness { Fault }
+import ./wholeness
 import ./words
 
 // Where a scene goes in the story.
@@ -40,6 +41,8 @@ spec fn is_a_look(change: Edit) -> Bool {
 
 // The series after an edit. It fails if that wouldn't be sound.
 pub fn applied(series: Series, change: Edit) -> Series fails Fault {
+  claim if succeeds { wholeness.is_whole(result) }
+
   // Only a look changes what a subtitle remembers of the guide. So whichever other edit changes the
   // guide's words for it, it's listed.
   claim if succeeds and not is_a_look(change) {

@@ -1,6 +1,7 @@
 // What has to hold of a series for it to be saved. Every edit and every opened file is checked.
 import unicode
 import ./series { Group, Language, Line, Name, NameId, Person, Reveal, Rule, Scene, Series, Since }
+import ./wholeness
 
 // Each message has to make sense for a form, for a removal and for a file.
 pub table Fault       | message: Str {
@@ -34,6 +35,8 @@ pub table Fault       | message: Str {
 
 // Fails with the first fault that it finds.
 pub fn check(series: Series) {
+  claim if succeeds { wholeness.is_whole(series) }
+
   ensure(not series.title.is_blank(), :untitled)
   ensure(not series.languages.is_empty(), :no_language)
   check_ids(series)
@@ -41,11 +44,17 @@ pub fn check(series: Series) {
   check_labels(series.people.map(it => it.label) + series.groups.map(it => it.label))
   for language in series.languages { check_language(language) }
   for person in series.people { check_person(series, person) }
+  prove series.people.all(it => wholeness.is_whole_person(series, it))
   for group in series.groups { check_group(series, group) }
+  prove series.groups.all(it => wholeness.is_whole_group(series, it))
   for name in series.names { check_name(series, name) }
+  prove series.names.all(it => wholeness.is_whole_name(series, it))
   for scene in series.scenes { check_scene(series, scene) }
+  prove series.scenes.all(it => wholeness.is_whole_scene(series, it))
   for rule in series.rules { check_rule(series, rule) }
+  prove series.rules.all(it => wholeness.is_whole_rule(series, it))
   for line in series.lines { check_line(series, line) }
+  prove series.lines.all(it => wholeness.is_whole_line(series, it))
   ensure(are_distinct(series.scenes.map(it => (it.episode, it.starts))), :scenes_collide)
   ensure(
     are_distinct(series.rules.map(it => (it.language, it.speaker, it.listener, it.since))),
@@ -60,6 +69,8 @@ fn ensure(holds: Bool, fault: Fault) {
 fn are_distinct<T: Key + Copy>(items: [T]) -> Bool { Set.of(items).size == items.size }
 
 fn check_ids(series: Series) {
+  claim succeeds == wholeness.has_distinct_ids(series)
+
   ensure(are_distinct(series.languages.map(it => it.id)), :repeated_id)
   ensure(are_distinct(series.people.map(it => it.id)), :repeated_id)
   ensure(are_distinct(series.groups.map(it => it.id)), :repeated_id)
@@ -89,6 +100,8 @@ fn has_episode(series: Series, revelation: Reveal) -> Bool {
 }
 
 fn check_person(series: Series, person: Person) {
+  claim if succeeds { wholeness.is_whole_person(series, person) }
+
   wearer = person.wearer
     else return ensure(person.insights.is_empty() and person.unmasked == :known, :bad_disguise)
 
@@ -104,6 +117,8 @@ fn check_person(series: Series, person: Person) {
 }
 
 fn check_group(series: Series, group: Group) {
+  claim if succeeds { wholeness.is_whole_group(series, group) }
+
   ensure(are_distinct(group.members), :listed_twice)
   for member in group.members {
     ensure(series.person(member.who) is not none, :lost_person)
@@ -116,6 +131,8 @@ fn check_group(series: Series, group: Group) {
 }
 
 fn check_name(series: Series, name: Name) {
+  claim if succeeds { wholeness.is_whole_name(series, name) }
+
   ensure(
     not name.text.is_blank() and name.spellings.all((_, text) => not text.is_blank()),
     :unnamed,
@@ -126,6 +143,8 @@ fn check_name(series: Series, name: Name) {
 }
 
 fn check_scene(series: Series, scene: Scene) {
+  claim if succeeds { wholeness.is_whole_scene(series, scene) }
+
   ensure(not scene.title.is_blank(), :untitled)
   ensure(series.episode_place(scene.episode) is not none, :scene_lost_episode)
   ensure(scene.cast.all(id => series.person(id) is not none), :lost_person)
@@ -133,6 +152,8 @@ fn check_scene(series: Series, scene: Scene) {
 }
 
 fn check_rule(series: Series, rule: Rule) {
+  claim if succeeds { wholeness.is_whole_rule(series, rule) }
+
   language = series.language(rule.language) else fail Fault.lost_language
   ensure(series.has_party(rule.speaker) and series.has_party(rule.listener), :lost_person)
   ensure(rule.speaker is not :person(_) or rule.speaker != rule.listener, :talks_to_self)
@@ -146,6 +167,8 @@ fn check_rule(series: Series, rule: Rule) {
 }
 
 fn check_line(series: Series, line: Line) {
+  claim if succeeds { wholeness.is_whole_line(series, line) }
+
   language = series.language(line.language) else fail Fault.lost_language
   ensure(series.episode_place(line.episode) is not none, :line_lost_episode)
   ensure([line.speaker, line.listener].all(id => series.person(id) is not none), :lost_person)

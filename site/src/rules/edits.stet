@@ -1,6 +1,7 @@
 // Every change that can be made to a series.
 import ./checking
 import ./chronology
+import ./footprint
 import ./series {
   Episode, EpisodeId, Group, GroupId, Language, LanguageId, Line, LineId, Name, NameId, Party,
   Person, PersonId, Rule, RuleId, Scene, SceneId, Series,
@@ -39,20 +40,25 @@ spec fn is_a_look(change: Edit) -> Bool {
   change is :put_lines(_) | :mark_seen(_) | :replace_all(_)
 }
 
+// It's the same subtitle, and it remembers the same words, whether or not the series still has
+// them.
+spec fn is_carried_over(before: Series, was: Line, after: Series, line: Line) -> Bool {
+  line == Line { ..was, used_as: line.used_as, seen_as: line.seen_as }
+    and checking.seen_wording(after, line) == checking.seen_wording(before, was)
+    and checking.logged_wording(after, line) == checking.logged_wording(before, was)
+}
+
 // The series after an edit. It fails if that wouldn't be sound.
 pub fn applied(series: Series, change: Edit) -> Series fails Fault {
   claim if succeeds { wholeness.is_whole(result) }
+  claim if succeeds { footprint.is_as_asked(series, change, result) }
 
-  // Only a look changes what a subtitle remembers of the guide. So whichever other edit changes the
-  // guide's words for it, it's listed.
+  // Only a look changes a subtitle, or what it remembers of the guide. So whichever other edit
+  // changes the guide's words for it, it's listed.
   claim if succeeds and not is_a_look(change) {
-    every line in result.lines {
-      any was in series.lines {
-        was.id == line.id
-          and checking.seen_wording(result, line) == checking.seen_wording(series, was)
-          and checking.logged_wording(result, line) == checking.logged_wording(series, was)
-      }
-    }
+    spec kept = footprint.kept_lines(series, change)
+    result.lines.size == kept.size
+      and every at, line in result.lines { is_carried_over(series, kept[at], result, line) }
   }
 
   var after = copy series
@@ -70,7 +76,10 @@ pub fn with_rule(series: Series, rule: Rule) -> Series {
 }
 
 fn apply(edit series: Series, change: Edit) {
-  claim is_a_look(change) or every line in series.lines { (old series.lines).has(line) }
+  claim if succeeds { footprint.is_as_asked(old series, change, series) }
+  claim if succeeds and not is_a_look(change) {
+    series.lines == footprint.kept_lines(old series, change)
+  }
 
   match change {
     :retitle(title) => series.title = title
@@ -98,6 +107,11 @@ fn apply(edit series: Series, change: Edit) {
 // Where an edit has changed the words for what a subtitle remembers, the subtitle keeps the old
 // ones.
 fn keep_wording(before: Series, edit after: Series) {
+  claim identical(after, Series { ..old after, lines: after.lines })
+  claim after.lines.size == old after.lines.size and every at, line in after.lines {
+    is_carried_over(before, (old after.lines)[at], after, line)
+  }
+
   if after.names == before.names and after.languages == before.languages { return }
   after.lines = after.lines.map(line => with_old_wording(before, after, line))
 }
@@ -178,21 +192,32 @@ fn remove_language(edit series: Series, id: LanguageId) {
 
 // A character's disguises go with them.
 fn remove_person(edit series: Series, id: PersonId) {
+  claim footprint.has_people(old series, :remove_person(id), series)
+  claim footprint.has_groups(old series, :remove_person(id), series)
+  claim footprint.has_names(old series, :remove_person(id), series)
+  claim footprint.has_scenes(old series, :remove_person(id), series)
+  claim footprint.has_rules(old series, :remove_person(id), series)
+  claim series.lines == footprint.kept_lines(old series, :remove_person(id))
+
   gone = series.people.filter(it => it.id == id or it.wearer == id).map(it => it.id)
+  prove every who: PersonId {
+    gone.has(who) == footprint.takes_person(series, :remove_person(id), who)
+  }
+
   series.people.retain(person => not gone.has(person.id))
   series.lines.retain(line => not gone.has(line.speaker) and not gone.has(line.listener))
   for edit person in series.people { person.insights.retain(insight => insight.who != id) }
   for edit group in series.groups { group.members.retain(member => not gone.has(member.who)) }
   for edit scene in series.scenes { scene.cast.retain(person => not gone.has(person)) }
-  for person in gone { forget(edit series, :person(person)) }
+  forget(edit series, party => party is :person(who) and gone.has(who))
 }
 
 fn remove_group(edit series: Series, id: GroupId) {
   series.groups.retain(group => group.id != id)
-  forget(edit series, :group(id))
+  forget(edit series, party => party == :group(id))
 }
 
-fn forget(edit series: Series, party: Party) {
-  series.names.retain(name => name.owner != party)
-  series.rules.retain(rule => rule.speaker != party and rule.listener != party)
+fn forget(edit series: Series, is_gone: fn(Party) -> Bool) {
+  series.names.retain(name => not is_gone(name.owner))
+  series.rules.retain(rule => not is_gone(rule.speaker) and not is_gone(rule.listener))
 }

@@ -1,0 +1,165 @@
+// What each edit changes in each part of a series. It leaves all the rest alone, in the same order.
+// Nothing here runs.
+import ./edits { Edit }
+import ./series { Group, LanguageId, Line, Name, Party, Person, PersonId, Rule, Scene, Series }
+
+// The entry takes the place of the one that has its id, or else goes at the end.
+pub spec fn with_entry<T: Exact, Id: Exact>(entries: [T], entry: T, id_of: fn(T) -> Id) -> [T] {
+  at = entries.find_where(it => id_of(it) == id_of(entry)) else return entries + [entry]
+  entries.with_item_at(at, entry)
+}
+
+// The edit removes this person, or the character who wears this disguise.
+pub spec fn takes_person(series: Series, change: Edit, who: PersonId) -> Bool {
+  change is :remove_person(id)
+    and series.people.any(it => it.id == who and (who == id or it.wearer == id))
+}
+
+spec fn takes_party(series: Series, change: Edit, party: Party) -> Bool {
+  match party {
+    :person(who) => takes_person(series, change, who)
+    :group(own) => change is :remove_group(id) and id == own
+    :anyone => false
+  }
+}
+
+spec fn takes_language(change: Edit, language: LanguageId) -> Bool {
+  change is :remove_language(id) and id == language
+}
+
+pub spec fn takes_rule(series: Series, change: Edit, rule: Rule) -> Bool {
+  (change is :remove_rule(id) and id == rule.id)
+    or takes_language(change, rule.language)
+    or takes_party(series, change, rule.speaker)
+    or takes_party(series, change, rule.listener)
+}
+
+pub spec fn takes_line(series: Series, change: Edit, line: Line) -> Bool {
+  (change is :remove_line(id) and id == line.id)
+    or takes_language(change, line.language)
+    or takes_person(series, change, line.speaker)
+    or takes_person(series, change, line.listener)
+}
+
+pub spec fn kept_lines(before: Series, change: Edit) -> [Line] {
+  before.lines.filter(it => not takes_line(before, change, it))
+}
+
+pub spec fn has_title(before: Series, change: Edit, after: Series) -> Bool {
+  after.title == if change is :retitle(title) { title } else { before.title }
+}
+
+pub spec fn has_languages(before: Series, change: Edit, after: Series) -> Bool {
+  after.languages == match change {
+    :put_language(language) => with_entry(before.languages, language, it => it.id)
+    :remove_language(id) => before.languages.filter(it => it.id != id)
+    else => before.languages
+  }
+}
+
+pub spec fn has_people(before: Series, change: Edit, after: Series) -> Bool {
+  match change {
+    :put_person(person) => after.people == with_entry(before.people, person, it => it.id)
+    :remove_person(id) => {
+      spec kept = before.people.filter(it => not takes_person(before, change, it.id))
+      after.people.size == kept.size and every at, person in after.people {
+        identical(person, Person { ..kept[at], insights: person.insights })
+          and person.insights == kept[at].insights.filter(it => it.who != id)
+      }
+    }
+    else => after.people == before.people
+  }
+}
+
+pub spec fn has_groups(before: Series, change: Edit, after: Series) -> Bool {
+  match change {
+    :put_group(group) => after.groups == with_entry(before.groups, group, it => it.id)
+    :remove_group(id) => after.groups == before.groups.filter(it => it.id != id)
+    :remove_person(_) => after.groups.size == before.groups.size
+      and every at, group in after.groups {
+        identical(group, Group { ..before.groups[at], members: group.members })
+          and group.members
+            == before.groups[at].members.filter(it => not takes_person(before, change, it.who))
+      }
+    else => after.groups == before.groups
+  }
+}
+
+pub spec fn has_names(before: Series, change: Edit, after: Series) -> Bool {
+  match change {
+    :put_name(name) => identical(after.names[..], with_entry(before.names, name, it => it.id))
+    :remove_name(id) => identical(after.names[..], before.names.filter(it => it.id != id))
+    :remove_person(_) | :remove_group(_) => identical(
+      after.names[..],
+      before.names.filter(it => not takes_party(before, change, it.owner)),
+    )
+    :remove_language(id) => after.names.size == before.names.size
+      and every at, name in after.names {
+        identical(name, Name { ..before.names[at], spellings: name.spellings })
+          and every language: LanguageId {
+            name.spellings.get(language)
+              == if language == id { none } else { before.names[at].spellings.get(language) }
+          }
+      }
+    else => identical(after.names, before.names)
+  }
+}
+
+// An episode or a scene that's saved may move, but the others keep their order.
+pub spec fn has_episodes(before: Series, change: Edit, after: Series) -> Bool {
+  match change {
+    :put_episode(episode, next) => {
+      spec others = before.episodes.filter(it => it.id != episode.id)
+      place = if next is some(id) { others.find_where(it => it.id == id) } else { others.size }
+      place is some(at) and after.episodes == others[..at] + [episode] + others[at..]
+    }
+    :remove_episode(id) => after.episodes == before.episodes.filter(it => it.id != id)
+    else => after.episodes == before.episodes
+  }
+}
+
+pub spec fn has_scenes(before: Series, change: Edit, after: Series) -> Bool {
+  match change {
+    :put_scene(scene, placement) => {
+      spec others = before.scenes.filter(it => it.id != scene.id)
+      any at in 0..=others.size {
+        after.scenes == others[..at] + [scene] + others[at..] and match placement {
+          :unchanged => before.scene_time(scene.id) == at
+          :before(next) => at < others.size and others[at].id == next
+          :last => at == others.size
+          :as_aired => true
+        }
+      }
+    }
+    :remove_scene(id) => after.scenes == before.scenes.filter(it => it.id != id)
+    :remove_person(_) => after.scenes.size == before.scenes.size
+      and every at, scene in after.scenes {
+        identical(scene, Scene { ..before.scenes[at], cast: scene.cast })
+          and scene.cast
+            == before.scenes[at].cast.filter(who => not takes_person(before, change, who))
+      }
+    else => after.scenes == before.scenes
+  }
+}
+
+pub spec fn has_rules(before: Series, change: Edit, after: Series) -> Bool {
+  after.rules == match change {
+    :put_rule(rule) => with_entry(before.rules, rule, it => it.id)
+    :remove_rule(_) | :remove_language(_) | :remove_person(_) | :remove_group(_) =>
+      before.rules.filter(it => not takes_rule(before, change, it))
+    else => before.rules
+  }
+}
+
+// All of that at once. Subtitles have their own claims, since they remember things.
+pub spec fn is_as_asked(before: Series, change: Edit, after: Series) -> Bool {
+  if change is :replace_all(other) { return identical(after, other) }
+  has_title(before, change, after)
+    and has_languages(before, change, after)
+    and has_people(before, change, after)
+    and has_groups(before, change, after)
+    and has_names(before, change, after)
+    and has_episodes(before, change, after)
+    and has_scenes(before, change, after)
+    and has_rules(before, change, after)
+}

@@ -61,6 +61,11 @@ pub fn applied(series: Series, change: Edit) -> Series fails Fault {
       and every at, line in result.lines { is_carried_over(series, kept[at], result, line) }
   }
 
+  // An edit to a turning point touches nothing but the turning points.
+  claim if succeeds and change is :put_rule(_) | :remove_rule(_) {
+    identical(result, Series { ..series, rules: result.rules })
+  }
+
   var after = copy series
   apply(edit after, change)
   if change is not :replace_all(_) { keep_wording(series, edit after) }

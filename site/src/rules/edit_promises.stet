@@ -1,0 +1,53 @@
+// The brief's rules, stated of the edits that the page makes. Nothing here runs.
+import ./address { Exchange, advice }
+import ./checking { needs_another_look }
+import ./edits { applied, with_rule }
+import ./precedence { wearer_of }
+import ./series { Line, Rule, RuleId, Series }
+
+// The turning point can't matter to this exchange: it's for another language, for a later scene of
+// the story, or for one speaker who is neither this one nor under this one's disguise.
+spec fn is_beside(series: Series, rule: Rule, exchange: Exchange) -> Bool {
+  rule.language != exchange.language
+    or series.time_of(rule.since) > exchange.time
+    or (rule.speaker is :person(who)
+      and who != exchange.speaker
+      and wearer_of(series, exchange.speaker) != who)
+}
+
+// Saving or moving a turning point changes no answer that it's beside, both before and after. So
+// address runs one way, languages are separate, and flashbacks follow the story.
+pub proof fn saving_a_rule_leaves_the_rest(before: Series, rule: Rule, exchange: Exchange) {
+  require is_beside(before, rule, exchange)
+  require before.rule(rule.id) is not some(was) or is_beside(before, was, exchange)
+  claim if applied(before, :put_rule(rule)) returns after {
+    advice(after, exchange) == advice(before, exchange)
+  }
+}
+
+// Nor does removing it.
+pub proof fn removing_a_rule_leaves_the_rest(before: Series, id: RuleId, exchange: Exchange) {
+  require every rule in before.rules { rule.id != id or is_beside(before, rule, exchange) }
+  claim if applied(before, :remove_rule(id)) returns after {
+    advice(after, exchange) == advice(before, exchange)
+  }
+}
+
+// What's shown while a turning point is dragged is what dropping it saves.
+pub proof fn a_move_is_as_previewed(before: Series, rule: Rule) {
+  claim if applied(before, :put_rule(rule)) returns after
+      and with_rule(before, rule) returns shown {
+    after == shown
+  }
+}
+
+// Saving or moving a turning point lists a subtitle that had been looked at just when it changes
+// the guide's answer for it.
+pub proof fn a_move_lists_what_it_changes(before: Series, rule: Rule, line: Line) {
+  require before.lines.has(line) and not needs_another_look(before, line)
+  claim if applied(before, :put_rule(rule)) returns after {
+    after.lines.has(line)
+      and needs_another_look(after, line)
+        == (checking.expected(after, line) != checking.expected(before, line))
+  }
+}

@@ -73,6 +73,13 @@ fn lags<Id>(text: Str, was: Term<Id>?, now: Term<Id>?) -> Bool {
 
 // What a subtitle uses, in today's words unless its text has been left with the old ones.
 pub fn used_wording(series: Series, line: Line) -> Wording {
+  spec was = logged_wording(series, line)
+  spec now = words.wording(series, line.language, line.used)
+  claim result.form
+    == if is_left_behind(line.text, was.form, now.form) { was.form } else { now.form }
+  claim result.name
+    == if is_left_behind(line.text, was.name, now.name) { was.name } else { now.name }
+
   (left, today) = (outdated(series, line), words.wording(series, line.language, line.used))
   Wording {
     form: if left.form?.id == line.used.form { left.form } else { today.form },
@@ -138,6 +145,9 @@ spec fn is_left_behind<Id: Equal>(text: Str, logged: Term<Id>?, wanted: Term<Id>
 }
 
 pub fn verdict(series: Series, line: Line) -> Verdict {
+  claim never panics
+  claim terminates
+
   // A subtitle passes just when it's in a scene, spoils nothing and uses what the guide says, in
   // the guide's words.
   claim (result == :agrees)

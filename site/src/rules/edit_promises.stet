@@ -1,9 +1,9 @@
 // The brief's rules, stated of the edits that the page makes. Nothing here runs.
 import ./address { Exchange, advice }
-import ./checking { needs_another_look }
+import ./checking { needs_another_look, verdict }
 import ./edits { applied, with_rule }
 import ./precedence { wearer_of }
-import ./series { Line, Rule, RuleId, Series }
+import ./series { Line, LineId, Rule, RuleId, Series }
 
 // The turning point can't matter to this exchange: it's for another language, for a later scene of
 // the story, or for one speaker who is neither this one nor under this one's disguise.
@@ -49,5 +49,66 @@ pub proof fn a_move_lists_what_it_changes(before: Series, rule: Rule, line: Line
     after.lines.has(line)
       and needs_another_look(after, line)
         == (checking.expected(after, line) != checking.expected(before, line))
+  }
+}
+
+// Marking subtitles as seen takes just those off the list.
+pub proof fn marking_clears_just_those(before: Series, ids: List<LineId>, at: Size) {
+  require at < before.lines.size
+  claim if applied(before, :mark_seen(ids)) returns after {
+    spec was = before.lines[at]
+    after.lines.size == before.lines.size
+      and after.lines[at].id == was.id
+      and needs_another_look(after, after.lines[at])
+        == (needs_another_look(before, was) and not ids.has(was.id))
+  }
+}
+
+// It changes no verdict. `verdict` never panics and always ends, so asking that it returns leaves
+// out only running out of memory.
+pub proof fn marking_excuses_nothing(before: Series, ids: List<LineId>, at: Size) {
+  require at < before.lines.size
+  claim if applied(before, :mark_seen(ids)) returns after
+      and verdict(before, before.lines[at]) returns was
+      and verdict(after, after.lines[at]) returns now {
+    now == was
+  }
+}
+
+// Saving subtitles takes those off the list.
+pub proof fn saving_clears_those(before: Series, saved: List<Line>, line: Line) {
+  require saved.any(it => it.id == line.id)
+  claim if applied(before, :put_lines(saved)) returns after and after.lines.has(line) {
+    not needs_another_look(after, line)
+  }
+
+  last = saved.find_last_where(it => it.id == line.id) else return
+  prove if applied(before, :put_lines(saved)) returns after and after.lines.has(line) {
+    after.line(saved[last].id) == line
+  }
+}
+
+// Every other one is still there, on the list or off it as it was, and with the same verdict.
+pub proof fn saving_leaves_the_others(before: Series, saved: List<Line>, line: Line) {
+  require before.lines.has(line) and saved.all(it => it.id != line.id)
+  claim if applied(before, :put_lines(saved)) returns after {
+    after.lines.has(line) and needs_another_look(after, line) == needs_another_look(before, line)
+  }
+
+  claim if applied(before, :put_lines(saved)) returns after
+      and verdict(before, line) returns was
+      and verdict(after, line) returns now {
+    now == was
+  }
+}
+
+// Saving a subtitle as it is doesn't change its verdict, so an old spelling stays wrong.
+pub proof fn saving_excuses_nothing(before: Series, line: Line) {
+  require before.line(line.id) == line
+  claim if applied(before, :put_lines([line])) returns after
+      and after.line(line.id) is some(saved)
+      and verdict(before, line) returns was
+      and verdict(after, saved) returns now {
+    now == was
   }
 }

@@ -66,6 +66,9 @@ pub fn applied(series: Series, change: Edit) -> Series fails Fault {
     identical(result, Series { ..series, rules: result.rules })
   }
 
+  claim if succeeds and change is :put_lines(lines) { footprint.has_saved(series, lines, result) }
+  claim if succeeds and change is :mark_seen(ids) { footprint.has_marked(series, ids, result) }
+
   var after = copy series
   apply(edit after, change)
   if change is not :replace_all(_) { keep_wording(series, edit after) }
@@ -86,6 +89,9 @@ fn apply(edit series: Series, change: Edit) {
     series.lines == footprint.kept_lines(old series, change)
   }
 
+  claim if change is :put_lines(lines) { footprint.has_saved(old series, lines, series) }
+  claim if change is :mark_seen(ids) { footprint.has_marked(old series, ids, series) }
+
   match change {
     :retitle(title) => series.title = title
     :put_language(language) => put(edit series.languages, language, it => it.id)
@@ -95,8 +101,8 @@ fn apply(edit series: Series, change: Edit) {
     :put_episode(episode, before) => put_episode(edit series, episode, before)
     :put_scene(scene, placement) => put_scene(edit series, scene, placement)
     :put_rule(rule) => put(edit series.rules, rule, it => it.id)
-    :put_lines(lines) => for line in lines { put_line(edit series, line) }
-    :mark_seen(ids) => mark_seen(edit series, Set.of(ids))
+    :put_lines(lines) => put_lines(edit series, lines)
+    :mark_seen(ids) => mark_seen(edit series, ids)
     :remove_language(id) => remove_language(edit series, id)
     :remove_person(id) => remove_person(edit series, id)
     :remove_group(id) => remove_group(edit series, id)
@@ -166,6 +172,11 @@ fn put_episode(edit series: Series, episode: Episode, before: EpisodeId?) {
 // Whoever saves a subtitle has just looked at it, but any old words that are left in its text are
 // still old. Those come from the series, since they may have changed while its form was open.
 pub fn as_saved(series: Series, line: Line) -> Line {
+  claim not checking.needs_another_look(series, result)
+  claim if series.line(line.id) == line and checking.used_wording(series, result) returns now {
+    now == checking.used_wording(series, line)
+  }
+
   used = checking.used_wording(series, Line { ..line, used_as: series.line(line.id)?.used_as })
   is_current = used == words.wording(series, line.language, line.used)
   as_seen(series, Line { ..line, used_as: if is_current { none } else { used } })
@@ -177,15 +188,23 @@ fn as_seen(series: Series, line: Line) -> Line {
   Line { ..line, seen: checking.expected(series, line), seen_as: none }
 }
 
-fn put_line(edit series: Series, line: Line) {
-  saved = as_saved(series, line)
-  put(edit series.lines, saved, it => it.id)
+fn put_lines(edit series: Series, lines: [Line]) {
+  claim footprint.has_saved(old series, lines, series)
+
+  for at, line in lines {
+    invariant footprint.has_saved(old series, lines[..at], series)
+
+    saved = as_saved(series, line)
+    put(edit series.lines, saved, it => it.id)
+  }
 }
 
-fn mark_seen(edit series: Series, ids: Set<LineId>) {
-  for at in 0..series.lines.size {
-    if ids.has(series.lines[at].id) { series.lines[at] = as_seen(series, series.lines[at]) }
-  }
+fn mark_seen(edit series: Series, ids: [LineId]) {
+  claim footprint.has_marked(old series, ids, series)
+
+  marked = Set.of(ids)
+  series.lines =
+    series.lines.map(line => if marked.has(line.id) { as_seen(series, line) } else { line })
 }
 
 fn remove_language(edit series: Series, id: LanguageId) {

@@ -1,7 +1,10 @@
 // What each edit changes in each part of a series. It leaves all the rest alone, in the same order.
 // Nothing here runs.
+import ./checking
 import ./edits { Edit }
-import ./series { Group, LanguageId, Line, Name, Party, Person, PersonId, Rule, Scene, Series }
+import ./series {
+  Group, LanguageId, Line, LineId, Name, Party, Person, PersonId, Rule, Scene, Series,
+}
 
 // The entry takes the place of the one that has its id, or else goes at the end.
 pub spec fn with_entry<T: Exact, Id: Exact>(entries: [T], entry: T, id_of: fn(T) -> Id) -> [T] {
@@ -151,7 +154,7 @@ pub spec fn has_rules(before: Series, change: Edit, after: Series) -> Bool {
   }
 }
 
-// All of that at once. Subtitles have their own claims, since they remember things.
+// All of that at once. The subtitles are left to `kept_lines` and to the two below.
 pub spec fn is_as_asked(before: Series, change: Edit, after: Series) -> Bool {
   if change is :replace_all(other) { return identical(after, other) }
   has_title(before, change, after)
@@ -162,4 +165,46 @@ pub spec fn is_as_asked(before: Series, change: Edit, after: Series) -> Bool {
     and has_episodes(before, change, after)
     and has_scenes(before, change, after)
     and has_rules(before, change, after)
+}
+
+// Those that are marked remember what the guide says today, and nothing else changes.
+pub spec fn has_marked(before: Series, ids: [LineId], after: Series) -> Bool {
+  identical(after, Series { ..before, lines: after.lines })
+    and after.lines.size == before.lines.size
+    and every at, was in before.lines {
+      after.lines[at]
+        == if ids.has(was.id) {
+          Line { ..was, seen: checking.expected(before, was), seen_as: none }
+        } else {
+          was
+        }
+    }
+}
+
+// Each subtitle is stored as it was last given, and nothing else changes. A new one goes at the
+// end. One that's saved by itself is stored just as its form checked it.
+pub spec fn has_saved(before: Series, saved: [Line], after: Series) -> Bool {
+  identical(after, Series { ..before, lines: after.lines })
+    and after.lines.size >= before.lines.size
+    and (saved is not [only] or after.line(only.id) == edits.as_saved(before, only))
+    and (every at, line in after.lines {
+      if saved.any(it => it.id == line.id) {
+        at >= before.lines.size or before.lines[at].id == line.id
+      } else {
+        at < before.lines.size and before.lines[at] == line
+      }
+    })
+    and every at, given in saved {
+      (any later in at + 1..saved.size { saved[later].id == given.id })
+        or (after.line(given.id) is some(line) and is_stored(before, given, line))
+    }
+}
+
+spec fn is_stored(series: Series, given: Line, line: Line) -> Bool {
+  line == Line {
+    ..given,
+    seen: checking.expected(series, given),
+    seen_as: none,
+    used_as: line.used_as,
+  }
 }

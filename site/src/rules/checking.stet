@@ -1,6 +1,7 @@
 // Checks logged subtitles against the guide, and finds those that a change has affected.
 import ./address { Exchange, advice, is_mystery, is_revealed }
 import ./identity
+import ./precedence { is_out }
 import ./series { Address, EpisodeId, LanguageId, Line, Name, Series, Term, Wording }
 import ./spotting
 import ./words
@@ -16,6 +17,11 @@ pub table Verdict | label: Str   | is_problem: Bool {
 }
 
 pub fn exchange_of(series: Series, line: Line) -> Exchange? {
+  claim result?.time == series.time_on_screen(line.episode, line.at)
+  claim if result is some(it) {
+    (it.language, it.speaker, it.listener) == (line.language, line.speaker, line.listener)
+  }
+
   time = try series.time_on_screen(line.episode, line.at)
   Exchange { language: line.language, time, speaker: line.speaker, listener: line.listener }
 }
@@ -144,6 +150,22 @@ spec fn is_left_behind<Id: Equal>(text: Str, logged: Term<Id>?, wanted: Term<Id>
     and not spotting.mentions(text, now.text)
 }
 
+spec fn gives_away(series: Series, line: Line, name: Name) -> Bool {
+  if is_out(series, name.revealed, line.episode) {
+    return line.used.name == name.id
+      and series.person(line.listener) is some(listener)
+      and not is_out(series, listener.unmasked, line.episode)
+      and name.owner == :person(listener.wearer else listener.id)
+  }
+
+  spelling = name.spelled_in(line.language)
+  line.used.name == name.id
+    or (spotting.mentions(line.text, spelling) and every other in series.names {
+      other.spelled_in(line.language) != spelling
+        or not is_out(series, other.revealed, line.episode)
+    })
+}
+
 pub fn verdict(series: Series, line: Line) -> Verdict {
   claim never panics
   claim terminates
@@ -172,6 +194,21 @@ pub fn verdict(series: Series, line: Line) -> Verdict {
 
   // Nor words that give one away, whatever the subtitle uses and whomever it's said to.
   claim name_let_slip(series, line.language, line.episode, line.text) is none or result == :spoiler
+
+  // Nor calling a disguise by its wearer's name before the audience knows. Nothing else is a
+  // spoiler, so a page that cried wolf wouldn't pass either.
+  claim (result == :spoiler) == any name in series.names { gives_away(series, line, name) }
+
+  // A slip is never passed over, unless it's marked as on purpose. One that's marked is no problem.
+  claim if result != :spoiler {
+    spec (used, wanted) = (used_wording(series, line), expected_wording(series, line))
+    spec is_wrong_form = wanted.form is not none and used.form != wanted.form
+    spec is_wrong_name = wanted.name is not none and used.name != wanted.name
+    (result == :wrong_form) == (is_wrong_form and not line.is_deliberate)
+      and (result == :wrong_name)
+        == (is_wrong_name and not is_wrong_form and not line.is_deliberate)
+      and (result != :deliberate or line.is_deliberate)
+  }
 
   if spoiled_name(series, line) is not none { return :spoiler }
   if exchange_of(series, line) is none { return :no_scene }

@@ -15,8 +15,22 @@ pub fn airing_key(series: Series, scene: Scene) -> (Int, Int) {
   (series.episode_place(scene.episode) else series.episodes.size, scene.starts)
 }
 
+// One scene airs no later than another. An episode that isn't in the series comes after them all.
+pub spec fn airs_by(series: Series, one: Scene, other: Scene) -> Bool {
+  ours = series.episode_place(one.episode) else series.episodes.size
+  theirs = series.episode_place(other.episode) else series.episodes.size
+  ours < theirs or (ours == theirs and one.starts <= other.starts)
+}
+
 // Every scene, in the order that it airs.
 pub fn airings(series: Series) -> List<Airing> {
+  claim result.size == series.scenes.size and result.all_distinct(it => it.time)
+  claim every time in 0..series.scenes.size { result.any(it => it.time == time) }
+  claim every airing in result { series.scenes.get(airing.time) == airing.scene }
+  claim every later in 0..result.size {
+    every earlier in 0..later { airs_by(series, result[earlier].scene, result[later].scene) }
+  }
+
   keys = series.scenes.map(scene => airing_key(series, scene))
   times = List<Size>.filled_by(keys.size, time => time).sorted_by(time => keys[time])
   tenses = tenses_of(times)

@@ -3,6 +3,7 @@
 import ./address { Exchange, advice, is_mystery, is_revealed }
 import ./chronology { Airing }
 import ./explaining
+import ./guide_promises
 import ./identity { pairs }
 import ./series { Address, EpisodeId, LanguageId, Name, PersonId, Series }
 import ./spotting
@@ -13,43 +14,69 @@ pub data SceneGuide { airing: Airing, entries: List<Entry> }
 // `was` is how the speaker put it when these two were last on screen together, if that differs.
 pub data Entry { exchange: Exchange, address: Address, was: Address?, notes: List<Text> }
 
-// The entry is the advice for its two people, in this scene and this language.
-spec fn is_faithful(series: Series, language: LanguageId, time: Size, entry: Entry) -> Bool {
-  entry.exchange.language == language
-    and entry.exchange.time == time
-    and entry.address == advice(series, entry.exchange)
-}
-
-spec fn is_spoiler_free(series: Series, episode: EpisodeId, said: Address) -> Bool {
-  said.name is not some(id)
-    or (series.name(id) is some(name) and is_revealed(series, name, episode))
-}
-
 pub fn guide(series: Series, language: LanguageId, episode: EpisodeId) -> Guide {
-  claim every scene in result.scenes {
-    every entry in scene.entries {
-      is_faithful(series, language, scene.airing.time, entry)
-        and is_spoiler_free(series, episode, entry.address)
+  claim result.episode == episode and result.language == language
+
+  // It has each scene of the episode once, in the order that they air, and no others.
+  claim every time, scene in series.scenes {
+    result.scenes.any(it => it.airing.time == time) == (scene.episode == episode)
+  }
+
+  claim result.scenes.all_distinct(it => it.airing.time)
+  claim every later in 0..result.scenes.size {
+    every earlier in 0..later {
+      result.scenes[earlier].airing.scene.starts <= result.scenes[later].airing.scene.starts
     }
+  }
+
+  claim every scene in result.scenes { guide_promises.is_full(series, language, episode, scene) }
+
+  // Each scene looks back over just those that air before it.
+  claim if chronology.airings(series) returns all {
+    every scene in result.scenes { guide_promises.looks_back(series, all, scene) }
   }
 
   aired = chronology.airings(series)
   var scenes = List<SceneGuide>()
   for at, airing in aired {
-    scene = series.scenes[airing.time]
-    if scene.episode != episode { continue }
-    entries = pairs(series, scene.cast).map(((speaker, listener)) => {
-      entry(series, Exchange { language, time: airing.time, speaker, listener }, aired[..at])
-    })
+    invariant scenes.map(it => it.airing) == aired[..at].filter(it => it.scene.episode == episode)
+    invariant every scene in scenes { guide_promises.looks_back(series, aired, scene) }
 
-    scenes.push(SceneGuide { airing, entries })
+    if airing.scene.episode == episode {
+      scenes.push(scene_guide(series, language, airing, aired[..at]))
+    }
   }
 
   Guide { episode, language, scenes }
 }
 
+fn scene_guide(
+  series: Series,
+  language: LanguageId,
+  airing: Airing,
+  earlier: [Airing],
+) -> SceneGuide {
+  proved require series.scenes.get(airing.time) == airing.scene
+  proved require every it in earlier { guide_promises.is_before(series, it, airing.scene) }
+  claim result.airing == airing
+  claim result.entries.all(it => guide_promises.recalls(series, earlier, it))
+  claim guide_promises.is_full(series, language, airing.scene.episode, result)
+
+  entries = pairs(series, airing.scene.cast).map(((speaker, listener)) => {
+    entry(series, Exchange { language, time: airing.time, speaker, listener }, earlier)
+  })
+
+  SceneGuide { airing, entries }
+}
+
 fn entry(series: Series, exchange: Exchange, earlier: [Airing]) -> Entry {
-  claim result.exchange == exchange and result.address == advice(series, exchange)
+  proved require exchange.time < series.scenes.size
+  proved require every it in earlier {
+    guide_promises.is_before(series, it, series.scenes[exchange.time])
+  }
+
+  claim result.exchange == exchange and guide_promises.recalls(series, earlier, result)
+  claim guide_promises.is_right(series, series.scenes[exchange.time], result)
 
   episode = series.scenes[exchange.time].episode
   is_masked =

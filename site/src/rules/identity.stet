@@ -59,14 +59,49 @@ pub fn names_heard_by(series: Series, listener: PersonId) -> List<Name> {
   own + names_for(series, :person(real_self(series, listener))).filter(name => not own.has(name))
 }
 
+// They aren't the same character, in or out of disguise.
+pub spec fn are_two(series: Series, one: PersonId, other: PersonId) -> Bool {
+  (series.person(one)?.wearer else one) != (series.person(other)?.wearer else other)
+}
+
 // Everyone with everyone else, each followed by the reply.
 pub fn pairs(series: Series, cast: [PersonId]) -> List<(PersonId, PersonId)> {
+  claim every pair in result { is_pair_of(series, cast, pair) }
+  claim every one in cast {
+    every other in cast { result.has((one, other)) == are_two(series, one, other) }
+  }
+
   var found = List<(PersonId, PersonId)>()
   for at, one in cast {
-    for other in cast[at + 1..] {
+    invariant every pair in found { is_pair_of(series, cast, pair) }
+    invariant every done in 0..at {
+      every next in done + 1..cast.size { has_both_ways(series, found, cast[done], cast[next]) }
+    }
+
+    spec so_far = found
+    for offset, other in cast[at + 1..] {
+      invariant every pair in found { is_pair_of(series, cast, pair) }
+      invariant every pair in so_far { found.has(pair) }
+      invariant every next in at + 1..at + 1 + offset {
+        has_both_ways(series, found, one, cast[next])
+      }
+
       if can_meet(series, one, other) { found.extend([(one, other), (other, one)]) }
     }
   }
 
   found
+}
+
+spec fn is_pair_of(series: Series, cast: [PersonId], pair: (PersonId, PersonId)) -> Bool {
+  cast.has(pair.0) and cast.has(pair.1) and are_two(series, pair.0, pair.1)
+}
+
+spec fn has_both_ways(
+  series: Series,
+  found: [(PersonId, PersonId)],
+  one: PersonId,
+  other: PersonId,
+) -> Bool {
+  not are_two(series, one, other) or (found.has((one, other)) and found.has((other, one)))
 }

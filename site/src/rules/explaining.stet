@@ -1,5 +1,6 @@
 // The advice for an exchange, with the reasons for it and anything that a translator should know.
 import ./address { Exchange, Question, advice, answers, beats, rule_for }
+import ./secrecy
 import ./series { Address, Reveal, Rule, Series }
 import ./words
 
@@ -14,6 +15,10 @@ pub data Explained {
 // Whose rules apply to a disguise can show who is under it, so a guide may need them left unnamed.
 pub fn explain(series: Series, exchange: Exchange, names_rules: Bool = true) -> Explained {
   claim result.address == advice(series, exchange)
+  claim every caution in result.cautions {
+    secrecy.is_discreet(series, exchange, caution)
+      or (names_rules and secrecy.names_two_rules(series, caution))
+  }
 
   cautions = [
     held_back(series, exchange),
@@ -32,6 +37,8 @@ pub fn explain(series: Series, exchange: Exchange, names_rules: Bool = true) -> 
 
 // This goes into translators' guides, so it mustn't say what the name is.
 fn held_back(series: Series, exchange: Exchange) -> Text? {
+  claim result is not some(caution) or secrecy.is_about_a_wait(caution)
+
   name = try series.name(try rule_for(series, exchange, :story_name)?.name)
   if advice(series, exchange).name == name.id { return none }
   var waits: List<Reveal> = [name.revealed]
@@ -68,6 +75,15 @@ fn unmasking(series: Series, exchange: Exchange) -> Text? {
 
 // Someone who is in two groups can get two answers that are as close and as recent as each other.
 fn clash(series: Series, exchange: Exchange, question: Question, names_rules: Bool) -> Text? {
+  proved require question != :story_name
+  claim if result is some(caution) {
+    if names_rules {
+      secrecy.names_two_rules(series, caution)
+    } else {
+      secrecy.is_discreet(series, exchange, caution)
+    }
+  }
+
   winner = try rule_for(series, exchange, question)
   rival = try series.rules.first_where(rule => {
     differs = if question == :form { rule.form != winner.form } else { rule.name != winner.name }

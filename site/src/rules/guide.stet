@@ -1,11 +1,12 @@
 // What an episode's translator is told. It's made from the advice, and never straight from a rule,
 // so that it can't repeat a name that the advice has held back.
-import ./address { Exchange, advice, is_mystery, is_revealed }
+import ./address { Exchange, advice, is_mystery, is_revealed, rule_for }
 import ./chronology { Airing }
 import ./explaining
 import ./guide_promises
 import ./identity { pairs }
-import ./series { Address, EpisodeId, LanguageId, Name, PersonId, Series }
+import ./secrecy
+import ./series { Address, EpisodeId, LanguageId, Name, PersonId, Rule, Series }
 import ./spotting
 
 pub data Guide { episode: EpisodeId, language: LanguageId, scenes: List<SceneGuide> }
@@ -82,12 +83,14 @@ fn entry(series: Series, exchange: Exchange, earlier: [Airing]) -> Entry {
   is_masked =
     is_mystery(series, exchange.speaker, episode) or is_mystery(series, exchange.listener, episode)
   explained = explaining.explain(series, exchange, names_rules: not is_masked)
+  notes = reasons(series, explained) + explained.cautions
+  prove secrecy.has_fit_notes(series, series.scenes[exchange.time], exchange, notes)
   last_time = last_address(series, exchange, earlier)
   Entry {
     exchange,
     address: explained.address,
     was: if last_time == explained.address { none } else { last_time },
-    notes: reasons(series, explained) + explained.cautions,
+    notes,
   }
 }
 
@@ -104,22 +107,47 @@ fn last_address(series: Series, exchange: Exchange, earlier: [Airing]) -> Addres
 
 // The editor's reasons for the turning points in this very scene, unless they let a secret out.
 fn reasons(series: Series, explained: explaining.Explained) -> List<Text> {
-  scene = series.scenes[explained.exchange.time]
-  secrets = series.names.filter(name => not is_revealed(series, name, scene.episode))
-  pair = [explained.exchange.speaker, explained.exchange.listener]
-  var found = List<Text>()
-  for rule in [explained.form_rule, explained.name_rule].filter_map(rule => rule) {
-    if rule.since != :scene(scene.id) or rule.why.is_empty() or found.has(rule.why) { continue }
-    if secrets.any(name => is_named_in(rule.why, name)) { continue }
-    if not tells_a_wearer(series, scene.episode, rule.why, about: pair) { found.push(rule.why) }
+  spec exchange = explained.exchange
+  proved require exchange.time < series.scenes.size
+  proved require explained.form_rule == rule_for(series, exchange, :form)
+  proved require explained.name_rule == rule_for(series, exchange, :name)
+  claim every note: Text {
+    result.has(note) == secrecy.is_fit_reason(series, series.scenes[exchange.time], exchange, note)
   }
 
+  for_form = reason(series, explained.exchange, explained.form_rule)
+  for_name = reason(series, explained.exchange, explained.name_rule)
+  var found = List<Text>()
+  if for_form is some(why) { found.push(why) }
+  if for_name is some(why) and for_name != for_form { found.push(why) }
   found
+}
+
+fn reason(series: Series, exchange: Exchange, settling: Rule?) -> Text? {
+  proved require exchange.time < series.scenes.size
+  claim result
+    == if settling is some(rule)
+        and secrecy.has_fit_reason(series, series.scenes[exchange.time], exchange, rule) {
+          some(rule.why)
+        } else {
+          none
+        }
+
+  (rule, scene) = (try settling, series.scenes[exchange.time])
+  if rule.since != :scene(scene.id) or rule.why.is_empty() { return none }
+  has_secret = series.names.any(
+    name => not is_revealed(series, name, scene.episode) and is_named_in(rule.why, name)
+  )
+  pair = [exchange.speaker, exchange.listener]
+  if has_secret or tells_a_wearer(series, scene.episode, rule.why, about: pair) { return none }
+  rule.why
 }
 
 // Whether a text links a disguise to its wearer before the audience knows. It needn't name those
 // whom it's `about`, since they're printed beside it.
 fn tells_a_wearer(series: Series, episode: EpisodeId, text: Str, about: [PersonId] = []) -> Bool {
+  claim result == secrecy.unmasks(series, episode, text, about)
+
   series.people.any(disguise => {
     wearer = disguise.wearer else return false
     is_mystery(series, disguise.id, episode)
@@ -129,16 +157,27 @@ fn tells_a_wearer(series: Series, episode: EpisodeId, text: Str, about: [PersonI
 }
 
 fn names_person(series: Series, text: Str, id: PersonId) -> Bool {
+  claim result == secrecy.names(series, text, id)
+
   (series.person(id) is some(person) and spotting.mentions(text, person.label))
     or series.names.any(name => name.owner == :person(id) and is_named_in(text, name))
 }
 
 fn is_named_in(text: Str, name: Name) -> Bool {
+  claim result == secrecy.has_name(text, name)
+
   spotting.mentions(text, name.text) or name.spellings.any((_, it) => spotting.mentions(text, it))
 }
 
 // A name names its owner, so one that also names their disguise or its wearer isn't announced.
 pub fn names_revealed(series: Series, language: LanguageId, episode: EpisodeId) -> List<Name> {
+  claim every name in result { series.names.has(name) }
+  claim every name in series.names {
+    result.has(name)
+      == (name.revealed == :episode(episode)
+        and not secrecy.unmasks(series, episode, name.spelled_in(language), []))
+  }
+
   series.names.filter(name => {
     name.revealed == :episode(episode)
       and not tells_a_wearer(series, episode, name.spelled_in(language))

@@ -3,7 +3,8 @@ import ./address { Exchange, advice }
 import ./chronology { Airing, airs_by }
 import ./guide { Entry, SceneGuide }
 import ./identity { are_two }
-import ./precedence { is_out, wearer_of }
+import ./precedence { is_out }
+import ./secrecy { has_fit_notes, is_masked }
 import ./series { Address, EpisodeId, LanguageId, PersonId, Scene, Series }
 
 // It's a scene of the episode, with an entry for each two people in it, both ways, and no others.
@@ -13,6 +14,8 @@ pub spec fn is_full(
   episode: EpisodeId,
   part: SceneGuide,
 ) -> Bool {
+  opaque
+
   (time, scene) = (part.airing.time, part.airing.scene)
   series.scenes.get(time) == scene
     and scene.episode == episode
@@ -33,9 +36,12 @@ pub spec fn is_full(
 
 // The entry gives the advice for its two people, and no part of it tells a secret.
 pub spec fn is_right(series: Series, scene: Scene, entry: Entry) -> Bool {
+  opaque
+
   entry.address == advice(series, entry.exchange)
     and is_spoiler_free(series, scene.episode, entry.exchange.listener, entry.address)
     and (entry.was is not some(was) or is_last_time(series, scene, entry, was))
+    and has_fit_notes(series, scene, entry.exchange, entry.notes)
 }
 
 // It's a different answer for the same two people, from a scene of theirs that has aired by now.
@@ -73,11 +79,6 @@ spec fn are_on_screen(scene: Scene, exchange: Exchange) -> Bool {
 
 pub spec fn is_before(series: Series, airing: Airing, scene: Scene) -> Bool {
   series.scenes.get(airing.time) == airing.scene and airs_by(series, airing.scene, scene)
-}
-
-// The audience doesn't know yet who is under this disguise.
-spec fn is_masked(series: Series, episode: EpisodeId, who: PersonId) -> Bool {
-  series.person(who) is some(person) and not is_out(series, person.unmasked, episode)
 }
 
 // The name has been revealed. If the listener is still masked, it's no other person's.

@@ -10,6 +10,10 @@ pub fn mentions(text: Str, phrase: Str) -> Bool {
   claim never panics
   claim terminates
 
+  // A text in which anything is found is found in itself, so a name names its own owner.
+  claim if result { not tidy(text).is_empty() }
+  claim if text == phrase and not tidy(text).is_empty() { result }
+
   (whole, part) = (tidy(text), tidy(phrase))
   has_phrase(whole, part)
     or has_phrase(unicode.lower(whole), part)
@@ -39,6 +43,7 @@ spec fn stands_at(text: Str, phrase: Str, start: Int) -> Bool {
 fn has_phrase(text: Str, phrase: Str) -> Bool {
   // No place is passed over, even one that overlaps a match inside a longer word.
   claim result == (not phrase.is_empty() and any at in 0..text.size { stands_at(text, phrase, at) })
+  claim if text == phrase and not text.is_empty() { result }
 
   if phrase.is_empty() { return false }
   var from = 0

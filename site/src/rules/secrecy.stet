@@ -1,0 +1,129 @@
+// What a guide's notes and announcements may say (rule 9). Whether a text has a phrase is left to
+// `mentions`. Nothing here runs.
+import ./address { Exchange, Question, rule_for }
+import ./guide
+import ./precedence { is_out }
+import ./series { EpisodeId, LanguageId, Name, Person, PersonId, Rule, Scene, Series }
+import ./spotting { mentions }
+import ./words
+
+// The audience doesn't know yet who is under this disguise.
+pub spec fn is_masked(series: Series, episode: EpisodeId, who: PersonId) -> Bool {
+  series.person(who) is some(person) and not is_out(series, person.unmasked, episode)
+}
+
+pub spec fn has_name(text: Str, name: Name) -> Bool {
+  mentions(text, name.text) or any _, spelling in name.spellings { mentions(text, spelling) }
+}
+
+// To name someone is to have their working name, or any spelling of one of their own names.
+pub spec fn names(series: Series, text: Str, who: PersonId) -> Bool {
+  (series.person(who) is some(person) and mentions(text, person.label))
+    or any name in series.names { name.owner == :person(who) and has_name(text, name) }
+}
+
+// The text names the wearer of a disguise that's still masked, and either names the disguise too or
+// is printed beside it.
+pub spec fn unmasks(series: Series, episode: EpisodeId, text: Str, beside: [PersonId]) -> Bool {
+  any disguise in series.people {
+    disguise.wearer is some(wearer)
+      and is_masked(series, episode, disguise.id)
+      and names(series, text, wearer)
+      and (beside.has(disguise.id) or names(series, text, disguise.id))
+  }
+}
+
+// The turning point begins in this scene. Its reason has no name that's still a secret, and it
+// unmasks nobody.
+pub spec fn has_fit_reason(series: Series, scene: Scene, exchange: Exchange, rule: Rule) -> Bool {
+  opaque
+
+  rule.since == :scene(scene.id)
+    and not rule.why.is_empty()
+    and (every name in series.names {
+      is_out(series, name.revealed, scene.episode) or not has_name(rule.why, name)
+    })
+    and not unmasks(series, scene.episode, rule.why, [exchange.speaker, exchange.listener])
+}
+
+// The note is such a reason, for the turning point that settles the form or the name.
+pub spec fn is_fit_reason(series: Series, scene: Scene, exchange: Exchange, note: Str) -> Bool {
+  (rule_for(series, exchange, :form) is some(rule)
+      and rule.why == note
+      and has_fit_reason(series, scene, exchange, rule))
+    or (rule_for(series, exchange, :name) is some(rule)
+      and rule.why == note
+      and has_fit_reason(series, scene, exchange, rule))
+}
+
+// These warnings name nobody but the two people of the entry, as they appear on screen.
+pub spec fn is_discreet(series: Series, exchange: Exchange, note: Str) -> Bool {
+  speaker = words.person(series, exchange.speaker)
+  listener = words.person(series, exchange.listener)
+  is_about_a_wait(note)
+    or note == "{speaker} knows who {listener} is."
+    or note == "{listener} knows who {speaker} is."
+    or note == "Two rules disagree on the form. A rule for these two would settle it."
+    or note == "Two rules disagree on the name. A rule for these two would settle it."
+}
+
+pub spec fn is_about_a_wait(note: Str) -> Bool {
+  note == "Another name is held back, as no episode reveals it yet."
+    or any number: Int { note == "Another name is held back until episode {number}." }
+}
+
+// This one says whose two rules disagree, by their working names.
+pub spec fn names_two_rules(series: Series, note: Str) -> Bool {
+  any one in series.rules {
+    any other in series.rules {
+      any question: Question {
+        note
+          == "The rules for {words.parties(series, one)} and {words.parties(series, other)} disagree on the {question.name}. A rule for these two would settle it."
+      }
+    }
+  }
+}
+
+// Each note is a fit reason or one of those warnings, and no fit reason is left out.
+pub spec fn has_fit_notes(series: Series, scene: Scene, exchange: Exchange, notes: [Text]) -> Bool {
+  opaque
+
+  has_mask = is_masked(series, scene.episode, exchange.speaker)
+    or is_masked(series, scene.episode, exchange.listener)
+  (every note in notes {
+    is_fit_reason(series, scene, exchange, note)
+      or is_discreet(series, exchange, note)
+      or (not has_mask and names_two_rules(series, note))
+  })
+    and every rule in series.rules {
+      not is_fit_reason(series, scene, exchange, rule.why) or notes.has(rule.why)
+    }
+}
+
+// An announcement gives its name's owner, so the name mustn't name their wearer or their disguise.
+pub proof fn an_announcement_unmasks_nobody(
+  series: Series,
+  language: LanguageId,
+  episode: EpisodeId,
+  at: Size,
+  disguise: Person,
+  wearer: PersonId,
+) {
+  require at < series.names.size
+
+  spec name = series.names[at]
+  spec text = name.spelled_in(language)
+
+  require series.people.has(disguise) and disguise.wearer == wearer
+  require is_masked(series, episode, disguise.id) and mentions(text, text) returns _
+
+  claim if guide.names_revealed(series, language, episode) returns announced
+      and announced.has(name) {
+    (name.owner != :person(disguise.id) or not names(series, text, wearer))
+      and (name.owner != :person(wearer) or not names(series, text, disguise.id))
+  }
+
+  prove if names(series, text, wearer) or names(series, text, disguise.id) { mentions(text, text) }
+  prove if mentions(text, text) { has_name(text, name) }
+  prove if name.owner is :person(who) and mentions(text, text) { names(series, text, who) }
+}

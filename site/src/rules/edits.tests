@@ -75,6 +75,14 @@ test "what's still in use can't be removed" {
   expect applied(moved, :remove_scene(scene_at(3))) fails Fault.rule_lost_scene
 }
 
+test "nor can a group, while someone is called by its title" {
+  comrade = Name { id: NameId(90), owner: :group(crew), text: "Comrade" }
+  series = applied(logged_series(), :put_name(comrade))
+  expect applied(series, :remove_group(crew)).name(comrade.id) is none
+  in_use = applied(series, :put_rule(Rule { ..series.rules[1], name: comrade.id }))
+  expect applied(in_use, :remove_group(crew)) fails Fault.lost_name
+}
+
 test "a turning point has to make sense" {
   series = logged_series()
   rule = series.rules[1]

@@ -1,0 +1,258 @@
+// The answers, the subtitles and the guides of series that random edits build, beside a plain model
+// that plays the story from its beginning. It shares none of the code that it checks.
+import random
+import ./checking { Verdict }
+import ./edits
+import ./guide
+import ./guide_text
+import ./random_edits { empty_series, random_edit, words_for }
+import ./series { Address, FormId, Line, LineId, Name, NameId, Person, Since }
+import ./series_file
+
+fn person_in(series: Series, id: PersonId) -> Person {
+  series.people.first_where(it => it.id == id) else panic("nothing is left dangling")
+}
+
+fn character_of(series: Series, id: PersonId) -> PersonId { person_in(series, id).wearer else id }
+
+fn has_been_told(series: Series, revelation: Reveal, now: EpisodeId) -> Bool {
+  var told: List<Reveal> = [:known]
+  for episode in series.episodes {
+    told.push(:episode(episode.id))
+    if episode.id == now { break }
+  }
+
+  told.has(revelation)
+}
+
+fn is_secret_disguise(series: Series, id: PersonId, now: EpisodeId) -> Bool {
+  not has_been_told(series, person_in(series, id).unmasked, now)
+}
+
+fn seems_to_be(series: Series, past: [Since], id: PersonId, viewer: PersonId) -> PersonId {
+  knowing = person_in(series, id).insights.filter(it => past.has(it.since)).map(it => it.who)
+  if knowing.has(character_of(series, viewer)) { character_of(series, id) } else { id }
+}
+
+fn parties_of(series: Series, past: [Since], id: PersonId) -> List<Party> {
+  var parties: List<Party> = [:person(id), :anyone]
+  for group in series.groups {
+    for member in group.members {
+      has_left = member.until is some(end) and past.has(:scene(end))
+      if member.who == id and past.has(member.since) and not has_left {
+        parties.push(:group(group.id))
+      }
+    }
+  }
+
+  parties
+}
+
+// From the weakest kind of rule to the strongest, by how many people and groups it names.
+const levels: List<(Int, Int)> = [(0, 0), (0, 1), (0, 2), (1, 0), (1, 1), (2, 0)]
+
+fn level_of(rule: Rule) -> (Int, Int) {
+  sides = [rule.speaker, rule.listener]
+  (sides.count(it => it is :person(_)), sides.count(it => it is :group(_)))
+}
+
+// The forms and the names of the rules that tie for the lead, in the order that they were recorded.
+data Leaders { forms: List<FormId> = [], names: List<NameId> = [] }
+
+fn leaders(series: Series, exchange: Exchange) -> Leaders {
+  var past: List<Since> = [:start]
+  for scene in series.scenes[..exchange.time + 1] { past.push(:scene(scene.id)) }
+  now = series.scenes[exchange.time].episode
+  from = parties_of(series, past, seems_to_be(series, past, exchange.speaker, exchange.listener))
+  to = parties_of(series, past, seems_to_be(series, past, exchange.listener, exchange.speaker))
+  is_kept_up = is_secret_disguise(series, exchange.listener, now)
+  named = if is_kept_up { parties_of(series, past, exchange.listener) } else { copy to }
+  known = series.names.filter(it => named.has(it.owner) and has_been_told(series, it.revealed, now))
+  own = series.rules.filter(it => it.language == exchange.language and from.has(it.speaker))
+
+  var found = Leaders {}
+  for level in levels {
+    for moment in past {
+      tied = own.filter(it => level_of(it) == level and it.since == moment)
+      forms = tied.filter(it => to.has(it.listener)).filter_map(it => it.form)
+      names = tied
+        .filter(it => named.has(it.listener) and known.any(name => name.id == it.name))
+        .filter_map(it => it.name)
+      if not forms.is_empty() { found.forms = forms }
+      if not names.is_empty() { found.names = names }
+    }
+  }
+
+  found
+}
+
+fn model_advice(series: Series, exchange: Exchange) -> Address {
+  found = leaders(series, exchange)
+  Address { form: found.forms.last(), name: found.names.last() }
+}
+
+fn random_series(seed: Int) -> Series {
+  var rng = random.new(seed), series = empty_series()
+  for _ in 0..300 {
+    series = edits.applied(series, random_edit(edit rng, series)) catch _ { continue }
+  }
+
+  series
+}
+
+test "any two people get the model's answer, in every scene and language" (seed: u32) {
+  series = random_series(seed)
+  for language in series.languages {
+    for time in 0..series.scenes.size {
+      for speaker in series.people {
+        for listener in series.people {
+          exchange = Exchange {
+            language: language.id,
+            time,
+            speaker: speaker.id,
+            listener: listener.id,
+          }
+
+          expect advice(series, exchange) == model_advice(series, exchange)
+        }
+      }
+    }
+  }
+}
+
+// It's none if no scene has started yet.
+fn model_expected(series: Series, line: Line) -> Address? {
+  scene = try series.scenes
+    .filter(it => it.episode == line.episode and it.starts <= line.at)
+    .max_by(it => it.starts)
+  time = try series.scenes.find(scene)
+  var said = model_advice(series, Exchange {
+    language: line.language,
+    time,
+    speaker: line.speaker,
+    listener: line.listener,
+  })
+
+  if line.used.form is none { said.form = none }
+  if line.used.name is none { said.name = none }
+  said
+}
+
+fn model_answer(series: Series, line: Line) -> (Address, List<Text>) {
+  said = model_expected(series, line) else Address {}
+  (said, words_for(series, line.language, said))
+}
+
+// A text here is blank, or else it's just the words that the subtitle used when it was typed.
+fn has_words_for(series: Series, line: Line, part: Address) -> Bool {
+  line.text.is_empty() or words_for(series, line.language, part).all(it => line.text.contains(it))
+}
+
+fn model_verdict(series: Series, line: Line) -> Verdict {
+  for name in series.names.filter(it => it.id == line.used.name) {
+    is_wearers = name.owner == :person(character_of(series, line.listener))
+    if not has_been_told(series, name.revealed, line.episode) { return :spoiler }
+    if is_wearers and is_secret_disguise(series, line.listener, line.episode) { return :spoiler }
+  }
+
+  wanted = model_expected(series, line) else return :no_scene
+  has_form =
+    line.used.form == wanted.form and has_words_for(series, line, Address { form: wanted.form })
+  has_name =
+    line.used.name == wanted.name and has_words_for(series, line, Address { name: wanted.name })
+  if has_form and has_name { return :agrees }
+  if line.is_deliberate { return :deliberate }
+  if wanted.form is not none and not has_form { return :wrong_form }
+  if wanted.name is not none and not has_name { :wrong_name } else { :no_rule }
+}
+
+test "after any edit, the subtitles are listed and judged as the model says" (seed: u32) {
+  set_time_limit(120s)
+  var rng = random.new(seed), series = empty_series()
+  var last_seen = Map<LineId, (Address, List<Text>)>()
+  for step in 0..300 {
+    change = random_edit(edit rng, series)
+    series = edits.applied(series, change) catch _ { continue }
+    if step % 25 == 0 { series = series_file.read(series_file.write(series)) }
+    looked_at: List<LineId> = match change {
+      :put_lines(lines) => lines.map(it => it.id)
+      :mark_seen(ids) => ids
+      else => []
+    }
+
+    waiting = checking.awaiting_a_look(series)
+    for line in series.lines {
+      if looked_at.has(line.id) { last_seen[line.id] = model_answer(series, line) }
+      expect waiting.has(line) == (last_seen.get(line.id) != model_answer(series, line))
+      expect checking.verdict(series, line) == model_verdict(series, line)
+    }
+  }
+}
+
+fn spellings_of(series: Series, is_wanted: fn(Name) -> Bool) -> List<Text> {
+  series.names.filter(it => is_wanted(it)).flat_map(it => it.spellings.values() + [it.text])
+}
+
+fn names_person(series: Series, text: Str, id: PersonId) -> Bool {
+  own = spellings_of(series, it => it.owner == :person(id)) + [person_in(series, id).label]
+  own.any(word => text.lower_ascii().contains(word.lower_ascii()))
+}
+
+// Each two people of each scene, as the scenes air.
+fn model_entries(series: Series, language: LanguageId, episode: EpisodeId) -> List<Exchange> {
+  var found = List<Exchange>()
+  for scene in series.scenes.filter(it => it.episode == episode).sorted_by(it => it.starts) {
+    time = series.scenes.find(scene) else panic("it came from that list")
+    for at, one in scene.cast {
+      for other in scene.cast[at + 1..] {
+        if character_of(series, one) == character_of(series, other) { continue }
+        found.push(Exchange { language, time, speaker: one, listener: other })
+        found.push(Exchange { language, time, speaker: other, listener: one })
+      }
+    }
+  }
+
+  found
+}
+
+test "a guide's file has the model's answers and clashes, and none of its secrets" (seed: u32) {
+  set_time_limit(120s)
+  series = random_series(seed)
+  language = series.languages[0].id
+  for episode in series.episodes {
+    text = guide_text.text(series, guide.guide(series, language, episode.id))
+    secrets = spellings_of(series, it => not has_been_told(series, it.revealed, episode.id))
+    expect secrets.all(secret => not text.contains(secret))
+
+    // Each block is an entry's line, with its notes.
+    var blocks = List<List<Text>>()
+    for line in text.lines() {
+      if line.starts_with("      ") {
+        blocks[blocks.size - 1].push(line.trim())
+      } else if line.starts_with("  ") {
+        blocks.push([line.trim()])
+      }
+    }
+
+    wanted = model_entries(series, language, episode.id)
+    expect blocks.size == wanted.size
+    for at, exchange in wanted {
+      (heading, notes) = (blocks[at][0], blocks[at][1..])
+      said = words_for(series, language, model_advice(series, exchange))
+      (speaker, listener) =
+        (person_in(series, exchange.speaker), person_in(series, exchange.listener))
+      expect heading.cut_text(" (last time: ").0
+        == "{speaker.label} → {listener.label}: {if said.is_empty() { "no rule" } else { said.join(", ") }}"
+
+      tied = leaders(series, exchange)
+      expect notes.any(it => it.contains("disagree on the form")) == (Set.of(tied.forms).size > 1)
+      expect notes.any(it => it.contains("disagree on the name")) == (Set.of(tied.names).size > 1)
+
+      for disguise in series.people.filter(it => is_secret_disguise(series, it.id, episode.id)) {
+        is_beside = [speaker.id, listener.id].has(disguise.id)
+        about = blocks[at].filter(it => is_beside or names_person(series, it, disguise.id))
+        expect about.all(it => not names_person(series, it, character_of(series, disguise.id)))
+      }
+    }
+  }
+}

@@ -279,8 +279,17 @@ pub fn awaiting_a_look(series: Series) -> List<Line> {
   series.lines.filter(line => needs_another_look(series, line))
 }
 
+spec fn airs_by(series: Series, one: Line, other: Line) -> Bool {
+  ours = series.episode_place(one.episode) else return true
+  theirs = series.episode_place(other.episode) else return true
+  ours < theirs or (ours == theirs and one.at <= other.at)
+}
+
 // One language's share of these subtitles, in the order that they air.
 pub fn in_airing_order(series: Series, lines: [Line], language: LanguageId) -> List<Line> {
+  claim is_permutation(result, lines.filter(line => line.language == language))
+  claim every at in 1..result.size { airs_by(series, result[at - 1], result[at]) }
+
   own = lines.filter(line => line.language == language)
   own.sorted_by(line => (words.episode_number(series, line.episode), line.at))
 }

@@ -1,6 +1,8 @@
 import ./helpers {
-  add_rule, ann, bob, cat, crew, exchange_at, monk, prince, since, small_series, tu, vous,
+  add_rule, ann, bob, bobby, cat, crew, episode_three, exchange_at, monk, prince, since,
+  small_series, tu, vous,
 }
+import ./series { Group, GroupId }
 
 test "two rules that tie and disagree are pointed out, until a closer one settles it" {
   var series = small_series()
@@ -13,6 +15,27 @@ test "two rules that tie and disagree are pointed out, until a closer one settle
     "The rules for Anyone → Crew and Crew → Anyone disagree on the form. A rule for these two would settle it.",
   ]
   expect explain(series, exchange_at(2, ann, bob)).cautions.is_empty()
+}
+
+test "so are two that disagree on the name" {
+  var series = small_series()
+  add_rule(edit series, :group(crew), :person(bob), :start, name: prince)
+  series.groups.push(Group { ..series.groups[0], id: GroupId(90), label: "Band" })
+  add_rule(edit series, :group(GroupId(90)), :person(bob), :start, name: bobby)
+  expect explain(series, exchange_at(2, ann, bob)).cautions == [
+    "The rules for Band → Bob and Crew → Bob disagree on the name. A rule for these two would settle it.",
+  ]
+}
+
+test "a wearer's secret name is held back until the later of its episode and the unmasking" {
+  var series = small_series()
+  add_rule(edit series, :person(ann), :person(bob), :start, name: prince)
+  series.people[3].unmasked = :episode(episode_three)
+  expect explain(series, exchange_at(4, ann, monk)).cautions[0]
+    == "Another name is held back until episode 3."
+  series.people[3].unmasked = :not_yet
+  expect explain(series, exchange_at(4, ann, monk)).cautions[0]
+    == "Another name is held back, as no episode reveals it yet."
 }
 
 test "a name that's held back is mentioned, but not given" {

@@ -43,6 +43,14 @@ pub fn can_meet(series: Series, one: PersonId, other: PersonId) -> Bool {
 
 // The names that a rule could give this listener at some point of the story.
 pub fn names_for(series: Series, listener: Party) -> List<Name> {
+  claim if listener is :person(who) {
+    every name in series.names {
+      every time: Int { not covers(series, name.owner, who, time) or result.has(name) }
+    }
+  }
+
+  claim every name in result { name.owner is not :person(_) or name.owner == listener }
+
   series.names.filter(
     name => name.owner == listener or match (name.owner, listener) {
       (:anyone, _) => true

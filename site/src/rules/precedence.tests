@@ -29,6 +29,12 @@ fn is_secret_disguise(series: Series, id: PersonId, now: EpisodeId) -> Bool {
   not has_been_told(series, person_in(series, id).unmasked, now)
 }
 
+fn story_up_to(series: Series, time: Size) -> List<Since> {
+  var past: List<Since> = [:start]
+  for scene in series.scenes[..time + 1] { past.push(:scene(scene.id)) }
+  past
+}
+
 fn seems_to_be(series: Series, past: [Since], id: PersonId, viewer: PersonId) -> PersonId {
   knowing = person_in(series, id).insights.filter(it => past.has(it.since)).map(it => it.who)
   if knowing.has(character_of(series, viewer)) { character_of(series, id) } else { id }
@@ -59,15 +65,16 @@ fn level_of(rule: Rule) -> (Int, Int) {
 // The forms and the names of the rules that tie for the lead, in the order that they were recorded.
 data Leaders { forms: List<FormId> = [], names: List<NameId> = [] }
 
-fn leaders(series: Series, exchange: Exchange) -> Leaders {
-  var past: List<Since> = [:start]
-  for scene in series.scenes[..exchange.time + 1] { past.push(:scene(scene.id)) }
+fn leaders(series: Series, exchange: Exchange, keeps_secrets: Bool = true) -> Leaders {
+  past = story_up_to(series, exchange.time)
   now = series.scenes[exchange.time].episode
   from = parties_of(series, past, seems_to_be(series, past, exchange.speaker, exchange.listener))
   to = parties_of(series, past, seems_to_be(series, past, exchange.listener, exchange.speaker))
-  is_kept_up = is_secret_disguise(series, exchange.listener, now)
+  is_kept_up = keeps_secrets and is_secret_disguise(series, exchange.listener, now)
   named = if is_kept_up { parties_of(series, past, exchange.listener) } else { copy to }
-  known = series.names.filter(it => named.has(it.owner) and has_been_told(series, it.revealed, now))
+  known = series.names.filter(
+    it => named.has(it.owner) and (not keeps_secrets or has_been_told(series, it.revealed, now))
+  )
   own = series.rules.filter(it => it.language == exchange.language and from.has(it.speaker))
 
   var found = Leaders {}
@@ -215,7 +222,25 @@ fn model_entries(series: Series, language: LanguageId, episode: EpisodeId) -> Li
   found
 }
 
-test "a guide's file has the model's answers and clashes, and none of its secrets" (seed: u32) {
+// What's said of the name that they'd use if nothing had to be kept from the audience.
+fn model_held_back(series: Series, exchange: Exchange) -> Text? {
+  id = try leaders(series, exchange, keeps_secrets: false).names.last()
+  if model_advice(series, exchange).name == id { return none }
+  name = try series.names.first_where(it => it.id == id)
+  past = story_up_to(series, exchange.time)
+  is_seen_through =
+    seems_to_be(series, past, exchange.listener, exchange.speaker) != exchange.listener
+  for place, episode in series.episodes {
+    if is_seen_through and is_secret_disguise(series, exchange.listener, episode.id) { continue }
+    if has_been_told(series, name.revealed, episode.id) {
+      return "Another name is held back until episode {place + 1}."
+    }
+  }
+
+  "Another name is held back, as no episode reveals it yet."
+}
+
+test "a guide's file has the model's answers and warnings, and none of its secrets" (seed: u32) {
   set_time_limit(120s)
   series = random_series(seed)
   language = series.languages[0].id
@@ -223,6 +248,10 @@ test "a guide's file has the model's answers and clashes, and none of its secret
     text = guide_text.text(series, guide.guide(series, language, episode.id))
     secrets = spellings_of(series, it => not has_been_told(series, it.revealed, episode.id))
     expect secrets.all(secret => not text.contains(secret))
+
+    new_names = series.names.filter(it => it.revealed == :episode(episode.id))
+    expect text.lines().filter_map(it => it.cut_text(" can be called ").1).join(" ")
+      == new_names.map(it => "{words_for(series, language, Address { name: it.id })[0]}.").join(" ")
 
     // Each block is an entry's line, with its notes.
     var blocks = List<List<Text>>()
@@ -247,6 +276,8 @@ test "a guide's file has the model's answers and clashes, and none of its secret
       tied = leaders(series, exchange)
       expect notes.any(it => it.contains("disagree on the form")) == (Set.of(tied.forms).size > 1)
       expect notes.any(it => it.contains("disagree on the name")) == (Set.of(tied.names).size > 1)
+
+      expect notes.first_where(it => it.contains("held back")) == model_held_back(series, exchange)
 
       for disguise in series.people.filter(it => is_secret_disguise(series, it.id, episode.id)) {
         is_beside = [speaker.id, listener.id].has(disguise.id)

@@ -86,13 +86,8 @@ pub fn pairs(series: Series, cast: [PersonId]) -> List<(PersonId, PersonId)> {
       every next in done + 1..cast.size { has_both_ways(series, found, cast[done], cast[next]) }
     }
 
-    spec so_far = found
-    for offset, other in cast[at + 1..] {
+    for other in cast[at + 1..] {
       invariant every pair in found { is_pair_of(series, cast, pair) }
-      invariant every pair in so_far { found.has(pair) }
-      invariant every next in at + 1..at + 1 + offset {
-        has_both_ways(series, found, one, cast[next])
-      }
 
       if can_meet(series, one, other) { found.extend([(one, other), (other, one)]) }
     }

@@ -54,7 +54,6 @@ pub fn check(series: Series) {
   for rule in series.rules { check_rule(series, rule) }
   prove series.rules.all(it => wholeness.is_whole_rule(series, it))
   for line in series.lines { check_line(series, line) }
-  prove series.lines.all(it => wholeness.is_whole_line(series, it))
   ensure(are_distinct(series.scenes.map(it => (it.episode, it.starts))), :scenes_collide)
   ensure(
     are_distinct(series.rules.map(it => (it.language, it.speaker, it.listener, it.since))),

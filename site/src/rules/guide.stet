@@ -7,7 +7,7 @@ import ./guide_promises
 import ./identity { pairs }
 import ./secrecy
 import ./series { Address, EpisodeId, LanguageId, Name, PersonId, Rule, Series }
-import ./spotting
+import ./spotting { mentions_in_any_case }
 
 pub data Guide { episode: EpisodeId, language: LanguageId, scenes: List<SceneGuide> }
 pub data SceneGuide { airing: Airing, entries: List<Entry> }
@@ -159,14 +159,15 @@ fn tells_a_wearer(series: Series, episode: EpisodeId, text: Str, about: [PersonI
 fn names_person(series: Series, text: Str, id: PersonId) -> Bool {
   claim result == secrecy.names(series, text, id)
 
-  (series.person(id) is some(person) and spotting.mentions(text, person.label))
+  (series.person(id) is some(person) and mentions_in_any_case(text, person.label))
     or series.names.any(name => name.owner == :person(id) and is_named_in(text, name))
 }
 
 fn is_named_in(text: Str, name: Name) -> Bool {
   claim result == secrecy.has_name(text, name)
 
-  spotting.mentions(text, name.text) or name.spellings.any((_, it) => spotting.mentions(text, it))
+  mentions_in_any_case(text, name.text)
+    or name.spellings.any((_, it) => mentions_in_any_case(text, it))
 }
 
 // A name names its owner, so one that also names their disguise or its wearer isn't announced.

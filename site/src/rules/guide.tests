@@ -104,3 +104,19 @@ test "nor does the announcement of a new name, whichever of the two it's given t
     }
   }
 }
+
+test "a reason is left out however it capitalizes a wearer or a secret name" {
+  for (label, why, is_shown) in [
+    ("The Captain", "He is really the Captain.", false),
+    ("BOB", "He is really Bob.", false),
+    ("Bob", "he is really bob", false),
+    ("Bob", "He is really a prince.", false),
+    ("Bob", "He has a bobsleigh.", true),
+  ] {
+    var series = series_with([], :not_yet)
+    series.people[1].label = label
+    add_rule(edit series, :person(ann), :person(monk), since(1), form: vous)
+    series.rules[0].why = why
+    expect guide_text.text(series, guide(series, french, episode_one)).contains(why) == is_shown
+  }
+}

@@ -1,10 +1,10 @@
 // What a guide's notes and announcements may say (rule 9). Whether a text has a phrase is left to
-// `mentions`. Nothing here runs.
+// `mentions_in_any_case`. Nothing here runs.
 import ./address { Exchange, Question, rule_for }
 import ./guide
 import ./precedence { is_out }
 import ./series { EpisodeId, LanguageId, Name, Person, PersonId, Rule, Scene, Series }
-import ./spotting { mentions }
+import ./spotting { mentions_in_any_case }
 import ./words
 
 // The audience doesn't know yet who is under this disguise.
@@ -13,12 +13,12 @@ pub spec fn is_masked(series: Series, episode: EpisodeId, who: PersonId) -> Bool
 }
 
 pub spec fn has_name(text: Str, name: Name) -> Bool {
-  mentions(text, name.text) or any _, spelling in name.spellings { mentions(text, spelling) }
+  mentions_in_any_case(text, name.text) or any _, spelling in name.spellings { mentions_in_any_case(text, spelling) }
 }
 
 // To name someone is to have their working name, or any spelling of one of their own names.
 pub spec fn names(series: Series, text: Str, who: PersonId) -> Bool {
-  (series.person(who) is some(person) and mentions(text, person.label))
+  (series.person(who) is some(person) and mentions_in_any_case(text, person.label))
     or any name in series.names { name.owner == :person(who) and has_name(text, name) }
 }
 
@@ -115,7 +115,7 @@ pub proof fn an_announcement_unmasks_nobody(
   spec text = name.spelled_in(language)
 
   require series.people.has(disguise) and disguise.wearer == wearer
-  require is_masked(series, episode, disguise.id) and mentions(text, text) returns _
+  require is_masked(series, episode, disguise.id) and mentions_in_any_case(text, text) returns _
 
   claim if guide.names_revealed(series, language, episode) returns announced
       and announced.has(name) {
@@ -123,7 +123,7 @@ pub proof fn an_announcement_unmasks_nobody(
       and (name.owner != :person(wearer) or not names(series, text, disguise.id))
   }
 
-  prove if names(series, text, wearer) or names(series, text, disguise.id) { mentions(text, text) }
-  prove if mentions(text, text) { has_name(text, name) }
-  prove if name.owner is :person(who) and mentions(text, text) { names(series, text, who) }
+  prove if names(series, text, wearer) or names(series, text, disguise.id) { mentions_in_any_case(text, text) }
+  prove if mentions_in_any_case(text, text) { has_name(text, name) }
+  prove if name.owner is :person(who) and mentions_in_any_case(text, text) { names(series, text, who) }
 }

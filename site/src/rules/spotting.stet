@@ -20,6 +20,12 @@ pub fn mentions(text: Str, phrase: Str) -> Bool {
     or has_phrase(whole, unicode.upper(part))
 }
 
+// This is for keeping secrets, where it's better to take a rose for Rose than to miss "the
+// Countess" for "The Countess".
+pub fn mentions_in_any_case(text: Str, phrase: Str) -> Bool {
+  mentions(text, phrase) or mentions(text, unicode.lower(phrase))
+}
+
 // A file's subtitles are read with plain spaces, whichever kind a name was typed with. Most texts
 // have no others, and taking each one apart would double the time that a long file takes.
 fn tidy(text: Str) -> Text {

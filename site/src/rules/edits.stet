@@ -191,10 +191,10 @@ fn as_seen(series: Series, line: Line) -> Line {
 fn put_lines(edit series: Series, lines: [Line]) {
   claim footprint.has_saved(old series, lines, series)
 
-  for at, line in lines {
+  checked = lines.map(line => as_saved(series, line))
+  for at, saved in checked {
     invariant footprint.has_saved(old series, lines[..at], series)
 
-    saved = as_saved(series, line)
     put(edit series.lines, saved, it => it.id)
   }
 }

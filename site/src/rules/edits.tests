@@ -157,3 +157,11 @@ test "a name that's corrected by hand isn't held to the spelling of the one that
   series = applied(series, :put_lines([Line { ..series.lines[1], used: Address { name: bobby } }]))
   expect checking.verdict(series, series.lines[1]) == :agrees
 }
+
+test "a subtitle that's given twice in one edit keeps its old spelling" {
+  line = Line { ..line_at(small_series(), 2, name: bobby), text: "Bobby !" }
+  var series = applied(logged_series(), :put_lines([line]))
+  series = applied(series, :put_name(Name { ..series.names[0], text: "Robert" }))
+  series = applied(series, :put_lines([Line { ..line, text: "" }, line]))
+  expect checking.verdict(series, series.lines[1]) == :wrong_name
+}

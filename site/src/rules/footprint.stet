@@ -182,11 +182,10 @@ pub spec fn has_marked(before: Series, ids: [LineId], after: Series) -> Bool {
 }
 
 // Each subtitle is stored as it was last given, and nothing else changes. A new one goes at the
-// end. One that's saved by itself is stored just as its form checked it.
+// end.
 pub spec fn has_saved(before: Series, saved: [Line], after: Series) -> Bool {
   identical(after, Series { ..before, lines: after.lines })
     and after.lines.size >= before.lines.size
-    and (saved is not [only] or after.line(only.id) == edits.as_saved(before, only))
     and (every at, line in after.lines {
       if saved.any(it => it.id == line.id) {
         at >= before.lines.size or before.lines[at].id == line.id
@@ -200,8 +199,9 @@ pub spec fn has_saved(before: Series, saved: [Line], after: Series) -> Bool {
     }
 }
 
+// It's just as its form checked it: what was typed, with what the guide says today.
 spec fn is_stored(series: Series, given: Line, line: Line) -> Bool {
-  line == Line {
+  line == edits.as_saved(series, given) and line == Line {
     ..given,
     seen: checking.expected(series, given),
     seen_as: none,

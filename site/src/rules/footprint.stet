@@ -201,10 +201,11 @@ pub spec fn has_saved(before: Series, saved: [Line], after: Series) -> Bool {
 
 // It's just as its form checked it: what was typed, with what the guide says today.
 spec fn is_stored(series: Series, given: Line, line: Line) -> Bool {
-  line == edits.as_saved(series, given) and line == Line {
-    ..given,
-    seen: checking.expected(series, given),
-    seen_as: none,
-    used_as: line.used_as,
-  }
+  line == edits.as_saved(series, given)
+    and line == Line {
+      ..given,
+      seen: checking.expected(series, given),
+      seen_as: none,
+      used_as: line.used_as,
+    }
 }

@@ -45,7 +45,9 @@ pub fn can_meet(series: Series, one: PersonId, other: PersonId) -> Bool {
 pub fn names_for(series: Series, listener: Party) -> List<Name> {
   claim if listener is :person(who) {
     every name in series.names {
-      every time: Int { not covers(series, name.owner, who, time) or result.has(name) }
+      every time: Int {
+        not covers(series, name.owner, who, time) or result.has(name)
+      }
     }
   }
 

@@ -115,6 +115,7 @@ fn group(edit rng: Rng, series: Series) -> Group {
 
 fn name(edit rng: Rng, series: Series) -> Name {
   id = rng.below(8)
+
   // Most edits to a name only respell it, or change when it's revealed.
   var owner = a_party(edit rng, series)
   if series.name(NameId(id)) is some(was) and rng.chance(0.8) { owner = was.owner }

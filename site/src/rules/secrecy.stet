@@ -13,7 +13,8 @@ pub spec fn is_masked(series: Series, episode: EpisodeId, who: PersonId) -> Bool
 }
 
 pub spec fn has_name(text: Str, name: Name) -> Bool {
-  mentions_in_any_case(text, name.text) or any _, spelling in name.spellings { mentions_in_any_case(text, spelling) }
+  mentions_in_any_case(text, name.text)
+    or any _, spelling in name.spellings { mentions_in_any_case(text, spelling) }
 }
 
 // To name someone is to have their working name, or any spelling of one of their own names.
@@ -123,7 +124,12 @@ pub proof fn an_announcement_unmasks_nobody(
       and (name.owner != :person(wearer) or not names(series, text, disguise.id))
   }
 
-  prove if names(series, text, wearer) or names(series, text, disguise.id) { mentions_in_any_case(text, text) }
+  prove if names(series, text, wearer) or names(series, text, disguise.id) {
+    mentions_in_any_case(text, text)
+  }
+
   prove if mentions_in_any_case(text, text) { has_name(text, name) }
-  prove if name.owner is :person(who) and mentions_in_any_case(text, text) { names(series, text, who) }
+  prove if name.owner is :person(who) and mentions_in_any_case(text, text) {
+    names(series, text, who)
+  }
 }

@@ -8,7 +8,12 @@ import ./series {
 // A sound series has everything that it refers to, apart from what a subtitle's `seen` remembers.
 const removed = "(removed)"
 
-pub fn person(series: Series, id: PersonId) -> Text { series.person(id)?.label else removed }
+pub fn person(series: Series, id: PersonId) -> Text {
+  // A disguise goes by its own working name, and never by its wearer's.
+  claim series.person(id) is not some(found) or result == found.label
+
+  series.person(id)?.label else removed
+}
 
 pub fn party(series: Series, who: Party) -> Text {
   match who {

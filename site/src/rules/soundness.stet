@@ -43,6 +43,7 @@ pub fn check(series: Series) {
   check_labels(series.languages.map(it => it.name))
   check_labels(series.people.map(it => it.label) + series.groups.map(it => it.label))
   for language in series.languages { check_language(language) }
+  prove series.languages.all(language => language.forms.all_distinct(it => it.id))
   for person in series.people { check_person(series, person) }
   prove series.people.all(it => wholeness.is_whole_person(series, it))
   for group in series.groups { check_group(series, group) }
@@ -86,6 +87,8 @@ fn check_labels(labels: [Text]) {
 }
 
 fn check_language(language: Language) {
+  claim if succeeds { language.forms.all_distinct(it => it.id) }
+
   forms = language.forms
   ensure(not forms.is_empty() and forms.all(form => not form.word.is_blank()), :no_form)
   ensure(are_distinct(forms.map(form => form.id)), :repeated_id)

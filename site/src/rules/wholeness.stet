@@ -9,6 +9,7 @@ import ./series {
 pub spec fn is_whole(series: Series) -> Bool {
   has_distinct_ids(series)
     and not series.languages.is_empty()
+    and series.languages.all(language => language.forms.all_distinct(it => it.id))
     and series.people.all(person => is_whole_person(series, person))
     and series.groups.all(group => is_whole_group(series, group))
     and series.names.all(name => is_whole_name(series, name))

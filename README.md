@@ -29,8 +29,8 @@ The series is saved in the browser, which has room for about 5 MB. A team passes
 6. **A subtitle needs another look** when the guide's answer for it, or that answer's wording in its language, has changed since someone last looked, whichever edit did that. Only the parts that it uses count, so a new name doesn't affect a line that has none. It stays listed until it's saved again, it's marked as seen or the change is taken back.
 7. **An old spelling doesn't agree.** If a subtitle's text has the form's word or the name's spelling that it was logged with, and lacks today's, it's a Wrong form or a Wrong name until the text is corrected. One whose text never had that wording keeps its verdict, and so does one that the guide has no answer for. A respelling that was made before the page kept track of them isn't noticed.
 8. **A slip can be marked as on purpose, but a spoiler can't.**
-9. **A guide doesn't say who is under a disguise** before the episode that tells the audience. It leaves out a reason that names the wearer, if that stands under an entry for the disguise or names the disguise too. To name someone is to have their working name, or any spelling of one of their own names. Under an entry for the disguise, it says that two rules disagree without saying whose they are. Nor does it announce a new name for one of the two that names the other. Look up and Timeline are the editor's, and hide nothing.
-10. **Nothing is left dangling.** A character, a group or a language takes what belongs to it when it's removed, after a question. A scene, an episode, a name or a form that something depends on can't be removed.
+9. **A guide doesn't say who is under a disguise** before the episode that tells the audience. It leaves out a reason that names the wearer, if that stands under an entry for the disguise or names the disguise too. To name someone is to have their working name, or any spelling of one of their own names, with or without capitals. Under an entry for the disguise, it says that two rules disagree without saying whose they are. Nor does it announce a new name for one of the two that names the other. Look up and Timeline are the editor's, and hide nothing.
+10. **Nothing is left dangling.** A character, a group or a language takes what belongs to it when it's removed, after a question if that includes a disguise, a name, a turning point or a subtitle. A scene, an episode, a name or a form that something depends on can't be removed, and nor can a group or a character while one of their names is used for someone else.
 
 The brief left the details of 3 and all of 5, 8 and 10 open, so those are this page's own choices.
 
@@ -38,30 +38,56 @@ A reason that tells a secret in other words, such as "He is really the Countess'
 
 ## What's proved
 
-These hold for every series. The first five are in [promises.stet](site/src/rules/promises.stet), and the rest are beside their functions.
+These hold for every series that the page can have open, and each heading names the files in [site/src/rules](site/src/rules) that have its claims. They're about the functions behind the page, and none says what it draws. They leave out running out of memory.
 
-- Adding, changing or moving one person's turning point changes nothing in how anyone else speaks, apart from that person's own disguises. Nor does a turning point change anything in another language.
-- Adding, changing or moving a turning point changes nothing in a scene that's set before both its old place and its new one.
-- When two undisguised people have rules of their own, the latest in the story gives the form, whatever their groups say. It gives the name too, if that's one of the listener's and has been revealed.
-- No name is recommended before the episode that reveals it.
-- A disguise is never given its wearer's name by someone whom it fools, or before the episode that unmasks it.
-- Each form and name that a guide recommends is the answer for those two people in that scene, and the name has been revealed by that episode.
-- A subtitle is judged by the scene of its episode that started last, at or before its timecode. It agrees just when it's in a scene, no spoiler was found in it, and it uses what the guide says, in the guide's words. It never agrees if its text was found to have the wording that it was logged with and to lack the guide's. One that's logged with a name that hasn't been revealed is always a spoiler.
-- So is one in whose words such a name is found, unless a name that's known has the same spelling. A file's check never passes over such a subtitle, whether or not it's logged. That the page then shows and counts it is only tested.
-- The subtitles that a move affects are exactly those whose answer it changes. Those that need another look are exactly those whose answer, or its wording, differs from the one that they remember. No edit changes what a subtitle remembers, apart from saving subtitles, marking them as seen and opening another series.
+**The answer** (precedence.stet and promises.stet)
 
-Rule 10 isn't proved. It's checked on every edit and every file that's opened.
+- For any two people, in or out of disguise, the form and the name each come from the rule that wins by rule 3. There's none just when no rule offers one. That includes who is in a group at that point of the story, and who has seen through a disguise.
+- Once someone has seen through a disguise, the forms between the two are those that they'd have with its wearer. Until then, adding or changing a turning point for the wearer changes nothing between them.
+- No name is recommended before the episode that reveals it. A disguise is never given its wearer's name by someone whom it fools, or before the episode that unmasks it.
+
+**Edits** (edits.stet, edit_promises.stet, footprint.stet and wholeness.stet). These are about an edit that's accepted.
+
+- Saving, moving or removing one person's turning point changes nothing in how anyone else speaks, apart from that person's own disguises. No turning point changes anything in another language, or in a scene that's set before both its old place and its new one.
+- Each edit stores what it was given, and a removal takes just what belongs to the thing removed. Everything else stays, in the same order. Where a scene goes when it's placed as it airs is only tested.
+- Nothing is left dangling, and no two entries of a kind share an id. That's checked on every edit and every file that's opened, which is refused otherwise. What's proved is that the check misses nothing.
+- The series that's previewed while a turning point is dragged is the one that saving it gives.
+
+**Another look** (checking.stet, edits.stet and edit_promises.stet)
+
+- The subtitles that a move affects are exactly those whose answer it changes. Those that need another look are exactly those whose answer, or its wording, differs from the one that they remember. A language's list has all of its own, in the order that they air.
+- No edit changes what a subtitle remembers, apart from saving subtitles, marking them as seen and opening another series.
+- Saving subtitles or marking them as seen takes just those off the list. Marking changes no verdict. Saving changes no other subtitle's, nor that of one which is saved by itself, unchanged.
+
+**Verdicts** (checking.stet and importing.stet)
+
+- A subtitle is judged by the scene of its episode that started last, at or before its timecode. It agrees just when it's in a scene, spoils nothing, and uses what the guide says, in the guide's words. It never agrees if its text was found to have the wording that it was logged with and to lack the guide's.
+- It's a Spoiler, on purpose or not, just when it's logged with a name that hasn't been revealed, when it's logged as calling a disguise by its wearer's name too soon, or when a secret name is found in its words and no known name has the same spelling. Otherwise it's a Wrong form or a Wrong name just when it differs from an answer that the guide has, and isn't marked as on purpose.
+- A file's check never passes over a subtitle in which a secret name is found, whether or not it's logged. That the page then shows and counts it is only tested.
+
+**Guides** (guide.stet, guide_promises.stet and secrecy.stet)
+
+- A guide has each scene of its episode once, in the order that they air. Each has an entry for every two people in it, both ways, with their answer.
+- "Last time" is their answer in the last scene of the present that aired before and had them both, and it's given just when that differs. Which scenes count as the present is only tested.
+- Neither an entry's answer nor its "last time" has a name before its episode, or a wearer's name for a disguise before it's unmasked.
+- A reason is shown just when its turning point begins in that scene and settles the form or the name, and no secret name or wearer is found in it, as rule 9 has it. Every other note is a warning in fixed words. Under a disguise that's still a secret, a warning names nobody but the entry's two people, as they appear.
+- Each name that the episode reveals is announced, unless it's found to link a disguise to its wearer too soon.
+
+**Finding words** (spotting.stet)
+
+- The search always ends, never panics, and tries every place in a text. Wherever a claim above says "found", it relies on this search, and what counts as a match is only tested.
 
 ## What's only tested
 
-- Who is in a group, who sees through a disguise, the order among the rules for groups, and that saving a turning point or a subtitle stores the right thing. After random edits, these are compared with a plain model.
-- That a guide leaves out no scene or pair, and that its notes and its "last time" lines keep secrets too, including all of rule 9.
-- Finding forms and names in a subtitle's words, including spoilers. That matches whole words and knows no grammar, so a plural *vous* looks formal, and it looks for a name only as the subtitle's language spells it today. You can correct what it logs.
-- Reading subtitle files, which have to be UTF-8, and everything that the page draws and does. Two tests work on a series of 600 scenes and 3,000 subtitles, and one of them checks a file of 1,500.
+- Which edits are accepted, since the proofs would allow any of them to be refused. Random edits of every kind build a series from nothing and take it apart again, with several languages, groups and disguises. A plain model says which are refused and what's left, and gives each answer, each verdict, the list for another look and each entry of a guide's file.
+- That a guide warns of a clash, of a name that's held back and until when, and of who has seen through a disguise. Also the text of its file, and that a series reads back from its own.
+- What counts as a match in a text, and so which form and name a subtitle is logged with. That goes by whole words, however they're spaced, and knows no grammar, so a plural *vous* looks formal. In a subtitle, it looks for a name only as that language spells it today, and only with its capitals or all in capitals, which tells Rose from a rose. You can correct what it logs.
+- That each form makes the edit that it should, the question before a removal, Undo, saving in the browser, and two tabs at once.
+- Reading subtitle files, which have to be UTF-8, and everything that the page draws. Two tests work on a series of 600 scenes and 3,000 subtitles, and one of them checks a file of 1,500.
 
 ## The code
 
-In site/src, rules/ has the plain functions and their claims, and register.stet has the saved series and Undo. screens/, forms/ and parts/ have the views, and sample/ has Hotel Meridian.
+In site/src, rules/ has the plain functions, their claims and the models that test them, and register.stet has the saved series and Undo. screens/, forms/ and parts/ have the views, and sample/ has Hotel Meridian.
 
 The page uses Stet's look, data table, sortable list and dragging, undo, uploads, icons, avatars, dialogs, toasts, tabs, tooltips, shortcuts and MultiSelect. It leaves these:
 

@@ -112,3 +112,14 @@ test "a guide doesn't say whose rules disagree under a disguise, though Look up 
     "The rules for Anyone → Nora and Clara → Anyone disagree on the form. A rule for these two would settle it."
   )
 }
+
+test "a reason under the wearer doesn't name their disguise until the audience knows" {
+  tab = open_tab("/")
+  why = "She confides that she is Mr Lark."
+  add_turning_point(tab, ("Clara", "Nora"), "Breakfast in the salon (E1)", "tu", why: why)
+  copies = sheet_and_file(tab, 1)
+  expect copies[1].contains("Clara → Nora: tu, Mademoiselle Keller")
+  expect copies.all(text => not text.contains("Lark"))
+  unmask_mr_lark(tab, "From the start")
+  expect sheet_and_file(tab, 1).all(text => text.contains(why))
+}

@@ -5,7 +5,7 @@ import ./helpers {
   since, small_series, tu, vous,
 }
 import ./guide_text
-import ./series { NameId, Party, Reveal }
+import ./series { NameId, Party, Person, Reveal }
 
 const sides: List<Party> = [:anyone, :person(bob), :person(ann), :person(monk), :group(crew)]
 
@@ -46,10 +46,9 @@ fn series_with(turns: [Turn], unmasked: Reveal) -> Series {
 
 fn links_monk_to_bob(entry: Entry, note: Str) -> Bool {
   said = note.words().list()
-  is_about_monk = entry.exchange.speaker == monk
-    or entry.exchange.listener == monk
-    or said.any(word => disguise_words.has(word))
-  is_about_monk and said.any(word => wearer_words.has(word))
+  pair = [entry.exchange.speaker, entry.exchange.listener]
+  (pair.has(monk) or said.any(word => disguise_words.has(word)))
+    and (pair.has(bob) or said.any(word => wearer_words.has(word)))
 }
 
 fn warns(notes: [Text]) -> Bool { notes.any(note => note.contains("disagree on the form")) }
@@ -116,6 +115,24 @@ test "a reason is left out however it capitalizes a wearer or a secret name" {
     var series = series_with([], :not_yet)
     series.people[1].label = label
     add_rule(edit series, :person(ann), :person(monk), since(1), form: vous)
+    series.rules[0].why = why
+    expect guide_text.text(series, guide(series, french, episode_one)).contains(why) == is_shown
+  }
+}
+
+test "nor may a reason link a disguise to another that the same character wears" {
+  pilot = PersonId(90)
+  for (listener, why, is_shown) in [
+    (monk, "He is the Pilot.", false),
+    (pilot, "He is the Monk.", false),
+    (cat, "The Pilot is the Monk.", false),
+    (pilot, "He is Bob.", true),
+    (cat, "They saw the Monk.", true),
+  ] {
+    var series = series_with([], :not_yet)
+    series.people.push(Person { id: pilot, label: "Pilot", wearer: bob })
+    series.scenes[1].cast.push(pilot)
+    add_rule(edit series, :person(ann), :person(listener), since(1), form: vous)
     series.rules[0].why = why
     expect guide_text.text(series, guide(series, french, episode_one)).contains(why) == is_shown
   }

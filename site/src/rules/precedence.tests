@@ -279,10 +279,14 @@ test "a guide's file has the model's answers and warnings, and none of its secre
 
       expect notes.first_where(it => it.contains("held back")) == model_held_back(series, exchange)
 
-      for disguise in series.people.filter(it => is_secret_disguise(series, it.id, episode.id)) {
-        is_beside = [speaker.id, listener.id].has(disguise.id)
-        about = blocks[at].filter(it => is_beside or names_person(series, it, disguise.id))
-        expect about.all(it => not names_person(series, it, character_of(series, disguise.id)))
+      // Read along with its heading, no line has a secret disguise and its wearer in another guise.
+      for line in blocks[at] {
+        about = series.people
+          .map(it => it.id)
+          .filter(id => [speaker.id, listener.id].has(id) or names_person(series, line, id))
+        for disguise in about.filter(id => is_secret_disguise(series, id, episode.id)) {
+          expect about.count(id => character_of(series, id) == character_of(series, disguise)) == 1
+        }
       }
     }
   }

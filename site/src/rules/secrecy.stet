@@ -23,14 +23,23 @@ pub spec fn names(series: Series, text: Str, who: PersonId) -> Bool {
     or any name in series.names { name.owner == :person(who) and has_name(text, name) }
 }
 
-// The text names the wearer of a disguise that's still masked, and either names the disguise too or
-// is printed beside it.
+// A reader takes a text to be about whoever it names, and whoever it's printed beside.
+pub spec fn is_about(series: Series, text: Str, beside: [PersonId], who: PersonId) -> Bool {
+  beside.has(who) or names(series, text, who)
+}
+
+// The text is about a disguise that's still masked, and about its wearer too, as themselves or in
+// another disguise.
 pub spec fn unmasks(series: Series, episode: EpisodeId, text: Str, beside: [PersonId]) -> Bool {
   any disguise in series.people {
     disguise.wearer is some(wearer)
       and is_masked(series, episode, disguise.id)
-      and names(series, text, wearer)
-      and (beside.has(disguise.id) or names(series, text, disguise.id))
+      and is_about(series, text, beside, disguise.id)
+      and (is_about(series, text, beside, wearer) or any other in series.people {
+        other.wearer == wearer
+          and other.id != disguise.id
+          and is_about(series, text, beside, other.id)
+      })
   }
 }
 

@@ -143,17 +143,37 @@ fn reason(series: Series, exchange: Exchange, settling: Rule?) -> Text? {
   rule.why
 }
 
-// Whether a text links a disguise to its wearer before the audience knows. It needn't name those
-// whom it's `about`, since they're printed beside it.
+// Whether a text links a disguise to its wearer, or to another of their disguises, before the
+// audience knows. It needn't name those whom it's `about`, since they're printed beside it.
 fn tells_a_wearer(series: Series, episode: EpisodeId, text: Str, about: [PersonId] = []) -> Bool {
   claim result == secrecy.unmasks(series, episode, text, about)
 
   series.people.any(disguise => {
     wearer = disguise.wearer else return false
     is_mystery(series, disguise.id, episode)
-      and names_person(series, text, wearer)
-      and (about.has(disguise.id) or names_person(series, text, disguise.id))
+      and refers_to(series, text, about, disguise.id)
+      and refers_to_wearer(series, text, about, disguise.id, wearer)
   })
+}
+
+fn refers_to_wearer(
+  series: Series,
+  text: Str,
+  about: [PersonId],
+  disguise: PersonId,
+  wearer: PersonId,
+) -> Bool {
+  claim result == secrecy.is_about_wearer(series, text, about, disguise, wearer)
+
+  refers_to(series, text, about, wearer) or series.people.any(other => {
+    other.wearer == wearer and other.id != disguise and refers_to(series, text, about, other.id)
+  })
+}
+
+fn refers_to(series: Series, text: Str, about: [PersonId], id: PersonId) -> Bool {
+  claim result == secrecy.is_about(series, text, about, id)
+
+  about.has(id) or names_person(series, text, id)
 }
 
 fn names_person(series: Series, text: Str, id: PersonId) -> Bool {

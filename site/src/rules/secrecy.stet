@@ -28,18 +28,28 @@ pub spec fn is_about(series: Series, text: Str, beside: [PersonId], who: PersonI
   beside.has(who) or names(series, text, who)
 }
 
-// The text is about a disguise that's still masked, and about its wearer too, as themselves or in
-// another disguise.
+// That goes for a disguise's wearer in any other disguise too.
+pub spec fn is_about_wearer(
+  series: Series,
+  text: Str,
+  beside: [PersonId],
+  disguise: PersonId,
+  wearer: PersonId,
+) -> Bool {
+  opaque
+
+  is_about(series, text, beside, wearer) or any other in series.people {
+    other.wearer == wearer and other.id != disguise and is_about(series, text, beside, other.id)
+  }
+}
+
+// The text is about both a disguise that's still masked and its wearer.
 pub spec fn unmasks(series: Series, episode: EpisodeId, text: Str, beside: [PersonId]) -> Bool {
   any disguise in series.people {
     disguise.wearer is some(wearer)
       and is_masked(series, episode, disguise.id)
       and is_about(series, text, beside, disguise.id)
-      and (is_about(series, text, beside, wearer) or any other in series.people {
-        other.wearer == wearer
-          and other.id != disguise.id
-          and is_about(series, text, beside, other.id)
-      })
+      and is_about_wearer(series, text, beside, disguise.id, wearer)
   }
 }
 

@@ -108,3 +108,14 @@ test "a secret name that's typed is a spoiler until its episode, whatever else i
     }
   }
 }
+
+test "a secret name that begins with a small letter is a spoiler at the start of a sentence" {
+  tab = open_tab("/?show=cast")
+  tab.click("Edit the name Anton")
+  tab.type("In French", "le Comte")
+  tab.click("Save")
+  tab.click(css(`nav a[href="?show=subtitles"]`))
+  tab.click("Edit E2 33:58")
+  tab.type("Text in French", "Le Comte vous attend.")
+  expect tab.texts(live_verdict) == ["Spoiler The audience doesn't know the name le Comte yet."]
+}

@@ -2,11 +2,20 @@
 import unicode
 import ./series { Address, Form, Language, Name }
 
-// A phrase in lower case matches any case. One with capitals has to keep them or be shouted, which
-// tells "Sie" from "sie" and Rose from a rose.
+// A phrase in lower case matches any case. One with capitals has to keep at least one, on any of
+// its letters, which tells "Sie" from "sie" and Rose from a rose.
 pub fn mentions(text: Str, phrase: Str) -> Bool {
   // The claims about spoilers and old spellings call this, so they'd say nothing where it didn't
   // return.
+  claim never panics
+  claim terminates
+
+  part = tidy(phrase)
+  has_phrase(tidy(text), part, needs_a_capital: part.any(unicode.is_upper))
+}
+
+// This is for keeping secrets, where it's better to take a rose for Rose than to miss her.
+pub fn mentions_in_any_case(text: Str, phrase: Str) -> Bool {
   claim never panics
   claim terminates
 
@@ -14,68 +23,97 @@ pub fn mentions(text: Str, phrase: Str) -> Bool {
   claim if result { not tidy(text).is_empty() }
   claim if text == phrase and not tidy(text).is_empty() { result }
 
-  (whole, part) = (tidy(text), tidy(phrase))
-  has_phrase(whole, part)
-    or has_phrase(unicode.lower(whole), part)
-    or has_phrase(whole, unicode.upper(part))
+  has_phrase(tidy(text), tidy(phrase))
 }
 
-// This is for keeping secrets, where it's better to take a rose for Rose than to miss "the
-// Countess" for "The Countess".
-pub fn mentions_in_any_case(text: Str, phrase: Str) -> Bool {
-  mentions(text, phrase) or mentions(text, unicode.lower(phrase))
-}
-
-// A file's subtitles are read with plain spaces, whichever kind a name was typed with. Most texts
-// have no others, and taking each one apart would double the time that a long file takes.
-fn tidy(text: Str) -> Text {
-  plain = unicode.nfc(text).replace("’", "'")
-  is_oddly_spaced = plain.contains("  ") or plain.chars.any(c => is_odd_space(c))
-  if is_oddly_spaced { unicode.words(plain).join(" ") } else { plain }
-}
-
-// `unicode.words` splits at a byte order mark too.
-fn is_odd_space(c: Char) -> Bool { (c.is_space() and c != ' ') or c == '\u{feff}' }
-
-// The phrase is at this byte of the text, and isn't part of a longer word there.
-spec fn stands_at(text: Str, phrase: Str, start: Int) -> Bool {
-  appears_at(text, phrase, start)
-    and text.is_boundary(start)
-    and text.is_boundary(start + phrase.size)
-    and not joins(text[..start], phrase)
-    and not joins(phrase, text[start + phrase.size..])
-}
-
-fn has_phrase(text: Str, phrase: Str) -> Bool {
-  // No place is passed over, even one that overlaps a match inside a longer word.
-  claim result == (not phrase.is_empty() and any at in 0..text.size { stands_at(text, phrase, at) })
-  claim if text == phrase and not text.is_empty() { result }
-
-  if phrase.is_empty() { return false }
-  var from = 0
-  while text.bytes[from..].find_bytes(phrase) is some(offset) {
-    invariant 0 <= from <= text.size and every at in 0..from { not stands_at(text, phrase, at) }
-
-    start = from + offset
-    proof utf8_match(text, phrase, start)
-    if not joins(text[..start], phrase) and not joins(phrase, text[start + phrase.size..]) {
-      return true
+// The letters that a reader sees, with one space between words. In capitals, ß is SS.
+fn tidy(text: Str) -> List<Char> {
+  var letters = List<Char>()
+  for c in unicode.nfc(text).chars {
+    if c.is_space() or c is '\u{200b}' | '\u{200c}' | '\u{feff}' {
+      if letters.last() is some(last) and last != ' ' { letters.push(' ') }
+      continue
     }
 
-    from = start + 1
+    match c {
+      '’' => letters.push('\'')
+      '\u{2010}' | '\u{2011}' => letters.push('-')
+      'ß' | 'ẞ' => letters.extend(['s', 's'])
+      else => if not unicode.is_default_ignorable(c) { letters.push(c) }
+    }
+  }
+
+  if letters.last() == ' ' { _ = letters.pop() }
+  letters
+}
+
+// The phrase starts here in the text, and isn't part of a longer word there.
+spec fn stands_at(text: [Char], phrase: [Char], start: Int, needs_a_capital: Bool) -> Bool {
+  require 0 <= start <= text.size - phrase.size
+
+  end = start + phrase.size
+  (every at, letter in phrase { is_same_letter(text[start + at], letter) })
+    and not joins(text[..start], phrase)
+    and not joins(phrase, text[end..])
+    and (not needs_a_capital or text[start..end].any(unicode.is_upper))
+}
+
+fn has_phrase(text: [Char], phrase: [Char], needs_a_capital: Bool = false) -> Bool {
+  // No place is passed over, even one that overlaps a match inside a longer word.
+  claim result
+    == (not phrase.is_empty()
+      and any at in 0..=text.size - phrase.size { stands_at(text, phrase, at, needs_a_capital) })
+  claim if text == phrase and not text.is_empty() and not needs_a_capital { result }
+
+  if phrase.is_empty() { return false }
+  for start in 0..=text.size - phrase.size {
+    end = start + phrase.size
+    if not is_spelled_at(text, phrase, start) { continue }
+    if joins(text[..start], phrase) or joins(phrase, text[end..]) { continue }
+    if needs_a_capital and not text[start..end].any(unicode.is_upper) { continue }
+    prove stands_at(text, phrase, start, needs_a_capital)
+    return true
   }
 
   false
 }
 
-// Whether a word runs on from one piece of text into the next.
-fn joins(before: Str, after: Str) -> Bool {
-  not unicode.split_suffix_where(before, is_spaced_letter).1.is_empty()
-    and not unicode.split_prefix_where(after, is_spaced_letter).0.is_empty()
+fn is_spelled_at(text: [Char], phrase: [Char], start: Int) -> Bool {
+  for at, letter in phrase {
+    if not is_same_letter(text[start + at], letter) { return false }
+  }
+
+  true
 }
 
-// Chinese and Japanese put no spaces between words, and Korean joins particles to them.
-fn is_spaced_letter(c: Char) -> Bool { unicode.is_word_char(c) and unicode.char_width(c) < 2 }
+// French and Greek may leave the accent off a capital, and Turkish pairs i with İ and ı with I.
+fn is_same_letter(written: Char, wanted: Char) -> Bool {
+  small = unicode.fold_char(written)
+  small == unicode.fold_char(wanted)
+    or (written, wanted) is ('İ', 'i') | ('i', 'İ') | ('I', 'ı') | ('ı', 'I')
+    or (unicode.is_upper(written) and small == unicode.fold_char(without_accent(wanted)))
+}
+
+fn without_accent(letter: Char) -> Char {
+  for c in unicode.nfd("{letter}").chars { return c }
+  letter
+}
+
+// Whether a word runs on from one piece of text into the next.
+fn joins(before: [Char], after: [Char]) -> Bool {
+  before.last() is some(last)
+    and is_spaced_letter(last)
+    and after.first() is some(first)
+    and is_spaced_letter(first)
+}
+
+// Chinese, Japanese, Thai and its neighbors put no spaces between words, and Korean joins particles
+// to them.
+fn is_spaced_letter(c: Char) -> Bool {
+  unicode.is_word_char(c)
+    and unicode.char_width(c) < 2
+    and unicode.script(c) is not :thai | :lao | :khmer | :myanmar
+}
 
 // What a subtitle seems to use, for its translator to confirm. It has no form if there are signs of
 // two, and it has the longest name that fits, so that "Miss Clara" isn't taken for "Clara".

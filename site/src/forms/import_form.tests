@@ -134,3 +134,15 @@ test "every spoiler in a file is shown and counted once, whatever else is true o
   choose_file(tab, "22:00 --> 59:00\nMerci, Clara.")
   expect tab.count(rows) == 1 and tab.texts(css(".summary"))[0].ends_with("1 spoiler.")
 }
+
+test "a secret name that's left as it's heard is a spoiler, though the language translates it" {
+  tab = open_tab("/?show=cast")
+  tab.click("Edit the name Anton")
+  tab.type("In French", "Antoine")
+  tab.click("Save")
+  tab.visit("/?show=subtitles")
+  tab.click("Check a file")
+  choose_file(tab, "02:00 --> 02:02\nAnton est vivant.\n\n02:10 --> 02:12\nAntoine est vivant.\n")
+  expect tab.texts(css(".finding"))
+    == [anton_spoiler, "Spoiler The audience doesn't know the name Antoine yet."]
+}

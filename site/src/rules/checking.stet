@@ -108,12 +108,11 @@ pub fn name_let_slip(
   episode: EpisodeId,
   text: Str,
 ) -> read Name? {
-  // Any secret name that's found counts, unless the audience knows a name that's spelled the same.
+  // Any secret name that's found counts, whether it's translated or left as it's heard.
   claim (result is not none) == series.names.any(secret => {
-    spotting.mentions(text, secret.spelled_in(language)) and series.names.all(name => {
-      name.spelled_in(language) != secret.spelled_in(language)
-        or not is_revealed(series, name, episode)
-    })
+    not is_out(series, secret.revealed, episode)
+      and (has_unknown(series, language, episode, text, secret.spelled_in(language))
+        or has_unknown(series, language, episode, text, secret.text))
   })
 
   series.names.first_where(name => {
@@ -158,12 +157,22 @@ spec fn gives_away(series: Series, line: Line, name: Name) -> Bool {
       and name.owner == :person(listener.wearer else listener.id)
   }
 
-  spelling = name.spelled_in(line.language)
   line.used.name == name.id
-    or (spotting.mentions(line.text, spelling) and every other in series.names {
-      other.spelled_in(line.language) != spelling
-        or not is_out(series, other.revealed, line.episode)
-    })
+    or has_unknown(series, line.language, line.episode, line.text, name.spelled_in(line.language))
+    or has_unknown(series, line.language, line.episode, line.text, name.text)
+}
+
+// The text has this spelling, and the audience knows no name that its language spells that way.
+spec fn has_unknown(
+  series: Series,
+  language: LanguageId,
+  episode: EpisodeId,
+  text: Str,
+  spelling: Str,
+) -> Bool {
+  spotting.mentions(text, spelling) and every name in series.names {
+    name.spelled_in(language) != spelling or not is_out(series, name.revealed, episode)
+  }
 }
 
 pub fn verdict(series: Series, line: Line) -> Verdict {

@@ -62,7 +62,7 @@ These hold for every series that the page can have open, and each heading names 
 **Verdicts** (checking.stet and importing.stet)
 
 - A subtitle is judged by the scene of its episode that started last, at or before its timecode. It agrees just when it's in a scene, spoils nothing, and uses what the guide says, in the guide's words. It never agrees if its text was found to have the wording that it was logged with and to lack the guide's.
-- It's a Spoiler, on purpose or not, just when it's logged with a name that hasn't been revealed, when it's logged as calling a disguise by its wearer's name too soon, or when a secret name is found in its words and no known name has the same spelling. Otherwise it's a Wrong form or a Wrong name just when it differs from an answer that the guide has, and isn't marked as on purpose.
+- It's a Spoiler, on purpose or not, just when it's logged with a name that hasn't been revealed, when it's logged as calling a disguise by its wearer's name too soon, or when a secret name is found in its words, translated or in the original, and its language spells no known name that way. Otherwise it's a Wrong form or a Wrong name just when it differs from an answer that the guide has, and isn't marked as on purpose.
 - A file's check never passes over a subtitle in which a secret name is found, whether or not it's logged. That the page then shows and counts it is only tested.
 
 **Guides** (guide.stet, guide_promises.stet and secrecy.stet)
@@ -81,7 +81,7 @@ These hold for every series that the page can have open, and each heading names 
 
 - Which edits are accepted, since the proofs would allow any of them to be refused. Random edits of every kind build a series from nothing and take it apart again, with several languages, groups and disguises. A plain model says which are refused and what's left, and gives each answer, each verdict, the list for another look and each entry of a guide's file.
 - That a guide warns of a clash, of a name that's held back and until when, and of who has seen through a disguise. Also the text of its file, and that a series reads back from its own.
-- What counts as a match in a text, and so which form and name a subtitle is logged with. That goes by whole words, however they're spaced, or by letters alone in a script that has no spaces. It knows no grammar, so a plural *vous* looks formal. In a subtitle, it looks for a name only as that language spells it today. A name that has capitals has to keep at least one, which tells Rose from a rose, and a capital may lack its accent. You can correct what it logs.
+- What counts as a match in a text, and so which form and name a subtitle is logged with. That goes by whole words, however they're spaced, or by letters alone in a script that has no spaces. It knows no grammar, so a plural *vous* looks formal. In a subtitle, it looks for a name as that language spells it today, and for a secret one in its original spelling too. A name that has capitals has to keep at least one, which tells Rose from a rose, and a capital may lack its accent. You can correct what it logs.
 - That each form makes the edit that it should, the question before a removal, Undo, saving in the browser, and two tabs at once.
 - Reading subtitle files, which have to be UTF-8, and everything that the page draws. Two tests work on a series of 600 scenes and 3,000 subtitles, and one of them checks a file of 1,500.
 

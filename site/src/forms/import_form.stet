@@ -150,7 +150,7 @@ view DraftRow(episode: EpisodeId, draft: Draft, on.choose: Pair?) {
       if secret_in(episode, draft) is some(secret) {
         <small class="finding">
           <VerdictMark verdict={:spoiler}/>
-          " {checking.secret_remark(secret, register.language.id)}"
+          " {checking.secret_remark(secret, register.language.id, draft.cue.text)}"
         </small>
       }
       if draft.pair is not none {

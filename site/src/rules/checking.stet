@@ -127,7 +127,7 @@ fn unmasks(series: Series, name: Name, line: Line) -> Bool {
     and name.owner == :person(identity.real_self(series, line.listener))
 }
 
-// A word that's also a name that the audience knows gives nothing away.
+// A translator isn't told a secret's translation, so they may well write it as they hear it.
 fn is_let_slip(
   series: Series,
   secret: Name,
@@ -136,6 +136,18 @@ fn is_let_slip(
   text: Str,
 ) -> Bool {
   spelling = secret.spelled_in(language)
+  is_telling(series, language, episode, text, spelling)
+    or (secret.text != spelling and is_telling(series, language, episode, text, secret.text))
+}
+
+// A word that's also a name that the audience knows gives nothing away.
+fn is_telling(
+  series: Series,
+  language: LanguageId,
+  episode: EpisodeId,
+  text: Str,
+  spelling: Str,
+) -> Bool {
   spotting.mentions(text, spelling) and not series.names.any(other => {
     other.spelled_in(language) == spelling and is_revealed(series, other, episode)
   })
@@ -239,7 +251,7 @@ pub fn remark(series: Series, line: Line) -> Text {
         return "The audience doesn't know who {words.person(series, line.listener)} is yet."
       }
 
-      secret_remark(name, line.language)
+      secret_remark(name, line.language, line.text)
     }
     :wrong_form | :wrong_name | :deliberate => "The guide says {wanted}."
     :no_scene => "No scene has started by this point of the episode."
@@ -248,8 +260,11 @@ pub fn remark(series: Series, line: Line) -> Text {
   }
 }
 
-pub fn secret_remark(secret: Name, language: LanguageId) -> Text {
-  "The audience doesn't know the name {secret.spelled_in(language)} yet."
+// It spells the name as the text does.
+pub fn secret_remark(secret: Name, language: LanguageId, text: Str) -> Text {
+  own = secret.spelled_in(language)
+  is_as_heard = not spotting.mentions(text, own) and spotting.mentions(text, secret.text)
+  "The audience doesn't know the name {if is_as_heard { secret.text } else { own }} yet."
 }
 
 fn unguided_part(series: Series, line: Line) -> Str {

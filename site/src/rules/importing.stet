@@ -23,7 +23,7 @@ spec fn gives_secret_away(
   checking.name_let_slip(series, language.id, episode, cue.text) is not none
 }
 
-// The cues that address someone, and that haven't been logged already.
+// The cues that address someone or give a secret away, and that haven't been logged already.
 pub fn worth_logging(
   series: Series,
   language: Language,
@@ -40,7 +40,9 @@ pub fn worth_logging(
   logged = lines_of(series, language, episode)
   found.filter(cue => {
     is_new = logged.all(line => not is_same(line, cue))
-    is_new and spotting.address_in(cue.text, language, series.names) != Address {}
+    is_new
+      and (spotting.address_in(cue.text, language, series.names) != Address {}
+        or checking.name_let_slip(series, language.id, episode, cue.text) is not none)
   })
 }
 

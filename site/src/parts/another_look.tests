@@ -153,3 +153,9 @@ test "a series that was saved without wording opens as it was, and notices the n
   expect tab.texts(cues) == ["E1 00:01", "E1 00:02", "E1 00:03"]
   expect tab.texts(outcomes) == ["Agrees", "Wrong form", "Wrong name"]
 }
+
+test "an old spelling doesn't agree just because the new one is a part of it" {
+  tab = open_tab("/")
+  respell(tab, "Mademoiselle Keller", "Mademoiselle")
+  expect tab.texts(cues) == ["E1 01:35"] and tab.texts(outcomes) == ["Wrong name"]
+}

@@ -158,7 +158,12 @@ spec fn is_left_behind<Id: Equal>(text: Str, logged: Term<Id>?, wanted: Term<Id>
     and wanted is some(now)
     and was.id == now.id
     and spotting.mentions(text, was.text)
-    and not spotting.mentions(text, now.text)
+    and (not spotting.mentions(text, now.text) or is_cut_from(was.text, now.text))
+}
+
+// Today's words are only a part of the old ones, so any text that has those seems to have both.
+spec fn is_cut_from(was: Str, now: Str) -> Bool {
+  spotting.mentions(was, now) and not spotting.mentions_in_any_case(now, was)
 }
 
 spec fn gives_away(series: Series, line: Line, name: Name) -> Bool {

@@ -165,3 +165,26 @@ test "a subtitle that's given twice in one edit keeps its old spelling" {
   series = applied(series, :put_lines([Line { ..line, text: "" }, line]))
   expect checking.verdict(series, series.lines[1]) == :wrong_name
 }
+
+test "after any respelling, the new words agree and the old ones don't" {
+  spellings: List<Text> = [
+    "Bob", "Sir", "Sir Bob", "Bob-Lee", "Sir Bob Lee", "Emile", "Émile", "田中", "田中さん",
+  ]
+  for was in spellings {
+    for now in spellings {
+      var series = logged_series()
+      series.names[0].text = was
+      series.languages[0].forms[0].word = was
+      logged = [line_at(series, 2, name: bobby), line_at(series, 3, form: tu)]
+      series = applied(series, :put_lines(logged.map(it => Line { ..it, text: "Oui, {was} !" })))
+      var language = series.languages[0]
+      language.forms[0].word = now
+      series = applied(series, :put_language(language))
+      series = applied(series, :put_name(Name { ..series.names[0], text: now }))
+      for line in series.lines[1..] {
+        expect (checking.verdict(series, line) == :agrees) == (was == now)
+        expect checking.verdict(series, Line { ..line, text: "Oui, {now} !" }) == :agrees
+      }
+    }
+  }
+}

@@ -27,7 +27,7 @@ The series is saved in the browser, which has room for about 5 MB. A team passes
 4. **A name is never recommended before the episode that reveals it.** This goes by the order of airing. The best name that's already known is recommended in its place, and the guide says that one is held back.
 5. **A disguise counts as a separate person,** in both directions, until the other one sees through it. Even then, it keeps its own names until the episode that tells the audience who it is.
 6. **A subtitle needs another look** when the guide's answer for it, or that answer's wording in its language, has changed since someone last looked, whichever edit did that. Only the parts that it uses count, so a new name doesn't affect a line that has none. It stays listed until it's saved again, it's marked as seen or the change is taken back.
-7. **An old spelling doesn't agree.** If a subtitle's text has the form's word or the name's spelling that it was logged with, and lacks today's, it's a Wrong form or a Wrong name until the text is corrected. One whose text never had that wording keeps its verdict, and so does one that the guide has no answer for. A respelling that was made before the page kept track of them isn't noticed.
+7. **An old spelling doesn't agree.** If a subtitle's text has the form's word or the name's spelling that it was logged with, and lacks today's, it's a Wrong form or a Wrong name until the text is corrected. So is one that has the longer wording from which today's was cut. One whose text never had that wording keeps its verdict, and so does one that the guide has no answer for. A respelling that was made before the page kept track of them isn't noticed.
 8. **A slip can be marked as on purpose, but a spoiler can't.**
 9. **A guide doesn't say who is under a disguise** before the episode that tells the audience. It leaves out a reason that's about both the disguise and its wearer, as themselves or in another disguise. A reason is about the two people of its entry, and whoever it names. To name someone is to have their working name, or any spelling of one of their own names, with or without capitals. Under an entry for the disguise, it says that two rules disagree without saying whose they are. Nor does it announce a new name for one of the two that names the other. Look up and Timeline are the editor's, and hide nothing.
 10. **Nothing is left dangling.** A character, a group or a language takes what belongs to it when it's removed, after a question if that includes a disguise, a name, a turning point or a subtitle. A scene, an episode, a name or a form that something depends on can't be removed, and nor can a group or a character while one of their names is used for someone else.

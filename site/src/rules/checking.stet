@@ -60,7 +60,7 @@ pub fn logged_wording(series: Series, line: Line) -> Wording {
   line.used_as else words.wording(series, line.language, line.used)
 }
 
-// The parts of that which the text still has, while it lacks today's words for them.
+// The parts of that which the text still has, in place of today's words for them.
 pub fn outdated(series: Series, line: Line) -> Wording {
   was = line.used_as else return Wording {}
   now = words.wording(series, line.language, Address { form: was.form?.id, name: was.name?.id })
@@ -71,10 +71,11 @@ pub fn outdated(series: Series, line: Line) -> Wording {
 }
 
 fn lags<Id>(text: Str, was: Term<Id>?, now: Term<Id>?) -> Bool {
-  was is some(before)
-    and now is some(today)
-    and spotting.mentions(text, before.text)
-    and not spotting.mentions(text, today.text)
+  (some(before), some(today)) = (was, now) else return false
+  if before.text == today.text or not spotting.mentions(text, before.text) { return false }
+  is_shortened = spotting.mentions(before.text, today.text)
+    and not spotting.mentions_in_any_case(today.text, before.text)
+  is_shortened or not spotting.mentions(text, today.text)
 }
 
 // What a subtitle uses, in today's words unless its text has been left with the old ones.
@@ -157,6 +158,7 @@ spec fn is_left_behind<Id: Equal>(text: Str, logged: Term<Id>?, wanted: Term<Id>
   logged is some(was)
     and wanted is some(now)
     and was.id == now.id
+    and was.text != now.text
     and spotting.mentions(text, was.text)
     and (not spotting.mentions(text, now.text) or is_cut_from(was.text, now.text))
 }

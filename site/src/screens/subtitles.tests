@@ -119,3 +119,15 @@ test "a secret name that begins with a small letter is a spoiler at the start of
   tab.type("Text in French", "Le Comte vous attend.")
   expect tab.texts(live_verdict) == ["Spoiler The audience doesn't know the name le Comte yet."]
 }
+
+test "a name that a language spells as it does the guide's isn't a wrong name" {
+  tab = open_tab("/?show=cast")
+  tab.click("Edit the name Mademoiselle Clara")
+  tab.type("In French", "Clara")
+  tab.click("Save")
+  tab.click("Subtitles")
+  tab.click("Log a subtitle")
+  tab.type("Listener", "Clara")
+  tab.type("Text in French", "Tu viens, Clara ?")
+  expect tab.texts(live_verdict) == ["Agrees That's what the guide says."]
+}

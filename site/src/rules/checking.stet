@@ -199,12 +199,13 @@ pub fn verdict(series: Series, line: Line) -> Verdict {
   claim terminates
 
   // A subtitle passes just when it's in a scene, spoils nothing and uses what the guide says, in
-  // the guide's words.
+  // the guide's words. Two names that are spelled alike are the same to a viewer.
   claim (result == :agrees)
     == (exchange_of(series, line) is not none
       and spoiled_name(series, line) is none
-      and line.used == expected(series, line)
-      and used_wording(series, line) == expected_wording(series, line))
+      and line.used.form == expected(series, line).form
+      and used_wording(series, line).form == expected_wording(series, line).form
+      and used_wording(series, line).name?.text == expected_wording(series, line).name?.text)
 
   // It never passes if its text has the word that it was logged with, and lacks the guide's.
   claim if result == :agrees {
@@ -231,7 +232,7 @@ pub fn verdict(series: Series, line: Line) -> Verdict {
   claim if result != :spoiler {
     spec (used, wanted) = (used_wording(series, line), expected_wording(series, line))
     spec is_wrong_form = wanted.form is not none and used.form != wanted.form
-    spec is_wrong_name = wanted.name is not none and used.name != wanted.name
+    spec is_wrong_name = wanted.name is not none and used.name?.text != wanted.name?.text
     (result == :wrong_form) == (is_wrong_form and not line.is_deliberate)
       and (result == :wrong_name)
         == (is_wrong_name and not is_wrong_form and not line.is_deliberate)

@@ -2,9 +2,11 @@
 // that plays the story from its beginning. It shares none of the code that it checks.
 import random
 import ./checking { Verdict }
+import ./cues { Cue }
 import ./edits
 import ./guide
 import ./guide_text
+import ./importing
 import ./random_edits { empty_series, random_edit, words_for }
 import ./series { Address, FormId, Line, LineId, Name, NameId, Person, Since }
 import ./series_file
@@ -288,6 +290,25 @@ test "a guide's file has the model's answers and warnings, and none of its secre
           expect about.count(id => character_of(series, id) == character_of(series, disguise)) == 1
         }
       }
+    }
+  }
+}
+
+test "a subtitle in the guide's own words agrees, though names share their spellings" (seed: u32) {
+  var series = random_series(seed)
+  for edit name in series.names {
+    (name.text, name.spellings) = ("Name{Int(name.id) % 2}", Map())
+  }
+
+  language = series.languages[0]
+  for episode in series.episodes {
+    for exchange in model_entries(series, language.id, episode.id) {
+      said = words_for(series, language.id, model_advice(series, exchange))
+      if said.is_empty() { continue }
+      cue = Cue { at: series.scenes[exchange.time].starts, text: said.join(", ") }
+      pair = (exchange.speaker, exchange.listener)
+      line = importing.line_from(series, language, episode.id, cue, pair, LineId(99))
+      expect line.map(it => checking.verdict(series, it)) == :agrees
     }
   }
 }

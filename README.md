@@ -61,7 +61,7 @@ These hold for every series that the page can have open, and each heading names 
 
 **Verdicts** (checking.stet and importing.stet)
 
-- A subtitle is judged by the scene of its episode that started last, at or before its timecode. It agrees just when it's in a scene, spoils nothing, and uses what the guide says, in the guide's words. It never agrees if its text was found to have the wording that it was logged with and to lack the guide's.
+- A subtitle is judged by the scene of its episode that started last, at or before its timecode. It agrees just when it's in a scene, spoils nothing, and uses what the guide says, in the guide's words. A name that's spelled as the guide's is counts as that name. It never agrees if its text was found to have the wording that it was logged with and to lack the guide's.
 - It's a Spoiler, on purpose or not, just when it's logged with a name that hasn't been revealed, when it's logged as calling a disguise by its wearer's name too soon, or when a secret name is found in its words, translated or in the original, and its language spells no known name that way. Otherwise it's a Wrong form or a Wrong name just when it differs from an answer that the guide has, and isn't marked as on purpose.
 - A file's check never passes over a subtitle in which a secret name is found, whether or not it's logged. That the page then shows and counts it is only tested.
 

@@ -8,7 +8,6 @@ import ../rules/checking
 import ../rules/edits
 import ../rules/identity
 import ../rules/series { Address, Line, Name, PersonId }
-import ../rules/spotting
 import ../rules/timecode
 import ./editor { Editor }
 
@@ -17,7 +16,7 @@ fn names_for(line: Line) -> List<Name> { identity.names_heard_by(register.series
 // An old spelling that's left in the text still stands for its form or its name.
 fn spotted(line: Line) -> Address {
   names = names_for(line)
-  var found = spotting.address_in(line.text, register.language, names)
+  var found = checking.spotted(register.series, register.language, line)
   left = checking.outdated(register.series, line)
   if left.form is some(form) { found.form = form.id }
   if left.name is some(name) and names.any(it => it.id == name.id) { found.name = name.id }
@@ -77,7 +76,7 @@ pub view LineForm(line: Line, on.close) {
         <Choice
           options={options.episodes(register.series)}
           chosen={@draft.episode}
-          on.choose={@draft.episode = value}
+          on.choose={update(Line { ..@draft, episode: value })}
         />
       </label>
       <label>

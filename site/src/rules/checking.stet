@@ -2,7 +2,7 @@
 import ./address { Exchange, advice, is_mystery, is_revealed }
 import ./identity
 import ./precedence { is_out }
-import ./series { Address, EpisodeId, LanguageId, Line, Name, Series, Term, Wording }
+import ./series { Address, EpisodeId, Language, LanguageId, Line, Name, Series, Term, Wording }
 import ./spotting
 import ./words
 
@@ -24,6 +24,14 @@ pub fn exchange_of(series: Series, line: Line) -> Exchange? {
 
   time = try series.time_on_screen(line.episode, line.at)
   Exchange { language: line.language, time, speaker: line.speaker, listener: line.listener }
+}
+
+// What a subtitle's text seems to use. Of two names that are spelled alike, it's taken to have the
+// one that the audience knows.
+pub fn spotted(series: Series, language: Language, line: Line) -> Address {
+  names = identity.names_heard_by(series, line.listener)
+  known_first = names.sorted_by(name => not is_revealed(series, name, line.episode))
+  spotting.address_in(line.text, language, known_first)
 }
 
 // What the guide says for a subtitle. One that has no name in it can't get the name wrong, so the
@@ -211,7 +219,7 @@ pub fn verdict(series: Series, line: Line) -> Verdict {
   claim if result == :agrees {
     spec (was, now) = (logged_wording(series, line), expected_wording(series, line))
     not is_left_behind(line.text, was.form, now.form)
-      and not is_left_behind(line.text, was.name, now.name)
+      and (was.name?.id != line.used.name or not is_left_behind(line.text, was.name, now.name))
   }
 
   // Nothing excuses the use of a name before its episode.
@@ -242,10 +250,11 @@ pub fn verdict(series: Series, line: Line) -> Verdict {
   if spoiled_name(series, line) is not none { return :spoiler }
   if exchange_of(series, line) is none { return :no_scene }
   (used, wanted) = (used_wording(series, line), expected_wording(series, line))
-  if used == wanted { return :agrees }
+  has_name = used.name?.text == wanted.name?.text
+  if used.form == wanted.form and has_name { return :agrees }
   if line.is_deliberate { return :deliberate }
   if wanted.form is not none and used.form != wanted.form { return :wrong_form }
-  if wanted.name is not none and used.name != wanted.name { return :wrong_name }
+  if wanted.name is not none and not has_name { return :wrong_name }
   :no_rule
 }
 

@@ -87,7 +87,17 @@ pub fn line_from(
   id: LineId,
 ) -> Line? {
   (speaker, listener) = pair
-  used = spotting.address_in(cue.text, language, identity.names_heard_by(series, listener))
-  if used == Address {} { return none }
-  Line { id, language: language.id, episode, at: cue.at, speaker, listener, text: cue.text, used }
+  var line = Line {
+    id,
+    language: language.id,
+    episode,
+    at: cue.at,
+    speaker,
+    listener,
+    text: cue.text,
+    used: Address {},
+  }
+
+  line.used = checking.spotted(series, language, line)
+  if line.used == Address {} { none } else { line }
 }

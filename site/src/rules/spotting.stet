@@ -116,7 +116,8 @@ fn is_spaced_letter(c: Char) -> Bool {
 }
 
 // What a subtitle seems to use, for its translator to confirm. It has no form if there are signs of
-// two, and it has the longest name that fits, so that "Miss Clara" isn't taken for "Clara".
+// two, and it has the longest name that fits, so that "Miss Clara" isn't taken for "Clara". Of
+// those that are as long, it has the first.
 pub fn address_in(text: Str, language: Language, names: [Name]) -> Address {
   forms = language.forms.filter(form => has_form(text, form))
   found = names.filter(name => mentions(text, name.spelled_in(language.id)))

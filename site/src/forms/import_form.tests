@@ -146,3 +146,19 @@ test "a secret name that's left as it's heard is a spoiler, though the language 
   expect tab.texts(css(".finding"))
     == [anton_spoiler, "Spoiler The audience doesn't know the name Antoine yet."]
 }
+
+test "a spoiler isn't lost as its file is read" {
+  tab = open_tab("/?show=subtitles")
+  tab.click("Check a file")
+  choose_file(tab, """
+    1
+    00:02:00,000 --> 00:02:02,000
+    Il a dit << Anton >>.
+
+    2
+    00:02:10,000 --> 00:02:12,000
+
+    Anton est vivant.
+    """)
+  expect tab.texts(css(".finding")) == [anton_spoiler, anton_spoiler]
+}

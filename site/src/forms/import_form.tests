@@ -62,6 +62,12 @@ test "a file that can't be used says why" {
   expect tab.is_visible("e3.srt isn't UTF-8 text. Save it as that, and try again.")
   choose_file(tab, "Dear translator")
   expect tab.is_visible("e3.srt has no subtitles in SRT or WebVTT form.")
+  for start in ["00:02:10:000", "00:01:60,000", "-00:00:01,000"] {
+    choose_file(tab, "02:00 --> 02:02\nEt toi ?\n\n{start} --> 59:00\nAnton est vivant.\n")
+    expect tab.is_visible("Line 4 of e3.srt has a time that can't be read. Mend it, and try again.")
+    expect tab.count(css(".summary")) == 0
+  }
+
   tab.click("Save")
   expect tab.is_visible("Choose a file, and say who speaks at least one of its lines.")
 }

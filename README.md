@@ -83,7 +83,7 @@ These hold for every series that the page can have open, and each heading names 
 - That a guide warns of a clash, of a name that's held back and until when, and of who has seen through a disguise. Also the text of its file, and that a series reads back from its own.
 - What counts as a match in a text, and so which form and name a subtitle is logged with. That goes by whole words, however they're spaced, or by letters alone in a script that has no spaces. It knows no grammar, so a plural *vous* looks formal. In a subtitle, it looks for a name as that language spells it today, and for a secret one in its original spelling too. A name that has capitals has to keep at least one, which tells Rose from a rose, and a capital may lack its accent. You can correct what it logs.
 - That each form makes the edit that it should, the question before a removal, Undo, saving in the browser, and two tabs at once.
-- Reading subtitle files, which have to be UTF-8, and everything that the page draws. Two tests work on a series of 600 scenes and 3,000 subtitles, and one of them checks a file of 1,500.
+- Reading subtitle files, which are refused if they aren't UTF-8 or have a time that can't be read, and everything that the page draws. Two tests work on a series of 600 scenes and 3,000 subtitles, and one of them checks a file of 1,500.
 
 ## The code
 

@@ -34,6 +34,24 @@ fn secret_in(episode: EpisodeId, draft: Draft) -> Name? {
   checking.name_let_slip(register.series, register.language.id, episode, draft.cue.text)
 }
 
+data Unusable { message: Text }
+
+fn cues_in(name: Str, contents: Str?) -> List<Cue> {
+  text = contents
+    else fail Unusable { message: "{name} isn't UTF-8 text. Save it as that, and try again." }
+  found = cues.read(text) catch bad {
+    fail Unusable {
+      message: "Line {bad.line_number} of {name} has a time that can't be read. Mend it, and try again.",
+    }
+  }
+
+  if found.is_empty() {
+    fail Unusable { message: "{name} has no subtitles in SRT or WebVTT form." }
+  }
+
+  found
+}
+
 pub view ImportForm(first_episode: EpisodeId, on.close) {
   var episode = first_episode
   var found = List<Cue>()
@@ -56,13 +74,10 @@ pub view ImportForm(first_episode: EpisodeId, on.close) {
     restart if running
 
     text = await Files.read_text(file)
-    @found = cues.read(text else "")
-    @problem = if text is none {
-      "{Files.name(file)} isn't UTF-8 text. Save it as that, and try again."
-    } else if @found.is_empty() {
-      "{Files.name(file)} has no subtitles in SRT or WebVTT form."
-    } else {
-      none
+    @problem = none
+    @found = cues_in(Files.name(file), text) catch unusable {
+      @problem = unusable.message
+      []
     }
 
     start_over()

@@ -11,7 +11,8 @@ const pieces: List<(Text, Text)> = [
   (`C'est\NAnton`, "C'est Anton"),
   ("F&eacute;lix&nbsp;&lt;3 &#233;t&#xe9;", "Félix <3 été"),
   ("<< Anton >>", "<< Anton >>"),
-  ("<Anton>", "<Anton>"),
+  ("<<c'est Anton>> <I saw Anton>", "<<c'est Anton>> <I saw Anton>"),
+  ("<Anton><br />", "<Anton>"),
   ("<3 <b>Anton</b>", "<3 Anton"),
   (`{Anton}`, `{Anton}`),
   ("Par ici --> Anton", "Par ici --> Anton"),
@@ -20,7 +21,7 @@ const pieces: List<(Text, Text)> = [
 
 const gaps: List<Text> = [" ", "\n", "\n\n", "\n \n"]
 
-type Piece = Int where 0 <= it <= 13
+type Piece = Int where 0 <= it <= 14
 type Gap = Int where 0 <= it <= 3
 data Written { first: Piece, rest: List<(Gap, Piece)>, is_labeled: Bool, is_cramped: Bool }
 

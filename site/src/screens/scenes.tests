@@ -1,4 +1,4 @@
-import test_tabs { css, open_tab, role }
+import test_tabs { BrowserTab, css, open_tab, role }
 
 with test_tabs
 
@@ -82,4 +82,20 @@ test "the threads are as high as the rows that they join" {
   row_height = threads.height / 18.0
   expect (last_aired.y - threads.y, last_in_story.y - threads.y)
     == (17.0 * row_height, 13.0 * row_height)
+}
+
+const as_aired = "In the order that it airs"
+
+fn add_scene(tab: BrowserTab, episode: Str, title: Str, placement: Str) {
+  tab.click("Add a scene to {episode}")
+  tab.type("Title", title)
+  tab.type("In the story, it happens", placement)
+  tab.click("Save")
+}
+
+test "the scene after a flash-forward goes back to the present" {
+  tab = open_tab("/?show=scenes")
+  add_scene(tab, "Episode 4: The Heir", "Years later", "After everything else")
+  add_scene(tab, "Episode 4: The Heir", "The far shore", as_aired)
+  expect tab.texts(story)[13..] == ["The last ferry", "The far shore", "Years later"]
 }

@@ -99,3 +99,46 @@ test "the scene after a flash-forward goes back to the present" {
   add_scene(tab, "Episode 4: The Heir", "The far shore", as_aired)
   expect tab.texts(story)[13..] == ["The last ferry", "The far shore", "Years later"]
 }
+
+// Each way that a scene can be placed, with the label that it should get.
+const placings: List<(Text, Text)> = [
+  (as_aired, ""),
+  ("Just before First (E1)", " Flashback"),
+  ("After everything else", " Flash-forward"),
+]
+
+const one_scene = `{"title":"New","languages":[{"id":1,"name":"French","forms":[{"id":1,"word":"tu","tone":"familiar"}]}],"episodes":[{"id":1,"title":""}],"scenes":[{"id":1,"title":"First","episode":1,"starts":0}]}`
+
+test "whatever airs between them, the scenes of the present stay in order, and keep their labels" {
+  set_time_limit(120s)
+  tab = open_tab("/?show=scenes")
+  for choices in 0..27 {
+    tab.store(:local, "series", one_scene)
+    tab.reload()
+    var labeled: List<Text> = ["First"], present: List<Text> = ["First"]
+    for at, choice in [choices % 3, choices / 3 % 3, choices / 9, 0] {
+      (placement, label) = placings[choice]
+      add_scene(tab, "Episode 1", "Scene {at}", placement)
+      labeled.push("Scene {at}{label}")
+      if placement == as_aired { present.push("Scene {at}") }
+    }
+
+    expect tab.texts(css(".aired .title")) == labeled
+    expect tab.texts(story).join(", ").contains(present.join(", "))
+  }
+}
+
+test "flashbacks that are dragged into place don't become the present, and can be dragged back" {
+  tab = open_tab("/?show=scenes")
+  tab.store(:local, "series", one_scene)
+  tab.reload()
+  for title in ["Youth", "Wedding"] {
+    add_scene(tab, "Episode 1", title, as_aired)
+    tab.drag(css(".story li", showing: title), css(".story li", showing: "First"))
+  }
+
+  add_scene(tab, "Episode 1", "Second", as_aired)
+  expect tab.texts(story) == ["Youth", "Wedding", "First", "Second"]
+  tab.drag(css(".story li", showing: "Wedding"), css(".story li", showing: "First"))
+  expect tab.texts(css(".aired .title")) == ["First", "Youth Flashback", "Wedding", "Second"]
+}

@@ -43,6 +43,11 @@ pub view SceneForm(scene: Scene, on.close) {
     ..@draft,
     title: unicode.trim(@draft.title),
     starts: @starts else scene.starts,
+    is_out_of_order: match @placement {
+      :unchanged => scene.is_out_of_order
+      :as_aired => false
+      :before(_) | :last => true
+    },
   }
 
   <Editor

@@ -1,7 +1,8 @@
 // Compares the order in which scenes air with the order in which they happen.
-import ./series { Scene, Series }
+import ./series { Scene, SceneId, Series }
 
-// This only labels a scene. The advice goes by its place in the story, whatever it's called.
+// The advice goes by a scene's place in the story, whatever it's called. The present matters only
+// for where a new scene goes, and for a guide's "last time".
 pub table Tense | label: Str {
   present       | ""
   flashback     | "Flashback"
@@ -33,22 +34,24 @@ pub fn airings(series: Series) -> List<Airing> {
 
   keys = series.scenes.map(scene => airing_key(series, scene))
   times = List<Size>.filled_by(keys.size, time => time).sorted_by(time => keys[time])
-  tenses = tenses_of(times)
+  tenses = tenses_of(times, apart: times.filter(time => series.scenes[time].is_out_of_order))
   List.filled_by(times.size, at => {
     time = times[at]
     Airing { time, scene: series.scenes[time], episode_number: keys[time].0 + 1, tense: tenses[at] }
   })
 }
 
-// The present is the longest chain of scenes that air in the order that they happen. Where there's
-// a choice, the scene that airs first is the present, since flashbacks are the more common.
-fn tenses_of(times: [Size]) -> List<Tense> {
-  lengths = chain_lengths(times)
-  var tenses = List<Tense>(), remaining = lengths.max() else 0, now = -1
+// The present is the longest chain of scenes that air in the order that they happen, leaving out
+// those that were set `apart`. Where there's a choice, the scene that airs first is the present,
+// since flashbacks are the more common.
+fn tenses_of(times: [Size], apart: [Size] = []) -> List<Tense> {
+  lengths = chain_lengths(times, apart)
+  var tenses = List<Tense>(), remaining = lengths.max() else 0
+  var now = if remaining > 0 and lengths.find(remaining) is some(first) { times[first] } else { 0 }
   for at, time in times {
     if time < now {
       tenses.push(:flashback)
-    } else if lengths[at] == remaining {
+    } else if remaining > 0 and lengths[at] == remaining {
       tenses.push(:present)
       (now, remaining) = (time, remaining - 1)
     } else {
@@ -60,9 +63,11 @@ fn tenses_of(times: [Size]) -> List<Tense> {
 }
 
 // For each scene, the length of the longest such chain that starts with it.
-fn chain_lengths(times: [Size]) -> List<Int> {
-  var lengths = List.filled(times.size, 1)
+fn chain_lengths(times: [Size], apart: [Size]) -> List<Int> {
+  var lengths = List.filled(times.size, 0)
   for at in reverse 0..times.size {
+    if apart.has(times[at]) { continue }
+    lengths[at] = 1
     for next in at + 1..times.size {
       if times[next] > times[at] { lengths[at] = max(lengths[at], lengths[next] + 1) }
     }
@@ -81,4 +86,13 @@ pub fn time_as_aired(series: Series, scene: Scene) -> Size {
   }
 
   present.first()?.time else 0
+}
+
+// Whether a scene that's put just before `next`, or last, happens among the present's as it airs.
+pub fn is_in_order(series: Series, scene: Scene, next: SceneId?) -> Bool {
+  time = if next is some(id) { series.time_of(:scene(id)) } else { series.scenes.size }
+  airings(series).all(other => {
+    airs_first = airing_key(series, other.scene) < airing_key(series, scene)
+    other.tense != :present or other.scene.id == scene.id or airs_first == (other.time < time)
+  })
 }

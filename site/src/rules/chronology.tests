@@ -22,3 +22,9 @@ test "a new scene follows the present, and not the flashback that airs before it
   expect time_as_aired(series, Scene { ..scene, episode: episode_one, starts: 0 }) == 1
   expect time_as_aired(Series { ..series, scenes: [] }, scene) == 0
 }
+
+test "a scene that's set apart is never the present, even if it airs first or alone" {
+  expect tenses_of([0, 1], apart: [0]) == [:flashback, :present]
+  expect tenses_of([1, 0], apart: [1]) == [:flash_forward, :present]
+  expect tenses_of([0], apart: [0]) == [:flash_forward]
+}

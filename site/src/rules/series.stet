@@ -62,13 +62,15 @@ pub data Name {
 
 pub data Episode { key id: EpisodeId, title: Text }
 
-// A scene runs from `starts` until the next scene of its episode.
+// A scene runs from `starts` until the next scene of its episode. The two orders can't always tell
+// which scenes are the present, so one that's made a flashback or a flash-forward says so.
 pub data Scene {
   key id: SceneId,
   title: Text,
   episode: EpisodeId,
   starts: Timecode,
   cast: List<PersonId> = [],
+  is_out_of_order: Bool = false,
 }
 
 // A turning point: from `since` on, the speaker uses this form, this name or both for the listener.

@@ -23,7 +23,8 @@ fn new_scene(episode: EpisodeId) -> Scene {
 }
 
 fn move_scene(id: SceneId, before: SceneId?) {
-  scene = copy register.series.scenes[register.series.scene_time(id) else return]
+  var scene = copy register.series.scenes[register.series.scene_time(id) else return]
+  scene.is_out_of_order = not chronology.is_in_order(register.series, scene, before)
   placement: Placement = if before is some(next) { :before(next) } else { :last }
   register.attempt(:put_scene(scene, placement), "{scene.title} can't go there.")
 }

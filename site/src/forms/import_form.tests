@@ -168,3 +168,21 @@ test "a spoiler isn't lost as its file is read" {
     """)
   expect tab.texts(css(".finding")) == [anton_spoiler, anton_spoiler]
 }
+
+test "the speakers that someone has given aren't lost by a slip of the hand" {
+  tab = open_tab("/")
+  tab.click("Subtitles")
+  tab.click("Check a file")
+  tab.type("Episode of the file", "Episode 3: Masks")
+  choose_file(tab, episode_three)
+  tab.type("Who speaks at 02:10", "Nora → Mrs Brandt")
+  findings = tab.texts(css(".finding"))
+  expect findings[0] == "Wrong form The guide says vous, Madame Brandt."
+  tab.type("Episode of the file", "Episode 4: The Heir")
+  tab.type("Episode of the file", "Episode 3: Masks")
+  expect tab.texts(css(".finding")) == findings
+  choose_file(tab, "Dear translator")
+  tab.back()
+  choose_file(tab, episode_three)
+  expect tab.texts(css(".finding")) == findings
+}

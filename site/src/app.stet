@@ -6,6 +6,7 @@ import widgets/dialog
 import widgets/shortcuts { Command }
 import widgets/toasts
 import widgets/tooltips
+import ./forms/editor
 import ./parts/choice { Choice, Option }
 import ./register
 import ./screens/cast { Cast }
@@ -61,7 +62,10 @@ action offer_review() {
   overlap if running
 
   notice = "{@waiting.with_noun("subtitle needs", "subtitles need")} another look."
-  if await toasts.show_with_button(notice, "Review", kind: :warning) {
+  if not await toasts.show_with_button(notice, "Review", kind: :warning) { return }
+  if editor.is_open() {
+    toasts.show("Finish this form first. The list is under Subtitles.")
+  } else {
     router.push("?show=subtitles")
   }
 }

@@ -1,9 +1,16 @@
 // The dialog that every form is drawn in, which saves it, removes its entry or says why it can't.
 import icons { Icon }
+import page
+import router
 import widgets/dialog
 import ../register
 import ../rules/edits { Edit }
 import ../rules/words
+
+pub const discard_question = "Discard your changes?"
+
+// The router doesn't ask before a move that code makes, so such code looks for a form first.
+pub fn is_open() -> Bool { page.rect("dialog.editor") is not none }
 
 // `change` saves the form. `removal` removes its entry, and is none while that's new. `mistake`
 // is for a field that can't be read, and is shown in place of saving.
@@ -52,16 +59,18 @@ pub view Editor(
     make(wanted)
   }
 
+  task ask_before_leaving {
+    run while is_changed
+
+    await router.ask_before_leaving(discard_question)
+  }
+
   // Escape or a stray click mustn't lose a form that's half filled.
   action dismiss() {
     skip if running
 
     if not is_changed
-        or await dialog.confirm(
-          "Discard your changes?",
-          accept: "Discard",
-          decline: "Keep editing",
-        ) {
+        or await dialog.confirm(discard_question, accept: "Discard", decline: "Keep editing") {
       await on.close()
     }
   }

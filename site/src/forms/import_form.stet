@@ -56,6 +56,9 @@ pub view ImportForm(first_episode: EpisodeId, on.close) {
   var episode = first_episode
   var found = List<Cue>()
   var drafts = List<Draft>()
+
+  // These outlast a change of file or of episode, which may be a slip.
+  var given_pairs = Map<(EpisodeId, Cue), Pair?>()
   var logged_spoilers = List<Line>()
   var problem: Text? = none
 
@@ -65,9 +68,19 @@ pub view ImportForm(first_episode: EpisodeId, on.close) {
 
   fn start_over() {
     wanted = importing.worth_logging(register.series, register.language, @episode, @found)
-    @drafts = wanted.map(cue => Draft { id: LineId(register.new_id()), cue })
+    @drafts = wanted.map(cue => Draft {
+      id: LineId(register.new_id()),
+      cue,
+      pair: @given_pairs.get((@episode, cue)) else none,
+    })
+
     @logged_spoilers =
       importing.logged_spoilers(register.series, register.language, @episode, @found)
+  }
+
+  fn give_pair(at: Int, pair: Pair?) {
+    @drafts[at].pair = pair
+    @given_pairs[(@episode, @drafts[at].cue)] = pair
   }
 
   action read_file(file: File) {
@@ -88,7 +101,7 @@ pub view ImportForm(first_episode: EpisodeId, on.close) {
     heading="Check a subtitle file in {register.language.name}"
     change={:put_lines(@lines)}
     removal={none}
-    is_changed={not @lines.is_empty()}
+    is_changed={@given_pairs.any((_, pair) => pair is not none)}
     mistake={
       if @lines.is_empty() {
         "Choose a file, and say who speaks at least one of its lines."
@@ -136,7 +149,7 @@ pub view ImportForm(first_episode: EpisodeId, on.close) {
       }
       <ul class="drafts">
         for at, draft in @drafts row_height 64 {
-          <DraftRow episode={@episode} draft={draft} on.choose={@drafts[at].pair = value}/>
+          <DraftRow episode={@episode} draft={draft} on.choose={give_pair(at, value)}/>
         }
       </ul>
     }

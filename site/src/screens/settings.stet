@@ -1,9 +1,11 @@
 // The series as a whole: its title, its languages and its file.
 import icons { Icon }
+import router
 import unicode
 import uploads
 import widgets/dialog
 import widgets/toasts
+import ../forms/editor
 import ../forms/language_form { LanguageForm, NewSeriesForm, blank_language }
 import ../parts/buttons { AddButton, EditButton }
 import ../parts/marks { FormWord }
@@ -20,6 +22,13 @@ pub view Settings() {
   var editing: Language? = none
   var is_starting_over = false
   var offered: Series? = none
+  var typed_title: Text? = none
+
+  task ask_before_leaving {
+    run while @typed_title is not none
+
+    await router.ask_before_leaving(editor.discard_question)
+  }
 
   action open_file(file: File) {
     queue if running
@@ -45,8 +54,12 @@ pub view Settings() {
     <label>
       "Title of the series"
       <input
-        value={register.series.title}
-        on.change={register.attempt(:retitle(unicode.trim(value)), "The series wasn't renamed.")}
+        value={@typed_title else register.series.title}
+        on.input={@typed_title = if value == register.series.title { none } else { value }}
+        on.change={
+          @typed_title = none
+          register.attempt(:retitle(unicode.trim(value)), "The series wasn't renamed.")
+        }
       />
     </label>
     <section>

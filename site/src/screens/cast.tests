@@ -152,3 +152,13 @@ test "a disguise keeps its name until the audience is told, even with someone wh
   tab.type("Text in German", "Sie können mir vertrauen, Komtesse.")
   expect tab.texts(css(".verdict")) == ["Spoiler The audience doesn't know who Mr Lark is yet."]
 }
+
+test "a form that was open all along doesn't quietly undo another tab's secret" {
+  (first, second) = (open_tab("/?show=cast"), open_tab("/?show=cast"))
+  for tab in [first, second] { tab.click("Edit the name Nora") }
+  second.type("The audience learns it", "Episode 4: The Heir")
+  second.click("Save")
+  first.type("In German", "Norchen")
+  first.click("Save")
+  expect second.texts(css(".people .card:first-child .names button"))[1] == "Nora until E4"
+}

@@ -63,3 +63,44 @@ test "a notice that's left from the last edit doesn't take a form away either" {
   tab.click("Review")
   expect tab.value("Working name") == "Half"
 }
+
+const old_entries = [
+  Example { screen: "Cast", opener: "Edit Nora", field: "About" },
+  Example { screen: "Cast", opener: "Edit The staff", field: "Name" },
+  Example { screen: "Cast", opener: "Edit the name Nora", field: "In German" },
+  Example { screen: "Scenes", opener: "Edit Episode 3: Masks", field: "Title" },
+  Example { screen: "Scenes", opener: "Edit The quarrel", field: "Title" },
+  Example { screen: "Timeline", opener: "Nora → Felix: vous, from The quarrel (E4)", field: "Why" },
+  Example { screen: "Subtitles", opener: "Edit E2 33:58", field: "Text in French" },
+  Example { screen: "Series", opener: "Edit German", field: "Name of the language" },
+]
+
+fn has_saved(tab: BrowserTab, text: Str) -> Bool {
+  (tab.stored(:local, "series") else "").contains(text)
+}
+
+test "a form warns once before it replaces what another tab has saved in its entry" {
+  set_time_limit(120s)
+  for example in old_entries {
+    (slow, quick) = (open_form(example, example.opener), open_form(example, example.opener))
+    slow.type(example.field, "Slow, vous")
+    quick.type(example.field, "Quick, vous")
+    quick.click("Save")
+    slow.click("Save")
+    expect has_saved(slow, "Quick") and not has_saved(slow, "Slow")
+    expect slow.texts(css("form [role=alert]"))[0].starts_with("Another tab has changed")
+    slow.click("Save")
+    expect has_saved(slow, "Slow") and not has_saved(slow, "Quick")
+    for tab in [slow, quick] { tab.close() }
+  }
+}
+
+test "and before it brings back an entry that another tab has removed" {
+  example = old_entries[5]
+  (slow, quick) = (open_form(example, "shared"), open_form(example, "shared"))
+  quick.click("Remove")
+  slow.click("Save")
+  expect slow.count(css("form [role=alert]")) == 1 and not quick.is_visible(example.opener)
+  slow.click("Save")
+  expect quick.is_visible(example.opener)
+}

@@ -17,7 +17,7 @@ It opens on a made-up series, Hotel Meridian, in French and German. Start your o
 - **Subtitles** checks lines as you type them, or from an SRT or WebVTT file once you've said who is speaking. A secret name shows as a Spoiler at once, even in a line that can't be logged. A file's spoilers are counted, including those that are already logged.
 - **Cast** has the characters, disguises, groups and names. **Scenes** has the order of airing and the order of the story.
 
-The series is saved in the browser, which has room for about 5 MB. A team passes it around as a file. Opening one replaces what's there, so two people's edits aren't merged. Undo goes back 50 steps, until the page is reloaded or another tab makes a change. Escape, Back and a reload ask before they take away a half-filled form.
+The series is saved in the browser, which has room for about 5 MB. A team passes it around as a file. Opening one replaces what's there, so two people's edits aren't merged. Undo goes back 50 steps, until the page is reloaded or another tab makes a change. Escape, Back and a reload ask before they take away a half-filled form. If another tab has changed or removed a form's entry, the first Save says so, and the second replaces that change.
 
 ## The rules
 

@@ -25,6 +25,7 @@ pub view Editor(
   children: view(),
 ) {
   var problem: Text? = none
+  var known_entry = edits.as_stored(register.series, change)
 
   live title = heading else if removal is none { "New {noun}" } else { "Edit {noun}" }
 
@@ -35,6 +36,14 @@ pub view Editor(
     }
 
     on.close()
+  }
+
+  // A form saves its whole entry, so it would undo whatever another tab has done to that.
+  fn save() {
+    entry = edits.as_stored(register.series, change)
+    if entry == @known_entry { return make(change) }
+    @problem = "Another tab has {if entry is none { "removed" } else { "changed" }} this {noun} since you opened it. Save again to keep your version."
+    @known_entry = entry
   }
 
   action remove(wanted: Edit) {
@@ -77,7 +86,7 @@ pub view Editor(
 
   <dialog.Dialog class="editor" aria-label={@title} on.close={dismiss()}>
     <form
-      on.submit={if mistake is some(message) { @problem = message } else { make(change) }}
+      on.submit={if mistake is some(message) { @problem = message } else { save() }}
       on.input={@problem = none}
     >
       <h2>{@title}</h2>

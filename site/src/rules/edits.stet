@@ -3,7 +3,7 @@ import ./checking
 import ./chronology
 import ./footprint
 import ./series {
-  Episode, EpisodeId, Group, GroupId, Language, LanguageId, Line, LineId, Name, NameId, Party,
+  Address, Episode, EpisodeId, Group, GroupId, Language, LanguageId, Line, LineId, Name, NameId, Party,
   Person, PersonId, Rule, RuleId, Scene, SceneId, Series,
 }
 import ./soundness { Fault }
@@ -81,6 +81,25 @@ pub fn with_rule(series: Series, rule: Rule) -> Series {
   var after = copy series
   put(edit after.rules, rule, it => it.id)
   after
+}
+
+// The edit that would save a form's entry as the series has it now, or none if that isn't there.
+// What a subtitle remembers of the guide is left out, since its form doesn't set that.
+pub fn as_stored(series: Series, change: Edit) -> Edit? {
+  match change {
+    :put_language(it) => :put_language(try series.language(it.id))
+    :put_person(it) => :put_person(try series.person(it.id))
+    :put_group(it) => :put_group(try series.group(it.id))
+    :put_name(it) => :put_name(try series.name(it.id))
+    :put_episode(it, _) => {
+      place = try series.episode_place(it.id)
+      :put_episode(series.episodes[place], series.episodes.get(place + 1)?.id)
+    }
+    :put_scene(it, _) => :put_scene(series.scenes[try series.scene_time(it.id)], :unchanged)
+    :put_rule(it) => :put_rule(try series.rule(it.id))
+    :put_lines([it]) => :put_lines([Line { ..try series.line(it.id), seen: Address {}, used_as: none, seen_as: none }])
+    else => none
+  }
 }
 
 fn apply(edit series: Series, change: Edit) {

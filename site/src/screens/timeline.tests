@@ -114,3 +114,9 @@ test "a band is drawn in its form's color, from its scene to the next turning po
     band.x + band.width - tab.bounding_box(css("#axis > span", showing: "The last ferry")).x
   ).abs() < 1.0
 }
+
+test "the browser's shortcut for Back doesn't move a turning point" {
+  tab = open_tab("/?show=timeline")
+  tab.press_in(slip, "alt+left")
+  expect tab.is_visible(slip) and tab.is_disabled("Undo")
+}

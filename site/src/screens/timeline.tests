@@ -115,8 +115,12 @@ test "a band is drawn in its form's color, from its scene to the next turning po
   ).abs() < 1.0
 }
 
-test "the browser's shortcut for Back doesn't move a turning point" {
+test "only a bare arrow key moves a turning point, and not a shortcut such as that for Back" {
   tab = open_tab("/?show=timeline")
-  tab.press_in(slip, "alt+left")
-  expect tab.is_visible(slip) and tab.is_disabled("Undo")
+  for modifier in ["alt", "ctrl", "meta", "shift"] {
+    for arrow in ["left", "right"] {
+      tab.press_in(slip, "{modifier}+{arrow}")
+      expect tab.is_visible(slip) and tab.is_disabled("Undo")
+    }
+  }
 }

@@ -47,6 +47,13 @@ fn save(move: Move) {
   register.attempt(:put_rule(rule), "It can't go there.")
 }
 
+// With Alt or Command, an arrow key is the browser's Back or Forward.
+fn nudge(press: KeyEvent, move: Move) {
+  if press.alt or press.ctrl or press.meta { return }
+  press.prevent_default()
+  save(move)
+}
+
 fn column_under(x: F64) -> Int {
   axis = page.rect("#axis") else panic("a drag is always under the axis")
   count = lanes.column_count(register.series)
@@ -188,8 +195,8 @@ view BandBar(band: Band, drag: dragging.drag<RuleId>, on.open) {
       on.pointerdown={
         if drag.begin(band.rule.id, event.handle) { @pressed_column = column_under(event.client_x) }
       }
-      on.keydown.left.prevent={save(Move { id: band.rule.id, columns: -1 })}
-      on.keydown.right.prevent={save(Move { id: band.rule.id, columns: 1 })}
+      on.keydown.left={nudge(event, Move { id: band.rule.id, columns: -1 })}
+      on.keydown.right={nudge(event, Move { id: band.rule.id, columns: 1 })}
     >
       {@said}
     </button>

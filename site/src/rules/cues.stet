@@ -28,7 +28,7 @@ pub fn read(file: Str) -> List<Cue> fails BadTime {
     if is_in_cue and not is_label and edit cues.last() is some(cue) { cue.text.add(" {line}") }
   }
 
-  cues.map(cue => Cue { at: cue.at, text: plain(cue.text) }).filter(cue => not cue.text.is_empty())
+  cues.map(cue => Cue { at: cue.at, text: plain(cue.text) }).filter(cue => not cue.text.is_blank())
 }
 
 // What's before the arrow in a line of times, whether or not it can be read.
@@ -55,7 +55,8 @@ fn without_markup(text: Str, opening: Str, closing: Str) -> Text {
   for place, piece in text.split_text(opening) {
     if place == 0 {
       kept.add(piece)
-    } else if piece.cut_text(closing) is (inside, some(after)) and shown_for(inside) is some(shown) {
+    } else if piece.cut_text(closing) is (inside, some(after))
+        and shown_for(inside) is some(shown) {
       kept.add(shown + after)
     } else {
       kept.add(opening + piece)
@@ -83,6 +84,8 @@ test "a WebVTT file is read, without its header, its notes or its empty cues" {
   file = "WEBVTT\n\nNOTE tu\n\nintro\n00:05.000 --> 00:06.000 line:0\n<v Nora>Toi &amp; moi\n\n00:07.000 --> 00:08.000\n\n"
   expect read(file) == [Cue { at: 5, text: "Toi & moi" }]
 }
+
+expect read("00:01 --> 00:02\n\u{200d}").is_empty()
 
 test "any lines can be read, unless one has a bad time" (lines: List<Text>) {
   file = "00:01 --> 00:02\n{lines.join("\n")}"

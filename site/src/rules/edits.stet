@@ -3,8 +3,8 @@ import ./checking
 import ./chronology
 import ./footprint
 import ./series {
-  Address, Episode, EpisodeId, Group, GroupId, Language, LanguageId, Line, LineId, Name, NameId, Party,
-  Person, PersonId, Rule, RuleId, Scene, SceneId, Series,
+  Address, Episode, EpisodeId, Group, GroupId, Language, LanguageId, Line, LineId, Name, NameId,
+  Party, Person, PersonId, Rule, RuleId, Scene, SceneId, Series,
 }
 import ./soundness { Fault }
 import ./wholeness
@@ -97,7 +97,9 @@ pub fn as_stored(series: Series, change: Edit) -> Edit? {
     }
     :put_scene(it, _) => :put_scene(series.scenes[try series.scene_time(it.id)], :unchanged)
     :put_rule(it) => :put_rule(try series.rule(it.id))
-    :put_lines([it]) => :put_lines([Line { ..try series.line(it.id), seen: Address {}, used_as: none, seen_as: none }])
+    :put_lines([it]) => :put_lines([
+      Line { ..try series.line(it.id), seen: Address {}, used_as: none, seen_as: none },
+    ])
     else => none
   }
 }

@@ -7,6 +7,18 @@ A register for a subtitle team, which says how any two characters address each o
     stet prove
     stet release        # writes a site for any static host to site/dist
 
+## Open questions
+
+The brief doesn't settle these, and each can do harm as it stands, so the owner should answer them before a release. The examples are from the sample series.
+
+1. **Should a disguise speak as its wearer before the audience knows who that is?** It does, to anyone who has seen through it. So once the Countess knows, a guide has "Mr Lark → The Countess: vous, Mère", which all but names Clara, and adds "The Countess knows who Mr Lark is". A turning point for the disguise itself can't change that. Holding both back would cost the translator the names that the dialogue really has.
+2. **Should a guide keep a secret that's in a title or a working name?** A scene called "Anton's nursery" is printed as it was typed, and so is a reason that tells a secret in other words. The page could warn the editor of the first, or blank it out.
+3. **Should a Spoiler be excusable?** It isn't, so the search has to choose between misses and false alarms. It misses "anton", an inflected name such as "Antons" or "Антона", and a spelling that the name no longer has or that's another language's. It wrongly flags "Saint Anton", a known name such as "Anton Roux", and an original that's also a word of the language, as "son" is in French. With a way to mark one as harmless, it could search more widely.
+4. **What about a subtitle with two forms, or two names?** It's logged with neither form and with the longer name, so "Tu sais, vous, Monsieur Lark" agrees, and so does "Monsieur Lark, ou plutôt Clara ?". In a file, one with two forms and no name isn't listed. Flagging them would also flag every subtitle that has two speakers, or mentions a third person.
+5. **Should a corrected file replace what's logged?** A subtitle whose words have changed is logged beside the old one, which stays "To fix" until it's removed. Two subtitles can start in the same second, so the page would have to ask.
+6. **Should every removal ask first?** One that takes only spellings, memberships or places in scenes doesn't, though Undo brings them back. And a group or a character can't be removed while one of their names is used for someone else.
+7. **Is the browser's storage safe enough?** A browser that's killed can lose a minute of saves. When storage is full, a notice says so, but a reload then loses the unsaved edits without asking. Only a saved file guards against either.
+
 ## Using it
 
 It opens on a made-up series, Hotel Meridian, in French and German. Start your own under **Series**.
@@ -22,7 +34,7 @@ The series is saved in the browser, which has room for about 5 MB. A team passes
 ## The rules
 
 1. **Address runs one way.** A turning point has one speaker and one listener, each a person, a group or anyone. It gives a form, a name or both, in one language.
-2. **Flashbacks follow story time.** So do joining a group, leaving it and seeing through a disguise. A turning point holds for the whole of its scene, and a subtitle's timecode says which scene it's in. A scene that's placed as it airs follows the last one of the present. One that's made a flashback or a flash-forward, in its form or by dragging it out of order, never counts as the present. Of the rest, which may have been placed before the page kept track, the present is the longest run that airs in the order that it happens.
+2. **Flashbacks follow story time.** So do joining a group, leaving it and seeing through a disguise. A turning point holds for the whole of its scene, and a subtitle's timecode says which scene it's in. A scene that's placed as it airs follows the last one of the present. One that's made a flashback or a flash-forward, in its form or by dragging it out of order, doesn't count as the present until it's put back. Among the rest, the present is the longest run that airs in the order that it happens.
 3. **The closest rule wins.** The order is: two people; a person and a group; a person and anyone; two groups; a group and anyone; anyone and anyone. Among equals, the latest in the story wins. If that's a tie too, the one recorded last wins, and the page points out the clash. The form and the name are settled separately.
 4. **A name is never recommended before the episode that reveals it.** This goes by the order of airing. The best name that's already known is recommended in its place, and the guide says that one is held back.
 5. **A disguise counts as a separate person,** in both directions, until the other one sees through it. Even then, it keeps its own names until the episode that tells the audience who it is.
@@ -63,7 +75,7 @@ These hold for every series that the page can have open, and each heading names 
 
 - A subtitle is judged by the scene of its episode that started last, at or before its timecode. It agrees just when it's in a scene, spoils nothing, and uses what the guide says, in the guide's words. A name that's spelled as the guide's is counts as that name. It never agrees if its text was found to have the wording that it was logged with and to lack the guide's.
 - It's a Spoiler, on purpose or not, just when it's logged with a name that hasn't been revealed, when it's logged as calling a disguise by its wearer's name too soon, or when a secret name is found in its words, translated or in the original, and its language spells no known name that way. Otherwise it's a Wrong form or a Wrong name just when it differs from an answer that the guide has, and isn't marked as on purpose.
-- A file's check never passes over a subtitle in which a secret name is found, whether or not it's logged. That the page then shows and counts it is only tested.
+- Of the subtitles that are read from a file, the check never passes over one in which a secret name is found, whether or not it's logged. That all are read, and that the page then shows and counts it, is only tested.
 
 **Guides** (guide.stet, guide_promises.stet and secrecy.stet)
 
@@ -82,7 +94,7 @@ These hold for every series that the page can have open, and each heading names 
 - Which edits are accepted, since the proofs would allow any of them to be refused. Random edits of every kind build a series from nothing and take it apart again, with several languages, groups and disguises. A plain model says which are refused and what's left, and gives each answer, each verdict, the list for another look and each entry of a guide's file.
 - That a guide warns of a clash, of a name that's held back and until when, and of who has seen through a disguise. Also the text of its file, and that a series reads back from its own.
 - What counts as a match in a text, and so which form and name a subtitle is logged with. That goes by whole words, however they're spaced, or by letters alone in a script that has no spaces. It knows no grammar, so a plural *vous* looks formal. In a subtitle, it looks for a name as that language spells it today, and for a secret one in its original spelling too. A name that has capitals has to keep at least one, which tells Rose from a rose, and a capital may lack its accent. You can correct what it logs.
-- That each form makes the edit that it should, the question before a removal, Undo, saving in the browser, and two tabs at once.
+- That each form makes the edit that it should, the questions before a removal and before a form is left, Undo, saving in the browser, and two tabs at once.
 - Reading subtitle files, which are refused if they aren't UTF-8 or have a time that can't be read, and everything that the page draws. Two tests work on a series of 600 scenes and 3,000 subtitles, and one of them checks a file of 1,500.
 
 ## The code

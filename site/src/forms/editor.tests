@@ -67,10 +67,14 @@ test "a notice that's left from the last edit doesn't take a form away either" {
 const old_entries = [
   Example { screen: "Cast", opener: "Edit Nora", field: "About" },
   Example { screen: "Cast", opener: "Edit The staff", field: "Name" },
-  Example { screen: "Cast", opener: "Edit the name Nora", field: "In German" },
+  Example { screen: "Cast", opener: "Edit the name Anton", field: "In German" },
   Example { screen: "Scenes", opener: "Edit Episode 3: Masks", field: "Title" },
   Example { screen: "Scenes", opener: "Edit The quarrel", field: "Title" },
-  Example { screen: "Timeline", opener: "Nora → Felix: vous, from The quarrel (E4)", field: "Why" },
+  Example {
+    screen: "Timeline",
+    opener: "Nora → Felix: tu, from The last ferry (E4)",
+    field: "Why",
+  },
   Example { screen: "Subtitles", opener: "Edit E2 33:58", field: "Text in French" },
   Example { screen: "Series", opener: "Edit German", field: "Name of the language" },
 ]
@@ -80,18 +84,23 @@ fn has_saved(tab: BrowserTab, text: Str) -> Bool {
 }
 
 test "a form warns once before it replaces what another tab has saved in its entry" {
-  set_time_limit(120s)
-  for example in old_entries {
-    (slow, quick) = (open_form(example, example.opener), open_form(example, example.opener))
-    slow.type(example.field, "Slow, vous")
-    quick.type(example.field, "Quick, vous")
+  set_time_limit(240s)
+  (slow, quick) = (open_tab("/"), open_tab("/"))
+  for at, example in old_entries {
+    for tab in [slow, quick] {
+      tab.click(example.screen)
+      tab.click(example.opener)
+    }
+
+    (ours, theirs) = ("Slow {at}, vous", "Quick {at}, vous")
+    slow.type(example.field, ours)
+    quick.type(example.field, theirs)
     quick.click("Save")
     slow.click("Save")
-    expect has_saved(slow, "Quick") and not has_saved(slow, "Slow")
+    expect has_saved(slow, theirs) and not has_saved(slow, ours)
     expect slow.texts(css("form [role=alert]"))[0].starts_with("Another tab has changed")
     slow.click("Save")
-    expect has_saved(slow, "Slow") and not has_saved(slow, "Quick")
-    for tab in [slow, quick] { tab.close() }
+    expect has_saved(slow, ours) and not has_saved(slow, theirs)
   }
 }
 

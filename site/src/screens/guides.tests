@@ -1,4 +1,5 @@
 import test_tabs { BrowserTab, css, open_tab }
+import ../rules/series_file
 
 with test_tabs
 
@@ -122,4 +123,59 @@ test "a reason under the wearer doesn't name their disguise until the audience k
   expect copies.all(text => not text.contains("Lark"))
   unmask_mr_lark(tab, "From the start")
   expect sheet_and_file(tab, 1).all(text => text.contains(why))
+}
+
+test "a disguise that's been seen through doesn't speak as its wearer until the audience knows" {
+  tab = open_tab("/")
+  before = sheet_and_file(tab, 2)
+  tab.click("Cast")
+  tab.click("Edit Mr Lark")
+  tab.click("Add someone who knows")
+  tab.type("Who knows 2", "The Countess")
+  tab.type("Knows from 2", "A pianist checks in (E2)")
+  tab.click("Save")
+  expect sheet_and_file(tab, 2) == before
+  unmasked = sheet_and_file(tab, 3)[1].lines()
+  expect unmasked.has("  The Countess → Mr Lark: tu, Clara (last time: vous, Monsieur Lark)")
+  expect unmasked.has("  Mr Lark → The Countess: vous, Mère (last time: vous, Madame la Comtesse)")
+
+  tab.click("Subtitles")
+  tab.click("Log a subtitle")
+  tab.type("Episode", "Episode 2: Room Nineteen")
+  tab.type("Time", "22:00")
+  tab.type("Speaker", "Mr Lark")
+  tab.type("Listener", "The Countess")
+  tab.type("Text in French", "Merci, Madame la Comtesse.")
+  expect tab.texts(css(".verdict")) == ["Agrees That's what the guide says."]
+  tab.click("Save")
+
+  add_turning_point(tab, ("The Countess", "Mr Lark"), "A pianist checks in (E2)", "tu")
+  expect sheet_and_file(tab, 2)[1].lines().has("  The Countess → Mr Lark: tu, Monsieur Lark")
+}
+
+fn expect_mr_lark_to_be_a_stranger(tab: BrowserTab) {
+  expect sheet_and_file(tab, 3)[1].ends_with("""
+    31:00  Behind the curtain
+      Nora → Mr Lark: vous, Monsieur Lark
+      Mr Lark → Nora: vous, Mademoiselle Keller
+
+    """)
+  tab.visit("/?show=subtitles")
+  expect tab.texts(css(".another-look .cue")) == ["E3 32:06"]
+  expect tab.texts(css(".outcome .badge")) == ["Wrong form"]
+  expect tab.texts(css(".stats dd")) == ["15", "11", "4", "0"]
+}
+
+test "a later unmasking keeps a disguise separate, in a series that was saved that way too" {
+  tab = open_tab("/")
+  unmask_mr_lark(tab, "Episode 4: The Heir")
+  expect_mr_lark_to_be_a_stranger(tab)
+
+  // Its subtitles remember the answers that the guide had while Mr Lark spoke as Clara.
+  var saved = copy register.sample_series
+  saved.people[6].unmasked = :episode(EpisodeId(4))
+  other = open_tab("/", browser: "laptop")
+  other.store(:local, "series", series_file.write(saved))
+  other.reload()
+  expect_mr_lark_to_be_a_stranger(other)
 }

@@ -8,7 +8,7 @@ import ./guide
 import ./guide_text
 import ./importing
 import ./random_edits { empty_series, random_edit, words_for }
-import ./series { Address, FormId, Line, LineId, Name, NameId, Person, Since }
+import ./series { Address, FormId, Insight, Line, LineId, Name, NameId, Person, Since }
 import ./series_file
 
 fn person_in(series: Series, id: PersonId) -> Person {
@@ -290,6 +290,28 @@ test "a guide's file has the model's answers and warnings, and none of its secre
           expect about.count(id => character_of(series, id) == character_of(series, disguise)) == 1
         }
       }
+    }
+  }
+}
+
+test "until a disguise is unmasked, who has seen through it changes nothing in a guide" (
+  seed: u32,
+) {
+  set_time_limit(120s)
+  series = random_series(seed)
+  language = series.languages[0].id
+  characters = series.people.filter(it => it.wearer is none).map(it => it.id)
+  for episode in series.episodes {
+    text = guide_text.text(series, guide.guide(series, language, episode.id))
+    for knowing in [[], characters] {
+      var other = copy series
+      for edit person in other.people {
+        if not is_secret_disguise(series, person.id, episode.id) { continue }
+        person.insights =
+          knowing.filter(who => who != person.wearer).map(who => Insight { who, since: :start })
+      }
+
+      expect guide_text.text(other, guide.guide(other, language, episode.id)) == text
     }
   }
 }

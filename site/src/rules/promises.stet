@@ -2,7 +2,8 @@
 import ./address { Exchange, advice, is_revealed }
 import ./identity { real_self }
 import ./precedence { is_in_on, wearer_of }
-import ./series { EpisodeId, NameId, PersonId, Reveal, Rule, Series }
+import ./secrecy { is_masked }
+import ./series { EpisodeId, NameId, Person, PersonId, Reveal, Rule, Series }
 
 spec fn is_disguise(series: Series, id: PersonId) -> Bool { real_self(series, id) != id }
 
@@ -171,4 +172,27 @@ pub proof fn a_disguise_has_its_own_rules(
 
 spec fn is_about(rule: Rule, who: PersonId) -> Bool {
   rule.speaker == :person(who) or rule.listener == :person(who)
+}
+
+// `after` is `before` with any change to who has seen through the disguises that are still masked
+// in this episode.
+spec fn differs_in_who_knows(before: Series, after: Series, episode: EpisodeId) -> Bool {
+  identical(after, Series { ..before, people: after.people })
+    and after.people.size == before.people.size
+    and every at, was in before.people {
+      after.people[at] == was
+        or (is_masked(before, episode, was.id)
+          and after.people[at] == Person { ..was, insights: after.people[at].insights })
+    }
+}
+
+// Until a disguise is unmasked, who has seen through it changes no answer.
+pub proof fn seeing_through_waits_for_the_audience(
+  before: Series,
+  after: Series,
+  exchange: Exchange,
+) {
+  require exchange.time < before.scenes.size
+  require differs_in_who_knows(before, after, before.scenes[exchange.time].episode)
+  claim advice(after, exchange) == advice(before, exchange)
 }

@@ -76,13 +76,20 @@ pub spec fn is_fit_reason(series: Series, scene: Scene, exchange: Exchange, note
       and has_fit_reason(series, scene, exchange, rule))
 }
 
-// These warnings name nobody but the two people of the entry, as they appear on screen.
+spec fn is_masked_at(series: Series, time: Size, who: PersonId) -> Bool {
+  series.scenes.get(time) is some(scene) and is_masked(series, scene.episode, who)
+}
+
+// These warnings name nobody but the two people of the entry, as they appear on screen. None says
+// that a disguise has been seen through while it's still masked.
 pub spec fn is_discreet(series: Series, exchange: Exchange, note: Str) -> Bool {
   speaker = words.person(series, exchange.speaker)
   listener = words.person(series, exchange.listener)
   is_about_a_wait(note)
-    or note == "{speaker} knows who {listener} is."
-    or note == "{listener} knows who {speaker} is."
+    or (note == "{speaker} knows who {listener} is."
+      and not is_masked_at(series, exchange.time, exchange.listener))
+    or (note == "{listener} knows who {speaker} is."
+      and not is_masked_at(series, exchange.time, exchange.speaker))
     or note == "Two rules disagree on the form. A rule for these two would settle it."
     or note == "Two rules disagree on the name. A rule for these two would settle it."
 }

@@ -37,11 +37,11 @@ The series is saved in the browser, which has room for about 5 MB. A team passes
 2. **Flashbacks follow story time.** So do joining a group, leaving it and seeing through a disguise. A turning point holds for the whole of its scene, and a subtitle's timecode says which scene it's in. A scene that's placed as it airs follows the last one of the present. One that's made a flashback or a flash-forward, in its form or by dragging it out of order, doesn't count as the present until it's put back. Among the rest, the present is the longest run that airs in the order that it happens.
 3. **The closest rule wins.** The order is: two people; a person and a group; a person and anyone; two groups; a group and anyone; anyone and anyone. Among equals, the latest in the story wins. If that's a tie too, the one recorded last wins, and the page points out the clash. The form and the name are settled separately.
 4. **A name is never recommended before the episode that reveals it.** This goes by the order of airing. The best name that's already known is recommended in its place, and the guide says that one is held back.
-5. **A disguise counts as a separate person,** in both directions, until the other one sees through it. Even then, it keeps its own names until the episode that tells the audience who it is.
+5. **A disguise is a separate person to everyone until the episode that unmasks it,** in both directions, for the form and the name, whoever has seen through it. Its own turning points apply, and its wearer's don't. From that episode on, it counts as its wearer with anyone who has seen through it.
 6. **A subtitle needs another look** when the guide's answer for it, or that answer's wording in its language, has changed since someone last looked, whichever edit did that. Only the parts that it uses count, so a new name doesn't affect a line that has none. It stays listed until it's saved again, it's marked as seen or the change is taken back.
 7. **An old spelling doesn't agree.** If a subtitle's text has the form's word or the name's spelling that it was logged with, and lacks today's, it's a Wrong form or a Wrong name until the text is corrected. So is one that has the longer wording from which today's was cut. One whose text never had that wording keeps its verdict, and so does one that the guide has no answer for. A respelling that was made before the page kept track of them isn't noticed.
 8. **A slip can be marked as on purpose, but a spoiler can't.**
-9. **A guide doesn't say who is under a disguise** before the episode that tells the audience. It leaves out a reason that's about both the disguise and its wearer, as themselves or in another disguise. A reason is about the two people of its entry, and whoever it names. To name someone is to have their working name, or any spelling of one of their own names, with or without capitals. Under an entry for the disguise, it says that two rules disagree without saying whose they are. Nor does it announce a new name for one of the two that names the other. Look up and Timeline are the editor's, and hide nothing.
+9. **A guide doesn't say who is under a disguise** before the episode that tells the audience. It leaves out a reason that's about both the disguise and its wearer, as themselves or in another disguise. A reason is about the two people of its entry, and whoever it names. To name someone is to have their working name, or any spelling of one of their own names, with or without capitals. It doesn't say that anyone knows who the disguise is, or that its wearer's name is held back. Under an entry for the disguise, it says that two rules disagree without saying whose they are. Nor does it announce a new name for one of the two that names the other. Look up and Timeline are the editor's, and hide nothing.
 10. **Nothing is left dangling.** A character, a group or a language takes what belongs to it when it's removed, after a question if that includes a disguise, a name, a turning point or a subtitle. A scene, an episode, a name or a form that something depends on can't be removed, and nor can a group or a character while one of their names is used for someone else.
 
 The brief left the details of 3 and all of 5, 8 and 10 open, so those are this page's own choices.
@@ -55,7 +55,8 @@ These hold for every series that the page can have open, and each heading names 
 **The answer** (precedence.stet and promises.stet)
 
 - For any two people, in or out of disguise, the form and the name each come from the rule that wins by rule 3. There's none just when no rule offers one. That includes who is in a group at that point of the story, and who has seen through a disguise.
-- Once someone has seen through a disguise, the forms between the two are those that they'd have with its wearer. Until then, adding or changing a turning point for the wearer changes nothing between them.
+- Once a disguise is unmasked, someone who has seen through it has the same answers with it as with its wearer. Until both are so, adding or changing a turning point for the wearer changes nothing between the two.
+- Until a disguise is unmasked, who has seen through it changes no answer.
 - No name is recommended before the episode that reveals it. A disguise is never given its wearer's name by someone whom it fools, or before the episode that unmasks it.
 
 **Edits** (edits.stet, edit_promises.stet, footprint.stet and wholeness.stet). These are about an edit that's accepted.
@@ -82,7 +83,7 @@ These hold for every series that the page can have open, and each heading names 
 - A guide has each scene of its episode once, in the order that they air. Each has an entry for every two people in it, both ways, with their answer.
 - "Last time" is their answer in the last scene of the present that aired before and had them both, and it's given just when that differs. Which scenes count as the present is only tested.
 - Neither an entry's answer nor its "last time" has a name before its episode, or a wearer's name for a disguise before it's unmasked.
-- A reason is shown just when its turning point begins in that scene and settles the form or the name, and no secret name or wearer is found in it, as rule 9 has it. Every other note is a warning in fixed words. Under a disguise that's still a secret, a warning names nobody but the entry's two people, as they appear.
+- A reason is shown just when its turning point begins in that scene and settles the form or the name, and no secret name or wearer is found in it, as rule 9 has it. Every other note is a warning in fixed words. Under a disguise that's still a secret, a warning names nobody but the entry's two people, as they appear, and none says that it has been seen through.
 - Each name that the episode reveals is announced, unless it's found to link a disguise to its wearer too soon.
 
 **Finding words** (spotting.stet)
@@ -92,7 +93,7 @@ These hold for every series that the page can have open, and each heading names 
 ## What's only tested
 
 - Which edits are accepted, since the proofs would allow any of them to be refused. Random edits of every kind build a series from nothing and take it apart again, with several languages, groups and disguises. A plain model says which are refused and what's left, and gives each answer, each verdict, the list for another look and each entry of a guide's file.
-- That a guide warns of a clash, of a name that's held back and until when, and of who has seen through a disguise. Also the text of its file, and that a series reads back from its own.
+- That a guide warns of a clash, of a name that's held back and until when, and of who has seen through an unmasked disguise. That who has seen through a masked one changes nothing else in a guide. Also the text of its file, and that a series reads back from its own.
 - What counts as a match in a text, and so which form and name a subtitle is logged with. That goes by whole words, however they're spaced, or by letters alone in a script that has no spaces. It knows no grammar, so a plural *vous* looks formal. In a subtitle, it looks for a name as that language spells it today, and for a secret one in its original spelling too. A name that has capitals has to keep at least one, which tells Rose from a rose, and a capital may lack its accent. You can correct what it logs.
 - That each form makes the edit that it should, the questions before a removal and before a form is left, Undo, saving in the browser, and two tabs at once.
 - Reading subtitle files, which are refused if they aren't UTF-8 or have a time that can't be read, and everything that the page draws. Two tests work on a series of 600 scenes and 3,000 subtitles, and one of them checks a file of 1,500.

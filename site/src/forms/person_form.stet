@@ -58,7 +58,9 @@ view Insights(wearer: PersonId, edit insights: List<Insight>) {
 
   <fieldset>
     <legend>"Seen through by"</legend>
-    <small>"From then on, the two of them speak as they would without the disguise."</small>
+    <small>
+      "From then on, once the audience knows too, the two of them speak as they would without the disguise."
+    </small>
     for at, insight in @insights key at {
       <div class="form-row">
         <Choice

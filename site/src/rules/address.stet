@@ -1,5 +1,5 @@
 // How one person addresses another at a point of the story. Every screen gets its answer here.
-import ./identity { covers, seen_as }
+import ./identity { covers, real_self, sees_through }
 import ./series {
   Address, EpisodeId, LanguageId, Name, NameId, Party, PersonId, Reveal, Rule, Series,
 }
@@ -8,16 +8,23 @@ import ./series {
 pub data Exchange { language: LanguageId, time: Size, speaker: PersonId, listener: PersonId }
 
 // The form and the name are settled separately, so a rule that gives one leaves the other alone.
-// `story_name` is the name that they'd use if nothing had to be kept from the audience.
+// `story_name` is the name that they'd use if every name had been revealed.
 pub type Question = form | name | story_name
 
-// The speaker keeps up a disguise for as long as it fools the listener.
-pub fn Exchange.true_speaker(self, series: Series) -> PersonId {
+fn Exchange.true_speaker(self, series: Series) -> PersonId {
   seen_as(series, @speaker, @listener, @time)
 }
 
-pub fn Exchange.true_listener(self, series: Series) -> PersonId {
+fn Exchange.true_listener(self, series: Series) -> PersonId {
   seen_as(series, @listener, @speaker, @time)
+}
+
+// Who `person` counts as with `viewer`. A disguise is a separate person until the viewer has seen
+// through it and the audience has been told.
+fn seen_as(series: Series, person: PersonId, viewer: PersonId, time: Size) -> PersonId {
+  is_dropped =
+    sees_through(series, viewer, person, time) and not is_mystery_at(series, person, time)
+  if is_dropped { real_self(series, person) } else { person }
 }
 
 // This goes by the order of airing. A flashback is no excuse, and nor is a scene set years later.
@@ -42,12 +49,12 @@ pub fn is_mystery(series: Series, id: PersonId, episode: EpisodeId) -> Bool {
   series.person(id) is some(person) and not has_aired(series, person.unmasked, episode)
 }
 
-// A speaker who is in on a disguise still mustn't be given a name that would let the audience in.
-fn addressee(series: Series, exchange: Exchange, question: Question) -> PersonId {
-  is_kept_up = question == :name
-    and series.scenes.get(exchange.time) is some(scene)
-    and is_mystery(series, exchange.listener, scene.episode)
-  if is_kept_up { exchange.listener } else { exchange.true_listener(series) }
+pub fn is_mystery_at(series: Series, id: PersonId, time: Size) -> Bool {
+  series.scenes.get(time) is some(scene) and is_mystery(series, id, scene.episode)
+}
+
+pub fn Exchange.has_mystery(self, series: Series) -> Bool {
+  is_mystery_at(series, @speaker, @time) or is_mystery_at(series, @listener, @time)
 }
 
 // The weights make a rule that names one person beat any rule that names none.
@@ -66,22 +73,22 @@ pub fn beats(series: Series, rule: Rule, other: Rule) -> Bool {
 }
 
 // Whether a rule is about these two people, and has begun.
-fn is_in_force(series: Series, rule: Rule, exchange: Exchange, question: Question) -> Bool {
+fn is_in_force(series: Series, rule: Rule, exchange: Exchange) -> Bool {
   rule.language == exchange.language
     and covers(series, rule.speaker, exchange.true_speaker(series), exchange.time)
-    and covers(series, rule.listener, addressee(series, exchange, question), exchange.time)
+    and covers(series, rule.listener, exchange.true_listener(series), exchange.time)
     and series.time_of(rule.since) <= exchange.time
 }
 
 fn can_offer(series: Series, id: NameId, exchange: Exchange, question: Question) -> Bool {
   name = series.name(id) else return false
   scene = series.scenes.get(exchange.time) else return false
-  covers(series, name.owner, addressee(series, exchange, question), exchange.time)
+  covers(series, name.owner, exchange.true_listener(series), exchange.time)
     and (question == :story_name or is_revealed(series, name, scene.episode))
 }
 
 pub fn answers(series: Series, rule: Rule, exchange: Exchange, question: Question) -> Bool {
-  is_in_force(series, rule, exchange, question) and match question {
+  is_in_force(series, rule, exchange) and match question {
     :form => rule.form is not none
     :name | :story_name => rule.name is some(id) and can_offer(series, id, exchange, question)
   }

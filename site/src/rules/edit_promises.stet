@@ -1,5 +1,5 @@
 // The brief's rules, stated of the edits that the page makes. Nothing here runs.
-import ./address { Exchange, advice }
+import ./address { Exchange, Question, advice, answers, rule_for }
 import ./checking { needs_another_look, verdict }
 import ./edits { applied, with_rule }
 import ./precedence { wearer_of }
@@ -30,6 +30,31 @@ pub proof fn removing_a_rule_leaves_the_rest(before: Series, id: RuleId, exchang
   require every rule in before.rules { rule.id != id or is_beside(before, rule, exchange) }
   claim if applied(before, :remove_rule(id)) returns after {
     advice(after, exchange) == advice(before, exchange)
+  }
+
+  if applied(before, :remove_rule(id)) returns after {
+    an_idle_rule_can_go(before, after, id, exchange, :form)
+    an_idle_rule_can_go(before, after, id, exchange, :name)
+  }
+}
+
+proof fn an_idle_rule_can_go(
+  before: Series,
+  after: Series,
+  id: RuleId,
+  exchange: Exchange,
+  question: Question,
+) {
+  require identical(after, Series { ..before, rules: after.rules })
+  require after.rules == before.rules.filter(it => it.id != id)
+  require every rule in before.rules {
+    rule.id != id or not answers(before, rule, exchange, question)
+  }
+
+  claim rule_for(after, exchange, question) == rule_for(before, exchange, question)
+
+  prove every rule: Rule {
+    answers(after, rule, exchange, question) == answers(before, rule, exchange, question)
   }
 }
 

@@ -1,7 +1,9 @@
 // The advice for an exchange, with the reasons for it and anything that a translator should know.
-import ./address { Exchange, Question, advice, answers, beats, rule_for }
+import ./address { Exchange, Question, advice, answers, beats, is_mystery_at, rule_for }
+import ./identity { sees_through }
+import ./precedence { is_masked_at }
 import ./secrecy
-import ./series { Address, Reveal, Rule, Series }
+import ./series { Address, Rule, Series }
 import ./words
 
 pub data Explained {
@@ -12,17 +14,21 @@ pub data Explained {
   cautions: List<Text>,
 }
 
-// Whose rules apply to a disguise can show who is under it, so a guide may need them left unnamed.
-pub fn explain(series: Series, exchange: Exchange, names_rules: Bool = true) -> Explained {
+// A guide says less than Look up does about a disguise that's still masked: neither who has seen
+// through it, nor whose rules disagree under it.
+pub fn explain(series: Series, exchange: Exchange, is_for_guide: Bool = false) -> Explained {
+  spec has_mask = is_masked_at(series, exchange.time, exchange.speaker)
+    or is_masked_at(series, exchange.time, exchange.listener)
   claim result.address == advice(series, exchange)
-  claim every caution in result.cautions {
+  claim not is_for_guide or every caution in result.cautions {
     secrecy.is_discreet(series, exchange, caution)
-      or (names_rules and secrecy.names_two_rules(series, caution))
+      or (not has_mask and secrecy.names_two_rules(series, caution))
   }
 
+  names_rules = not (is_for_guide and exchange.has_mystery(series))
   cautions = [
     held_back(series, exchange),
-    unmasking(series, exchange),
+    unmasking(series, exchange, is_for_guide),
     clash(series, exchange, :form, names_rules),
     clash(series, exchange, :name, names_rules),
   ]
@@ -41,33 +47,20 @@ fn held_back(series: Series, exchange: Exchange) -> Text? {
 
   name = try series.name(try rule_for(series, exchange, :story_name)?.name)
   if advice(series, exchange).name == name.id { return none }
-  var waits: List<Reveal> = [name.revealed]
-  if exchange.true_listener(series) != exchange.listener {
-    waits.push((try series.person(exchange.listener)).unmasked)
+  match name.revealed {
+    :known => none
+    :episode(id) => "Another name is held back until episode {words.episode_number(series, id)}."
+    :not_yet => "Another name is held back, as no episode reveals it yet."
   }
-
-  if waits.has(:not_yet) {
-    return "Another name is held back, as no episode reveals it yet."
-  }
-
-  numbers = waits.filter_map(wait => if wait is :episode(id) {
-    words.episode_number(series, id)
-  } else {
-    none
-  })
-
-  "Another name is held back until episode {try numbers.max()}."
 }
 
-fn unmasking(series: Series, exchange: Exchange) -> Text? {
-  speaker = words.person(series, exchange.speaker)
-  listener = words.person(series, exchange.listener)
-  if exchange.true_listener(series) != exchange.listener {
-    return "{speaker} knows who {listener} is."
-  }
-
-  if exchange.true_speaker(series) != exchange.speaker {
-    return "{listener} knows who {speaker} is."
+fn unmasking(series: Series, exchange: Exchange, is_for_guide: Bool) -> Text? {
+  (speaker, listener) = (exchange.speaker, exchange.listener)
+  for (viewer, disguise) in [(speaker, listener), (listener, speaker)] {
+    if is_for_guide and is_mystery_at(series, disguise, exchange.time) { continue }
+    if sees_through(series, viewer, disguise, exchange.time) {
+      return "{words.person(series, viewer)} knows who {words.person(series, disguise)} is."
+    }
   }
 
   none

@@ -2,7 +2,7 @@ import ./helpers {
   add_rule, ann, bob, bobby, cat, crew, episode_three, exchange_at, monk, prince, since,
   small_series, tu, vous,
 }
-import ./series { Group, GroupId }
+import ./series { Group, GroupId, Reveal }
 
 test "two rules that tie and disagree are pointed out, until a closer one settles it" {
   var series = small_series()
@@ -27,15 +27,16 @@ test "so are two that disagree on the name" {
   ]
 }
 
-test "a wearer's secret name is held back until the later of its episode and the unmasking" {
+test "a wearer's secret name is said to be held back only once the disguise is unmasked" {
   var series = small_series()
   add_rule(edit series, :person(ann), :person(bob), :start, name: prince)
-  series.people[3].unmasked = :episode(episode_three)
-  expect explain(series, exchange_at(4, ann, monk)).cautions[0]
-    == "Another name is held back until episode 3."
-  series.people[3].unmasked = :not_yet
-  expect explain(series, exchange_at(4, ann, monk)).cautions[0]
-    == "Another name is held back, as no episode reveals it yet."
+  expect explain(series, exchange_at(4, ann, monk), is_for_guide: true).cautions
+    == ["Another name is held back until episode 2.", "Ann knows who Monk is."]
+  for unmasked in [Reveal.episode(episode_three), :not_yet] {
+    series.people[3].unmasked = unmasked
+    expect explain(series, exchange_at(4, ann, monk), is_for_guide: true).cautions.is_empty()
+    expect explain(series, exchange_at(4, ann, monk)).cautions == ["Ann knows who Monk is."]
+  }
 }
 
 test "a name that's held back is mentioned, but not given" {

@@ -79,10 +79,7 @@ fn entry(series: Series, exchange: Exchange, earlier: [Airing]) -> Entry {
   claim result.exchange == exchange and guide_promises.recalls(series, earlier, result)
   claim guide_promises.is_right(series, series.scenes[exchange.time], result)
 
-  episode = series.scenes[exchange.time].episode
-  is_masked =
-    is_mystery(series, exchange.speaker, episode) or is_mystery(series, exchange.listener, episode)
-  explained = explaining.explain(series, exchange, names_rules: not is_masked)
+  explained = explaining.explain(series, exchange, is_for_guide: true)
   notes = reasons(series, explained) + explained.cautions
   prove secrecy.has_fit_notes(series, series.scenes[exchange.time], exchange, notes)
   last_time = last_address(series, exchange, earlier)

@@ -31,11 +31,6 @@ pub fn sees_through(series: Series, viewer: PersonId, disguise: PersonId, time: 
   })
 }
 
-// Who `person` is in the eyes of `viewer`. A disguise holds until the viewer sees through it.
-pub fn seen_as(series: Series, person: PersonId, viewer: PersonId, time: Int) -> PersonId {
-  if sees_through(series, viewer, person, time) { real_self(series, person) } else { person }
-}
-
 // Nobody talks to themselves, or to one of their own disguises.
 pub fn can_meet(series: Series, one: PersonId, other: PersonId) -> Bool {
   real_self(series, one) != real_self(series, other)

@@ -47,8 +47,16 @@ pub spec fn is_in_on(series: Series, viewer: PersonId, disguise: PersonId, time:
   }
 }
 
+// The scene at this time airs before the episode that tells the audience who is under the disguise.
+pub spec fn is_masked_at(series: Series, time: Size, who: PersonId) -> Bool {
+  series.scenes.get(time) is some(scene)
+    and series.person(who) is some(person)
+    and not is_out(series, person.unmasked, scene.episode)
+}
+
 spec fn taken_for(series: Series, who: PersonId, viewer: PersonId, time: Size) -> PersonId {
   wearer = wearer_of(series, who) else return who
+  if is_masked_at(series, time, who) { return who }
   if is_in_on(series, viewer, who, time) { wearer } else { who }
 }
 
@@ -75,17 +83,9 @@ spec fn offers_a_form(series: Series, rule: Rule, exchange: Exchange) -> Bool {
   rule.form is not none and bears_on(series, rule, exchange, listener)
 }
 
-// A disguise keeps its own names until the audience knows who it is, whatever the speaker knows.
 spec fn offers_a_name(series: Series, rule: Rule, exchange: Exchange) -> Bool {
   scene = series.scenes.get(exchange.time) else return false
-  is_kept_up =
-    series.person(exchange.listener) is some(it) and not is_out(series, it.unmasked, scene.episode)
-  listener = if is_kept_up {
-    exchange.listener
-  } else {
-    taken_for(series, exchange.listener, exchange.speaker, exchange.time)
-  }
-
+  listener = taken_for(series, exchange.listener, exchange.speaker, exchange.time)
   rule.name is some(id)
     and series.name(id) is some(name)
     and is_out(series, name.revealed, scene.episode)
@@ -121,7 +121,7 @@ pub proof fn nothing_is_made_up(series: Series, exchange: Exchange) {
     == any rule in series.rules { offers_a_name(series, rule, exchange) }
 }
 
-// Someone who has seen through a disguise exchanges the same forms with it as with its wearer.
+// Once a disguise is unmasked, someone who has seen through it speaks with it as with its wearer.
 pub proof fn a_seen_disguise_is_its_wearer(
   series: Series,
   language: LanguageId,
@@ -131,9 +131,9 @@ pub proof fn a_seen_disguise_is_its_wearer(
   wearer: PersonId,
 ) {
   require wearer_of(series, disguise) == wearer and wearer_of(series, wearer) is none
-  require is_in_on(series, viewer, disguise, time)
-  claim advice(series, Exchange { language, time, speaker: viewer, listener: disguise }).form
-    == advice(series, Exchange { language, time, speaker: viewer, listener: wearer }).form
+  require is_in_on(series, viewer, disguise, time) and not is_masked_at(series, time, disguise)
+  claim advice(series, Exchange { language, time, speaker: viewer, listener: disguise })
+    == advice(series, Exchange { language, time, speaker: viewer, listener: wearer })
   claim advice(series, Exchange { language, time, speaker: disguise, listener: viewer })
     == advice(series, Exchange { language, time, speaker: wearer, listener: viewer })
 }

@@ -37,7 +37,9 @@ fn story_up_to(series: Series, time: Size) -> List<Since> {
   past
 }
 
-fn seems_to_be(series: Series, past: [Since], id: PersonId, viewer: PersonId) -> PersonId {
+fn seems_to_be(series: Series, time: Size, id: PersonId, viewer: PersonId) -> PersonId {
+  if is_secret_disguise(series, id, series.scenes[time].episode) { return id }
+  past = story_up_to(series, time)
   knowing = person_in(series, id).insights.filter(it => past.has(it.since)).map(it => it.who)
   if knowing.has(character_of(series, viewer)) { character_of(series, id) } else { id }
 }
@@ -68,14 +70,12 @@ fn level_of(rule: Rule) -> (Int, Int) {
 data Leaders { forms: List<FormId> = [], names: List<NameId> = [] }
 
 fn leaders(series: Series, exchange: Exchange, keeps_secrets: Bool = true) -> Leaders {
-  past = story_up_to(series, exchange.time)
-  now = series.scenes[exchange.time].episode
-  from = parties_of(series, past, seems_to_be(series, past, exchange.speaker, exchange.listener))
-  to = parties_of(series, past, seems_to_be(series, past, exchange.listener, exchange.speaker))
-  is_kept_up = keeps_secrets and is_secret_disguise(series, exchange.listener, now)
-  named = if is_kept_up { parties_of(series, past, exchange.listener) } else { copy to }
+  (time, speaker, listener) = (exchange.time, exchange.speaker, exchange.listener)
+  (past, now) = (story_up_to(series, time), series.scenes[time].episode)
+  from = parties_of(series, past, seems_to_be(series, time, speaker, listener))
+  to = parties_of(series, past, seems_to_be(series, time, listener, speaker))
   known = series.names.filter(
-    it => named.has(it.owner) and (not keeps_secrets or has_been_told(series, it.revealed, now))
+    it => to.has(it.owner) and (not keeps_secrets or has_been_told(series, it.revealed, now))
   )
   own = series.rules.filter(it => it.language == exchange.language and from.has(it.speaker))
 
@@ -85,7 +85,7 @@ fn leaders(series: Series, exchange: Exchange, keeps_secrets: Bool = true) -> Le
       tied = own.filter(it => level_of(it) == level and it.since == moment)
       forms = tied.filter(it => to.has(it.listener)).filter_map(it => it.form)
       names = tied
-        .filter(it => named.has(it.listener) and known.any(name => name.id == it.name))
+        .filter(it => to.has(it.listener) and known.any(name => name.id == it.name))
         .filter_map(it => it.name)
       if not forms.is_empty() { found.forms = forms }
       if not names.is_empty() { found.names = names }
@@ -224,16 +224,12 @@ fn model_entries(series: Series, language: LanguageId, episode: EpisodeId) -> Li
   found
 }
 
-// What's said of the name that they'd use if nothing had to be kept from the audience.
+// What's said of the name that they'd use if every name had been revealed.
 fn model_held_back(series: Series, exchange: Exchange) -> Text? {
   id = try leaders(series, exchange, keeps_secrets: false).names.last()
   if model_advice(series, exchange).name == id { return none }
   name = try series.names.first_where(it => it.id == id)
-  past = story_up_to(series, exchange.time)
-  is_seen_through =
-    seems_to_be(series, past, exchange.listener, exchange.speaker) != exchange.listener
   for place, episode in series.episodes {
-    if is_seen_through and is_secret_disguise(series, exchange.listener, episode.id) { continue }
     if has_been_told(series, name.revealed, episode.id) {
       return "Another name is held back until episode {place + 1}."
     }

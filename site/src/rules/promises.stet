@@ -1,7 +1,7 @@
 // The brief's rules, each stated of `advice` and proved for every series. Nothing here runs.
 import ./address { Exchange, advice, is_revealed }
 import ./identity { real_self }
-import ./precedence { is_in_on, wearer_of }
+import ./precedence { is_in_on, is_masked_at, wearer_of }
 import ./secrecy { is_masked }
 import ./series { EpisodeId, NameId, Person, PersonId, Reveal, Rule, Series }
 
@@ -149,24 +149,25 @@ pub proof fn a_disguise_is_not_given_away(series: Series, exchange: Exchange, id
 }
 
 // Nor does a turning point that's about that character, as its speaker or its listener, change
-// anything between the disguise and someone whom it fools.
+// anything between the disguise and someone whom it fools, or anyone at all while it's masked.
 pub proof fn a_disguise_has_its_own_rules(
   before: Series,
   after: Series,
   at: Size,
   exchange: Exchange,
   disguise: PersonId,
-  fooled: PersonId,
+  other: PersonId,
   wearer: PersonId,
 ) {
   require differs_in_one_rule(before, after, at)
   require is_about(after.rules[at], wearer)
   require at == before.rules.size or is_about(before.rules[at], wearer)
   require wearer_of(before, disguise) == wearer and disguise != wearer
-  require fooled != wearer and wearer_of(before, fooled) != wearer
-  require not is_in_on(before, fooled, disguise, exchange.time)
-  require (exchange.speaker, exchange.listener) == (disguise, fooled)
-    or (exchange.speaker, exchange.listener) == (fooled, disguise)
+  require other != wearer and wearer_of(before, other) != wearer
+  require is_masked_at(before, exchange.time, disguise)
+    or not is_in_on(before, other, disguise, exchange.time)
+  require (exchange.speaker, exchange.listener) == (disguise, other)
+    or (exchange.speaker, exchange.listener) == (other, disguise)
   claim advice(after, exchange) == advice(before, exchange)
 }
 

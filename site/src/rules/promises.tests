@@ -115,20 +115,15 @@ table model_level(speaker: Party, listener: Party) -> Int {
 fn model_advice(series: Series, time: Size, speaker: PersonId, listener: PersonId) -> Address {
   var past: List<Since> = [:start]
   for scene in series.scenes[..time + 1] { past.push(:scene(scene.id)) }
-  is_unmasked = past.has(since(2)) and (speaker == ann or listener == ann)
+  is_out = has_episode_two_aired(series, series.scenes[time].episode)
+  is_unmasked = (series.people[3].unmasked == :known or is_out)
+    and past.has(since(2))
+    and (speaker == ann or listener == ann)
   from = if is_unmasked and speaker == monk { bob } else { speaker }
   to = if is_unmasked and listener == monk { bob } else { listener }
-  is_out = has_episode_two_aired(series, series.scenes[time].episode)
-  named = if series.people[3].unmasked == :known or is_out { to } else { listener }
-  var allowed: List<NameId> = if named == monk {
-    [brother]
-  } else if named == bob {
-    [bobby]
-  } else {
-    []
-  }
+  var allowed: List<NameId> = if to == monk { [brother] } else if to == bob { [bobby] } else { [] }
 
-  if named == bob and is_out { allowed.push(prince) }
+  if to == bob and is_out { allowed.push(prince) }
 
   var said = Address {}
   for level in 0..=5 {
@@ -142,7 +137,7 @@ fn model_advice(series: Series, time: Size, speaker: PersonId, listener: PersonI
 
         if rule.name is some(name)
             and allowed.has(name)
-            and model_parties(named, past).has(rule.listener) {
+            and model_parties(to, past).has(rule.listener) {
           said.name = name
         }
       }

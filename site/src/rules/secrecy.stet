@@ -2,7 +2,7 @@
 // `mentions_in_any_case`. Nothing here runs.
 import ./address { Exchange, Question, rule_for }
 import ./guide
-import ./precedence { is_out }
+import ./precedence { is_masked_at, is_out }
 import ./series { EpisodeId, LanguageId, Name, Person, PersonId, Rule, Scene, Series }
 import ./spotting { mentions_in_any_case }
 import ./words
@@ -74,10 +74,6 @@ pub spec fn is_fit_reason(series: Series, scene: Scene, exchange: Exchange, note
     or (rule_for(series, exchange, :name) is some(rule)
       and rule.why == note
       and has_fit_reason(series, scene, exchange, rule))
-}
-
-spec fn is_masked_at(series: Series, time: Size, who: PersonId) -> Bool {
-  series.scenes.get(time) is some(scene) and is_masked(series, scene.episode, who)
 }
 
 // These warnings name nobody but the two people of the entry, as they appear on screen. None says

@@ -137,15 +137,15 @@ test "a name that's in use stays, and revealing it sooner puts it in the flashba
   expect tab.texts(css(".said"))[0] == "tu Anton"
 }
 
-test "a disguise keeps its name until the audience is told, even with someone who knows" {
+test "a disguise is a separate person until the audience is told, even with someone who knows" {
   tab = open_tab("/?show=cast")
   tab.click("Edit Mr Lark")
   tab.type("The audience learns who it is", "Episode 4: The Heir")
   tab.click("Save")
   tab.click("Look up")
   tab.click("Behind the curtain")
-  expect tab.texts(css(".said")) == ["vous Monsieur Lark", "tu Nora"]
-  expect tab.is_visible("Another name is held back until episode 4.")
+  expect tab.texts(css(".said")) == ["vous Monsieur Lark", "vous Mademoiselle Keller"]
+  expect tab.texts(css(".caution")) == ["Nora knows who Mr Lark is.", "Nora knows who Mr Lark is."]
   tab.visit("/?show=subtitles")
   tab.type("Language", "German")
   tab.click("Edit E3 32:20")

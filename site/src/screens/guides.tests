@@ -95,22 +95,17 @@ test "a reason under other people may name the wearer, but not along with the di
 test "a guide doesn't say whose rules disagree under a disguise, though Look up does" {
   tab = open_tab("/")
   unmask_mr_lark(tab, "Episode 4: The Heir")
-  tab.click("Timeline")
-  tab.click("Clara → Nora: tu, Nora, from Behind the curtain (E3)")
-  tab.click("Remove")
-  add_turning_point(tab, ("Clara", "Anyone"), "The nursery, 1904 (E2)", "vous")
+  add_turning_point(tab, ("Mr Lark", "Anyone"), "The nursery, 1904 (E2)", "vous")
   add_turning_point(tab, ("Anyone", "Nora"), "The nursery, 1904 (E2)", "tu")
   copies = sheet_and_file(tab, 3)
   expect copies.all(text => not text.contains("Clara"))
   expect copies[1].contains("Mr Lark → Nora: tu, Mademoiselle Keller")
-  expect tab.texts(css(".sheet section:last-of-type li:last-child .caution")) == [
-    "Nora knows who Mr Lark is.",
-    "Two rules disagree on the form. A rule for these two would settle it.",
-  ]
+  expect tab.texts(css(".sheet section:last-of-type li:last-child .caution"))
+    == ["Two rules disagree on the form. A rule for these two would settle it."]
   tab.visit("/?show=lookup")
   tab.click("Behind the curtain")
   expect tab.is_visible(
-    "The rules for Anyone → Nora and Clara → Anyone disagree on the form. A rule for these two would settle it."
+    "The rules for Anyone → Nora and Mr Lark → Anyone disagree on the form. A rule for these two would settle it."
   )
 }
 

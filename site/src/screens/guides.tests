@@ -3,6 +3,8 @@ import ../rules/series_file
 
 with test_tabs
 
+const warnings = css("main .alert")
+
 test "a guide marks what has changed since two people were last on screen" {
   tab = open_tab("/?show=guides")
   expect tab.texts(css(".sheet h3"))
@@ -173,4 +175,72 @@ test "a later unmasking keeps a disguise separate, in a series that was saved th
   other.store(:local, "series", series_file.write(saved))
   other.reload()
   expect_mr_lark_to_be_a_stranger(other)
+}
+
+fn retype(tab: BrowserTab, screen: Str, entry: Str, field: Str, text: Str) {
+  tab.click(screen)
+  tab.click("Edit {entry}")
+  tab.type(field, text)
+  tab.click("Save")
+}
+
+test "a scene's title that gives a secret away is held back, in guides alone" {
+  tab = open_tab("/")
+  titles = [
+    ("The nursery, 1904", "Anton's nursery"),
+    ("A pianist checks in", "Clara checks in"),
+    ("On the roof", "Talking about Clara"),
+    ("The locket", "Anton's locket"),
+  ]
+  for (was, now) in titles { retype(tab, "Scenes", was, "Title", now) }
+  file = sheet_and_file(tab, 2)[1]
+  expect tab.texts(css(".sheet section header")) == [
+    "00:00 The linen room",
+    "14:00 Scene 2 Flashback",
+    "21:00 Scene 3",
+    "33:00 Talking about Clara",
+  ]
+  expect file.lines().filter(line => line.bytes.first() is some('0'..='9')) == [
+    "00:00  The linen room",
+    "14:00  Scene 2 [Flashback]",
+    "21:00  Scene 3",
+    "33:00  Talking about Clara",
+  ]
+  expect tab.count(warnings) == 0
+  expect sheet_and_file(tab, 4).all(text => text.contains("Anton's locket"))
+  for screen in ["Scenes", "Timeline"] {
+    tab.click(screen)
+    expect titles.all(((_, title)) => tab.screen().contains(title))
+  }
+}
+
+// The episodes whose guide has a warning.
+fn warned_episodes(tab: BrowserTab) -> List<Int> {
+  var found = List<Int>()
+  tab.click("Guides")
+  for number in 1..=4 {
+    tab.click("Episode {number}")
+    if tab.count(warnings) > 0 { found.push(number) }
+  }
+
+  found
+}
+
+test "a working name that gives a secret away stays, with a warning that only the editor sees" {
+  tab = open_tab("/")
+  retype(tab, "Cast", "Felix", "Working name", "Felix (Anton)")
+  copies = sheet_and_file(tab, 1)
+  expect copies[1].contains("Nora → Felix (Anton): vous, Félix")
+  expect tab.texts(warnings) == [
+    "This guide shows “Felix (Anton)”, which gives a secret away. Change it before you send it.",
+  ]
+  expect copies.all(text => not text.contains("secret"))
+  tab.set_printing(true)
+  expect tab.is_visible("The front desk") and not tab.screen().contains("secret")
+  tab.set_printing(false)
+  expect warned_episodes(tab) == [1, 2, 3]
+
+  tab.click("Undo")
+  retype(tab, "Cast", "Mr Lark", "Working name", "Mr Lark (Clara)")
+  expect warned_episodes(tab) == [2]
 }

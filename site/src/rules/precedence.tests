@@ -207,6 +207,22 @@ fn names_person(series: Series, text: Str, id: PersonId) -> Bool {
   own.any(word => text.lower_ascii().contains(word.lower_ascii()))
 }
 
+// Read along with those `beside` it, the text has a secret disguise and its wearer in another
+// guise.
+fn links_a_wearer(series: Series, text: Str, beside: [PersonId], now: EpisodeId) -> Bool {
+  about =
+    series.people.map(it => it.id).filter(id => beside.has(id) or names_person(series, text, id))
+  about.any(disguise => {
+    is_secret_disguise(series, disguise, now)
+      and about.count(id => character_of(series, id) == character_of(series, disguise)) > 1
+  })
+}
+
+fn has_a_secret(series: Series, text: Str, beside: [PersonId], now: EpisodeId) -> Bool {
+  secrets = spellings_of(series, it => not has_been_told(series, it.revealed, now))
+  secrets.any(secret => text.contains(secret)) or links_a_wearer(series, text, beside, now)
+}
+
 // Each two people of each scene, as the scenes air.
 fn model_entries(series: Series, language: LanguageId, episode: EpisodeId) -> List<Exchange> {
   var found = List<Exchange>()
@@ -277,15 +293,24 @@ test "a guide's file has the model's answers and warnings, and none of its secre
 
       expect notes.first_where(it => it.contains("held back")) == model_held_back(series, exchange)
 
-      // Read along with its heading, no line has a secret disguise and its wearer in another guise.
       for line in blocks[at] {
-        about = series.people
-          .map(it => it.id)
-          .filter(id => [speaker.id, listener.id].has(id) or names_person(series, line, id))
-        for disguise in about.filter(id => is_secret_disguise(series, id, episode.id)) {
-          expect about.count(id => character_of(series, id) == character_of(series, disguise)) == 1
-        }
+        expect not links_a_wearer(series, line, [speaker.id, listener.id], episode.id)
       }
+    }
+  }
+}
+
+test "a guide has a scene's number in place of its title just when that has a secret" (seed: u32) {
+  series = random_series(seed)
+  for episode in series.episodes {
+    text = guide_text.text(series, guide.guide(series, series.languages[0].id, episode.id))
+    headings = text.lines().filter(line => line.starts_with("00:")).map(it => it.cut_text(" [").0)
+    scenes = series.scenes.filter(it => it.episode == episode.id).sorted_by(it => it.starts)
+    expect headings.size == scenes.size
+    for at, scene in scenes {
+      is_held_back = has_a_secret(series, scene.title, scene.cast, episode.id)
+      expect headings[at]
+        == "00:{scene.starts}  {if is_held_back { "Scene {at + 1}" } else { scene.title }}"
     }
   }
 }

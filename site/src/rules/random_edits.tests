@@ -137,7 +137,12 @@ fn scene(edit rng: Rng, series: Series) -> Edit {
     else => :before(a_scene(edit rng, series))
   }
 
-  :put_scene(Scene { id: SceneId(id), title: "Scene{id}", episode, starts, cast }, placement)
+  :put_scene(Scene { id: SceneId(id), title: gossip(edit rng), episode, starts, cast }, placement)
+}
+
+// A title or a reason, which may name anyone and have any name.
+pub fn gossip(edit rng: Rng) -> Text {
+  "Person{rng.below(7)} and {word(edit rng, "Name", rng.below(16))}"
 }
 
 fn rule(edit rng: Rng, series: Series) -> Rule {
@@ -145,7 +150,7 @@ fn rule(edit rng: Rng, series: Series) -> Rule {
   if rng.chance(0.25) and rng.choice(series.rules) is some(moved) { return Rule { ..moved, since } }
   (speaker, listener) = (a_party(edit rng, series), a_party(edit rng, series))
   said = an_address(edit rng, series, listener)
-  why = "Person{rng.below(7)} and {word(edit rng, "Name", rng.below(16))}"
+  why = gossip(edit rng)
   (id, language) = (RuleId(rng.below(24)), a_language(edit rng, series))
   Rule { id, language, speaker, listener, since, form: said.form, name: said.name, why }
 }

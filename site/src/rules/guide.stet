@@ -6,11 +6,13 @@ import ./explaining
 import ./guide_promises
 import ./identity { pairs }
 import ./secrecy
-import ./series { Address, EpisodeId, LanguageId, Name, PersonId, Rule, Series }
+import ./series { Address, EpisodeId, LanguageId, Name, PersonId, Rule, Scene, Series }
 import ./spotting { mentions_in_any_case }
 
 pub data Guide { episode: EpisodeId, language: LanguageId, scenes: List<SceneGuide> }
-pub data SceneGuide { airing: Airing, entries: List<Entry> }
+
+// `heading` stands for the scene's title, which may give a secret away.
+pub data SceneGuide { airing: Airing, heading: Text, entries: List<Entry> }
 
 // `was` is how the speaker put it when these two were last on screen together, if that differs.
 pub data Entry { exchange: Exchange, address: Address, was: Address?, notes: List<Text> }
@@ -32,6 +34,10 @@ pub fn guide(series: Series, language: LanguageId, episode: EpisodeId) -> Guide 
 
   claim every scene in result.scenes { guide_promises.is_full(series, language, episode, scene) }
 
+  claim every at, scene in result.scenes {
+    secrecy.is_fit_heading(series, scene.airing.scene, at + 1, scene.heading)
+  }
+
   // Each scene looks back over just those that air before it.
   claim if chronology.airings(series) returns all {
     every scene in result.scenes { guide_promises.looks_back(series, all, scene) }
@@ -42,9 +48,12 @@ pub fn guide(series: Series, language: LanguageId, episode: EpisodeId) -> Guide 
   for at, airing in aired {
     invariant scenes.map(it => it.airing) == aired[..at].filter(it => it.scene.episode == episode)
     invariant every scene in scenes { guide_promises.looks_back(series, aired, scene) }
+    invariant every place, scene in scenes {
+      secrecy.is_fit_heading(series, scene.airing.scene, place + 1, scene.heading)
+    }
 
     if airing.scene.episode == episode {
-      scenes.push(scene_guide(series, language, airing, aired[..at]))
+      scenes.push(scene_guide(series, language, airing, scenes.size + 1, aired[..at]))
     }
   }
 
@@ -55,11 +64,13 @@ fn scene_guide(
   series: Series,
   language: LanguageId,
   airing: Airing,
+  place: Int,
   earlier: [Airing],
 ) -> SceneGuide {
   proved require series.scenes.get(airing.time) == airing.scene
   proved require every it in earlier { guide_promises.is_before(series, it, airing.scene) }
   claim result.airing == airing
+  claim secrecy.is_fit_heading(series, airing.scene, place, result.heading)
   claim result.entries.all(it => guide_promises.recalls(series, earlier, it))
   claim guide_promises.is_full(series, language, airing.scene.episode, result)
 
@@ -67,7 +78,14 @@ fn scene_guide(
     entry(series, Exchange { language, time: airing.time, speaker, listener }, earlier)
   })
 
-  SceneGuide { airing, entries }
+  SceneGuide { airing, heading: heading(series, airing.scene, place), entries }
+}
+
+fn heading(series: Series, scene: Scene, place: Int) -> Text {
+  claim secrecy.is_fit_heading(series, scene, place, result)
+
+  is_held_back = tells_a_secret(series, scene.episode, scene.title, about: scene.cast)
+  if is_held_back { "Scene {place}" } else { scene.title }
 }
 
 fn entry(series: Series, exchange: Exchange, earlier: [Airing]) -> Entry {
@@ -132,12 +150,16 @@ fn reason(series: Series, exchange: Exchange, settling: Rule?) -> Text? {
 
   (rule, scene) = (try settling, series.scenes[exchange.time])
   if rule.since != :scene(scene.id) or rule.why.is_empty() { return none }
-  has_secret = series.names.any(
-    name => not is_revealed(series, name, scene.episode) and is_named_in(rule.why, name)
-  )
   pair = [exchange.speaker, exchange.listener]
-  if has_secret or tells_a_wearer(series, scene.episode, rule.why, about: pair) { return none }
+  if tells_a_secret(series, scene.episode, rule.why, about: pair) { return none }
   rule.why
+}
+
+pub fn tells_a_secret(series: Series, episode: EpisodeId, text: Str, about: [PersonId] = []) -> Bool {
+  claim result == not secrecy.is_fit(series, episode, text, about)
+
+  series.names.any(name => not is_revealed(series, name, episode) and is_named_in(text, name))
+    or tells_a_wearer(series, episode, text, about: about)
 }
 
 // Whether a text links a disguise to its wearer, or to another of their disguises, before the

@@ -27,7 +27,7 @@ pub fn text(series: Series, written: Guide) -> Text {
 }
 
 fn scene_heading(scene: SceneGuide) -> Text {
-  title = "{timecode.show(scene.airing.scene.starts)}  {scene.airing.scene.title}"
+  title = "{timecode.show(scene.airing.scene.starts)}  {scene.heading}"
   if scene.airing.tense == :present { title } else { "{title} [{scene.airing.tense.label}]" }
 }
 

@@ -1,4 +1,4 @@
-// What a guide's notes and announcements may say (rule 9). Whether a text has a phrase is left to
+// What a guide's headings, notes and announcements may say (rules 9 and 10). Whether a text has a phrase is left to
 // `mentions_in_any_case`. Nothing here runs.
 import ./address { Exchange, Question, rule_for }
 import ./guide
@@ -53,17 +53,32 @@ pub spec fn unmasks(series: Series, episode: EpisodeId, text: Str, beside: [Pers
   }
 }
 
-// The turning point begins in this scene. Its reason has no name that's still a secret, and it
-// unmasks nobody.
+// The text has no name that's still a secret, and it unmasks nobody.
+pub spec fn is_fit(series: Series, episode: EpisodeId, text: Str, beside: [PersonId]) -> Bool {
+  opaque
+
+  (every name in series.names { is_out(series, name.revealed, episode) or not has_name(text, name) })
+    and not unmasks(series, episode, text, beside)
+}
+
+// A scene's title is about everyone in it. `place` is the scene's in its episode, from 1.
+pub spec fn is_fit_heading(series: Series, scene: Scene, place: Int, heading: Str) -> Bool {
+  opaque
+
+  if is_fit(series, scene.episode, scene.title, scene.cast) {
+    heading == scene.title
+  } else {
+    heading == "Scene {place}"
+  }
+}
+
+// The turning point begins in this scene, and has a reason that's fit to show.
 pub spec fn has_fit_reason(series: Series, scene: Scene, exchange: Exchange, rule: Rule) -> Bool {
   opaque
 
   rule.since == :scene(scene.id)
     and not rule.why.is_empty()
-    and (every name in series.names {
-      is_out(series, name.revealed, scene.episode) or not has_name(rule.why, name)
-    })
-    and not unmasks(series, scene.episode, rule.why, [exchange.speaker, exchange.listener])
+    and is_fit(series, scene.episode, rule.why, [exchange.speaker, exchange.listener])
 }
 
 // The note is such a reason, for the turning point that settles the form or the name.

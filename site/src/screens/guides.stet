@@ -73,7 +73,7 @@ view ScenePart(scene: SceneGuide) {
   <section>
     <header>
       <time>{timecode.show(scene.airing.scene.starts)}</time>
-      <h3>{scene.airing.scene.title}</h3>
+      <h3>{scene.heading}</h3>
       <TenseMark tense={scene.airing.tense}/>
     </header>
     if scene.entries.is_empty() {

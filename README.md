@@ -42,12 +42,12 @@ The series is saved in the browser, which has room for about 5 MB. A team passes
 7. **An old spelling doesn't agree.** If a subtitle's text has the form's word or the name's spelling that it was logged with, and lacks today's, it's a Wrong form or a Wrong name until the text is corrected. So is one that has the longer wording from which today's was cut. One whose text never had that wording keeps its verdict, and so does one that the guide has no answer for. A respelling that was made before the page kept track of them isn't noticed.
 8. **A slip can be marked as on purpose, but a spoiler can't.**
 9. **A guide doesn't say who is under a disguise** before the episode that tells the audience. It leaves out a reason that's about both the disguise and its wearer, as themselves or in another disguise. A reason is about the two people of its entry, and whoever it names. To name someone is to have their working name, or any spelling of one of their own names, with or without capitals. It doesn't say that anyone knows who the disguise is, or that its wearer's name is held back. Under an entry for the disguise, it says that two rules disagree without saying whose they are. Nor does it announce a new name for one of the two that names the other. Look up and Timeline are the editor's, and hide nothing.
-10. **Nor does a scene's title give a secret away.** A guide leaves out a reason that has a secret name, in any spelling, with or without capitals. It holds back a title just when it would leave out a reason with those words, counting it as about everyone in the scene. The heading is then "Scene 2", by its place in the episode.
+10. **A title or a working name doesn't give a secret away unnoticed.** A guide leaves out a reason that has a secret name, in any spelling, with or without capitals. It holds back a title just when it would leave out a reason with those words, counting it as about everyone in the scene. The heading is then "Scene 2", by its place in the episode. Working names, a group's included, and the titles of the series and the episode stay as typed. If one that a guide shows has a secret name, or links a disguise to its wearer too soon, a warning above the sheet quotes it. That warning isn't printed or downloaded.
 11. **Nothing is left dangling.** A character, a group or a language takes what belongs to it when it's removed, after a question if that includes a disguise, a name, a turning point or a subtitle. A scene, an episode, a name or a form that something depends on can't be removed, and nor can a group or a character while one of their names is used for someone else.
 
 The brief left the details of 3 and all of 8 and 11 open, so those are this page's own choices.
 
-A reason that tells a secret in other words, such as "He is really the Countess's daughter", isn't caught. Guides also show other titles, working names and a disguise's own revealed names as they were typed, so keep secrets out of those.
+A reason that tells a secret in other words, such as "He is really the Countess's daughter", isn't caught. Guides also show a disguise's own revealed names as they were typed, so keep secrets out of those.
 
 ## What's proved
 
@@ -79,13 +79,14 @@ These hold for every series that the page can have open, and each heading names 
 - It's a Spoiler, on purpose or not, just when it's logged with a name that hasn't been revealed, when it's logged as calling a disguise by its wearer's name too soon, or when a secret name is found in its words, translated or in the original, and its language spells no known name that way. Otherwise it's a Wrong form or a Wrong name just when it differs from an answer that the guide has, and isn't marked as on purpose.
 - Of the subtitles that are read from a file, the check never passes over one in which a secret name is found, whether or not it's logged. That all are read, and that the page then shows and counts it, is only tested.
 
-**Guides** (guide.stet, guide_promises.stet and secrecy.stet)
+**Guides** (guide.stet, guide_promises.stet, secrecy.stet and giveaways.stet)
 
 - A guide has each scene of its episode once, in the order that they air. Each has an entry for every two people in it, both ways, with their answer.
 - "Last time" is their answer in the last scene of the present that aired before and had them both, and it's given just when that differs. Which scenes count as the present is only tested.
 - Neither an entry's answer nor its "last time" has a name before its episode, or a wearer's name for a disguise before it's unmasked.
 - A reason is shown just when its turning point begins in that scene and settles the form or the name, and no secret name or wearer is found in it, as rule 9 has it. Every other note is a warning in fixed words. Under a disguise that's still a secret, a warning names nobody but the entry's two people, as they appear, and none says that it has been seen through.
 - A scene's heading is its title just when no secret name or wearer is found in that, as rule 10 has it, and otherwise its number.
+- The editor is warned of the series' title, the episode's and the working name of each person in an entry, just when a secret name or a wearer is found in it. That the working names in announcements and notes are looked at too is only tested.
 - Each name that the episode reveals is announced, unless it's found to link a disguise to its wearer too soon.
 
 **Finding words** (spotting.stet)

@@ -3,7 +3,7 @@ import ./address { Exchange, Question, advice, answers, beats, is_mystery_at, ru
 import ./identity { sees_through }
 import ./precedence { is_masked_at }
 import ./secrecy
-import ./series { Address, Rule, Series }
+import ./series { Address, Party, Rule, Series }
 import ./words
 
 pub data Explained {
@@ -12,7 +12,10 @@ pub data Explained {
   form_rule: Rule?,
   name_rule: Rule?,
   cautions: List<Text>,
+  rivals: List<Party>,  // Those whom the cautions name as having rules that disagree.
 }
+
+type Clash { question: Question, winner: Rule, rival: Rule }
 
 // A guide says less than Look up does about a disguise that's still masked: neither who has seen
 // through it, nor whose rules disagree under it.
@@ -26,11 +29,12 @@ pub fn explain(series: Series, exchange: Exchange, is_for_guide: Bool = false) -
   }
 
   names_rules = not (is_for_guide and exchange.has_mystery(series))
+  (on_form, on_name) = (clash(series, exchange, :form), clash(series, exchange, :name))
   cautions = [
     held_back(series, exchange),
     unmasking(series, exchange, is_for_guide),
-    clash(series, exchange, :form, names_rules),
-    clash(series, exchange, :name, names_rules),
+    on_form?.caution(series, names_rules),
+    on_name?.caution(series, names_rules),
   ]
   Explained {
     exchange,
@@ -38,6 +42,11 @@ pub fn explain(series: Series, exchange: Exchange, is_for_guide: Bool = false) -
     form_rule: rule_for(series, exchange, :form),
     name_rule: rule_for(series, exchange, :name),
     cautions: cautions.filter_map(caution => caution),
+    rivals: if names_rules {
+      (on_form?.parties() else []) + (on_name?.parties() else [])
+    } else {
+      []
+    },
   }
 }
 
@@ -67,14 +76,9 @@ fn unmasking(series: Series, exchange: Exchange, is_for_guide: Bool) -> Text? {
 }
 
 // Someone who is in two groups can get two answers that are as close and as recent as each other.
-fn clash(series: Series, exchange: Exchange, question: Question, names_rules: Bool) -> Text? {
-  proved require question != :story_name
-  claim if result is some(caution) {
-    if names_rules {
-      secrecy.names_two_rules(series, caution)
-    } else {
-      secrecy.is_discreet(series, exchange, caution)
-    }
+fn clash(series: Series, exchange: Exchange, question: Question) -> Clash? {
+  claim if result is some(it) {
+    it.question == question and series.rules.has(it.winner) and series.rules.has(it.rival)
   }
 
   winner = try rule_for(series, exchange, question)
@@ -83,11 +87,19 @@ fn clash(series: Series, exchange: Exchange, question: Question, names_rules: Bo
     differs and answers(series, rule, exchange, question) and not beats(series, winner, rule)
   })
 
+  Clash { question, winner, rival }
+}
+
+fn Clash.caution(self, series: Series, names_rules: Bool) -> Text {
   rules = if names_rules {
-    "The rules for {words.parties(series, winner)} and {words.parties(series, rival)}"
+    "The rules for {words.parties(series, @winner)} and {words.parties(series, @rival)}"
   } else {
     "Two rules"
   }
 
-  "{rules} disagree on the {question.name}. A rule for these two would settle it."
+  "{rules} disagree on the {@question.name}. A rule for these two would settle it."
+}
+
+fn Clash.parties(self) -> List<Party> {
+  [@winner.speaker, @winner.listener, @rival.speaker, @rival.listener]
 }

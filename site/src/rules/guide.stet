@@ -6,7 +6,7 @@ import ./explaining
 import ./guide_promises
 import ./identity { pairs }
 import ./secrecy
-import ./series { Address, EpisodeId, LanguageId, Name, PersonId, Rule, Scene, Series }
+import ./series { Address, EpisodeId, LanguageId, Name, Party, PersonId, Rule, Scene, Series }
 import ./spotting { mentions_in_any_case }
 
 pub data Guide { episode: EpisodeId, language: LanguageId, scenes: List<SceneGuide> }
@@ -15,7 +15,14 @@ pub data Guide { episode: EpisodeId, language: LanguageId, scenes: List<SceneGui
 pub data SceneGuide { airing: Airing, heading: Text, entries: List<Entry> }
 
 // `was` is how the speaker put it when these two were last on screen together, if that differs.
-pub data Entry { exchange: Exchange, address: Address, was: Address?, notes: List<Text> }
+// `rivals` are those whom the notes name as having rules that disagree.
+pub data Entry {
+  exchange: Exchange,
+  address: Address,
+  was: Address?,
+  notes: List<Text>,
+  rivals: List<Party>,
+}
 
 pub fn guide(series: Series, language: LanguageId, episode: EpisodeId) -> Guide {
   claim result.episode == episode and result.language == language
@@ -106,6 +113,7 @@ fn entry(series: Series, exchange: Exchange, earlier: [Airing]) -> Entry {
     address: explained.address,
     was: if last_time == explained.address { none } else { last_time },
     notes,
+    rivals: explained.rivals,
   }
 }
 
@@ -155,7 +163,12 @@ fn reason(series: Series, exchange: Exchange, settling: Rule?) -> Text? {
   rule.why
 }
 
-pub fn tells_a_secret(series: Series, episode: EpisodeId, text: Str, about: [PersonId] = []) -> Bool {
+pub fn tells_a_secret(
+  series: Series,
+  episode: EpisodeId,
+  text: Str,
+  about: [PersonId] = [],
+) -> Bool {
   claim result == not secrecy.is_fit(series, episode, text, about)
 
   series.names.any(name => not is_revealed(series, name, episode) and is_named_in(text, name))

@@ -4,10 +4,11 @@ import random
 import ./checking { Verdict }
 import ./cues { Cue }
 import ./edits
+import ./giveaways { giveaways }
 import ./guide
 import ./guide_text
 import ./importing
-import ./random_edits { empty_series, random_edit, words_for }
+import ./random_edits { empty_series, gossip, random_edit, words_for }
 import ./series { Address, FormId, Insight, Line, LineId, Name, NameId, Person, Since }
 import ./series_file
 
@@ -312,6 +313,29 @@ test "a guide has a scene's number in place of its title just when that has a se
       expect headings[at]
         == "00:{scene.starts}  {if is_held_back { "Scene {at + 1}" } else { scene.title }}"
     }
+  }
+}
+
+test "the editor is warned of just the working names and titles that leak in a guide" (seed: u32) {
+  set_time_limit(120s)
+  var rng = random.new(seed), series = random_series(seed)
+
+  // The brackets tell each of these from any other text in a guide.
+  series.title = "[{gossip(edit rng)}]"
+  for edit episode in series.episodes {
+    episode.title = "[Part{Int(episode.id)} {gossip(edit rng)}]"
+  }
+
+  for edit group in series.groups { group.label = "[{group.label} {gossip(edit rng)}]" }
+  for edit person in series.people { person.label = "[{person.label} Name{rng.below(12)}a]" }
+
+  labels = series.people.map(it => it.label) + series.groups.map(it => it.label)
+  typed = labels + series.episodes.map(it => it.title) + [series.title]
+  for episode in series.episodes {
+    written = guide.guide(series, series.languages[0].id, episode.id)
+    text = guide_text.text(series, written)
+    leaking = typed.filter(it => text.contains(it) and has_a_secret(series, it, [], episode.id))
+    expect giveaways(series, written).sorted() == leaking.sorted()
   }
 }
 

@@ -1,5 +1,5 @@
-// What a guide's headings, notes and announcements may say (rules 9 and 10). Whether a text has a phrase is left to
-// `mentions_in_any_case`. Nothing here runs.
+// What a guide's headings, notes and announcements may say (rules 9 and 10). Whether a text has a
+// phrase is left to `mentions_in_any_case`. Nothing here runs.
 import ./address { Exchange, Question, rule_for }
 import ./guide
 import ./precedence { is_masked_at, is_out }
@@ -57,8 +57,9 @@ pub spec fn unmasks(series: Series, episode: EpisodeId, text: Str, beside: [Pers
 pub spec fn is_fit(series: Series, episode: EpisodeId, text: Str, beside: [PersonId]) -> Bool {
   opaque
 
-  (every name in series.names { is_out(series, name.revealed, episode) or not has_name(text, name) })
-    and not unmasks(series, episode, text, beside)
+  (every name in series.names {
+    is_out(series, name.revealed, episode) or not has_name(text, name)
+  }) and not unmasks(series, episode, text, beside)
 }
 
 // A scene's title is about everyone in it. `place` is the scene's in its episode, from 1.

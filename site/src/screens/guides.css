@@ -8,6 +8,7 @@
   background: var(--card);
 }
 
+.giveaway { max-width: 60rem; margin: 0 0 0.75rem }
 .sheet h2 { font-size: 1.8rem }
 
 .revelation {

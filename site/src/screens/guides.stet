@@ -3,6 +3,7 @@ import icons { Icon }
 import widgets/tabs
 import ../parts/marks { AddressMark, Cautions, TenseMark }
 import ../register
+import ../rules/giveaways { giveaways }
 import ../rules/guide { Entry, Guide, SceneGuide }
 import ../rules/guide_text
 import ../rules/series { EpisodeId }
@@ -47,7 +48,14 @@ pub view Guides() {
     >
       view label(id) { "Episode {words.episode_number(register.series, id)}" }
     </tabs.Tabs>
-    <tabs.Panel id="episodes"><Sheet shown={shown}/></tabs.Panel>
+    <tabs.Panel id="episodes">
+      for text in giveaways(register.series, shown) {
+        <p class="alert warning on-screen giveaway">
+          "This guide shows “{text}”, which gives a secret away. Change it before you send it."
+        </p>
+      }
+      <Sheet shown={shown}/>
+    </tabs.Panel>
   } else {
     <p class="empty">"Each episode that you add under Scenes gets a guide here."</p>
   }

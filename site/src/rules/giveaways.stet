@@ -1,0 +1,53 @@
+// The working names and titles that a guide shows as they were typed, though they tell a secret.
+import ./guide { Guide }
+import ./secrecy
+import ./series { Series }
+import ./words
+
+// Each working name that's in the guide, whether in an announcement, an entry or a note.
+fn working_names(series: Series, written: Guide) -> List<Text> {
+  claim every scene in written.scenes {
+    every entry in scene.entries {
+      result.has(words.person(series, entry.exchange.speaker))
+        and result.has(words.person(series, entry.exchange.listener))
+    }
+  }
+
+  owners = guide.names_revealed(series, written.language, written.episode).map(name => name.owner)
+  entries = written.scenes.flat_map(scene => scene.entries)
+  speakers = entries.map(entry => words.person(series, entry.exchange.speaker))
+  listeners = entries.map(entry => words.person(series, entry.exchange.listener))
+  others = owners + entries.flat_map(entry => entry.rivals)
+  speakers + listeners + others.map(party => words.party(series, party))
+}
+
+pub fn giveaways(series: Series, written: Guide) -> List<Text> {
+  claim every text in result { not secrecy.is_fit(series, written.episode, text, []) }
+  claim is_fit_or_quoted(series, written, series.title, result)
+  claim series.episode_place(written.episode) is not some(place)
+    or is_fit_or_quoted(series, written, series.episodes[place].title, result)
+  claim every scene in written.scenes {
+    every entry in scene.entries {
+      is_fit_or_quoted(series, written, words.person(series, entry.exchange.speaker), result)
+        and is_fit_or_quoted(series, written, words.person(series, entry.exchange.listener), result)
+    }
+  }
+
+  var titles: List<Text> = [series.title]
+  if series.episode_place(written.episode) is some(place) {
+    titles.push(series.episodes[place].title)
+  }
+
+  telling(series, written, titles + working_names(series, written))
+}
+
+// Each of these texts that tells a secret, once.
+fn telling(series: Series, written: Guide, texts: [Text]) -> List<Text> {
+  claim every text in texts { is_fit_or_quoted(series, written, text, result) }
+
+  Set.of(texts).keys().filter(text => guide.tells_a_secret(series, written.episode, text))
+}
+
+spec fn is_fit_or_quoted(series: Series, written: Guide, text: Text, quoted: [Text]) -> Bool {
+  secrecy.is_fit(series, written.episode, text, []) or quoted.has(text)
+}

@@ -91,7 +91,7 @@ These hold for every series that the page can have open, and each heading names 
 
 **Finding words** (spotting.stet)
 
-- The search always ends, never panics, and tries every place in a text. Wherever a claim above says "found", it relies on this search, and what counts as a match is only tested.
+- The search always ends, never panics, and tries every place in a text. A text that's just the phrase is found, unless it's blank. Wherever a claim above says "found", it relies on this search, and what else counts as a match is only tested.
 
 ## What's only tested
 

@@ -10,6 +10,10 @@ pub fn mentions(text: Str, phrase: Str) -> Bool {
   claim never panics
   claim terminates
 
+  // A text that's just the phrase is found, unless it has nothing that a reader can see.
+  claim if result { not tidy(text).is_empty() }
+  claim if text == phrase and not tidy(text).is_empty() { result }
+
   part = tidy(phrase)
   has_phrase(tidy(text), part, needs_a_capital: part.any(unicode.is_upper))
 }
@@ -63,7 +67,9 @@ fn has_phrase(text: [Char], phrase: [Char], needs_a_capital: Bool = false) -> Bo
   claim result
     == (not phrase.is_empty()
       and any at in 0..=text.size - phrase.size { stands_at(text, phrase, at, needs_a_capital) })
-  claim if text == phrase and not text.is_empty() and not needs_a_capital { result }
+  claim if text == phrase and not text.is_empty() {
+    result or (needs_a_capital and not phrase.any(unicode.is_upper))
+  }
 
   if phrase.is_empty() { return false }
   for start in 0..=text.size - phrase.size {

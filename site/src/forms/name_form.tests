@@ -1,0 +1,120 @@
+// Where a secret name is harmless, and where it's still a spoiler.
+import test_tabs { BrowserTab, css, open_tab }
+
+with test_tabs
+
+const agrees = "Agrees That's what the guide says."
+const anton_spoiler = "Spoiler The audience doesn't know the name Anton yet."
+
+fn list_as_harmless(tab: BrowserTab, name: Str, phrases: Str) {
+  tab.visit("/?show=cast")
+  tab.click("Edit the name {name}")
+  tab.type("Harmless in French", phrases)
+  tab.click("Save")
+}
+
+// Begins a subtitle of episode 2.
+fn begin_subtitle(tab: BrowserTab, time: Str, speaker: Str, listener: Str) {
+  tab.visit("/?show=subtitles")
+  tab.click("Log a subtitle")
+  tab.type("Episode", "Episode 2: Room Nineteen")
+  tab.type("Time", time)
+  tab.type("Speaker", speaker)
+  tab.type("Listener", listener)
+}
+
+fn verdict_on(tab: BrowserTab, text: Str, language: Str = "French") -> Text {
+  tab.type("Text in {language}", text)
+  tab.texts(css(".verdict"))[0]
+}
+
+fn check_file(tab: BrowserTab, text: Str) -> Text {
+  tab.visit("/?show=subtitles")
+  tab.click("Check a file")
+  tab.type("Episode of the file", "Episode 2: Room Nineteen")
+  tab.add_file("e2.srt", "text/plain", "02:00 --> 02:02\n{text}\n".bytes)
+  tab.type(css("input[type=file]"), "e2.srt")
+  tab.texts(css(".summary"))[0]
+}
+
+test "a secret name doesn't count within a longer name that the audience knows" {
+  tab = open_tab("/?show=cast")
+  tab.click("Add a name for Inspector Roux")
+  tab.type("What Inspector Roux can be called", "Anton Roux")
+  tab.click("Save")
+  begin_subtitle(tab, "34:00", "Nora", "Felix")
+  expect verdict_on(tab, "Vous connaissez Anton Roux ?") == agrees
+  tab.click("Save")
+  expect tab.texts(css("tr:has(.danger) .cue")) == ["E1 12:48", "E2 15:12", "E4 09:30"]
+  expect tab.texts(css(".remark"))[1] == "The audience doesn't know the name Anton yet."
+}
+
+test "a spoiler's sentence names every secret in it" {
+  tab = open_tab("/")
+  call_felix_son(tab)
+  begin_subtitle(tab, "22:00", "Nora", "The Countess")
+  expect verdict_on(tab, "Vous avez vu mon fils Anton ?")
+    == "Spoiler The audience doesn't know the names Anton and mon fils yet."
+  tab.type("Listener", "Mr Lark")
+  expect verdict_on(tab, "Clara, vous avez vu Anton ?")
+    == "Spoiler The audience doesn't know the name Anton or who Mr Lark is yet."
+  tab.click("Cancel")
+  _ = check_file(tab, "Anton est mon fils.")
+  expect tab.texts(css(".finding"))
+    == ["Spoiler The audience doesn't know the names Anton and mon fils yet."]
+}
+
+test "a secret name doesn't count within a phrase that's listed as harmless in that language" {
+  set_time_limit(120s)
+  tab = open_tab("/")
+  list_as_harmless(tab, "Anton", " Saint-Anton \n\nAnton Tchekhov")
+  tab.reload()
+  begin_subtitle(tab, "34:00", "Nora", "Felix")
+  expect verdict_on(tab, "Vous venez de Saint-Anton, Anton ?") == anton_spoiler
+  expect verdict_on(tab, "Vous lisez Anton Tchekhov ?") == agrees
+  expect verdict_on(tab, "Vous venez de Saint-Anton ?") == agrees
+  tab.type("Name used", "Anton")
+  expect tab.texts(css(".verdict")) == [anton_spoiler]
+  tab.type("Name used", "None")
+  tab.click("Save")
+  expect tab.texts(css("tbody tr:nth-child(8) td"))[2..5]
+    == ["Vous venez de Saint-Anton ?", "vous", "Agrees"]
+  expect check_file(tab, "Il vient de Saint-Anton.").starts_with("Of 1 subtitle, 0 can be logged")
+  tab.click("Cancel")
+
+  list_as_harmless(tab, "Anton", "Anton")
+  expect tab.texts(css("form [role=alert]"))
+    == ["A harmless phrase can't be just the name, as its language spells it."]
+  tab.click("Cancel")
+  tab.type("Language", "German")
+  begin_subtitle(tab, "34:00", "Nora", "Felix")
+  expect verdict_on(tab, "Kommen Sie aus Saint-Anton?", language: "German") == anton_spoiler
+}
+
+fn call_felix_son(tab: BrowserTab) {
+  tab.click("Cast")
+  tab.click("Add a name for Felix")
+  tab.type("What Felix can be called", "son")
+  tab.type("In French", "mon fils")
+  tab.type("The audience learns it", "Episode 4: The Heir")
+  tab.click("Save")
+}
+
+test "an original that's also a word of the language can be listed as harmless" {
+  set_time_limit(120s)
+  tab = open_tab("/")
+  call_felix_son(tab)
+  begin_subtitle(tab, "02:00", "Inspector Roux", "Nora")
+  expect verdict_on(tab, "Vous avez vu son visage ?")
+    == "Spoiler The audience doesn't know the name son yet."
+  tab.click("Save")
+  expect tab.texts(css(".stats dd")) == ["16", "12", "4", "0"]
+
+  list_as_harmless(tab, "mon fils", "son")
+  expect check_file(tab, "Il a perdu son chapeau.").ends_with("The file has 0 spoilers.")
+  tab.click("Cancel")
+  expect tab.texts(css(".stats dd")) == ["16", "13", "3", "0"]
+  begin_subtitle(tab, "02:00", "Inspector Roux", "Nora")
+  expect verdict_on(tab, "Vous avez vu mon fils Anton ?")
+    == "Spoiler The audience doesn't know the names Anton and mon fils yet."
+}

@@ -175,10 +175,10 @@ view DraftRow(episode: EpisodeId, draft: Draft, on.choose: Pair?) {
     if line_for(episode, draft) is some(line) {
       <Finding line={line}/>
     } else {
-      if secret_in(episode, draft) is some(secret) {
+      if secret_in(episode, draft) is not none {
         <small class="finding">
           <VerdictMark verdict={:spoiler}/>
-          " {checking.secret_remark(secret, register.language.id, draft.cue.text)}"
+          " {checking.secret_remark(register.series, register.language.id, episode, draft.cue.text)}"
         </small>
       }
       if draft.pair is not none {

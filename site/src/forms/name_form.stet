@@ -1,4 +1,5 @@
-// The form for a name: how each language spells it, and when the audience learns it.
+// The form for a name: how each language spells it, when the audience learns it, and where it's
+// harmless until then.
 import unicode
 import ../parts/choice { Choice }
 import ../parts/options
@@ -8,9 +9,14 @@ import ../rules/words
 import ./editor { Editor }
 
 fn tidy(draft: Name) -> Name {
-  var name = Name { ..draft, text: unicode.trim(draft.text), spellings: Map() }
+  var name = Name { ..draft, text: unicode.trim(draft.text), spellings: Map(), harmless: Map() }
   for language, spelling in draft.spellings {
     if not unicode.trim(spelling).is_empty() { name.spellings[language] = unicode.trim(spelling) }
+  }
+
+  for language, typed in draft.harmless {
+    phrases: List<Text> = typed.map(it => copy unicode.trim(it)).filter(it => not it.is_empty())
+    if not phrases.is_empty() { name.harmless[language] = phrases }
   }
 
   name
@@ -50,6 +56,22 @@ pub view NameForm(name: Name, on.close) {
             value={@draft.spellings.get(language.id) else ""}
             on.input={@draft.spellings[language.id] = value}
           />
+        </label>
+      }
+    </fieldset>
+    <fieldset>
+      <legend>"Harmless phrases"</legend>
+      <small>
+        "While the name is a secret, it's no spoiler in a subtitle where it stands within one of these. Put each on a line of its own."
+      </small>
+      for language in register.series.languages {
+        <label>
+          "Harmless in {language.name}"
+          <textarea
+            rows="2"
+            value={@draft.harmless_in(language.id).join("\n")}
+            on.input={@draft.harmless[language.id] = value.split('\n').list().map(it => copy it)}
+          ></textarea>
         </label>
       }
     </fieldset>

@@ -3,7 +3,7 @@ import ./address { Exchange, advice, is_mystery, is_revealed }
 import ./identity
 import ./precedence { is_out }
 import ./series { Address, EpisodeId, Language, LanguageId, Line, Name, Series, Term, Wording }
-import ./spotting
+import ./spotting { Place }
 import ./words
 
 pub table Verdict | label: Str   | is_problem: Bool {
@@ -31,7 +31,23 @@ pub fn exchange_of(series: Series, line: Line) -> Exchange? {
 pub fn spotted(series: Series, language: Language, line: Line) -> Address {
   names = identity.names_heard_by(series, line.listener)
   known_first = names.sorted_by(name => not is_revealed(series, name, line.episode))
-  spotting.address_in(line.text, language, known_first)
+  address_in(series, language, line.episode, line.text, known_first)
+}
+
+// What a text seems to use, of these names. A secret isn't one of them where it doesn't count.
+pub fn address_in(
+  series: Series,
+  language: Language,
+  episode: EpisodeId,
+  text: Str,
+  names: [Name],
+) -> Address {
+  counted = names.filter(name => {
+    is_revealed(series, name, episode)
+      or counts_in(series, name, language.id, episode, text, name.spelled_in(language.id))
+  })
+
+  spotting.address_in(text, language, counted)
 }
 
 // What the guide says for a subtitle. One that has no name in it can't get the name wrong, so the
@@ -104,10 +120,12 @@ pub fn used_wording(series: Series, line: Line) -> Wording {
 
 // A secret that the subtitle gives away, whether it's said to its owner or only about them.
 pub fn spoiled_name(series: Series, line: Line) -> read Name? {
-  series.names.first_where(name => {
-    if is_revealed(series, name, line.episode) { return unmasks(series, name, line) }
-    line.used.name == name.id or is_let_slip(series, name, line.language, line.episode, line.text)
-  })
+  series.names.first_where(name => is_spoiled(series, name, line))
+}
+
+fn is_spoiled(series: Series, name: Name, line: Line) -> Bool {
+  if is_revealed(series, name, line.episode) { return unmasks(series, name, line) }
+  line.used.name == name.id or is_let_slip(series, name, line.language, line.episode, line.text)
 }
 
 // A secret that these words give away, whoever says them and to whom.
@@ -120,8 +138,8 @@ pub fn name_let_slip(
   // Any secret name that's found counts, whether it's translated or left as it's heard.
   claim (result is not none) == series.names.any(secret => {
     not is_out(series, secret.revealed, episode)
-      and (has_unknown(series, language, episode, text, secret.spelled_in(language))
-        or has_unknown(series, language, episode, text, secret.text))
+      and (has_unknown(series, secret, language, episode, text, secret.spelled_in(language))
+        or has_unknown(series, secret, language, episode, text, secret.text))
   })
 
   series.names.first_where(name => {
@@ -145,20 +163,58 @@ fn is_let_slip(
   text: Str,
 ) -> Bool {
   spelling = secret.spelled_in(language)
-  is_telling(series, language, episode, text, spelling)
-    or (secret.text != spelling and is_telling(series, language, episode, text, secret.text))
+  is_telling(series, secret, language, episode, text, spelling)
+    or (secret.text != spelling
+      and is_telling(series, secret, language, episode, text, secret.text))
 }
 
 // A word that's also a name that the audience knows gives nothing away.
 fn is_telling(
   series: Series,
+  secret: Name,
   language: LanguageId,
   episode: EpisodeId,
   text: Str,
   spelling: Str,
 ) -> Bool {
-  spotting.mentions(text, spelling) and not series.names.any(other => {
+  claim result == has_unknown(series, secret, language, episode, text, spelling)
+
+  counts_in(series, secret, language, episode, text, spelling) and not series.names.any(other => {
     other.spelled_in(language) == spelling and is_revealed(series, other, episode)
+  })
+}
+
+// Whether the text has this spelling of a secret in a place where nothing excuses it.
+fn counts_in(
+  series: Series,
+  secret: Name,
+  language: LanguageId,
+  episode: EpisodeId,
+  text: Str,
+  spelling: Str,
+) -> Bool {
+  spotting.places(text, spelling).any(place => {
+    not is_excused(series, secret, language, episode, text, place)
+  })
+}
+
+fn is_excused(
+  series: Series,
+  secret: Name,
+  language: LanguageId,
+  episode: EpisodeId,
+  text: Str,
+  place: Place,
+) -> Bool {
+  claim result == is_sheltered(series, secret, language, episode, text, place)
+
+  is_harmless = secret.harmless_in(language)
+    .any(phrase => { spotting.places(text, phrase).any(it => it.holds(place)) })
+
+  is_harmless or series.names.any(known => {
+    is_revealed(series, known, episode)
+      and spotting.places(text, known.spelled_in(language))
+        .any(it => it.holds(place) and it != place)
   })
 }
 
@@ -185,21 +241,62 @@ spec fn gives_away(series: Series, line: Line, name: Name) -> Bool {
   }
 
   line.used.name == name.id
-    or has_unknown(series, line.language, line.episode, line.text, name.spelled_in(line.language))
-    or has_unknown(series, line.language, line.episode, line.text, name.text)
+    or has_unknown(
+      series,
+      name,
+      line.language,
+      line.episode,
+      line.text,
+      name.spelled_in(line.language),
+    )
+    or has_unknown(series, name, line.language, line.episode, line.text, name.text)
 }
 
-// The text has this spelling, and the audience knows no name that its language spells that way.
+// The place is within one of the secret's harmless phrases for this language, or within a longer
+// name that the audience knows, as this language spells it.
+spec fn is_sheltered(
+  series: Series,
+  secret: Name,
+  language: LanguageId,
+  episode: EpisodeId,
+  text: Str,
+  place: Place,
+) -> Bool {
+  opaque
+
+  (secret.harmless.get(language) is some(phrases) and any phrase in phrases {
+    any outer in spotting.places(text, phrase) { is_within(place, outer) }
+  })
+    or any known in series.names {
+      is_out(series, known.revealed, episode)
+        and any outer in spotting.places(text, known.spelled_in(language)) {
+          is_within(place, outer) and outer.end - outer.start > place.end - place.start
+        }
+    }
+}
+
+spec fn is_within(inner: Place, outer: Place) -> Bool {
+  inner.start >= outer.start and inner.end <= outer.end
+}
+
+// The text has this spelling somewhere unsheltered, and the audience knows no name that its
+// language spells that way.
 spec fn has_unknown(
   series: Series,
+  secret: Name,
   language: LanguageId,
   episode: EpisodeId,
   text: Str,
   spelling: Str,
 ) -> Bool {
-  spotting.mentions(text, spelling) and every name in series.names {
-    name.spelled_in(language) != spelling or not is_out(series, name.revealed, episode)
-  }
+  opaque
+
+  (any place in spotting.places(text, spelling) {
+    not is_sheltered(series, secret, language, episode, text, place)
+  })
+    and every name in series.names {
+      name.spelled_in(language) != spelling or not is_out(series, name.revealed, episode)
+    }
 }
 
 pub fn verdict(series: Series, line: Line) -> Verdict {
@@ -262,14 +359,7 @@ pub fn verdict(series: Series, line: Line) -> Verdict {
 pub fn remark(series: Series, line: Line) -> Text {
   wanted = words.address(series, line.language, expected(series, line))
   match verdict(series, line) {
-    :spoiler => {
-      name = spoiled_name(series, line) else panic("a spoiler has a name")
-      if is_revealed(series, name, line.episode) {
-        return "The audience doesn't know who {words.person(series, line.listener)} is yet."
-      }
-
-      secret_remark(name, line.language, line.text)
-    }
+    :spoiler => spoiler_remark(series, line)
     :wrong_form | :wrong_name | :deliberate => "The guide says {wanted}."
     :no_scene => "No scene has started by this point of the episode."
     :no_rule => "The guide has nothing to say about the {unguided_part(series, line)}."
@@ -277,11 +367,44 @@ pub fn remark(series: Series, line: Line) -> Text {
   }
 }
 
-// It spells the name as the text does.
-pub fn secret_remark(secret: Name, language: LanguageId, text: Str) -> Text {
-  own = secret.spelled_in(language)
-  is_as_heard = not spotting.mentions(text, own) and spotting.mentions(text, secret.text)
-  "The audience doesn't know the name {if is_as_heard { secret.text } else { own }} yet."
+fn spoiler_remark(series: Series, line: Line) -> Text {
+  spoiled = series.names.filter(name => is_spoiled(series, name, line))
+  secrets = spoiled.filter(name => not is_revealed(series, name, line.episode))
+  var unknown = List<Text>()
+  if not secrets.is_empty() {
+    unknown.push(the_names(series, secrets, line.language, line.episode, line.text))
+  }
+
+  if spoiled != secrets { unknown.push("who {words.person(series, line.listener)} is") }
+  "The audience doesn't know {unknown.join(" or ")} yet."
+}
+
+// The same sentence, for words that give a secret away before anyone has said who speaks them.
+pub fn secret_remark(series: Series, language: LanguageId, episode: EpisodeId, text: Str) -> Text {
+  secrets = series.names.filter(name => {
+    not is_revealed(series, name, episode) and is_let_slip(series, name, language, episode, text)
+  })
+
+  "The audience doesn't know {the_names(series, secrets, language, episode, text)} yet."
+}
+
+// As in "the names Anton and mon fils". It spells each as the text does.
+fn the_names(
+  series: Series,
+  secrets: [Name],
+  language: LanguageId,
+  episode: EpisodeId,
+  text: Str,
+) -> Text {
+  var spellings = List<Text>()
+  for secret in secrets {
+    own = secret.spelled_in(language)
+    is_as_heard = not is_telling(series, secret, language, episode, text, own)
+      and is_telling(series, secret, language, episode, text, secret.text)
+    spellings.push_unique(if is_as_heard { secret.text } else { own })
+  }
+
+  "the {if spellings.size == 1 { "name" } else { "names" }} {words.listed(spellings)}"
 }
 
 fn unguided_part(series: Series, line: Line) -> Str {

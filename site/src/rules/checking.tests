@@ -1,6 +1,6 @@
 import random { Rng }
 import ./helpers {
-  add_rule, ann, bob, bobby, brother, cat, episode_two, french, line_at, prince, since,
+  add_rule, ann, bob, bobby, brother, cat, episode_two, french, german, line_at, prince, since,
   small_series, tu, vous,
 }
 import ./series { NameId, Reveal }
@@ -80,7 +80,8 @@ fn runs_of(text: Str, phrase: Str) -> List<(Int, Int)> {
 
 fn model_counts(series: Series, secret: Name, text: Str, spelling: Str) -> Bool {
   known = series.names.filter(it => it.revealed == :known).map(it => it.spelled_in(french))
-  covers = known.filter(it => it.size > spelling.size).flat_map(it => runs_of(text, it))
+  phrases = known.filter(it => it.size > spelling.size) + (secret.harmless.get(french) else [])
+  covers = phrases.flat_map(it => runs_of(text, it))
   runs_of(text, spelling).any(run => covers.all(it => it.0 > run.0 or it.1 < run.1))
 }
 
@@ -103,6 +104,12 @@ fn overlapping_names(edit rng: Rng) -> List<Name> {
     }
 
     if rng.chance(0.5) { name.spellings[french] = some_words(edit rng, most) }
+    for language in [french, german] {
+      for _ in 0..rng.below(3) {
+        name.harmless.get_or_insert(language, []).push(some_words(edit rng, 3))
+      }
+    }
+
     names.push(name)
   }
 

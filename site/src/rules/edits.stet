@@ -232,7 +232,10 @@ fn remove_language(edit series: Series, id: LanguageId) {
   series.languages.retain(language => language.id != id)
   series.rules.retain(rule => rule.language != id)
   series.lines.retain(line => line.language != id)
-  for edit name in series.names { name.spellings.retain((language, _) => language != id) }
+  for edit name in series.names {
+    name.spellings.retain((language, _) => language != id)
+    name.harmless.retain((language, _) => language != id)
+  }
 }
 
 // A character's disguises go with them.

@@ -188,3 +188,29 @@ test "after any respelling, the new words agree and the old ones don't" {
     }
   }
 }
+
+test "a harmless phrase is refused if it's only the name as its language spells it" {
+  var series = small_series()
+  series.names[1].spellings[french] = "le Prince Émile"
+  for (phrase, is_refused) in [
+    ("le Prince Émile", true),
+    ("le prince émile", true),
+    ("LE PRINCE EMILE", true),
+    ("le\u{a0}Prince  É\u{ad}mile", true),
+    ("Prince", false),
+    ("le Prince Émile Zola", false),
+  ] {
+    var name = copy series.names[1]
+    name.harmless[french] = [phrase]
+    if is_refused {
+      expect applied(series, :put_name(name)) fails Fault.harmless_name
+    } else {
+      expect applied(series, :put_name(name)).names[1] == name
+    }
+  }
+
+  // Nor can a respelling make it so.
+  series.names[1].harmless[french] = ["Prince"]
+  untranslated = Name { ..series.names[1], spellings: Map() }
+  expect applied(series, :put_name(untranslated)) fails Fault.harmless_name
+}

@@ -98,10 +98,16 @@ pub spec fn has_names(before: Series, change: Edit, after: Series) -> Bool {
     )
     :remove_language(id) => after.names.size == before.names.size
       and every at, name in after.names {
-        identical(name, Name { ..before.names[at], spellings: name.spellings })
+        identical(name, Name {
+          ..before.names[at],
+          spellings: name.spellings,
+          harmless: name.harmless,
+        })
           and every language: LanguageId {
             name.spellings.get(language)
-              == if language == id { none } else { before.names[at].spellings.get(language) }
+                == if language == id { none } else { before.names[at].spellings.get(language) }
+              and name.harmless.get(language)
+                == if language == id { none } else { before.names[at].harmless.get(language) }
           }
       }
     else => identical(after.names, before.names)

@@ -60,7 +60,10 @@ fn model_edited(before: Series, change: Edit) -> Series? {
       series.languages.retain(it => it.id != id)
       series.rules.retain(it => it.language != id)
       series.lines.retain(it => it.language != id)
-      for edit name in series.names { _ = name.spellings.swap_remove(id) }
+      for edit name in series.names {
+        _ = name.spellings.swap_remove(id)
+        _ = name.harmless.swap_remove(id)
+      }
     }
     :remove_person(id) => without_person(edit series, id)
     :remove_group(id) => {
@@ -120,6 +123,10 @@ fn is_acceptable(series: Series) -> Bool {
       parties.has(name.owner)
         and reveals.has(name.revealed)
         and name.spellings.all((id, _) => series.languages.any(it => it.id == id))
+        and name.harmless.all((id, phrases) => {
+          spelling = name.spellings.get(id) else name.text
+          series.languages.any(it => it.id == id) and not phrases.has(spelling.upper_ascii())
+        })
     }),
     series.scenes.all(scene => {
       reveals.has(:episode(scene.episode)) and scene.cast.all(id => parties.has(:person(id)))

@@ -137,3 +137,12 @@ test "nor may a reason link a disguise to another that the same character wears"
     expect guide_text.text(series, guide(series, french, episode_one)).contains(why) == is_shown
   }
 }
+
+test "a guide ignores harmless phrases" {
+  var series = small_series()
+  series.names[1].harmless[french] = ["Prince Street"]
+  series.scenes[1].title = "Prince Street"
+  add_rule(edit series, :person(ann), :person(bob), since(1), form: vous)
+  series.rules[0].why = "They meet in Prince Street."
+  expect not guide_text.text(series, guide(series, french, episode_one)).contains("Prince")
+}

@@ -3,7 +3,6 @@ import ./checking
 import ./cues { Cue }
 import ./identity
 import ./series { Address, EpisodeId, Language, Line, LineId, PersonId, Series }
-import ./spotting
 
 spec fn is_logged(series: Series, language: Language, episode: EpisodeId, cue: Cue) -> Bool {
   any line in series.lines {
@@ -41,7 +40,7 @@ pub fn worth_logging(
   found.filter(cue => {
     is_new = logged.all(line => not is_same(line, cue))
     is_new
-      and (spotting.address_in(cue.text, language, series.names) != Address {}
+      and (checking.address_in(series, language, episode, cue.text, series.names) != Address {}
         or checking.name_let_slip(series, language.id, episode, cue.text) is not none)
   })
 }

@@ -124,6 +124,8 @@ fn name(edit rng: Rng, series: Series) -> Name {
   spelling = word(edit rng, "Nom", id)
   language = a_language(edit rng, series)
   if rng.chance(0.5) { drawn.spellings[language] = spelling }
+  phrase = if rng.chance(0.5) { "Saint {spelling}" } else { drawn.text.upper_ascii() }
+  if rng.chance(0.3) { drawn.harmless[a_language(edit rng, series)] = [phrase] }
   drawn
 }
 

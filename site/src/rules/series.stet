@@ -51,13 +51,15 @@ pub type Party = person(PersonId) | group(GroupId) | anyone
 pub type Reveal = known | episode(EpisodeId) | not_yet
 
 // Something to call a person, or a title for a whole group. A language uses `text` unless it has a
-// spelling of its own.
+// spelling of its own. While it's a secret, it doesn't count in a subtitle where it stands within
+// one of that language's `harmless` phrases.
 pub data Name {
   key id: NameId,
   owner: Party,
   text: Text,
   revealed: Reveal = :known,
   spellings: Map<LanguageId, Text> = Map(),
+  harmless: Map<LanguageId, List<Text>> = Map(),
 }
 
 pub data Episode { key id: EpisodeId, title: Text }
@@ -164,6 +166,10 @@ pub fn Series.has_party(self, party: Party) -> Bool {
 }
 
 pub fn Name.spelled_in(self, language: LanguageId) -> Text { @spellings.get(language) else @text }
+
+pub fn Name.harmless_in(self, language: LanguageId) -> List<Text> {
+  @harmless.get(language) else []
+}
 
 // An episode's place in the order of airing, from 0.
 pub fn Series.episode_place(self, id: EpisodeId) -> Int? {

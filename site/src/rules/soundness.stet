@@ -1,6 +1,7 @@
 // What has to hold of a series for it to be saved. Every edit and every opened file is checked.
 import unicode
 import ./series { Group, Language, Line, Name, NameId, Person, Reveal, Rule, Scene, Series, Since }
+import ./spotting
 import ./wholeness
 
 // Each message has to make sense for a form, for a removal and for a file.
@@ -20,6 +21,7 @@ pub table Fault       | message: Str {
   says_nothing        | "Choose a form, a name or both."
   talks_to_self       | "The speaker and the listener are the same."
   name_of_another     | "A turning point would use someone else's name."
+  harmless_name       | "A harmless phrase can't be just the name, as its language spells it."
   lost_person         | "It refers to a character or a group that isn't in the series."
   lost_language       | "It refers to a language that isn't in the series."
   lost_form           | "A turning point or a subtitle would be left without its form."
@@ -141,7 +143,11 @@ fn check_name(series: Series, name: Name) {
   )
   ensure(series.has_party(name.owner), :lost_person)
   ensure(name.spellings.all((id, _) => series.language(id) is not none), :lost_language)
+  ensure(name.harmless.all((id, _) => series.language(id) is not none), :lost_language)
   ensure(has_episode(series, name.revealed), :secret_lost_episode)
+  for language, phrases in name.harmless {
+    ensure(phrases.all(it => not spotting.are_alike(it, name.spelled_in(language))), :harmless_name)
+  }
 }
 
 fn check_scene(series: Series, scene: Scene) {

@@ -30,6 +30,27 @@ pub fn mentions_in_any_case(text: Str, phrase: Str) -> Bool {
   has_phrase(tidy(text), tidy(phrase))
 }
 
+// Whether two phrases are the same words, so that one of them is found as the whole of the other.
+pub fn are_alike(one: Str, other: Str) -> Bool {
+  (ours, theirs) = (tidy(one), tidy(other))
+  ours.size == theirs.size and (has_phrase(ours, theirs) or has_phrase(theirs, ours))
+}
+
+// A run of the letters that a reader sees in a text, from `start` up to `end`.
+pub data Place { start: Int, end: Int }
+
+pub fn Place.holds(self, other: Place) -> Bool { @start <= other.start and other.end <= @end }
+
+// Each place where `mentions` finds the phrase.
+pub fn places(text: Str, phrase: Str) -> List<Place> {
+  claim never panics
+  claim terminates
+  claim result.is_empty() == not mentions(text, phrase)
+
+  part = tidy(phrase)
+  places_of(tidy(text), part, part.any(unicode.is_upper))
+}
+
 // The letters that a reader sees, with one space between words. In capitals, ß is SS.
 fn tidy(text: Str) -> List<Char> {
   var letters = List<Char>()
@@ -73,18 +94,48 @@ fn has_phrase(text: [Char], phrase: [Char], needs_a_capital: Bool = false) -> Bo
 
   if phrase.is_empty() { return false }
   for start in 0..=text.size - phrase.size {
-    end = start + phrase.size
-    if not is_spelled_at(text, phrase, start) { continue }
-    if joins(text[..start], phrase) or joins(phrase, text[end..]) { continue }
-    if needs_a_capital and not text[start..end].any(unicode.is_upper) { continue }
-    prove stands_at(text, phrase, start, needs_a_capital)
-    return true
+    if is_at(text, phrase, start, needs_a_capital) { return true }
   }
 
   false
 }
 
+fn places_of(text: [Char], phrase: [Char], needs_a_capital: Bool) -> List<Place> {
+  claim every start in 0..=text.size - phrase.size {
+    result.has(Place { start, end: start + phrase.size })
+      == (not phrase.is_empty() and stands_at(text, phrase, start, needs_a_capital))
+  }
+
+  claim every place in result {
+    0 <= place.start < place.end <= text.size and place.end == place.start + phrase.size
+  }
+
+  var found = List<Place>()
+  if phrase.is_empty() { return found }
+  for start in 0..=text.size - phrase.size {
+    if is_at(text, phrase, start, needs_a_capital) {
+      found.push(Place { start, end: start + phrase.size })
+    }
+  }
+
+  found
+}
+
+fn is_at(text: [Char], phrase: [Char], start: Int, needs_a_capital: Bool) -> Bool {
+  proved require 0 <= start <= text.size - phrase.size
+  claim result == stands_at(text, phrase, start, needs_a_capital)
+
+  end = start + phrase.size
+  is_spelled_at(text, phrase, start)
+    and not joins(text[..start], phrase)
+    and not joins(phrase, text[end..])
+    and (not needs_a_capital or text[start..end].any(unicode.is_upper))
+}
+
 fn is_spelled_at(text: [Char], phrase: [Char], start: Int) -> Bool {
+  proved require 0 <= start <= text.size - phrase.size
+  claim result == every at, letter in phrase { is_same_letter(text[start + at], letter) }
+
   for at, letter in phrase {
     if not is_same_letter(text[start + at], letter) { return false }
   }

@@ -47,7 +47,8 @@ pub spec fn is_whole_group(series: Series, group: Group) -> Bool {
 pub spec fn is_whole_name(series: Series, name: Name) -> Bool {
   has_party(series, name.owner)
     and has_reveal(series, name.revealed)
-    and every id, _ in name.spellings { series.languages.any(it => it.id == id) }
+    and (every id, _ in name.spellings { series.languages.any(it => it.id == id) })
+    and every id, _ in name.harmless { series.languages.any(it => it.id == id) }
 }
 
 pub spec fn is_whole_scene(series: Series, scene: Scene) -> Bool {

@@ -98,9 +98,14 @@ pub fn losses(before: Series, after: Series) -> Text? {
     (before.rules.size - after.rules.size, "turning point"),
     (before.lines.size - after.lines.size, "subtitle"),
   ]
-  var parts = counts
+  parts = counts
     .filter(((count, _)) => count > 0)
     .map(((count, noun)) => count.with_noun(noun, "{noun}s"))
-  last = try parts.pop()
-  if parts.is_empty() { last } else { "{parts.join(", ")} and {last}" }
+  if parts.is_empty() { none } else { listed(parts) }
+}
+
+// As in "tu, vous and Sie".
+pub fn listed(parts: [Text]) -> Text {
+  if parts.size < 2 { return parts.join("") }
+  "{parts[..parts.size - 1].join(", ")} and {parts[parts.size - 1]}"
 }

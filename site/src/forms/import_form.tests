@@ -186,3 +186,24 @@ test "the speakers that someone has given aren't lost by a slip of the hand" {
   choose_file(tab, episode_three)
   expect tab.texts(css(".finding")) == findings
 }
+
+test "a subtitle with two forms is listed, and is to fix until its form is picked" {
+  tab = open_tab("/?show=subtitles")
+  tab.click("Check a file")
+  tab.type("Episode of the file", "Episode 2: Room Nineteen")
+  choose_file(tab, "34:00 --> 34:02\nVous avez froid ? Prends ma veste, tu trembles.\n")
+  expect tab.texts(css(".drafts time")) == ["34:00"]
+  tab.type("Who speaks at 34:00", "Felix → Nora")
+  tab.click("Save")
+  expect tab.texts(css("tbody tr:nth-child(8) td"))[3..5] == [
+    "none picked",
+    "Two forms It has signs of tu and vous. Pick its form, or mark it as on purpose.",
+  ]
+  expect tab.texts(css(".stats dd")) == ["16", "12", "4", "0"]
+  for (form, finding) in [("vous", "Wrong form The guide says tu."), ("tu", "Agrees")] {
+    tab.click("Edit E2 34:00")
+    tab.type("Form used", form)
+    tab.click("Save")
+    expect tab.texts(css("tbody tr:nth-child(8) td"))[3..5] == [form, finding]
+  }
+}

@@ -131,3 +131,30 @@ test "a name that a language spells as it does the guide's isn't a wrong name" {
   tab.type("Text in French", "Tu viens, Clara ?")
   expect tab.texts(live_verdict) == ["Agrees That's what the guide says."]
 }
+
+test "a subtitle that's typed with two forms doesn't agree, though a wrong name comes first" {
+  tab = open_tab("/?show=subtitles")
+  tab.click("Log a subtitle")
+  tab.type("Episode", "Episode 2: Room Nineteen")
+  tab.type("Time", "34:00")
+  tab.type("Speaker", "Felix")
+  tab.type("Listener", "Nora")
+  two_forms = "Two forms It has signs of tu and vous. Pick its form, or mark it as on purpose."
+  for (name, finding) in [
+    (", Nora", two_forms),
+    (", Mademoiselle Keller", "Wrong name The guide says Nora."),
+    ("", two_forms),
+  ] {
+    tab.type("Text in French", "Vous avez froid{name} ? Prends ma veste, tu trembles.")
+    expect tab.texts(live_verdict) == [finding]
+  }
+
+  tab.click("It breaks the pattern on purpose")
+  for name in [", Nora", ""] {
+    tab.type("Text in French", "Vous avez froid{name} ? Prends ma veste, tu trembles.")
+    expect tab.texts(live_verdict) == ["On purpose It has signs of tu and vous."]
+  }
+
+  tab.click("Save")
+  expect tab.texts(figures) == ["16", "12", "3", "0"]
+}

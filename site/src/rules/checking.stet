@@ -299,6 +299,13 @@ spec fn has_unknown(
     }
 }
 
+// The text has signs of two of its language's forms, and nobody has picked one.
+pub spec fn is_undecided(series: Series, line: Line) -> Bool {
+  line.used.form is none
+    and series.language(line.language) is some(language)
+    and spotting.has_two_forms(line.text, language)
+}
+
 pub fn verdict(series: Series, line: Line) -> Verdict {
   claim never panics
   claim terminates
@@ -318,6 +325,9 @@ pub fn verdict(series: Series, line: Line) -> Verdict {
     not is_left_behind(line.text, was.form, now.form)
       and (was.name?.id != line.used.name or not is_left_behind(line.text, was.name, now.name))
   }
+
+  // Nor does it pass with two forms, until someone picks one.
+  claim result != :agrees or not is_undecided(series, line)
 
   // Nothing excuses the use of a name before its episode.
   claim every name in series.names {

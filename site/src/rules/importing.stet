@@ -3,6 +3,7 @@ import ./checking
 import ./cues { Cue }
 import ./identity
 import ./series { Address, EpisodeId, Language, Line, LineId, PersonId, Series }
+import ./spotting
 
 spec fn is_logged(series: Series, language: Language, episode: EpisodeId, cue: Cue) -> Bool {
   any line in series.lines {
@@ -32,6 +33,13 @@ pub fn worth_logging(
   // A spoiler is never passed over. If it isn't here, it's in `logged_spoilers`.
   claim every cue in found {
     if gives_secret_away(series, language, episode, cue) {
+      result.has(cue) != is_logged(series, language, episode, cue)
+    }
+  }
+
+  // Nor is a new cue with two forms.
+  claim every cue in found {
+    if spotting.has_two_forms(cue.text, language) {
       result.has(cue) != is_logged(series, language, episode, cue)
     }
   }

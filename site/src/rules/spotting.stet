@@ -172,10 +172,16 @@ fn is_spaced_letter(c: Char) -> Bool {
     and unicode.script(c) is not :thai | :lao | :khmer | :myanmar
 }
 
+pub spec fn has_two_forms(text: Str, language: Language) -> Bool {
+  language.forms.count(form => has_form(text, form)) >= 2
+}
+
 // What a subtitle seems to use, for its translator to confirm. It has no form if there are signs of
 // two, and it has the longest name that fits, so that "Miss Clara" isn't taken for "Clara". Of
 // those that are as long, it has the first.
 pub fn address_in(text: Str, language: Language, names: [Name]) -> Address {
+  claim not has_two_forms(text, language) or result.form is none
+
   forms = language.forms.filter(form => has_form(text, form))
   found = names.filter(name => mentions(text, name.spelled_in(language.id)))
   Address {

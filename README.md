@@ -43,9 +43,10 @@ The series is saved in the browser, which has room for about 5 MB. A team passes
 8. **A slip can be marked as on purpose, but a spoiler can't.** A name's form lists its harmless phrases for each language, which are matched as names are. In a subtitle, a secret name doesn't count, and isn't taken as the name used, where it stands within one of those, or within a longer name that the audience knows, as that language spells it. Elsewhere it counts, and a subtitle that's logged as using it is still a Spoiler. A Spoiler's sentence names every secret in it. A phrase that's only the language's own spelling of the name, in whatever capitals, is refused, and so is a respelling that would make it so. Guides ignore these phrases.
 9. **A guide doesn't say who is under a disguise** before the episode that tells the audience. It leaves out a reason that's about both the disguise and its wearer, as themselves or in another disguise. A reason is about the two people of its entry, and whoever it names. To name someone is to have their working name, or any spelling of one of their own names, with or without capitals. It doesn't say that anyone knows who the disguise is, or that its wearer's name is held back. Under an entry for the disguise, it says that two rules disagree without saying whose they are. Nor does it announce a new name for one of the two that names the other. Look up and Timeline are the editor's, and hide nothing.
 10. **A title or a working name doesn't give a secret away unnoticed.** A guide leaves out a reason that has a secret name, in any spelling, with or without capitals. It holds back a title just when it would leave out a reason with those words, counting it as about everyone in the scene. The heading is then "Scene 2", by its place in the episode. Working names, a group's included, and the titles of the series and the episode stay as typed. If one that a guide shows has a secret name, or links a disguise to its wearer too soon, a warning above the sheet quotes it. That warning isn't printed or downloaded.
-11. **Nothing is left dangling.** A character, a group or a language takes what belongs to it when it's removed, after a question if that includes a disguise, a name, a turning point or a subtitle. A scene, an episode, a name or a form that something depends on can't be removed, and nor can a group or a character while one of their names is used for someone else.
+11. **A subtitle with signs of two forms doesn't agree until someone picks one.** It's Two forms, which counts as To fix, unless it's marked as on purpose. A Spoiler, No scene or a Wrong name comes first. A file lists it, and it can be logged without a name. If its language then drops a sign, so that it's left with no name and no two forms, it's No rule.
+12. **Nothing is left dangling.** A character, a group or a language takes what belongs to it when it's removed, after a question if that includes a disguise, a name, a turning point or a subtitle. A scene, an episode, a name or a form that something depends on can't be removed, and nor can a group or a character while one of their names is used for someone else.
 
-The brief left the details of 3 and all of 11 open, so those are this page's own choices.
+The brief left the details of 3 and all of 12 open, so those are this page's own choices.
 
 A reason that tells a secret in other words, such as "He is really the Countess's daughter", isn't caught. Guides also show a disguise's own revealed names as they were typed, so keep secrets out of those.
 
@@ -75,9 +76,10 @@ These hold for every series that the page can have open, and each heading names 
 
 **Verdicts** (checking.stet and importing.stet)
 
-- A subtitle is judged by the scene of its episode that started last, at or before its timecode. It agrees just when it's in a scene, spoils nothing, and uses what the guide says, in the guide's words. A name that's spelled as the guide's is counts as that name. It never agrees if its text was found to have the wording that it was logged with and to lack the guide's.
+- A subtitle is judged by the scene of its episode that started last, at or before its timecode. It agrees just when it's in a scene, spoils nothing, has a form or a name, isn't left with two forms, and uses what the guide says, in the guide's words. A name that's spelled as the guide's is counts as that name. It never agrees if its text was found to have the wording that it was logged with and to lack the guide's.
 - It's a Spoiler, on purpose or not, just when it's logged with a name that hasn't been revealed, when it's logged as calling a disguise by its wearer's name too soon, or when a secret name is found in its words, translated or in the original, outside its harmless phrases and the longer names that are known, and its language spells no known name that way. Otherwise it's a Wrong form or a Wrong name just when it differs from an answer that the guide has, and isn't marked as on purpose.
-- Of the subtitles that are read from a file, the check never passes over one in which a secret name is found, whether or not it's logged. That all are read, and that the page then shows and counts it, is only tested.
+- It's Two forms just when signs of two are found in it, no form is picked, it isn't marked as on purpose, and it isn't a Spoiler, No scene or a Wrong name. The search never picks one of two forms by itself.
+- Of the subtitles that are read from a file, the check never passes over one in which a secret name counts, whether or not it's logged, nor a new one with two forms. That all are read, and that the page then shows and counts it, is only tested.
 
 **Guides** (guide.stet, guide_promises.stet, secrecy.stet and giveaways.stet)
 

@@ -51,8 +51,9 @@ pub view LineForm(line: Line, on.close) {
   live at = timecode.read(@typed_time)
   live tidied = Line { ..@draft, text: unicode.trim(@draft.text), at: @at else line.at }
   live checked = edits.as_saved(register.series, @tidied)
-  live is_complete =
-    @at is not none and @tidied.used != Address {} and @tidied.speaker != @tidied.listener
+  live is_complete = @at is not none
+    and checking.can_be_logged(register.series, @tidied)
+    and @tidied.speaker != @tidied.listener
   live verdict = checking.verdict(register.series, @checked)
   live time = register.series.time_on_screen(@tidied.episode, @tidied.at)
 

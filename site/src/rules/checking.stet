@@ -2,7 +2,9 @@
 import ./address { Exchange, advice, is_mystery, is_revealed }
 import ./identity
 import ./precedence { is_out }
-import ./series { Address, EpisodeId, Language, LanguageId, Line, Name, Series, Term, Wording }
+import ./series {
+  Address, EpisodeId, Form, Language, LanguageId, Line, Name, Series, Term, Wording,
+}
 import ./spotting { Place }
 import ./words
 
@@ -10,6 +12,7 @@ pub table Verdict | label: Str   | is_problem: Bool {
   spoiler         | "Spoiler"    | true
   wrong_form      | "Wrong form" | true
   wrong_name      | "Wrong name" | true
+  two_forms       | "Two forms"  | true
   no_scene        | "No scene"   | false
   no_rule         | "No rule"    | false
   deliberate      | "On purpose" | false
@@ -300,10 +303,25 @@ spec fn has_unknown(
 }
 
 // The text has signs of two of its language's forms, and nobody has picked one.
-pub spec fn is_undecided(series: Series, line: Line) -> Bool {
+spec fn is_undecided(series: Series, line: Line) -> Bool {
   line.used.form is none
     and series.language(line.language) is some(language)
     and spotting.has_two_forms(line.text, language)
+}
+
+// The forms that a subtitle has signs of, if none has been picked.
+fn unpicked_forms(series: Series, line: Line) -> List<Form> {
+  claim (result.size >= 2) == is_undecided(series, line)
+
+  if line.used.form is not none { return [] }
+  spotting.forms_in(line.text, series.language(line.language) else return [])
+}
+
+// It takes a form, a name or signs of two forms for there to be anything to check.
+pub fn can_be_logged(series: Series, line: Line) -> Bool {
+  claim result == (line.used != Address {} or is_undecided(series, line))
+
+  line.used != Address {} or unpicked_forms(series, line).size >= 2
 }
 
 pub fn verdict(series: Series, line: Line) -> Verdict {
@@ -315,6 +333,8 @@ pub fn verdict(series: Series, line: Line) -> Verdict {
   claim (result == :agrees)
     == (exchange_of(series, line) is not none
       and spoiled_name(series, line) is none
+      and line.used != Address {}
+      and not is_undecided(series, line)
       and line.used.form == expected(series, line).form
       and used_wording(series, line).form == expected_wording(series, line).form
       and used_wording(series, line).name?.text == expected_wording(series, line).name?.text)
@@ -326,8 +346,14 @@ pub fn verdict(series: Series, line: Line) -> Verdict {
       and (was.name?.id != line.used.name or not is_left_behind(line.text, was.name, now.name))
   }
 
-  // Nor does it pass with two forms, until someone picks one.
+  // Nor does it pass with two forms, until someone picks one. That's to fix unless it's marked as
+  // on purpose, though a spoiler, a missing scene or a wrong name comes first.
   claim result != :agrees or not is_undecided(series, line)
+  claim (result == :two_forms)
+    == (is_undecided(series, line)
+      and not line.is_deliberate
+      and exchange_of(series, line) is not none
+      and result is not :spoiler | :wrong_name)
 
   // Nothing excuses the use of a name before its episode.
   claim every name in series.names {
@@ -358,11 +384,15 @@ pub fn verdict(series: Series, line: Line) -> Verdict {
   if exchange_of(series, line) is none { return :no_scene }
   (used, wanted) = (used_wording(series, line), expected_wording(series, line))
   has_name = used.name?.text == wanted.name?.text
-  if used.form == wanted.form and has_name { return :agrees }
+  is_mixed = unpicked_forms(series, line).size >= 2
+
+  // One that was logged for its two forms is left with nothing, if its language then drops a sign.
+  if line.used == Address {} and not is_mixed { return :no_rule }
+  if used.form == wanted.form and has_name and not is_mixed { return :agrees }
   if line.is_deliberate { return :deliberate }
   if wanted.form is not none and used.form != wanted.form { return :wrong_form }
   if wanted.name is not none and not has_name { return :wrong_name }
-  :no_rule
+  if is_mixed { :two_forms } else { :no_rule }
 }
 
 // The verdict's reason, as a sentence.
@@ -370,11 +400,19 @@ pub fn remark(series: Series, line: Line) -> Text {
   wanted = words.address(series, line.language, expected(series, line))
   match verdict(series, line) {
     :spoiler => spoiler_remark(series, line)
+    :two_forms => "{signs_remark(series, line)} Pick its form, or mark it as on purpose."
+    :deliberate if verdict(series, Line { ..line, is_deliberate: false }) == :two_forms =>
+      signs_remark(series, line)
     :wrong_form | :wrong_name | :deliberate => "The guide says {wanted}."
     :no_scene => "No scene has started by this point of the episode."
+    :no_rule if line.used == Address {} => "It's logged with no form and no name."
     :no_rule => "The guide has nothing to say about the {unguided_part(series, line)}."
     :agrees => "That's what the guide says."
   }
+}
+
+fn signs_remark(series: Series, line: Line) -> Text {
+  "It has signs of {words.listed(unpicked_forms(series, line).map(form => form.word))}."
 }
 
 fn spoiler_remark(series: Series, line: Line) -> Text {

@@ -139,3 +139,17 @@ test "a secret counts, and is named, just where it stands outside what excuses i
       == used.max_by(it => it.spelled_in(french).size)?.id
   }
 }
+
+test "two forms come after a spoiler, a missing scene and a wrong name, and before no rule" {
+  series = with_switch()
+  for (line, wanted) in [
+    (line_at(series, 1, name: prince), Verdict.spoiler),
+    (Line { ..line_at(series, 1), at: 9 }, Verdict.no_scene),
+    (line_at(series, 3, name: brother), Verdict.wrong_name),
+    (line_at(series, 3, name: bobby), Verdict.two_forms),
+    (line_at(series, 1, name: bobby), Verdict.two_forms),
+    (line_at(series, 3, form: tu), Verdict.agrees),
+  ] {
+    expect verdict(series, Line { ..line, text: "Vous et toi." }) == wanted
+  }
+}

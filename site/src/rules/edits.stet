@@ -73,6 +73,12 @@ pub fn applied(series: Series, change: Edit) -> Series fails Fault {
   apply(edit after, change)
   if change is not :replace_all(_) { keep_wording(series, edit after) }
   soundness.check(after)
+
+  // This isn't asked of the subtitles that are there already, so that a language can drop a sign.
+  if change is :put_lines(lines) and not lines.all(line => checking.can_be_logged(after, line)) {
+    fail Fault.says_nothing
+  }
+
   after
 }
 

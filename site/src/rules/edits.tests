@@ -214,3 +214,15 @@ test "a harmless phrase is refused if it's only the name as its language spells 
   untranslated = Name { ..series.names[1], spellings: Map() }
   expect applied(series, :put_name(untranslated)) fails Fault.harmless_name
 }
+
+test "a subtitle that was logged for its two forms doesn't stop its language from dropping a sign" {
+  line = Line { ..line_at(small_series(), 2), text: "Vous et toi." }
+  var series = applied(logged_series(), :put_lines([line]))
+  expect checking.verdict(series, line) == :two_forms
+  var language = series.languages[0]
+  language.forms[0].signs = []
+  series = applied(series, :put_language(language))
+  expect checking.verdict(series, line) == :no_rule
+  expect checking.remark(series, line) == "It's logged with no form and no name."
+  expect applied(series, :put_lines([line])) fails Fault.says_nothing
+}

@@ -28,7 +28,7 @@ fn without_person(edit series: Series, id: PersonId) {
   for edit scene in series.scenes { scene.cast.retain(it => it != id) }
 }
 
-// It's none if the edit puts something next to an entry that isn't there.
+// It's none if the edit puts something next to an entry that isn't there, or logs nothing.
 fn model_edited(before: Series, change: Edit) -> Series? {
   var series = copy before
   match change {
@@ -39,6 +39,7 @@ fn model_edited(before: Series, change: Edit) -> Series? {
     :put_name(new) => series.names = replaced(series.names, new, it => it.id == new.id)
     :put_rule(new) => series.rules = replaced(series.rules, new, it => it.id == new.id)
     :put_lines(lines) => for new in lines {
+      if new.used == Address {} and not random_edits.shows_two_forms(series, new) { return none }
       series.lines = replaced(series.lines, new, it => it.id == new.id)
     }
     :put_episode(new, next) => {
@@ -89,7 +90,6 @@ fn has_no_repeat<T: Equal>(items: [T]) -> Bool {
 fn can_say(series: Series, language: LanguageId, said: Address) -> Bool {
   parts = [said.form is not none, said.name is not none].count(it => it)
   series.languages.any(it => it.id == language)
-    and parts > 0
     and random_edits.words_for(series, language, said).size == parts
 }
 
@@ -136,6 +136,7 @@ fn is_acceptable(series: Series) -> Bool {
       [rule.speaker, rule.listener].all(it => parties.has(it))
         and (rule.speaker != rule.listener or rule.speaker is not :person(_))
         and story.has(rule.since)
+        and (rule.form is not none or rule.name is not none)
         and can_say(series, rule.language, Address { form: rule.form, name: rule.name })
         and owners.all(it => it == rule.listener or it is not :person(_))
     }),

@@ -49,6 +49,7 @@ pub fn worth_logging(
     is_new = logged.all(line => not is_same(line, cue))
     is_new
       and (checking.address_in(series, language, episode, cue.text, series.names) != Address {}
+        or spotting.forms_in(cue.text, language).size >= 2
         or checking.name_let_slip(series, language.id, episode, cue.text) is not none)
   })
 }
@@ -106,5 +107,5 @@ pub fn line_from(
   }
 
   line.used = checking.spotted(series, language, line)
-  if line.used == Address {} { none } else { line }
+  if checking.can_be_logged(series, line) { line } else { none }
 }

@@ -153,7 +153,7 @@ fn model_answer(series: Series, line: Line) -> (Address, List<Text>) {
   (said, words_for(series, line.language, said))
 }
 
-// A text here is blank, or else it's just the words that the subtitle used when it was typed.
+// A text here is blank, or else it has the words that the subtitle used when it was typed.
 fn has_words_for(series: Series, line: Line, part: Address) -> Bool {
   line.text.is_empty() or words_for(series, line.language, part).all(it => line.text.contains(it))
 }
@@ -170,10 +170,13 @@ fn model_verdict(series: Series, line: Line) -> Verdict {
     line.used.form == wanted.form and has_words_for(series, line, Address { form: wanted.form })
   has_name =
     line.used.name == wanted.name and has_words_for(series, line, Address { name: wanted.name })
-  if has_form and has_name { return :agrees }
+  is_mixed = line.used.form is none and random_edits.shows_two_forms(series, line)
+  if line.used == Address {} and not is_mixed { return :no_rule }
+  if has_form and has_name and not is_mixed { return :agrees }
   if line.is_deliberate { return :deliberate }
   if wanted.form is not none and not has_form { return :wrong_form }
-  if wanted.name is not none and not has_name { :wrong_name } else { :no_rule }
+  if wanted.name is not none and not has_name { return :wrong_name }
+  if is_mixed { :two_forms } else { :no_rule }
 }
 
 test "after any edit, the subtitles are listed and judged as the model says" (seed: u32) {

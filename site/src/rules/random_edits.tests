@@ -171,7 +171,13 @@ pub fn words_for(series: Series, language: LanguageId, said: Address) -> List<Te
   found
 }
 
-// An old one is saved again as it is. A new one's text is blank, or just the words that it uses.
+pub fn shows_two_forms(series: Series, line: Line) -> Bool {
+  forms = series.languages.filter(it => it.id == line.language).flat_map(it => it.forms)
+  forms.count(form => line.text.contains(form.word)) >= 2
+}
+
+// An old one is saved again as it is. A new one's text is blank, or just the words that it uses,
+// which may be followed by those of two forms.
 fn line(edit rng: Rng, series: Series) -> Line {
   is_deliberate = rng.chance(0.15)
   if rng.chance(0.3) and rng.choice(series.lines) is some(was) {
@@ -181,7 +187,14 @@ fn line(edit rng: Rng, series: Series) -> Line {
   (speaker, listener) = (a_person(edit rng, series), a_person(edit rng, series))
   (language, episode) = (a_language(edit rng, series), an_episode(edit rng, series))
   used = an_address(edit rng, series, :person(listener))
-  text = if rng.chance(0.2) { "" } else { words_for(series, language, used).join(" ") }
+  var said = words_for(series, language, used)
+  if rng.chance(0.3) {
+    for id in 0..2 {
+      said.append(words_for(series, language, Address { form: FormId(id) }))
+    }
+  }
+
+  text = if rng.chance(0.2) { "" } else { said.join(" ") }
   (id, at) = (LineId(rng.below(10)), 5 * rng.between(1, 14))
   Line { id, language, episode, at, speaker, listener, text, used, is_deliberate }
 }

@@ -1,6 +1,8 @@
 // What has to hold of a series for it to be saved. Every edit and every opened file is checked.
 import unicode
-import ./series { Group, Language, Line, Name, NameId, Person, Reveal, Rule, Scene, Series, Since }
+import ./series {
+  Address, Group, Language, Line, Name, NameId, Person, Reveal, Rule, Scene, Series, Since,
+}
 import ./spotting
 import ./wholeness
 
@@ -181,7 +183,7 @@ fn check_line(series: Series, line: Line) {
   ensure(series.episode_place(line.episode) is not none, :line_lost_episode)
   ensure([line.speaker, line.listener].all(id => series.person(id) is not none), :lost_person)
   ensure(line.speaker != line.listener, :talks_to_self)
-  ensure(line.used.form is not none or line.used.name is not none, :says_nothing)
+  ensure(line.used != Address {} or not line.text.is_blank(), :says_nothing)
   ensure(line.used.form is not some(id) or language.form(id) is not none, :lost_form)
   ensure(line.used.name is not some(id) or series.name(id) is not none, :lost_name)
 }

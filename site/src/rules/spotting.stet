@@ -182,12 +182,18 @@ pub spec fn has_two_forms(text: Str, language: Language) -> Bool {
 pub fn address_in(text: Str, language: Language, names: [Name]) -> Address {
   claim not has_two_forms(text, language) or result.form is none
 
-  forms = language.forms.filter(form => has_form(text, form))
+  forms = forms_in(text, language)
   found = names.filter(name => mentions(text, name.spelled_in(language.id)))
   Address {
     form: if forms is [only] { only.id } else { none },
     name: found.max_by(name => name.spelled_in(language.id).size)?.id,
   }
+}
+
+pub fn forms_in(text: Str, language: Language) -> List<Form> {
+  claim (result.size >= 2) == has_two_forms(text, language)
+
+  language.forms.filter(form => has_form(text, form))
 }
 
 pub fn has_form(text: Str, form: Form) -> Bool {

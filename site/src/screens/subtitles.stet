@@ -35,7 +35,11 @@ fn row_for(place: Int, line: Line) -> Row {
     cue: words.cue(register.series, line),
     pair: words.pair(register.series, line.speaker, line.listener),
     text: line.text,
-    used: words.phrase(checking.used_wording(register.series, line)),
+    used: if line.used == Address {} {
+      "none picked"
+    } else {
+      words.phrase(checking.used_wording(register.series, line))
+    },
     verdict: checking.verdict(register.series, line),
   }
 }
@@ -122,7 +126,9 @@ pub view Subtitles() {
       if @lines.get(row.place) is some(line) {
         match field {
           "place" => "{row.cue}"
-          "used" => <WordingMark wording={checking.used_wording(register.series, line)}/>
+          "used" if line.used != Address {} => <WordingMark
+            wording={checking.used_wording(register.series, line)}
+          />
           "verdict" => <Finding line={line} verdict={row.verdict}/>
           "actions" => <EditButton what={row.cue} on.click={@editing = line}/>
           else => "{@table.cell_text(row, field)}"

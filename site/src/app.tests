@@ -1,6 +1,8 @@
-import test_tabs { css, open_tab }
+import test_tabs { BrowserTab, css, open_tab }
 
 with test_tabs
+
+const unsaved = css("main > .unsaved")
 
 test "the language that was chosen is kept after a reload" {
   tab = open_tab("/")
@@ -82,6 +84,42 @@ test "a change that the browser has no room for isn't passed off as saved" {
   tab.type("Working name", "The Cook")
   tab.click("Save")
   expect tab.is_visible("Your changes couldn't be saved on this device.")
+}
+
+fn respell_felix(tab: BrowserTab, from: Str, to: Str) {
+  tab.click("Cast")
+  tab.click("Edit the name {from}")
+  tab.type("In French", to)
+  tab.click("Save")
+}
+
+test "an edit that the browser has no room for isn't lost at a reload without asking" {
+  tab = open_tab("/")
+  tab.set_storage_full(true)
+  respell_felix(tab, "Félix", "Firmin")
+  expect tab.count(unsaved) == 1
+  tab.click("Guides")
+  expect tab.count(unsaved) == 1 and tab.browser_messages().is_empty()
+  tab.reload()
+  expect tab.browser_messages() == ["Leave site?"]
+}
+
+test "the warning goes once the edit is in a file, and once a later one is stored" {
+  tab = open_tab("/")
+  tab.set_storage_full(true)
+  respell_felix(tab, "Félix", "Firmin")
+  tab.click("Save it to a file")
+  expect tab.downloads()[0].text().contains("Firmin") and tab.count(unsaved) == 0
+  expect not tab.screen().contains("couldn't be saved")
+  respell_felix(tab, "Anton", "Antoine")
+  expect tab.count(unsaved) == 1
+  tab.set_storage_full(false)
+  respell_felix(tab, "mon trésor", "mon ange")
+  expect tab.count(unsaved) == 0
+  tab.reload()
+  expect tab.browser_messages().is_empty()
+  expect tab.texts(css(".people .card:nth-child(2) .names button"))[..3]
+    == ["mon ange", "Firmin", "Antoine until E4"]
 }
 
 test "the screens work from any path, with Back, and without losing Undo" {

@@ -1,4 +1,5 @@
 import test_tabs { BrowserTab, css, open_tab }
+import ./rules/series_file
 
 with test_tabs
 
@@ -120,6 +121,49 @@ test "the warning goes once the edit is in a file, and once a later one is store
   expect tab.browser_messages().is_empty()
   expect tab.texts(css(".people .card:nth-child(2) .names button"))[..3]
     == ["mon ange", "Firmin", "Antoine until E4"]
+}
+
+type Move = fill | make_room | retitle | undo | redo | save_file | use_warning
+type Moves = List<Move> where it.size <= 8
+
+test "every screen warns, and a reload asks, just while an edit is only in memory" (moves: Moves) {
+  set_time_limit(120s)
+  tab = open_tab("/?show=series")
+  var is_full = false, is_stored = true, stored = "Hotel Meridian", filed = ""
+  var is_at_risk = false
+  for at, move in [Move.fill] + moves {
+    before = tab.value("Title of the series")
+    match move {
+      :fill | :make_room => {
+        is_full = move == :fill
+        tab.set_storage_full(is_full)
+      }
+      :retitle => {
+        tab.type("Title of the series", "Title {at}")
+        tab.press("enter")
+      }
+      :undo => if not tab.is_disabled("Undo") { tab.click("Undo") }
+      :redo => if not tab.is_disabled("Redo") { tab.click("Redo") }
+      :save_file => tab.click("Save to a file")
+      :use_warning => if is_at_risk { tab.click("Save it to a file") }
+    }
+
+    title = tab.value("Title of the series")
+    if title != before { is_stored = not is_full }
+    if is_stored { stored = title }
+    if tab.downloads().last() is some(file) { filed = series_file.read(file.text()).title }
+    is_at_risk = not is_stored and title != filed
+    expect tab.is_visible(unsaved) == is_at_risk
+  }
+
+  for screen in screens {
+    tab.click(css(`nav a[href="?show=` + screen + `"]`))
+    expect tab.is_visible(unsaved) == is_at_risk
+  }
+
+  tab.reload()
+  expect tab.browser_messages() == if is_at_risk { ["Leave site?"] } else { [] }
+  expect tab.value("Title of the series") == stored
 }
 
 test "the screens work from any path, with Back, and without losing Undo" {

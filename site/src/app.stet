@@ -8,6 +8,7 @@ import widgets/toasts
 import widgets/tooltips
 import ./forms/editor
 import ./parts/choice { Choice, Option }
+import ./parts/unsaved_warning { UnsavedWarning }
 import ./register
 import ./screens/cast { Cast }
 import ./screens/guides { Guides }
@@ -111,6 +112,7 @@ view Page() {
           "The series that's saved in this browser can't be read, so this is the sample. If you have its file, open that under Series."
         </p>
       }
+      if register.is_unsaved { <UnsavedWarning/> }
       match @show {
         :lookup => <Lookup/>
         :timeline => <Timeline/>

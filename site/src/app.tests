@@ -105,6 +105,23 @@ test "an edit that the browser has no room for isn't lost at a reload without as
   expect tab.browser_messages() == ["Leave site?"]
 }
 
+test "a reload asks until the edit is in a file, whatever another tab stores meanwhile" {
+  (kept, filed, other) = (open_tab("/"), open_tab("/"), open_tab("/"))
+  for tab in [kept, filed] {
+    tab.set_storage_full(true)
+    respell_felix(tab, "Félix", "Firmin")
+  }
+
+  other.set_storage_full(false)
+  respell_felix(other, "Anton", "Antoine")
+  expect kept.is_visible("Edit the name Firmin") and kept.count(unsaved) == 1
+  filed.click("Save it to a file")
+  filed.reload()
+  expect filed.browser_messages().is_empty()
+  kept.reload()
+  expect kept.browser_messages() == ["Leave site?"]
+}
+
 test "the warning goes once the edit is in a file, and once a later one is stored" {
   tab = open_tab("/")
   tab.set_storage_full(true)

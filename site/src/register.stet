@@ -16,7 +16,10 @@ var history = undo.History<Series>.new(max_steps: 50)
 
 // Undo would erase what another tab has done, so its history ends there.
 live store =
-  storage.slot("series", sample_series, from_text: read_saved, on.outside_change: @history.clear())
+  storage.slot("series", sample_series, from_text: read_saved, shows_notice: false, on.outside_change: @history.clear())
+
+// The series as it was last saved to a file.
+var filed: Series? = none
 
 live last_language = storage.slot("language", LanguageId(0))
 
@@ -27,6 +30,7 @@ pub live series = @store.value
 pub live language = @series.language(@chosen_language) else @series.languages[0]
 pub live awaiting_a_look = checking.awaiting_a_look(@series)
 pub live is_unreadable = @store.is_unreadable
+pub live is_unsaved = @store.has_failed and @series != @filed
 pub live can_undo = @history.can_undo()
 pub live can_redo = @history.can_redo()
 
@@ -55,6 +59,12 @@ pub fn make(change: Edit) fails Fault {
 // Makes an edit that has no form in which to show a refusal.
 pub fn attempt(change: Edit, refusal: Str) {
   make(change) catch fault { toasts.show("{refusal} {fault.message}", kind: :error) }
+}
+
+pub fn save_file() {
+  contents = series_file.write(@series)
+  Files.download(Files.from_bytes("{@series.title}.json", "application/json", contents))
+  @filed = @series
 }
 
 pub fn go_back() {

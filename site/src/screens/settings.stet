@@ -13,11 +13,6 @@ import ../register
 import ../rules/series { Language, LanguageId, Series }
 import ../rules/series_file
 
-fn save_file() {
-  contents = series_file.write(register.series)
-  Files.download(Files.from_bytes("{register.series.title}.json", "application/json", contents))
-}
-
 pub view Settings() {
   var editing: Language? = none
   var is_starting_over = false
@@ -81,7 +76,7 @@ pub view Settings() {
         "The file holds the whole register, with its secrets. Opening one replaces what's here."
       </p>
       <div class="row">
-        <button class="primary" on.click={save_file()}>
+        <button class="primary" on.click={register.save_file()}>
           <Icon name={icons.download}/>"Save to a file"
         </button>
         <uploads.FileButton

@@ -7,17 +7,12 @@ A register for a subtitle team, which says how any two characters address each o
     stet prove
     stet release        # writes a site for any static host to site/dist
 
-## Open questions
+## Limits
 
-The brief doesn't settle these, and each can do harm as it stands, so the owner should answer them before a release. The examples are from the sample series.
-
-1. **Should a disguise speak as its wearer before the audience knows who that is?** It does, to anyone who has seen through it. So once the Countess knows, a guide has "Mr Lark → The Countess: vous, Mère", which all but names Clara, and adds "The Countess knows who Mr Lark is". A turning point for the disguise itself can't change that. Holding both back would cost the translator the names that the dialogue really has.
-2. **Should a guide keep a secret that's in a title or a working name?** A scene called "Anton's nursery" is printed as it was typed, and so is a reason that tells a secret in other words. The page could warn the editor of the first, or blank it out.
-3. **Should a Spoiler be excusable?** It isn't, so the search has to choose between misses and false alarms. It misses "anton", an inflected name such as "Antons" or "Антона", and a spelling that the name no longer has or that's another language's. It wrongly flags "Saint Anton", a known name such as "Anton Roux", and an original that's also a word of the language, as "son" is in French. With a way to mark one as harmless, it could search more widely.
-4. **What about a subtitle with two forms, or two names?** It's logged with neither form and with the longer name, so "Tu sais, vous, Monsieur Lark" agrees, and so does "Monsieur Lark, ou plutôt Clara ?". In a file, one with two forms and no name isn't listed. Flagging them would also flag every subtitle that has two speakers, or mentions a third person.
-5. **Should a corrected file replace what's logged?** A subtitle whose words have changed is logged beside the old one, which stays "To fix" until it's removed. Two subtitles can start in the same second, so the page would have to ask.
-6. **Should every removal ask first?** One that takes only spellings, memberships or places in scenes doesn't, though Undo brings them back. And a group or a character can't be removed while one of their names is used for someone else.
-7. **Is the browser's storage safe enough?** A browser that's killed can lose a minute of saves. When storage is full, a notice says so, but a reload then loses the unsaved edits without asking. Only a saved file guards against either.
+- A subtitle with two names is logged with the longer.
+- A secret isn't found in a subtitle without its capitals, inflected, or in a former or another language's spelling.
+- A corrected file is logged beside the old.
+- A killed browser can lose recent saves.
 
 ## Using it
 
@@ -29,7 +24,9 @@ It opens on a made-up series, Hotel Meridian, in French and German. Start your o
 - **Subtitles** checks lines as you type them, or from an SRT or WebVTT file once you've said who is speaking. A secret name shows as a Spoiler at once, even in a line that can't be logged. A file's spoilers are counted, including those that are already logged.
 - **Cast** has the characters, disguises, groups and names. **Scenes** has the order of airing and the order of the story.
 
-The series is saved in the browser, which has room for about 5 MB. While the latest edit is neither stored there nor saved to a file, every screen says so, with a button that saves the file, and reloading or closing asks first. A team passes it around as a file. Opening one replaces what's there, so two people's edits aren't merged. Undo goes back 50 steps, until the page is reloaded or another tab makes a change. Escape, Back and a reload ask before they take away a half-filled form. If another tab has changed or removed a form's entry, the first Save says so, and the second replaces that change.
+The series is saved in the browser, which has room for about 5 MB. A team passes it around as a file. Opening one replaces what's there, so two people's edits aren't merged. Undo goes back 50 steps, until the page is reloaded or another tab makes a change. Escape, Back and a reload ask before they take away a half-filled form. If another tab has changed or removed a form's entry, the first Save says so, and the second replaces that change.
+
+While the latest edit is neither stored in the browser nor saved to a file, every screen says so, with a button that saves the file, and reloading or closing asks first. If another tab stores an edit meanwhile, a file is the only way to keep this tab's.
 
 ## The rules
 
@@ -37,10 +34,10 @@ The series is saved in the browser, which has room for about 5 MB. While the lat
 2. **Flashbacks follow story time.** So do joining a group, leaving it and seeing through a disguise. A turning point holds for the whole of its scene, and a subtitle's timecode says which scene it's in. A scene that's placed as it airs follows the last one of the present. One that's made a flashback or a flash-forward, in its form or by dragging it out of order, doesn't count as the present until it's put back. Among the rest, the present is the longest run that airs in the order that it happens.
 3. **The closest rule wins.** The order is: two people; a person and a group; a person and anyone; two groups; a group and anyone; anyone and anyone. Among equals, the latest in the story wins. If that's a tie too, the one recorded last wins, and the page points out the clash. The form and the name are settled separately.
 4. **A name is never recommended before the episode that reveals it.** This goes by the order of airing. The best name that's already known is recommended in its place, and the guide says that one is held back.
-5. **A disguise is a separate person to everyone until the episode that unmasks it,** in both directions, for the form and the name, whoever has seen through it. Its own turning points apply, and its wearer's don't. From that episode on, it counts as its wearer with anyone who has seen through it.
+5. **A disguise is a separate person to everyone until the episode that unmasks it,** in both directions, for the form and the name, whoever has seen through it. Its own turning points apply, and its wearer's don't. From that episode on, it counts as its wearer with anyone who has seen through it. What a character knows, they know in their own disguises too.
 6. **A subtitle needs another look** when the guide's answer for it, or that answer's wording in its language, has changed since someone last looked, whichever edit did that. Only the parts that it uses count, so a new name doesn't affect a line that has none. It stays listed until it's saved again, it's marked as seen or the change is taken back.
 7. **An old spelling doesn't agree.** If a subtitle's text has the form's word or the name's spelling that it was logged with, and lacks today's, it's a Wrong form or a Wrong name until the text is corrected. So is one that has the longer wording from which today's was cut. One whose text never had that wording keeps its verdict, and so does one that the guide has no answer for. A respelling that was made before the page kept track of them isn't noticed.
-8. **A slip can be marked as on purpose, but a spoiler can't.** A name's form lists its harmless phrases for each language, which are matched as names are. In a subtitle, a secret name doesn't count, and isn't taken as the name used, where it stands within one of those, or within a longer name that the audience knows, as that language spells it. Elsewhere it counts, and a subtitle that's logged as using it is still a Spoiler. A Spoiler's sentence names every secret in it. A phrase that's only the language's own spelling of the name, in whatever capitals, is refused, and so is a respelling that would make it so. Guides ignore these phrases.
+8. **A slip can be marked as on purpose, but a spoiler can't.** A name's form lists its harmless phrases for each language, which are matched as names are. In a subtitle, a secret name doesn't count, and isn't taken as the name used, where it stands within one of those, or within a longer name that the audience knows, as that language spells it. Elsewhere it counts, and a subtitle that's logged as using it is still a Spoiler. A Spoiler's sentence names every secret in it. A phrase that's only the language's own spelling of the name, in whatever capitals, is refused, and so is a respelling that would make it so. Guides ignore these phrases, and so do the episodes in which the name is known.
 9. **A guide doesn't say who is under a disguise** before the episode that tells the audience. It leaves out a reason that's about both the disguise and its wearer, as themselves or in another disguise. A reason is about the two people of its entry, and whoever it names. To name someone is to have their working name, or any spelling of one of their own names, with or without capitals. It doesn't say that anyone knows who the disguise is, or that its wearer's name is held back. Under an entry for the disguise, it says that two rules disagree without saying whose they are. Nor does it announce a new name for one of the two that names the other. Look up and Timeline are the editor's, and hide nothing.
 10. **A title or a working name doesn't give a secret away unnoticed.** A guide leaves out a reason that has a secret name, in any spelling, with or without capitals. It holds back a title just when it would leave out a reason with those words, counting it as about everyone in the scene. The heading is then "Scene 2", by its place in the episode. Working names, a group's included, and the titles of the series and the episode stay as typed. If one that a guide shows has a secret name, or links a disguise to its wearer too soon, a warning above the sheet quotes it. That warning isn't printed or downloaded.
 11. **A subtitle with signs of two forms doesn't agree until someone picks one.** It's Two forms, which counts as To fix, unless it's marked as on purpose. A Spoiler, No scene or a Wrong name comes first. A file lists it, and it can be logged without a name. If its language then drops a sign, so that it's left with no name and no two forms, it's No rule.
@@ -48,7 +45,7 @@ The series is saved in the browser, which has room for about 5 MB. While the lat
 
 The brief left the details of 3 and all of 12 open, so those are this page's own choices.
 
-A reason that tells a secret in other words, such as "He is really the Countess's daughter", isn't caught. Guides also show a disguise's own revealed names as they were typed, so keep secrets out of those.
+A reason, a title or a working name that tells a secret in other words, such as "He is really the Countess's daughter", isn't caught. Guides also show a disguise's own revealed names as they were typed, so keep secrets out of those.
 
 ## What's proved
 
@@ -57,7 +54,7 @@ These hold for every series that the page can have open, and each heading names 
 **The answer** (precedence.stet and promises.stet)
 
 - For any two people, in or out of disguise, the form and the name each come from the rule that wins by rule 3. There's none just when no rule offers one. That includes who is in a group at that point of the story, and who has seen through a disguise.
-- Once a disguise is unmasked, someone who has seen through it has the same answers with it as with its wearer. Until both are so, adding or changing a turning point for the wearer changes nothing between the two.
+- Once a disguise is unmasked, someone who has seen through it has the same answers with it as with its wearer. While it's masked, or still fools someone, adding or changing a turning point for the wearer changes nothing between the two.
 - Until a disguise is unmasked, who has seen through it changes no answer.
 - No name is recommended before the episode that reveals it. A disguise is never given its wearer's name by someone whom it fools, or before the episode that unmasks it.
 
@@ -111,4 +108,5 @@ The page uses Stet's look, data table, sortable list and dragging, undo, uploads
 
 - extra/data_table, for the two grids under Look up. They're cross-tabulations with a heading for each row, and have no records to sort or filter.
 - extra/sortable's list, for the timeline. A turning point moves to a scene, and not to a place among other turning points, so it uses just that package's dragging.
+- MultiSelect, for a name's harmless phrases. It ends an entry at a comma, which a phrase may have, and the shorter phrase would excuse more than was meant.
 - widgets/menus and SearchableSelect, for single choices. The options are plain text, which the browser's own select handles well, on a phone too.

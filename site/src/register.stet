@@ -15,8 +15,13 @@ pub const sample_series = sample.hotel_meridian()
 var history = undo.History<Series>.new(max_steps: 50)
 
 // Undo would erase what another tab has done, so its history ends there.
-live store =
-  storage.slot("series", sample_series, from_text: read_saved, shows_notice: false, on.outside_change: @history.clear())
+live store = storage.slot(
+  "series",
+  sample_series,
+  from_text: read_saved,
+  shows_notice: false,
+  on.outside_change: @history.clear(),
+)
 
 // The series as it was last saved to a file.
 var filed: Series? = none

@@ -4,9 +4,7 @@ import icons { Icon }
 import ../register
 
 // `router.ask_before_leaving` won't do here. It asks at each link too, and those lose nothing.
-fn ask_before_unloading() {
-  window.on_beforeunload(event => event.prevent_default())
-}
+fn ask_before_unloading() { window.on_beforeunload(event => event.prevent_default()) }
 
 pub view UnsavedWarning() {
   <div class="alert danger unsaved" role="alert" on.mount={ask_before_unloading()}>
@@ -14,6 +12,8 @@ pub view UnsavedWarning() {
       <strong>"Your changes couldn't be saved on this device."</strong>
       " The latest edit isn't saved anywhere, so reloading or closing the page would lose it."
     </p>
-    <button on.click={register.save_file()}><Icon name={icons.download}/>"Save it to a file"</button>
+    <button on.click={register.save_file()}>
+      <Icon name={icons.download}/>"Save it to a file"
+    </button>
   </div>
 }

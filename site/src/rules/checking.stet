@@ -212,7 +212,7 @@ fn is_excused(
   claim result == is_sheltered(series, secret, language, episode, text, place)
 
   is_harmless = secret.harmless_in(language)
-    .any(phrase => { spotting.places(text, phrase).any(it => it.holds(place)) })
+    .any(phrase => spotting.places(text, phrase).any(it => it.holds(place)))
 
   is_harmless or series.names.any(known => {
     is_revealed(series, known, episode)

@@ -85,7 +85,7 @@ pub fn pairs_for(series: Series, episode: EpisodeId, cue: Cue) -> List<(PersonId
   identity.pairs(series, series.scenes[time].cast)
 }
 
-// It's none if the cue has no form, and no name of this listener's.
+// It's none if the cue has no sign of a form, and no name of this listener's.
 pub fn line_from(
   series: Series,
   language: Language,

@@ -113,6 +113,15 @@ fn places_of(text: [Char], phrase: [Char], needs_a_capital: Bool) -> List<Place>
   var found = List<Place>()
   if phrase.is_empty() { return found }
   for start in 0..=text.size - phrase.size {
+    invariant every place in found {
+      0 <= place.start < start and place.end == place.start + phrase.size
+    }
+
+    invariant every done in 0..start {
+      found.has(Place { start: done, end: done + phrase.size })
+        == stands_at(text, phrase, done, needs_a_capital)
+    }
+
     if is_at(text, phrase, start, needs_a_capital) {
       found.push(Place { start, end: start + phrase.size })
     }

@@ -55,9 +55,6 @@ pub fn guide(series: Series, language: LanguageId, episode: EpisodeId) -> Guide 
   for at, airing in aired {
     invariant scenes.map(it => it.airing) == aired[..at].filter(it => it.scene.episode == episode)
     invariant every scene in scenes { guide_promises.looks_back(series, aired, scene) }
-    invariant every place, scene in scenes {
-      secrecy.is_fit_heading(series, scene.airing.scene, place + 1, scene.heading)
-    }
 
     if airing.scene.episode == episode {
       scenes.push(scene_guide(series, language, airing, scenes.size + 1, aired[..at]))

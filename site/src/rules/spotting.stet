@@ -110,6 +110,8 @@ fn places_of(text: [Char], phrase: [Char], needs_a_capital: Bool) -> List<Place>
     0 <= place.start < place.end <= text.size and place.end == place.start + phrase.size
   }
 
+  claim result.is_empty() == not has_phrase(text, phrase, needs_a_capital: needs_a_capital)
+
   var found = List<Place>()
   if phrase.is_empty() { return found }
   for start in 0..=text.size - phrase.size {
@@ -127,6 +129,8 @@ fn places_of(text: [Char], phrase: [Char], needs_a_capital: Bool) -> List<Place>
     }
   }
 
+  // The first place, if there is one, shows that `has_phrase` holds.
+  prove found.is_empty() or stands_at(text, phrase, found[0].start, needs_a_capital)
   found
 }
 

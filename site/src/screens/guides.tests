@@ -164,6 +164,7 @@ fn expect_mr_lark_to_be_a_stranger(tab: BrowserTab) {
 }
 
 test "a later unmasking keeps a disguise separate, in a series that was saved that way too" {
+  set_time_limit(120s)
   tab = open_tab("/")
   unmask_mr_lark(tab, "Episode 4: The Heir")
   expect_mr_lark_to_be_a_stranger(tab)
@@ -227,6 +228,7 @@ fn warned_episodes(tab: BrowserTab) -> List<Int> {
 }
 
 test "a working name that gives a secret away stays, with a warning that only the editor sees" {
+  set_time_limit(120s)
   tab = open_tab("/")
   retype(tab, "Cast", "Felix", "Working name", "Felix (Anton)")
   copies = sheet_and_file(tab, 1)

@@ -11,7 +11,7 @@ A register for a subtitle team, which says how any two characters address each o
 
 - A subtitle with two names is logged with the longer.
 - A secret isn't found in a subtitle without its capitals, inflected, or in a former or another language's spelling.
-- A corrected file is logged beside the old.
+- A subtitle that's both reworded and retimed, or reworded while it shares its second, is new, and its old version is missing.
 - A killed browser can lose recent saves.
 
 ## Using it
@@ -21,7 +21,7 @@ It opens on a made-up series, Hotel Meridian, in French and German. Start your o
 - **Look up** answers for any two people in any scene, and gives the rule behind each answer.
 - **Timeline** has the turning points. Drag one, and it lists the subtitles that need another look.
 - **Guides** has a sheet for each episode's translator, to print or download.
-- **Subtitles** checks lines as you type them, or from an SRT or WebVTT file once you've said who is speaking. A secret name shows as a Spoiler at once, even in a line that can't be logged. A file's spoilers are counted, including those that are already logged.
+- **Subtitles** checks lines as you type them, or a whole episode from an SRT or WebVTT file, and then each new version of it. A secret name shows as a Spoiler at once, even in a line that can't be logged.
 - **Cast** has the characters, disguises, groups and names. **Scenes** has the order of airing and the order of the story.
 
 The series is saved in the browser, which has room for about 5 MB. A team passes it around as a file. Opening one replaces what's there, so two people's edits aren't merged. Undo goes back 50 steps, until the page is reloaded or another tab makes a change. Escape, Back and a reload ask before they take away a half-filled form. If another tab has changed or removed a form's entry, the first Save says so, and the second replaces that change.
@@ -46,6 +46,30 @@ While the latest edit is neither stored in the browser nor saved to a file, ever
 The brief left the details of 3 and all of 12 open, so those are this page's own choices.
 
 A reason, a title or a working name that tells a secret in other words, such as "He is really the Countess's daughter", isn't caught. Guides also show a disguise's own revealed names as they were typed, so keep secrets out of those.
+
+## Checking a file
+
+These always hold:
+
+- Checking a file again, straight after saving it, finds nothing to change.
+- A file changes nothing outside its language and episode, and removes no subtitle that the check didn't list.
+- A secret in a file is always shown and counted as a Spoiler, even in a subtitle that's unchanged or left out.
+
+**Two speakers.** A new speaker begins at a WebVTT voice tag with a different name, or at a later line that starts with a dash. Each speaker's part is a subtitle of its own, at the same time, without its opening dash.
+
+**Matching.** A file's subtitles are matched one to one with those logged for its language and episode, in three rounds. Ties go to the earlier.
+
+1. Unchanged: the same second and words. It stays exactly as it is.
+2. Retimed: the same words within five seconds, nearest first. Only its time changes. It needs another look if that changes its answer.
+3. Reworded: the same second, if the file has only one subtitle there and only one logged there is left. It keeps its pair, and is no longer on purpose. Its form and name are found afresh, though an old spelling that's still there stays wrong. If nothing is left to check, it's removed.
+
+The file's others are new, if they have a form, a name or a secret. Logged ones with no match are missing. They're listed, and stay unless the editor ticks a box to remove them.
+
+**Who speaks.** A new subtitle starts with the pairs of its scene. A voice tag keeps those whose speaker has that working name, whatever the capitals, and a disguise answers to its wearer's too. If other languages have logged subtitles at that second, and the file has only one there, only their pairs are kept. If exactly one pair is left, it's filled in, and the row says where it came from. Otherwise the subtitle needs a pair, with any that are left offered first, and isn't logged without one. The editor can change any row's pair.
+
+**Leaving out** is saved with the series, and removes a subtitle that was logged. One that's left out is matched like a logged one, and stays out until its words change or it's given a pair. It's never missing, counts in none of the four figures under Subtitles, and blocks no removal.
+
+**The check** counts the new, reworded, retimed, unchanged and missing, those that need a pair, and the spoilers. It lists spoilers first, then the others to fix, then those that need a pair, then the rest, each in order of time. A reworded row shows its old words too. Rows don't move while the editor answers. Nothing changes until Save, and one Undo takes it all back.
 
 ## What's proved
 

@@ -75,11 +75,12 @@ The file's others are new, if they have a form, a name or a secret. Logged ones 
 
 These hold for every series that the page can have open, and each heading names the files in [site/src/rules](site/src/rules) that have its claims. They're about the functions behind the page, and none says what it draws. They leave out running out of memory.
 
-**The answer** (precedence.stet and promises.stet)
+**The answer** (precedence.stet, promises.stet and explaining.stet)
 
 - For any two people, in or out of disguise, the form and the name each come from the rule that wins by rule 3. There's none just when no rule offers one. That includes who is in a group at that point of the story, and who has seen through a disguise.
 - Once a disguise is unmasked, someone who has seen through it has the same answers with it as with its wearer. While it's masked, or still fools someone, adding or changing a turning point for the wearer changes nothing between the two.
 - Until a disguise is unmasked, who has seen through it changes no answer.
+- Look up warns of a clash just when there is one, and names its two rules: the one that wins, and one that ties with it and disagrees.
 - No name is recommended before the episode that reveals it. A disguise is never given its wearer's name by someone whom it fools, or before the episode that unmasks it.
 
 **Edits** (edits.stet, edit_promises.stet, footprint.stet and wholeness.stet). These are about an edit that's accepted.

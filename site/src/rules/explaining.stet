@@ -17,6 +17,38 @@ pub data Explained {
 
 type Clash { question: Question, winner: Rule, rival: Rule }
 
+// The rule gives another answer than the one that wins, and isn't beaten by it.
+spec fn is_rival(series: Series, exchange: Exchange, question: Question, rule: Rule) -> Bool {
+  rule_for(series, exchange, question) is some(winner)
+    and answers(series, rule, exchange, question)
+    and not beats(series, winner, rule)
+    and if question == :form { rule.form != winner.form } else { rule.name != winner.name }
+}
+
+spec fn names_a_clash(series: Series, exchange: Exchange, question: Question, note: Str) -> Bool {
+  rule_for(series, exchange, question) is some(winner) and any rival in series.rules {
+    is_rival(series, exchange, question, rival)
+      and note
+        == "The rules for {words.parties(series, winner)} and {words.parties(series, rival)} disagree on the {question.name}. A rule for these two would settle it."
+  }
+}
+
+spec fn is_warned_of(
+  series: Series,
+  exchange: Exchange,
+  question: Question,
+  notes: [Text],
+) -> Bool {
+  series.rules.all(rule => not is_rival(series, exchange, question, rule))
+    or any note in notes { names_a_clash(series, exchange, question, note) }
+}
+
+spec fn says_who_knows(series: Series, exchange: Exchange, note: Str) -> Bool {
+  speaker = words.person(series, exchange.speaker)
+  listener = words.person(series, exchange.listener)
+  note == "{speaker} knows who {listener} is." or note == "{listener} knows who {speaker} is."
+}
+
 // A guide says less than Look up does about a disguise that's still masked: neither who has seen
 // through it, nor whose rules disagree under it.
 pub fn explain(series: Series, exchange: Exchange, is_for_guide: Bool = false) -> Explained {
@@ -26,6 +58,18 @@ pub fn explain(series: Series, exchange: Exchange, is_for_guide: Bool = false) -
   claim not is_for_guide or every caution in result.cautions {
     secrecy.is_discreet(series, exchange, caution)
       or (not has_mask and secrecy.names_two_rules(series, caution))
+  }
+
+  // Look up warns of every clash by naming its two rules, and its only other warnings are of a name
+  // that's held back and of who knows whom.
+  claim is_for_guide
+    or (is_warned_of(series, exchange, :form, result.cautions)
+      and is_warned_of(series, exchange, :name, result.cautions))
+  claim is_for_guide or every caution in result.cautions {
+    secrecy.is_about_a_wait(caution)
+      or says_who_knows(series, exchange, caution)
+      or names_a_clash(series, exchange, :form, caution)
+      or names_a_clash(series, exchange, :name, caution)
   }
 
   names_rules = not (is_for_guide and exchange.has_mystery(series))
@@ -79,6 +123,12 @@ fn unmasking(series: Series, exchange: Exchange, is_for_guide: Bool) -> Text? {
 fn clash(series: Series, exchange: Exchange, question: Question) -> Clash? {
   claim if result is some(it) {
     it.question == question and series.rules.has(it.winner) and series.rules.has(it.rival)
+  }
+
+  claim match result {
+    some(it) => rule_for(series, exchange, question) == it.winner
+      and is_rival(series, exchange, question, it.rival)
+    none => series.rules.all(rule => not is_rival(series, exchange, question, rule))
   }
 
   winner = try rule_for(series, exchange, question)

@@ -11,6 +11,9 @@
 
 .cue { font-variant-numeric: tabular-nums; white-space: nowrap }
 .words { display: grid; line-height: 1.3 }
+.shift { display: flex; flex-wrap: wrap; gap: 0.2rem 0.75rem }
+.was { padding-inline-end: 0.75rem; border-inline-end: 1px solid var(--muted-foreground) }
+.now small { color: var(--foreground); font-weight: 700 }
 .outcome { display: flex; align-items: center; justify-content: flex-end; gap: 0.3rem }
 .outcome :global(.badge) { justify-content: center; min-width: 5.8rem }
 small { color: var(--muted-foreground) }

@@ -77,10 +77,8 @@ pub view Change(line: Line, was: Wording, now: Wording, verdict: Verdict, childr
       </span>
     </span>
     <span class="shift">
-      <small>"Guide was "</small>
-      <WordingMark wording={was}/>
-      <small>" now "</small>
-      <WordingMark wording={now}/>
+      <span class="was"><small>"Guide was "</small><WordingMark wording={was}/></span>
+      <span class="now"><small>" now "</small><WordingMark wording={now}/></span>
     </span>
     <span class="outcome"><VerdictMark verdict={verdict}/>children()</span>
   </li>

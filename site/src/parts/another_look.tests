@@ -159,3 +159,11 @@ test "an old spelling doesn't agree just because the new one is a part of it" {
   respell(tab, "Mademoiselle Keller", "Mademoiselle")
   expect tab.texts(cues) == ["E1 01:35"] and tab.texts(outcomes) == ["Wrong name"]
 }
+
+test "the old answer is set apart from the new" {
+  tab = open_tab("/")
+  respell(tab, "Félix", "Firmin")
+  expect tab.texts(css(".shift > *")) == ["Guide was vous Félix", "now vous Firmin"]
+  (was, now) = (tab.bounding_box(css(".was .name")), tab.bounding_box(css(".now small")))
+  expect now.x - (was.x + was.width) >= 20.0
+}

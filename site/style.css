@@ -40,6 +40,8 @@ main.flow { max-width: 88rem; min-width: 0 }
 .tools select { flex: 1; min-width: 0 }
 
 .scroller { overflow-x: auto }
+.scroll-frame { position: relative; display: grid; grid-template: minmax(0, 1fr) / minmax(0, 1fr) }
+.scroll-frame > * { container-type: scroll-state }
 
 dialog.editor { width: min(40rem, 100vw - 1.5rem); max-width: none }
 dialog.editor footer { display: flex; justify-content: flex-end; gap: 0.5rem }

@@ -3,6 +3,7 @@ import icons { Icon }
 import ../parts/choice { Choice }
 import ../parts/marks { AddressMark, Cautions, FormMark, TenseMark }
 import ../parts/options
+import ../parts/scroll_hint { ScrollHint }
 import ../register
 import ../rules/address { Exchange, advice }
 import ../rules/chronology { Airing }
@@ -91,25 +92,28 @@ view Reel(time: Size) {
     Window.scroll_into_view("reel-{time}")
   }
 
-  <div class="reel" role="group" aria-label="Scenes as they air">
-    for episode, airings in @episodes {
-      <div class="episode" style.flex-grow="{airings.size}">
-        <small>{words.episode(register.series, episode)}</small>
-        <div>
-          for airing in airings {
-            <button
-              id="reel-{airing.time}"
-              class="plain"
-              class.out-of-order={airing.tense != :present}
-              aria-pressed={airing.time == time}
-              on.click={@chosen_scene = airing.scene.id}
-            >
-              {airing.scene.title}
-            </button>
-          }
+  <div class="scroll-frame">
+    <div class="reel" role="group" aria-label="Scenes as they air">
+      for episode, airings in @episodes {
+        <div class="episode" style.flex-grow="{airings.size}">
+          <small>{words.episode(register.series, episode)}</small>
+          <div>
+            for airing in airings {
+              <button
+                id="reel-{airing.time}"
+                class="plain"
+                class.out-of-order={airing.tense != :present}
+                aria-pressed={airing.time == time}
+                on.click={@chosen_scene = airing.scene.id}
+              >
+                {airing.scene.title}
+              </button>
+            }
+          </div>
         </div>
-      </div>
-    }
+      }
+      <ScrollHint/>
+    </div>
   </div>
 }
 
@@ -245,41 +249,44 @@ view Cell(asked: Exchange, pair: Pair) {
 view PairStory(time: Size, pair: Pair) {
   <section class="pair-story">
     <h2>"Their story, in the order that it happens"</h2>
-    <div class="scroller">
-      <table>
-        <thead>
-          <tr>
-            <td></td>
-            for at, scene in register.series.scenes {
-              <th scope="col">
-                <button
-                  class="plain"
-                  aria-label="Go to {words.scene(register.series, at)}"
-                  aria-pressed={at == time}
-                  on.click={
-                    @chosen_scene = scene.id
-                    @chosen_pair = pair
-                  }
-                >
-                  {words.scene(register.series, at)}
-                </button>
-              </th>
-            }
-          </tr>
-        </thead>
-        <tbody>
-          for side, (speaker, listener) in [pair, (pair.1, pair.0)] key side {
+    <div class="scroll-frame">
+      <div class="scroller">
+        <table>
+          <thead>
             <tr>
-              <th scope="row">{words.pair(register.series, speaker, listener)}</th>
-              for at in 0..register.series.scenes.size {
-                <td class.now={at == time}>
-                  <FormMark form={advice(register.series, exchange(at, speaker, listener)).form}/>
-                </td>
+              <td></td>
+              for at, scene in register.series.scenes {
+                <th scope="col">
+                  <button
+                    class="plain"
+                    aria-label="Go to {words.scene(register.series, at)}"
+                    aria-pressed={at == time}
+                    on.click={
+                      @chosen_scene = scene.id
+                      @chosen_pair = pair
+                    }
+                  >
+                    {words.scene(register.series, at)}
+                  </button>
+                </th>
               }
             </tr>
-          }
-        </tbody>
-      </table>
+          </thead>
+          <tbody>
+            for side, (speaker, listener) in [pair, (pair.1, pair.0)] key side {
+              <tr>
+                <th scope="row">{words.pair(register.series, speaker, listener)}</th>
+                for at in 0..register.series.scenes.size {
+                  <td class.now={at == time}>
+                    <FormMark form={advice(register.series, exchange(at, speaker, listener)).form}/>
+                  </td>
+                }
+              </tr>
+            }
+          </tbody>
+        </table>
+        <ScrollHint/>
+      </div>
     </div>
   </section>
 }

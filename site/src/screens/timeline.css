@@ -8,9 +8,9 @@
 .board > :global(:not(dialog)) { flex: none; margin: 0 }
 .hint { max-width: none; color: var(--muted-foreground); font-size: 0.85rem }
 
-.board > .chart {
-  flex: 0 1 auto;
-  min-height: 0;
+.board > .scroll-frame { flex: 0 1 auto; min-height: 0 }
+
+.chart {
   overflow: auto;
   border: 1px solid var(--border);
   border-radius: var(--radius);

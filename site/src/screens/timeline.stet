@@ -4,6 +4,7 @@ import extra/sortable/dragging
 import ../forms/rule_form { RuleForm }
 import ../parts/another_look { AnotherLook, Change }
 import ../parts/buttons { AddButton }
+import ../parts/scroll_hint { ScrollHint }
 import ../register
 import ../rules/checking
 import ../rules/edits
@@ -117,17 +118,23 @@ pub view Timeline() {
     <AnotherLook/>
   } else {
     <div class="board">
-      <div class="chart" on.touchmove={if @drag.is_lifted { event.prevent_default() }}>
-        <div class="lanes" style.min-width="{13 + lanes.column_count(register.series) * 7 / 2}rem">
-          <Axis/>
-          for at, lane in @all_lanes key (lane.speaker, lane.listener) {
-            if at == 0 or is_pair(@all_lanes[at - 1]) != is_pair(lane) {
-              <h2>
-                if is_pair(lane) { "Two people" } else { "Otherwise, by group" }
-              </h2>
+      <div class="scroll-frame">
+        <div class="chart" on.touchmove={if @drag.is_lifted { event.prevent_default() }}>
+          <div
+            class="lanes"
+            style.min-width="{13 + lanes.column_count(register.series) * 7 / 2}rem"
+          >
+            <Axis/>
+            for at, lane in @all_lanes key (lane.speaker, lane.listener) {
+              if at == 0 or is_pair(@all_lanes[at - 1]) != is_pair(lane) {
+                <h2>
+                  if is_pair(lane) { "Two people" } else { "Otherwise, by group" }
+                </h2>
+              }
+              <LaneRow lane={lane} drag={@drag} on.open={@editing = value}/>
             }
-            <LaneRow lane={lane} drag={@drag} on.open={@editing = value}/>
-          }
+          </div>
+          <ScrollHint/>
         </div>
       </div>
       if @held_rule is some(rule) {

@@ -1,9 +1,11 @@
-// Reads SRT and WebVTT files, as far as it takes to get each subtitle's start and its words.
+// Reads SRT and WebVTT files, as far as it takes to get each subtitle's start, its words and its
+// speaker.
 import html
 import unicode
 import ./timecode { Timecode }
 
-pub data Cue { at: Timecode, text: Text }
+// What one speaker says. `voice` is the name in their voice tag.
+pub data Cue { at: Timecode, text: Text, voice: Text? = none }
 pub data BadTime { line_number: Int }
 
 // A cue is a line of times and the lines up to the next one, apart from that one's label and
@@ -25,10 +27,76 @@ pub fn read(file: Str) -> List<Cue> fails BadTime {
     is_label = lines.get(place + 1) is some(next)
       and start_of(next) is not none
       and (starts_a_vtt_block or line.trim().parse_digits(10) is not none)
-    if is_in_cue and not is_label and edit cues.last() is some(cue) { cue.text.add(" {line}") }
+    if is_in_cue and not is_label and edit cues.last() is some(cue) { cue.text.add(" \n{line}") }
   }
 
-  cues.map(cue => Cue { at: cue.at, text: plain(cue.text) }).filter(cue => not cue.text.is_blank())
+  cues.flat_map(by_speaker).filter(cue => not cue.text.is_blank())
+}
+
+// A new speaker begins at a voice tag with a different name, or at a line that starts with a dash.
+fn by_speaker(whole: Cue) -> List<Cue> {
+  var parts = List<Cue>(), voice: Text? = none, starts_a_line = true
+  for (tagged, run) in runs(whole.text) {
+    if tagged is not none { voice = tagged }
+    for place, line in shown_lines(run) {
+      if place > 0 { starts_a_line = true }
+      is_blank = line.chars.all(is_unseen)
+      if not is_blank {
+        is_new = parts.last() is not some(last)
+          or (starts_a_line and without_dash(line) != line)
+          or (voice is some(name) and not is_same_name(name, last.voice else ""))
+        if is_new { parts.push(Cue { at: whole.at, text: "", voice }) }
+        (voice, starts_a_line) = (none, false)
+      }
+
+      if edit parts.last() is some(part) {
+        part.text.add(if place > 0 { " {line}" } else { line })
+      }
+    }
+  }
+
+  parts.map(part => Cue { ..part, text: spoken(part.text) })
+}
+
+pub fn is_same_name(one: Str, other: Str) -> Bool {
+  unicode.name_key(evenly_spaced(one)) == unicode.name_key(evenly_spaced(other))
+}
+
+// A subtitle's words, evenly spaced and without its opening dash.
+pub fn spoken(text: Str) -> Text { evenly_spaced(without_dash(text)) }
+
+fn evenly_spaced(text: Str) -> Text { unicode.words(text).join(" ") }
+
+fn without_dash(text: Str) -> Str {
+  (_, shown) = unicode.split_prefix_where(text, is_unseen)
+  (dash, rest) = unicode.split_prefix_where(shown, c => c is '-' | '\u{2010}'..='\u{2015}' | '−')
+  if dash.is_empty() { text } else { rest }
+}
+
+// A line may begin with a mark that sets its direction.
+fn is_unseen(c: Char) -> Bool { c.is_space() or unicode.is_default_ignorable(c) }
+
+// Cuts a text at its voice tags, and gives each run with the name in the tag that begins it.
+fn runs(text: Str) -> List<(Text?, Text)> {
+  var found = List<(Text?, Text)>(), voice: Text? = none, run = ""
+  for place, piece in text.split_text("<") {
+    if place > 0 and piece.cut('>') is (inside, some(after)) and voice_in(inside) is some(name) {
+      found.push((voice, run))
+      (voice, run) = (name, after)
+    } else {
+      run.add(if place > 0 { "<{piece}" } else { piece })
+    }
+  }
+
+  found.push((voice, run))
+  found
+}
+
+// The name in a tag such as <v.loud Nora>.
+fn voice_in(inside: Str) -> Text? {
+  tidied = evenly_spaced(inside)
+  (tag, some(name)) = tidied.cut(' ') else return none
+  if tag.cut('.').0.lower_ascii() == "v" { html.unescape(name) } else { none }
 }
 
 // What's before the arrow in a line of times, whether or not it can be read.
@@ -45,9 +113,9 @@ const bare_tags: List<Text> = ["b", "c", "i", "rt", "ruby", "s", "u"]
 const tags_with_values: List<Text> = ["font", "lang", "span", "v"]
 
 // Drops styling such as <i> and {\an8}. Any other bracket is part of the words.
-fn plain(text: Str) -> Text {
+fn shown_lines(text: Str) -> List<Text> {
   bare = without_markup(without_markup(text, "<", ">"), "\{", "}")
-  unicode.words(html.unescape(bare.replace(`\N`, " ").replace(`\n`, " "))).join(" ")
+  bare.replace(`\N`, "\n").replace(`\n`, "\n").split('\n').list().map(line => html.unescape(line))
 }
 
 fn without_markup(text: Str, opening: Str, closing: Str) -> Text {
@@ -70,7 +138,7 @@ fn without_markup(text: Str, opening: Str, closing: Str) -> Text {
 fn shown_for(inside: Str) -> Str? {
   (tag, value) = unicode.trim_where(inside, c => c == '/' or c == ' ').cut(' ')
   name = tag.cut('.').0.lower_ascii()
-  if name == "br" and value is none { return " " }
+  if name == "br" and value is none { return "\n" }
   is_tag = tags_with_values.has(name) or (bare_tags.has(name) and value is none)
   if is_tag or inside.starts_with(`\`) or is_like_a_time(inside) { "" } else { none }
 }
@@ -82,7 +150,7 @@ test "an SRT file is read, whatever its line endings and styling" {
 
 test "a WebVTT file is read, without its header, its notes or its empty cues" {
   file = "WEBVTT\n\nNOTE tu\n\nintro\n00:05.000 --> 00:06.000 line:0\n<v Nora>Toi &amp; moi\n\n00:07.000 --> 00:08.000\n\n"
-  expect read(file) == [Cue { at: 5, text: "Toi & moi" }]
+  expect read(file) == [Cue { at: 5, text: "Toi & moi", voice: "Nora" }]
 }
 
 expect read("00:01 --> 00:02\n\u{200d}").is_empty()

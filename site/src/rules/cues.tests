@@ -5,7 +5,7 @@ const pieces: List<(Text, Text)> = [
   ("Anton", "Anton"),
   ("<i>Anton</i>", "Anton"),
   (`<font color="#ff0">Anton</font>`, "Anton"),
-  ("<v Nora><c.loud>Anton</c><00:01.500>", "Anton"),
+  ("<c.loud>Anton</c><00:01.500>", "Anton"),
   (`{\an8}Anton`, "Anton"),
   ("C'est<br>Anton", "C'est Anton"),
   (`C'est\NAnton`, "C'est Anton"),
@@ -20,12 +20,30 @@ const pieces: List<(Text, Text)> = [
 ]
 
 const gaps: List<Text> = [" ", "\n", "\n\n", "\n \n"]
+const voices: List<Text> = ["Nora", "NORA", "Mrs Brandt"]
 
 type Piece = Int where 0 <= it <= 14
 type Gap = Int where 0 <= it <= 3
-data Written { first: Piece, rest: List<(Gap, Piece)>, is_labeled: Bool, is_cramped: Bool }
+type Voice = Int where 0 <= it <= 2
+type Dash = hyphen | styled | long
 
-test "a file's every word is read, and nothing else" (
+// A piece may begin with a voice tag, a dash on a new line, or both in either order.
+data Said { gap: Gap, voice: Voice?, dash: Dash?, is_tag_first: Bool, piece: Piece }
+data Written { first: Said, rest: List<Said>, is_labeled: Bool, is_cramped: Bool }
+
+table spelled(dash: Dash) -> Str {
+  :hyphen => "- "
+  :styled => "&lrm;<i>-</i>"
+  :long   => "— "
+}
+
+fn typed(said: Said) -> Text {
+  tag = said.voice.map(voice => "<v {voices[voice]}>") else ""
+  dash = said.dash.map(it => spelled(it)) else return gaps[said.gap] + tag + pieces[said.piece].0
+  "\n{if said.is_tag_first { tag + dash } else { dash + tag }}{pieces[said.piece].0}"
+}
+
+test "a file's every word is read, as its speaker's, and nothing else" (
   written: List<Written>,
   is_vtt: Bool,
   is_dos: Bool,
@@ -39,16 +57,38 @@ test "a file's every word is read, and nothing else" (
       file.add(if is_vtt { "cue-{at}\n" } else { "{at + 1}\n" })
     }
 
-    file.add("{at}:00.000 --> {at}:02.000\n{pieces[cue.first].0}")
-    var seen = pieces[cue.first].1
-    for (gap, piece) in cue.rest {
-      file.add("{gaps[gap]}{pieces[piece].0}")
-      seen.add(" {pieces[piece].1}")
+    file.add("{at}:00.000 --> {at}:02.000\n")
+    for place, said in [cue.first] + cue.rest {
+      file.add(if place == 0 { typed(said).trim() } else { typed(said) })
+      (voice, seen) = (said.voice.map(it => voices[it]), pieces[said.piece].1)
+      is_other = voice is some(name) and name.upper_ascii() != wanted.last()?.voice?.upper_ascii()
+      if place == 0 or said.dash is not none or is_other {
+        wanted.push(Cue { at: at * 60, text: seen, voice })
+      } else {
+        wanted[wanted.size - 1].text.add(" {seen}")
+      }
     }
 
     file.add("\n")
-    wanted.push(Cue { at: at * 60, text: seen })
   }
 
   expect read(if is_dos { file.replace("\n", "\r\n") } else { file }) == wanted
+}
+
+fn parts_of(text: Str) -> Text {
+  found = read("00:01 --> 00:02\n{text}")
+  found.map(cue => "{cue.voice else "?"}: {cue.text}").join(" | ")
+}
+
+test parts_of {
+  "- Tu viens ?\n- Je te suis."                    => "?: Tu viens ? | ?: Je te suis."
+  "Tu viens ?<br>–Je te suis."                     => "?: Tu viens ? | ?: Je te suis."
+  "Tu viens\navec moi ?"                           => "?: Tu viens avec moi ?"
+  "Viens-tu - ou pas ?"                            => "?: Viens-tu - ou pas ?"
+  "<v Felix>Tu viens ?\n- Je te suis."             => "Felix: Tu viens ? | ?: Je te suis."
+  "<v Felix>\n- Tu viens ?"                        => "Felix: Tu viens ?"
+  "<v Felix>Tu viens ?</v> <v.loud Nora>Oui !</v>" => "Felix: Tu viens ? | Nora: Oui !"
+  "<v Felix>Tu viens</v>\n<v FELIX>avec moi ?"     => "Felix: Tu viens avec moi ?"
+  "<v F&eacute;lix>Tu <v>viens ?"                  => "Félix: Tu viens ?"
+  "-\n- Oui."                                      => "?: Oui."
 }

@@ -7,12 +7,11 @@ import ../register
 import ../rules/checking
 import ../rules/cues { Cue }
 import ../rules/importing
-import ../rules/series { EpisodeId, Line, LineId, Name, PersonId }
+import ../rules/series { EpisodeId, Line, LineId, Name }
+import ../rules/speakers { Pair }
 import ../rules/timecode
 import ../rules/words
 import ./editor { Editor }
-
-type Pair = (PersonId, PersonId)
 
 // A cue of the file, with the id that it gets if it's logged.
 data Draft { key id: LineId, cue: Cue, pair: Pair? = none }
@@ -158,7 +157,7 @@ pub view ImportForm(first_episode: EpisodeId, on.close) {
 
 view DraftRow(episode: EpisodeId, draft: Draft, on.choose: Pair?) {
   live time = timecode.show(draft.cue.at)
-  live pairs = importing.pairs_for(register.series, episode, draft.cue)
+  live pairs = speakers.pairs_for(register.series, episode, draft.cue)
 
   <li>
     <span><time>{@time}</time>" {draft.cue.text}"</span>

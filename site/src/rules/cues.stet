@@ -2,6 +2,7 @@
 // speaker.
 import html
 import unicode
+import ./spotting
 import ./timecode { Timecode }
 
 // What one speaker says. `voice` is the name in their voice tag.
@@ -44,7 +45,7 @@ fn by_speaker(whole: Cue) -> List<Cue> {
       if not is_blank {
         is_new = parts.last() is not some(last)
           or (starts_a_line and without_dash(line) != line)
-          or (voice is some(name) and not is_same_name(name, last.voice else ""))
+          or (voice is some(name) and not spotting.are_alike(name, last.voice else ""))
         if is_new { parts.push(Cue { at: whole.at, text: "", voice }) }
         (voice, starts_a_line) = (none, false)
       }
@@ -56,10 +57,6 @@ fn by_speaker(whole: Cue) -> List<Cue> {
   }
 
   parts.map(part => Cue { ..part, text: spoken(part.text) })
-}
-
-pub fn is_same_name(one: Str, other: Str) -> Bool {
-  unicode.name_key(evenly_spaced(one)) == unicode.name_key(evenly_spaced(other))
 }
 
 // A subtitle's words, evenly spaced and without its opening dash.

@@ -1,7 +1,6 @@
 // Turns the cues of a subtitle file into subtitles to log, once someone has said who is speaking.
 import ./checking
 import ./cues { Cue }
-import ./identity
 import ./series { Address, EpisodeId, Language, Line, LineId, PersonId, Series }
 import ./spotting
 
@@ -78,12 +77,6 @@ fn lines_of(series: Series, language: Language, episode: EpisodeId) -> List<Line
 }
 
 fn is_same(line: Line, cue: Cue) -> Bool { line.at == cue.at and line.text == cue.text }
-
-// Who could be speaking to whom: any two in the cue's scene.
-pub fn pairs_for(series: Series, episode: EpisodeId, cue: Cue) -> List<(PersonId, PersonId)> {
-  time = series.time_on_screen(episode, cue.at) else return []
-  identity.pairs(series, series.scenes[time].cast)
-}
 
 // It's none if the cue has no sign of a form, and no name of this listener's.
 pub fn line_from(

@@ -4,14 +4,30 @@ import ./chronology
 import ./footprint
 import ./series {
   Address, Episode, EpisodeId, Group, GroupId, Language, LanguageId, Line, LineId, Name, NameId,
-  Party, Person, PersonId, Rule, RuleId, Scene, SceneId, Series,
+  Omission, Party, Person, PersonId, Rule, RuleId, Scene, SceneId, Series,
 }
 import ./soundness { Fault }
+import ./timecode { Timecode }
 import ./wholeness
 import ./words
 
 // Where a scene goes in the story.
 pub type Placement = unchanged | as_aired | before(SceneId) | last
+
+// What a file changes in its language and episode. `retimed` and `removed` go for the subtitles
+// that are left out too.
+pub data Revision {
+  language: LanguageId,
+  episode: EpisodeId,
+  saved: List<Line> = [],
+  left_out: List<Omission> = [],
+  retimed: Map<LineId, Timecode> = Map(),
+  removed: Set<LineId> = Set(),
+}
+
+pub fn Revision.is_empty(self) -> Bool {
+  self == Revision { language: @language, episode: @episode }
+}
 
 // A `put` adds its entry, or replaces the one that has the same id.
 pub type Edit =
@@ -24,6 +40,7 @@ pub type Edit =
   | put_scene(Scene, Placement)
   | put_rule(Rule)
   | put_lines(List<Line>)
+  | revise(Revision)
   | mark_seen(List<LineId>)
   | remove_language(LanguageId)
   | remove_person(PersonId)
@@ -37,7 +54,7 @@ pub type Edit =
 
 // A series that's opened brings its own subtitles.
 spec fn is_a_look(change: Edit) -> Bool {
-  change is :put_lines(_) | :mark_seen(_) | :replace_all(_)
+  change is :put_lines(_) | :revise(_) | :mark_seen(_) | :replace_all(_)
 }
 
 // It's the same subtitle, and it remembers the same words, whether or not the series still has
@@ -75,11 +92,19 @@ pub fn applied(series: Series, change: Edit) -> Series fails Fault {
   soundness.check(after)
 
   // This isn't asked of the subtitles that are there already, so that a language can drop a sign.
-  if change is :put_lines(lines) and not lines.all(line => checking.can_be_logged(after, line)) {
+  if not lines_saved_by(change).all(line => checking.can_be_logged(after, line)) {
     fail Fault.says_nothing
   }
 
   after
+}
+
+fn lines_saved_by(change: Edit) -> List<Line> {
+  match change {
+    :put_lines(lines) => lines
+    :revise(revision) => revision.saved
+    else => []
+  }
 }
 
 // What the series would be with this rule, sound or not, for showing a move before it's made.
@@ -129,12 +154,16 @@ fn apply(edit series: Series, change: Edit) {
     :put_scene(scene, placement) => put_scene(edit series, scene, placement)
     :put_rule(rule) => put(edit series.rules, rule, it => it.id)
     :put_lines(lines) => put_lines(edit series, lines)
+    :revise(revision) => revise(edit series, revision)
     :mark_seen(ids) => mark_seen(edit series, ids)
     :remove_language(id) => remove_language(edit series, id)
     :remove_person(id) => remove_person(edit series, id)
     :remove_group(id) => remove_group(edit series, id)
     :remove_name(id) => series.names.retain(it => it.id != id)
-    :remove_episode(id) => series.episodes.retain(it => it.id != id)
+    :remove_episode(id) => {
+      series.episodes.retain(it => it.id != id)
+      series.left_out.retain(it => it.episode != id)
+    }
     :remove_scene(id) => series.scenes.retain(it => it.id != id)
     :remove_rule(id) => series.rules.retain(it => it.id != id)
     :remove_line(id) => series.lines.retain(it => it.id != id)
@@ -226,6 +255,33 @@ fn put_lines(edit series: Series, lines: [Line]) {
   }
 }
 
+// A retimed subtitle remembers what it did, so it needs another look if its answer has changed.
+fn revise(edit series: Series, revision: Revision) {
+  if not keeps_to_its_episode(series, revision) { fail Fault.strays }
+  series.lines = series.lines
+    .filter(it => not revision.removed.has(it.id))
+    .map(it => Line { ..it, at: revision.retimed.get(it.id) else it.at })
+  series.left_out = series.left_out
+    .filter(it => not revision.removed.has(it.id))
+    .map(it => Omission { ..it, at: revision.retimed.get(it.id) else it.at })
+  series.left_out.extend(revision.left_out)
+  put_lines(edit series, revision.saved)
+}
+
+// Another tab may have moved a subtitle to another episode since the file was checked.
+fn keeps_to_its_episode(series: Series, revision: Revision) -> Bool {
+  own = (revision.language, revision.episode)
+  saved = Set.of(revision.saved.map(it => it.id))
+  revision.saved.all(it => (it.language, it.episode) == own)
+    and revision.left_out.all(it => (it.language, it.episode) == own)
+    and series.lines.all(it => {
+      (it.language, it.episode) == own or not (saved.has(it.id) or revision.alters(it.id))
+    })
+    and series.left_out.all(it => (it.language, it.episode) == own or not revision.alters(it.id))
+}
+
+fn Revision.alters(self, id: LineId) -> Bool { @retimed.has(id) or @removed.has(id) }
+
 fn mark_seen(edit series: Series, ids: [LineId]) {
   claim footprint.has_marked(old series, ids, series)
 
@@ -238,6 +294,7 @@ fn remove_language(edit series: Series, id: LanguageId) {
   series.languages.retain(language => language.id != id)
   series.rules.retain(rule => rule.language != id)
   series.lines.retain(line => line.language != id)
+  series.left_out.retain(omission => omission.language != id)
   for edit name in series.names {
     name.spellings.retain((language, _) => language != id)
     name.harmless.retain((language, _) => language != id)

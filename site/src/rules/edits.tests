@@ -226,3 +226,15 @@ test "a subtitle that was logged for its two forms doesn't stop its language fro
   expect checking.remark(series, line) == "It's logged with no form and no name."
   expect applied(series, :put_lines([line])) fails Fault.says_nothing
 }
+
+test "a subtitle that's left out blocks no removal, and goes with its language or its episode" {
+  extra = EpisodeId(90)
+  var series = applied(logged_series(), :put_episode(Episode { id: extra, title: "" }, none))
+  omission = Omission { id: LineId(1), language: german, episode: extra, at: 5, text: "Ihr da!" }
+  series =
+    applied(series, :revise(Revision { language: german, episode: extra, left_out: [omission] }))
+  expect applied(series, :remove_person(ann)).left_out == [omission]
+  expect applied(series, :remove_language(french)).left_out == [omission]
+  expect applied(series, :remove_language(german)).left_out.is_empty()
+  expect applied(series, :remove_episode(extra)).left_out.is_empty()
+}

@@ -28,7 +28,8 @@ fn without_person(edit series: Series, id: PersonId) {
   for edit scene in series.scenes { scene.cast.retain(it => it != id) }
 }
 
-// It's none if the edit puts something next to an entry that isn't there, or logs nothing.
+// It's none if the edit puts something next to an entry that isn't there, or logs nothing, or if
+// it's a file's and reaches outside its episode.
 fn model_edited(before: Series, change: Edit) -> Series? {
   var series = copy before
   match change {
@@ -41,6 +42,28 @@ fn model_edited(before: Series, change: Edit) -> Series? {
     :put_lines(lines) => for new in lines {
       if new.used == Address {} and not random_edits.shows_two_forms(series, new) { return none }
       series.lines = replaced(series.lines, new, it => it.id == new.id)
+    }
+    :revise(revision) => {
+      own = (revision.language, revision.episode)
+      ids = revision.saved.map(it => it.id)
+      for edit it in series.lines {
+        is_altered = revision.removed.has(it.id) or revision.retimed.has(it.id) or ids.has(it.id)
+        if is_altered and (it.language, it.episode) != own { return none }
+        if revision.retimed.get(it.id) is some(at) { it.at = at }
+      }
+
+      for edit it in series.left_out {
+        is_altered = revision.removed.has(it.id) or revision.retimed.has(it.id)
+        if is_altered and (it.language, it.episode) != own { return none }
+        if revision.retimed.get(it.id) is some(at) { it.at = at }
+      }
+
+      if revision.saved.any(it => (it.language, it.episode) != own) { return none }
+      if revision.left_out.any(it => (it.language, it.episode) != own) { return none }
+      series.lines.retain(it => not revision.removed.has(it.id))
+      series.left_out.retain(it => not revision.removed.has(it.id))
+      series.left_out.extend(revision.left_out)
+      return model_edited(series, :put_lines(revision.saved))
     }
     :put_episode(new, next) => {
       series.episodes.retain(it => it.id != new.id)
@@ -61,6 +84,7 @@ fn model_edited(before: Series, change: Edit) -> Series? {
       series.languages.retain(it => it.id != id)
       series.rules.retain(it => it.language != id)
       series.lines.retain(it => it.language != id)
+      series.left_out.retain(it => it.language != id)
       for edit name in series.names {
         _ = name.spellings.swap_remove(id)
         _ = name.harmless.swap_remove(id)
@@ -72,7 +96,10 @@ fn model_edited(before: Series, change: Edit) -> Series? {
       without_party(edit series, :group(id))
     }
     :remove_name(id) => series.names.retain(it => it.id != id)
-    :remove_episode(id) => series.episodes.retain(it => it.id != id)
+    :remove_episode(id) => {
+      series.episodes.retain(it => it.id != id)
+      series.left_out.retain(it => it.episode != id)
+    }
     :remove_scene(id) => series.scenes.retain(it => it.id != id)
     :remove_rule(id) => series.rules.retain(it => it.id != id)
     :remove_line(id) => series.lines.retain(it => it.id != id)
@@ -146,6 +173,10 @@ fn is_acceptable(series: Series) -> Bool {
         and reveals.has(:episode(line.episode))
         and can_say(series, line.language, line.used)
     }),
+    has_no_repeat(series.lines.map(it => it.id) + series.left_out.map(it => it.id)),
+    series.left_out.all(
+      it => reveals.has(:episode(it.episode)) and can_say(series, it.language, Address {})
+    ),
   ]
   is_fine.all(it => it)
 }

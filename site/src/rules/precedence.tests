@@ -189,6 +189,7 @@ test "after any edit, the subtitles are listed and judged as the model says" (se
     if step % 25 == 0 { series = series_file.read(series_file.write(series)) }
     looked_at: List<LineId> = match change {
       :put_lines(lines) => lines.map(it => it.id)
+      :revise(revision) => revision.saved.map(it => it.id)
       :mark_seen(ids) => ids
       else => []
     }

@@ -1,10 +1,10 @@
 // Draws edits of every kind, which build a whole series from nothing and take it apart again. Ids
 // come from small ranges, so that entries are often replaced, and now and then refer to nothing.
 import random { Rng }
-import ./edits { Edit, Placement }
+import ./edits { Edit, Placement, Revision }
 import ./series {
   Address, Episode, EpisodeId, Form, FormId, Group, GroupId, Insight, Language, LanguageId, Line,
-  LineId, Membership, Name, NameId, Party, Person, PersonId, Reveal, Rule, RuleId, Scene, SceneId,
+  LineId, Membership, Name, NameId, Omission, Party, Person, PersonId, Reveal, Rule, RuleId, Scene, SceneId,
   Series, Since,
 }
 
@@ -199,6 +199,24 @@ fn line(edit rng: Rng, series: Series) -> Line {
   Line { id, language, episode, at, speaker, listener, text, used, is_deliberate }
 }
 
+// Nearly all that it saves, leaves out, retimes or removes is of its own language and episode.
+fn revision(edit rng: Rng, series: Series) -> Revision {
+  saved = line(edit rng, series)
+  (language, episode) = (saved.language, saved.episode)
+  var drawn = Revision { language, episode, saved: if rng.chance(0.5) { [saved] } else { [] } }
+  if rng.chance(0.05) { drawn.episode = an_episode(edit rng, series) }
+  id = LineId(rng.between(8, 20))
+  if rng.chance(0.6) { drawn.left_out.push(Omission { id, language, episode, at: 5, text: "Out" }) }
+  known = series.lines.map(it => (it.id, it.language, it.episode))
+    + series.left_out.map(it => (it.id, it.language, it.episode))
+  for it in known {
+    if not rng.chance(if (it.1, it.2) == (language, episode) { 0.5 } else { 0.03 }) { continue }
+    if rng.chance(0.3) { _ = drawn.removed.add(it.0) } else { drawn.retimed[it.0] = 5 * rng.between(1, 14) }
+  }
+
+  drawn
+}
+
 fn removal(edit rng: Rng) -> Edit {
   match rng.below(8) {
     0 => :remove_language(LanguageId(rng.below(3)))
@@ -213,7 +231,7 @@ fn removal(edit rng: Rng) -> Edit {
 }
 
 pub fn random_edit(edit rng: Rng, series: Series) -> Edit {
-  match rng.below(100) {
+  match rng.below(105) {
     0 => :retitle(["Other", " "][rng.below(2)])
     1..=4 => :put_language(language(edit rng))
     5..=16 => :put_person(person(edit rng, series))
@@ -228,6 +246,7 @@ pub fn random_edit(edit rng: Rng, series: Series) -> Edit {
     77..=85 => :put_lines([line(edit rng, series)])
     86..=87 => :put_lines([line(edit rng, series), line(edit rng, series)])
     88..=90 => :mark_seen([LineId(rng.below(10)), LineId(rng.below(10))])
+    91..=95 => :revise(revision(edit rng, series))
     else => removal(edit rng)
   }
 }

@@ -112,6 +112,9 @@ pub data Line {
   seen_as: Wording? = none,
 }
 
+// A subtitle of a file that's left out, so that the file's next version doesn't ask about it again.
+pub data Omission { key id: LineId, language: LanguageId, episode: EpisodeId, at: Timecode, text: Text }
+
 pub data Series {
   title: Text,
   languages: List<Language> = [],
@@ -122,6 +125,7 @@ pub data Series {
   scenes: List<Scene> = [],      // These are in the order that they happen in the story.
   rules: List<Rule> = [],
   lines: List<Line> = [],
+  left_out: List<Omission> = [],
 }
 
 pub Series is Json

@@ -1,7 +1,7 @@
 // What has to hold of a series for it to be saved. Every edit and every opened file is checked.
 import unicode
 import ./series {
-  Address, Group, Language, Line, Name, NameId, Person, Reveal, Rule, Scene, Series, Since,
+  Address, Group, Language, Line, Name, NameId, Omission, Person, Reveal, Rule, Scene, Series, Since,
 }
 import ./spotting
 import ./wholeness
@@ -34,6 +34,7 @@ pub table Fault       | message: Str {
   scene_lost_episode  | "A scene would be left without its episode."
   line_lost_episode   | "A subtitle would be left without its episode."
   secret_lost_episode | "A secret would be left without the episode that reveals it."
+  strays              | "A file can change only the subtitles of its own language and episode."
   gone                | "That has been removed in the meantime."
 }
 
@@ -59,6 +60,7 @@ pub fn check(series: Series) {
   for rule in series.rules { check_rule(series, rule) }
   prove series.rules.all(it => wholeness.is_whole_rule(series, it))
   for line in series.lines { check_line(series, line) }
+  for omission in series.left_out { check_omission(series, omission) }
   ensure(are_distinct(series.scenes.map(it => (it.episode, it.starts))), :scenes_collide)
   ensure(
     are_distinct(series.rules.map(it => (it.language, it.speaker, it.listener, it.since))),
@@ -83,6 +85,9 @@ fn check_ids(series: Series) {
   ensure(are_distinct(series.scenes.map(it => it.id)), :repeated_id)
   ensure(are_distinct(series.rules.map(it => it.id)), :repeated_id)
   ensure(are_distinct(series.lines.map(it => it.id)), :repeated_id)
+  ensure(are_distinct(series.left_out.map(it => it.id)), :repeated_id)
+  logged = Set.of(series.lines.map(it => it.id))
+  ensure(series.left_out.all(it => not logged.has(it.id)), :repeated_id)
 }
 
 fn check_labels(labels: [Text]) {
@@ -186,4 +191,11 @@ fn check_line(series: Series, line: Line) {
   ensure(line.used != Address {} or not line.text.is_blank(), :says_nothing)
   ensure(line.used.form is not some(id) or language.form(id) is not none, :lost_form)
   ensure(line.used.name is not some(id) or series.name(id) is not none, :lost_name)
+}
+
+fn check_omission(series: Series, omission: Omission) {
+  claim if succeeds { wholeness.is_whole_omission(series, omission) }
+
+  ensure(series.language(omission.language) is not none, :lost_language)
+  ensure(series.episode_place(omission.episode) is not none, :line_lost_episode)
 }

@@ -1,6 +1,6 @@
 // What it means for nothing in a series to be left dangling (rule 12). Nothing here runs.
 import ./series {
-  EpisodeId, FormId, Group, LanguageId, Line, Name, NameId, Party, Person, PersonId, Reveal, Rule,
+  EpisodeId, FormId, Group, LanguageId, Line, Name, NameId, Omission, Party, Person, PersonId, Reveal, Rule,
   Scene, SceneId, Series, Since,
 }
 
@@ -16,6 +16,7 @@ pub spec fn is_whole(series: Series) -> Bool {
     and series.scenes.all(scene => is_whole_scene(series, scene))
     and series.rules.all(rule => is_whole_rule(series, rule))
     and series.lines.all(line => is_whole_line(series, line))
+    and series.left_out.all(omission => is_whole_omission(series, omission))
 }
 
 pub spec fn has_distinct_ids(series: Series) -> Bool {
@@ -27,6 +28,8 @@ pub spec fn has_distinct_ids(series: Series) -> Bool {
     and series.scenes.all_distinct(it => it.id)
     and series.rules.all_distinct(it => it.id)
     and series.lines.all_distinct(it => it.id)
+    and series.left_out.all_distinct(it => it.id)
+    and series.left_out.all(omission => series.lines.all(line => line.id != omission.id))
 }
 
 // A disguise is worn by a character, and never by another disguise.
@@ -67,6 +70,10 @@ pub spec fn is_whole_line(series: Series, line: Line) -> Bool {
     and has_person(series, line.listener)
     and has_episode(series, line.episode)
     and has_words(series, line.language, line.used.form, line.used.name)
+}
+
+pub spec fn is_whole_omission(series: Series, omission: Omission) -> Bool {
+  series.languages.any(it => it.id == omission.language) and has_episode(series, omission.episode)
 }
 
 spec fn has_person(series: Series, id: PersonId) -> Bool { series.people.any(it => it.id == id) }

@@ -13,27 +13,6 @@ import ./editor { Editor }
 
 fn names_for(line: Line) -> List<Name> { identity.names_heard_by(register.series, line.listener) }
 
-// An old spelling that's left in the text still stands for its form or its name.
-fn spotted(line: Line) -> Address {
-  names = names_for(line)
-  var found = checking.spotted(register.series, register.language, line)
-  left = checking.outdated(register.series, line)
-  if left.form is some(form) { found.form = form.id }
-  if left.name is some(name) and names.any(it => it.id == name.id) { found.name = name.id }
-  found
-}
-
-// The form and the name follow the text, but one that was picked by hand stays until the text says
-// something new about it.
-fn follow_text(before: Line, take after: Line) -> Line {
-  var line = after
-  (was, now) = (spotted(before), spotted(line))
-  if now.form != was.form { line.used.form = now.form }
-  is_misplaced = line.used.name is some(id) and names_for(line).all(name => name.id != id)
-  if now.name != was.name or is_misplaced { line.used.name = now.name }
-  line
-}
-
 // Those who are in the scene come first.
 fn people_in(time: Size?) -> List<Option<PersonId>> {
   everyone = options.people(register.series)
@@ -57,7 +36,7 @@ pub view LineForm(line: Line, on.close) {
   live verdict = checking.verdict(register.series, @checked)
   live time = register.series.time_on_screen(@tidied.episode, @tidied.at)
 
-  fn update(next: Line) { @draft = follow_text(@draft, next) }
+  fn update(next: Line) { @draft = checking.follow_text(register.series, register.language, @draft, next) }
 
   <Editor
     noun="subtitle"

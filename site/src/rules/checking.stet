@@ -37,6 +37,28 @@ pub fn spotted(series: Series, language: Language, line: Line) -> Address {
   address_in(series, language, line.episode, line.text, known_first)
 }
 
+// The same, but an old spelling that's left in the text still stands for its form or its name.
+pub fn spotted_again(series: Series, language: Language, line: Line) -> Address {
+  names = identity.names_heard_by(series, line.listener)
+  var found = spotted(series, language, line)
+  left = outdated(series, line)
+  if left.form is some(form) { found.form = form.id }
+  if left.name is some(name) and names.any(it => it.id == name.id) { found.name = name.id }
+  found
+}
+
+// The form and the name follow the text, but one that was picked by hand stays until the text says
+// something new about it.
+pub fn follow_text(series: Series, language: Language, before: Line, take after: Line) -> Line {
+  var line = after
+  (was, now) = (spotted_again(series, language, before), spotted_again(series, language, line))
+  if now.form != was.form { line.used.form = now.form }
+  is_misplaced = line.used.name is some(id)
+    and identity.names_heard_by(series, line.listener).all(name => name.id != id)
+  if now.name != was.name or is_misplaced { line.used.name = now.name }
+  line
+}
+
 // What a text seems to use, of these names. A secret isn't one of them where it doesn't count.
 pub fn address_in(
   series: Series,

@@ -27,7 +27,7 @@ pub fn partners(file: [Mark], known: [Mark]) -> List<Size?> {
   }
 
   // The reworded come last.
-  for place, is_alone in alone(file) {
+  for place, is_alone in alone(file.map(mark => mark.at)) {
     if found[place] is not none or not is_alone { continue }
     [partner] = (by_second.get(file[place].at) else []).filter(it => not is_taken[it]) else continue
     found[place] = partner
@@ -38,7 +38,7 @@ pub fn partners(file: [Mark], known: [Mark]) -> List<Size?> {
 }
 
 // Whether each subtitle is the only one at its second.
-pub fn alone(file: [Mark]) -> List<Bool> {
-  by_second = file.group_by(mark => mark.at)
-  file.map(mark => by_second[mark.at].size == 1)
+pub fn alone(seconds: [Timecode]) -> List<Bool> {
+  by_second = seconds.group_by(at => at)
+  seconds.map(at => by_second[at].size == 1)
 }

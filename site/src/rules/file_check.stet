@@ -1,0 +1,311 @@
+// Checks a subtitle file against what its episode has, and works out what saving it changes.
+import unicode
+import ./checking { Verdict }
+import ./cues { Cue }
+import ./edits { Revision }
+import ./matching { Mark }
+import ./series { Address, EpisodeId, Language, LanguageId, Line, LineId, Omission, Series }
+import ./speakers { Guess, Pair }
+import ./spotting
+import ./timecode { Timecode }
+
+// A subtitle that the series has from an earlier version.
+pub type Known = logged(Line) | left_out(Omission)
+
+pub table Status | label: Str {
+  new            | "New"
+  reworded       | "Reworded"
+  retimed        | "Retimed"
+  unchanged      | "Unchanged"
+}
+
+// A subtitle of the file. `id` is the one that it gets if it's logged or left out anew, and
+// `repeat` counts those before it that are just like it.
+pub data Draft {
+  id: LineId,
+  cue: Cue,
+  repeat: Int,
+  is_alone: Bool,
+  guess: Guess,
+  was: Known? = none,
+  status: Status = :new,
+}
+
+pub type Answer = pair(Pair) | leave_out
+
+// What saving does with a subtitle. One that's `kept` changes at most its time, and one that's
+// `dropped` has been reworded to have nothing to check.
+pub type Outcome = needs_a_pair | kept(Line) | saved(Line) | left_out | dropped
+
+pub data Row { draft: Draft, answer: Answer?, outcome: Outcome, verdict: Verdict? }
+
+// The `stranded` are left out, and go if the missing do. Each would otherwise be the only one left
+// at its second, and the same file would then reword it.
+pub data Check {
+  language: LanguageId,
+  episode: EpisodeId,
+  rows: List<Row>,
+  missing: List<Line>,
+  stranded: List<Omission>,
+}
+
+// The check before the editor has answered anything. New ids count up from `first_id`.
+pub fn check(
+  series: Series,
+  language: Language,
+  episode: EpisodeId,
+  found: [Cue],
+  first_id: Int,
+) -> Check {
+  known = known_in(series, language.id, episode)
+  drafts = drafts_of(series, language.id, episode, found, first_id)
+  partners = matching.partners(
+    drafts.map(it => mark(it.cue.at, it.cue.text)),
+    known.map(it => mark(it.at(), it.text())),
+  )
+
+  matched = List.filled_by(drafts.size, place => match partners[place] {
+    some(partner) => drafts[place].matched_with(known[partner])
+    none => drafts[place]
+  })
+
+  rows = matched
+    .filter(it => it.was is not none or has_something(series, language, episode, it.cue.text))
+    .map(draft => row(series, language, episode, draft, draft.first_answer()))
+  taken = Set.of(matched.filter_map(draft => draft.was?.id()))
+  left = known.filter(it => not taken.has(it.id())).sorted_by(it => it.at())
+  Check {
+    language: language.id,
+    episode,
+    rows: rows.sorted_by(it => (it.rank(), it.draft.cue.at, Int(it.draft.id))),
+    missing: left.filter_map(it => if it is :logged(line) { line } else { none }),
+    stranded: stranded(matched, left),
+  }
+}
+
+// The logged come first, so that none of them goes missing for one that's left out.
+fn known_in(series: Series, language: LanguageId, episode: EpisodeId) -> List<Known> {
+  lines = series.lines.filter(it => it.language == language and it.episode == episode)
+  omissions = series.left_out.filter(it => it.language == language and it.episode == episode)
+  lines.map(it => Known.logged(it)) + omissions.map(it => Known.left_out(it))
+}
+
+// These are in the order that they're matched. If two have the same second and words, one whose
+// pair is filled in goes first, or checking the file again would log it a second time.
+fn drafts_of(
+  series: Series,
+  language: LanguageId,
+  episode: EpisodeId,
+  found: [Cue],
+  first_id: Int,
+) -> List<Draft> {
+  alone = matching.alone(found.map(cue => cue.at))
+  drafts = List.filled_by(found.size, place => Draft {
+    id: LineId(first_id + place),
+    cue: found[place],
+    repeat: if alone[place] { 0 } else { found[..place].count(it => it == found[place]) },
+    is_alone: alone[place],
+    guess: speakers.guess(series, language, episode, found[place], alone[place]),
+  })
+
+  drafts.sorted_by(draft => (draft.cue.at, draft.guess.pairs.size != 1))
+}
+
+// One that was typed in may be spaced differently, or have a dash, and still have the same words.
+fn mark(at: Timecode, text: Str) -> Mark { Mark { at, words: unicode.nfc(cues.spoken(text)) } }
+
+fn Draft.matched_with(self, was: Known) -> Draft {
+  status: Status = if was.at() != @cue.at {
+    :retimed
+  } else if mark(was.at(), was.text()) == mark(@cue.at, @cue.text) {
+    :unchanged
+  } else {
+    :reworded
+  }
+
+  Draft { ..self, was, status }
+}
+
+fn stranded(drafts: [Draft], left: [Known]) -> List<Omission> {
+  open = Set.of(drafts.filter(it => it.is_alone and it.was is none).map(it => it.cue.at))
+  omissions = left
+    .filter_map(it => if it is :left_out(omission) { omission } else { none })
+    .filter(it => open.has(it.at))
+  omissions.filter(omission => omissions.count(it => it.at == omission.at) == 1)
+}
+
+// Whether the words address someone or give a secret away.
+fn has_something(series: Series, language: Language, episode: EpisodeId, text: Str) -> Bool {
+  not spotting.forms_in(text, language).is_empty()
+    or checking.address_in(series, language, episode, text, series.names) != Address {}
+    or checking.name_let_slip(series, language.id, episode, text) is not none
+}
+
+// It was left out, and its words haven't changed.
+pub fn Draft.is_still_out(self) -> Bool { @was is some(:left_out(_)) and @status != :reworded }
+
+pub fn Draft.first_answer(self) -> Answer? {
+  if @was is some(:logged(line)) { return :pair((line.speaker, line.listener)) }
+  if @is_still_out() { return :leave_out }
+  if @guess.pairs is [only] { :pair(only) } else { none }
+}
+
+pub fn row(
+  series: Series,
+  language: Language,
+  episode: EpisodeId,
+  draft: Draft,
+  answer: Answer?,
+) -> Row {
+  outcome = outcome_of(series, language, episode, draft, answer)
+  Row {
+    draft,
+    answer,
+    outcome,
+    verdict: verdict_on(series, language.id, episode, draft.cue, outcome),
+  }
+}
+
+// One that has nothing to check for its pair is left out, so that the next check finds it settled.
+fn outcome_of(
+  series: Series,
+  language: Language,
+  episode: EpisodeId,
+  draft: Draft,
+  answer: Answer?,
+) -> Outcome {
+  if answer is some(:leave_out) { return :left_out }
+  if answer is some(:pair(pair)) {
+    if draft.was is some(:logged(was))
+        and draft.status != :reworded
+        and answer == draft.first_answer() {
+      return :kept(Line { ..was, at: draft.cue.at })
+    }
+
+    line = line_for(series, language, episode, draft, pair)
+    if checking.can_be_logged(series, line) { return :saved(line) }
+  }
+
+  if draft.status == :reworded and not has_something(series, language, episode, draft.cue.text) {
+    return :dropped
+  }
+
+  if answer is none { :needs_a_pair } else { :left_out }
+}
+
+fn line_for(
+  series: Series,
+  language: Language,
+  episode: EpisodeId,
+  draft: Draft,
+  pair: Pair,
+) -> Line {
+  some(:logged(was)) =
+    draft.was else return line_from(series, language, episode, draft.cue, pair, draft.id)
+  var line = Line { ..was, at: draft.cue.at, speaker: pair.0, listener: pair.1 }
+  if draft.status != :reworded { return checking.follow_text(series, language, was, line) }
+  (line.text, line.is_deliberate) = (draft.cue.text, false)
+  line.used = checking.spotted_again(series, language, line)
+  line
+}
+
+pub fn line_from(
+  series: Series,
+  language: Language,
+  episode: EpisodeId,
+  cue: Cue,
+  pair: Pair,
+  id: LineId,
+) -> Line {
+  (speaker, listener) = pair
+  var line = Line {
+    id,
+    language: language.id,
+    episode,
+    at: cue.at,
+    speaker,
+    listener,
+    text: cue.text,
+    used: Address {},
+  }
+
+  line.used = checking.spotted(series, language, line)
+  line
+}
+
+// A cue needs no speaker, and nothing to log, to give a secret away.
+fn verdict_on(
+  series: Series,
+  language: LanguageId,
+  episode: EpisodeId,
+  cue: Cue,
+  outcome: Outcome,
+) -> Verdict? {
+  if checking.name_let_slip(series, language, episode, cue.text) is not none { return :spoiler }
+  checking.verdict(series, try outcome.line())
+}
+
+pub fn Outcome.line(self) -> Line? {
+  if self is :kept(line) | :saved(line) { line } else { none }
+}
+
+fn Row.rank(self) -> Int {
+  if @verdict == :spoiler { return 0 }
+  if @verdict is some(verdict) and verdict.is_problem { return 1 }
+  if @outcome == :needs_a_pair { 2 } else { 3 }
+}
+
+// The series goes on having it as it was, at most at another time.
+fn Row.stays(self) -> Bool {
+  @outcome is :kept(_) or (@outcome == :left_out and @draft.is_still_out())
+}
+
+// The earlier version that saving takes out of the series, and doesn't just save over.
+pub fn Row.removes(self) -> Known? {
+  is_saved_over = @outcome is :saved(_) and @draft.was is some(:logged(_))
+  if @stays() or is_saved_over { none } else { @draft.was }
+}
+
+pub fn Check.revision(self, removes_missing: Bool) -> Revision {
+  rows = @rows.sorted_by(it => (it.draft.cue.at, Int(it.draft.id)))
+  replaced = rows.filter_map(it => it.removes()?.id())
+  gone = @missing.map(it => it.id) + @stranded.map(it => it.id)
+  moves = rows
+    .filter(it => it.stays() and it.draft.status == :retimed)
+    .filter_map(it => (try it.draft.was?.id(), it.draft.cue.at))
+  Revision {
+    language: @language,
+    episode: @episode,
+    saved: rows.filter_map(it => if it.outcome is :saved(line) { line } else { none }),
+    left_out: rows.filter(it => it.outcome == :left_out and not it.stays()).map(it => Omission {
+      id: it.draft.id,
+      language: @language,
+      episode: @episode,
+      at: it.draft.cue.at,
+      text: it.draft.cue.text,
+    }),
+    retimed: Map.of(moves, move => move),
+    removed: Set.of(if removes_missing { replaced + gone } else { replaced }),
+  }
+}
+
+pub fn Known.id(self) -> LineId {
+  match self {
+    :logged(line) => line.id
+    :left_out(omission) => omission.id
+  }
+}
+
+pub fn Known.at(self) -> Timecode {
+  match self {
+    :logged(line) => line.at
+    :left_out(omission) => omission.at
+  }
+}
+
+pub fn Known.text(self) -> Text {
+  match self {
+    :logged(line) => line.text
+    :left_out(omission) => omission.text
+  }
+}

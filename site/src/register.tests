@@ -124,6 +124,8 @@ test "a form that 3,000 subtitles use can be reworded, and a long file checked" 
   tab.click("Check a file")
   tab.add_file("e1.srt", "text/plain", blocks.join("\n").bytes)
   tab.type(css("input[type=file]"), "e1.srt")
-  tab.type("Who speaks at 00:01", "Person 0 → Person 1")
-  expect tab.texts(css(".summary"))[0].ends_with("The file has 15 spoilers.")
+  tab.type("Who speaks at 00:00", "Person 0 → Person 7")
+  expect tab.texts(css(".summary")) == [
+    "1,425 new, 75 reworded, 0 retimed, 0 unchanged and 50 missing. 1,425 need a pair. The file has 15 spoilers.",
+  ]
 }

@@ -1,37 +1,13 @@
-// The form that reads a subtitle file, and logs the lines for which someone says who is speaking.
+// The form that checks a subtitle file against its episode, and saves what the file changes.
 import uploads
-import ../parts/choice { Choice, Option }
-import ../parts/marks { VerdictMark }
+import ../parts/choice { Choice }
 import ../parts/options
 import ../register
-import ../rules/checking
 import ../rules/cues { Cue }
-import ../rules/importing
-import ../rules/series { EpisodeId, Line, LineId, Name }
-import ../rules/speakers { Pair }
-import ../rules/timecode
-import ../rules/words
+import ../rules/file_check { Answer, Check, Draft, Status }
+import ../rules/series { EpisodeId, LineId }
 import ./editor { Editor }
-
-// A cue of the file, with the id that it gets if it's logged.
-data Draft { key id: LineId, cue: Cue, pair: Pair? = none }
-
-fn line_for(episode: EpisodeId, draft: Draft) -> Line? {
-  importing.line_from(
-    register.series,
-    register.language,
-    episode,
-    draft.cue,
-    try draft.pair,
-    draft.id,
-  )
-}
-
-// A cue needs no speaker, and nothing to log, to give a secret away.
-fn secret_in(episode: EpisodeId, draft: Draft) -> Name? {
-  if line_for(episode, draft) is some(line) { return checking.spoiled_name(register.series, line) }
-  checking.name_let_slip(register.series, register.language.id, episode, draft.cue.text)
-}
+import ./import_rows { FileRows, MissingLines }
 
 data Unusable { message: Text }
 
@@ -54,32 +30,29 @@ fn cues_in(name: Str, contents: Str?) -> List<Cue> {
 pub view ImportForm(first_episode: EpisodeId, on.close) {
   var episode = first_episode
   var found = List<Cue>()
-  var drafts = List<Draft>()
-
-  // These outlast a change of file or of episode, which may be a slip.
-  var given_pairs = Map<(EpisodeId, Cue), Pair?>()
-  var logged_spoilers = List<Line>()
+  var first_id = register.new_id()
   var problem: Text? = none
 
-  live lines = @drafts.filter_map(draft => line_for(@episode, draft))
-  live spoiler_count =
-    @logged_spoilers.size + @drafts.count(draft => secret_in(@episode, draft) is not none)
+  // These outlast a change of file or of episode, which may be a slip.
+  var answers = file_check.Answers()
 
-  fn start_over() {
-    wanted = importing.worth_logging(register.series, register.language, @episode, @found)
-    @drafts = wanted.map(cue => Draft {
-      id: LineId(register.new_id()),
-      cue,
-      pair: @given_pairs.get((@episode, cue)) else none,
-    })
+  // The tick is for the subtitles that were listed at the time, and lapses if the list changes.
+  var ticked: List<LineId>? = none
 
-    @logged_spoilers =
-      importing.logged_spoilers(register.series, register.language, @episode, @found)
-  }
+  live unanswered =
+    file_check.check(register.series, register.language, @episode, @found, @first_id)
+  live check = @unanswered.answered(register.series, register.language, @answers)
+  live missing_ids = @unanswered.missing.map(it => it.id) + @unanswered.stranded.map(it => it.id)
+  live removes_missing = @ticked == @missing_ids
+  live revision = @check.revision(@removes_missing)
 
-  fn give_pair(at: Int, pair: Pair?) {
-    @drafts[at].pair = pair
-    @given_pairs[(@episode, @drafts[at].cue)] = pair
+  fn give(draft: Draft, answer: Answer?) {
+    asked = (@episode, draft.cue, draft.repeat)
+    if answer is some(given) and answer != draft.first_answer() {
+      @answers[asked] = given
+    } else {
+      _ = @answers.swap_remove(asked)
+    }
   }
 
   action read_file(file: File) {
@@ -91,23 +64,15 @@ pub view ImportForm(first_episode: EpisodeId, on.close) {
       @problem = unusable.message
       []
     }
-
-    start_over()
   }
 
   <Editor
     noun="file"
     heading="Check a subtitle file in {register.language.name}"
-    change={:put_lines(@lines)}
+    change={:revise(@revision)}
     removal={none}
-    is_changed={@given_pairs.any((_, pair) => pair is not none)}
-    mistake={
-      if @lines.is_empty() {
-        "Choose a file, and say who speaks at least one of its lines."
-      } else {
-        none
-      }
-    }
+    is_changed={not @answers.is_empty() or @removes_missing}
+    mistake={if @found.is_empty() { "Choose a file first." } else { none }}
     on.close={on.close()}
   >
     // Closing the file chooser sends a `cancel`, which the dialog would take for Escape.
@@ -116,10 +81,7 @@ pub view ImportForm(first_episode: EpisodeId, on.close) {
         aria-label="Episode of the file"
         options={options.episodes(register.series)}
         chosen={@episode}
-        on.choose={
-          @episode = value
-          start_over()
-        }
+        on.choose={@episode = value}
       />
       <uploads.FileButton
         accept=".srt,.vtt"
@@ -131,76 +93,27 @@ pub view ImportForm(first_episode: EpisodeId, on.close) {
     </div>
     if @problem is some(message) { <p class="alert danger" role="alert">{message}</p> }
     if not @found.is_empty() {
-      <p class="muted summary">
-        "Of {@found.size.with_noun("subtitle", "subtitles")}, {@drafts.size} can be logged for a form or a name. Say who speaks to whom, and Save logs the {@lines.size} that you've done."
-        " The file has {@spoiler_count.with_noun("spoiler", "spoilers")}."
-      </p>
-      if not @logged_spoilers.is_empty() {
-        <ul class="logged">
-          for at, line in @logged_spoilers key at {
-            <li>
-              <span><time>{timecode.show(line.at)}</time>" {line.text}"</span>
-              <small>"Already logged."</small>
-              <Finding line={line}/>
-            </li>
-          }
-        </ul>
+      <p class="summary">{summary(@check)}</p>
+      if @revision.is_empty() { <p class="muted settled">"Saving this changes nothing."</p> }
+      <FileRows episode={@episode} rows={@check.rows} on.answer={give(value.0, value.1)}/>
+      if not @check.missing.is_empty() {
+        <MissingLines
+          lines={@check.missing}
+          stranded={@check.stranded}
+          is_ticked={@removes_missing}
+          on.tick={@ticked = if value { @missing_ids } else { none }}
+        />
       }
-      <ul class="drafts">
-        for at, draft in @drafts row_height 64 {
-          <DraftRow episode={@episode} draft={draft} on.choose={give_pair(at, value)}/>
-        }
-      </ul>
     }
   </Editor>
 }
 
-view DraftRow(episode: EpisodeId, draft: Draft, on.choose: Pair?) {
-  live time = timecode.show(draft.cue.at)
-  live pairs = speakers.pairs_for(register.series, episode, draft.cue)
+fn summary(check: Check) -> Text {
+  counts = Status.all.map(status => {
+    "{check.rows.count(row => row.draft.status == status).with_commas()} {status.name}"
+  })
 
-  <li>
-    <span><time>{@time}</time>" {draft.cue.text}"</span>
-    if @pairs.is_empty() {
-      <small>"No scene with two people is on screen then."</small>
-    } else {
-      <Choice
-        aria-label="Who speaks at {@time}"
-        options={pair_options(@pairs)}
-        chosen={draft.pair}
-        on.choose={on.choose(value)}
-      />
-    }
-    if line_for(episode, draft) is some(line) {
-      <Finding line={line}/>
-    } else {
-      if secret_in(episode, draft) is not none {
-        <small class="finding">
-          <VerdictMark verdict={:spoiler}/>
-          " {checking.secret_remark(register.series, register.language.id, episode, draft.cue.text)}"
-        </small>
-      }
-      if draft.pair is not none {
-        <small class="finding">
-          "It has no one form, and no name for this listener, so it's left out."
-        </small>
-      }
-    }
-  </li>
-}
-
-view Finding(line: Line) {
-  <small class="finding">
-    <VerdictMark verdict={checking.verdict(register.series, line)}/>
-    " {checking.remark(register.series, line)}"
-  </small>
-}
-
-fn pair_options(pairs: [Pair]) -> List<Option<Pair?>> {
-  var found: List<Option<Pair?>> = [Option { value: none, label: "Leave out" }]
-  for pair in pairs {
-    found.push(Option { value: pair, label: words.pair(register.series, pair.0, pair.1) })
-  }
-
-  found
+  waiting = check.rows.count(row => row.outcome == :needs_a_pair).with_noun("needs", "need")
+  spoilers = check.spoiler_count().with_noun("spoiler", "spoilers")
+  "{counts.join(", ")} and {check.missing.size.with_commas()} missing. {waiting} a pair. The file has {spoilers}."
 }

@@ -34,17 +34,18 @@ test "a file's new lines that address someone are checked, and logged once" {
   tab.click("Check a file")
   choose_file(tab, episode_three)
   tab.type("Episode of the file", "Episode 3: Masks")
-  expect tab.texts(css(".drafts time")) == ["02:10", "16:00", "17:00"]
+  expect tab.texts(css(".drafts time")) == ["16:00", "02:10", "17:00", "01:24"]
   tab.type("Who speaks at 02:10", "Nora → Mrs Brandt")
   tab.type("Who speaks at 16:00", "The Countess → Mr Lark")
   tab.type("Who speaks at 17:00", "The Countess → Inspector Roux")
   expect tab.texts(css(".finding")) == [
-    "Wrong form The guide says vous, Madame Brandt.",
     "Spoiler The audience doesn't know the name Anton yet.",
+    "Wrong form The guide says vous, Madame Brandt.",
     "It has no one form, and no name for this listener, so it's left out.",
+    "Agrees That's what the guide says.",
   ]
   expect tab.texts(css(".summary")) == [
-    "Of 5 subtitles, 3 can be logged for a form or a name. Say who speaks to whom, and Save logs the 2 that you've done. The file has 1 spoiler.",
+    "3 new, 0 reworded, 0 retimed, 1 unchanged and 2 missing. 0 need a pair. The file has 1 spoiler.",
   ]
   tab.click("Save")
   expect tab.texts(css(".stats dd")) == ["17", "12", "5", "0"]
@@ -52,7 +53,8 @@ test "a file's new lines that address someone are checked, and logged once" {
   tab.click("Check a file")
   tab.type("Episode of the file", "Episode 3: Masks")
   choose_file(tab, episode_three)
-  expect tab.texts(css(".drafts time")) == ["17:00"]
+  expect tab.texts(css(".note")) == ["Unchanged.", "Unchanged.", "Unchanged.", "Unchanged."]
+  expect tab.is_visible("Saving this changes nothing.")
 }
 
 test "a file that can't be used says why" {
@@ -69,7 +71,7 @@ test "a file that can't be used says why" {
   }
 
   tab.click("Save")
-  expect tab.is_visible("Choose a file, and say who speaks at least one of its lines.")
+  expect tab.is_visible("Choose a file first.")
 }
 
 const anton_spoiler = "Spoiler The audience doesn't know the name Anton yet."
@@ -84,11 +86,12 @@ test "a spoiler that addresses nobody shows before anyone has said who speaks" {
   tab.type("Who speaks at 02:00", "Mrs Brandt → Nora")
   expect tab.texts(css(".finding"))
     == [anton_spoiler, "It has no one form, and no name for this listener, so it's left out."]
-  tab.click("Save")
-  expect tab.is_visible("Choose a file, and say who speaks at least one of its lines.")
   tab.type("Episode of the file", "Episode 4: The Heir")
   expect tab.count(css(".finding")) == 0
   expect tab.texts(css(".summary"))[0].ends_with("The file has 0 spoilers.")
+  tab.type("Episode of the file", "Episode 2: Room Nineteen")
+  tab.click("Save")
+  expect tab.texts(css(".stats dd")) == ["15", "12", "3", "0"]
 }
 
 test "every spoiler in a file is shown and counted once, whatever else is true of it" {
@@ -120,7 +123,7 @@ test "every spoiler in a file is shown and counted once, whatever else is true o
   choose_file(tab, blocks.join("\n"))
 
   rows = css("dialog li:has(.danger)")
-  for speakers in ["Leave out", "Mrs Brandt → Nora", "Nora → Inspector Roux"] {
+  for speakers in ["Needs a pair", "Leave out", "Mrs Brandt → Nora", "Nora → Inspector Roux"] {
     for at in ["02:00", "02:10", "02:20"] { tab.type("Who speaks at {at}", speakers) }
     shown = tab.texts(rows).sorted()
     expect shown.size == spoilers.size
@@ -177,7 +180,7 @@ test "the speakers that someone has given aren't lost by a slip of the hand" {
   choose_file(tab, episode_three)
   tab.type("Who speaks at 02:10", "Nora → Mrs Brandt")
   findings = tab.texts(css(".finding"))
-  expect findings[0] == "Wrong form The guide says vous, Madame Brandt."
+  expect findings[1] == "Wrong form The guide says vous, Madame Brandt."
   tab.type("Episode of the file", "Episode 4: The Heir")
   tab.type("Episode of the file", "Episode 3: Masks")
   expect tab.texts(css(".finding")) == findings

@@ -79,7 +79,7 @@ test "a secret name doesn't count within a phrase that's listed as harmless in t
   tab.click("Save")
   expect tab.texts(css("tbody tr:nth-child(8) td"))[2..5]
     == ["Vous venez de Saint-Anton ?", "vous", "Agrees"]
-  expect check_file(tab, "Il vient de Saint-Anton.").starts_with("Of 1 subtitle, 0 can be logged")
+  expect check_file(tab, "Il vient de Saint-Anton.").starts_with("0 new,")
   tab.click("Cancel")
 
   list_as_harmless(tab, "Anton", "Anton")

@@ -33,6 +33,9 @@ pub data Draft {
 
 pub type Answer = pair(Pair) | leave_out
 
+// The editor's answers, each for an episode, a cue and its `repeat`.
+pub type Answers = Map<(EpisodeId, Cue, Int), Answer>
+
 // What saving does with a subtitle. One that's `kept` changes at most its time, and one that's
 // `dropped` has been reworded to have nothing to check.
 pub type Outcome = needs_a_pair | kept(Line) | saved(Line) | left_out | dropped
@@ -142,7 +145,7 @@ fn has_something(series: Series, language: Language, episode: EpisodeId, text: S
 }
 
 // It was left out, and its words haven't changed.
-pub fn Draft.is_still_out(self) -> Bool { @was is some(:left_out(_)) and @status != :reworded }
+fn Draft.is_still_out(self) -> Bool { @was is some(:left_out(_)) and @status != :reworded }
 
 pub fn Draft.first_answer(self) -> Answer? {
   if @was is some(:logged(line)) { return :pair((line.speaker, line.listener)) }
@@ -150,7 +153,24 @@ pub fn Draft.first_answer(self) -> Answer? {
   if @guess.pairs is [only] { :pair(only) } else { none }
 }
 
-pub fn row(
+// Its pair is the only one that's left, and doesn't come from an earlier version.
+pub fn Draft.is_filled_in(self) -> Bool {
+  @was is not some(:logged(_)) and @first_answer() is some(:pair(_))
+}
+
+// The rows stay where they were.
+pub fn Check.answered(self, series: Series, language: Language, answers: Answers) -> Check {
+  rows = @rows.map(it => match answers.get((@episode, it.draft.cue, it.draft.repeat)) {
+    some(answer) => row(series, language, @episode, it.draft, answer)
+    none => it
+  })
+
+  Check { ..self, rows }
+}
+
+pub fn Check.spoiler_count(self) -> Int { @rows.count(it => it.verdict == :spoiler) }
+
+fn row(
   series: Series,
   language: Language,
   episode: EpisodeId,

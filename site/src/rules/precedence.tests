@@ -3,11 +3,11 @@
 import random
 import ./checking { Verdict }
 import ./cues { Cue }
+import ./file_check
 import ./edits
 import ./giveaways { giveaways }
 import ./guide
 import ./guide_text
-import ./importing
 import ./random_edits { empty_series, gossip, random_edit, words_for }
 import ./series { Address, FormId, Insight, Line, LineId, Name, NameId, Person, Since }
 import ./series_file
@@ -378,8 +378,8 @@ test "a subtitle in the guide's own words agrees, though names share their spell
       if said.is_empty() { continue }
       cue = Cue { at: series.scenes[exchange.time].starts, text: said.join(", ") }
       pair = (exchange.speaker, exchange.listener)
-      line = importing.line_from(series, language, episode.id, cue, pair, LineId(99))
-      expect line.map(it => checking.verdict(series, it)) == :agrees
+      line = file_check.line_from(series, language, episode.id, cue, pair, LineId(99))
+      expect checking.can_be_logged(series, line) and checking.verdict(series, line) == :agrees
     }
   }
 }

@@ -1,6 +1,8 @@
 ul { margin: 0; padding: 0 3px; overflow-y: auto; list-style: none }
-.drafts { max-height: 50dvh }
-.logged { max-height: 20dvh }
+.drafts { max-height: 45dvh }
+.missing { display: grid; gap: 0.4rem }
+.missing ul { max-height: 16dvh }
+.missing li { padding: 0.25rem 0 }
 
 li {
   display: grid;
@@ -13,7 +15,7 @@ li {
 }
 
 time, small { color: var(--muted-foreground) }
-.finding { grid-column: 1 / -1 }
+.note, .finding { grid-column: 1 / -1 }
 
 @media (max-width: 36rem) {
   li { grid-template-columns: minmax(0, 1fr) }

@@ -51,7 +51,7 @@ fn note(row: Row) -> Text {
   draft = row.draft
   var sentences: List<Text> = [
     match (draft.status, draft.was) {
-      (:reworded, some(was)) if not was.text().is_empty() => "Reworded from “{was.text()}”."
+      (:reworded, some(was)) if not was.text().is_empty() => "Reworded. It was “{was.text()}”"
       (:retimed, some(was)) => "Retimed from {timecode.show(was.at())}."
       else => "{draft.status.label}."
     },
@@ -93,7 +93,10 @@ fn answer_options(row: Row, in_scene: [Pair]) -> List<Option<Answer?>> {
 
   var found = List<Option<Answer?>>()
   if row.draft.first_answer() is none {
-    found.push(Option { value: none, label: if row.outcome == :dropped { "No pair" } else { "Needs a pair" } })
+    found.push(Option {
+      value: none,
+      label: if row.outcome == :dropped { "No pair" } else { "Needs a pair" },
+    })
   }
 
   for pair in pairs {

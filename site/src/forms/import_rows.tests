@@ -1,0 +1,329 @@
+// A whole episode is checked, and then its next version.
+import test_tabs { BrowserTab, css, open_tab }
+import ../rules/timecode
+
+with test_tabs
+
+const episodes: List<Text> = ["The Night Train", "Room Nineteen", "Masks", "The Heir"]
+const times = css(".drafts time")
+const notes = css(".note")
+const verdicts = css(".finding .badge")
+
+// It's tall enough for every row to be drawn.
+fn open_subtitles() -> BrowserTab {
+  tab = open_tab("/?show=subtitles")
+  tab.resize(1200, 2000)
+  tab
+}
+
+// Each subtitle is its time, a space and its text.
+fn check_file(tab: BrowserTab, episode: Int, subtitles: [Text], is_vtt: Bool = false) {
+  var file = if is_vtt { "WEBVTT\n\n" } else { "" }
+  for place, subtitle in subtitles {
+    (at, text) = subtitle.cut(' ')
+    label = if is_vtt { "" } else { "{place + 1}\n" }
+    file.add("{label}{at}{if is_vtt { "." } else { "," }}000 --> 99:00\n{text else ""}\n\n")
+  }
+
+  tab.click("Check a file")
+  tab.type("Episode of the file", "Episode {episode}: {episodes[episode - 1]}")
+  name = if is_vtt { "episode.vtt" } else { "episode.srt" }
+  tab.add_file(name, "text/plain", file.bytes)
+  tab.type(css("input[type=file]"), name)
+}
+
+fn save_file(tab: BrowserTab, episode: Int, subtitles: [Text]) {
+  check_file(tab, episode, subtitles)
+  tab.click("Save")
+}
+
+fn summary(tab: BrowserTab) -> Text { tab.texts(css(".summary"))[0] }
+
+fn figures(tab: BrowserTab) -> Text { tab.texts(css(".stats dd")).join(", ") }
+
+fn offered(tab: BrowserTab, at: Str) -> List<Text> {
+  tab.texts(css(`select[aria-label="Who speaks at ` + at + `"] option`))
+}
+
+fn pairs(tab: BrowserTab) -> List<Text> { tab.texts(css(".drafts option:checked")) }
+
+fn logged_verdict(tab: BrowserTab, cue: Str) -> Text {
+  tab.texts(css(`tr:has([aria-label="Edit ` + cue + `"]) .badge`))[0]
+}
+
+test "voice tags fill in pairs, and the rows are in the order of what needs doing" {
+  set_time_limit(120s)
+  tab = open_subtitles()
+  check_file(
+    tab,
+    2,
+    [
+      "02:00 <v Mrs Brandt>Tu as compté les draps ?",
+      "34:00 <v FELIX>Tu as froid ?",
+      "34:10 <v Nora>Tu rêves.",
+      "34:20 <v Waiter>Votre café.",
+      "34:30 <v Nora>Il neige.",
+      "35:00 Anton est mort.",
+    ],
+    is_vtt: true,
+  )
+  expect summary(tab)
+    == "5 new, 0 reworded, 0 retimed, 0 unchanged and 5 missing. 3 need a pair. The file has 1 spoiler."
+  order = tab.texts(times)
+  expect order == ["35:00", "34:10", "02:00", "34:20", "34:00"]
+  expect pairs(tab)
+    == ["Needs a pair", "Nora → Felix", "Needs a pair", "Needs a pair", "Felix → Nora"]
+  expect tab.texts(verdicts) == ["Spoiler", "Wrong form", "Agrees"]
+  expect tab.texts(notes)[..2] == ["New.", "New. The pair came from its voice tag."]
+  expect offered(tab, "02:00")[1..4]
+    == ["Mrs Brandt → Inspector Roux", "Mrs Brandt → Nora", "Inspector Roux → Nora"]
+  expect tab.texts(css(".missing time")) == ["15:12", "24:20", "33:41", "33:58", "36:10"]
+
+  // An answer moves no row, and this one is then taken back.
+  tab.type("Who speaks at 34:20", "Felix → Nora")
+  expect tab.texts(times) == order and summary(tab).contains(" 2 need a pair.")
+  tab.type("Who speaks at 34:20", "Needs a pair")
+  expect figures(tab) == "15, 12, 3, 0"
+  tab.click("Save")
+  expect figures(tab) == "17, 13, 4, 0"
+
+  check_file(tab, 3, ["33:00 <v Clara>Tu me le jures ?"], is_vtt: true)
+  expect pairs(tab) == ["Mr Lark → Nora"] and tab.texts(verdicts) == ["Agrees"]
+}
+
+test "another language's subtitles fill in pairs, unless a voice tag disagrees" {
+  set_time_limit(120s)
+  tab = open_subtitles()
+  tab.type("Language", "German")
+  check_file(tab, 2, ["33:58 <v Felix>Hast du Angst, Felix?"], is_vtt: true)
+  expect pairs(tab) == ["Needs a pair"]
+  tab.click("Cancel")
+  check_file(tab, 2, [
+    "24:20 Ihre Schlüssel, Herr Lark.",
+    "33:58 Hast du Angst, Felix?",
+    "36:11 Nicht, wenn ich Sie ansehe.",
+  ])
+  expect tab.texts(times) == ["33:58", "36:11", "24:20"]
+  expect pairs(tab) == ["Nora → Felix", "Needs a pair", "Nora → Mr Lark"]
+  expect tab.texts(verdicts) == ["Wrong form", "Agrees"]
+  from_french = "New. The pair came from French."
+  expect tab.texts(notes) == [from_french, "New.", from_french]
+  tab.click("Save")
+  expect figures(tab) == "6, 4, 2, 0"
+  tab.type("Language", "French")
+  expect figures(tab) == "15, 12, 3, 0"
+}
+
+test "a reply in the same subtitle is a row of its own" {
+  set_time_limit(120s)
+  tab = open_subtitles()
+  check_file(tab, 2, ["34:15 <v Felix>Tu viens ?\n<v Nora>Je te suis."], is_vtt: true)
+  expect pairs(tab) == ["Nora → Felix", "Felix → Nora"]
+  tab.click("Cancel")
+  check_file(tab, 2, ["34:15 Tu viens\navec moi ?"])
+  expect tab.texts(css(".drafts .said")) == ["34:15 Tu viens avec moi ?"]
+  tab.click("Cancel")
+  check_file(tab, 2, ["34:15 - Tu viens ?\n- Je te suis."])
+  expect tab.texts(css(".drafts .said")) == ["34:15 Tu viens ?", "34:15 Je te suis."]
+  expect pairs(tab) == ["Needs a pair", "Needs a pair"]
+  tab.type("Who speaks at 34:15: Tu viens ?", "Felix → Nora")
+  tab.type("Who speaks at 34:15: Je te suis.", "Nora → Felix")
+  expect tab.texts(verdicts) == ["Agrees", "Wrong form"]
+  tab.click("Save")
+  expect figures(tab) == "17, 13, 4, 0"
+}
+
+test "a corrected file replaces the old subtitles, and one Undo takes it back" {
+  set_time_limit(120s)
+  tab = open_subtitles()
+  first_two: List<Text> = [
+    "01:35 Vous êtes trempée, Mademoiselle Keller.",
+    "12:48 Mère, vous ne m'écoutez jamais.",
+  ]
+  corrected = first_two + ["29:15 Où étiez-vous à minuit ?"]
+  check_file(tab, 1, corrected)
+  expect summary(tab)
+    .starts_with("0 new, 1 reworded, 1 retimed, 1 unchanged and 0 missing. 0 need a pair.")
+  expect tab.texts(notes)
+    == ["Unchanged.", "Reworded. It was “Mère, tu ne m'écoutes jamais.”", "Retimed from 29:10."]
+  tab.click("Save")
+  expect figures(tab) == "15, 13, 2, 0" and tab.texts(css("tbody .cue"))[2] == "E1 29:15"
+  check_file(tab, 1, corrected)
+  expect summary(tab).starts_with("0 new, 0 reworded, 0 retimed, 3 unchanged and 0 missing.")
+  tab.click("Save")
+  tab.click("Undo")
+  expect figures(tab) == "15, 12, 3, 0" and tab.texts(css("tbody .cue"))[2] == "E1 29:10"
+  expect tab.is_disabled("Undo")
+
+  check_file(tab, 1, first_two + ["29:16 Où étiez-vous à minuit ?"])
+  expect summary(tab)
+    .starts_with("1 new, 1 reworded, 0 retimed, 1 unchanged and 1 missing. 1 needs a pair.")
+  expect tab.texts(times)[0] == "29:16" and tab.texts(css(".missing time")) == ["29:10"]
+}
+
+test "one with nothing left to check is removed, and the missing only if the box is ticked" {
+  set_time_limit(120s)
+  tab = open_subtitles()
+  for (is_ticked, wanted) in [(false, "14, 12, 2, 0"), (true, "10, 8, 2, 0")] {
+    check_file(tab, 2, ["15:12 Il fait froid."])
+    expect summary(tab).starts_with("0 new, 1 reworded, 0 retimed, 0 unchanged and 4 missing.")
+    expect tab.texts(notes)[0].ends_with("Nothing is left to check. It will be removed.")
+    if is_ticked { tab.click("Remove the 4 missing subtitles") }
+    tab.click("Save")
+    expect figures(tab) == wanted
+    tab.type("Language", "German")
+    expect figures(tab) == "4, 3, 1, 0"
+    tab.type("Language", "French")
+    tab.click("Undo")
+  }
+}
+
+test "a subtitle stays on purpose when it's retimed, but not when it's reworded" {
+  set_time_limit(120s)
+  tab = open_subtitles()
+  tab.click("Edit E4 09:30")
+  tab.click("It breaks the pattern on purpose")
+  tab.click("Save")
+  save_file(tab, 4, ["09:32 Je peux prendre ta valise ?"])
+  expect logged_verdict(tab, "E4 09:32") == "On purpose"
+  save_file(tab, 4, ["09:32 Je peux porter ta valise ?"])
+  expect logged_verdict(tab, "E4 09:32") == "Wrong form"
+}
+
+const to_look_at = css(".another-look .cue")
+
+test "one that's retimed into a scene with another answer needs another look" {
+  set_time_limit(120s)
+  tab = open_subtitles()
+  tab.click("Log a subtitle")
+  tab.type("Episode", "Episode 2: Room Nineteen")
+  tab.type("Time", "32:58")
+  tab.type("Speaker", "Felix")
+  tab.type("Listener", "Nora")
+  tab.type("Text in French", "Vous dormez ?")
+  tab.click("Save")
+  expect logged_verdict(tab, "E2 32:58") == "Agrees"
+  check_file(tab, 2, ["33:01 Vous dormez ?"])
+  expect tab.texts(notes) == ["Retimed from 32:58. It needs another look."]
+  tab.click("Save")
+  expect logged_verdict(tab, "E2 33:01") == "Wrong form" and tab.texts(to_look_at) == ["E2 33:01"]
+}
+
+test "an old spelling waits while it's unchanged, and is wrong until it's reworded away" {
+  set_time_limit(120s)
+  tab = open_subtitles()
+  tab.click("Cast")
+  tab.click("Edit the name Félix")
+  tab.type("In French", "Firmin")
+  tab.click("Save")
+  tab.visit("/?show=subtitles")
+  save_file(tab, 2, ["33:58 Vous avez le vertige, Félix ?", "34:00 <v Felix>Tu as froid ?"])
+  expect figures(tab) == "16, 12, 4, 0" and tab.texts(to_look_at) == ["E2 33:58"]
+  for (name, verdict) in [("Félix", "Wrong name"), ("Firmin", "Agrees")] {
+    check_file(tab, 2, ["33:58 Vous avez peur, {name} ?"])
+    expect tab.texts(verdicts) == [verdict]
+    tab.click("Save")
+    expect logged_verdict(tab, "E2 33:58") == verdict
+  }
+
+  expect tab.count(to_look_at) == 0
+}
+
+fn expect_both_left_out(tab: BrowserTab) {
+  check_file(tab, 2, ["34:27 <v Nora>Tu parles !", "35:02 <v Nora>Anton est mort."], is_vtt: true)
+  expect pairs(tab) == ["Leave out", "Leave out"] and tab.texts(times) == ["35:02", "34:27"]
+  expect summary(tab).ends_with(" 0 need a pair. The file has 1 spoiler.")
+  expect tab.texts(verdicts) == ["Spoiler"]
+  tab.click("Cancel")
+}
+
+test "a subtitle stays left out until its words change, and is still shown if it's a spoiler" {
+  set_time_limit(120s)
+  tab = open_subtitles()
+  check_file(tab, 2, ["34:25 <v Nora>Tu parles !", "35:00 <v Nora>Anton est mort."], is_vtt: true)
+  for at in ["34:25", "35:00"] { tab.type("Who speaks at {at}", "Leave out") }
+  tab.click("Save")
+  tab.reload()
+  expect figures(tab) == "15, 12, 3, 0"
+  expect_both_left_out(tab)
+
+  tab.click("Series")
+  tab.click("Save to a file")
+  other = open_tab("/?show=series", browser: "laptop")
+  other.add_file("series.json", "application/json", tab.downloads()[0].body)
+  other.type(css("input[type=file]"), "series.json")
+  other.click("Open it")
+  other.click("Subtitles")
+  expect_both_left_out(other)
+
+  check_file(other, 2, ["34:25 <v Nora>Tu parles trop !"], is_vtt: true)
+  expect pairs(other) == ["Nora → Felix"] and other.texts(verdicts) == ["Wrong form"]
+}
+
+test "leaving a logged subtitle out removes it, and giving it a pair logs it again" {
+  set_time_limit(120s)
+  tab = open_subtitles()
+  for (answer, note, wanted) in [
+    ("Leave out", "Unchanged. It will be removed.", "14, 11, 3, 0"),
+    ("Nora → Felix", "Unchanged.", "15, 11, 4, 0"),
+    ("Felix → Nora", "Unchanged.", "15, 12, 3, 0"),
+  ] {
+    check_file(tab, 2, ["36:10 Pas quand je te regarde."])
+    tab.type("Who speaks at 36:10", answer)
+    expect tab.texts(notes) == [note]
+    tab.click("Save")
+    expect figures(tab) == wanted
+  }
+}
+
+fn boats(first_second: Int) -> List<Text> {
+  List.filled_by(1500, place => {
+    text = if place == 1499 {
+      "<v Nora>Anton est mort."
+    } else {
+      "<v Felix>Tu vois le bateau {place + 1} ?"
+    }
+
+    "{timecode.show(first_second + place)} {text}"
+  })
+}
+
+test "an episode of 1,500 subtitles is logged, and then retimed" {
+  set_time_limit(180s)
+  tab = open_tab("/?show=subtitles")
+  for (delay, counts) in [(0, "1,500 new, 0 reworded, 0"), (2, "0 new, 0 reworded, 1,500")] {
+    check_file(tab, 2, boats(37 * 60 + delay), is_vtt: true)
+    expect summary(tab)
+      == "{counts} retimed, 0 unchanged and 5 missing. 0 need a pair. The file has 1 spoiler."
+    expect tab.texts(css(".drafts .said"))[0].ends_with(" Anton est mort.")
+    tab.click("Save")
+    expect figures(tab) == "1,515, 1,511, 4, 0"
+  }
+}
+
+test "the check follows another tab, and its tick doesn't cover what that tab logs" {
+  set_time_limit(120s)
+  (slow, quick) = (open_subtitles(), open_subtitles())
+  check_file(slow, 2, ["34:00 <v Felix>Tu as froid ?"])
+  slow.click("Remove the 5 missing subtitles")
+  save_file(quick, 2, ["34:00 <v Felix>Tu as froid ?", "34:10 <v Nora>Tu rêves."])
+  expect summary(slow).starts_with("0 new, 0 reworded, 0 retimed, 1 unchanged and 6 missing.")
+  expect not slow.is_checked("Remove the 6 missing subtitles")
+  slow.click("Save")
+  expect figures(slow) == "17, 13, 4, 0"
+}
+
+test "a subtitle that's in no scene can be given any pair" {
+  set_time_limit(120s)
+  tab = open_subtitles()
+  tab.click("Scenes")
+  tab.click("Edit The linen room")
+  tab.type("Starts at", "1:00")
+  tab.click("Save")
+  tab.click("Subtitles")
+  check_file(tab, 2, ["00:10 <v Nora>Tu dors ?"])
+  expect tab.texts(notes) == ["New. No scene with two people is on screen then."]
+  tab.type("Who speaks at 00:10", "Nora → Felix")
+  tab.click("Save")
+  expect figures(tab) == "16, 12, 3, 1"
+}

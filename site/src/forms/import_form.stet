@@ -94,7 +94,6 @@ pub view ImportForm(first_episode: EpisodeId, on.close) {
     if @problem is some(message) { <p class="alert danger" role="alert">{message}</p> }
     if not @found.is_empty() {
       <p class="summary">{summary(@check)}</p>
-      if @revision.is_empty() { <p class="muted settled">"Saving this changes nothing."</p> }
       <FileRows episode={@episode} rows={@check.rows} on.answer={give(value.0, value.1)}/>
       if not @check.missing.is_empty() {
         <MissingLines
@@ -104,6 +103,7 @@ pub view ImportForm(first_episode: EpisodeId, on.close) {
           on.tick={@ticked = if value { @missing_ids } else { none }}
         />
       }
+      if @revision.is_empty() { <p class="muted settled">"Saving this changes nothing."</p> }
     }
   </Editor>
 }

@@ -1,0 +1,1 @@
+.summary, .settled { margin: 0 }

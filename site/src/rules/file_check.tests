@@ -1,7 +1,9 @@
+import random { Rng }
 import ./helpers {
-  add_rule, ann, bob, bobby, episode_one, episode_two, french, line_at, prince, small_series, tu,
-  vous,
+  add_rule, ann, bob, bobby, cat, episode_one, episode_two, french, line_at, prince, small_series,
+  tu, vous,
 }
+import ./series_file
 
 // Ann and Bob say vous, and their scene starts ten seconds into the first episode.
 fn with_lines(logged: [(Timecode, Text)]) -> Series {
@@ -86,4 +88,180 @@ test "removing the missing doesn't leave one that's left out to be reworded the 
   expect before.left_out.size == 1 and saved(before, merged) == before
   after = saved(before, merged, is_ticked: true)
   expect after.lines.is_empty() and after.left_out.is_empty()
+}
+
+// The first three have a form in each language. Then come Bob's name, his secret one, and nothing.
+const texts: List<Text> = [
+  "Toi du !", "Vous du ?", "Toi, vous, du.", "Bobby !", "Prince !", "Il pleut.",
+]
+
+// With so few seconds and texts, a file often meets its last version in every way. The first two
+// seconds are before the first scene.
+fn random_file(edit rng: Rng, last: [Cue]) -> List<Cue> {
+  var file = List<Cue>()
+  for cue in last {
+    match rng.below(5) {
+      0 => file.push(Cue { ..cue, at: rng.between(8, 18) })
+      1 => file.push(Cue { ..cue, text: texts[rng.below(6)] })
+      2 => {}
+      else => file.push(cue)
+    }
+  }
+
+  for _ in 0..rng.below(4) {
+    voices: List<Text?> = [none, none, "ANN", "Bob", "Waiter"]
+    (at, text) = (rng.between(8, 18), texts[rng.below(6)])
+    file.push(Cue { at, text, voice: voices[rng.below(5)] })
+    if rng.chance(0.15) { file.push(Cue { at, text, voice: voices[rng.below(5)] }) }
+  }
+
+  file
+}
+
+// What the model keeps of a subtitle. One that's left out has no pair.
+data Entry { at: Timecode, text: Text, pair: Pair?, is_deliberate: Bool = false }
+
+fn entries(series: Series, language: LanguageId, episode: EpisodeId) -> List<Entry> {
+  var found = List<Entry>()
+  for it in series.lines.filter(it => it.language == language and it.episode == episode) {
+    pair = (it.speaker, it.listener)
+    found.push(Entry { at: it.at, text: it.text, pair, is_deliberate: it.is_deliberate })
+  }
+
+  for it in series.left_out.filter(it => it.language == language and it.episode == episode) {
+    found.push(Entry { at: it.at, text: it.text, pair: none })
+  }
+
+  found
+}
+
+// Ann and Bob are in every scene, and the first episode has none until its tenth second.
+fn model_pair(
+  series: Series,
+  language: LanguageId,
+  episode: EpisodeId,
+  file: [Cue],
+  cue: Cue,
+) -> Pair? {
+  if episode == episode_one and cue.at < 10 { return none }
+  var pairs: List<Pair> = [(ann, bob), (bob, ann)]
+  if cue.voice is some(name) {
+    pairs.retain(pair => (name, pair.0) == ("ANN", ann) or (name, pair.0) == ("Bob", bob))
+  }
+
+  others =
+    series.lines.filter(it => it.language != language and it.episode == episode and it.at == cue.at)
+  if not others.is_empty() and file.count(it => it.at == cue.at) == 1 {
+    pairs.retain(pair => others.map(it => (it.speaker, it.listener)).has(pair))
+  }
+
+  if pairs.size == 1 { pairs[0] } else { none }
+}
+
+// What the episode has after a save. matching.tests has the model of the matching.
+fn model_saved(
+  series: Series,
+  language: LanguageId,
+  episode: EpisodeId,
+  file: [Cue],
+  given: [Answer?],
+  is_ticked: Bool,
+) -> List<Entry> {
+  before = entries(series, language, episode)
+  filled = file.map(cue => model_pair(series, language, episode, file, cue))
+  order =
+    List<Int>.filled_by(file.size, it => it).sorted_by(it => (file[it].at, filled[it] is none))
+  partners = matching.partners(
+    order.map(it => Mark { at: file[it].at, words: file[it].text }),
+    before.map(it => Mark { at: it.at, words: it.text }),
+  )
+
+  var after = List<Entry>()
+  for turn, place in order {
+    (cue, was) = (file[place], partners[turn].map(it => before[it]))
+    is_same = was?.text == cue.text
+    var entry = Entry {
+      at: cue.at,
+      text: cue.text,
+      pair: if is_same or was?.pair is not none { was?.pair } else { filled[place] },
+      is_deliberate: is_same and was?.is_deliberate == true,
+    }
+
+    if given[place] is some(:pair(pair)) { entry.pair = pair }
+    is_out = given[place] == :leave_out
+    if cue.text == "Il pleut." and not is_same and (was is none or not is_out) { continue }
+    if entry.pair is none and not is_same and not is_out { continue }
+    if is_out
+        or not (cue.text.contains("du") or (cue.text != "Il pleut." and entry.pair?.1 == bob)) {
+      (entry.pair, entry.is_deliberate) = (none, false)
+    }
+
+    after.push(entry)
+  }
+
+  var left = List<Entry>()
+  for place, entry in before {
+    if not partners.any(it => it == place) { left.push(entry) }
+  }
+
+  after + left.filter(entry => {
+    is_stranded = file.count(it => it.at == entry.at) == 1
+      and order.any(it => file[it].at == entry.at and partners[order.find(it) else 0] is none)
+      and left.count(it => it.at == entry.at and it.pair is none) == 1
+    not is_ticked or (entry.pair is none and not is_stranded)
+  })
+}
+
+fn elsewhere(series: Series, language: LanguageId, episode: EpisodeId) -> Series {
+  Series {
+    ..series,
+    lines: series.lines.filter(it => it.language != language or it.episode != episode),
+    left_out: series.left_out.filter(it => it.language != language or it.episode != episode),
+  }
+}
+
+test "each version of a file is saved as the model says, and then finds nothing to change" (
+  seed: u32,
+) {
+  set_time_limit(120s)
+  var rng = random.new(seed), series = with_lines([]), file = List<Cue>()
+  for version in 0..20 {
+    language = series.languages[if rng.chance(0.75) { 0 } else { 1 }]
+    episode = if rng.chance(0.85) { episode_one } else { episode_two }
+    file = random_file(edit rng, file)
+    is_ticked = rng.chance(0.3)
+    choices: List<Answer> = [:leave_out, :pair((ann, bob)), :pair((bob, ann)), :pair((ann, cat))]
+    var given = List<Answer?>(), answers = Answers()
+    for place, cue in file {
+      given.push(if rng.chance(0.3) { choices[rng.below(4)] } else { none })
+      repeat = file[..place].count(it => it == cue)
+      if given[place] is some(answer) { answers[(episode, cue, repeat)] = answer }
+    }
+
+    first = check(series, language, episode, file, 100 * version)
+    shown = first.answered(series, language, answers)
+    expect shown.rows.map(it => it.draft) == first.rows.map(it => it.draft)
+    secrets = if episode == episode_one { file.count(it => it.text == "Prince !") } else { 0 }
+    expect shown.spoiler_count() == secrets
+    expect shown.rows[..secrets].all(it => it.draft.cue.text == "Prince !")
+
+    after = edits.applied(series, :revise(shown.revision(is_ticked)))
+    wanted = model_saved(series, language.id, episode, file, given, is_ticked)
+    found = entries(after, language.id, episode)
+    expect found.size == wanted.size
+    expect wanted.all(entry => found.count(it => it == entry) == wanted.count(it => it == entry))
+    expect elsewhere(after, language.id, episode) == elsewhere(series, language.id, episode)
+
+    again = check(after, language, episode, file, -100)
+    expect again.revision(is_ticked).is_empty()
+    expect again.rows.all(
+      it => it.draft.status == :unchanged
+        or (it.draft.status == :new and it.outcome == :needs_a_pair)
+    )
+
+    series = series_file.read(series_file.write(after))
+    if rng.choice(series.lines) is some(line) {
+      series = edits.applied(series, :put_lines([Line { ..line, is_deliberate: true }]))
+    }
+  }
 }

@@ -85,11 +85,18 @@ pub fn applied(series: Series, change: Edit) -> Series fails Fault {
 
   claim if succeeds and change is :put_lines(lines) { footprint.has_saved(series, lines, result) }
   claim if succeeds and change is :mark_seen(ids) { footprint.has_marked(series, ids, result) }
+  claim if succeeds and change is :revise(revision) {
+    footprint.has_revised(series, revision, result)
+      and footprint.is_same_elsewhere(series, revision, result)
+  }
 
   var after = copy series
   apply(edit after, change)
   if change is not :replace_all(_) { keep_wording(series, edit after) }
   soundness.check(after)
+  if change is :revise(revision) {
+    proof footprint.a_file_keeps_to_its_episode(series, revision, after)
+  }
 
   // This isn't asked of the subtitles that are there already, so that a language can drop a sign.
   if not lines_saved_by(change).all(line => checking.can_be_logged(after, line)) {
@@ -143,6 +150,11 @@ fn apply(edit series: Series, change: Edit) {
 
   claim if change is :put_lines(lines) { footprint.has_saved(old series, lines, series) }
   claim if change is :mark_seen(ids) { footprint.has_marked(old series, ids, series) }
+  claim if succeeds and change is :revise(revision) {
+    identical(series, Series { ..old series, lines: series.lines, left_out: series.left_out })
+      and footprint.has_revised(old series, revision, series)
+      and footprint.keeps_within(old series, revision)
+  }
 
   match change {
     :retitle(title) => series.title = title
@@ -257,6 +269,14 @@ fn put_lines(edit series: Series, lines: [Line]) {
 
 // A retimed subtitle remembers what it did, so it needs another look if its answer has changed.
 fn revise(edit series: Series, revision: Revision) {
+  claim identical(series, Series { ..old series, lines: series.lines, left_out: series.left_out })
+  claim if succeeds {
+    footprint.has_left_out(old series, :revise(revision), series)
+  }
+
+  claim if succeeds { footprint.has_revised(old series, revision, series) }
+  claim if succeeds { footprint.keeps_within(old series, revision) }
+
   if not keeps_to_its_episode(series, revision) { fail Fault.strays }
   series.lines = series.lines
     .filter(it => not revision.removed.has(it.id))
@@ -270,6 +290,8 @@ fn revise(edit series: Series, revision: Revision) {
 
 // Another tab may have moved a subtitle to another episode since the file was checked.
 fn keeps_to_its_episode(series: Series, revision: Revision) -> Bool {
+  claim result == footprint.keeps_within(series, revision)
+
   own = (revision.language, revision.episode)
   saved = Set.of(revision.saved.map(it => it.id))
   revision.saved.all(it => (it.language, it.episode) == own)

@@ -1,9 +1,9 @@
 // What each edit changes in each part of a series. It leaves all the rest alone, in the same order.
 // Nothing here runs.
 import ./checking
-import ./edits { Edit }
+import ./edits { Edit, Revision }
 import ./series {
-  Group, LanguageId, Line, LineId, Name, Party, Person, PersonId, Rule, Scene, Series,
+  Group, LanguageId, Line, LineId, Name, Omission, Party, Person, PersonId, Rule, Scene, Series,
 }
 
 // The entry takes the place of the one that has its id, or else goes at the end.
@@ -160,7 +160,20 @@ pub spec fn has_rules(before: Series, change: Edit, after: Series) -> Bool {
   }
 }
 
-// All of that at once. The subtitles are left to `kept_lines` and to the two below.
+pub spec fn has_left_out(before: Series, change: Edit, after: Series) -> Bool {
+  match change {
+    :revise(revision) => after.left_out
+      == before.left_out
+          .filter(it => not revision.removed.has(it.id))
+          .map(it => Omission { ..it, at: revision.retimed.get(it.id) else it.at })
+        + revision.left_out
+    :remove_language(id) => after.left_out == before.left_out.filter(it => it.language != id)
+    :remove_episode(id) => after.left_out == before.left_out.filter(it => it.episode != id)
+    else => after.left_out == before.left_out
+  }
+}
+
+// All of that at once. The subtitles are left to `kept_lines` and to those below.
 pub spec fn is_as_asked(before: Series, change: Edit, after: Series) -> Bool {
   if change is :replace_all(other) { return identical(after, other) }
   has_title(before, change, after)
@@ -171,6 +184,7 @@ pub spec fn is_as_asked(before: Series, change: Edit, after: Series) -> Bool {
     and has_episodes(before, change, after)
     and has_scenes(before, change, after)
     and has_rules(before, change, after)
+    and has_left_out(before, change, after)
 }
 
 // Those that are marked remember what the guide says today, and nothing else changes.
@@ -214,4 +228,89 @@ spec fn is_stored(series: Series, given: Line, line: Line) -> Bool {
       seen_as: none,
       used_as: line.used_as,
     }
+}
+
+// A subtitle that a file neither saves nor removes changes at most its time, and so remembers what
+// it did. No others are there but those that it saves, each as it was last given.
+pub spec fn has_revised(before: Series, revision: Revision, after: Series) -> Bool {
+  opaque
+
+  (every was in before.lines {
+    revision.removed.has(was.id)
+      or revision.saved.any(it => it.id == was.id)
+      or after.lines.has(retimed(revision, was))
+  })
+    and (every line in after.lines {
+      revision.saved.any(it => it.id == line.id) or any was in before.lines {
+        not revision.removed.has(was.id) and line == retimed(revision, was)
+      }
+    })
+    and every at, given in revision.saved {
+      (any later in at + 1..revision.saved.size { revision.saved[later].id == given.id })
+        or (after.line(given.id) is some(line)
+          and line == Line {
+            ..given,
+            seen: checking.expected(before, given),
+            seen_as: none,
+            used_as: line.used_as,
+          })
+    }
+}
+
+pub spec fn retimed(revision: Revision, line: Line) -> Line {
+  Line { ..line, at: revision.retimed.get(line.id) else line.at }
+}
+
+// Only the subtitles of this language and episode differ, logged or left out.
+pub spec fn is_same_elsewhere(before: Series, revision: Revision, after: Series) -> Bool {
+  opaque
+
+  spec own = (revision.language, revision.episode)
+  identical(after, Series { ..before, lines: after.lines, left_out: after.left_out })
+    and (every it in before.lines { (it.language, it.episode) == own or after.lines.has(it) })
+    and (every it in after.lines { (it.language, it.episode) == own or before.lines.has(it) })
+    and (every it in before.left_out { (it.language, it.episode) == own or after.left_out.has(it) })
+    and every it in after.left_out { (it.language, it.episode) == own or before.left_out.has(it) }
+}
+
+// All that it brings, and all that it names by id, is of its own language and episode.
+pub spec fn keeps_within(before: Series, revision: Revision) -> Bool {
+  opaque
+
+  spec own = (revision.language, revision.episode)
+  revision.saved.all(it => (it.language, it.episode) == own)
+    and revision.left_out.all(it => (it.language, it.episode) == own)
+    and before.lines.all(
+      it => (it.language, it.episode) == own
+        or (is_spared(revision, it.id) and revision.saved.all(other => other.id != it.id))
+    )
+    and before.left_out.all(it => (it.language, it.episode) == own or is_spared(revision, it.id))
+}
+
+spec fn is_spared(revision: Revision, id: LineId) -> Bool {
+  not revision.removed.has(id) and not revision.retimed.has(id)
+}
+
+pub proof fn a_file_keeps_to_its_episode(before: Series, revision: Revision, after: Series) {
+  require identical(after, Series { ..before, lines: after.lines, left_out: after.left_out })
+  require keeps_within(before, revision) and after.lines.all_distinct(it => it.id)
+  require has_revised(before, revision, after) and has_left_out(before, :revise(revision), after)
+  claim is_same_elsewhere(before, revision, after)
+
+  spec own = (revision.language, revision.episode)
+  prove every it in before.lines {
+    (it.language, it.episode) == own or retimed(revision, it) == it
+  }
+
+  prove every it in before.lines { (it.language, it.episode) == own or after.lines.has(it) }
+  prove every line in after.lines {
+    (line.language, line.episode) == own or not revision.saved.any(it => it.id == line.id)
+  } by {
+    if revision.saved.find_last_where(it => it.id == line.id) is some(last) {
+      prove after.line(revision.saved[last].id) == line
+    }
+  }
+
+  prove every it in after.lines { (it.language, it.episode) == own or before.lines.has(it) }
+  prove every it in before.left_out { (it.language, it.episode) == own or after.left_out.has(it) }
 }

@@ -10,6 +10,34 @@ pub type Pair = (PersonId, PersonId)
 // The pairs that are left, and the other languages that had a say in that.
 pub data Guess { pairs: List<Pair> = [], languages: List<LanguageId> = [] }
 
+spec fn is_on_screen(series: Series, episode: EpisodeId, cue: Cue, pair: Pair) -> Bool {
+  series.time_on_screen(episode, cue.at) is some(time)
+    and series.scenes[time].cast.has(pair.0)
+    and series.scenes[time].cast.has(pair.1)
+    and identity.are_two(series, pair.0, pair.1)
+}
+
+spec fn goes_by(series: Series, who: PersonId, name: Str) -> Bool {
+  series.person(who) is some(person)
+    and (spotting.are_alike(name, person.label)
+      or (person.wearer is some(id)
+        and series.person(id) is some(wearer)
+        and spotting.are_alike(name, wearer.label)))
+}
+
+// They have nothing logged at that second, or one of them has this pair there.
+spec fn fits_other_languages(
+  series: Series,
+  language: LanguageId,
+  episode: EpisodeId,
+  cue: Cue,
+  pair: Pair,
+) -> Bool {
+  spec others =
+    series.lines.filter(it => it.language != language and (it.episode, it.at) == (episode, cue.at))
+  others.is_empty() or any line in others { line.speaker == pair.0 and line.listener == pair.1 }
+}
+
 // Who could be speaking to whom: any two in the cue's scene.
 pub fn pairs_for(series: Series, episode: EpisodeId, cue: Cue) -> List<Pair> {
   time = series.time_on_screen(episode, cue.at) else return []
@@ -24,6 +52,15 @@ pub fn guess(
   cue: Cue,
   is_alone: Bool,
 ) -> Guess {
+  // The pairs that are left are just those of the scene that fit the voice tag and the other
+  // languages.
+  claim every pair: Pair {
+    result.pairs.has(pair)
+      == (is_on_screen(series, episode, cue, pair)
+        and (cue.voice is not some(name) or goes_by(series, pair.0, name))
+        and (not is_alone or fits_other_languages(series, language, episode, cue, pair)))
+  }
+
   elsewhere = series.lines.filter(line => {
     is_alone and line.at == cue.at and line.episode == episode and line.language != language
   })

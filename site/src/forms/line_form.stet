@@ -36,7 +36,9 @@ pub view LineForm(line: Line, on.close) {
   live verdict = checking.verdict(register.series, @checked)
   live time = register.series.time_on_screen(@tidied.episode, @tidied.at)
 
-  fn update(next: Line) { @draft = checking.follow_text(register.series, register.language, @draft, next) }
+  fn update(next: Line) {
+    @draft = checking.follow_text(register.series, register.language, @draft, next)
+  }
 
   <Editor
     noun="subtitle"

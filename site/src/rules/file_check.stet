@@ -3,6 +3,7 @@ import unicode
 import ./checking { Verdict }
 import ./cues { Cue }
 import ./edits { Revision }
+import ./file_promises
 import ./matching { Mark }
 import ./series { Address, EpisodeId, Language, LanguageId, Line, LineId, Omission, Series }
 import ./speakers { Guess, Pair }
@@ -60,29 +61,31 @@ pub fn check(
   found: [Cue],
   first_id: Int,
 ) -> Check {
+  claim result.language == language.id and result.episode == episode
+
+  // A secret is never passed over, whether its subtitle is new, unchanged or left out. Nor is a
+  // subtitle with two forms.
+  claim every cue in found {
+    if file_promises.is_never_skipped(series, language, episode, cue) {
+      result.rows.any(it => it.draft.cue == cue)
+    }
+  }
+
+  claim result.rows.all(it => file_promises.is_right(series, language, episode, it))
+  claim every at in 1..result.rows.size {
+    file_promises.is_in_order(result.rows[at - 1], result.rows[at])
+  }
+
   known = known_in(series, language.id, episode)
-  drafts = drafts_of(series, language.id, episode, found, first_id)
-  partners = matching.partners(
-    drafts.map(it => mark(it.cue.at, it.cue.text)),
-    known.map(it => mark(it.at(), it.text())),
-  )
-
-  matched = List.filled_by(drafts.size, place => match partners[place] {
-    some(partner) => drafts[place].matched_with(known[partner])
-    none => drafts[place]
-  })
-
-  rows = matched
-    .filter(it => it.was is not none or has_something(series, language, episode, it.cue.text))
-    .map(draft => row(series, language, episode, draft, draft.first_answer()))
-  taken = Set.of(matched.filter_map(draft => draft.was?.id()))
+  drafts = matched(drafts_of(series, language.id, episode, found, first_id), known)
+  taken = Set.of(drafts.filter_map(draft => draft.was?.id()))
   left = known.filter(it => not taken.has(it.id())).sorted_by(it => it.at())
   Check {
     language: language.id,
     episode,
-    rows: rows.sorted_by(it => (it.rank(), it.draft.cue.at, Int(it.draft.id))),
+    rows: in_order(rows_for(series, language, episode, drafts)),
     missing: left.filter_map(it => if it is :logged(line) { line } else { none }),
-    stranded: stranded(matched, left),
+    stranded: stranded(drafts, left),
   }
 }
 
@@ -102,6 +105,8 @@ fn drafts_of(
   found: [Cue],
   first_id: Int,
 ) -> List<Draft> {
+  claim every cue in found { result.any(it => it.cue == cue) }
+
   alone = matching.alone(found.map(cue => cue.at))
   drafts = List.filled_by(found.size, place => Draft {
     id: LineId(first_id + place),
@@ -112,6 +117,40 @@ fn drafts_of(
   })
 
   drafts.sorted_by(draft => (draft.cue.at, draft.guess.pairs.size != 1))
+}
+
+fn matched(drafts: [Draft], known: [Known]) -> List<Draft> {
+  claim result.map(it => it.cue) == drafts.map(it => it.cue)
+
+  partners = matching.partners(
+    drafts.map(it => mark(it.cue.at, it.cue.text)),
+    known.map(it => mark(it.at(), it.text())),
+  )
+
+  List.filled_by(drafts.size, place => match partners[place] {
+    some(partner) => drafts[place].matched_with(known[partner])
+    none => drafts[place]
+  })
+}
+
+fn rows_for(series: Series, language: Language, episode: EpisodeId, drafts: [Draft]) -> List<Row> {
+  claim result.all(it => file_promises.is_right(series, language, episode, it))
+  claim every draft in drafts {
+    if file_promises.is_never_skipped(series, language, episode, draft.cue) {
+      result.any(it => it.draft == draft)
+    }
+  }
+
+  drafts
+    .filter(it => it.was is not none or has_something(series, language, episode, it.cue.text))
+    .map(draft => row(series, language, episode, draft, draft.first_answer()))
+}
+
+fn in_order(rows: [Row]) -> List<Row> {
+  claim is_permutation(result, rows)
+  claim every at in 1..result.size { file_promises.is_in_order(result[at - 1], result[at]) }
+
+  rows.sorted_by(it => (it.rank(), it.draft.cue.at, Int(it.draft.id)))
 }
 
 // One that was typed in may be spaced differently, or have a dash, and still have the same words.
@@ -160,6 +199,13 @@ pub fn Draft.is_filled_in(self) -> Bool {
 
 // The rows stay where they were.
 pub fn Check.answered(self, series: Series, language: Language, answers: Answers) -> Check {
+  claim identical(result, Check { ..self, rows: result.rows })
+  claim result.rows.size == @rows.size and every at, it in result.rows {
+    it.draft == @rows[at].draft
+      and (file_promises.is_right(series, language, @episode, it)
+        or not file_promises.is_right(series, language, @episode, @rows[at]))
+  }
+
   rows = @rows.map(it => match answers.get((@episode, it.draft.cue, it.draft.repeat)) {
     some(answer) => row(series, language, @episode, it.draft, answer)
     none => it
@@ -177,6 +223,8 @@ fn row(
   draft: Draft,
   answer: Answer?,
 ) -> Row {
+  claim result.draft == draft and file_promises.is_right(series, language, episode, result)
+
   outcome = outcome_of(series, language, episode, draft, answer)
   Row {
     draft,
@@ -282,11 +330,19 @@ fn Row.stays(self) -> Bool {
 
 // The earlier version that saving takes out of the series, and doesn't just save over.
 pub fn Row.removes(self) -> Known? {
+  claim result is none or result == @draft.was
+  claim if @draft.was is some(:logged(_)) { (result is none) == (@outcome is :kept(_) | :saved(_)) }
+
   is_saved_over = @outcome is :saved(_) and @draft.was is some(:logged(_))
   if @stays() or is_saved_over { none } else { @draft.was }
 }
 
 pub fn Check.revision(self, removes_missing: Bool) -> Revision {
+  claim result.language == @language and result.episode == @episode
+  claim every id: LineId {
+    result.removed.has(id) == file_promises.lists_for_removal(self, removes_missing, id)
+  }
+
   rows = @rows.sorted_by(it => (it.draft.cue.at, Int(it.draft.id)))
   replaced = rows.filter_map(it => it.removes()?.id())
   gone = @missing.map(it => it.id) + @stranded.map(it => it.id)

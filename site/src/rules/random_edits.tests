@@ -4,8 +4,8 @@ import random { Rng }
 import ./edits { Edit, Placement, Revision }
 import ./series {
   Address, Episode, EpisodeId, Form, FormId, Group, GroupId, Insight, Language, LanguageId, Line,
-  LineId, Membership, Name, NameId, Omission, Party, Person, PersonId, Reveal, Rule, RuleId, Scene, SceneId,
-  Series, Since,
+  LineId, Membership, Name, NameId, Omission, Party, Person, PersonId, Reveal, Rule, RuleId, Scene,
+  SceneId, Series, Since,
 }
 
 pub fn empty_series() -> Series {
@@ -206,12 +206,19 @@ fn revision(edit rng: Rng, series: Series) -> Revision {
   var drawn = Revision { language, episode, saved: if rng.chance(0.5) { [saved] } else { [] } }
   if rng.chance(0.05) { drawn.episode = an_episode(edit rng, series) }
   id = LineId(rng.between(8, 20))
-  if rng.chance(0.6) { drawn.left_out.push(Omission { id, language, episode, at: 5, text: "Out" }) }
+  if rng.chance(0.6) {
+    drawn.left_out.push(Omission { id, language, episode, at: 5, text: "Out" })
+  }
+
   known = series.lines.map(it => (it.id, it.language, it.episode))
     + series.left_out.map(it => (it.id, it.language, it.episode))
   for it in known {
     if not rng.chance(if (it.1, it.2) == (language, episode) { 0.5 } else { 0.03 }) { continue }
-    if rng.chance(0.3) { _ = drawn.removed.add(it.0) } else { drawn.retimed[it.0] = 5 * rng.between(1, 14) }
+    if rng.chance(0.3) {
+      _ = drawn.removed.add(it.0)
+    } else {
+      drawn.retimed[it.0] = 5 * rng.between(1, 14)
+    }
   }
 
   drawn

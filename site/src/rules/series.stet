@@ -113,7 +113,13 @@ pub data Line {
 }
 
 // A subtitle of a file that's left out, so that the file's next version doesn't ask about it again.
-pub data Omission { key id: LineId, language: LanguageId, episode: EpisodeId, at: Timecode, text: Text }
+pub data Omission {
+  key id: LineId,
+  language: LanguageId,
+  episode: EpisodeId,
+  at: Timecode,
+  text: Text,
+}
 
 pub data Series {
   title: Text,

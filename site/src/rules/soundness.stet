@@ -1,7 +1,8 @@
 // What has to hold of a series for it to be saved. Every edit and every opened file is checked.
 import unicode
 import ./series {
-  Address, Group, Language, Line, Name, NameId, Omission, Person, Reveal, Rule, Scene, Series, Since,
+  Address, Group, Language, Line, Name, NameId, Omission, Person, Reveal, Rule, Scene, Series,
+  Since,
 }
 import ./spotting
 import ./wholeness

@@ -1,7 +1,7 @@
 // What it means for nothing in a series to be left dangling (rule 12). Nothing here runs.
 import ./series {
-  EpisodeId, FormId, Group, LanguageId, Line, Name, NameId, Omission, Party, Person, PersonId, Reveal, Rule,
-  Scene, SceneId, Series, Since,
+  EpisodeId, FormId, Group, LanguageId, Line, Name, NameId, Omission, Party, Person, PersonId,
+  Reveal, Rule, Scene, SceneId, Series, Since,
 }
 
 // An id stands for one entry, and whatever an entry refers to is in the series. What a subtitle

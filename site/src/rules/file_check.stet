@@ -71,6 +71,10 @@ pub fn check(
     }
   }
 
+  // Each secret has a row of its own, even if two cues are just alike.
+  claim result.rows.count(
+    it => file_promises.has_a_secret(series, language.id, episode, it.draft.cue)
+  ) == found.count(cue => file_promises.has_a_secret(series, language.id, episode, cue))
   claim result.rows.all(it => file_promises.is_right(series, language, episode, it))
   claim every at in 1..result.rows.size {
     file_promises.is_in_order(result.rows[at - 1], result.rows[at])
@@ -78,6 +82,14 @@ pub fn check(
 
   known = known_in(series, language.id, episode)
   drafts = matched(drafts_of(series, language.id, episode, found, first_id), known)
+  prove drafts.count(it => file_promises.has_a_secret(series, language.id, episode, it.cue))
+    == drafts
+      .map(it => it.cue)
+      .count(cue => file_promises.has_a_secret(series, language.id, episode, cue))
+  prove drafts
+      .map(it => it.cue)
+      .count(cue => file_promises.has_a_secret(series, language.id, episode, cue))
+    == found.count(cue => file_promises.has_a_secret(series, language.id, episode, cue))
   taken = Set.of(drafts.filter_map(draft => draft.was?.id()))
   left = known.filter(it => not taken.has(it.id())).sorted_by(it => it.at())
   Check {
@@ -106,6 +118,7 @@ fn drafts_of(
   first_id: Int,
 ) -> List<Draft> {
   claim every cue in found { result.any(it => it.cue == cue) }
+  claim is_permutation(result.map(it => it.cue), found)
 
   alone = matching.alone(found.map(cue => cue.at))
   drafts = List.filled_by(found.size, place => Draft {
@@ -135,6 +148,8 @@ fn matched(drafts: [Draft], known: [Known]) -> List<Draft> {
 
 fn rows_for(series: Series, language: Language, episode: EpisodeId, drafts: [Draft]) -> List<Row> {
   claim result.all(it => file_promises.is_right(series, language, episode, it))
+  claim result.count(it => file_promises.has_a_secret(series, language.id, episode, it.draft.cue))
+    == drafts.count(it => file_promises.has_a_secret(series, language.id, episode, it.cue))
   claim every draft in drafts {
     if file_promises.is_never_skipped(series, language, episode, draft.cue) {
       result.any(it => it.draft == draft)

@@ -270,10 +270,7 @@ fn put_lines(edit series: Series, lines: [Line]) {
 // A retimed subtitle remembers what it did, so it needs another look if its answer has changed.
 fn revise(edit series: Series, revision: Revision) {
   claim identical(series, Series { ..old series, lines: series.lines, left_out: series.left_out })
-  claim if succeeds {
-    footprint.has_left_out(old series, :revise(revision), series)
-  }
-
+  claim if succeeds { footprint.is_as_asked(old series, :revise(revision), series) }
   claim if succeeds { footprint.has_revised(old series, revision, series) }
   claim if succeeds { footprint.keeps_within(old series, revision) }
 
@@ -313,6 +310,9 @@ fn mark_seen(edit series: Series, ids: [LineId]) {
 }
 
 fn remove_language(edit series: Series, id: LanguageId) {
+  claim footprint.is_as_asked(old series, :remove_language(id), series)
+  claim series.lines == footprint.kept_lines(old series, :remove_language(id))
+
   series.languages.retain(language => language.id != id)
   series.rules.retain(rule => rule.language != id)
   series.lines.retain(line => line.language != id)
@@ -330,6 +330,7 @@ fn remove_person(edit series: Series, id: PersonId) {
   claim footprint.has_names(old series, :remove_person(id), series)
   claim footprint.has_scenes(old series, :remove_person(id), series)
   claim footprint.has_rules(old series, :remove_person(id), series)
+  claim footprint.has_left_out(old series, :remove_person(id), series)
   claim series.lines == footprint.kept_lines(old series, :remove_person(id))
 
   gone = series.people.filter(it => it.id == id or it.wearer == id).map(it => it.id)

@@ -298,19 +298,7 @@ pub proof fn a_file_keeps_to_its_episode(before: Series, revision: Revision, aft
   claim is_same_elsewhere(before, revision, after)
 
   spec own = (revision.language, revision.episode)
-  prove every it in before.lines {
-    (it.language, it.episode) == own or retimed(revision, it) == it
-  }
-
-  prove every it in before.lines { (it.language, it.episode) == own or after.lines.has(it) }
   prove every line in after.lines {
     (line.language, line.episode) == own or not revision.saved.any(it => it.id == line.id)
-  } by {
-    if revision.saved.find_last_where(it => it.id == line.id) is some(last) {
-      prove after.line(revision.saved[last].id) == line
-    }
   }
-
-  prove every it in after.lines { (it.language, it.episode) == own or before.lines.has(it) }
-  prove every it in before.left_out { (it.language, it.episode) == own or after.left_out.has(it) }
 }

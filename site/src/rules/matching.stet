@@ -57,14 +57,10 @@ pub fn partners(file: [Mark], known: [Mark]) -> List<Size?> {
     every it in group { it < known.size and known[it].at == second }
   }
 
-  prove every at, it in known { by_second.get(it.at) is some(group) and group.has(at) }
   var found = List<Size?>.filled(file.size, none), is_taken = List.filled(known.size, false)
 
   // The unchanged have moved by nothing, and the retimed follow, nearest first.
   for moved in 0..furthest_move + 1 {
-    invariant is_sound(file, known, found) and is_tally(found, is_taken, known.size)
-    invariant every at, it in file { is_served(it, found[at], known, is_taken, moved) }
-
     for place, mark in file {
       invariant is_sound(file, known, found) and is_tally(found, is_taken, known.size)
       invariant every at, it in file {
@@ -83,7 +79,6 @@ pub fn partners(file: [Mark], known: [Mark]) -> List<Size?> {
   // The reworded come last.
   for place, is_alone in alone(file.map(mark => mark.at)) {
     invariant is_sound(file, known, found) and is_tally(found, is_taken, known.size)
-    invariant every at, it in file { is_served(it, found[at], known, is_taken, 6) }
 
     if found[place] is not none or not is_alone { continue }
     [partner] = (by_second.get(file[place].at) else []).filter(it => not is_taken[it]) else continue

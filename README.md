@@ -13,6 +13,7 @@ A register for a subtitle team, which says how any two characters address each o
 - A secret isn't found in a subtitle without its capitals, inflected, or in a former or another language's spelling.
 - A subtitle that's both reworded and retimed, or reworded while it shares its second, is new, and its old version is missing.
 - A killed browser can lose recent saves.
+- The mark that shows that Timeline and Look up scroll needs a browser with CSS scroll-state queries, such as Chromium. Others show just their scrollbars.
 
 ## Using it
 
@@ -71,6 +72,20 @@ The file's others are new, if they have a form, a name or a secret. Logged ones 
 
 **The check** counts the new, reworded, retimed, unchanged and missing, those that need a pair, and the spoilers. It lists spoilers first, then the others to fix, then those that need a pair, then the rest, each in order of time. A reworded row shows its old words too. Rows don't move while the editor answers. Nothing changes until Save, and one Undo takes it all back.
 
+These details are the page's own choices:
+
+- Words are the same if they differ only in spacing, in how an accent is encoded or in an opening dash. A line may begin with any dash, and `<br>` and `\N` begin lines too.
+- Rewording a subtitle or changing its pair counts as looking at it. A new pair keeps a form that was picked by hand.
+- A subtitle that has a pair, and nothing to check for that listener, is saved as left out. So "Où est Clara ?", said to someone else, isn't new each time.
+- One that's left out is counted as unchanged, retimed or reworded. It has no pair, so once it's reworded, its pair is found as a new one's is. A secret name still makes it a Spoiler, but calling a disguise by its wearer's name doesn't, as that takes a listener.
+- Where no scene with two people is on screen, any two people are offered.
+- If another tab changes the series, the check follows it. A tick counts only for the list of the missing that it was given to.
+
+Two more keep a second check from changing anything:
+
+- Of two subtitles in a file with the same second and words, one whose pair would be filled in is matched first, even if it's the later.
+- Removing the missing also forgets one that's left out, if it would then be the only one at a second where the file has other words. The check says so under the box.
+
 ## What's proved
 
 These hold for every series that the page can have open, and each heading names the files in [site/src/rules](site/src/rules) that have its claims. They're about the functions behind the page, and none says what it draws. They leave out running out of memory.
@@ -93,15 +108,23 @@ These hold for every series that the page can have open, and each heading names 
 **Another look** (checking.stet, edits.stet and edit_promises.stet)
 
 - The subtitles that a move affects are exactly those whose answer it changes. Those that need another look are exactly those whose answer, or its wording, differs from the one that they remember. A language's list has all of its own, in the order that they air.
-- No edit changes what a subtitle remembers, apart from saving subtitles, marking them as seen and opening another series.
+- No edit changes what a subtitle remembers, apart from saving subtitles, by hand or from a file, marking them as seen and opening another series.
 - Saving subtitles or marking them as seen takes just those off the list. Marking changes no verdict. Saving changes no other subtitle's, nor that of one which is saved by itself, unchanged.
 
-**Verdicts** (checking.stet and importing.stet)
+**Verdicts** (checking.stet)
 
 - A subtitle is judged by the scene of its episode that started last, at or before its timecode. It agrees just when it's in a scene, spoils nothing, has a form or a name, isn't left with two forms, and uses what the guide says, in the guide's words. A name that's spelled as the guide's is counts as that name. It never agrees if its text was found to have the wording that it was logged with and to lack the guide's.
 - It's a Spoiler, on purpose or not, just when it's logged with a name that hasn't been revealed, when it's logged as calling a disguise by its wearer's name too soon, or when a secret name is found in its words, translated or in the original, outside its harmless phrases and the longer names that are known, and its language spells no known name that way. Otherwise it's a Wrong form or a Wrong name just when it differs from an answer that the guide has, and isn't marked as on purpose.
 - It's Two forms just when signs of two are found in it, no form is picked, it isn't marked as on purpose, and it isn't a Spoiler, No scene or a Wrong name. The search never picks one of two forms by itself.
-- Of the subtitles that are read from a file, the check never passes over one in which a secret name counts, whether or not it's logged, nor a new one with two forms. That all are read, and that the page then shows and counts it, is only tested.
+
+**A file** (file_check.stet, file_promises.stet, matching.stet, speakers.stet, edits.stet and footprint.stet)
+
+- Of the subtitles that are read from a file, each in which a secret name counts has a row of its own, which is a Spoiler however it's matched or answered. One with two forms has a row too. That all are read, and that the page draws the rows, is only tested.
+- Saving a file changes nothing outside its language and episode. That's checked on every save, which is refused otherwise. What's proved is that the check misses nothing.
+- It removes no logged subtitle, apart from those that a row gives up and, if the box is ticked, those listed as missing. One that it neither saves nor removes changes at most its time. Which rows save, retime or give up their subtitle is only tested.
+- Matches are one to one. Each has the same words within five seconds, or the same second where the file has no other. No two with the same words within five seconds are both left over. The order of the rounds, which of several is taken, and when a rewording is found are only tested.
+- The pairs that are left for a subtitle are just those of its scene that fit its voice tag and the other languages. Which names are alike is only tested.
+- The rows are in the order above, and answering moves none.
 
 **Guides** (guide.stet, guide_promises.stet, secrecy.stet and giveaways.stet)
 
@@ -123,7 +146,8 @@ These hold for every series that the page can have open, and each heading names 
 - That a guide warns of a clash, of a name that's held back and until when, and of who has seen through an unmasked disguise. That who has seen through a masked one changes nothing else in a guide. Also the text of its file, and that a series reads back from its own.
 - What counts as a match in a text, and so which form and name a subtitle is logged with, and which secrets a Spoiler's sentence names. That goes by whole words, however they're spaced, or by letters alone in a script that has no spaces. It knows no grammar, so a plural *vous* looks formal. In a subtitle, it looks for a name as that language spells it today, and for a secret one in its original spelling too. A name that has capitals has to keep at least one, which tells Rose from a rose, and a capital may lack its accent. You can correct what it logs.
 - That each form makes the edit that it should, the questions before a removal and before a form is left, Undo, saving in the browser, the warning when that fails, and two tabs at once.
-- Reading subtitle files, which are refused if they aren't UTF-8 or have a time that can't be read, and everything that the page draws. Two tests work on a series of 600 scenes and 3,000 subtitles, and one of them checks a file of 1,500.
+- That checking a file again finds nothing to change, and which of its subtitles are logged, with which pairs. Random versions of a file, with random answers, are saved one after another, compared with a plain model and checked again.
+- Telling a file's speakers apart. Reading subtitle files, which are refused if they aren't UTF-8 or have a time that can't be read, and everything that the page draws. Two tests work on a series of 600 scenes and 3,000 subtitles, and one of them checks a file of 1,500. Another saves a file of 1,500, and then retimes it.
 
 ## The code
 
@@ -132,6 +156,8 @@ In site/src, rules/ has the plain functions, their claims and the models that te
 The page uses Stet's look, data table, sortable list and dragging, undo, uploads, icons, avatars, dialogs, toasts, tabs, tooltips, shortcuts and MultiSelect. It leaves these:
 
 - extra/data_table, for the two grids under Look up. They're cross-tabulations with a heading for each row, and have no records to sort or filter.
+- extra/data_table, for the rows of a file's check. They're a form's fields in a fixed order, which sorting or filtering would upset, and a spoiler mustn't be hidden.
+- extra/diff_view, for a reworded subtitle. It's made for documents and files, and a row just quotes the old words.
 - extra/sortable's list, for the timeline. A turning point moves to a scene, and not to a place among other turning points, so it uses just that package's dragging.
 - MultiSelect, for a name's harmless phrases. It ends an entry at a comma, which a phrase may have, and the shorter phrase would excuse more than was meant.
 - widgets/menus and SearchableSelect, for single choices. The options are plain text, which the browser's own select handles well, on a phone too.

@@ -21,7 +21,7 @@ It opens on a made-up series, Hotel Meridian, in French and German. Start your o
 
 - **Look up** answers for any two people in any scene, and gives the rule behind each answer.
 - **Timeline** has the turning points. Drag one, and it lists the subtitles that need another look.
-- **Guides** has a sheet for each episode's translator, to print or download.
+- **Guides** has a sheet for each episode's translator, to print or download. It ends with the subtitles to fix.
 - **Subtitles** checks lines as you type them, or a whole episode from an SRT or WebVTT file, and then each new version of it. A secret name shows as a Spoiler at once, even in a line that can't be logged.
 - **Cast** has the characters, disguises, groups and names. **Scenes** has the order of airing and the order of the story.
 
@@ -48,6 +48,25 @@ The brief left the details of 3 and all of 12 open, so those are this page's own
 
 A reason, a title or a working name that tells a secret in other words, such as "He is really the Countess's daughter", isn't caught. Guides also show a disguise's own revealed names as they were typed, so keep secrets out of those.
 
+## A guide's list to fix
+
+These always hold:
+
+- A guide has one entry for each of its subtitles to fix, and none for any other subtitle.
+- The sheet, the print and the download have the same list.
+
+A guide ends with a section headed "To fix", unless it would be empty. It has the subtitles of the guide's language and episode that count as To fix under Subtitles, in order of time, and within a second as Subtitles has them.
+
+An entry has the time, who speaks to whom and the verdict. Its notes are the subtitle's words in quotation marks, if it has any, and the sentence under its verdict, without "Pick its form, or mark it as on purpose."
+
+**The list keeps the guide's secrets,** as rules 9 and 10 have it. The entry always stays, and only a note is left out:
+
+- A Spoiler's words are never quoted, since they may have the secret in a spelling that isn't found. Any other subtitle's words are left out just when a reason with those words would be.
+- A Spoiler's sentence is left out just when such a reason would be. So one that names a secret goes, and "The audience doesn't know who Mr Lark is yet." stays. The other sentences always stay, since they only have the guide's own answer or the language's forms.
+- The pair is shown as it was logged, and the warning above the sheet covers its working names too. So log a disguise's subtitles under the disguise, and not under its wearer.
+
+So the French guide for episode 2 has "15:12  The Countess → Felix: Spoiler", with no notes. Subtitles has them, for the editor.
+
 ## Checking a file
 
 These always hold:
@@ -70,9 +89,9 @@ The file's others are new, if they have a form, a name or a secret. Logged ones 
 
 **Leaving out** is saved with the series, and removes a subtitle that was logged. One that's left out is matched like a logged one, and stays out until its words change or it's given a pair. It's never missing, counts in none of the four figures under Subtitles, and blocks no removal.
 
-**The check** counts the new, reworded, retimed, unchanged and missing, those that need a pair, and the spoilers. It lists spoilers first, then the others to fix, then those that need a pair, then the rest, each in order of time. A reworded row shows its old words too. Rows don't move while the editor answers. Nothing changes until Save, and one Undo takes it all back.
+**The check** counts the new, reworded, retimed, unchanged and missing, those that need a pair, and the spoilers. It lists spoilers first, then the others to fix, then those that need a pair, then the rest, each in order of time. A reworded row shows its old words too. Rows don't move while the editor answers. Save stays in view. Nothing changes until it's pressed, and one Undo takes it all back.
 
-These details are the page's own choices:
+These details began as the page's own choices, and the owner has confirmed them:
 
 - Words are the same if they differ only in spacing, in how an accent is encoded or in an opening dash. A line may begin with any dash, and `<br>` and `\N` begin lines too.
 - Rewording a subtitle or changing its pair counts as looking at it. A new pair keeps a form that was picked by hand.

@@ -417,11 +417,12 @@ pub fn verdict(series: Series, line: Line) -> Verdict {
   if is_mixed { :two_forms } else { :no_rule }
 }
 
-// The verdict's reason, as a sentence.
-pub fn remark(series: Series, line: Line) -> Text {
+// The verdict's reason, as a sentence. A guide leaves off what's meant for the editor.
+pub fn remark(series: Series, line: Line, is_for_guide: Bool = false) -> Text {
   wanted = words.address(series, line.language, expected(series, line))
   match verdict(series, line) {
     :spoiler => spoiler_remark(series, line)
+    :two_forms if is_for_guide => signs_remark(series, line)
     :two_forms => "{signs_remark(series, line)} Pick its form, or mark it as on purpose."
     :deliberate if verdict(series, Line { ..line, is_deliberate: false }) == :two_forms =>
       signs_remark(series, line)

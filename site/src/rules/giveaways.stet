@@ -17,8 +17,14 @@ fn working_names(series: Series, written: Guide) -> List<Text> {
   entries = written.scenes.flat_map(scene => scene.entries)
   speakers = entries.map(entry => words.person(series, entry.exchange.speaker))
   listeners = entries.map(entry => words.person(series, entry.exchange.listener))
+  fix_speakers = written.to_fix.map(fix => words.person(series, fix.speaker))
+  fix_listeners = written.to_fix.map(fix => words.person(series, fix.listener))
   others = owners + entries.flat_map(entry => entry.rivals)
-  speakers + listeners + others.map(party => words.party(series, party))
+  speakers
+    + listeners
+    + fix_speakers
+    + fix_listeners
+    + others.map(party => words.party(series, party))
 }
 
 pub fn giveaways(series: Series, written: Guide) -> List<Text> {

@@ -1,5 +1,8 @@
-import ./helpers { add_rule, ann, crew, episode_one, french, monk, small_series, tu, vous }
+import ./helpers {
+  add_rule, ann, cat, crew, episode_one, french, line_at, monk, small_series, tu, vous,
+}
 import ./guide_text
+import ./series { Line }
 
 test "a group's working name is quoted just when a note about two rules shows it" {
   var series = small_series()
@@ -17,4 +20,17 @@ test "a group's working name is quoted just when a note about two rules shows it
   written = guide.guide(series, french, episode_one)
   expect guide_text.text(series, written).contains("Two rules disagree")
   expect giveaways(series, written).is_empty()
+}
+
+test "so is that of someone who's in no scene, but has a subtitle to fix" {
+  var series = small_series()
+  series.people[2].label = "The Prince's cat"
+  add_rule(edit series, :anyone, :anyone, :start, form: vous)
+  for (speaker, listener) in [(cat, ann), (ann, cat)] {
+    for (form, quoted) in [(vous, 0), (tu, 1)] {
+      series.lines = [Line { ..line_at(series, 1, form: form), speaker, listener }]
+      expect giveaways(series, guide.guide(series, french, episode_one))
+        == List.filled(quoted, "The Prince's cat")
+    }
+  }
 }

@@ -3,13 +3,19 @@
 import ./address { Exchange, advice, is_mystery, is_revealed, rule_for }
 import ./chronology { Airing }
 import ./explaining
+import ./fixes { Fix }
 import ./guide_promises
 import ./identity { pairs }
 import ./secrecy
 import ./series { Address, EpisodeId, LanguageId, Name, Party, PersonId, Rule, Scene, Series }
 import ./spotting { mentions_in_any_case }
 
-pub data Guide { episode: EpisodeId, language: LanguageId, scenes: List<SceneGuide> }
+pub data Guide {
+  episode: EpisodeId,
+  language: LanguageId,
+  scenes: List<SceneGuide>,
+  to_fix: List<Fix>,
+}
 
 // `heading` stands for the scene's title, which may give a secret away.
 pub data SceneGuide { airing: Airing, heading: Text, entries: List<Entry> }
@@ -61,7 +67,7 @@ pub fn guide(series: Series, language: LanguageId, episode: EpisodeId) -> Guide 
     }
   }
 
-  Guide { episode, language, scenes }
+  Guide { episode, language, scenes, to_fix: fixes.to_fix(series, language, episode) }
 }
 
 fn scene_guide(

@@ -1,4 +1,5 @@
 // A guide as plain text, to send to a translator.
+import ./fixes { Fix }
 import ./guide { Entry, Guide, SceneGuide }
 import ./series { Name, LanguageId, Series }
 import ./timecode
@@ -23,6 +24,9 @@ pub fn text(series: Series, written: Guide) -> Text {
     for entry in scene.entries { lines.append(entry_lines(series, entry)) }
   }
 
+  if not written.to_fix.is_empty() { lines.push("\nTo fix") }
+  for fix in written.to_fix { lines.append(fix_lines(series, fix)) }
+
   lines.join("\n") + "\n"
 }
 
@@ -38,5 +42,14 @@ fn entry_lines(series: Series, entry: Entry) -> List<Text> {
     line.add(" (last time: {words.address(series, asked.language, was)})")
   }
 
-  [line] + entry.notes.map(note => "      {note}")
+  with_notes(line, entry.notes)
+}
+
+fn fix_lines(series: Series, fix: Fix) -> List<Text> {
+  pair = words.pair(series, fix.speaker, fix.listener)
+  with_notes("  {timecode.show(fix.at)}  {pair}: {fix.verdict.label}", fix.notes)
+}
+
+fn with_notes(line: Text, notes: [Text]) -> List<Text> {
+  [line] + notes.map(note => "      {note}")
 }

@@ -272,9 +272,9 @@ test "a guide's file has the model's answers and warnings, and none of its secre
     expect text.lines().filter_map(it => it.cut_text(" can be called ").1).join(" ")
       == new_names.map(it => "{words_for(series, language, Address { name: it.id })[0]}.").join(" ")
 
-    // Each block is an entry's line, with its notes.
+    // Each block is the line of a scene's entry, with its notes. The list to fix has its own test.
     var blocks = List<List<Text>>()
-    for line in text.lines() {
+    for line in text.cut_text("\nTo fix\n").0.lines() {
       if line.starts_with("      ") {
         blocks[blocks.size - 1].push(line.trim())
       } else if line.starts_with("  ") {
@@ -301,6 +301,64 @@ test "a guide's file has the model's answers and warnings, and none of its secre
       for line in blocks[at] {
         expect not links_a_wearer(series, line, [speaker.id, listener.id], episode.id)
       }
+    }
+  }
+}
+
+// A subtitle's lines in a guide's file, or none if it isn't to fix.
+fn model_fix(series: Series, line: Line) -> List<Text> {
+  verdict = model_verdict(series, line)
+  if verdict is not :spoiler | :wrong_form | :wrong_name | :two_forms { return [] }
+  (speaker, listener) = (person_in(series, line.speaker), person_in(series, line.listener))
+  time = "{(line.at / 60).zero_pad(2)}:{(line.at % 60).zero_pad(2)}"
+  var lines: List<Text> = ["  {time}  {speaker.label} → {listener.label}: {verdict.label}"]
+  pair = [speaker.id, listener.id]
+  if verdict == :spoiler {
+    sentence = checking.remark(series, line)
+    if not has_a_secret(series, sentence, pair, line.episode) { lines.push("      {sentence}") }
+    return lines
+  }
+
+  if line.text != "" and not has_a_secret(series, line.text, pair, line.episode) {
+    lines.push("      “{line.text}”")
+  }
+
+  if verdict == :two_forms {
+    lines.push("      {checking.remark(series, line).cut_text(" Pick its form").0}")
+  } else {
+    lines.push("      The guide says {model_answer(series, line).1.join(", ")}.")
+  }
+
+  lines
+}
+
+test "a guide's file ends with the model's subtitles to fix, and none of its secrets" (seed: u32) {
+  set_time_limit(120s)
+  var rng = random.new(seed), series = random_series(seed)
+
+  // Copies share their seconds, and gossip about someone.
+  for line in copy series.lines {
+    text = if line.text == "" { "" } else { "{line.text} Person{rng.below(7)}" }
+    id = LineId(Int(line.id) + 100)
+    series.lines.insert(rng.below(series.lines.size), Line { ..line, id, text })
+  }
+
+  for language in series.languages {
+    for episode in series.episodes {
+      own = series.lines.filter(it => it.language == language.id and it.episode == episode.id)
+      var wanted = ""
+      for second in 0..=70 {
+        for line in own.filter(it => it.at == second) {
+          for shown in model_fix(series, line) { wanted.add("{shown}\n") }
+        }
+      }
+
+      bare = Series { ..series, lines: [] }
+      scenes = guide_text.text(bare, guide.guide(bare, language.id, episode.id))
+      text = guide_text.text(series, guide.guide(series, language.id, episode.id))
+      expect text == if wanted == "" { scenes } else { "{scenes}\nTo fix\n{wanted}" }
+      secrets = spellings_of(series, it => not has_been_told(series, it.revealed, episode.id))
+      expect secrets.all(secret => not text.contains(secret))
     }
   }
 }

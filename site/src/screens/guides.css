@@ -55,6 +55,11 @@ li.changed {
 
 .was { color: var(--foreground) }
 
+/* This list may run on over many pages. */
+.sheet .to-fix { break-inside: auto }
+.to-fix ul { grid-template-columns: minmax(0, 1fr) }
+.to-fix li { overflow-wrap: anywhere; break-inside: avoid }
+
 @media screen and (max-width: 48rem) {
   .sheet section { grid-template-columns: minmax(0, 1fr) }
 }

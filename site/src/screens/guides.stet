@@ -1,8 +1,9 @@
 // The guide for each episode's translator, to read, print or download.
 import icons { Icon }
 import widgets/tabs
-import ../parts/marks { AddressMark, Cautions, TenseMark }
+import ../parts/marks { AddressMark, Cautions, TenseMark, VerdictMark }
 import ../register
+import ../rules/fixes { Fix }
 import ../rules/giveaways { giveaways }
 import ../rules/guide { Entry, Guide, SceneGuide }
 import ../rules/guide_text
@@ -74,11 +75,12 @@ view Sheet(shown: Guide) {
     }
     if shown.scenes.is_empty() { <p class="muted">"This episode has no scenes yet."</p> }
     for scene in shown.scenes key scene.airing.scene.id { <ScenePart scene={scene}/> }
+    if not shown.to_fix.is_empty() { <ToFix fixes={shown.to_fix}/> }
   </article>
 }
 
 view ScenePart(scene: SceneGuide) {
-  <section>
+  <section class="scene">
     <header>
       <time>{timecode.show(scene.airing.scene.starts)}</time>
       <h3>{scene.heading}</h3>
@@ -107,4 +109,23 @@ view EntryItem(entry: Entry) {
     }
     <Cautions cautions={entry.notes}/>
   </li>
+}
+
+// Every entry is drawn, with no `row_height`, so that a printout has them all.
+view ToFix(fixes: [Fix]) {
+  <section class="to-fix">
+    <header><h3>"To fix"</h3></header>
+    <ul>
+      for fix in fixes {
+        <li>
+          <span>
+            <time>{timecode.show(fix.at)}</time>
+            " {words.pair(register.series, fix.speaker, fix.listener)}: "
+            <VerdictMark verdict={fix.verdict}/>
+          </span>
+          <Cautions cautions={fix.notes}/>
+        </li>
+      }
+    </ul>
+  </section>
 }

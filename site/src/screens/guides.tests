@@ -8,8 +8,8 @@ const warnings = css("main .alert")
 test "a guide marks what has changed since two people were last on screen" {
   tab = open_tab("/?show=guides")
   expect tab.texts(css(".sheet h3"))
-    == ["The front desk", "Breakfast in the salon", "The empty safe"]
-  expect tab.count(css(".sheet li")) == 18 and tab.count(css(".changed")) == 0
+    == ["The front desk", "Breakfast in the salon", "The empty safe", "To fix"]
+  expect tab.count(css(".scene li")) == 18 and tab.count(css(".changed")) == 0
   tab.click("Episode 4")
   expect tab.texts(css(".revelation")) == ["This episode reveals that Felix can be called Anton."]
   expect tab.texts(css(".sheet section:nth-of-type(-n+2) li")) == [
@@ -38,7 +38,7 @@ test "no guide before the last has the secret name, on the screen or in its file
 test "the present isn't compared with a flashback" {
   tab = open_tab("/?show=guides")
   tab.click("Episode 4")
-  expect tab.texts(css(".sheet section:last-of-type li"))[..2]
+  expect tab.texts(css(".scene:nth-of-type(4) li"))[..2]
     == ["Nora → Felix tu Félix Last time: vous, Félix She forgives him.", "Felix → Nora tu Nora"]
 }
 
@@ -102,7 +102,7 @@ test "a guide doesn't say whose rules disagree under a disguise, though Look up 
   copies = sheet_and_file(tab, 3)
   expect copies.all(text => not text.contains("Clara"))
   expect copies[1].contains("Mr Lark → Nora: tu, Mademoiselle Keller")
-  expect tab.texts(css(".sheet section:last-of-type li:last-child .caution"))
+  expect tab.texts(css(".scene:nth-of-type(3) li:last-child .caution"))
     == ["Two rules disagree on the form. A rule for these two would settle it."]
   tab.visit("/?show=lookup")
   tab.click("Behind the curtain")
@@ -156,6 +156,11 @@ fn expect_mr_lark_to_be_a_stranger(tab: BrowserTab) {
       Nora → Mr Lark: vous, Monsieur Lark
       Mr Lark → Nora: vous, Mademoiselle Keller
 
+    To fix
+      32:06  Mr Lark → Nora: Wrong form
+          “Tu ne diras rien, Nora ?”
+          The guide says vous, Mademoiselle Keller.
+
     """)
   tab.visit("/?show=subtitles")
   expect tab.texts(css(".another-look .cue")) == ["E3 32:06"]
@@ -200,6 +205,7 @@ test "a scene's title that gives a secret away is held back, in guides alone" {
     "14:00 Scene 2 Flashback",
     "21:00 Scene 3",
     "33:00 Talking about Clara",
+    "To fix",
   ]
   expect file.lines().filter(line => line.bytes.first() is some('0'..='9')) == [
     "00:00  The linen room",

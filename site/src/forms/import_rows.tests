@@ -17,7 +17,7 @@ fn open_subtitles() -> BrowserTab {
 }
 
 // Each subtitle is its time, a space and its text.
-fn check_file(tab: BrowserTab, episode: Int, subtitles: [Text], is_vtt: Bool = false) {
+pub fn check_file(tab: BrowserTab, episode: Int, subtitles: [Text], is_vtt: Bool = false) {
   var file = if is_vtt { "WEBVTT\n\n" } else { "" }
   for place, subtitle in subtitles {
     (at, text) = subtitle.cut(' ')

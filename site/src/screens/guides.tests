@@ -1,4 +1,5 @@
 import test_tabs { BrowserTab, css, open_tab }
+import ../forms/import_rows { check_file }
 import ../rules/series_file
 
 with test_tabs
@@ -251,4 +252,159 @@ test "a working name that gives a secret away stays, with a warning that only th
   tab.click("Undo")
   retype(tab, "Cast", "Mr Lark", "Working name", "Mr Lark (Clara)")
   expect warned_episodes(tab) == [2]
+}
+
+// A guide's list to fix, as its file has it, after seeing that the sheet has the same.
+fn list_to_fix(tab: BrowserTab, number: Int) -> List<Text> {
+  lines = sheet_and_file(tab, number)[1].cut_text("\n\nTo fix\n").1?.lines() else []
+  expect tab.texts(css(".sheet h3")).has("To fix") == not lines.is_empty()
+  expect on_the_sheet(tab) == lines.map(line => line.words().list().join(" "))
+  lines.map(line => copy line)
+}
+
+fn on_the_sheet(tab: BrowserTab) -> List<Text> { tab.texts(css(".to-fix li > *")) }
+
+fn entries(lines: [Text]) -> List<Text> {
+  lines.filter(line => not line.starts_with("      ")).map(line => Text(line.trim()))
+}
+
+fn log_subtitle(tab: BrowserTab, episode: Str, at: Str, pair: (Str, Str), text: Str) {
+  tab.click("Subtitles")
+  tab.click("Log a subtitle")
+  tab.type("Episode", episode)
+  tab.type("Time", at)
+  tab.type("Speaker", pair.0)
+  tab.type("Listener", pair.1)
+  tab.type("Text in French", text)
+  tab.click("Save")
+}
+
+test "a guide ends with the subtitles to fix in its language and episode, if there are any" {
+  tab = open_tab("/")
+  expect sheet_and_file(tab, 1)[1].ends_with("""
+      Felix → The Countess: vous, Madame la Comtesse
+
+    To fix
+      12:48  Clara → The Countess: Wrong form
+          “Mère, tu ne m'écoutes jamais.”
+          The guide says vous, Mère.
+
+    """)
+  expect list_to_fix(tab, 1).size == 3
+  expect list_to_fix(tab, 3).is_empty()
+  expect sheet_and_file(tab, 3)[1].ends_with("      Nora knows who Mr Lark is.\n")
+  tab.type("Language", "German")
+  expect list_to_fix(tab, 1).is_empty()
+  expect list_to_fix(tab, 3) == [
+    "  32:20  Nora → Mr Lark: Wrong name",
+    "      “Sie können mir vertrauen, Herr Lark.”",
+    "      The guide says Sie, Komtesse.",
+  ]
+}
+
+test "the list is in order of time, and doesn't ask the translator to pick a form" {
+  set_time_limit(120s)
+  tab = open_tab("/")
+  log_subtitle(tab, "Episode 4: The Heir", "37:00", ("Felix", "Nora"), "Tu viens, ou vous restez ?")
+  log_subtitle(tab, "Episode 4: The Heir", "03:00", ("Nora", "Felix"), "Tu mens.")
+  expect list_to_fix(tab, 4) == [
+    "  03:00  Nora → Felix: Wrong form",
+    "      “Tu mens.”",
+    "      The guide says vous.",
+    "  09:30  Felix → Nora: Wrong form",
+    "      “Je peux prendre ta valise ?”",
+    "      The guide says vous.",
+    "  37:00  Felix → Nora: Two forms",
+    "      “Tu viens, ou vous restez ?”",
+    "      It has signs of tu and vous.",
+  ]
+}
+
+test "a subtitle leaves the list once it's on purpose or corrected" {
+  set_time_limit(120s)
+  tab = open_tab("/?show=subtitles")
+  tab.click("Edit E4 09:30")
+  tab.click("It breaks the pattern on purpose")
+  tab.click("Save")
+  expect list_to_fix(tab, 4).is_empty()
+  tab.click("Undo")
+  expect entries(list_to_fix(tab, 4)) == ["09:30  Felix → Nora: Wrong form"]
+  tab.click("Subtitles")
+  check_file(tab, 1, ["12:48 Mère, vous ne m'écoutez jamais."])
+  tab.click("Save")
+  expect list_to_fix(tab, 1).is_empty()
+}
+
+test "an old spelling is listed, even once it's marked as seen" {
+  set_time_limit(120s)
+  tab = open_tab("/")
+  retype(tab, "Cast", "the name Mademoiselle Keller", "In French", "Mlle Keller")
+  listed = list_to_fix(tab, 1)
+  expect listed[..4] == [
+    "  01:35  Felix → Nora: Wrong name",
+    "      “Vous êtes trempée, Mademoiselle Keller.”",
+    "      The guide says vous, Mlle Keller.",
+    "  12:48  Clara → The Countess: Wrong form",
+  ]
+  tab.visit("/?show=subtitles")
+  tab.click("Mark all as seen")
+  expect listed.size == 6 and list_to_fix(tab, 1) == listed
+}
+
+test "a reply is listed after its question, and a subtitle that's left out isn't listed" {
+  set_time_limit(120s)
+  tab = open_tab("/?show=subtitles")
+  check_file(
+    tab,
+    4,
+    ["03:00 <v Nora>Tu pars ?\n<v Felix>Vous restez ?", "04:00 <v Nora>Tu mens."],
+    is_vtt: true,
+  )
+  tab.type("Who speaks at 04:00", "Leave out")
+  tab.click("Save")
+  listed = list_to_fix(tab, 4)
+  expect entries(listed) == [
+    "03:00  Nora → Felix: Wrong form",
+    "03:00  Felix → Nora: Wrong form",
+    "09:30  Felix → Nora: Wrong form",
+  ]
+  expect listed[5] == "      The guide says tu."
+}
+
+test "the sheet, the print and the download each have all of a long list" {
+  set_time_limit(180s)
+  tab = open_tab("/?show=subtitles")
+  boats = List.filled_by(300, place => {
+    "{timecode.show(180 + place)} <v Nora>Tu vois le bateau {place + 1} ?"
+  })
+
+  check_file(tab, 4, boats, is_vtt: true)
+  tab.click("Save")
+  listed = list_to_fix(tab, 4)
+  expect entries(listed)
+    == List.filled_by(300, place => "{timecode.show(180 + place)}  Nora → Felix: Wrong form")
+      + ["09:30  Felix → Nora: Wrong form"]
+  expect listed[298 * 3 + 1] == "      “Tu vois le bateau 299 ?”"
+  shown = on_the_sheet(tab)
+  tab.set_printing(true)
+  expect not tab.is_visible("Download") and on_the_sheet(tab) == shown
+}
+
+test "a subtitle that would tell a secret is listed without the notes that tell it" {
+  set_time_limit(120s)
+  tab = open_tab("/")
+  room_nineteen = "Episode 2: Room Nineteen"
+  log_subtitle(tab, room_nineteen, "22:00", ("Nora", "Mr Lark"), "Merci, Clara.")
+  log_subtitle(tab, room_nineteen, "23:00", ("Mr Lark", "Nora"), "Tu connais Clara ?")
+  log_subtitle(tab, room_nineteen, "34:00", ("Nora", "Felix"), "Tu connais Clara ?")
+  expect list_to_fix(tab, 2) == [
+    "  15:12  The Countess → Felix: Spoiler",
+    "  22:00  Nora → Mr Lark: Spoiler",
+    "      The audience doesn't know who Mr Lark is yet.",
+    "  23:00  Mr Lark → Nora: Wrong form",
+    "      The guide says vous.",
+    "  34:00  Nora → Felix: Wrong form",
+    "      “Tu connais Clara ?”",
+    "      The guide says vous.",
+  ]
 }

@@ -48,6 +48,11 @@ dialog.editor footer { display: flex; justify-content: flex-end; gap: 0.5rem }
 dialog.editor footer .danger { margin-inline-end: auto }
 dialog.editor fieldset { display: grid; gap: 0.5rem; min-width: 0 }
 dialog.editor fieldset > small { color: var(--muted-foreground) }
+
+/* A file's check gives way to a short window, so that Save stays in view. */
+dialog.editor:has(.file-check),
+dialog.editor:has(.file-check) > form { display: flex; flex-direction: column; min-height: 0 }
+
 .form-row { display: flex; align-items: center; gap: 0.5rem }
 .form-row > :is(select, input, label) { flex: 1 1 0; min-width: 0 }
 .form-row > label { align-self: start }

@@ -93,17 +93,19 @@ pub view ImportForm(first_episode: EpisodeId, on.close) {
     </div>
     if @problem is some(message) { <p class="alert danger" role="alert">{message}</p> }
     if not @found.is_empty() {
-      <p class="summary">{summary(@check)}</p>
-      <FileRows episode={@episode} rows={@check.rows} on.answer={give(value.0, value.1)}/>
-      if not @check.missing.is_empty() {
-        <MissingLines
-          lines={@check.missing}
-          stranded={@check.stranded}
-          is_ticked={@removes_missing}
-          on.tick={@ticked = if value { @missing_ids } else { none }}
-        />
-      }
-      if @revision.is_empty() { <p class="muted settled">"Saving this changes nothing."</p> }
+      <div class="file-check">
+        <p class="summary">{summary(@check)}</p>
+        <FileRows episode={@episode} rows={@check.rows} on.answer={give(value.0, value.1)}/>
+        if not @check.missing.is_empty() {
+          <MissingLines
+            lines={@check.missing}
+            stranded={@check.stranded}
+            is_ticked={@removes_missing}
+            on.tick={@ticked = if value { @missing_ids } else { none }}
+          />
+        }
+        if @revision.is_empty() { <p class="muted settled">"Saving this changes nothing."</p> }
+      </div>
     }
   </Editor>
 }

@@ -1,5 +1,6 @@
 ul { margin: 0; padding: 0 3px; overflow-y: auto; list-style: none }
 .drafts { max-height: 42dvh }
+.drafts:has(li) { min-height: 4rem }
 .missing { display: grid; gap: 0.4rem }
 .missing ul { max-height: 16dvh }
 .missing li { padding: 0.25rem 0 }

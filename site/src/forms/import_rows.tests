@@ -1,5 +1,5 @@
 // A whole episode is checked, and then its next version.
-import test_tabs { BrowserTab, css, open_tab }
+import test_tabs { BrowserTab, css, open_tab, wait }
 import ../rules/timecode
 
 with test_tabs
@@ -326,4 +326,27 @@ test "a subtitle that's in no scene can be given any pair" {
   tab.type("Who speaks at 00:10", "Nora → Felix")
   tab.click("Save")
   expect figures(tab) == "16, 12, 3, 1"
+}
+
+// All of it is inside the dialog, and all of that is inside the window.
+fn is_in_view(tab: BrowserTab, target: Str, window_height: Int) -> Bool {
+  (box, frame) = (tab.bounding_box(target), tab.bounding_box(css("dialog.editor")))
+  0.0 <= frame.y <= box.y and box.y + box.height <= frame.y + frame.height <= F64(window_height)
+}
+
+test "Save is in view beside a full list and missing subtitles, and answering moves no row" {
+  set_time_limit(120s)
+  tab = open_tab("/?show=subtitles")
+  for (width, height) in [(1280, 720), (390, 800), (800, 390)] {
+    tab.resize(width, height)
+    check_file(tab, 2, List.filled_by(5, place => "34:{place}0 Tu rêves."))
+    wait(1s)
+    expect summary(tab).starts_with("5 new, 0 reworded, 0 retimed, 0 unchanged and 5 missing.")
+    expect is_in_view(tab, "Save", height)
+    expect height < 720 or is_in_view(tab, css(".settled"), height)
+    top = tab.bounding_box(css(".drafts")).y
+    tab.type("Who speaks at 34:00", "Felix → Nora")
+    expect is_in_view(tab, "Save", height) and tab.bounding_box(css(".drafts")).y == top
+    tab.click("Cancel")
+  }
 }

@@ -1,6 +1,7 @@
 // The subtitles that a guide asks its translator to fix.
 import ./checking { Verdict }
 import ./guide { tells_a_secret }
+import ./secrecy
 import ./series { EpisodeId, LanguageId, Line, LineId, PersonId, Series }
 import ./timecode { Timecode }
 
@@ -14,17 +15,73 @@ pub data Fix {
   notes: List<Text>,
 }
 
+spec fn is_to_fix(series: Series, language: LanguageId, episode: EpisodeId, line: Line) -> Bool {
+  (line.language, line.episode) == (language, episode)
+    and checking.verdict(series, line) is :spoiler | :wrong_form | :wrong_name | :two_forms
+}
+
+// The entry is this subtitle's. Its notes are the words and then the sentence, where each is fit.
+spec fn is_entry_for(series: Series, line: Line, fix: Fix) -> Bool {
+  opaque
+
+  pair = [line.speaker, line.listener]
+  quoted = "“{line.text}”"
+  sentence = checking.remark(series, line, is_for_guide: true)
+  has_words = not line.text.is_blank()
+    and fix.verdict != :spoiler
+    and secrecy.is_fit(series, line.episode, quoted, pair)
+  has_sentence = fix.verdict != :spoiler or secrecy.is_fit(series, line.episode, sentence, pair)
+  (fix.id, fix.at, fix.speaker, fix.listener) == (line.id, line.at, line.speaker, line.listener)
+    and fix.verdict == checking.verdict(series, line)
+    and match (has_words, has_sentence) {
+      (true, true) => fix.notes == [quoted, sentence]
+      (true, false) => fix.notes == [quoted]
+      (false, true) => fix.notes == [sentence]
+      (false, false) => fix.notes.is_empty()
+    }
+}
+
+// There's one entry for each subtitle to fix and no others, in order of time.
+pub spec fn is_the_list(
+  series: Series,
+  language: LanguageId,
+  episode: EpisodeId,
+  listed: [Fix],
+) -> Bool {
+  opaque
+
+  wanted = series.lines.filter(line => is_to_fix(series, language, episode, line))
+  is_permutation(listed.map(fix => fix.id), wanted.map(line => line.id))
+    and (every fix in listed {
+      any line in wanted { is_entry_for(series, line, fix) }
+    })
+    and every at in 1..listed.size { listed[at - 1].at <= listed[at].at }
+}
+
 pub fn to_fix(series: Series, language: LanguageId, episode: EpisodeId) -> List<Fix> {
+  claim is_the_list(series, language, episode, result)
+  claim every fix in result { secrecy.keeps_secrets(series, language, episode, fix) }
+
   wrong = series.lines.filter(line => {
     line.language == language
       and line.episode == episode
       and checking.verdict(series, line).is_problem
   })
 
-  wrong.sorted_by(line => line.at).map(line => fix_for(series, line))
+  spec unsorted = wrong
+  in_order = wrong.sorted_by(line => line.at)
+  listed = in_order.map(line => fix_for(series, line))
+  prove identical(unsorted, series.lines.filter(line => is_to_fix(series, language, episode, line)))
+  prove identical(listed.map(fix => fix.id), in_order.map(line => line.id))
+  proof permutation_map(in_order, unsorted, line => line.id)
+  listed
 }
 
 fn fix_for(series: Series, line: Line) -> Fix {
+  claim is_entry_for(series, line, result) and (result.id, result.at) == (line.id, line.at)
+  claim not result.verdict.is_problem
+    or secrecy.keeps_secrets(series, line.language, line.episode, result)
+
   verdict = checking.verdict(series, line)
   pair = [line.speaker, line.listener]
   var notes = List<Text>()

@@ -13,6 +13,10 @@ fn working_names(series: Series, written: Guide) -> List<Text> {
     }
   }
 
+  claim every fix in written.to_fix {
+    result.has(words.person(series, fix.speaker)) and result.has(words.person(series, fix.listener))
+  }
+
   owners = guide.names_revealed(series, written.language, written.episode).map(name => name.owner)
   entries = written.scenes.flat_map(scene => scene.entries)
   speakers = entries.map(entry => words.person(series, entry.exchange.speaker))
@@ -37,6 +41,11 @@ pub fn giveaways(series: Series, written: Guide) -> List<Text> {
       is_fit_or_quoted(series, written, words.person(series, entry.exchange.speaker), result)
         and is_fit_or_quoted(series, written, words.person(series, entry.exchange.listener), result)
     }
+  }
+
+  claim every fix in written.to_fix {
+    is_fit_or_quoted(series, written, words.person(series, fix.speaker), result)
+      and is_fit_or_quoted(series, written, words.person(series, fix.listener), result)
   }
 
   var titles: List<Text> = [series.title]

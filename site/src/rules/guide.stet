@@ -56,6 +56,9 @@ pub fn guide(series: Series, language: LanguageId, episode: EpisodeId) -> Guide 
     every scene in result.scenes { guide_promises.looks_back(series, all, scene) }
   }
 
+  claim fixes.is_the_list(series, language, episode, result.to_fix)
+  claim every fix in result.to_fix { secrecy.keeps_secrets(series, language, episode, fix) }
+
   aired = chronology.airings(series)
   var scenes = List<SceneGuide>()
   for at, airing in aired {

@@ -82,7 +82,7 @@ pub spec fn is_before(series: Series, airing: Airing, scene: Scene) -> Bool {
 }
 
 // The name has been revealed. If the listener is still masked, it's no other person's.
-spec fn is_spoiler_free(
+pub spec fn is_spoiler_free(
   series: Series,
   episode: EpisodeId,
   listener: PersonId,

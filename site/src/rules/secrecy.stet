@@ -1,9 +1,11 @@
 // What a guide's headings, notes and announcements may say (rules 9 and 10). Whether a text has a
 // phrase is left to `mentions_in_any_case`. Nothing here runs.
 import ./address { Exchange, Question, rule_for }
+import ./fixes { Fix }
 import ./guide
+import ./guide_promises
 import ./precedence { is_masked_at, is_out }
-import ./series { EpisodeId, LanguageId, Name, Person, PersonId, Rule, Scene, Series }
+import ./series { Address, EpisodeId, LanguageId, Name, Person, PersonId, Rule, Scene, Series }
 import ./spotting { mentions_in_any_case }
 import ./words
 
@@ -137,6 +139,26 @@ pub spec fn has_fit_notes(series: Series, scene: Scene, exchange: Exchange, note
     and every rule in series.rules {
       not is_fit_reason(series, scene, exchange, rule.why) or notes.has(rule.why)
     }
+}
+
+// No note of a subtitle to fix tells a secret. One that isn't searched for secrets is in fixed
+// words, around a list of forms or an answer that could stand in a scene's entry.
+pub spec fn keeps_secrets(
+  series: Series,
+  language: LanguageId,
+  episode: EpisodeId,
+  fix: Fix,
+) -> Bool {
+  opaque
+
+  every note in fix.notes {
+    is_fit(series, episode, note, [fix.speaker, fix.listener])
+      or (fix.verdict == :two_forms and note.starts_with("It has signs of "))
+      or any said: Address {
+        note == "The guide says {words.address(series, language, said)}."
+          and guide_promises.is_spoiler_free(series, episode, fix.listener, said)
+      }
+  }
 }
 
 // An announcement gives its name's owner, so the name mustn't name their wearer or their disguise.

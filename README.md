@@ -61,7 +61,7 @@ An entry has the time, who speaks to whom and the verdict. Its notes are the sub
 
 **The list keeps the guide's secrets,** as rules 9 and 10 have it. The entry always stays, and only a note is left out:
 
-- A Spoiler's words are never quoted, since they may have the secret in a spelling that isn't found. Any other subtitle's words are left out just when a reason with those words would be.
+- A Spoiler's words are never quoted, since they may have the secret in a spelling that isn't found. Any other subtitle's words are left out just when a reason with those words would be, so a secret that's inflected or in a former spelling isn't caught there.
 - A Spoiler's sentence is left out just when such a reason would be. So one that names a secret goes, and "The audience doesn't know who Mr Lark is yet." stays. The other sentences always stay, since they only have the guide's own answer or the language's forms.
 - The pair is shown as it was logged, and the warning above the sheet covers its working names too. So log a disguise's subtitles under the disguise, and not under its wearer.
 
@@ -145,15 +145,17 @@ These hold for every series that the page can have open, and each heading names 
 - The pairs that are left for a subtitle are just those of its scene that fit its voice tag and the other languages. Which names are alike is only tested.
 - The rows are in the order above, and answering moves none.
 
-**Guides** (guide.stet, guide_promises.stet, secrecy.stet and giveaways.stet)
+**Guides** (guide.stet, guide_promises.stet, fixes.stet, secrecy.stet and giveaways.stet)
 
 - A guide has each scene of its episode once, in the order that they air. Each has an entry for every two people in it, both ways, with their answer.
 - "Last time" is their answer in the last scene of the present that aired before and had them both, and it's given just when that differs. Which scenes count as the present is only tested.
 - Neither an entry's answer nor its "last time" has a name before its episode, or a wearer's name for a disguise before it's unmasked.
-- A reason is shown just when its turning point begins in that scene and settles the form or the name, and no secret name or wearer is found in it, as rule 9 has it. Every other note is a warning in fixed words. Under a disguise that's still a secret, a warning names nobody but the entry's two people, as they appear, and none says that it has been seen through.
+- A reason is shown just when its turning point begins in that scene and settles the form or the name, and no secret name or wearer is found in it, as rule 9 has it. Every other note in a scene is a warning in fixed words. Under a disguise that's still a secret, a warning names nobody but the entry's two people, as they appear, and none says that it has been seen through.
 - A scene's heading is its title just when no secret name or wearer is found in that, as rule 10 has it, and otherwise its number.
-- The editor is warned of the series' title, the episode's and the working name of each person in an entry, just when a secret name or a wearer is found in it. That the working names in announcements and notes are looked at too is only tested.
+- The editor is warned of the series' title, the episode's and the working name of each person in an entry, in a scene or to fix, just when a secret name or a wearer is found in it. That the working names in announcements and notes are looked at too is only tested.
 - Each name that the episode reveals is announced, unless it's found to link a disguise to its wearer too soon.
+- The list to fix has one entry for each subtitle of its language and episode that's a Spoiler, a Wrong form, a Wrong name or Two forms, and no others. They're in order of time, each with its subtitle's time, pair and verdict. The order within a second is only tested.
+- Such an entry's notes are the words and then the sentence, each left out just as "A guide's list to fix" says. No secret name or wearer is found in a quotation or in a Spoiler's sentence, and "The guide says" never gives a name before its episode, or a wearer's name for a disguise before it's unmasked. The rest of a sentence's wording is only tested.
 
 **Finding words** (spotting.stet)
 
@@ -163,6 +165,7 @@ These hold for every series that the page can have open, and each heading names 
 
 - Which edits are accepted, since the proofs would allow any of them to be refused. Random edits of every kind build a series from nothing and take it apart again, with several languages, groups and disguises. A plain model says which are refused and what's left, and gives each answer, each verdict, the list for another look and each entry of a guide's file.
 - That a guide warns of a clash, of a name that's held back and until when, and of who has seen through an unmasked disguise. That who has seen through a masked one changes nothing else in a guide. Also the text of its file, and that a series reads back from its own.
+- That the sheet, the print and the download have the same list to fix, with up to 301 entries. The download's list is compared with a plain model too.
 - What counts as a match in a text, and so which form and name a subtitle is logged with, and which secrets a Spoiler's sentence names. That goes by whole words, however they're spaced, or by letters alone in a script that has no spaces. It knows no grammar, so a plural *vous* looks formal. In a subtitle, it looks for a name as that language spells it today, and for a secret one in its original spelling too. A name that has capitals has to keep at least one, which tells Rose from a rose, and a capital may lack its accent. You can correct what it logs.
 - That each form makes the edit that it should, the questions before a removal and before a form is left, Undo, saving in the browser, the warning when that fails, and two tabs at once.
 - That checking a file again finds nothing to change, and which of its subtitles are logged, with which pairs. Random versions of a file, with random answers, are saved one after another, compared with a plain model and checked again.
@@ -176,6 +179,7 @@ The page uses Stet's look, data table, sortable list and dragging, undo, uploads
 
 - extra/data_table, for the two grids under Look up. They're cross-tabulations with a heading for each row, and have no records to sort or filter.
 - extra/data_table, for the rows of a file's check. They're a form's fields in a fixed order, which sorting or filtering would upset, and a spoiler mustn't be hidden.
+- extra/data_table, for a guide's list to fix. It's part of a sheet, which has to match its download, so nothing may sort, filter or page it.
 - extra/diff_view, for a reworded subtitle. It's made for documents and files, and a row just quotes the old words.
 - extra/sortable's list, for the timeline. A turning point moves to a scene, and not to a place among other turning points, so it uses just that package's dragging.
 - MultiSelect, for a name's harmless phrases. It ends an entry at a comma, which a phrase may have, and the shorter phrase would excuse more than was meant.

@@ -109,6 +109,12 @@ Two more keep a second check from changing anything:
 
 These hold for every series that the page can have open, and each heading names the files in [site/src/rules](site/src/rules) that have its claims. They're about the functions behind the page, and none says what it draws. They leave out running out of memory.
 
+Three gaps run through them:
+
+- **Finding words is mostly only tested.** Where a rule says "found", it relies on a search of the text, which can miss what a reader would see. The search is proved to end without a panic, to try every place, and to find a text that's just the phrase, unless that's blank (spotting.stet).
+- **A subtitle's form and name are those that it was logged with,** whether the page filled them in or someone picked them. That they fit its words isn't proved, and they aren't filled in afresh when a language gains a sign or the cast gains a name. Only secret names, old spellings and, if it has no form, signs of two are looked for each time.
+- **Each name under Cast is secret or known by itself.** A known name such as "Monsieur Anton" is recommended as it was typed, even while Anton is a secret.
+
 **The answer** (precedence.stet, promises.stet and explaining.stet)
 
 - For any two people, in or out of disguise, the form and the name each come from the rule that wins by rule 3. There's none just when no rule offers one. That includes who is in a group at that point of the story, and who has seen through a disguise.
@@ -128,38 +134,41 @@ These hold for every series that the page can have open, and each heading names 
 
 - The subtitles that a move affects are exactly those whose answer it changes. Those that need another look are exactly those whose answer, or its wording, differs from the one that they remember. A language's list has all of its own, in the order that they air.
 - No edit changes what a subtitle remembers, apart from saving subtitles, by hand or from a file, marking them as seen and opening another series.
-- Saving subtitles or marking them as seen takes just those off the list. Marking changes no verdict. Saving changes no other subtitle's, nor that of one which is saved by itself, unchanged.
+- Saving a subtitle in its form, or marking some as seen, takes just those off the list. Marking changes no verdict. Saving changes no other subtitle's verdict, and saving one without a change keeps its own.
 
 **Verdicts** (checking.stet)
 
-- A subtitle is judged by the scene of its episode that started last, at or before its timecode. It agrees just when it's in a scene, spoils nothing, has a form or a name, isn't left with two forms, and uses what the guide says, in the guide's words. A name that's spelled as the guide's is counts as that name. It never agrees if its text was found to have the wording that it was logged with and to lack the guide's.
-- It's a Spoiler, on purpose or not, just when it's logged with a name that hasn't been revealed, when it's logged as calling a disguise by its wearer's name too soon, or when a secret name is found in its words, translated or in the original, outside its harmless phrases and the longer names that are known, and its language spells no known name that way. Otherwise it's a Wrong form or a Wrong name just when it differs from an answer that the guide has, and isn't marked as on purpose.
-- It's Two forms just when signs of two are found in it, no form is picked, it isn't marked as on purpose, and it isn't a Spoiler, No scene or a Wrong name. The search never picks one of two forms by itself.
+- A subtitle is judged by the scene of its episode that started last, at or before its timecode.
+- It's a Spoiler, on purpose or not, in just three cases:
+  - It's logged with a name that hasn't been revealed.
+  - It's logged as calling a masked disguise by its wearer's name. It isn't enough for that name to be in its words.
+  - A secret name is found in its words, translated or in the original. That doesn't count within a harmless phrase or a longer known name, or if the language spells a known name the same way.
+- Otherwise it's a Wrong form or a Wrong name just when it differs from an answer that the guide has, and isn't marked as on purpose.
+- It's Two forms just when it's logged with no form, signs of two are found in it, it isn't marked as on purpose, and it isn't a Spoiler, No scene or a Wrong name. The search never picks one of two forms by itself. Rule 11 is proved only that far: one that has a form is never Two forms, even if the page filled that form in.
+- It agrees just when it's in a scene, is no Spoiler, and is logged with a form or a name, each as the guide words it. It doesn't agree if it has no form and signs of two are found, or if an old spelling that it was logged with is found in place of the guide's.
 
 **A file** (file_check.stet, file_promises.stet, matching.stet, speakers.stet, edits.stet and footprint.stet)
 
-- Of the subtitles that are read from a file, each in which a secret name counts has a row of its own, which is a Spoiler however it's matched or answered. One with two forms has a row too. That all are read, and that the page draws the rows, is only tested.
+- Reading the file isn't proved, so these cover just the subtitles and the words that were read from it.
+- Each subtitle in which a secret name is found, and counts by rule 8, has a row of its own. That's a Spoiler however it's matched or answered. One with two forms has a row too.
 - Saving a file changes nothing outside its language and episode. That's checked on every save, which is refused otherwise. What's proved is that the check misses nothing.
-- It removes no logged subtitle, apart from those that a row gives up and, if the box is ticked, those listed as missing. One that it neither saves nor removes changes at most its time. Which rows save, retime or give up their subtitle is only tested.
-- Matches are one to one. Each has the same words within five seconds, or the same second where the file has no other. No two with the same words within five seconds are both left over. The order of the rounds, which of several is taken, and when a rewording is found are only tested.
+- It removes no logged subtitle, apart from those that a row marks for removal and, if the box is ticked, those listed as missing. One that it neither saves nor removes changes at most its time. Which subtitles are listed as missing, and which rows save, retime or remove theirs, is only tested.
+- Matches are one to one. Each has the same words within five seconds, or the same second where the file has no other. No two with the same words within five seconds are both left over. Which words count as the same, the order of the rounds, which of several is taken, and when a rewording is found are only tested.
 - The pairs that are left for a subtitle are just those of its scene that fit its voice tag and the other languages. Which names are alike is only tested.
-- The rows are in the order above, and answering moves none.
+- The rows are in the order that "Checking a file" gives, and answering moves none.
 
-**Guides** (guide.stet, guide_promises.stet, fixes.stet, secrecy.stet and giveaways.stet)
+**Guides** (guide.stet, guide_promises.stet, fixes.stet, secrecy.stet and giveaways.stet). Here a text *tells a secret* if a secret name is found in it, or if it's found to be about both a masked disguise and its wearer, as rules 9 and 10 have it. Naming just the wearer tells none, unless the disguise is in that entry or scene.
 
 - A guide has each scene of its episode once, in the order that they air. Each has an entry for every two people in it, both ways, with their answer.
 - "Last time" is their answer in the last scene of the present that aired before and had them both, and it's given just when that differs. Which scenes count as the present is only tested.
 - Neither an entry's answer nor its "last time" has a name before its episode, or a wearer's name for a disguise before it's unmasked.
-- A reason is shown just when its turning point begins in that scene and settles the form or the name, and no secret name or wearer is found in it, as rule 9 has it. Every other note in a scene is a warning in fixed words. Under a disguise that's still a secret, a warning names nobody but the entry's two people, as they appear, and none says that it has been seen through.
-- A scene's heading is its title just when no secret name or wearer is found in that, as rule 10 has it, and otherwise its number.
-- The editor is warned of the series' title, the episode's and the working name of each person in an entry, in a scene or to fix, just when a secret name or a wearer is found in it. That the working names in announcements and notes are looked at too is only tested.
+- A reason is shown just when its turning point begins in that scene and settles the form or the name, and it tells no secret. Every other note in a scene is a warning in fixed words. Under a disguise that's still a secret, a warning names nobody but the entry's two people, as they appear, and none says that it has been seen through.
+- A scene's heading is its title just when that tells no secret, and otherwise its number.
+- The editor is warned of a title or a working name just when it tells a secret. That covers the titles of the series and the episode, and the two people of every entry, those to fix included. That the working names in announcements and notes are looked at too is only tested.
 - Each name that the episode reveals is announced, unless it's found to link a disguise to its wearer too soon.
-- The list to fix has one entry for each subtitle of its language and episode that's a Spoiler, a Wrong form, a Wrong name or Two forms, and no others. They're in order of time, each with its subtitle's time, pair and verdict. The order within a second is only tested.
-- Such an entry's notes are the words and then the sentence, each left out just as "A guide's list to fix" says. No secret name or wearer is found in a quotation or in a Spoiler's sentence, and "The guide says" never gives a name before its episode, or a wearer's name for a disguise before it's unmasked. The rest of a sentence's wording is only tested.
-
-**Finding words** (spotting.stet)
-
-- The search always ends, never panics, and tries every place in a text. A text that's just the phrase is found, unless it's blank. Wherever a claim above says "found", it relies on this search, and what else counts as a match is only tested.
+- The list to fix has one entry for each logged subtitle of its language and episode that's a Spoiler, a Wrong form, a Wrong name or Two forms, and no others. So it lacks a Spoiler that a file's check showed but didn't log, such as "Anton est vivant." said to Nora.
+- Its entries are in order of time, each with its subtitle's time, pair and verdict. The order within a second is only tested.
+- Such an entry's notes are the words and then the sentence, each left out just as "A guide's list to fix" says. No quotation or Spoiler's sentence tells a secret. "The guide says" never gives a name before its episode, or a wearer's name for a masked disguise. That it gives the guide's answer for that subtitle is only tested, like the rest of a sentence's wording.
 
 ## What's only tested
 

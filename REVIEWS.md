@@ -58,3 +58,54 @@ These follow README.md, or it leaves them open, but each could hurt. All were tr
 9. **Should a language have harmless phrases for its forms?** "J'ai rendez-vous à midi." from Felix to Nora at E2 34:02 is a Wrong form, and the guide asks the translator to fix it.
 10. **Where does the only scene of the present go, when it's placed as it airs?** In a new series, add a scene, and a flashback just before it. Save the first "In the order that it airs". It moves to the start of the story, and the flashback becomes a flash-forward.
 11. **How large a series has to be quick?** With 60 people, 500 turning points and 8,000 subtitles, each step took under 2 s. With 150, 1,500 and 20,000, which the browser still stores, the next scene under Look up took 11 s, and a save or an Undo under Subtitles 15 s.
+
+## 2027-01-09, of e4150a9
+
+This second review looked where the first didn't. The code is the same, so the bugs and questions above still stand. It found four more bugs, each seen in the released page in Chromium. Every case starts from Hotel Meridian as it first opens, in French unless it says otherwise.
+
+**What was tried.** Line breaks and spaces within names, right-to-left text, and the seven other ready-made languages. Dragging scenes and putting them back, Undo during a drag and under a form, and dragging by touch. Full storage, a damaged saved series, killing the browser's main process, and coming Back to a tab after another had edited. Series files that were cut short, empty or of another kind. Searching, sorting, filtering and paging Subtitles. A guide with 301 subtitles to fix, printed to PDF in dark mode, whose last page ends with the right one. A file of 1,500 subtitles, with up to 150 people. No stored edit was lost.
+
+### Bugs, worst first
+
+**1. A line break within a secret name hides it, and the guide then quotes it.** Add Chinese, with 你 and 您, and spell Anton 安东尼 in it. Have Anyone say 您 to Anyone. Check this file for episode 2, and give it the pair Nora → Felix.
+
+    1
+    00:33:10,000 --> 00:33:12,000
+    你知道安东
+    尼还活着吗？
+
+- Right: a Spoiler, as it is on one line. Chinese can wrap between any two letters. README.md says that a match goes "by letters alone in a script that has no spaces", and that a secret in a file is always shown.
+- Seen: "The file has 0 spoilers", and the row is just a Wrong form. Once it's saved, the guide for episode 2 has “你知道安东 尼还活着吗？”, with the name that's held back until episode 4. A subtitle with no form in it gets no row at all.
+- A space does the same, either way round. In Japanese, the spelling 安藤 健 isn't found in 安藤健は生きている。, nor 安藤健 in 安藤 健は生きている。
+- So does a break after a name's own hyphen. With the French spelling Jean-Antoine, the lines "Vous connaissez Jean-" and "Antoine ?" give 0 spoilers.
+
+**2. With working names in a right-to-left script, the arrow points from the listener to the speaker.** Change Nora's working name to نورا and Felix's to فلیکس. Open the guide for episode 2, at "On the roof".
+
+- Right: the arrow over "tu, Nora" runs from Felix to Nora. Address runs one way, and nothing else in an entry says who speaks.
+- Seen: Nora is drawn on the left and Felix on the right, with → between them. So the sheet has Nora saying tu, and Felix saying vous. An entry with only one such name points the right way, on the same sheet.
+- Pairs are reversed under "To fix", Timeline and Subtitles too, and Hebrew names do the same.
+
+**3. A scene that's back in order stays a flash-forward, and a new scene then gets the wrong forms.** Under Scenes, drag "On the roof" above "A pianist checks in". Then drag "A pianist checks in" above it, so that the story is in just the order that it began in. Add a scene to episode 2 at 40:00 with Felix and Nora, "In the order that it airs".
+
+- Right: the roof is in the present, since rule 2 sets it apart only "until it's put back". The new scene follows it, and has "Felix → Nora: tu, Nora", as it does without the two drags.
+- Seen: the guide has "On the roof [Flash-forward]", though the roof is between the same two scenes in both orders. The new scene goes before it, and has "Felix → Nora: vous, Mademoiselle Keller". His "Tu viens ?" at 40:10 is a Wrong form.
+- Even without the new scene, episode 3 begins with "Felix → Nora: tu, Nora (last time: vous, Mademoiselle Keller)", though last time he said tu.
+- The roof is also a Flash-forward if, after the first drag, its start is changed to 18:00 so that the two orders agree.
+
+**4. Undo during a drag can panic.** Add Spanish, choose it, and give it one turning point. Start to drag that under Timeline, press Ctrl+Z with the button still held, and move the pointer.
+
+- Right: the drag ends, as its turning point has gone.
+- Seen: "Something went wrong.", from the panic "a drag is always under the axis". Nothing is lost, and Redo works.
+
+### For the owner to decide
+
+These follow README.md, or it leaves them open, but each could hurt. All were tried.
+
+1. **Should a file whose times start at 10:00:00 bring a warning?** Broadcast files often do. In episode 4, Nora's "Tu mens, Félix." is a Wrong form at 00:03:00. At 10:03:00 it Agrees, since the episode's last scene never ends.
+2. **Should a small rewording keep a form that was picked by hand?** Log "Sortez, Félix !" from Nora to Felix at E3 05:00, with vous picked, which is a Wrong form. In a file with "Sortez, Félix." it Agrees, and its row doesn't say that the pick is dropped.
+3. **Should a check notice a file in the wrong language?** With French chosen, check a German file for episode 1 with subtitles at 01:35 and 12:48. Saving removes both French ones, with no box ticked. Only their rows say so, and the summary has "2 reworded". If another tab removes French during a check, the French file is checked as German, and rewords the German subtitles.
+4. **Should calling one disguise by the name of another be a Spoiler?** Give Clara a second disguise, The Nun, until episode 4. In episode 2, "Merci à vous, Monsieur Lark." to The Nun Agrees. Rule 9 keeps that link out of a guide.
+5. **Should a name for Anyone count within someone else's name?** Add Monsieur, as Cast suggests. "Félix, vous avez vu Monsieur Lark ?" from Nora to Felix at E2 34:00 is a Wrong name. The guide asks the translator to fix it, with "The guide says vous, Félix."
+6. **Does a subtitle depend on its scene, under rule 12?** "The empty safe" is removed without a question. Its subtitle from Inspector Roux to Felix falls into "Breakfast in the salon", which has neither of them, and needs no other look.
+7. **Should the ready-made languages have all of their everyday signs?** Russian finds no form in "Где твои ключи?", nor Hindi in "आपके पास चाबी है?", so those go unchecked.
+8. **Should a printed guide have the page's own controls?** Its first page has the language menu, Undo and Redo above the title.

@@ -59,6 +59,19 @@ test "a secret name that was typed with a no-break space is still found in a fil
   expect checking.name_let_slip(series, french, episode_one, found[0].text)?.id == prince
 }
 
+test "a gap in a secret name hides it only where it makes two words of one" {
+  var series = small_series()
+  for (spelling, said, spoilers) in [
+    ("安藤 健", "安藤健は生きている。", 1),
+    ("安藤健", "安藤 健は生きている。", 1),
+    ("Jean-Antoine", "Vous connaissez Jean-\nAntoine ?", 1),
+    ("Anton", "Vous avez vu An\nton ?", 0),
+  ] {
+    series.names[1].spellings[french] = spelling
+    expect checked(series, cues.read("00:15 --> 00:16\n{said}")).spoiler_count() == spoilers
+  }
+}
+
 test "a new pair keeps a form that was picked by hand, and drops the old listener's name" {
   var series = with_lines([(15, "Viens, Bobby.")])
   series.lines[0].used.name = bobby

@@ -408,3 +408,24 @@ test "a subtitle that would tell a secret is listed without the notes that tell 
     "      The guide says vous.",
   ]
 }
+
+test "a secret name that's wrapped is a Spoiler, and its guide doesn't tell it" {
+  set_time_limit(120s)
+  tab = open_tab("/?show=series")
+  tab.click("Add language")
+  tab.type("Name of the language", "Chinese")
+  tab.type("Word 1", "你")
+  tab.type("Word 2", "您")
+  tab.click("Save")
+  tab.type("Language", "Chinese")
+  retype(tab, "Cast", "the name Anton", "In Chinese", "安东尼")
+  add_turning_point(tab, ("Anyone", "Anyone"), "The start", "您")
+  add_turning_point(tab, ("Felix", "Nora"), "On the roof (E2)", "你", why: "他是安东 尼")
+  tab.click("Subtitles")
+  check_file(tab, 2, ["33:10 你知道安东\n尼还活着吗？"])
+  expect tab.texts(css(".summary"))[0].ends_with("The file has 1 spoiler.")
+  tab.type("Who speaks at 33:10", "Nora → Felix")
+  tab.click("Save")
+  expect list_to_fix(tab, 2) == ["  33:10  Nora → Felix: Spoiler"]
+  expect sheet_and_file(tab, 2).all(text => text.contains("你") and not text.contains("安东"))
+}

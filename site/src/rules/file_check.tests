@@ -1,4 +1,5 @@
 import random { Rng }
+import ./guide
 import ./helpers {
   add_rule, ann, bob, bobby, cat, episode_one, episode_two, french, line_at, prince, small_series,
   tu, vous,
@@ -69,6 +70,50 @@ test "a gap in a secret name hides it only where it makes two words of one" {
   ] {
     series.names[1].spellings[french] = spelling
     expect checked(series, cues.read("00:15 --> 00:16\n{said}")).spoiler_count() == spoilers
+  }
+}
+
+// Each is what comes before a name, the name, and what follows. A bar marks each place where its
+// script lets a line end without a space.
+const wrappable: List<(Text, Text, Text)> = [
+  ("你|知|道|", "安|东|尼", "|还|活|着"),
+  ("他|是|", "安|东|尼·|王", "|吗"),
+  ("他|是|", "J·|K·|罗|琳", "|吗"),
+  ("あ|の|", "Q|太|郎", "|だ"),
+  ("あ|の|", "ア|ン|ト|ニー・|リー", "|さ|ん"),
+  ("ｱ|ﾉ|", "ｱ|ﾝ|ﾄ|ﾆｰ", "|ｻ|ﾝ"),
+  ("ฉัน|รัก|", "สม|ชาย", "|มาก"),
+  ("ຂ້ອຍ|ຮັກ|", "ສົມ|ພອນ", "|ຫຼາຍ"),
+  ("ខ្ញុំ|", "សុ|ខា", "|ណាស់"),
+  ("ငါ|", "အောင်|မင်း", "|ကို"),
+  ("ང་|", "བསྟན་|འཛིན", "་|ཡིན"),
+  ("Voici ", "Jean-|Antoine", " !"),
+  ("Voici ", "Jean\u{2010}|Antoine de Saint-|Cyr", " !"),
+  ("Это ", "Римский-|Корсаков", "."),
+  ("זה ", "בן־|עמי", "."),
+]
+
+// Puts one of these at each bar.
+fn with_gaps(edit rng: Rng, text: Str, gaps: [Text]) -> Text {
+  var made = ""
+  for place, piece in text.split('|') {
+    if place > 0 { made.add(gaps[rng.below(gaps.size)]) }
+    made.add(piece)
+  }
+
+  made
+}
+
+test "wrapping a subtitle where its script allows never hides a secret" (seed: u32) {
+  var rng = random.new(seed), series = small_series()
+  spaces: List<Text> = ["", "", " ", "\u{3000}", "\u{200b}"]
+  breaks: List<Text> = ["\n", "<br>", `\N`, "</i>\n<i>", " \n\u{200f}"]
+  for (before, name, after) in wrappable {
+    series.names[1].spellings[french] = with_gaps(edit rng, name, spaces)
+    said = with_gaps(edit rng, before + name + after, spaces + breaks)
+    found = cues.read("00:15 --> 00:16\n{said}")
+    expect checked(series, found).spoiler_count() == 1
+    expect guide.tells_a_secret(series, episode_one, found[0].text)
   }
 }
 

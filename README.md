@@ -11,6 +11,7 @@ A register for a subtitle team, which says how any two characters address each o
 
 - A subtitle with two names is logged with the longer.
 - A secret isn't found in a subtitle without its capitals, inflected, or in a former or another language's spelling.
+- A name that's split at any other place than rule 13 gives isn't found, as in "An-" and "ton" on two lines. Korean has spaces, so it's taken to wrap only at them.
 - A subtitle that's both reworded and retimed, or reworded while it shares its second, is new, and its old version is missing.
 - A killed browser can lose recent saves.
 - The mark that shows that Timeline and Look up scroll needs a browser with CSS scroll-state queries, such as Chromium. Others show just their scrollbars.
@@ -43,6 +44,7 @@ While the latest edit is neither stored in the browser nor saved to a file, ever
 10. **A title or a working name doesn't give a secret away unnoticed.** A guide leaves out a reason that has a secret name, in any spelling, with or without capitals. It holds back a title just when it would leave out a reason with those words, counting it as about everyone in the scene. The heading is then "Scene 2", by its place in the episode. Working names, a group's included, and the titles of the series and the episode stay as typed. If one that a guide shows has a secret name, or links a disguise to its wearer too soon, a warning above the sheet quotes it. That warning isn't printed or downloaded.
 11. **A subtitle with signs of two forms doesn't agree until someone picks one.** It's Two forms, which counts as To fix, unless it's marked as on purpose. A Spoiler, No scene or a Wrong name comes first. A file lists it, and it can be logged without a name. If its language then drops a sign, so that it's left with no name and no two forms, it's No rule.
 12. **Nothing is left dangling.** A character, a group or a language takes what belongs to it when it's removed, after a question if that includes a disguise, a name, a turning point or a subtitle. A scene, an episode, a name or a form that something depends on can't be removed, and nor can a group or a character while one of their names is used for someone else.
+13. **Wrapping a subtitle where its script allows never hides a secret.** In Chinese, Japanese, Thai, Lao, Khmer and Burmese, which have no spaces, a line break or a space within a name counts for nothing, whether it's in the text or the spelling. Nor, in any script, does one after a name's own hyphen, or after the dot between its parts in Chinese or Tibetan. That holds wherever a name is looked for, guides included, and for forms and harmless phrases too. So a harmless phrase that differs from its name only by such a gap is refused, and is dropped from a series that was saved with one.
 
 The brief left the details of 3 and all of 12 open, so those are this page's own choices.
 
@@ -175,7 +177,7 @@ Three gaps run through them:
 - Which edits are accepted, since the proofs would allow any of them to be refused. Random edits of every kind build a series from nothing and take it apart again, with several languages, groups and disguises. A plain model says which are refused and what's left, and gives each answer, each verdict, the list for another look and each entry of a guide's file.
 - That a guide warns of a clash, of a name that's held back and until when, and of who has seen through an unmasked disguise. That who has seen through a masked one changes nothing else in a guide. Also the text of its file, and that a series reads back from its own.
 - That the sheet, the print and the download have the same list to fix, with up to 301 entries. The download's list is compared with a plain model too.
-- What counts as a match in a text, and so which form and name a subtitle is logged with, and which secrets a Spoiler's sentence names. That goes by whole words, however they're spaced, or by letters alone in a script that has no spaces. It knows no grammar, so a plural *vous* looks formal. In a subtitle, it looks for a name as that language spells it today, and for a secret one in its original spelling too. A name that has capitals has to keep at least one, which tells Rose from a rose, and a capital may lack its accent. You can correct what it logs.
+- What counts as a match in a text, and so which form and name a subtitle is logged with, and which secrets a Spoiler's sentence names. That goes by whole words, however they're spaced, or by letters alone in a script that has no spaces. Names in each script of rule 13 are wrapped at random. It knows no grammar, so a plural *vous* looks formal. In a subtitle, it looks for a name as that language spells it today, and for a secret one in its original spelling too. A name that has capitals has to keep at least one, which tells Rose from a rose, and a capital may lack its accent. You can correct what it logs.
 - That each form makes the edit that it should, the questions before a removal and before a form is left, Undo, saving in the browser, the warning when that fails, and two tabs at once.
 - That checking a file again finds nothing to change, and which of its subtitles are logged, with which pairs. Random versions of a file, with random answers, are saved one after another, compared with a plain model and checked again.
 - Telling a file's speakers apart. Reading subtitle files, which are refused if they aren't UTF-8 or have a time that can't be read, and everything that the page draws. Two tests work on a series of 600 scenes and 3,000 subtitles, and one of them checks a file of 1,500. Another saves a file of 1,500, and then retimes it.

@@ -3,6 +3,7 @@ import ./helpers {
   line_at, monk, prince, scene_at, since, small_series, tu, vous,
 }
 import ./series { Address, Insight, Membership }
+import ./series_file
 
 // Ann switches to tu at time 2, and has a subtitle at each of times 1 to 3.
 fn logged_series() -> Series {
@@ -213,6 +214,16 @@ test "a harmless phrase is refused if it's only the name as its language spells 
   series.names[1].harmless[french] = ["Prince"]
   untranslated = Name { ..series.names[1], spellings: Map() }
   expect applied(series, :put_name(untranslated)) fails Fault.harmless_name
+}
+
+test "one that differs from the name by a gap is refused too, and dropped from an older series" {
+  var series = small_series()
+  series.names[1].spellings[french] = "安藤 健"
+  series.names[1].harmless[french] = ["安藤健", "安藤健太"]
+  expect applied(small_series(), :put_name(series.names[1])) fails Fault.harmless_name
+  opened = series_file.read(series_file.write(series))
+  series.names[1].harmless[french] = ["安藤健太"]
+  expect opened == series
 }
 
 test "a subtitle that was logged for its two forms doesn't stop its language from dropping a sign" {

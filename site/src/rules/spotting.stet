@@ -51,25 +51,39 @@ pub fn places(text: Str, phrase: Str) -> List<Place> {
   places_of(tidy(text), part, part.any(unicode.is_upper))
 }
 
-// The letters that a reader sees, with one space between words. In capitals, ß is SS.
+// The letters that a reader sees, with one space at each gap that counts. In capitals, ß is SS.
 fn tidy(text: Str) -> List<Char> {
-  var letters = List<Char>()
+  var letters = List<Char>(), is_after_a_gap = false
   for c in unicode.nfc(text).chars {
     if c.is_space() or c is '\u{200b}' | '\u{200c}' | '\u{feff}' {
-      if letters.last() is some(last) and last != ' ' { letters.push(' ') }
+      is_after_a_gap = true
       continue
     }
 
+    if unicode.is_default_ignorable(c) { continue }
+    if is_after_a_gap and letters.last() is some(last) and not can_wrap_between(last, c) {
+      letters.push(' ')
+    }
+
+    is_after_a_gap = false
     match c {
       '’' => letters.push('\'')
       '\u{2010}' | '\u{2011}' => letters.push('-')
       'ß' | 'ẞ' => letters.extend(['s', 's'])
-      else => if not unicode.is_default_ignorable(c) { letters.push(c) }
+      else => letters.push(c)
     }
   }
 
-  if letters.last() == ' ' { _ = letters.pop() }
   letters
+}
+
+// A line may end here though there's no space, so a gap here counts for nothing. Chinese joins the
+// parts of a foreign name with a dot, and Tibetan its syllables, as other scripts do with a hyphen.
+fn can_wrap_between(before: Char, after: Char) -> Bool {
+  has_no_spaces(before)
+    or has_no_spaces(after)
+    or unicode.category(before) == :dash_punctuation
+    or before is '·' | '\u{f0b}'
 }
 
 // The phrase starts here in the text, and isn't part of a longer word there.
@@ -177,12 +191,19 @@ fn joins(before: [Char], after: [Char]) -> Bool {
     and is_spaced_letter(first)
 }
 
-// Chinese, Japanese, Thai and its neighbors put no spaces between words, and Korean joins particles
-// to them.
+// Korean's wide letters don't count. It has spaces, but joins particles to its words.
 fn is_spaced_letter(c: Char) -> Bool {
-  unicode.is_word_char(c)
-    and unicode.char_width(c) < 2
-    and unicode.script(c) is not :thai | :lao | :khmer | :myanmar
+  unicode.is_word_char(c) and unicode.char_width(c) < 2 and not has_no_spaces(c)
+}
+
+// Chinese, Japanese, Thai and its neighbors put no spaces between words. The first two have wide
+// letters, apart from the half-width katakana.
+fn has_no_spaces(c: Char) -> Bool {
+  match unicode.script(c) {
+    :thai | :lao | :khmer | :myanmar => true
+    :hangul => false
+    else => unicode.char_width(c) == 2 or c is '\u{ff65}'..='\u{ff9f}'
+  }
 }
 
 pub spec fn has_two_forms(text: Str, language: Language) -> Bool {

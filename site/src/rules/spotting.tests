@@ -105,3 +105,11 @@ test "a word is found in each script that puts no spaces between words" {
     expect mentions(text, word)
   }
 }
+
+test "a gap still parts two words in a script that has spaces, and ends a word in any" {
+  expect not mentions("해당 신청서", "당신") and not mentions("Jean - Antoine", "Jean-Antoine")
+  expect not mentions("Jean Antoine", "Jean-Antoine") and not mentions("Ан тон", "Антон")
+  expect mentions("是 Anton 吗", "Anton") and mentions("Jean- Antoine", "Antoine")
+}
+
+expect mentions("あな\nたは誰？", "あなた")

@@ -74,6 +74,40 @@ test "a file that can't be used says why" {
   expect tab.is_visible("Choose a file first.")
 }
 
+const on_the_roof = """
+  1
+  00:33:20,000 --> 00:33:22,000
+  Anton, tu es là ?
+
+  2
+  00:33:58,000 --> 00:34:00,000
+  Vous avez le vertige, Félix ?
+  """
+
+test "a file with a mistyped line of times is refused, and words with times in them aren't" {
+  set_time_limit(120s)
+  tab = open_tab("/?show=subtitles")
+  tab.click("Check a file")
+  tab.type("Episode of the file", "Episode 2: Room Nineteen")
+  for (right, mistyped, line_number) in [
+    ("20,000 -->", "20,000 ->", 2),
+    ("20,000 -->", "20,000 —>", 2),
+    ("00:33:20", "00.33.20", 2),
+    ("00:33:20", "00:33:2O", 2),
+    ("58,000 -->", "58,000 ->", 6),
+  ] {
+    choose_file(tab, on_the_roof.replace(right, mistyped))
+    expect tab.texts(css("dialog [role=alert]"))
+      == ["Line {line_number} of e3.srt has a time that can't be read. Mend it, and try again."]
+  }
+
+  for words in ["Votre train de 12:30 -> Paris", "Vous ouvrez quand ?\n10:00 - 12:00"] {
+    choose_file(tab, on_the_roof.replace("Vous avez le vertige, Félix ?", words))
+    expect tab.texts(css(".summary"))[0].ends_with("The file has 1 spoiler.")
+    expect tab.texts(css(".drafts .said"))[1] == "33:58 {words.replace("\n", " ")}"
+  }
+}
+
 const anton_spoiler = "Spoiler The audience doesn't know the name Anton yet."
 
 test "a spoiler that addresses nobody shows before anyone has said who speaks" {

@@ -92,3 +92,39 @@ test parts_of {
   "<v F&eacute;lix>Tu <v>viens ?"                  => "Félix: Tu viens ?"
   "-\n- Oui."                                      => "?: Oui."
 }
+
+// What a slip of the hand may put in a line, in place of a character or before it.
+const slips: List<Text> = [
+  "", " ", "O", "l", "7", ":", ";", ".", ",", "-", "—", "=", "<", ">", "：",
+]
+
+fn with_one_slip(line: Str) -> List<Text> {
+  var found = List<Text>()
+  for at in 0..line.size {
+    for slip in slips {
+      found.extend(["{line[..at]}{slip}{line[at..]}", "{line[..at]}{slip}{line[at + 1..]}"])
+    }
+  }
+
+  found
+}
+
+test "after any one slip in a line of times, every subtitle is read, or that line is refused" {
+  for (top, times) in [
+    ("1", "00:33:20,000 --> 00:33:22,000"),
+    ("1", "00:33:20,000-->00:33:22,000"),
+    ("WEBVTT\n\nNOTE on the roof\n", "33:20.000 --> 33:22.000 line:0"),
+  ] {
+    for mistyped in with_one_slip(times) {
+      for (first, second) in [(mistyped[..], times), (times, mistyped[..])] {
+        file = "{top}\n{first}\nAnton ?\n\n2\n{second}\nFélix ?\n"
+        found = read(file) catch bad {
+          expect file.lines()[bad.line_number - 1] == mistyped
+          continue
+        }
+
+        expect found.map(cue => cue.text) == ["Anton ?", "Félix ?"]
+      }
+    }
+  }
+}

@@ -12,6 +12,7 @@ A register for a subtitle team, which says how any two characters address each o
 - A subtitle with two names is logged with the longer.
 - A secret isn't found in a subtitle without its capitals, inflected, or in a former or another language's spelling.
 - A name that's split at any other place than rule 13 gives isn't found, as in "An-" and "ton" on two lines. Korean has spaces, so it's taken to wrap only at them.
+- A mistyped line of times is noticed only if one of its two times is whole, as "Checking a file" says. One with slips in both its start and its end, or in both its start and its `>`, may be read as words, and its subtitle lost or joined to the one before. A line of words that begins with such a time gets its file refused.
 - A subtitle that's both reworded and retimed, or reworded while it shares its second, is new, and its old version is missing.
 - A killed browser can lose recent saves.
 - The mark that shows that Timeline and Look up scroll needs a browser with CSS scroll-state queries, such as Chromium. Others show just their scrollbars.
@@ -76,6 +77,8 @@ These always hold:
 - Checking a file again, straight after saving it, finds nothing to change.
 - A file changes nothing outside its language and episode, and removes no subtitle that the check didn't list.
 - A secret in a file is always shown and counted as a Spoiler, even in a subtitle that's unchanged or left out.
+
+**A line of times** is any line that has a whole time, such as `00:33:20,000` or `33:20.000`, at its beginning or straight after a `>`. So is one with just something like a time before `-->`. Unless it begins with a time that can be read and then `-->`, the file is refused with that line's number. A WebVTT note may have whole times in it.
 
 **Two speakers.** A new speaker begins at a WebVTT voice tag with a different name, or at a later line that starts with a dash. Each speaker's part is a subtitle of its own, at the same time, without its opening dash.
 
@@ -180,7 +183,7 @@ Three gaps run through them:
 - What counts as a match in a text, and so which form and name a subtitle is logged with, and which secrets a Spoiler's sentence names. That goes by whole words, however they're spaced, or by letters alone in a script that has no spaces. Names in each script of rule 13 are wrapped at random. It knows no grammar, so a plural *vous* looks formal. In a subtitle, it looks for a name as that language spells it today, and for a secret one in its original spelling too. A name that has capitals has to keep at least one, which tells Rose from a rose, and a capital may lack its accent. You can correct what it logs.
 - That each form makes the edit that it should, the questions before a removal and before a form is left, Undo, saving in the browser, the warning when that fails, and two tabs at once.
 - That checking a file again finds nothing to change, and which of its subtitles are logged, with which pairs. Random versions of a file, with random answers, are saved one after another, compared with a plain model and checked again.
-- Telling a file's speakers apart. Reading subtitle files, which are refused if they aren't UTF-8 or have a time that can't be read, and everything that the page draws. Two tests work on a series of 600 scenes and 3,000 subtitles, and one of them checks a file of 1,500. Another saves a file of 1,500, and then retimes it.
+- Telling a file's speakers apart. Reading subtitle files, which are refused if they aren't UTF-8 or have a time that can't be read, which is tried with every single slip in a line of times, and everything that the page draws. Two tests work on a series of 600 scenes and 3,000 subtitles, and one of them checks a file of 1,500. Another saves a file of 1,500, and then retimes it.
 
 ## The code
 

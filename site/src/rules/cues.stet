@@ -14,17 +14,22 @@ pub data BadTime { line_number: Int }
 pub fn read(file: Str) -> List<Cue> fails BadTime {
   lines = file.lines()
   is_vtt = lines.first()?.starts_with("WEBVTT") else false
-  var cues = List<Cue>(), is_in_cue = false
+  var cues = List<Cue>(), is_in_cue = false, is_in_note = false
   for place, line in lines {
     if start_of(line) is some(start) {
       at = timecode.read(start) else fail BadTime { line_number: place + 1 }
       cues.push(Cue { at, text: "" })
-      is_in_cue = true
+      (is_in_cue, is_in_note) = (true, false)
       continue
     }
 
     starts_a_vtt_block = is_vtt and place > 0 and lines[place - 1].is_blank()
-    if starts_a_vtt_block and line.words().list().first() == "NOTE" { is_in_cue = false }
+    if starts_a_vtt_block and line.words().list().first() == "NOTE" {
+      (is_in_cue, is_in_note) = (false, true)
+    }
+
+    if line.is_blank() { is_in_note = false }
+    if not is_in_note and is_meant_as_times(line) { fail BadTime { line_number: place + 1 } }
     is_label = lines.get(place + 1) is some(next)
       and start_of(next) is not none
       and (starts_a_vtt_block or line.trim().parse_digits(10) is not none)
@@ -102,6 +107,17 @@ fn start_of(line: Str) -> Str? {
   if is_like_a_time(start) { start } else { none }
 }
 
+// One slip in a line of times leaves either its start whole, or its arrow and its end.
+fn is_meant_as_times(line: Str) -> Bool { line.split('>').list().any(begins_with_a_whole_time) }
+
+// That's one to the thousandth of a second, with at least two digits for its minutes.
+fn begins_with_a_whole_time(text: Str) -> Bool {
+  (time, _) = unicode.split_prefix_where(text.trim(), c => c.is_digit() or c is ':' | ',' | '.')
+  time.size >= "00:00,000".size
+    and time[time.size - 4] is ',' | '.'
+    and timecode.read(time) is not none
+}
+
 fn is_like_a_time(text: Str) -> Bool {
   text.has(':') and text.chars.any(c => c.is_digit()) and not text.chars.any(unicode.is_letter)
 }
@@ -155,7 +171,8 @@ expect read("00:01 --> 00:02\n\u{200d}").is_empty()
 test "any lines can be read, unless one has a bad time" (lines: List<Text>) {
   file = "00:01 --> 00:02\n{lines.join("\n")}"
   found = read(file) catch bad {
-    expect file.lines()[bad.line_number - 1].contains("-->")
+    refused = file.lines()[bad.line_number - 1]
+    expect refused.contains("-->") or is_meant_as_times(refused)
     return
   }
 

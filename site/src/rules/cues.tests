@@ -128,3 +128,22 @@ test "after any one slip in a line of times, every subtitle is read, or that lin
     }
   }
 }
+
+test "words are still words when they have times in them" {
+  for words in [
+    "10:00 -> 12:00",
+    "Départ 12:30 --> 14:00",
+    "1:23.456 au premier tour",
+    "Il est 00:33:20,000",
+    "12:30, 1.000 francs",
+  ] {
+    expect parts_of(words) == "?: {words}"
+  }
+
+  expect parts_of("<00:01.200>Tu <00:01.500>viens ?") == "?: Tu viens ?"
+}
+
+test "a WebVTT note may have any times in it" {
+  file = "WEBVTT\n\nNOTE 00:03.000 -> 00:05.000\n00:03.000 was too soon\n\n00:05.000 --> 00:06.000\nToi !"
+  expect read(file) == [Cue { at: 5, text: "Toi !" }]
+}

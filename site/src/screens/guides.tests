@@ -429,3 +429,57 @@ test "a secret name that's wrapped is a Spoiler, and its guide doesn't tell it" 
   expect list_to_fix(tab, 2) == ["  33:10  Nora → Felix: Spoiler"]
   expect sheet_and_file(tab, 2).all(text => text.contains("你") and not text.contains("安东"))
 }
+
+fn figures(tab: BrowserTab) -> Text {
+  tab.click("Subtitles")
+  tab.texts(css(".stats dd")).join(", ")
+}
+
+fn episode_one_with(words: Str) -> List<Text> {
+  [
+    "01:35 Vous êtes trempée, Mademoiselle Keller.",
+    "12:48 {words}",
+    "29:10 Où étiez-vous à minuit ?",
+  ]
+}
+
+test "a subtitle that's reworded to a spoiler that addresses nobody is listed until it's mended" {
+  set_time_limit(120s)
+  tab = open_tab("/?show=subtitles")
+  check_file(tab, 1, episode_one_with("Anton est vivant."))
+  tab.click("Save")
+  expect figures(tab) == "15, 12, 3, 0"
+  expect list_to_fix(tab, 1) == ["  12:48  Clara → The Countess: Spoiler"]
+
+  tab.click("Subtitles")
+  check_file(tab, 1, episode_one_with("Anton est vivant."))
+  expect tab.texts(css(".summary")) == [
+    "0 new, 0 reworded, 0 retimed, 3 unchanged and 0 missing. 0 need a pair. The file has 1 spoiler.",
+  ]
+  tab.click("Cancel")
+  check_file(tab, 1, episode_one_with("Il est vivant."))
+  tab.click("Save")
+  expect figures(tab) == "14, 12, 2, 0" and list_to_fix(tab, 1).is_empty()
+}
+
+test "a new spoiler that addresses nobody is listed, and is No rule once its name is known" {
+  set_time_limit(120s)
+  room_nineteen = "Episode 2: Room Nineteen"
+  (typed, filed) = (open_tab("/"), open_tab("/?show=subtitles", browser: "laptop"))
+  log_subtitle(typed, room_nineteen, "34:00", ("Felix", "Nora"), "Anton est vivant.")
+  check_file(filed, 2, ["34:00 Anton est vivant."])
+  filed.type("Who speaks at 34:00", "Felix → Nora")
+  filed.click("Save")
+  for tab in [typed, filed] {
+    expect tab.texts(css(".stats dd")) == ["16", "12", "4", "0"]
+    expect list_to_fix(tab, 2)
+      == ["  15:12  The Countess → Felix: Spoiler", "  34:00  Felix → Nora: Spoiler"]
+    retype(tab, "Cast", "the name Anton", "The audience learns it", "From the start")
+    tab.visit("/?show=subtitles")
+    expect figures(tab) == "16, 13, 2, 1"
+    expect tab.texts(css(`tr:has([aria-label="Edit E2 34:00"]) .badge`)) == ["No rule"]
+  }
+
+  log_subtitle(typed, room_nineteen, "34:10", ("Felix", "Nora"), "Il est vivant.")
+  expect typed.is_visible("Choose a form, a name or both.")
+}

@@ -343,6 +343,9 @@ fn unpicked_forms(series: Series, line: Line) -> List<Form> {
 pub fn can_be_logged(series: Series, line: Line) -> Bool {
   claim result == (line.used != Address {} or is_undecided(series, line))
 
+  // A guide lists only what's logged, so its translator would never hear of one that couldn't be.
+  claim result or verdict(series, line) != :spoiler
+
   line.used != Address {} or unpicked_forms(series, line).size >= 2
 }
 

@@ -1,4 +1,5 @@
 import random { Rng }
+import ./fixes
 import ./guide
 import ./helpers {
   add_rule, ann, bob, bobby, cat, episode_one, episode_two, french, line_at, prince, small_series,
@@ -304,6 +305,14 @@ test "each version of a file is saved as the model says, and then finds nothing 
     expect shown.rows[..secrets].all(it => it.draft.cue.text == "Prince !")
 
     after = edits.applied(series, :revise(shown.revision(is_ticked)))
+
+    // Every Spoiler that's saved with a pair is in its guide's list.
+    listed = fixes.to_fix(after, language.id, episode).filter(fix => fix.verdict == :spoiler)
+    for it in shown.rows.filter(it => it.verdict == :spoiler) {
+      :pair(pair) = (it.answer else :leave_out) else continue
+      expect listed.any(fix => fix.at == it.draft.cue.at and (fix.speaker, fix.listener) == pair)
+    }
+
     wanted = model_saved(series, language.id, episode, file, given, is_ticked)
     found = entries(after, language.id, episode)
     expect found.size == wanted.size

@@ -24,7 +24,7 @@ It opens on a made-up series, Hotel Meridian, in French and German. Start your o
 - **Look up** answers for any two people in any scene, and gives the rule behind each answer.
 - **Timeline** has the turning points. Drag one, and it lists the subtitles that need another look.
 - **Guides** has a sheet for each episode's translator, to print or download. It ends with the subtitles to fix.
-- **Subtitles** checks lines as you type them, or a whole episode from an SRT or WebVTT file, and then each new version of it. A secret name shows as a Spoiler at once, even in a line that can't be logged.
+- **Subtitles** checks lines as you type them, or a whole episode from an SRT or WebVTT file, and then each new version of it. A secret name shows as a Spoiler at once, even in a line that addresses nobody.
 - **Cast** has the characters, disguises, groups and names. **Scenes** has the order of airing and the order of the story.
 
 The series is saved in the browser, which has room for about 5 MB. A team passes it around as a file. Opening one replaces what's there, so two people's edits aren't merged. Undo goes back 50 steps, until the page is reloaded or another tab makes a change. Escape, Back and a reload ask before they take away a half-filled form. If another tab has changed or removed a form's entry, the first Save says so, and the second replaces that change.
@@ -46,6 +46,7 @@ While the latest edit is neither stored in the browser nor saved to a file, ever
 11. **A subtitle with signs of two forms doesn't agree until someone picks one.** It's Two forms, which counts as To fix, unless it's marked as on purpose. A Spoiler, No scene or a Wrong name comes first. A file lists it, and it can be logged without a name. If its language then drops a sign, so that it's left with no name and no two forms, it's No rule.
 12. **Nothing is left dangling.** A character, a group or a language takes what belongs to it when it's removed, after a question if that includes a disguise, a name, a turning point or a subtitle. A scene, an episode, a name or a form that something depends on can't be removed, and nor can a group or a character while one of their names is used for someone else.
 13. **Wrapping a subtitle where its script allows never hides a secret.** In Chinese, Japanese, Thai, Lao, Khmer and Burmese, which have no spaces, a line break or a space within a name counts for nothing, whether it's in the text or the spelling. Nor, in any script, does one after a name's own hyphen, or after the dot between its parts in Chinese or Tibetan. That holds wherever a name is looked for, guides included, and for forms and harmless phrases too. So a harmless phrase that differs from its name only by such a gap is refused, and is dropped from a series that was saved with one.
+14. **A subtitle in which a secret name counts can be logged with a pair, and no form or name,** typed or from a file. It's then a Spoiler like any other. If its name stops counting as a secret, it's No rule. One that has no pair, or that's left out, isn't logged.
 
 The brief left the details of 3 and all of 12 open, so those are this page's own choices.
 
@@ -56,6 +57,7 @@ A reason, a title or a working name that tells a secret in other words, such as 
 These always hold:
 
 - A guide has one entry for each of its subtitles to fix, and none for any other subtitle.
+- Every Spoiler that's saved with a pair is in its guide's list.
 - The sheet, the print and the download have the same list.
 
 A guide ends with a section headed "To fix", unless it would be empty. It has the subtitles of the guide's language and episode that count as To fix under Subtitles, in order of time, and within a second as Subtitles has them.
@@ -100,7 +102,7 @@ These details began as the page's own choices, and the owner has confirmed them:
 
 - Words are the same if they differ only in spacing, in how an accent is encoded or in an opening dash. A line may begin with any dash, and `<br>` and `\N` begin lines too.
 - Rewording a subtitle or changing its pair counts as looking at it. A new pair keeps a form that was picked by hand.
-- A subtitle that has a pair, and nothing to check for that listener, is saved as left out. So "Où est Clara ?", said to someone else, isn't new each time.
+- A subtitle that has a pair, and no secret or anything else to check for that listener, is saved as left out. So "Où est Clara ?", said to someone else, isn't new each time.
 - One that's left out is counted as unchanged, retimed or reworded. It has no pair, so once it's reworded, its pair is found as a new one's is. A secret name still makes it a Spoiler, but calling a disguise by its wearer's name doesn't, as that takes a listener.
 - Where no scene with two people is on screen, any two people are offered.
 - If another tab changes the series, the check follows it. A tick counts only for the list of the missing that it was given to.
@@ -171,7 +173,7 @@ Three gaps run through them:
 - A scene's heading is its title just when that tells no secret, and otherwise its number.
 - The editor is warned of a title or a working name just when it tells a secret. That covers the titles of the series and the episode, and the two people of every entry, those to fix included. That the working names in announcements and notes are looked at too is only tested.
 - Each name that the episode reveals is announced, unless it's found to link a disguise to its wearer too soon.
-- The list to fix has one entry for each logged subtitle of its language and episode that's a Spoiler, a Wrong form, a Wrong name or Two forms, and no others. So it lacks a Spoiler that a file's check showed but didn't log, such as "Anton est vivant." said to Nora.
+- The list to fix has one entry for each logged subtitle of its language and episode that's a Spoiler, a Wrong form, a Wrong name or Two forms, and no others. No Spoiler counts as having nothing to log. That a file's Spoiler is then saved, once it has a pair, is only tested.
 - Its entries are in order of time, each with its subtitle's time, pair and verdict. The order within a second is only tested.
 - Such an entry's notes are the words and then the sentence, each left out just as "A guide's list to fix" says. No quotation or Spoiler's sentence tells a secret. "The guide says" never gives a name before its episode, or a wearer's name for a masked disguise. That it gives the guide's answer for that subtitle is only tested, like the rest of a sentence's wording.
 

@@ -118,14 +118,13 @@ test "a spoiler that addresses nobody shows before anyone has said who speaks" {
   expect tab.texts(css(".finding")) == [anton_spoiler]
   expect tab.texts(css(".summary"))[0].ends_with("The file has 1 spoiler.")
   tab.type("Who speaks at 02:00", "Mrs Brandt → Nora")
-  expect tab.texts(css(".finding"))
-    == [anton_spoiler, "It has no one form, and no name for this listener, so it's left out."]
+  expect tab.texts(css(".finding")) == [anton_spoiler]
   tab.type("Episode of the file", "Episode 4: The Heir")
   expect tab.count(css(".finding")) == 0
   expect tab.texts(css(".summary"))[0].ends_with("The file has 0 spoilers.")
   tab.type("Episode of the file", "Episode 2: Room Nineteen")
   tab.click("Save")
-  expect tab.texts(css(".stats dd")) == ["15", "12", "3", "0"]
+  expect tab.texts(css(".stats dd")) == ["16", "12", "4", "0"]
 }
 
 test "every spoiler in a file is shown and counted once, whatever else is true of it" {

@@ -339,14 +339,19 @@ fn unpicked_forms(series: Series, line: Line) -> List<Form> {
   spotting.forms_in(line.text, series.language(line.language) else return [])
 }
 
-// It takes a form, a name or signs of two forms for there to be anything to check.
+// It takes a form, a name, signs of two forms or a secret for there to be anything to check.
 pub fn can_be_logged(series: Series, line: Line) -> Bool {
-  claim result == (line.used != Address {} or is_undecided(series, line))
+  claim result
+    == (line.used != Address {}
+      or is_undecided(series, line)
+      or name_let_slip(series, line.language, line.episode, line.text) is not none)
 
   // A guide lists only what's logged, so its translator would never hear of one that couldn't be.
   claim result or verdict(series, line) != :spoiler
 
-  line.used != Address {} or unpicked_forms(series, line).size >= 2
+  line.used != Address {}
+    or unpicked_forms(series, line).size >= 2
+    or name_let_slip(series, line.language, line.episode, line.text) is not none
 }
 
 pub fn verdict(series: Series, line: Line) -> Verdict {
@@ -411,7 +416,7 @@ pub fn verdict(series: Series, line: Line) -> Verdict {
   has_name = used.name?.text == wanted.name?.text
   is_mixed = unpicked_forms(series, line).size >= 2
 
-  // One that was logged for its two forms is left with nothing, if its language then drops a sign.
+  // One that was logged for two forms or a secret has nothing, once a sign or the secret goes.
   if line.used == Address {} and not is_mixed { return :no_rule }
   if used.form == wanted.form and has_name and not is_mixed { return :agrees }
   if line.is_deliberate { return :deliberate }

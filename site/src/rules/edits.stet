@@ -98,7 +98,8 @@ pub fn applied(series: Series, change: Edit) -> Series fails Fault {
     proof footprint.a_file_keeps_to_its_episode(series, revision, after)
   }
 
-  // This isn't asked of the subtitles that are there already, so that a language can drop a sign.
+  // This isn't asked of the subtitles that are there already, so that a language can drop a sign,
+  // and a name can stop being a secret.
   if not lines_saved_by(change).all(line => checking.can_be_logged(after, line)) {
     fail Fault.says_nothing
   }

@@ -132,6 +132,13 @@ test "one with nothing to check for its pair is left out, though its voice tag w
   expect after.lines.is_empty() and after.left_out.size == 1
 }
 
+test "a secret is logged once it has a pair, unless it's left out" {
+  (series, found) = (with_lines([]), [Cue { at: 15, text: "Le Prince est vivant." }])
+  expect saved(series, found) == series
+  expect saved(series, found, answer: :leave_out).lines.is_empty()
+  expect saved(series, found, answer: :pair((bob, ann))).lines.map(it => it.used) == [Address {}]
+}
+
 test "of two with the same second and words, the one that's filled in isn't logged again" {
   found = [Cue { at: 15, text: "Toi !" }, Cue { at: 15, text: "Toi !", voice: "Bob" }]
   expect saved(with_lines([]), found).lines.map(it => it.speaker) == [bob]
@@ -250,8 +257,9 @@ fn model_saved(
     is_out = given[place] == :leave_out
     if cue.text == "Il pleut." and not is_same and (was is none or not is_out) { continue }
     if entry.pair is none and not is_same and not is_out { continue }
-    if is_out
-        or not (cue.text.contains("du") or (cue.text != "Il pleut." and entry.pair?.1 == bob)) {
+    is_secret = cue.text == "Prince !" and episode == episode_one
+    is_a_name = cue.text != "Il pleut." and entry.pair?.1 == bob
+    if is_out or not (cue.text.contains("du") or is_a_name or is_secret) {
       (entry.pair, entry.is_deliberate) = (none, false)
     }
 

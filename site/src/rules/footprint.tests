@@ -40,7 +40,10 @@ fn model_edited(before: Series, change: Edit) -> Series? {
     :put_name(new) => series.names = replaced(series.names, new, it => it.id == new.id)
     :put_rule(new) => series.rules = replaced(series.rules, new, it => it.id == new.id)
     :put_lines(lines) => for new in lines {
-      if new.used == Address {} and not random_edits.shows_two_forms(series, new) { return none }
+      has_something = new.used != Address {}
+        or random_edits.shows_two_forms(series, new)
+        or random_edits.shows_a_secret(series, new)
+      if not has_something { return none }
       series.lines = replaced(series.lines, new, it => it.id == new.id)
     }
     :revise(revision) => {

@@ -159,6 +159,7 @@ fn has_words_for(series: Series, line: Line, part: Address) -> Bool {
 }
 
 fn model_verdict(series: Series, line: Line) -> Verdict {
+  if random_edits.shows_a_secret(series, line) { return :spoiler }
   for name in series.names.filter(it => it.id == line.used.name) {
     is_wearers = name.owner == :person(character_of(series, line.listener))
     if not has_been_told(series, name.revealed, line.episode) { return :spoiler }

@@ -176,8 +176,20 @@ pub fn shows_two_forms(series: Series, line: Line) -> Bool {
   forms.count(form => line.text.contains(form.word)) >= 2
 }
 
+// The only harmless phrase that a text here can have is a name's original, in capitals.
+pub fn shows_a_secret(series: Series, line: Line) -> Bool {
+  aired = series.episodes[..(series.episodes.find_where(it => it.id == line.episode) else -1) + 1]
+  series.names.any(name => {
+    is_told = name.revealed == :known or aired.any(it => name.revealed == :episode(it.id))
+    harmless = name.harmless.get(line.language) else []
+    spellings = words_for(series, line.language, Address { name: name.id }) + [name.text]
+    not is_told
+      and spellings.any(it => line.text.contains(it) and not harmless.has(it.upper_ascii()))
+  })
+}
+
 // An old one is saved again as it is. A new one's text is blank, or just the words that it uses,
-// which may be followed by those of two forms.
+// which may be followed by those of two forms, and by anyone's name.
 fn line(edit rng: Rng, series: Series) -> Line {
   is_deliberate = rng.chance(0.15)
   if rng.chance(0.3) and rng.choice(series.lines) is some(was) {
@@ -194,6 +206,7 @@ fn line(edit rng: Rng, series: Series) -> Line {
     }
   }
 
+  if rng.chance(0.25) { said.push(word(edit rng, "Name", rng.below(8))) }
   text = if rng.chance(0.2) { "" } else { said.join(" ") }
   (id, at) = (LineId(rng.below(10)), 5 * rng.between(1, 14))
   Line { id, language, episode, at, speaker, listener, text, used, is_deliberate }
@@ -219,6 +232,11 @@ fn revision(edit rng: Rng, series: Series) -> Revision {
     } else {
       drawn.retimed[it.0] = 5 * rng.between(1, 14)
     }
+  }
+
+  // One that's both removed and saved is logged anew, so it's in today's words, as any new one is.
+  for edit it in drawn.saved {
+    if drawn.removed.has(it.id) { it.text = words_for(series, language, it.used).join(" ") }
   }
 
   drawn

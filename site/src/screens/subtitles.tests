@@ -75,7 +75,7 @@ test "a subtitle that the guide has no rule for isn't counted as right or wrong"
   expect tab.texts(css(".remark"))[0] == "The guide has nothing to say about the form."
 }
 
-test "a spoiler that addresses nobody shows as it's typed, and still can't be logged" {
+test "a spoiler that addresses nobody shows as it's typed, and can be logged" {
   tab = open_tab("/?show=subtitles")
   tab.click("Log a subtitle")
   tab.type("Episode", "Episode 2: Room Nineteen")
@@ -85,7 +85,7 @@ test "a spoiler that addresses nobody shows as it's typed, and still can't be lo
   tab.type("Text in French", "Anton est vivant.")
   expect tab.texts(live_verdict) == ["Spoiler The audience doesn't know the name Anton yet."]
   tab.click("Save")
-  expect tab.is_visible("Choose a form, a name or both.")
+  expect tab.texts(figures) == ["16", "12", "4", "0"]
 }
 
 test "a secret name that's typed is a spoiler until its episode, whatever else is in the form" {

@@ -483,3 +483,30 @@ test "a new spoiler that addresses nobody is listed, and is No rule once its nam
   log_subtitle(typed, room_nineteen, "34:10", ("Felix", "Nora"), "Il est vivant.")
   expect typed.is_visible("Choose a form, a name or both.")
 }
+
+test "an entry has just its time and verdict, while its pair would unmask someone in its scene" {
+  set_time_limit(120s)
+  tab = open_tab("/")
+  room_nineteen = "Episode 2: Room Nineteen"
+  log_subtitle(tab, room_nineteen, "24:20", ("Nora", "Clara"), "Tu joues bien, Clara.")
+  log_subtitle(tab, room_nineteen, "24:30", ("Clara", "Nora"), "Tu as ma clé ?")
+  log_subtitle(tab, room_nineteen, "25:00", ("Felix", "Nora"), "Tu viens ?")
+  expect tab.screen().contains("Nora → Clara") and tab.is_visible("Tu joues bien, Clara.")
+  expect list_to_fix(tab, 2) == [
+    "  15:12  The Countess → Felix: Spoiler",
+    "  24:20  Wrong form",
+    "  24:30  Wrong form",
+    "  25:00  Felix → Nora: Wrong form",
+    "      “Tu viens ?”",
+    "      The guide says vous.",
+  ]
+
+  log_subtitle(tab, "Episode 1: The Night Train", "13:00", ("Nora", "Mr Lark"), "Tu veux du thé ?")
+  expect list_to_fix(tab, 1)[3..] == ["  13:00  Wrong form"]
+  log_subtitle(tab, "Episode 3: Masks", "16:00", ("Inspector Roux", "Clara"), "Tu danses ?")
+  expect list_to_fix(tab, 3) == [
+    "  16:00  Inspector Roux → Clara: Wrong form",
+    "      “Tu danses ?”",
+    "      The guide says vous.",
+  ]
+}

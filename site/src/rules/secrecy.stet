@@ -4,9 +4,11 @@ import ./address { Exchange, Question, rule_for }
 import ./fixes { Fix }
 import ./guide
 import ./guide_promises
+import ./identity { are_two }
 import ./precedence { is_masked_at, is_out }
 import ./series { Address, EpisodeId, LanguageId, Name, Person, PersonId, Rule, Scene, Series }
 import ./spotting { mentions_in_any_case }
+import ./timecode { Timecode }
 import ./words
 
 // The audience doesn't know yet who is under this disguise.
@@ -141,8 +143,20 @@ pub spec fn has_fit_notes(series: Series, scene: Scene, exchange: Exchange, note
     }
 }
 
-// No note of a subtitle to fix tells a secret. One that isn't searched for secrets is in fixed
-// words, around a list of forms or an answer that could stand in a scene's entry.
+// A translator sees who is on screen at that time. If this person is said to be there instead,
+// they learn that the two are one.
+pub spec fn would_unmask(series: Series, episode: EpisodeId, at: Timecode, who: PersonId) -> Bool {
+  series.time_on_screen(episode, at) is some(time)
+    and not series.scenes[time].cast.has(who)
+    and any seen in series.scenes[time].cast {
+      not are_two(series, who, seen)
+        and (is_masked(series, episode, who) or is_masked(series, episode, seen))
+    }
+}
+
+// The pair of a subtitle to fix unmasks nobody, and no note tells a secret. One that isn't searched
+// for secrets is in fixed words, around a list of forms or an answer that could stand in a scene's
+// entry.
 pub spec fn keeps_secrets(
   series: Series,
   language: LanguageId,
@@ -151,14 +165,16 @@ pub spec fn keeps_secrets(
 ) -> Bool {
   opaque
 
-  every note in fix.notes {
-    is_fit(series, episode, note, [fix.speaker, fix.listener])
-      or (fix.verdict == :two_forms and note.starts_with("It has signs of "))
-      or any said: Address {
-        note == "The guide says {words.address(series, language, said)}."
-          and guide_promises.is_spoiler_free(series, episode, fix.listener, said)
-      }
-  }
+  not would_unmask(series, episode, fix.at, fix.speaker)
+    and not would_unmask(series, episode, fix.at, fix.listener)
+    and every note in fix.notes {
+      is_fit(series, episode, note, [fix.speaker, fix.listener])
+        or (fix.verdict == :two_forms and note.starts_with("It has signs of "))
+        or any said: Address {
+          note == "The guide says {words.address(series, language, said)}."
+            and guide_promises.is_spoiler_free(series, episode, fix.listener, said)
+        }
+    }
 }
 
 // An announcement gives its name's owner, so the name mustn't name their wearer or their disguise.

@@ -58,17 +58,19 @@ These always hold:
 
 - A guide has one entry for each of its subtitles to fix, and none for any other subtitle.
 - Every Spoiler that's saved with a pair is in its guide's list.
+- A pair in the list never tells who is under a disguise too soon.
 - The sheet, the print and the download have the same list.
 
 A guide ends with a section headed "To fix", unless it would be empty. It has the subtitles of the guide's language and episode that count as To fix under Subtitles, in order of time, and within a second as Subtitles has them.
 
 An entry has the time, who speaks to whom and the verdict. Its notes are the subtitle's words in quotation marks, if it has any, and the sentence under its verdict, without "Pick its form, or mark it as on purpose."
 
-**The list keeps the guide's secrets,** as rules 9 and 10 have it. The entry always stays, and only a note is left out:
+**The list keeps the guide's secrets,** as rules 9 and 10 have it. The entry always stays, with its time and its verdict:
 
 - A Spoiler's words are never quoted, since they may have the secret in a spelling that isn't found. Any other subtitle's words are left out just when a reason with those words would be, so a secret that's inflected or in a former spelling isn't caught there.
 - A Spoiler's sentence is left out just when such a reason would be. So one that names a secret goes, and "The audience doesn't know who Mr Lark is yet." stays. The other sentences always stay, since they only have the guide's own answer or the language's forms.
-- The pair is shown as it was logged, and the warning above the sheet covers its working names too. So log a disguise's subtitles under the disguise, and not under its wearer.
+- Someone in the pair may be absent from the subtitle's scene, yet be there as another self: their disguise, its wearer, or another of the wearer's disguises. While either of those two is a disguise that's still masked, the entry has no pair and no notes, as in "24:20  Wrong form". Subtitles still shows it whole.
+- Any other pair is shown as it was logged, and the warning above the sheet covers its working names too. Who is in a scene goes by its cast under Scenes, so list a disguise there, and not its wearer.
 
 So the French guide for episode 2 has "15:12  The Countess → Felix: Spoiler", with no notes. Subtitles has them, for the editor.
 
@@ -171,11 +173,12 @@ Three gaps run through them:
 - Neither an entry's answer nor its "last time" has a name before its episode, or a wearer's name for a disguise before it's unmasked.
 - A reason is shown just when its turning point begins in that scene and settles the form or the name, and it tells no secret. Every other note in a scene is a warning in fixed words. Under a disguise that's still a secret, a warning names nobody but the entry's two people, as they appear, and none says that it has been seen through.
 - A scene's heading is its title just when that tells no secret, and otherwise its number.
-- The editor is warned of a title or a working name just when it tells a secret. That covers the titles of the series and the episode, and the two people of every entry, those to fix included. That the working names in announcements and notes are looked at too is only tested.
+- The editor is warned of a title or a working name just when it tells a secret. That covers the titles of the series and the episode, and the two people of every entry, those to fix included where they're shown. That the working names in announcements and notes are looked at too is only tested.
 - Each name that the episode reveals is announced, unless it's found to link a disguise to its wearer too soon.
 - The list to fix has one entry for each logged subtitle of its language and episode that's a Spoiler, a Wrong form, a Wrong name or Two forms, and no others. No Spoiler counts as having nothing to log. That a file's Spoiler is then saved, once it has a pair, is only tested.
-- Its entries are in order of time, each with its subtitle's time, pair and verdict. The order within a second is only tested.
-- Such an entry's notes are the words and then the sentence, each left out just as "A guide's list to fix" says. No quotation or Spoiler's sentence tells a secret. "The guide says" never gives a name before its episode, or a wearer's name for a masked disguise. That it gives the guide's answer for that subtitle is only tested, like the rest of a sentence's wording.
+- Its entries are in order of time, each with its subtitle's time and verdict. The order within a second is only tested.
+- An entry has its subtitle's pair, unless one of the two is missing from its scene's cast while another self of theirs is in it, and either self is a masked disguise. Then it has no pair and no notes.
+- Any other entry's notes are the words and then the sentence, each left out just as "A guide's list to fix" says. No quotation or Spoiler's sentence tells a secret. "The guide says" never gives a name before its episode, or a wearer's name for a masked disguise. That it gives the guide's answer for that subtitle is only tested, like the rest of a sentence's wording.
 
 ## What's only tested
 

@@ -318,7 +318,7 @@ test "each version of a file is saved as the model says, and then finds nothing 
     listed = fixes.to_fix(after, language.id, episode).filter(fix => fix.verdict == :spoiler)
     for it in shown.rows.filter(it => it.verdict == :spoiler) {
       :pair(pair) = (it.answer else :leave_out) else continue
-      expect listed.any(fix => fix.at == it.draft.cue.at and (fix.speaker, fix.listener) == pair)
+      expect listed.any(fix => fix.at == it.draft.cue.at and fix.pair == pair)
     }
 
     wanted = model_saved(series, language.id, episode, file, given, is_ticked)

@@ -1,19 +1,16 @@
 // The subtitles that a guide asks its translator to fix.
+import ./address { is_mystery }
 import ./checking { Verdict }
 import ./guide { tells_a_secret }
+import ./identity
 import ./secrecy
 import ./series { EpisodeId, LanguageId, Line, LineId, PersonId, Series }
+import ./speakers { Pair }
 import ./timecode { Timecode }
 
-// It has the subtitle's words only in `notes`, and only if they're fit to show.
-pub data Fix {
-  key id: LineId,
-  at: Timecode,
-  speaker: PersonId,
-  listener: PersonId,
-  verdict: Verdict,
-  notes: List<Text>,
-}
+// It has the subtitle's words only in `notes`, and only if they're fit to show. It has no pair, and
+// no notes, if its pair would unmask someone.
+pub data Fix { key id: LineId, at: Timecode, pair: Pair?, verdict: Verdict, notes: List<Text> }
 
 spec fn is_to_fix(series: Series, language: LanguageId, episode: EpisodeId, line: Line) -> Bool {
   (line.language, line.episode) == (language, episode)
@@ -27,11 +24,16 @@ spec fn is_entry_for(series: Series, line: Line, fix: Fix) -> Bool {
   pair = [line.speaker, line.listener]
   quoted = "“{line.text}”"
   sentence = checking.remark(series, line, is_for_guide: true)
-  has_words = not line.text.is_blank()
+  has_pair = not secrecy.would_unmask(series, line.episode, line.at, line.speaker)
+    and not secrecy.would_unmask(series, line.episode, line.at, line.listener)
+  has_words = has_pair
+    and not line.text.is_blank()
     and fix.verdict != :spoiler
     and secrecy.is_fit(series, line.episode, quoted, pair)
-  has_sentence = fix.verdict != :spoiler or secrecy.is_fit(series, line.episode, sentence, pair)
-  (fix.id, fix.at, fix.speaker, fix.listener) == (line.id, line.at, line.speaker, line.listener)
+  has_sentence =
+    has_pair and (fix.verdict != :spoiler or secrecy.is_fit(series, line.episode, sentence, pair))
+  (fix.id, fix.at) == (line.id, line.at)
+    and fix.pair == (if has_pair { some((line.speaker, line.listener)) } else { none })
     and fix.verdict == checking.verdict(series, line)
     and match (has_words, has_sentence) {
       (true, true) => fix.notes == [quoted, sentence]
@@ -84,6 +86,11 @@ fn fix_for(series: Series, line: Line) -> Fix {
 
   verdict = checking.verdict(series, line)
   pair = [line.speaker, line.listener]
+  if is_there_as_another(series, line, line.speaker)
+      or is_there_as_another(series, line, line.listener) {
+    return Fix { id: line.id, at: line.at, pair: none, verdict, notes: [] }
+  }
+
   var notes = List<Text>()
 
   // A Spoiler's words may have its secret in a spelling that no search finds.
@@ -100,5 +107,17 @@ fn fix_for(series: Series, line: Line) -> Fix {
     notes.push(sentence)
   }
 
-  Fix { id: line.id, at: line.at, speaker: line.speaker, listener: line.listener, verdict, notes }
+  Fix { id: line.id, at: line.at, pair: (line.speaker, line.listener), verdict, notes }
+}
+
+// They aren't in the subtitle's scene, but another self of theirs is, and that link is a secret.
+fn is_there_as_another(series: Series, line: Line, who: PersonId) -> Bool {
+  claim result == secrecy.would_unmask(series, line.episode, line.at, who)
+
+  time = series.time_on_screen(line.episode, line.at) else return false
+  cast = series.scenes[time].cast
+  not cast.has(who) and cast.any(other => {
+    identity.real_self(series, other) == identity.real_self(series, who)
+      and (is_mystery(series, who, line.episode) or is_mystery(series, other, line.episode))
+  })
 }

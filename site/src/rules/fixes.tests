@@ -3,12 +3,13 @@ import ./helpers {
   add_rule, ann, bob, bobby, cat, episode_one, french, german, line_at, monk, prince, small_series,
   tu, vous,
 }
-import ./series { Address, Name, NameId }
+import ./series { Address, Name, NameId, Person, Reveal }
 
-// Everyone says vous, and the monk is still a secret.
+// Everyone says vous, and the monk is still a secret. He's on screen as well as Bob.
 fn formal_series() -> Series {
   var series = small_series()
   series.people[3].unmasked = :not_yet
+  series.scenes[1].cast.push(monk)
   add_rule(edit series, :anyone, :anyone, :start, form: vous)
   series
 }
@@ -101,4 +102,28 @@ test "the guide's answer stays, though a secret is spelled like it" {
   add_rule(edit series, :anyone, :person(cat), :start, name: NameId(90))
   line = Line { ..line_at(series, 1, form: tu, name: NameId(90)), listener: cat }
   expect notes_for(series, line) == ["The guide says vous, Prince."]
+}
+
+test "a pair is left out just while it stands for another self in the scene, and that's a secret" {
+  var series = formal_series()
+  nun = PersonId(90)
+  series.people.push(Person { id: nun, label: "Nun", wearer: bob })
+  for (monk_is, nun_is, cast, logged, is_shown) in [
+    (Reveal.not_yet, Reveal.known, [ann, monk], bob, false),
+    (Reveal.not_yet, Reveal.known, [ann, bob], monk, false),
+    (Reveal.not_yet, Reveal.known, [ann, nun], monk, false),
+    (Reveal.not_yet, Reveal.known, [ann, monk], nun, false),
+    (Reveal.not_yet, Reveal.known, [ann, nun], bob, true),
+    (Reveal.not_yet, Reveal.not_yet, [ann, cat], monk, true),
+    (Reveal.not_yet, Reveal.not_yet, [bob, monk], bob, true),
+    (Reveal.episode(episode_one), Reveal.not_yet, [ann, monk], bob, true),
+  ] {
+    (series.people[3].unmasked, series.people[4].unmasked) = (monk_is, nun_is)
+    series.scenes[1].cast = cast
+    for (speaker, listener) in [(ann, logged), (logged, ann)] {
+      series.lines = [Line { ..line_at(series, 1, form: tu), speaker, listener }]
+      [only] = to_fix(series, french, episode_one) else panic("it has one entry")
+      expect (only.pair is not none) == is_shown and only.notes.is_empty() != is_shown
+    }
+  }
 }

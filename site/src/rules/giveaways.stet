@@ -14,15 +14,18 @@ fn working_names(series: Series, written: Guide) -> List<Text> {
   }
 
   claim every fix in written.to_fix {
-    result.has(words.person(series, fix.speaker)) and result.has(words.person(series, fix.listener))
+    if fix.pair is some((speaker, listener)) {
+      result.has(words.person(series, speaker)) and result.has(words.person(series, listener))
+    }
   }
 
   owners = guide.names_revealed(series, written.language, written.episode).map(name => name.owner)
   entries = written.scenes.flat_map(scene => scene.entries)
   speakers = entries.map(entry => words.person(series, entry.exchange.speaker))
   listeners = entries.map(entry => words.person(series, entry.exchange.listener))
-  fix_speakers = written.to_fix.map(fix => words.person(series, fix.speaker))
-  fix_listeners = written.to_fix.map(fix => words.person(series, fix.listener))
+  fix_pairs = written.to_fix.filter_map(fix => fix.pair)
+  fix_speakers = fix_pairs.map(pair => words.person(series, pair.0))
+  fix_listeners = fix_pairs.map(pair => words.person(series, pair.1))
   others = owners + entries.flat_map(entry => entry.rivals)
   speakers
     + listeners
@@ -44,8 +47,10 @@ pub fn giveaways(series: Series, written: Guide) -> List<Text> {
   }
 
   claim every fix in written.to_fix {
-    is_fit_or_quoted(series, written, words.person(series, fix.speaker), result)
-      and is_fit_or_quoted(series, written, words.person(series, fix.listener), result)
+    if fix.pair is some((speaker, listener)) {
+      is_fit_or_quoted(series, written, words.person(series, speaker), result)
+        and is_fit_or_quoted(series, written, words.person(series, listener), result)
+    }
   }
 
   var titles: List<Text> = [series.title]

@@ -45,9 +45,14 @@ fn entry_lines(series: Series, entry: Entry) -> List<Text> {
   with_notes(line, entry.notes)
 }
 
+// What stands between a subtitle's time and its verdict.
+pub fn who_speaks(series: Series, fix: Fix) -> Text {
+  (speaker, listener) = fix.pair else return ""
+  "{words.pair(series, speaker, listener)}: "
+}
+
 fn fix_lines(series: Series, fix: Fix) -> List<Text> {
-  pair = words.pair(series, fix.speaker, fix.listener)
-  with_notes("  {timecode.show(fix.at)}  {pair}: {fix.verdict.label}", fix.notes)
+  with_notes("  {timecode.show(fix.at)}  {who_speaks(series, fix)}{fix.verdict.label}", fix.notes)
 }
 
 fn with_notes(line: Text, notes: [Text]) -> List<Text> {

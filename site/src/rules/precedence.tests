@@ -312,8 +312,18 @@ fn model_fix(series: Series, line: Line) -> List<Text> {
   if verdict is not :spoiler | :wrong_form | :wrong_name | :two_forms { return [] }
   (speaker, listener) = (person_in(series, line.speaker), person_in(series, line.listener))
   time = "{(line.at / 60).zero_pad(2)}:{(line.at % 60).zero_pad(2)}"
-  var lines: List<Text> = ["  {time}  {speaker.label} → {listener.label}: {verdict.label}"]
   pair = [speaker.id, listener.id]
+  started = series.scenes.filter(it => it.episode == line.episode and it.starts <= line.at)
+  cast = started.max_by(it => it.starts)?.cast else []
+  for absent in pair.filter(id => not cast.has(id)) {
+    for present in cast.filter(id => character_of(series, id) == character_of(series, absent)) {
+      if [absent, present].any(id => is_secret_disguise(series, id, line.episode)) {
+        return ["  {time}  {verdict.label}"]
+      }
+    }
+  }
+
+  var lines: List<Text> = ["  {time}  {speaker.label} → {listener.label}: {verdict.label}"]
   if verdict == :spoiler {
     sentence = checking.remark(series, line)
     if not has_a_secret(series, sentence, pair, line.episode) { lines.push("      {sentence}") }

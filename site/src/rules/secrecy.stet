@@ -165,14 +165,15 @@ pub spec fn keeps_secrets(
 ) -> Bool {
   opaque
 
-  not would_unmask(series, episode, fix.at, fix.speaker)
-    and not would_unmask(series, episode, fix.at, fix.listener)
+  (speaker, listener) = fix.pair else return fix.notes.is_empty()
+  not would_unmask(series, episode, fix.at, speaker)
+    and not would_unmask(series, episode, fix.at, listener)
     and every note in fix.notes {
-      is_fit(series, episode, note, [fix.speaker, fix.listener])
+      is_fit(series, episode, note, [speaker, listener])
         or (fix.verdict == :two_forms and note.starts_with("It has signs of "))
         or any said: Address {
           note == "The guide says {words.address(series, language, said)}."
-            and guide_promises.is_spoiler_free(series, episode, fix.listener, said)
+            and guide_promises.is_spoiler_free(series, episode, listener, said)
         }
     }
 }

@@ -120,7 +120,7 @@ view ToFix(fixes: [Fix]) {
         <li>
           <span>
             <time>{timecode.show(fix.at)}</time>
-            " {words.pair(register.series, fix.speaker, fix.listener)}: "
+            " {guide_text.who_speaks(register.series, fix)}"
             <VerdictMark verdict={fix.verdict}/>
           </span>
           <Cautions cautions={fix.notes}/>

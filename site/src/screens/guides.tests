@@ -1,6 +1,7 @@
 import test_tabs { BrowserTab, css, open_tab }
 import ../forms/import_rows { check_file }
 import ../rules/series_file
+import ../rules/words { arrows_leave_the_speaker, as_read }
 
 with test_tabs
 
@@ -509,4 +510,45 @@ test "an entry has just its time and verdict, while its pair would unmask someon
     "      “Tu danses ?”",
     "      The guide says vous.",
   ]
+}
+
+// These texts have the pair, and each draws its arrow the right way.
+fn expect_arrows(texts: [Text], pair: Str) {
+  shown = texts.filter(text => as_read(text).contains(pair))
+  expect not shown.is_empty() and shown.all(text => arrows_leave_the_speaker(text))
+}
+
+test "a pair runs from speaker to listener on every screen, with names in Persian or Hebrew" {
+  set_time_limit(180s)
+  for (nora, felix) in [("نورا", "فلیکس"), ("נורה", "פליקס")] {
+    tab = open_tab("/", browser: nora)
+    retype(tab, "Cast", "Nora", "Working name", nora)
+    retype(tab, "Cast", "Felix", "Working name", felix)
+    (pair, reply) = ("{felix} → {nora}", "{nora} → {felix}")
+    file = sheet_and_file(tab, 2)[1]
+    roof = tab.texts(css(".scene:nth-of-type(4) li"))
+    expect as_read(roof[0]).starts_with("{pair} tu Nora")
+    expect as_read(roof[1]) == "{reply} vous Félix"
+    for line in file.lines().filter(it => it.contains("→")) {
+      expect arrows_leave_the_speaker(line) and arrows_leave_the_speaker(line, :right_to_left)
+    }
+
+    for either in [pair, reply] { expect_arrows(roof, either) }
+    tab.click("Episode 4")
+    expect_arrows(tab.texts(css(".to-fix li")), pair)
+    for (screen, target) in [
+      ("Look up", ".reason"),
+      ("Look up", ".pair-story th"),
+      ("Timeline", ".who"),
+      ("Subtitles", "td"),
+    ] {
+      tab.click(screen)
+      expect_arrows(tab.texts(css(target)), pair)
+    }
+
+    check_file(tab, 2, ["34:00 Tu as froid ?"])
+    for target in [".drafts option", ".missing small"] {
+      expect_arrows(tab.texts(css(target)), pair)
+    }
+  }
 }

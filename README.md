@@ -33,7 +33,7 @@ While the latest edit is neither stored in the browser nor saved to a file, ever
 
 ## The rules
 
-1. **Address runs one way.** A turning point has one speaker and one listener, each a person, a group or anyone. It gives a form, a name or both, in one language.
+1. **Address runs one way.** A turning point has one speaker and one listener, each a person, a group or anyone. It gives a form, a name or both, in one language. Wherever a pair is shown, the arrow runs from the speaker to the listener, whatever their scripts. That includes menus and a guide's download, which has unseen marks of direction around a pair if either name runs from right to left or has no letters.
 2. **Flashbacks follow story time.** So do joining a group, leaving it and seeing through a disguise. A turning point holds for the whole of its scene, and a subtitle's timecode says which scene it's in. A scene that's placed as it airs follows the last one of the present. One that's made a flashback or a flash-forward, in its form or by dragging it out of order, doesn't count as the present until it's put back. Among the rest, the present is the longest run that airs in the order that it happens.
 3. **The closest rule wins.** The order is: two people; a person and a group; a person and anyone; two groups; a group and anyone; anyone and anyone. Among equals, the latest in the story wins. If that's a tie too, the one recorded last wins, and the page points out the clash. The form and the name are settled separately.
 4. **A name is never recommended before the episode that reveals it.** This goes by the order of airing. The best name that's already known is recommended in its place, and the guide says that one is held back.
@@ -186,6 +186,7 @@ Three gaps run through them:
 - That a guide warns of a clash, of a name that's held back and until when, and of who has seen through an unmasked disguise. That who has seen through a masked one changes nothing else in a guide. Also the text of its file, and that a series reads back from its own.
 - That the sheet, the print and the download have the same list to fix, with up to 301 entries. The download's list is compared with a plain model too.
 - What counts as a match in a text, and so which form and name a subtitle is logged with, and which secrets a Spoiler's sentence names. That goes by whole words, however they're spaced, or by letters alone in a script that has no spaces. Names in each script of rule 13 are wrapped at random. It knows no grammar, so a plural *vous* looks formal. In a subtitle, it looks for a name as that language spells it today, and for a secret one in its original spelling too. A name that has capitals has to keep at least one, which tells Rose from a rose, and a capital may lack its accent. You can correct what it logs.
+- That a pair's arrow leaves its speaker. That's compared with a small model of how text in two directions is drawn.
 - That each form makes the edit that it should, the questions before a removal and before a form is left, Undo, saving in the browser, the warning when that fails, and two tabs at once.
 - That checking a file again finds nothing to change, and which of its subtitles are logged, with which pairs. Random versions of a file, with random answers, are saved one after another, compared with a plain model and checked again.
 - Telling a file's speakers apart. Reading subtitle files, which are refused if they aren't UTF-8 or have a time that can't be read, which is tried with every single slip in a line of times, and everything that the page draws. Two tests work on a series of 600 scenes and 3,000 subtitles, and one of them checks a file of 1,500. Another saves a file of 1,500, and then retimes it.

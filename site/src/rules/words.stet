@@ -1,4 +1,5 @@
 // What the page and its downloads call the things in a series.
+import unicode
 import ./timecode
 import ./series {
   Address, EpisodeId, Form, FormId, LanguageId, Line, NameId, Party, PersonId, Rule, Series, Since,
@@ -24,12 +25,44 @@ pub fn party(series: Series, who: Party) -> Text {
 }
 
 pub fn pair(series: Series, speaker: PersonId, listener: PersonId) -> Text {
-  "{person(series, speaker)} → {person(series, listener)}"
+  with_arrow(person(series, speaker), person(series, listener))
 }
 
 pub fn parties(series: Series, rule: Rule) -> Text {
-  "{party(series, rule.speaker)} → {party(series, rule.listener)}"
+  with_arrow(party(series, rule.speaker), party(series, rule.listener))
 }
+
+// Unseen marks that set the direction of writing. Unlike markup, they work in a menu and in a text
+// file too.
+const left_to_right_mark = '\u{200e}'
+const left_to_right_run = '\u{202a}'
+const end_of_run = '\u{202c}'
+
+// The arrow points right, so the speaker has to be drawn on its left.
+fn with_arrow(speaker: Str, listener: Str) -> Text {
+  if is_left_to_right(speaker) and is_left_to_right(listener) { return "{speaker} → {listener}" }
+  "{left_to_right_run}{fenced(speaker)} → {fenced(listener)}{end_of_run}"
+}
+
+// A name without letters takes its direction from the text around it.
+fn is_left_to_right(label: Str) -> Bool {
+  label.chars.any(unicode.is_letter)
+    and not label.chars.any(c => is_right_to_left(c) or opens_or_ends_a_run(c))
+}
+
+// The name can't turn what's beside it, even if it was pasted with half of a run's marks.
+fn fenced(label: Str) -> Text {
+  bare = unicode.split_where(label, opens_or_ends_a_run).join("")
+  "{left_to_right_mark}{bare}{left_to_right_mark}"
+}
+
+// These are the blocks that Unicode sets aside for such scripts, and the right-to-left mark.
+fn is_right_to_left(c: Char) -> Bool {
+  c is '\u{590}'..='\u{8ff}' | '\u{fb1d}'..='\u{fdff}' | '\u{fe70}'..='\u{fefc}' | '\u{200f}'
+    or c is '\u{10800}'..='\u{10fff}' | '\u{1e800}'..='\u{1efff}'
+}
+
+fn opens_or_ends_a_run(c: Char) -> Bool { c is '\u{202a}'..='\u{202e}' | '\u{2066}'..='\u{2069}' }
 
 pub fn episode_number(series: Series, id: EpisodeId) -> Int {
   (series.episode_place(id) else panic("no episode has this id")) + 1

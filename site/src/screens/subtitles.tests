@@ -1,4 +1,4 @@
-import test_tabs { css, open_tab }
+import test_tabs { BrowserTab, css, open_tab }
 
 with test_tabs
 
@@ -157,4 +157,44 @@ test "a subtitle that's typed with two forms doesn't agree, though a wrong name 
 
   tab.click("Save")
   expect tab.texts(figures) == ["16", "12", "3", "0"]
+}
+
+const text_field = "Text in French"
+
+// Opens a subtitle that has vous picked by hand, where the guide says tu.
+fn edit_sortez(tab: BrowserTab) {
+  tab.click("Log a subtitle")
+  tab.type("Episode", "Episode 3: Masks")
+  tab.type("Time", "05:00")
+  tab.type(text_field, "Sortez, Félix !")
+  tab.type("Form used", "vous")
+  tab.click("Save")
+  tab.click("Edit E3 05:00")
+}
+
+// A < stands for Backspace.
+fn press_at_the_end(tab: BrowserTab, keys: Str) {
+  tab.press_in(text_field, "end")
+  for c in keys.chars {
+    tab.press(match c {
+      '<' => "backspace"
+      ' ' => "space"
+      else => "{c}"
+    })
+  }
+}
+
+test "a form that was picked stays, though a word that's half typed looks like another" {
+  set_time_limit(120s)
+  for (keys, wanted) in [
+    (" Tenez.", "Sortez, Félix ! Tenez. | vous Félix | Wrong form The guide says tu, Félix."),
+    (" Tu<<<", "Sortez, Félix ! | vous Félix | Wrong form The guide says tu, Félix."),
+    (" Tu m'ennuies.", "Sortez, Félix ! Tu m'ennuies. | tu Félix | Agrees"),
+  ] {
+    tab = open_tab("/?show=subtitles", browser: keys)
+    edit_sortez(tab)
+    press_at_the_end(tab, keys)
+    tab.click("Save")
+    expect tab.texts(css(`tr:has([aria-label="Edit E3 05:00"]) td`))[2..5].join(" | ") == wanted
+  }
 }

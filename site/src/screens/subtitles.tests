@@ -198,3 +198,51 @@ test "a form that was picked stays, though a word that's half typed looks like a
     expect tab.texts(css(`tr:has([aria-label="Edit E3 05:00"]) td`))[2..5].join(" | ") == wanted
   }
 }
+
+// Some of these are a form or a name, and others only begin with one.
+const typed_words: List<Text> = [
+  "Tu", "Tenez", "vous", "Vosges", "Félix", "Félixine", "mon trésor", "mon trésorier", "Sortez",
+]
+
+type Word = Int where 0 <= it <= 8
+type Words = List<Word> where it.size <= 3
+type Pick = no_form | tu | vous | no_name | felix | darling
+
+fn text_of(words: Words) -> Text { words.map(it => typed_words[it]).join(" ") + " !" }
+
+fn make(tab: BrowserTab, pick: Pick?) {
+  match (pick else return) {
+    :no_form => tab.type("Form used", "None")
+    :tu => tab.type("Form used", "tu")
+    :vous => tab.type("Form used", "vous")
+    :no_name => tab.type("Name used", "None")
+    :felix => tab.type("Name used", "Félix")
+    :darling => tab.type("Name used", "mon trésor")
+  }
+}
+
+fn paste_over(tab: BrowserTab, text: Str) {
+  tab.press_in(text_field, "ctrl+a")
+  tab.paste(text_field, text)
+}
+
+test "typing gives the same form and name as pasting the finished text would" (
+  first: Words,
+  picks: (Pick?, Pick?),
+  abandoned: Words,
+  finished: Words,
+) {
+  set_time_limit(120s)
+  (typed, pasted) = (open_tab("/?show=subtitles"), open_tab("/?show=subtitles", browser: "laptop"))
+  for tab in [typed, pasted] {
+    tab.click("Log a subtitle")
+    paste_over(tab, text_of(first))
+    for pick in [picks.0, picks.1] { make(tab, pick) }
+  }
+
+  for words in [abandoned, finished] { typed.type(text_field, text_of(words)) }
+  paste_over(pasted, text_of(finished))
+  for field in [text_field, "Form used", "Name used"] {
+    expect typed.value(field) == pasted.value(field)
+  }
+}

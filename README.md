@@ -47,6 +47,7 @@ While the latest edit is neither stored in the browser nor saved to a file, ever
 12. **Nothing is left dangling.** A character, a group or a language takes what belongs to it when it's removed, after a question if that includes a disguise, a name, a turning point or a subtitle. A scene, an episode, a name or a form that something depends on can't be removed, and nor can a group or a character while one of their names is used for someone else.
 13. **Wrapping a subtitle where its script allows never hides a secret.** In Chinese, Japanese, Thai, Lao, Khmer and Burmese, which have no spaces, a line break or a space within a name counts for nothing, whether it's in the text or the spelling. Nor, in any script, does one after a name's own hyphen, or after the dot between its parts in Chinese or Tibetan. That holds wherever a name is looked for, guides included, and for forms and harmless phrases too. So a harmless phrase that differs from its name only by such a gap is refused, and is dropped from a series that was saved with one.
 14. **A subtitle in which a secret name counts can be logged with a pair, and no form or name,** typed or from a file. It's then a Spoiler like any other. If its name stops counting as a secret, it's No rule. One that has no pair, or that's left out, isn't logged.
+15. **Typing gives the same form and name as pasting the finished text would.** Each follows a subtitle's text. One that was picked by hand, or logged earlier, holds while the text shows the same form, or the same name, as it did then.
 
 The brief left the details of 3 and all of 12 open, so those are this page's own choices.
 
@@ -187,6 +188,7 @@ Three gaps run through them:
 - That the sheet, the print and the download have the same list to fix, with up to 301 entries. The download's list is compared with a plain model too.
 - What counts as a match in a text, and so which form and name a subtitle is logged with, and which secrets a Spoiler's sentence names. That goes by whole words, however they're spaced, or by letters alone in a script that has no spaces. Names in each script of rule 13 are wrapped at random. It knows no grammar, so a plural *vous* looks formal. In a subtitle, it looks for a name as that language spells it today, and for a secret one in its original spelling too. A name that has capitals has to keep at least one, which tells Rose from a rose, and a capital may lack its accent. You can correct what it logs.
 - That a pair's arrow leaves its speaker. That's compared with a small model of how text in two directions is drawn.
+- That typing a subtitle gives what pasting it does, with random texts and picks.
 - That each form makes the edit that it should, the questions before a removal and before a form is left, Undo, saving in the browser, the warning when that fails, and two tabs at once.
 - That checking a file again finds nothing to change, and which of its subtitles are logged, with which pairs. Random versions of a file, with random answers, are saved one after another, compared with a plain model and checked again.
 - Telling a file's speakers apart. Reading subtitle files, which are refused if they aren't UTF-8 or have a time that can't be read, which is tried with every single slip in a line of times, and everything that the page draws. Two tests work on a series of 600 scenes and 3,000 subtitles, and one of them checks a file of 1,500. Another saves a file of 1,500, and then retimes it.

@@ -27,6 +27,11 @@ pub view LineForm(line: Line, on.close) {
   var draft = copy line
   var typed_time = timecode.show(line.at)
 
+  // The draft as it was when each was last picked. The text is compared with that, and not with the
+  // last keystroke's, since a half-typed word may look like a form or a name.
+  var form_picked = copy line
+  var name_picked = copy line
+
   live at = timecode.read(@typed_time)
   live tidied = Line { ..@draft, text: unicode.trim(@draft.text), at: @at else line.at }
   live checked = edits.as_saved(register.series, @tidied)
@@ -37,7 +42,9 @@ pub view LineForm(line: Line, on.close) {
   live time = register.series.time_on_screen(@tidied.episode, @tidied.at)
 
   fn update(next: Line) {
-    @draft = checking.follow_text(register.series, register.language, @draft, next)
+    form = checking.follow_text(register.series, register.language, @form_picked, next).used.form
+    name = checking.follow_text(register.series, register.language, @name_picked, next).used.name
+    @draft = Line { ..next, used: Address { form, name } }
   }
 
   <Editor
@@ -97,7 +104,10 @@ pub view LineForm(line: Line, on.close) {
         <Choice
           options={options.forms(register.language, "None")}
           chosen={@draft.used.form}
-          on.choose={@draft.used.form = value}
+          on.choose={
+            @draft.used.form = value
+            @form_picked = @draft
+          }
         />
       </label>
       <label>
@@ -105,7 +115,10 @@ pub view LineForm(line: Line, on.close) {
         <Choice
           options={options.names(names_for(@draft), line.language, "None")}
           chosen={@draft.used.name}
-          on.choose={@draft.used.name = value}
+          on.choose={
+            @draft.used.name = value
+            @name_picked = @draft
+          }
         />
       </label>
     </div>

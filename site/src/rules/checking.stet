@@ -47,10 +47,10 @@ pub fn spotted_again(series: Series, language: Language, line: Line) -> Address 
   found
 }
 
-// The form and the name follow the text, but one that was picked by hand stays until the text says
-// something new about it.
+// The form and the name follow the text, but one that `before` had picked by hand stays unless the
+// text says something new about it.
 pub fn follow_text(series: Series, language: Language, before: Line, take after: Line) -> Line {
-  var line = after
+  var line = Line { ..after, used: before.used }
   (was, now) = (spotted_again(series, language, before), spotted_again(series, language, line))
   if now.form != was.form { line.used.form = now.form }
   is_misplaced = line.used.name is some(id)

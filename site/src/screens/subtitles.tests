@@ -199,6 +199,15 @@ test "a form that was picked stays, though a word that's half typed looks like a
   }
 }
 
+test "picking a name while the text has another form doesn't erase the form that was picked" {
+  tab = open_tab("/?show=subtitles")
+  edit_sortez(tab)
+  press_at_the_end(tab, " Tu")
+  tab.type("Name used", "None")
+  press_at_the_end(tab, "<<<")
+  expect tab.texts(live_verdict) == ["Wrong form The guide says tu."]
+}
+
 // Some of these are a form or a name, and others only begin with one.
 const typed_words: List<Text> = [
   "Tu", "Tenez", "vous", "Vosges", "Félix", "Félixine", "mon trésor", "mon trésorier", "Sortez",

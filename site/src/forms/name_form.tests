@@ -28,11 +28,11 @@ fn verdict_on(tab: BrowserTab, text: Str, language: Str = "French") -> Text {
   tab.texts(css(".verdict"))[0]
 }
 
-fn check_file(tab: BrowserTab, text: Str) -> Text {
+fn check_file(tab: BrowserTab, text: Str, at: Str = "02:00") -> Text {
   tab.visit("/?show=subtitles")
   tab.click("Check a file")
   tab.type("Episode of the file", "Episode 2: Room Nineteen")
-  tab.add_file("e2.srt", "text/plain", "02:00 --> 02:02\n{text}\n".bytes)
+  tab.add_file("e2.srt", "text/plain", "{at} --> 59:00\n{text}\n".bytes)
   tab.type(css("input[type=file]"), "e2.srt")
   tab.texts(css(".summary"))[0]
 }
@@ -117,4 +117,25 @@ test "an original that's also a word of the language can be listed as harmless" 
   begin_subtitle(tab, "02:00", "Inspector Roux", "Nora")
   expect verdict_on(tab, "Vous avez vu mon fils Anton ?")
     == "Spoiler The audience doesn't know the names Anton and mon fils yet."
+}
+
+test "a name that the audience knows isn't taken as used within a harmless phrase either" {
+  set_time_limit(120s)
+  tab = open_tab("/")
+  list_as_harmless(tab, "Anton", "Saint-Anton")
+  begin_subtitle(tab, "01:00", "Nora", "Felix")
+  tab.type("Episode", "Episode 4: The Heir")
+  expect verdict_on(tab, "Vous venez de Saint-Anton, Anton ?")
+    == "Wrong name The guide says vous, Félix."
+  expect verdict_on(tab, "Vous venez de Saint-Anton ?") == agrees
+  tab.click("Save")
+  logged = css(`tr:has([aria-label="Edit E4 01:00"]) td`)
+  expect tab.texts(logged)[3..5] == ["vous", "Agrees"]
+  tab.click("Undo")
+
+  _ = check_file(tab, "Vous venez de Saint-Anton ?", at: "01:00")
+  tab.type("Episode of the file", "Episode 4: The Heir")
+  tab.type("Who speaks at 01:00", "Nora → Felix")
+  tab.click("Save")
+  expect tab.texts(logged)[3..5] == ["vous", "Agrees"]
 }

@@ -140,6 +140,31 @@ test "a secret counts, and is named, just where it stands outside what excuses i
   }
 }
 
+// The text has this spelling of the name somewhere outside its harmless phrases.
+fn model_stands_free(name: Name, text: Str, spelling: Str) -> Bool {
+  covers = (name.harmless.get(french) else []).flat_map(it => runs_of(text, it))
+  runs_of(text, spelling).any(run => covers.all(it => it.0 > run.0 or it.1 < run.1))
+}
+
+test "a known name is taken as used just where it stands outside its harmless phrases" (seed: u32) {
+  var rng = random.new(seed), series = small_series()
+  series.names = overlapping_names(edit rng)
+  for _ in 0..20 {
+    line = Line { ..line_at(series, 2), text: some_words(edit rng, 5) }
+    used = series.names[..2].filter(it => model_stands_free(it, line.text, it.spelled_in(french)))
+    wanted = used.max_by(it => it.spelled_in(french).size)?.id
+    expect spotted(series, series.languages[0], line).name == wanted
+
+    // That goes for an old spelling that's left in a reworded subtitle too.
+    former = Term { id: series.names[0].id, text: some_words(edit rng, 2) }
+    stale = Line { ..line, used: Address { name: former.id }, used_as: Wording { name: former } }
+    is_left = outdated(series, stale).name is not none
+      and model_stands_free(series.names[0], line.text, former.text)
+    expect spotted_again(series, series.languages[0], stale).name
+      == if is_left { some(former.id) } else { wanted }
+  }
+}
+
 test "two forms come after a spoiler, a missing scene and a wrong name, and before no rule" {
   series = with_switch()
   for (line, wanted) in [

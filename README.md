@@ -40,7 +40,7 @@ While the latest edit is neither stored in the browser nor saved to a file, ever
 5. **A disguise is a separate person to everyone until the episode that unmasks it,** in both directions, for the form and the name, whoever has seen through it. Its own turning points apply, and its wearer's don't. From that episode on, it counts as its wearer with anyone who has seen through it. What a character knows, they know in their own disguises too.
 6. **A subtitle needs another look** when the guide's answer for it, or that answer's wording in its language, has changed since someone last looked, whichever edit did that. Only the parts that it uses count, so a new name doesn't affect a line that has none. It stays listed until it's saved again, it's marked as seen or the change is taken back.
 7. **An old spelling doesn't agree.** If a subtitle's text has the form's word or the name's spelling that it was logged with, and lacks today's, it's a Wrong form or a Wrong name until the text is corrected. So is one that has the longer wording from which today's was cut. One whose text never had that wording keeps its verdict, and so does one that the guide has no answer for. A respelling that was made before the page kept track of them isn't noticed.
-8. **A slip can be marked as on purpose, but a spoiler can't.** A name's form lists its harmless phrases for each language, which are matched as names are. In a subtitle, a secret name doesn't count, and isn't taken as the name used, where it stands within one of those, or within a longer name that the audience knows, as that language spells it. Elsewhere it counts, and a subtitle that's logged as using it is still a Spoiler. A Spoiler's sentence names every secret in it. A phrase that's only the language's own spelling of the name, in whatever capitals, is refused, and so is a respelling that would make it so. Guides ignore these phrases, and so do the episodes in which the name is known.
+8. **A slip can be marked as on purpose, but a spoiler can't.** A name's form lists its harmless phrases for each language, which are matched as names are. In a subtitle, a secret name doesn't count, and isn't taken as the name used, where it stands within one of those, or within a longer name that the audience knows, as that language spells it. Elsewhere it counts, and a subtitle that's logged as using it is still a Spoiler. A Spoiler's sentence names every secret in it. A phrase that's only the language's own spelling of the name, in whatever capitals, is refused, and so is a respelling that would make it so. Once a name is known, it still isn't taken as the name used within one of its harmless phrases, though a subtitle that's already logged keeps its name. Guides ignore these phrases.
 9. **A guide doesn't say who is under a disguise** before the episode that tells the audience. It leaves out a reason that's about both the disguise and its wearer, as themselves or in another disguise. A reason is about the two people of its entry, and whoever it names. To name someone is to have their working name, or any spelling of one of their own names, with or without capitals. It doesn't say that anyone knows who the disguise is, or that its wearer's name is held back. Under an entry for the disguise, it says that two rules disagree without saying whose they are. Nor does it announce a new name for one of the two that names the other. Look up and Timeline are the editor's, and hide nothing.
 10. **A title or a working name doesn't give a secret away unnoticed.** A guide leaves out a reason that has a secret name, in any spelling, with or without capitals. It holds back a title just when it would leave out a reason with those words, counting it as about everyone in the scene. The heading is then "Scene 2", by its place in the episode. Working names, a group's included, and the titles of the series and the episode stay as typed. If one that a guide shows has a secret name, or links a disguise to its wearer too soon, a warning above the sheet quotes it. That warning isn't printed or downloaded.
 11. **A subtitle with signs of two forms doesn't agree until someone picks one.** It's Two forms, which counts as To fix, unless it's marked as on purpose. A Spoiler, No scene or a Wrong name comes first. A file lists it, and it can be logged without a name. If its language then drops a sign, so that it's left with no name and no two forms, it's No rule.

@@ -1,5 +1,5 @@
 // The form for a name: how each language spells it, when the audience learns it, and where it's
-// harmless until then.
+// harmless.
 import unicode
 import ../parts/choice { Choice }
 import ../parts/options
@@ -62,7 +62,7 @@ pub view NameForm(name: Name, on.close) {
     <fieldset>
       <legend>"Harmless phrases"</legend>
       <small>
-        "While the name is a secret, it's no spoiler in a subtitle where it stands within one of these. Put each on a line of its own."
+        "Where the name stands within one of these in a subtitle, it's no spoiler, and isn't taken as the name used. Put each on a line of its own."
       </small>
       for language in register.series.languages {
         <label>

@@ -43,7 +43,13 @@ pub fn spotted_again(series: Series, language: Language, line: Line) -> Address 
   var found = spotted(series, language, line)
   left = outdated(series, line)
   if left.form is some(form) { found.form = form.id }
-  if left.name is some(name) and names.any(it => it.id == name.id) { found.name = name.id }
+  if left.name is some(name)
+      and names.any(
+        it => it.id == name.id and not is_only_harmless(it, language.id, line.text, name.text)
+      ) {
+    found.name = name.id
+  }
+
   found
 }
 
@@ -59,7 +65,8 @@ pub fn follow_text(series: Series, language: Language, before: Line, take after:
   line
 }
 
-// What a text seems to use, of these names. A secret isn't one of them where it doesn't count.
+// What a text seems to use, of these names. None is used within one of its harmless phrases, and
+// nor is a secret anywhere else that it doesn't count.
 pub fn address_in(
   series: Series,
   language: Language,
@@ -68,11 +75,25 @@ pub fn address_in(
   names: [Name],
 ) -> Address {
   counted = names.filter(name => {
-    is_revealed(series, name, episode)
-      or counts_in(series, name, language.id, episode, text, name.spelled_in(language.id))
+    spelling = name.spelled_in(language.id)
+    if is_revealed(series, name, episode) {
+      not is_only_harmless(name, language.id, text, spelling)
+    } else {
+      counts_in(series, name, language.id, episode, text, spelling)
+    }
   })
 
   spotting.address_in(text, language, counted)
+}
+
+// The name has harmless phrases, and the text has this spelling of it nowhere outside them.
+fn is_only_harmless(name: Name, language: LanguageId, text: Str, spelling: Str) -> Bool {
+  name.harmless.has(language)
+    and spotting.places(text, spelling).all(place => is_harmless_at(name, language, text, place))
+}
+
+fn is_harmless_at(name: Name, language: LanguageId, text: Str, place: Place) -> Bool {
+  name.harmless_in(language).any(phrase => spotting.places(text, phrase).any(it => it.holds(place)))
 }
 
 // What the guide says for a subtitle. One that has no name in it can't get the name wrong, so the
@@ -233,10 +254,7 @@ fn is_excused(
 ) -> Bool {
   claim result == is_sheltered(series, secret, language, episode, text, place)
 
-  is_harmless = secret.harmless_in(language)
-    .any(phrase => spotting.places(text, phrase).any(it => it.holds(place)))
-
-  is_harmless or series.names.any(known => {
+  is_harmless_at(secret, language, text, place) or series.names.any(known => {
     is_revealed(series, known, episode)
       and spotting.places(text, known.spelled_in(language))
         .any(it => it.holds(place) and it != place)

@@ -139,6 +139,15 @@ test "a secret is logged once it has a pair, unless it's left out" {
   expect saved(series, found, answer: :pair((bob, ann))).lines.map(it => it.used) == [Address {}]
 }
 
+test "a logged subtitle keeps its name when a phrase that holds it becomes harmless" {
+  var series = with_lines([(15, "Toi, à Saint-Bobby ?")])
+  series.lines[0].used.name = bobby
+  series.names[0].harmless[french] = ["Saint-Bobby"]
+  for (text, name) in [("Toi, à Saint-Bobby ?", some(bobby)), ("Toi, de Saint-Bobby ?", none)] {
+    expect saved(series, [Cue { at: 15, text }]).lines[0].used.name == name
+  }
+}
+
 test "of two with the same second and words, the one that's filled in isn't logged again" {
   found = [Cue { at: 15, text: "Toi !" }, Cue { at: 15, text: "Toi !", voice: "Bob" }]
   expect saved(with_lines([]), found).lines.map(it => it.speaker) == [bob]

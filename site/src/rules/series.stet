@@ -51,8 +51,8 @@ pub type Party = person(PersonId) | group(GroupId) | anyone
 pub type Reveal = known | episode(EpisodeId) | not_yet
 
 // Something to call a person, or a title for a whole group. A language uses `text` unless it has a
-// spelling of its own. While it's a secret, it doesn't count in a subtitle where it stands within
-// one of that language's `harmless` phrases.
+// spelling of its own. In a subtitle, it's neither a spoiler nor the name used where it stands
+// within one of that language's `harmless` phrases.
 pub data Name {
   key id: NameId,
   owner: Party,

@@ -9,10 +9,34 @@ A register for a subtitle team, which says how any two characters address each o
 
 ## Limits
 
+**A secret can pass unnoticed** in these ways:
+
+- It isn't found in a subtitle without its capitals, inflected, or in a former or another language's spelling. If it's inflected or in a former spelling, a guide may then quote it.
+- It isn't found if it's split at any other place than rule 13 gives, as in "An-" and "ton" on two lines. Korean has spaces, so it's taken to wrap only at them.
+- Some markup in a file hides it: a ruby reading between its letters, or the hard space `\h` just before it. That's a known bug.
+- A Spoiler that has no pair, or that's left out, shows in its file's check and not in the guide. One that an earlier version of the page left out, for addressing nobody, stays out until it's given a pair.
+- Unmasking a disguise is a Spoiler only if the subtitle is logged as calling it by its wearer's name. So "Clara ! Pardon, Monsieur Lark." agrees, and so does telling someone else who he is, or calling one disguise by the name of the wearer's other one.
+- A known name that contains a secret, such as "Monsieur Anton", is recommended with no warning.
+- A list to fix can hint at a disguise. It may quote Mr Lark's "Merci, Mère.", or say "The audience doesn't know who Mr Lark is yet." at a time where the translator will find "Merci, Clara."
+
+**A slip can pass unnoticed** in these:
+
 - A subtitle with two names is logged with the longer.
-- A secret isn't found in a subtitle without its capitals, inflected, or in a former or another language's spelling.
-- A name that's split at any other place than rule 13 gives isn't found, as in "An-" and "ton" on two lines. Korean has spaces, so it's taken to wrap only at them.
-- A mistyped line of times is noticed only if one of its two times is whole, as "Checking a file" says. One with slips in both its start and its end, or in both its start and its `>`, may be read as words, and its subtitle lost or joined to the one before. A line of words that begins with such a time gets its file refused.
+- The ready-made languages lack some everyday signs, such as Russian's твои and Hindi's आपके. A subtitle with only those goes unchecked until they're added under Series.
+- A name or a sign that's added later isn't looked for in what's already logged, unless the name is a secret or the subtitle has no form. So one that comes to have signs of two forms can go on agreeing, against rule 11, which is a known bug. And one that calls a disguise by a name that its wearer is given later is no Spoiler.
+- A former spelling isn't wrong in a new subtitle. It's just not found as a name.
+- Any rewording in a file, even of a comma, drops a form or a name that was picked by hand, and its row doesn't say so.
+- A reworded subtitle keeps its pair, even if its voice tag now names someone else.
+- An episode's last scene never ends. So a file whose times start at 10:00:00 is judged wholly by that scene, with no warning.
+- A file in the wrong language isn't noticed. It rewords or removes the subtitles that share its seconds, and only their rows say so. If another tab removes the language during a check, the file is checked as the first language that's left.
+- A scene can be removed without a question though it has subtitles. They fall into the scene before, and need another look only if their answer changes.
+- A scene that comes back into order because its neighbor is dragged, or its start is changed, stays a flashback or a flash-forward. "Last time" is then wrong, and a new scene after it can get the wrong forms. That's a known bug.
+- If the only scene of the present is placed as it airs, it goes to the start of the story, even ahead of a flashback.
+
+**Either can be lost with a mistyped line of times,** which is noticed only if one of its two times is whole, as "Checking a file" says. One with slips in both its start and its end, or in both its start and its `>`, or with no thousandths of a second, may be read as words. Its subtitle is then dropped, or joined to the one before. The other way round, a line of words that begins with a whole time gets its file refused.
+
+**Other limits:**
+
 - A subtitle that's both reworded and retimed, or reworded while it shares its second, is new, and its old version is missing.
 - A killed browser can lose recent saves.
 - The mark that shows that Timeline and Look up scroll needs a browser with CSS scroll-state queries, such as Chromium. Others show just their scrollbars.
@@ -81,7 +105,7 @@ These always hold:
 
 - Checking a file again, straight after saving it, finds nothing to change.
 - A file changes nothing outside its language and episode, and removes no subtitle that the check didn't list.
-- A secret in a file is always shown and counted as a Spoiler, even in a subtitle that's unchanged or left out.
+- A secret in a file is always shown and counted as a Spoiler, even in a subtitle that's unchanged or left out. "Limits" says where one isn't found.
 
 **A line of times** is any line that has a whole time, such as `00:33:20,000` or `33:20.000`, at its beginning or straight after a `>`. So is one with just something like a time before `-->`. Unless it begins with a time that can be read and then `-->`, the file is refused with that line's number. A WebVTT note may have whole times in it.
 
@@ -186,7 +210,7 @@ Three gaps run through them:
 - Which edits are accepted, since the proofs would allow any of them to be refused. Random edits of every kind build a series from nothing and take it apart again, with several languages, groups and disguises. A plain model says which are refused and what's left, and gives each answer, each verdict, the list for another look and each entry of a guide's file.
 - That a guide warns of a clash, of a name that's held back and until when, and of who has seen through an unmasked disguise. That who has seen through a masked one changes nothing else in a guide. Also the text of its file, and that a series reads back from its own.
 - That the sheet, the print and the download have the same list to fix, with up to 301 entries. The download's list is compared with a plain model too.
-- What counts as a match in a text, and so which form and name a subtitle is logged with, and which secrets a Spoiler's sentence names. That goes by whole words, however they're spaced, or by letters alone in a script that has no spaces. Names in each script of rule 13 are wrapped at random. It knows no grammar, so a plural *vous* looks formal. In a subtitle, it looks for a name as that language spells it today, and for a secret one in its original spelling too. A name that has capitals has to keep at least one, which tells Rose from a rose, and a capital may lack its accent. You can correct what it logs.
+- What counts as a match in a text, and so which form and name a subtitle is logged with, that no name is taken from within a harmless phrase, and which secrets a Spoiler's sentence names. That goes by whole words, however they're spaced, or by letters alone in a script that has no spaces. Names in each script of rule 13 are wrapped at random. It knows no grammar, so a plural *vous* looks formal. In a subtitle, it looks for a name as that language spells it today, and for a secret one in its original spelling too. A name that has capitals has to keep at least one, which tells Rose from a rose, and a capital may lack its accent. You can correct what it logs.
 - That a pair's arrow leaves its speaker. That's compared with a small model of how text in two directions is drawn.
 - That typing a subtitle gives what pasting it does, with random texts and picks.
 - That each form makes the edit that it should, the questions before a removal and before a form is left, Undo, saving in the browser, the warning when that fails, and two tabs at once.

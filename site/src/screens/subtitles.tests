@@ -1,3 +1,4 @@
+import random { Rng }
 import test_tabs { BrowserTab, css, open_tab }
 
 with test_tabs
@@ -213,45 +214,46 @@ const typed_words: List<Text> = [
   "Tu", "Tenez", "vous", "Vosges", "Félix", "Félixine", "mon trésor", "mon trésorier", "Sortez",
 ]
 
-type Word = Int where 0 <= it <= 8
-type Words = List<Word> where it.size <= 3
-type Pick = no_form | tu | vous | no_name | felix | darling
-
-fn text_of(words: Words) -> Text { words.map(it => typed_words[it]).join(" ") + " !" }
-
-fn make(tab: BrowserTab, pick: Pick?) {
-  match (pick else return) {
-    :no_form => tab.type("Form used", "None")
-    :tu => tab.type("Form used", "tu")
-    :vous => tab.type("Form used", "vous")
-    :no_name => tab.type("Name used", "None")
-    :felix => tab.type("Name used", "Félix")
-    :darling => tab.type("Name used", "mon trésor")
-  }
+fn some_text(edit rng: Rng) -> Text {
+  var text = ""
+  for _ in 0..rng.below(3) { text.add("{typed_words[rng.below(typed_words.size)]} ") }
+  text + "!"
 }
+
+const picks: List<(Text, Text)> = [
+  ("Form used", "None"),
+  ("Form used", "tu"),
+  ("Form used", "vous"),
+  ("Name used", "None"),
+  ("Name used", "Félix"),
+  ("Name used", "mon trésor"),
+]
 
 fn paste_over(tab: BrowserTab, text: Str) {
   tab.press_in(text_field, "ctrl+a")
   tab.paste(text_field, text)
 }
 
-test "typing gives the same form and name as pasting the finished text would" (
-  first: Words,
-  picks: (Pick?, Pick?),
-  abandoned: Words,
-  finished: Words,
-) {
-  set_time_limit(120s)
+// The cases are drawn here, so that they can share two tabs, which are slow to open.
+test "typing gives the same form and name as pasting the finished text would" {
+  set_time_limit(180s)
+  var rng = random.new(1)
   (typed, pasted) = (open_tab("/?show=subtitles"), open_tab("/?show=subtitles", browser: "laptop"))
-  for tab in [typed, pasted] {
-    tab.click("Log a subtitle")
-    paste_over(tab, text_of(first))
-    for pick in [picks.0, picks.1] { make(tab, pick) }
-  }
+  for _ in 0..30 {
+    (first, abandoned, finished) = (some_text(edit rng), some_text(edit rng), some_text(edit rng))
+    picked = rng.sample(picks, rng.below(3))
+    for tab in [typed, pasted] {
+      tab.click("Log a subtitle")
+      paste_over(tab, first)
+      for (field, choice) in picked { tab.type(field, choice) }
+    }
 
-  for words in [abandoned, finished] { typed.type(text_field, text_of(words)) }
-  paste_over(pasted, text_of(finished))
-  for field in [text_field, "Form used", "Name used"] {
-    expect typed.value(field) == pasted.value(field)
+    for text in [abandoned, finished] { typed.type(text_field, text) }
+    paste_over(pasted, finished)
+    for field in [text_field, "Form used", "Name used"] {
+      expect typed.value(field) == pasted.value(field)
+    }
+
+    for tab in [typed, pasted] { tab.click("Cancel") }
   }
 }

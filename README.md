@@ -200,7 +200,7 @@ Three gaps run through them:
 - A scene's heading is its title just when that tells no secret, and otherwise its number.
 - The editor is warned of a title or a working name just when it tells a secret. That covers the titles of the series and the episode, and the two people of every entry, those to fix included where they're shown. That the working names in announcements and notes are looked at too is only tested.
 - Each name that the episode reveals is announced, unless it's found to link a disguise to its wearer too soon.
-- The list to fix has one entry for each logged subtitle of its language and episode that's a Spoiler, a Wrong form, a Wrong name or Two forms, and no others. No Spoiler counts as having nothing to log. That a file's Spoiler is then saved, once it has a pair, is only tested.
+- The list to fix has one entry for each logged subtitle of its language and episode that's a Spoiler, a Wrong form, a Wrong name or Two forms, and no others. A Spoiler is never refused for lacking a form and a name. That a file's Spoiler is saved, once it has a pair, is only tested.
 - Its entries are in order of time, each with its subtitle's time and verdict. The order within a second is only tested.
 - An entry has its subtitle's pair, unless one of the two is missing from its scene's cast while another self of theirs is in it, and either self is a masked disguise. Then it has no pair and no notes.
 - Any other entry's notes are the words and then the sentence, each left out just as "A guide's list to fix" says. No quotation or Spoiler's sentence tells a secret. "The guide says" never gives a name before its episode, or a wearer's name for a masked disguise. That it gives the guide's answer for that subtitle is only tested, like the rest of a sentence's wording.

@@ -38,6 +38,11 @@ A register for a subtitle team, which says how any two characters address each o
 **Other limits:**
 
 - A subtitle that's both reworded and retimed, or reworded while it shares its second, is new, and its old version is missing.
+- A form or a name is found wherever it stands as whole words. So "rendez-vous" counts as vous, and a name for Anyone, such as Monsieur, counts within someone else's name.
+- Undo during the drag of a language's only turning point panics, and the page says "Something went wrong." Nothing is lost, and Redo works. That's a known bug.
+- Saving again doesn't bring back a scene that another tab removed, though the form says that it will. That's a known bug.
+- A printed guide has the page's top bar.
+- Some steps took over ten seconds with 150 people and 20,000 subtitles. With 60 people and 8,000 subtitles, each took under two.
 - A killed browser can lose recent saves.
 - The mark that shows that Timeline and Look up scroll needs a browser with CSS scroll-state queries, such as Chromium. Others show just their scrollbars.
 
@@ -51,7 +56,7 @@ It opens on a made-up series, Hotel Meridian, in French and German. Start your o
 - **Subtitles** checks lines as you type them, or a whole episode from an SRT or WebVTT file, and then each new version of it. A secret name shows as a Spoiler at once, even in a line that addresses nobody.
 - **Cast** has the characters, disguises, groups and names. **Scenes** has the order of airing and the order of the story.
 
-The series is saved in the browser, which has room for about 5 MB. A team passes it around as a file. Opening one replaces what's there, so two people's edits aren't merged. Undo goes back 50 steps, until the page is reloaded or another tab makes a change. Escape, Back and a reload ask before they take away a half-filled form. If another tab has changed or removed a form's entry, the first Save says so, and the second replaces that change.
+The series is saved in the browser, which has room for about 5 MB. A team passes it around as a file. Opening one replaces what's there, so two people's edits aren't merged. Undo goes back 50 steps, until the page is reloaded or another tab makes a change. Escape, Back and a reload ask before they take away a half-filled form. If another tab has changed or removed a form's entry, the first Save says so, and the second replaces that change, unless the entry is a scene that was removed.
 
 While the latest edit is neither stored in the browser nor saved to a file, every screen says so, with a button that saves the file, and reloading or closing asks first. If another tab stores an edit meanwhile, a file is the only way to keep this tab's.
 

@@ -1,4 +1,5 @@
-import test_tabs { BrowserTab, css, open_tab }
+import test_tabs { css, open_tab }
+import ./page_steps { respell }
 import ./rules/series_file
 
 with test_tabs
@@ -87,17 +88,10 @@ test "a change that the browser has no room for isn't passed off as saved" {
   expect tab.is_visible("Your changes couldn't be saved on this device.")
 }
 
-fn respell_felix(tab: BrowserTab, from: Str, to: Str) {
-  tab.click("Cast")
-  tab.click("Edit the name {from}")
-  tab.type("In French", to)
-  tab.click("Save")
-}
-
 test "an edit that the browser has no room for isn't lost at a reload without asking" {
   tab = open_tab("/")
   tab.set_storage_full(true)
-  respell_felix(tab, "Félix", "Firmin")
+  respell(tab, "Félix", "Firmin")
   expect tab.count(unsaved) == 1
   tab.click("Guides")
   expect tab.count(unsaved) == 1 and tab.browser_messages().is_empty()
@@ -109,11 +103,11 @@ test "a reload asks until the edit is in a file, whatever another tab stores mea
   (kept, filed, other) = (open_tab("/"), open_tab("/"), open_tab("/"))
   for tab in [kept, filed] {
     tab.set_storage_full(true)
-    respell_felix(tab, "Félix", "Firmin")
+    respell(tab, "Félix", "Firmin")
   }
 
   other.set_storage_full(false)
-  respell_felix(other, "Anton", "Antoine")
+  respell(other, "Anton", "Antoine")
   expect kept.is_visible("Edit the name Firmin") and kept.count(unsaved) == 1
   filed.click("Save it to a file")
   filed.reload()
@@ -125,14 +119,14 @@ test "a reload asks until the edit is in a file, whatever another tab stores mea
 test "the warning goes once the edit is in a file, and once a later one is stored" {
   tab = open_tab("/")
   tab.set_storage_full(true)
-  respell_felix(tab, "Félix", "Firmin")
+  respell(tab, "Félix", "Firmin")
   tab.click("Save it to a file")
   expect tab.downloads()[0].text().contains("Firmin") and tab.count(unsaved) == 0
   expect not tab.screen().contains("couldn't be saved")
-  respell_felix(tab, "Anton", "Antoine")
+  respell(tab, "Anton", "Antoine")
   expect tab.count(unsaved) == 1
   tab.set_storage_full(false)
-  respell_felix(tab, "mon trésor", "mon ange")
+  respell(tab, "mon trésor", "mon ange")
   expect tab.count(unsaved) == 0
   tab.reload()
   expect tab.browser_messages().is_empty()

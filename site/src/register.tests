@@ -1,6 +1,7 @@
 // A series of the size that a long-running show reaches. `stet profile` on this file times each
 // step.
 import test_tabs { css, open_tab }
+import ./page_steps { figures }
 import ./rules/languages { Preset }
 import ./rules/series {
   Address, Episode, EpisodeId, FormId, Group, GroupId, Line, LineId, Membership, Name, NameId,
@@ -96,13 +97,13 @@ test "a series of 600 scenes and 3,000 subtitles can be worked on" with test_tab
   tab.click("Guides")
   tab.click("Scenes")
   tab.click("Subtitles")
-  expect tab.texts(css(".stats dd")) == ["3,000", "2,500", "500", "0"]
+  expect figures(tab) == "3,000, 2,500, 500, 0"
   tab.click("Timeline")
   tab.press_in("Person 0 → Person 1: tu, from Scene 60 (E3)", "right")
   expect tab.is_visible("5 subtitles need another look")
   tab.click("Subtitles 5 for another look")
   tab.click("Mark all as seen")
-  expect tab.texts(css(".stats dd")) == ["3,000", "2,505", "495", "0"]
+  expect figures(tab) == "3,000, 2,505, 495, 0"
 }
 
 test "a form that 3,000 subtitles use can be reworded, and a long file checked" with test_tabs {
@@ -114,7 +115,7 @@ test "a form that 3,000 subtitles use can be reworded, and a long file checked" 
   tab.type("Word 2", "vos")
   tab.click("Save")
   tab.click("Subtitles 2500 for another look")
-  expect tab.texts(css(".stats dd")) == ["3,000", "0", "3,000", "0"]
+  expect figures(tab) == "3,000, 0, 3,000, 0"
 
   // Every hundredth subtitle has a name that episode 11 reveals.
   blocks = List.filled_by(1500, at => {

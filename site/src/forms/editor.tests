@@ -1,5 +1,6 @@
 // What every form has to do, so that nobody's work is lost.
 import test_tabs { BrowserTab, css, open_tab }
+import ../page_steps { respell }
 
 with test_tabs
 
@@ -54,10 +55,8 @@ test "so they do for a title that hasn't been entered, though a link saves it" {
 }
 
 test "a notice that's left from the last edit doesn't take a form away either" {
-  tab = open_tab("/?show=cast")
-  tab.click("Edit the name Félix")
-  tab.type("In French", "Firmin")
-  tab.click("Save")
+  tab = open_tab("/")
+  respell(tab, "Félix", "Firmin")
   tab.click("Add character")
   tab.type("Working name", "Half")
   tab.click("Review")

@@ -1,4 +1,5 @@
 import test_tabs { BrowserTab, css, open_tab }
+import ../page_steps { figures, respell, retype }
 
 with test_tabs
 
@@ -48,7 +49,7 @@ test "a file's new lines that address someone are checked, and logged once" {
     "3 new, 0 reworded, 0 retimed, 1 unchanged and 2 missing. 0 need a pair. The file has 1 spoiler.",
   ]
   tab.click("Save")
-  expect tab.texts(css(".stats dd")) == ["17", "12", "5", "0"]
+  expect figures(tab) == "17, 12, 5, 0"
 
   tab.click("Check a file")
   tab.type("Episode of the file", "Episode 3: Masks")
@@ -124,7 +125,7 @@ test "a spoiler that addresses nobody shows before anyone has said who speaks" {
   expect tab.texts(css(".summary"))[0].ends_with("The file has 0 spoilers.")
   tab.type("Episode of the file", "Episode 2: Room Nineteen")
   tab.click("Save")
-  expect tab.texts(css(".stats dd")) == ["16", "12", "4", "0"]
+  expect figures(tab) == "16, 12, 4, 0"
 }
 
 test "every spoiler in a file is shown and counted once, whatever else is true of it" {
@@ -134,10 +135,7 @@ test "every spoiler in a file is shown and counted once, whatever else is true o
   tab.click("Edit E2 33:58")
   tab.type("Text in French", "Vous avez vu Anton ?")
   tab.click("Save")
-  tab.click("Scenes")
-  tab.click("Edit The linen room")
-  tab.type("Starts at", "1:00")
-  tab.click("Save")
+  retype(tab, "Scenes", "The linen room", "Starts at", "1:00")
   tab.visit("/?show=subtitles")
   tab.click("Check a file")
   tab.type("Episode of the file", "Episode 2: Room Nineteen")
@@ -178,10 +176,8 @@ test "every spoiler in a file is shown and counted once, whatever else is true o
 }
 
 test "a secret name that's left as it's heard is a spoiler, though the language translates it" {
-  tab = open_tab("/?show=cast")
-  tab.click("Edit the name Anton")
-  tab.type("In French", "Antoine")
-  tab.click("Save")
+  tab = open_tab("/")
+  respell(tab, "Anton", "Antoine")
   tab.visit("/?show=subtitles")
   tab.click("Check a file")
   choose_file(tab, "02:00 --> 02:02\nAnton est vivant.\n\n02:10 --> 02:12\nAntoine est vivant.\n")
@@ -235,7 +231,7 @@ test "a subtitle with two forms is listed, and is to fix until its form is picke
     "none picked",
     "Two forms It has signs of tu and vous. Pick its form, or mark it as on purpose.",
   ]
-  expect tab.texts(css(".stats dd")) == ["16", "12", "4", "0"]
+  expect figures(tab) == "16, 12, 4, 0"
   for (form, finding) in [("vous", "Wrong form The guide says tu."), ("tu", "Agrees")] {
     tab.click("Edit E2 34:00")
     tab.type("Form used", form)

@@ -1,5 +1,6 @@
 // A whole episode is checked, and then its next version.
 import test_tabs { BrowserTab, css, open_tab, wait }
+import ../page_steps { figures, respell, retype }
 import ../rules/timecode
 
 with test_tabs
@@ -38,8 +39,6 @@ fn save_file(tab: BrowserTab, episode: Int, subtitles: [Text]) {
 }
 
 fn summary(tab: BrowserTab) -> Text { tab.texts(css(".summary"))[0] }
-
-fn figures(tab: BrowserTab) -> Text { tab.texts(css(".stats dd")).join(", ") }
 
 fn offered(tab: BrowserTab, at: Str) -> List<Text> {
   tab.texts(css(`select[aria-label="Who speaks at ` + at + `"] option`))
@@ -212,10 +211,7 @@ test "one that's retimed into a scene with another answer needs another look" {
 test "an old spelling waits while it's unchanged, and is wrong until it's reworded away" {
   set_time_limit(120s)
   tab = open_subtitles()
-  tab.click("Cast")
-  tab.click("Edit the name Félix")
-  tab.type("In French", "Firmin")
-  tab.click("Save")
+  respell(tab, "Félix", "Firmin")
   tab.visit("/?show=subtitles")
   save_file(tab, 2, ["33:58 Vous avez le vertige, Félix ?", "34:00 <v Felix>Tu as froid ?"])
   expect figures(tab) == "16, 12, 4, 0" and tab.texts(to_look_at) == ["E2 33:58"]
@@ -316,10 +312,7 @@ test "the check follows another tab, and its tick doesn't cover what that tab lo
 test "a subtitle that's in no scene can be given any pair" {
   set_time_limit(120s)
   tab = open_subtitles()
-  tab.click("Scenes")
-  tab.click("Edit The linen room")
-  tab.type("Starts at", "1:00")
-  tab.click("Save")
+  retype(tab, "Scenes", "The linen room", "Starts at", "1:00")
   tab.click("Subtitles")
   check_file(tab, 2, ["00:10 <v Nora>Tu dors ?"])
   expect tab.texts(notes) == ["New. No scene with two people is on screen then."]

@@ -1,5 +1,6 @@
 // Where a secret name is harmless, and where it's still a spoiler.
 import test_tabs { BrowserTab, css, open_tab }
+import ../page_steps { figures }
 
 with test_tabs
 
@@ -108,12 +109,12 @@ test "an original that's also a word of the language can be listed as harmless" 
   expect verdict_on(tab, "Vous avez vu son visage ?")
     == "Spoiler The audience doesn't know the name son yet."
   tab.click("Save")
-  expect tab.texts(css(".stats dd")) == ["16", "12", "4", "0"]
+  expect figures(tab) == "16, 12, 4, 0"
 
   list_as_harmless(tab, "mon fils", "son")
   expect check_file(tab, "Il a perdu son chapeau.").ends_with("The file has 0 spoilers.")
   tab.click("Cancel")
-  expect tab.texts(css(".stats dd")) == ["16", "13", "3", "0"]
+  expect figures(tab) == "16, 13, 3, 0"
   begin_subtitle(tab, "02:00", "Inspector Roux", "Nora")
   expect verdict_on(tab, "Vous avez vu mon fils Anton ?")
     == "Spoiler The audience doesn't know the names Anton and mon fils yet."

@@ -1,16 +1,20 @@
 import test_tabs { BrowserTab, css, open_tab }
+import ../page_steps { figures, go_to, respell, retype }
 
 with test_tabs
 
 const cues = css(".another-look .cue")
-const figures = css(".stats dd")
 const outcomes = css(".outcome .badge")
 
 test "a change to the story is announced, and its subtitles wait until they're seen" {
-  tab = open_tab("/?show=scenes")
-  tab.click("Edit The station platform")
-  tab.type("In the story, it happens", "Just before The masked ball (E3)")
-  tab.click("Save")
+  tab = open_tab("/")
+  retype(
+    tab,
+    "Scenes",
+    "The station platform",
+    "In the story, it happens",
+    "Just before The masked ball (E3)",
+  )
   expect tab.is_visible("2 subtitles need another look.")
   tab.click("Review")
   tab.reload()
@@ -38,15 +42,6 @@ test "subtitles that wait in another language aren't hidden" {
   expect tab.texts(cues) == ["E3 32:20"]
 }
 
-// Changes a name's French spelling, and goes on to the subtitles that this puts up for a look.
-fn respell(tab: BrowserTab, from: Str, to: Str) {
-  tab.click("Cast")
-  tab.click("Edit the name {from}")
-  tab.type("In French", to)
-  tab.click("Save")
-  tab.click(css(`nav a[href="?show=subtitles"]`))
-}
-
 // The cells of the table's row for "Vous avez le vertige, Félix ?" that say what it uses and how
 // it's judged.
 fn vertigo_row(tab: BrowserTab) -> List<Text> { tab.texts(css("tbody tr:nth-child(7) td"))[3..5] }
@@ -54,21 +49,23 @@ fn vertigo_row(tab: BrowserTab) -> List<Text> { tab.texts(css("tbody tr:nth-chil
 test "a respelled name lists its subtitle, which no longer agrees" {
   tab = open_tab("/")
   respell(tab, "Félix", "Firmin")
+  go_to(tab, "Subtitles")
   expect tab.texts(cues) == ["E2 33:58"]
   expect tab.texts(css(".shift")) == ["Guide was vous Félix now vous Firmin"]
   expect tab.texts(outcomes) == ["Wrong name"]
   expect vertigo_row(tab) == ["vous Félix", "Wrong name The guide says vous, Firmin."]
-  expect tab.texts(figures) == ["15", "11", "4", "0"]
+  expect figures(tab) == "15, 11, 4, 0"
   tab.type("Language", "German")
   expect tab.count(cues) == 0
   tab.type("Language", "French")
   tab.click("Undo")
-  expect tab.count(cues) == 0 and tab.texts(figures) == ["15", "12", "3", "0"]
+  expect tab.count(cues) == 0 and figures(tab) == "15, 12, 3, 0"
 }
 
 test "an old spelling stays wrong when it's seen or saved, until the text is corrected" {
   tab = open_tab("/")
   respell(tab, "Félix", "Firmin")
+  go_to(tab, "Subtitles")
   tab.click("Mark E2 33:58 as seen")
   tab.reload()
   expect tab.count(cues) == 0 and vertigo_row(tab)[1].starts_with("Wrong name")
@@ -83,24 +80,20 @@ test "an old spelling stays wrong when it's seen or saved, until the text is cor
 }
 
 test "a form's new word lists the subtitles of its own language" {
-  tab = open_tab("/?show=series")
-  tab.click("Edit German")
-  tab.type("Word 2", "Ihr")
-  tab.click("Save")
+  tab = open_tab("/")
+  retype(tab, "Series", "German", "Word 2", "Ihr")
   tab.visit("/?show=subtitles")
   expect tab.count(cues) == 0
   tab.type("Language", "German")
   expect tab.texts(cues) == ["E2 33:41", "E3 32:20"]
   expect tab.texts(css(".shift"))[0] == "Guide was Sie Nora now Ihr Nora"
   expect tab.texts(outcomes) == ["Wrong form", "Wrong form"]
-  expect tab.texts(figures) == ["4", "2", "2", "0"]
+  expect figures(tab) == "4, 2, 2, 0"
 }
 
 test "only a language's own spelling counts, and a name that was picked by hand still agrees" {
-  tab = open_tab("/?show=cast")
-  tab.click("Edit the name Mademoiselle Keller")
-  tab.type("What Nora can be called", "Miss Kellner")
-  tab.click("Save")
+  tab = open_tab("/")
+  retype(tab, "Cast", "the name Mademoiselle Keller", "What Nora can be called", "Miss Kellner")
   expect tab.count(css(".waiting")) == 0
   tab.click("Subtitles")
   tab.click("Log a subtitle")
@@ -110,6 +103,7 @@ test "only a language's own spelling counts, and a name that was picked by hand 
   tab.type("Name used", "Félix")
   tab.click("Save")
   respell(tab, "Félix", "Firmin")
+  go_to(tab, "Subtitles")
   expect tab.texts(cues) == ["E2 33:58", "E2 34:10"]
   expect tab.texts(outcomes) == ["Wrong name", "Agrees"]
 }
@@ -117,6 +111,7 @@ test "only a language's own spelling counts, and a name that was picked by hand 
 test "an old spelling that's left in an edited text still counts, and can be on purpose" {
   tab = open_tab("/")
   respell(tab, "Félix", "Firmin")
+  go_to(tab, "Subtitles")
   tab.click("Edit E2 33:58")
   tab.type("Text in French", "Le vertige, Firmin ?")
   tab.type("Text in French", "Le vertige, Félix ?")
@@ -136,7 +131,7 @@ test "saving a subtitle that was open while another tab respelled its name doesn
   respell(editor, "Félix", "Firmin")
   expect translator.texts(css(".verdict")) == ["Wrong name The guide says vous, Firmin."]
   translator.click("Save")
-  expect editor.texts(figures) == ["15", "11", "4", "0"]
+  expect figures(editor) == "15, 11, 4, 0"
 }
 
 // A series in the form that was saved before subtitles kept any wording. The first one's name has
@@ -148,8 +143,9 @@ test "a series that was saved without wording opens as it was, and notices the n
   tab.store(:local, "series", saved_without_wording)
   tab.reload()
   expect tab.texts(cues) == ["E1 00:02"] and tab.texts(css(".shift")) == ["Guide was tu now vous"]
-  expect tab.texts(figures) == ["3", "2", "1", "0"]
+  expect figures(tab) == "3, 2, 1, 0"
   respell(tab, "Robert", "Robin")
+  go_to(tab, "Subtitles")
   expect tab.texts(cues) == ["E1 00:01", "E1 00:02", "E1 00:03"]
   expect tab.texts(outcomes) == ["Agrees", "Wrong form", "Wrong name"]
 }
@@ -157,12 +153,14 @@ test "a series that was saved without wording opens as it was, and notices the n
 test "an old spelling doesn't agree just because the new one is a part of it" {
   tab = open_tab("/")
   respell(tab, "Mademoiselle Keller", "Mademoiselle")
+  go_to(tab, "Subtitles")
   expect tab.texts(cues) == ["E1 01:35"] and tab.texts(outcomes) == ["Wrong name"]
 }
 
 test "the old answer is set apart from the new" {
   tab = open_tab("/")
   respell(tab, "Félix", "Firmin")
+  go_to(tab, "Subtitles")
   expect tab.texts(css(".shift > *")) == ["Guide was vous Félix", "now vous Firmin"]
   (was, now) = (tab.bounding_box(css(".was .name")), tab.bounding_box(css(".now small")))
   expect now.x - (was.x + was.width) >= 20.0

@@ -1,4 +1,5 @@
 import test_tabs { css, open_tab, role }
+import ../page_steps { retype }
 
 with test_tabs
 
@@ -138,10 +139,8 @@ test "a name that's in use stays, and revealing it sooner puts it in the flashba
 }
 
 test "a disguise is a separate person until the audience is told, even with someone who knows" {
-  tab = open_tab("/?show=cast")
-  tab.click("Edit Mr Lark")
-  tab.type("The audience learns who it is", "Episode 4: The Heir")
-  tab.click("Save")
+  tab = open_tab("/")
+  retype(tab, "Cast", "Mr Lark", "The audience learns who it is", "Episode 4: The Heir")
   tab.click("Look up")
   tab.click("Behind the curtain")
   expect tab.texts(css(".said")) == ["vous Monsieur Lark", "vous Mademoiselle Keller"]

@@ -1,4 +1,5 @@
 import test_tabs { BrowserTab, css, open_tab }
+import ../page_steps { figures, respell, retype }
 import ../forms/import_rows { check_file }
 import ../rules/series_file
 import ../rules/words { arrows_leave_the_speaker, as_read }
@@ -56,10 +57,7 @@ fn add_turning_point(tab: BrowserTab, pair: (Str, Str), from: Str, form: Str, wh
 }
 
 fn unmask_mr_lark(tab: BrowserTab, episode: Str) {
-  tab.click("Cast")
-  tab.click("Edit Mr Lark")
-  tab.type("The audience learns who it is", episode)
-  tab.click("Save")
+  retype(tab, "Cast", "Mr Lark", "The audience learns who it is", episode)
 }
 
 // An episode's guide, as it's shown and as it's downloaded.
@@ -167,7 +165,7 @@ fn expect_mr_lark_to_be_a_stranger(tab: BrowserTab) {
   tab.visit("/?show=subtitles")
   expect tab.texts(css(".another-look .cue")) == ["E3 32:06"]
   expect tab.texts(css(".outcome .badge")) == ["Wrong form"]
-  expect tab.texts(css(".stats dd")) == ["15", "11", "4", "0"]
+  expect figures(tab) == "15, 11, 4, 0"
 }
 
 test "a later unmasking keeps a disguise separate, in a series that was saved that way too" {
@@ -183,13 +181,6 @@ test "a later unmasking keeps a disguise separate, in a series that was saved th
   other.store(:local, "series", series_file.write(saved))
   other.reload()
   expect_mr_lark_to_be_a_stranger(other)
-}
-
-fn retype(tab: BrowserTab, screen: Str, entry: Str, field: Str, text: Str) {
-  tab.click(screen)
-  tab.click("Edit {entry}")
-  tab.type(field, text)
-  tab.click("Save")
 }
 
 test "a scene's title that gives a secret away is held back, in guides alone" {
@@ -339,7 +330,7 @@ test "a subtitle leaves the list once it's on purpose or corrected" {
 test "an old spelling is listed, even once it's marked as seen" {
   set_time_limit(120s)
   tab = open_tab("/")
-  retype(tab, "Cast", "the name Mademoiselle Keller", "In French", "Mlle Keller")
+  respell(tab, "Mademoiselle Keller", "Mlle Keller")
   listed = list_to_fix(tab, 1)
   expect listed[..4] == [
     "  01:35  Felix → Nora: Wrong name",
@@ -419,7 +410,7 @@ test "a secret name that's wrapped is a Spoiler, and its guide doesn't tell it" 
   tab.type("Word 2", "您")
   tab.click("Save")
   tab.type("Language", "Chinese")
-  retype(tab, "Cast", "the name Anton", "In Chinese", "安东尼")
+  respell(tab, "Anton", "安东尼", language: "Chinese")
   add_turning_point(tab, ("Anyone", "Anyone"), "The start", "您")
   add_turning_point(tab, ("Felix", "Nora"), "On the roof (E2)", "你", why: "他是安东 尼")
   tab.click("Subtitles")
@@ -429,11 +420,6 @@ test "a secret name that's wrapped is a Spoiler, and its guide doesn't tell it" 
   tab.click("Save")
   expect list_to_fix(tab, 2) == ["  33:10  Nora → Felix: Spoiler"]
   expect sheet_and_file(tab, 2).all(text => text.contains("你") and not text.contains("安东"))
-}
-
-fn figures(tab: BrowserTab) -> Text {
-  tab.click("Subtitles")
-  tab.texts(css(".stats dd")).join(", ")
 }
 
 fn episode_one_with(words: Str) -> List<Text> {
@@ -472,7 +458,7 @@ test "a new spoiler that addresses nobody is listed, and is No rule once its nam
   filed.type("Who speaks at 34:00", "Felix → Nora")
   filed.click("Save")
   for tab in [typed, filed] {
-    expect tab.texts(css(".stats dd")) == ["16", "12", "4", "0"]
+    expect figures(tab) == "16, 12, 4, 0"
     expect list_to_fix(tab, 2)
       == ["  15:12  The Countess → Felix: Spoiler", "  34:00  Felix → Nora: Spoiler"]
     retype(tab, "Cast", "the name Anton", "The audience learns it", "From the start")

@@ -1,4 +1,5 @@
 import test_tabs { BrowserTab, css, open_tab, role }
+import ../page_steps { retype }
 
 with test_tabs
 
@@ -34,10 +35,8 @@ test "a new scene goes into the story where it airs, with its cast" {
 }
 
 test "a scene that's made a flashback takes the forms of its time" {
-  tab = open_tab("/?show=scenes")
-  tab.click("Edit The quarrel")
-  tab.type("In the story, it happens", "Just before On the roof (E2)")
-  tab.click("Save")
+  tab = open_tab("/")
+  retype(tab, "Scenes", "The quarrel", "In the story, it happens", "Just before On the roof (E2)")
   expect tab.texts(css(".aired .out-of-order .title"))[1] == "The quarrel Flashback"
   tab.click("Look up")
   tab.click("The quarrel")

@@ -1,14 +1,14 @@
 import random { Rng }
 import test_tabs { BrowserTab, css, open_tab }
+import ../page_steps { figures, go_to, respell, retype }
 
 with test_tabs
 
-const figures = css(".stats dd")
 const live_verdict = css(".verdict")
 
 test "the sample's mistakes are found and explained" {
   tab = open_tab("/?show=subtitles")
-  expect tab.texts(figures) == ["15", "12", "3", "0"]
+  expect figures(tab) == "15, 12, 3, 0"
   expect tab.texts(css("tr:has(.danger) .cue")) == ["E1 12:48", "E2 15:12", "E4 09:30"]
   expect tab.texts(css(".remark")) == [
     "The guide says vous, Mère.",
@@ -16,7 +16,7 @@ test "the sample's mistakes are found and explained" {
     "The guide says vous.",
   ]
   tab.type("Language", "German")
-  expect tab.texts(figures) == ["4", "3", "1", "0"]
+  expect figures(tab) == "4, 3, 1, 0"
   expect tab.texts(css(".remark")) == ["The guide says Sie, Komtesse."]
 }
 
@@ -32,17 +32,15 @@ test "a subtitle is read and checked as it's typed" {
   expect tab.texts(live_verdict) == ["Wrong form The guide says vous, Félix."]
   tab.click("It breaks the pattern on purpose")
   tab.click("Save")
-  expect tab.texts(figures) == ["16", "12", "3", "0"]
+  expect figures(tab) == "16, 12, 3, 0"
   expect tab.texts(css("tbody tr:nth-child(12) .cue")) == ["E4 02:10"]
     and tab.is_visible("On purpose")
 }
 
 test "mending the text mends the verdict" {
-  tab = open_tab("/?show=subtitles")
-  tab.click("Edit E2 15:12")
-  tab.type("Text in French", "Mon trésor, tu vas prendre froid.")
-  tab.click("Save")
-  expect tab.texts(figures) == ["15", "13", "2", "0"]
+  tab = open_tab("/")
+  retype(tab, "Subtitles", "E2 15:12", "Text in French", "Mon trésor, tu vas prendre froid.")
+  expect figures(tab) == "15, 13, 2, 0"
   expect tab.is_visible("tu mon trésor")
 }
 
@@ -64,7 +62,7 @@ test "a subtitle can be removed" {
   tab = open_tab("/?show=subtitles")
   tab.click("Edit E4 09:30")
   tab.click("Remove")
-  expect tab.texts(figures) == ["14", "12", "2", "0"]
+  expect figures(tab) == "14, 12, 2, 0"
 }
 
 test "a subtitle that the guide has no rule for isn't counted as right or wrong" {
@@ -72,7 +70,7 @@ test "a subtitle that the guide has no rule for isn't counted as right or wrong"
   tab.click("Anyone → Anyone: vous, from the start")
   tab.click("Remove")
   tab.visit("/?show=subtitles")
-  expect tab.texts(figures) == ["15", "8", "2", "5"]
+  expect figures(tab) == "15, 8, 2, 5"
   expect tab.texts(css(".remark"))[0] == "The guide has nothing to say about the form."
 }
 
@@ -86,7 +84,7 @@ test "a spoiler that addresses nobody shows as it's typed, and can be logged" {
   tab.type("Text in French", "Anton est vivant.")
   expect tab.texts(live_verdict) == ["Spoiler The audience doesn't know the name Anton yet."]
   tab.click("Save")
-  expect tab.texts(figures) == ["16", "12", "4", "0"]
+  expect figures(tab) == "16, 12, 4, 0"
 }
 
 test "a secret name that's typed is a spoiler until its episode, whatever else is in the form" {
@@ -111,21 +109,17 @@ test "a secret name that's typed is a spoiler until its episode, whatever else i
 }
 
 test "a secret name that begins with a small letter is a spoiler at the start of a sentence" {
-  tab = open_tab("/?show=cast")
-  tab.click("Edit the name Anton")
-  tab.type("In French", "le Comte")
-  tab.click("Save")
-  tab.click(css(`nav a[href="?show=subtitles"]`))
+  tab = open_tab("/")
+  respell(tab, "Anton", "le Comte")
+  go_to(tab, "Subtitles")
   tab.click("Edit E2 33:58")
   tab.type("Text in French", "Le Comte vous attend.")
   expect tab.texts(live_verdict) == ["Spoiler The audience doesn't know the name le Comte yet."]
 }
 
 test "a name that a language spells as it does the guide's isn't a wrong name" {
-  tab = open_tab("/?show=cast")
-  tab.click("Edit the name Mademoiselle Clara")
-  tab.type("In French", "Clara")
-  tab.click("Save")
+  tab = open_tab("/")
+  respell(tab, "Mademoiselle Clara", "Clara")
   tab.click("Subtitles")
   tab.click("Log a subtitle")
   tab.type("Listener", "Clara")
@@ -157,7 +151,7 @@ test "a subtitle that's typed with two forms doesn't agree, though a wrong name 
   }
 
   tab.click("Save")
-  expect tab.texts(figures) == ["16", "12", "3", "0"]
+  expect figures(tab) == "16, 12, 3, 0"
 }
 
 const text_field = "Text in French"

@@ -25,3 +25,50 @@ pub fn figures(tab: BrowserTab) -> Text {
   go_to(tab, "Subtitles")
   tab.texts(css(".stats dd")).join(", ")
 }
+
+const episode_titles: List<Text> = ["The Night Train", "Room Nineteen", "Masks", "The Heir"]
+
+// An episode of Hotel Meridian, as a menu has it.
+fn episode_option(number: Int) -> Text { "Episode {number}: {episode_titles[number - 1]}" }
+
+// Fills in a new subtitle's form, apart from its text, and leaves it open.
+pub fn begin_subtitle(tab: BrowserTab, episode: Int, at: Str, pair: (Str, Str)) {
+  go_to(tab, "Subtitles")
+  tab.click("Log a subtitle")
+  tab.type("Episode", episode_option(episode))
+  tab.type("Time", at)
+  tab.type("Speaker", pair.0)
+  tab.type("Listener", pair.1)
+}
+
+pub fn log_subtitle(tab: BrowserTab, episode: Int, at: Str, pair: (Str, Str), text: Str) {
+  begin_subtitle(tab, episode, at, pair)
+  tab.type("Text in French", text)
+  tab.click("Save")
+}
+
+// The verdict and its sentence in a subtitle's open form, once it has this text.
+pub fn verdict_on(tab: BrowserTab, text: Str, language: Str = "French") -> Text {
+  tab.type("Text in {language}", text)
+  [verdict] = tab.texts(css(".verdict")) else panic("a form has one verdict")
+  verdict
+}
+
+pub const agrees = "Agrees That's what the guide says."
+pub const anton_spoiler = "Spoiler The audience doesn't know the name Anton yet."
+
+// These pick a subtitle's row under Subtitles by its episode and time, such as "E2 33:58".
+fn row_at(when: Str) -> Text { `tr:has([aria-label="Edit ` + when + `"])` }
+
+pub fn logged_verdict(tab: BrowserTab, when: Str) -> Text {
+  [verdict] = tab.texts(css("{row_at(when)} .badge")) else panic("one subtitle is logged then")
+  verdict
+}
+
+// Its words, what it uses, and its verdict with any sentence.
+pub fn logged_row(tab: BrowserTab, when: Str) -> List<Text> {
+  tab.texts(css("{row_at(when)} td"))[2..5]
+}
+
+// The episode and time of each subtitle that needs another look.
+pub const to_look_at = css(".another-look .cue")

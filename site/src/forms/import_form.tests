@@ -1,5 +1,5 @@
 import test_tabs { BrowserTab, css, open_tab }
-import ../page_steps { figures, respell, retype }
+import ../page_steps { anton_spoiler, figures, respell, retype }
 
 with test_tabs
 
@@ -108,8 +108,6 @@ test "a file with a mistyped line of times is refused, and words with times in t
     expect tab.texts(css(".drafts .said"))[1] == "33:58 {words.replace("\n", " ")}"
   }
 }
-
-const anton_spoiler = "Spoiler The audience doesn't know the name Anton yet."
 
 test "a spoiler that addresses nobody shows before anyone has said who speaks" {
   tab = open_tab("/?show=subtitles")

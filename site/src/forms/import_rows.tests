@@ -1,6 +1,6 @@
 // A whole episode is checked, and then its next version.
 import test_tabs { BrowserTab, css, open_tab, wait }
-import ../page_steps { figures, respell, retype }
+import ../page_steps { figures, log_subtitle, logged_verdict, respell, retype, to_look_at }
 import ../rules/timecode
 
 with test_tabs
@@ -45,10 +45,6 @@ fn offered(tab: BrowserTab, at: Str) -> List<Text> {
 }
 
 fn pairs(tab: BrowserTab) -> List<Text> { tab.texts(css(".drafts option:checked")) }
-
-fn logged_verdict(tab: BrowserTab, cue: Str) -> Text {
-  tab.texts(css(`tr:has([aria-label="Edit ` + cue + `"]) .badge`))[0]
-}
 
 test "voice tags fill in pairs, and the rows are in the order of what needs doing" {
   set_time_limit(120s)
@@ -189,18 +185,10 @@ test "a subtitle stays on purpose when it's retimed, but not when it's reworded"
   expect logged_verdict(tab, "E4 09:32") == "Wrong form"
 }
 
-const to_look_at = css(".another-look .cue")
-
 test "one that's retimed into a scene with another answer needs another look" {
   set_time_limit(120s)
   tab = open_subtitles()
-  tab.click("Log a subtitle")
-  tab.type("Episode", "Episode 2: Room Nineteen")
-  tab.type("Time", "32:58")
-  tab.type("Speaker", "Felix")
-  tab.type("Listener", "Nora")
-  tab.type("Text in French", "Vous dormez ?")
-  tab.click("Save")
+  log_subtitle(tab, 2, "32:58", ("Felix", "Nora"), "Vous dormez ?")
   expect logged_verdict(tab, "E2 32:58") == "Agrees"
   check_file(tab, 2, ["33:01 Vous dormez ?"])
   expect tab.texts(notes) == ["Retimed from 32:58. It needs another look."]

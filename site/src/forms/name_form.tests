@@ -1,32 +1,13 @@
 // Where a secret name is harmless, and where it's still a spoiler.
 import test_tabs { BrowserTab, css, open_tab }
-import ../page_steps { figures }
+import ../page_steps {
+  agrees, anton_spoiler, begin_subtitle, figures, logged_row, retype, verdict_on,
+}
 
 with test_tabs
 
-const agrees = "Agrees That's what the guide says."
-const anton_spoiler = "Spoiler The audience doesn't know the name Anton yet."
-
 fn list_as_harmless(tab: BrowserTab, name: Str, phrases: Str) {
-  tab.visit("/?show=cast")
-  tab.click("Edit the name {name}")
-  tab.type("Harmless in French", phrases)
-  tab.click("Save")
-}
-
-// Begins a subtitle of episode 2.
-fn begin_subtitle(tab: BrowserTab, time: Str, speaker: Str, listener: Str) {
-  tab.visit("/?show=subtitles")
-  tab.click("Log a subtitle")
-  tab.type("Episode", "Episode 2: Room Nineteen")
-  tab.type("Time", time)
-  tab.type("Speaker", speaker)
-  tab.type("Listener", listener)
-}
-
-fn verdict_on(tab: BrowserTab, text: Str, language: Str = "French") -> Text {
-  tab.type("Text in {language}", text)
-  tab.texts(css(".verdict"))[0]
+  retype(tab, "Cast", "the name {name}", "Harmless in French", phrases)
 }
 
 fn check_file(tab: BrowserTab, text: Str, at: Str = "02:00") -> Text {
@@ -43,7 +24,8 @@ test "a secret name doesn't count within a longer name that the audience knows" 
   tab.click("Add a name for Inspector Roux")
   tab.type("What Inspector Roux can be called", "Anton Roux")
   tab.click("Save")
-  begin_subtitle(tab, "34:00", "Nora", "Felix")
+  tab.reload()
+  begin_subtitle(tab, 2, "34:00", ("Nora", "Felix"))
   expect verdict_on(tab, "Vous connaissez Anton Roux ?") == agrees
   tab.click("Save")
   expect tab.texts(css("tr:has(.danger) .cue")) == ["E1 12:48", "E2 15:12", "E4 09:30"]
@@ -53,7 +35,7 @@ test "a secret name doesn't count within a longer name that the audience knows" 
 test "a spoiler's sentence names every secret in it" {
   tab = open_tab("/")
   call_felix_son(tab)
-  begin_subtitle(tab, "22:00", "Nora", "The Countess")
+  begin_subtitle(tab, 2, "22:00", ("Nora", "The Countess"))
   expect verdict_on(tab, "Vous avez vu mon fils Anton ?")
     == "Spoiler The audience doesn't know the names Anton and mon fils yet."
   tab.type("Listener", "Mr Lark")
@@ -70,7 +52,7 @@ test "a secret name doesn't count within a phrase that's listed as harmless in t
   tab = open_tab("/")
   list_as_harmless(tab, "Anton", " Saint-Anton \n\nAnton Tchekhov")
   tab.reload()
-  begin_subtitle(tab, "34:00", "Nora", "Felix")
+  begin_subtitle(tab, 2, "34:00", ("Nora", "Felix"))
   expect verdict_on(tab, "Vous venez de Saint-Anton, Anton ?") == anton_spoiler
   expect verdict_on(tab, "Vous lisez Anton Tchekhov ?") == agrees
   expect verdict_on(tab, "Vous venez de Saint-Anton ?") == agrees
@@ -88,7 +70,8 @@ test "a secret name doesn't count within a phrase that's listed as harmless in t
     == ["A harmless phrase can't be just the name, as its language spells it."]
   tab.click("Cancel")
   tab.type("Language", "German")
-  begin_subtitle(tab, "34:00", "Nora", "Felix")
+  tab.reload()
+  begin_subtitle(tab, 2, "34:00", ("Nora", "Felix"))
   expect verdict_on(tab, "Kommen Sie aus Saint-Anton?", language: "German") == anton_spoiler
 }
 
@@ -99,13 +82,14 @@ fn call_felix_son(tab: BrowserTab) {
   tab.type("In French", "mon fils")
   tab.type("The audience learns it", "Episode 4: The Heir")
   tab.click("Save")
+  tab.reload()
 }
 
 test "an original that's also a word of the language can be listed as harmless" {
   set_time_limit(120s)
   tab = open_tab("/")
   call_felix_son(tab)
-  begin_subtitle(tab, "02:00", "Inspector Roux", "Nora")
+  begin_subtitle(tab, 2, "02:00", ("Inspector Roux", "Nora"))
   expect verdict_on(tab, "Vous avez vu son visage ?")
     == "Spoiler The audience doesn't know the name son yet."
   tab.click("Save")
@@ -115,7 +99,7 @@ test "an original that's also a word of the language can be listed as harmless" 
   expect check_file(tab, "Il a perdu son chapeau.").ends_with("The file has 0 spoilers.")
   tab.click("Cancel")
   expect figures(tab) == "16, 13, 3, 0"
-  begin_subtitle(tab, "02:00", "Inspector Roux", "Nora")
+  begin_subtitle(tab, 2, "02:00", ("Inspector Roux", "Nora"))
   expect verdict_on(tab, "Vous avez vu mon fils Anton ?")
     == "Spoiler The audience doesn't know the names Anton and mon fils yet."
 }
@@ -124,19 +108,18 @@ test "a name that the audience knows isn't taken as used within a harmless phras
   set_time_limit(120s)
   tab = open_tab("/")
   list_as_harmless(tab, "Anton", "Saint-Anton")
-  begin_subtitle(tab, "01:00", "Nora", "Felix")
-  tab.type("Episode", "Episode 4: The Heir")
+  tab.reload()
+  begin_subtitle(tab, 4, "01:00", ("Nora", "Felix"))
   expect verdict_on(tab, "Vous venez de Saint-Anton, Anton ?")
     == "Wrong name The guide says vous, Félix."
   expect verdict_on(tab, "Vous venez de Saint-Anton ?") == agrees
   tab.click("Save")
-  logged = css(`tr:has([aria-label="Edit E4 01:00"]) td`)
-  expect tab.texts(logged)[3..5] == ["vous", "Agrees"]
+  expect logged_row(tab, "E4 01:00")[1..] == ["vous", "Agrees"]
   tab.click("Undo")
 
   _ = check_file(tab, "Vous venez de Saint-Anton ?", at: "01:00")
   tab.type("Episode of the file", "Episode 4: The Heir")
   tab.type("Who speaks at 01:00", "Nora → Felix")
   tab.click("Save")
-  expect tab.texts(logged)[3..5] == ["vous", "Agrees"]
+  expect logged_row(tab, "E4 01:00")[1..] == ["vous", "Agrees"]
 }

@@ -1,5 +1,5 @@
 import test_tabs { css, open_tab, role }
-import ../page_steps { retype }
+import ../page_steps { retype, verdict_on }
 
 with test_tabs
 
@@ -148,8 +148,8 @@ test "a disguise is a separate person until the audience is told, even with some
   tab.visit("/?show=subtitles")
   tab.type("Language", "German")
   tab.click("Edit E3 32:20")
-  tab.type("Text in German", "Sie können mir vertrauen, Komtesse.")
-  expect tab.texts(css(".verdict")) == ["Spoiler The audience doesn't know who Mr Lark is yet."]
+  expect verdict_on(tab, "Sie können mir vertrauen, Komtesse.", language: "German")
+    == "Spoiler The audience doesn't know who Mr Lark is yet."
 }
 
 test "a form that was open all along doesn't quietly undo another tab's secret" {

@@ -1,5 +1,8 @@
 import test_tabs { BrowserTab, css, open_tab }
-import ../page_steps { figures, respell, retype }
+import ../page_steps {
+  agrees, begin_subtitle, figures, log_subtitle, logged_verdict, respell, retype, to_look_at,
+  verdict_on,
+}
 import ../forms/import_rows { check_file }
 import ../rules/series_file
 import ../rules/words { arrows_leave_the_speaker, as_read }
@@ -136,14 +139,8 @@ test "a disguise that's been seen through doesn't speak as its wearer until the 
   expect unmasked.has("  The Countess → Mr Lark: tu, Clara (last time: vous, Monsieur Lark)")
   expect unmasked.has("  Mr Lark → The Countess: vous, Mère (last time: vous, Madame la Comtesse)")
 
-  tab.click("Subtitles")
-  tab.click("Log a subtitle")
-  tab.type("Episode", "Episode 2: Room Nineteen")
-  tab.type("Time", "22:00")
-  tab.type("Speaker", "Mr Lark")
-  tab.type("Listener", "The Countess")
-  tab.type("Text in French", "Merci, Madame la Comtesse.")
-  expect tab.texts(css(".verdict")) == ["Agrees That's what the guide says."]
+  begin_subtitle(tab, 2, "22:00", ("Mr Lark", "The Countess"))
+  expect verdict_on(tab, "Merci, Madame la Comtesse.") == agrees
   tab.click("Save")
 
   add_turning_point(tab, ("The Countess", "Mr Lark"), "A pianist checks in (E2)", "tu")
@@ -163,7 +160,7 @@ fn expect_mr_lark_to_be_a_stranger(tab: BrowserTab) {
 
     """)
   tab.visit("/?show=subtitles")
-  expect tab.texts(css(".another-look .cue")) == ["E3 32:06"]
+  expect tab.texts(to_look_at) == ["E3 32:06"]
   expect tab.texts(css(".outcome .badge")) == ["Wrong form"]
   expect figures(tab) == "15, 11, 4, 0"
 }
@@ -260,17 +257,6 @@ fn entries(lines: [Text]) -> List<Text> {
   lines.filter(line => not line.starts_with("      ")).map(line => Text(line.trim()))
 }
 
-fn log_subtitle(tab: BrowserTab, episode: Str, at: Str, pair: (Str, Str), text: Str) {
-  tab.click("Subtitles")
-  tab.click("Log a subtitle")
-  tab.type("Episode", episode)
-  tab.type("Time", at)
-  tab.type("Speaker", pair.0)
-  tab.type("Listener", pair.1)
-  tab.type("Text in French", text)
-  tab.click("Save")
-}
-
 test "a guide ends with the subtitles to fix in its language and episode, if there are any" {
   tab = open_tab("/")
   expect sheet_and_file(tab, 1)[1].ends_with("""
@@ -297,8 +283,8 @@ test "a guide ends with the subtitles to fix in its language and episode, if the
 test "the list is in order of time, and doesn't ask the translator to pick a form" {
   set_time_limit(120s)
   tab = open_tab("/")
-  log_subtitle(tab, "Episode 4: The Heir", "37:00", ("Felix", "Nora"), "Tu viens, ou vous restez ?")
-  log_subtitle(tab, "Episode 4: The Heir", "03:00", ("Nora", "Felix"), "Tu mens.")
+  log_subtitle(tab, 4, "37:00", ("Felix", "Nora"), "Tu viens, ou vous restez ?")
+  log_subtitle(tab, 4, "03:00", ("Nora", "Felix"), "Tu mens.")
   expect list_to_fix(tab, 4) == [
     "  03:00  Nora → Felix: Wrong form",
     "      “Tu mens.”",
@@ -385,10 +371,9 @@ test "the sheet, the print and the download each have all of a long list" {
 test "a subtitle that would tell a secret is listed without the notes that tell it" {
   set_time_limit(120s)
   tab = open_tab("/")
-  room_nineteen = "Episode 2: Room Nineteen"
-  log_subtitle(tab, room_nineteen, "22:00", ("Nora", "Mr Lark"), "Merci, Clara.")
-  log_subtitle(tab, room_nineteen, "23:00", ("Mr Lark", "Nora"), "Tu connais Clara ?")
-  log_subtitle(tab, room_nineteen, "34:00", ("Nora", "Felix"), "Tu connais Clara ?")
+  log_subtitle(tab, 2, "22:00", ("Nora", "Mr Lark"), "Merci, Clara.")
+  log_subtitle(tab, 2, "23:00", ("Mr Lark", "Nora"), "Tu connais Clara ?")
+  log_subtitle(tab, 2, "34:00", ("Nora", "Felix"), "Tu connais Clara ?")
   expect list_to_fix(tab, 2) == [
     "  15:12  The Countess → Felix: Spoiler",
     "  22:00  Nora → Mr Lark: Spoiler",
@@ -451,9 +436,8 @@ test "a subtitle that's reworded to a spoiler that addresses nobody is listed un
 
 test "a new spoiler that addresses nobody is listed, and is No rule once its name is known" {
   set_time_limit(120s)
-  room_nineteen = "Episode 2: Room Nineteen"
   (typed, filed) = (open_tab("/"), open_tab("/?show=subtitles", browser: "laptop"))
-  log_subtitle(typed, room_nineteen, "34:00", ("Felix", "Nora"), "Anton est vivant.")
+  log_subtitle(typed, 2, "34:00", ("Felix", "Nora"), "Anton est vivant.")
   check_file(filed, 2, ["34:00 Anton est vivant."])
   filed.type("Who speaks at 34:00", "Felix → Nora")
   filed.click("Save")
@@ -464,20 +448,19 @@ test "a new spoiler that addresses nobody is listed, and is No rule once its nam
     retype(tab, "Cast", "the name Anton", "The audience learns it", "From the start")
     tab.visit("/?show=subtitles")
     expect figures(tab) == "16, 13, 2, 1"
-    expect tab.texts(css(`tr:has([aria-label="Edit E2 34:00"]) .badge`)) == ["No rule"]
+    expect logged_verdict(tab, "E2 34:00") == "No rule"
   }
 
-  log_subtitle(typed, room_nineteen, "34:10", ("Felix", "Nora"), "Il est vivant.")
+  log_subtitle(typed, 2, "34:10", ("Felix", "Nora"), "Il est vivant.")
   expect typed.is_visible("Choose a form, a name or both.")
 }
 
 test "an entry has just its time and verdict, while its pair would unmask someone in its scene" {
   set_time_limit(120s)
   tab = open_tab("/")
-  room_nineteen = "Episode 2: Room Nineteen"
-  log_subtitle(tab, room_nineteen, "24:20", ("Nora", "Clara"), "Tu joues bien, Clara.")
-  log_subtitle(tab, room_nineteen, "24:30", ("Clara", "Nora"), "Tu as ma clé ?")
-  log_subtitle(tab, room_nineteen, "25:00", ("Felix", "Nora"), "Tu viens ?")
+  log_subtitle(tab, 2, "24:20", ("Nora", "Clara"), "Tu joues bien, Clara.")
+  log_subtitle(tab, 2, "24:30", ("Clara", "Nora"), "Tu as ma clé ?")
+  log_subtitle(tab, 2, "25:00", ("Felix", "Nora"), "Tu viens ?")
   expect tab.screen().contains("Nora → Clara") and tab.is_visible("Tu joues bien, Clara.")
   expect list_to_fix(tab, 2) == [
     "  15:12  The Countess → Felix: Spoiler",
@@ -488,9 +471,9 @@ test "an entry has just its time and verdict, while its pair would unmask someon
     "      The guide says vous.",
   ]
 
-  log_subtitle(tab, "Episode 1: The Night Train", "13:00", ("Nora", "Mr Lark"), "Tu veux du thé ?")
+  log_subtitle(tab, 1, "13:00", ("Nora", "Mr Lark"), "Tu veux du thé ?")
   expect list_to_fix(tab, 1)[3..] == ["  13:00  Wrong form"]
-  log_subtitle(tab, "Episode 3: Masks", "16:00", ("Inspector Roux", "Clara"), "Tu danses ?")
+  log_subtitle(tab, 3, "16:00", ("Inspector Roux", "Clara"), "Tu danses ?")
   expect list_to_fix(tab, 3) == [
     "  16:00  Inspector Roux → Clara: Wrong form",
     "      “Tu danses ?”",

@@ -1,6 +1,8 @@
 import random { Rng }
 import test_tabs { BrowserTab, css, open_tab }
-import ../page_steps { figures, go_to, respell, retype }
+import ../page_steps {
+  agrees, anton_spoiler, begin_subtitle, figures, go_to, logged_row, respell, retype, verdict_on,
+}
 
 with test_tabs
 
@@ -25,8 +27,7 @@ test "a subtitle is read and checked as it's typed" {
   tab.click("Log a subtitle")
   tab.click("Save")
   expect tab.is_visible("Choose a form, a name or both.")
-  tab.type("Text in French", "Je t’attendais, Félix.")
-  expect tab.texts(live_verdict) == ["Agrees That's what the guide says."]
+  expect verdict_on(tab, "Je t’attendais, Félix.") == agrees
   tab.type("Time", "2:10")
   expect tab.is_visible("The quarrel")
   expect tab.texts(live_verdict) == ["Wrong form The guide says vous, Félix."]
@@ -49,10 +50,9 @@ test "a form that's picked by hand stays, and a name doesn't follow a new listen
   tab.click("Log a subtitle")
   tab.type("Form used", "vous")
   tab.type("Name used", "Félix")
-  tab.type("Text in French", "Entrez.")
-  expect tab.texts(live_verdict) == ["Wrong form The guide says tu, Félix."]
+  expect verdict_on(tab, "Entrez.") == "Wrong form The guide says tu, Félix."
   tab.type("Listener", "Inspector Roux")
-  expect tab.texts(live_verdict) == ["Agrees That's what the guide says."]
+  expect tab.texts(live_verdict) == [agrees]
   tab.type("Time", "later")
   tab.click("Save")
   expect tab.is_visible("Write the time as minutes and seconds, such as 12:30.")
@@ -76,13 +76,8 @@ test "a subtitle that the guide has no rule for isn't counted as right or wrong"
 
 test "a spoiler that addresses nobody shows as it's typed, and can be logged" {
   tab = open_tab("/?show=subtitles")
-  tab.click("Log a subtitle")
-  tab.type("Episode", "Episode 2: Room Nineteen")
-  tab.type("Time", "02:00")
-  tab.type("Speaker", "Mrs Brandt")
-  tab.type("Listener", "Nora")
-  tab.type("Text in French", "Anton est vivant.")
-  expect tab.texts(live_verdict) == ["Spoiler The audience doesn't know the name Anton yet."]
+  begin_subtitle(tab, 2, "02:00", ("Mrs Brandt", "Nora"))
+  expect verdict_on(tab, "Anton est vivant.") == anton_spoiler
   tab.click("Save")
   expect figures(tab) == "16, 12, 4, 0"
 }
@@ -100,8 +95,7 @@ test "a secret name that's typed is a spoiler until its episode, whatever else i
       for listener in ["Felix", "Mrs Brandt", "Nora"] {
         tab.type("Listener", listener)
         for text in ["Anton est vivant.", "Vous jouez comme Anton.", "Tu ou vous, ANTON ?"] {
-          tab.type("Text in French", text)
-          expect tab.texts(live_verdict)[0].starts_with("Spoiler") == is_secret
+          expect verdict_on(tab, text).starts_with("Spoiler") == is_secret
         }
       }
     }
@@ -113,8 +107,8 @@ test "a secret name that begins with a small letter is a spoiler at the start of
   respell(tab, "Anton", "le Comte")
   go_to(tab, "Subtitles")
   tab.click("Edit E2 33:58")
-  tab.type("Text in French", "Le Comte vous attend.")
-  expect tab.texts(live_verdict) == ["Spoiler The audience doesn't know the name le Comte yet."]
+  expect verdict_on(tab, "Le Comte vous attend.")
+    == "Spoiler The audience doesn't know the name le Comte yet."
 }
 
 test "a name that a language spells as it does the guide's isn't a wrong name" {
@@ -123,31 +117,25 @@ test "a name that a language spells as it does the guide's isn't a wrong name" {
   tab.click("Subtitles")
   tab.click("Log a subtitle")
   tab.type("Listener", "Clara")
-  tab.type("Text in French", "Tu viens, Clara ?")
-  expect tab.texts(live_verdict) == ["Agrees That's what the guide says."]
+  expect verdict_on(tab, "Tu viens, Clara ?") == agrees
 }
 
 test "a subtitle that's typed with two forms doesn't agree, though a wrong name comes first" {
   tab = open_tab("/?show=subtitles")
-  tab.click("Log a subtitle")
-  tab.type("Episode", "Episode 2: Room Nineteen")
-  tab.type("Time", "34:00")
-  tab.type("Speaker", "Felix")
-  tab.type("Listener", "Nora")
+  begin_subtitle(tab, 2, "34:00", ("Felix", "Nora"))
   two_forms = "Two forms It has signs of tu and vous. Pick its form, or mark it as on purpose."
   for (name, finding) in [
     (", Nora", two_forms),
     (", Mademoiselle Keller", "Wrong name The guide says Nora."),
     ("", two_forms),
   ] {
-    tab.type("Text in French", "Vous avez froid{name} ? Prends ma veste, tu trembles.")
-    expect tab.texts(live_verdict) == [finding]
+    expect verdict_on(tab, "Vous avez froid{name} ? Prends ma veste, tu trembles.") == finding
   }
 
   tab.click("It breaks the pattern on purpose")
   for name in [", Nora", ""] {
-    tab.type("Text in French", "Vous avez froid{name} ? Prends ma veste, tu trembles.")
-    expect tab.texts(live_verdict) == ["On purpose It has signs of tu and vous."]
+    expect verdict_on(tab, "Vous avez froid{name} ? Prends ma veste, tu trembles.")
+      == "On purpose It has signs of tu and vous."
   }
 
   tab.click("Save")
@@ -158,9 +146,7 @@ const text_field = "Text in French"
 
 // Opens a subtitle that has vous picked by hand, where the guide says tu.
 fn edit_sortez(tab: BrowserTab) {
-  tab.click("Log a subtitle")
-  tab.type("Episode", "Episode 3: Masks")
-  tab.type("Time", "05:00")
+  begin_subtitle(tab, 3, "05:00", ("Nora", "Felix"))
   tab.type(text_field, "Sortez, Félix !")
   tab.type("Form used", "vous")
   tab.click("Save")
@@ -190,7 +176,7 @@ test "a form that was picked stays, though a word that's half typed looks like a
     edit_sortez(tab)
     press_at_the_end(tab, keys)
     tab.click("Save")
-    expect tab.texts(css(`tr:has([aria-label="Edit E3 05:00"]) td`))[2..5].join(" | ") == wanted
+    expect logged_row(tab, "E3 05:00").join(" | ") == wanted
   }
 }
 

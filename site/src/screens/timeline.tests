@@ -1,4 +1,5 @@
 import test_tabs { BrowserTab, css, open_tab }
+import ../page_steps { to_look_at }
 
 with test_tabs
 
@@ -31,7 +32,6 @@ test "a new turning point changes one speaker, in one language" {
 }
 
 const slip = "Felix → Nora: tu, Nora, from On the roof (E2)"
-const cues = css(".another-look .cue")
 
 // Picks up Felix's switch, and holds it over the column with this number, counting from 1.
 fn hold_slip_over(tab: BrowserTab, column: Int) {
@@ -45,7 +45,7 @@ test "a drag lists the subtitles that it affects, and they stay listed after the
   tab = open_tab("/?show=timeline")
   hold_slip_over(tab, 11)
   expect tab.is_visible("From The masked ball (E3), this affects 3 subtitles")
-  expect tab.texts(cues) == ["E2 33:41", "E2 36:10", "E3 01:42"]
+  expect tab.texts(to_look_at) == ["E2 33:41", "E2 36:10", "E3 01:42"]
   expect tab.texts(css(".shift"))[1] == "Guide was tu now vous"
   expect tab.texts(css(".outcome")) == ["Wrong form", "Wrong form", "Wrong form"]
   expect tab.is_disabled("Undo")
@@ -56,28 +56,28 @@ test "a drag lists the subtitles that it affects, and they stay listed after the
   band = tab.bounding_box("Felix → Nora: tu, Nora, from The masked ball (E3)")
   expect (band.x - tab.bounding_box(css("#axis > span:nth-child(11)")).x).abs() < 1.0
   tab.click("Undo")
-  expect tab.count(cues) == 0 and tab.is_visible(slip)
+  expect tab.count(to_look_at) == 0 and tab.is_visible(slip)
 }
 
 test "Escape calls off a drag" {
   tab = open_tab("/?show=timeline")
   hold_slip_over(tab, 11)
-  expect tab.count(cues) == 3
+  expect tab.count(to_look_at) == 3
   tab.press("escape")
   tab.pointer_up()
-  expect tab.count(cues) == 0 and tab.is_visible(slip) and tab.is_disabled("Undo")
+  expect tab.count(to_look_at) == 0 and tab.is_visible(slip) and tab.is_disabled("Undo")
   expect tab.count(css("dialog.editor")) == 0
 }
 
 test "the arrow keys move a turning point, and moving it back clears the list" {
   tab = open_tab("/?show=timeline")
   tab.press_in(slip, "right")
-  expect tab.texts(cues) == ["E2 33:41", "E2 36:10"]
+  expect tab.texts(to_look_at) == ["E2 33:41", "E2 36:10"]
   tab.press("right")
-  expect tab.count(cues) == 3
+  expect tab.count(to_look_at) == 3
   tab.press("left")
   tab.press("left")
-  expect tab.count(cues) == 0 and tab.is_focused(slip)
+  expect tab.count(to_look_at) == 0 and tab.is_focused(slip)
 }
 
 test "a turning point can't land on another in its lane, or leave the story" {
@@ -97,10 +97,10 @@ test "a turning point can be moved or removed in its form" {
   tab.click(slip)
   tab.type("From", "The station platform (E4)")
   tab.click("Save")
-  expect tab.texts(cues) == ["E1 01:35", "E4 09:30"]
+  expect tab.texts(to_look_at) == ["E1 01:35", "E4 09:30"]
   tab.click("Felix → Nora: tu, Nora, from The station platform (E4)")
   tab.click("Remove")
-  expect tab.texts(cues) == ["E2 33:41", "E2 36:10", "E3 01:42"]
+  expect tab.texts(to_look_at) == ["E2 33:41", "E2 36:10", "E3 01:42"]
 }
 
 test "a band is drawn in its form's color, from its scene to the next turning point" {

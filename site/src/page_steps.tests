@@ -72,3 +72,34 @@ pub fn logged_row(tab: BrowserTab, when: Str) -> List<Text> {
 
 // The episode and time of each subtitle that needs another look.
 pub const to_look_at = css(".another-look .cue")
+
+// Opens the check of a file, and leaves the file to be chosen.
+pub fn begin_check(tab: BrowserTab, episode: Int) {
+  go_to(tab, "Subtitles")
+  tab.click("Check a file")
+  tab.type("Episode of the file", episode_option(episode))
+}
+
+pub fn choose_file(tab: BrowserTab, contents: [u8], name: Str = "episode.srt") {
+  tab.add_file(name, "text/plain", contents)
+  tab.type(css("input[type=file]"), name)
+}
+
+// Each subtitle is its time, a space and its text. The check is left open.
+pub fn check_file(tab: BrowserTab, episode: Int, subtitles: [Text], is_vtt: Bool = false) {
+  var file = if is_vtt { "WEBVTT\n\n" } else { "" }
+  for place, subtitle in subtitles {
+    (at, text) = subtitle.cut(' ')
+    label = if is_vtt { "" } else { "{place + 1}\n" }
+    file.add("{label}{at}{if is_vtt { "." } else { "," }}000 --> 99:00\n{text else ""}\n\n")
+  }
+
+  begin_check(tab, episode)
+  choose_file(tab, file, name: if is_vtt { "episode.vtt" } else { "episode.srt" })
+}
+
+// The counts at the top of a file's check.
+pub fn check_summary(tab: BrowserTab) -> Text {
+  [counts] = tab.texts(css(".summary")) else panic("a check has one summary")
+  counts
+}

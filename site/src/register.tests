@@ -1,7 +1,7 @@
 // A series of the size that a long-running show reaches. `stet profile` on this file times each
 // step.
-import test_tabs { css, open_tab }
-import ./page_steps { figures }
+import test_tabs { open_tab }
+import ./page_steps { check_summary, choose_file, figures }
 import ./rules/languages { Preset }
 import ./rules/series {
   Address, Episode, EpisodeId, FormId, Group, GroupId, Line, LineId, Membership, Name, NameId,
@@ -123,10 +123,8 @@ test "a form that 3,000 subtitles use can be reworded, and a long file checked" 
   })
 
   tab.click("Check a file")
-  tab.add_file("e1.srt", "text/plain", blocks.join("\n").bytes)
-  tab.type(css("input[type=file]"), "e1.srt")
+  choose_file(tab, blocks.join("\n"))
   tab.type("Who speaks at 00:00", "Person 0 → Person 7")
-  expect tab.texts(css(".summary")) == [
-    "1,425 new, 75 reworded, 0 retimed, 0 unchanged and 50 missing. 1,425 need a pair. The file has 15 spoilers.",
-  ]
+  expect check_summary(tab)
+    == "1,425 new, 75 reworded, 0 retimed, 0 unchanged and 50 missing. 1,425 need a pair. The file has 15 spoilers."
 }

@@ -1,5 +1,7 @@
-import test_tabs { BrowserTab, css, open_tab }
-import ../page_steps { anton_spoiler, figures, respell, retype }
+import test_tabs { css, open_tab }
+import ../page_steps {
+  anton_spoiler, begin_check, check_file, check_summary, choose_file, figures, respell, retype,
+}
 
 with test_tabs
 
@@ -25,11 +27,6 @@ const episode_three = """
   Où est Clara ?
   """
 
-fn choose_file(tab: BrowserTab, contents: [u8]) {
-  tab.add_file("e3.srt", "text/plain", contents)
-  tab.type(css("input[type=file]"), "e3.srt")
-}
-
 test "a file's new lines that address someone are checked, and logged once" {
   tab = open_tab("/?show=subtitles")
   tab.click("Check a file")
@@ -45,14 +42,12 @@ test "a file's new lines that address someone are checked, and logged once" {
     "It has no one form, and no name for this listener, so it's left out.",
     "Agrees That's what the guide says.",
   ]
-  expect tab.texts(css(".summary")) == [
-    "3 new, 0 reworded, 0 retimed, 1 unchanged and 2 missing. 0 need a pair. The file has 1 spoiler.",
-  ]
+  expect check_summary(tab)
+    == "3 new, 0 reworded, 0 retimed, 1 unchanged and 2 missing. 0 need a pair. The file has 1 spoiler."
   tab.click("Save")
   expect figures(tab) == "17, 12, 5, 0"
 
-  tab.click("Check a file")
-  tab.type("Episode of the file", "Episode 3: Masks")
+  begin_check(tab, 3)
   choose_file(tab, episode_three)
   expect tab.texts(css(".note")) == ["Unchanged.", "Unchanged.", "Unchanged.", "Unchanged."]
   expect tab.is_visible("Saving this changes nothing.")
@@ -62,12 +57,14 @@ test "a file that can't be used says why" {
   tab = open_tab("/?show=subtitles")
   tab.click("Check a file")
   choose_file(tab, [0x74, 0xe9, 0x0a])
-  expect tab.is_visible("e3.srt isn't UTF-8 text. Save it as that, and try again.")
+  expect tab.is_visible("episode.srt isn't UTF-8 text. Save it as that, and try again.")
   choose_file(tab, "Dear translator")
-  expect tab.is_visible("e3.srt has no subtitles in SRT or WebVTT form.")
+  expect tab.is_visible("episode.srt has no subtitles in SRT or WebVTT form.")
   for start in ["00:02:10:000", "00:01:60,000", "-00:00:01,000"] {
     choose_file(tab, "02:00 --> 02:02\nEt toi ?\n\n{start} --> 59:00\nAnton est vivant.\n")
-    expect tab.is_visible("Line 4 of e3.srt has a time that can't be read. Mend it, and try again.")
+    expect tab.is_visible(
+      "Line 4 of episode.srt has a time that can't be read. Mend it, and try again."
+    )
     expect tab.count(css(".summary")) == 0
   }
 
@@ -88,8 +85,7 @@ const on_the_roof = """
 test "a file with a mistyped line of times is refused, and words with times in them aren't" {
   set_time_limit(120s)
   tab = open_tab("/?show=subtitles")
-  tab.click("Check a file")
-  tab.type("Episode of the file", "Episode 2: Room Nineteen")
+  begin_check(tab, 2)
   for (right, mistyped, line_number) in [
     ("20,000 -->", "20,000 ->", 2),
     ("20,000 -->", "20,000 —>", 2),
@@ -98,29 +94,29 @@ test "a file with a mistyped line of times is refused, and words with times in t
     ("58,000 -->", "58,000 ->", 6),
   ] {
     choose_file(tab, on_the_roof.replace(right, mistyped))
-    expect tab.texts(css("dialog [role=alert]"))
-      == ["Line {line_number} of e3.srt has a time that can't be read. Mend it, and try again."]
+    expect tab.texts(css("dialog [role=alert]")) == [
+      "Line {line_number} of episode.srt has a time that can't be read. Mend it, and try again.",
+    ]
   }
 
   for words in ["Votre train de 12:30 -> Paris", "Vous ouvrez quand ?\n10:00 - 12:00"] {
     choose_file(tab, on_the_roof.replace("Vous avez le vertige, Félix ?", words))
-    expect tab.texts(css(".summary"))[0].ends_with("The file has 1 spoiler.")
+    expect check_summary(tab).ends_with("The file has 1 spoiler.")
     expect tab.texts(css(".drafts .said"))[1] == "33:58 {words.replace("\n", " ")}"
   }
 }
 
 test "a spoiler that addresses nobody shows before anyone has said who speaks" {
   tab = open_tab("/?show=subtitles")
-  tab.click("Check a file")
-  tab.type("Episode of the file", "Episode 2: Room Nineteen")
+  begin_check(tab, 2)
   choose_file(tab, "02:00 --> 02:02\nAnton est vivant.\n\n02:10 --> 02:12\nIl va pleuvoir.\n")
   expect tab.texts(css(".finding")) == [anton_spoiler]
-  expect tab.texts(css(".summary"))[0].ends_with("The file has 1 spoiler.")
+  expect check_summary(tab).ends_with("The file has 1 spoiler.")
   tab.type("Who speaks at 02:00", "Mrs Brandt → Nora")
   expect tab.texts(css(".finding")) == [anton_spoiler]
   tab.type("Episode of the file", "Episode 4: The Heir")
   expect tab.count(css(".finding")) == 0
-  expect tab.texts(css(".summary"))[0].ends_with("The file has 0 spoilers.")
+  expect check_summary(tab).ends_with("The file has 0 spoilers.")
   tab.type("Episode of the file", "Episode 2: Room Nineteen")
   tab.click("Save")
   expect figures(tab) == "16, 12, 4, 0"
@@ -135,8 +131,7 @@ test "every spoiler in a file is shown and counted once, whatever else is true o
   tab.click("Save")
   retype(tab, "Scenes", "The linen room", "Starts at", "1:00")
   tab.visit("/?show=subtitles")
-  tab.click("Check a file")
-  tab.type("Episode of the file", "Episode 2: Room Nineteen")
+  begin_check(tab, 2)
 
   // In no scene, with a form, with two forms, with the listener's name, and two that are logged.
   spoilers = [
@@ -160,17 +155,15 @@ test "every spoiler in a file is shown and counted once, whatever else is true o
       expect shown[place].starts_with("{at} {text}") and shown[place].contains(anton_spoiler)
     }
 
-    expect tab.texts(css(".summary"))[0].ends_with("The file has 6 spoilers.")
+    expect check_summary(tab).ends_with("The file has 6 spoilers.")
   }
 
   // This one gives something away only because of whom it's said to.
   tab.type("Who speaks at 22:00", "Nora → Mr Lark")
-  expect tab.count(rows) == 7 and tab.texts(css(".summary"))[0].ends_with("7 spoilers.")
+  expect tab.count(rows) == 7 and check_summary(tab).ends_with("7 spoilers.")
   tab.click("Save")
-  tab.click("Check a file")
-  tab.type("Episode of the file", "Episode 2: Room Nineteen")
-  choose_file(tab, "22:00 --> 59:00\nMerci, Clara.")
-  expect tab.count(rows) == 1 and tab.texts(css(".summary"))[0].ends_with("1 spoiler.")
+  check_file(tab, 2, ["22:00 Merci, Clara."])
+  expect tab.count(rows) == 1 and check_summary(tab).ends_with("1 spoiler.")
 }
 
 test "a secret name that's left as it's heard is a spoiler, though the language translates it" {
@@ -201,9 +194,7 @@ test "a spoiler isn't lost as its file is read" {
 
 test "the speakers that someone has given aren't lost by a slip of the hand" {
   tab = open_tab("/")
-  tab.click("Subtitles")
-  tab.click("Check a file")
-  tab.type("Episode of the file", "Episode 3: Masks")
+  begin_check(tab, 3)
   choose_file(tab, episode_three)
   tab.type("Who speaks at 02:10", "Nora → Mrs Brandt")
   findings = tab.texts(css(".finding"))
@@ -219,8 +210,7 @@ test "the speakers that someone has given aren't lost by a slip of the hand" {
 
 test "a subtitle with two forms is listed, and is to fix until its form is picked" {
   tab = open_tab("/?show=subtitles")
-  tab.click("Check a file")
-  tab.type("Episode of the file", "Episode 2: Room Nineteen")
+  begin_check(tab, 2)
   choose_file(tab, "34:00 --> 34:02\nVous avez froid ? Prends ma veste, tu trembles.\n")
   expect tab.texts(css(".drafts time")) == ["34:00"]
   tab.type("Who speaks at 34:00", "Felix → Nora")

@@ -1,11 +1,12 @@
 // A whole episode is checked, and then its next version.
 import test_tabs { BrowserTab, css, open_tab, wait }
-import ../page_steps { figures, log_subtitle, logged_verdict, respell, retype, to_look_at }
+import ../page_steps {
+  check_file, check_summary, figures, log_subtitle, logged_verdict, respell, retype, to_look_at,
+}
 import ../rules/timecode
 
 with test_tabs
 
-const episodes: List<Text> = ["The Night Train", "Room Nineteen", "Masks", "The Heir"]
 const times = css(".drafts time")
 const notes = css(".note")
 const verdicts = css(".finding .badge")
@@ -17,28 +18,10 @@ fn open_subtitles() -> BrowserTab {
   tab
 }
 
-// Each subtitle is its time, a space and its text.
-pub fn check_file(tab: BrowserTab, episode: Int, subtitles: [Text], is_vtt: Bool = false) {
-  var file = if is_vtt { "WEBVTT\n\n" } else { "" }
-  for place, subtitle in subtitles {
-    (at, text) = subtitle.cut(' ')
-    label = if is_vtt { "" } else { "{place + 1}\n" }
-    file.add("{label}{at}{if is_vtt { "." } else { "," }}000 --> 99:00\n{text else ""}\n\n")
-  }
-
-  tab.click("Check a file")
-  tab.type("Episode of the file", "Episode {episode}: {episodes[episode - 1]}")
-  name = if is_vtt { "episode.vtt" } else { "episode.srt" }
-  tab.add_file(name, "text/plain", file.bytes)
-  tab.type(css("input[type=file]"), name)
-}
-
 fn save_file(tab: BrowserTab, episode: Int, subtitles: [Text]) {
   check_file(tab, episode, subtitles)
   tab.click("Save")
 }
-
-fn summary(tab: BrowserTab) -> Text { tab.texts(css(".summary"))[0] }
 
 fn offered(tab: BrowserTab, at: Str) -> List<Text> {
   tab.texts(css(`select[aria-label="Who speaks at ` + at + `"] option`))
@@ -62,7 +45,7 @@ test "voice tags fill in pairs, and the rows are in the order of what needs doin
     ],
     is_vtt: true,
   )
-  expect summary(tab)
+  expect check_summary(tab)
     == "5 new, 0 reworded, 0 retimed, 0 unchanged and 5 missing. 3 need a pair. The file has 1 spoiler."
   order = tab.texts(times)
   expect order == ["35:00", "34:10", "02:00", "34:20", "34:00"]
@@ -76,7 +59,7 @@ test "voice tags fill in pairs, and the rows are in the order of what needs doin
 
   // An answer moves no row, and this one is then taken back.
   tab.type("Who speaks at 34:20", "Felix → Nora")
-  expect tab.texts(times) == order and summary(tab).contains(" 2 need a pair.")
+  expect tab.texts(times) == order and check_summary(tab).contains(" 2 need a pair.")
   tab.type("Who speaks at 34:20", "Needs a pair")
   expect figures(tab) == "15, 12, 3, 0"
   tab.click("Save")
@@ -137,21 +120,21 @@ test "a corrected file replaces the old subtitles, and one Undo takes it back" {
   ]
   corrected = first_two + ["29:15 Où étiez-vous à minuit ?"]
   check_file(tab, 1, corrected)
-  expect summary(tab)
+  expect check_summary(tab)
     .starts_with("0 new, 1 reworded, 1 retimed, 1 unchanged and 0 missing. 0 need a pair.")
   expect tab.texts(notes)
     == ["Unchanged.", "Reworded. It was “Mère, tu ne m'écoutes jamais.”", "Retimed from 29:10."]
   tab.click("Save")
   expect figures(tab) == "15, 13, 2, 0" and tab.texts(css("tbody .cue"))[2] == "E1 29:15"
   check_file(tab, 1, corrected)
-  expect summary(tab).starts_with("0 new, 0 reworded, 0 retimed, 3 unchanged and 0 missing.")
+  expect check_summary(tab).starts_with("0 new, 0 reworded, 0 retimed, 3 unchanged and 0 missing.")
   tab.click("Save")
   tab.click("Undo")
   expect figures(tab) == "15, 12, 3, 0" and tab.texts(css("tbody .cue"))[2] == "E1 29:10"
   expect tab.is_disabled("Undo")
 
   check_file(tab, 1, first_two + ["29:16 Où étiez-vous à minuit ?"])
-  expect summary(tab)
+  expect check_summary(tab)
     .starts_with("1 new, 1 reworded, 0 retimed, 1 unchanged and 1 missing. 1 needs a pair.")
   expect tab.texts(times)[0] == "29:16" and tab.texts(css(".missing time")) == ["29:10"]
 }
@@ -161,7 +144,8 @@ test "one with nothing left to check is removed, and the missing only if the box
   tab = open_subtitles()
   for (is_ticked, wanted) in [(false, "14, 12, 2, 0"), (true, "10, 8, 2, 0")] {
     check_file(tab, 2, ["15:12 Il fait froid."])
-    expect summary(tab).starts_with("0 new, 1 reworded, 0 retimed, 0 unchanged and 4 missing.")
+    expect check_summary(tab)
+      .starts_with("0 new, 1 reworded, 0 retimed, 0 unchanged and 4 missing.")
     expect tab.texts(notes)[0].ends_with("Nothing is left to check. It will be removed.")
     if is_ticked { tab.click("Remove the 4 missing subtitles") }
     tab.click("Save")
@@ -216,7 +200,7 @@ test "an old spelling waits while it's unchanged, and is wrong until it's reword
 fn expect_both_left_out(tab: BrowserTab) {
   check_file(tab, 2, ["34:27 <v Nora>Tu parles !", "35:02 <v Nora>Anton est mort."], is_vtt: true)
   expect pairs(tab) == ["Leave out", "Leave out"] and tab.texts(times) == ["35:02", "34:27"]
-  expect summary(tab).ends_with(" 0 need a pair. The file has 1 spoiler.")
+  expect check_summary(tab).ends_with(" 0 need a pair. The file has 1 spoiler.")
   expect tab.texts(verdicts) == ["Spoiler"]
   tab.click("Cancel")
 }
@@ -277,7 +261,7 @@ test "an episode of 1,500 subtitles is logged, and then retimed" {
   tab = open_tab("/?show=subtitles")
   for (delay, counts) in [(0, "1,500 new, 0 reworded, 0"), (2, "0 new, 0 reworded, 1,500")] {
     check_file(tab, 2, boats(37 * 60 + delay), is_vtt: true)
-    expect summary(tab)
+    expect check_summary(tab)
       == "{counts} retimed, 0 unchanged and 5 missing. 0 need a pair. The file has 1 spoiler."
     expect tab.texts(css(".drafts .said"))[0].ends_with(" Anton est mort.")
     tab.click("Save")
@@ -291,7 +275,7 @@ test "the check follows another tab, and its tick doesn't cover what that tab lo
   check_file(slow, 2, ["34:00 <v Felix>Tu as froid ?"])
   slow.click("Remove the 5 missing subtitles")
   save_file(quick, 2, ["34:00 <v Felix>Tu as froid ?", "34:10 <v Nora>Tu rêves."])
-  expect summary(slow).starts_with("0 new, 0 reworded, 0 retimed, 1 unchanged and 6 missing.")
+  expect check_summary(slow).starts_with("0 new, 0 reworded, 0 retimed, 1 unchanged and 6 missing.")
   expect not slow.is_checked("Remove the 6 missing subtitles")
   slow.click("Save")
   expect figures(slow) == "17, 13, 4, 0"
@@ -301,7 +285,6 @@ test "a subtitle that's in no scene can be given any pair" {
   set_time_limit(120s)
   tab = open_subtitles()
   retype(tab, "Scenes", "The linen room", "Starts at", "1:00")
-  tab.click("Subtitles")
   check_file(tab, 2, ["00:10 <v Nora>Tu dors ?"])
   expect tab.texts(notes) == ["New. No scene with two people is on screen then."]
   tab.type("Who speaks at 00:10", "Nora → Felix")
@@ -322,7 +305,8 @@ test "Save is in view beside a full list and missing subtitles, and answering mo
     tab.resize(width, height)
     check_file(tab, 2, List.filled_by(5, place => "34:{place}0 Tu rêves."))
     wait(1s)
-    expect summary(tab).starts_with("5 new, 0 reworded, 0 retimed, 0 unchanged and 5 missing.")
+    expect check_summary(tab)
+      .starts_with("5 new, 0 reworded, 0 retimed, 0 unchanged and 5 missing.")
     expect is_in_view(tab, "Save", height)
     expect height < 720 or is_in_view(tab, css(".settled"), height)
     top = tab.bounding_box(css(".drafts")).y

@@ -1,22 +1,14 @@
 // Where a secret name is harmless, and where it's still a spoiler.
 import test_tabs { BrowserTab, css, open_tab }
 import ../page_steps {
-  agrees, anton_spoiler, begin_subtitle, figures, logged_row, retype, verdict_on,
+  agrees, anton_spoiler, begin_subtitle, check_file, check_summary, figures, logged_row, retype,
+  verdict_on,
 }
 
 with test_tabs
 
 fn list_as_harmless(tab: BrowserTab, name: Str, phrases: Str) {
   retype(tab, "Cast", "the name {name}", "Harmless in French", phrases)
-}
-
-fn check_file(tab: BrowserTab, text: Str, at: Str = "02:00") -> Text {
-  tab.visit("/?show=subtitles")
-  tab.click("Check a file")
-  tab.type("Episode of the file", "Episode 2: Room Nineteen")
-  tab.add_file("e2.srt", "text/plain", "{at} --> 59:00\n{text}\n".bytes)
-  tab.type(css("input[type=file]"), "e2.srt")
-  tab.texts(css(".summary"))[0]
 }
 
 test "a secret name doesn't count within a longer name that the audience knows" {
@@ -42,7 +34,7 @@ test "a spoiler's sentence names every secret in it" {
   expect verdict_on(tab, "Clara, vous avez vu Anton ?")
     == "Spoiler The audience doesn't know the name Anton or who Mr Lark is yet."
   tab.click("Cancel")
-  _ = check_file(tab, "Anton est mon fils.")
+  check_file(tab, 2, ["02:00 Anton est mon fils."])
   expect tab.texts(css(".finding"))
     == ["Spoiler The audience doesn't know the names Anton and mon fils yet."]
 }
@@ -62,7 +54,9 @@ test "a secret name doesn't count within a phrase that's listed as harmless in t
   tab.click("Save")
   expect tab.texts(css("tbody tr:nth-child(8) td"))[2..5]
     == ["Vous venez de Saint-Anton ?", "vous", "Agrees"]
-  expect check_file(tab, "Il vient de Saint-Anton.").starts_with("0 new,")
+  tab.reload()
+  check_file(tab, 2, ["02:00 Il vient de Saint-Anton."])
+  expect check_summary(tab).starts_with("0 new,")
   tab.click("Cancel")
 
   list_as_harmless(tab, "Anton", "Anton")
@@ -96,7 +90,9 @@ test "an original that's also a word of the language can be listed as harmless" 
   expect figures(tab) == "16, 12, 4, 0"
 
   list_as_harmless(tab, "mon fils", "son")
-  expect check_file(tab, "Il a perdu son chapeau.").ends_with("The file has 0 spoilers.")
+  tab.reload()
+  check_file(tab, 2, ["02:00 Il a perdu son chapeau."])
+  expect check_summary(tab).ends_with("The file has 0 spoilers.")
   tab.click("Cancel")
   expect figures(tab) == "16, 13, 3, 0"
   begin_subtitle(tab, 2, "02:00", ("Inspector Roux", "Nora"))
@@ -117,8 +113,7 @@ test "a name that the audience knows isn't taken as used within a harmless phras
   expect logged_row(tab, "E4 01:00")[1..] == ["vous", "Agrees"]
   tab.click("Undo")
 
-  _ = check_file(tab, "Vous venez de Saint-Anton ?", at: "01:00")
-  tab.type("Episode of the file", "Episode 4: The Heir")
+  check_file(tab, 4, ["01:00 Vous venez de Saint-Anton ?"])
   tab.type("Who speaks at 01:00", "Nora → Felix")
   tab.click("Save")
   expect logged_row(tab, "E4 01:00")[1..] == ["vous", "Agrees"]

@@ -1,11 +1,10 @@
 import test_tabs { BrowserTab, css, open_tab }
 import ../page_steps {
-  agrees, begin_subtitle, figures, log_subtitle, logged_verdict, respell, retype, to_look_at,
-  verdict_on,
+  agrees, begin_subtitle, check_file, check_summary, figures, log_subtitle, logged_verdict, respell,
+  retype, to_look_at, verdict_on,
 }
-import ../forms/import_rows { check_file }
+import ../rules/direction_model { arrows_leave_the_speaker, as_read }
 import ../rules/series_file
-import ../rules/words { arrows_leave_the_speaker, as_read }
 
 with test_tabs
 
@@ -307,7 +306,6 @@ test "a subtitle leaves the list once it's on purpose or corrected" {
   expect list_to_fix(tab, 4).is_empty()
   tab.click("Undo")
   expect entries(list_to_fix(tab, 4)) == ["09:30  Felix → Nora: Wrong form"]
-  tab.click("Subtitles")
   check_file(tab, 1, ["12:48 Mère, vous ne m'écoutez jamais."])
   tab.click("Save")
   expect list_to_fix(tab, 1).is_empty()
@@ -398,9 +396,8 @@ test "a secret name that's wrapped is a Spoiler, and its guide doesn't tell it" 
   respell(tab, "Anton", "安东尼", language: "Chinese")
   add_turning_point(tab, ("Anyone", "Anyone"), "The start", "您")
   add_turning_point(tab, ("Felix", "Nora"), "On the roof (E2)", "你", why: "他是安东 尼")
-  tab.click("Subtitles")
   check_file(tab, 2, ["33:10 你知道安东\n尼还活着吗？"])
-  expect tab.texts(css(".summary"))[0].ends_with("The file has 1 spoiler.")
+  expect check_summary(tab).ends_with("The file has 1 spoiler.")
   tab.type("Who speaks at 33:10", "Nora → Felix")
   tab.click("Save")
   expect list_to_fix(tab, 2) == ["  33:10  Nora → Felix: Spoiler"]
@@ -423,11 +420,9 @@ test "a subtitle that's reworded to a spoiler that addresses nobody is listed un
   expect figures(tab) == "15, 12, 3, 0"
   expect list_to_fix(tab, 1) == ["  12:48  Clara → The Countess: Spoiler"]
 
-  tab.click("Subtitles")
   check_file(tab, 1, episode_one_with("Anton est vivant."))
-  expect tab.texts(css(".summary")) == [
-    "0 new, 0 reworded, 0 retimed, 3 unchanged and 0 missing. 0 need a pair. The file has 1 spoiler.",
-  ]
+  expect check_summary(tab)
+    == "0 new, 0 reworded, 0 retimed, 3 unchanged and 0 missing. 0 need a pair. The file has 1 spoiler."
   tab.click("Cancel")
   check_file(tab, 1, episode_one_with("Il est vivant."))
   tab.click("Save")

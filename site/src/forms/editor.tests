@@ -43,7 +43,7 @@ test "Back and a reload ask before they take a form away, if anything has been t
   }
 }
 
-test "so they do for a title that hasn't been entered, though a link saves it" {
+test "Back asks before it takes away a title that hasn't been entered, though a link saves it" {
   tab = open_tab("/")
   tab.click("Series")
   tab.type("Title of the series", "Grand Hotel")
@@ -103,7 +103,7 @@ test "a form warns once before it replaces what another tab has saved in its ent
   }
 }
 
-test "and before it brings back an entry that another tab has removed" {
+test "a form warns once before it brings back an entry that another tab has removed" {
   example = old_entries[5]
   (slow, quick) = (open_form(example, "shared"), open_form(example, "shared"))
   quick.click("Remove")

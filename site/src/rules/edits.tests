@@ -76,7 +76,7 @@ test "what's still in use can't be removed" {
   expect applied(moved, :remove_scene(scene_at(3))) fails Fault.rule_lost_scene
 }
 
-test "nor can a group, while someone is called by its title" {
+test "a group can't be removed while someone is called by its title" {
   comrade = Name { id: NameId(90), owner: :group(crew), text: "Comrade" }
   series = applied(logged_series(), :put_name(comrade))
   expect applied(series, :remove_group(crew)).name(comrade.id) is none
@@ -106,7 +106,7 @@ test "a turning point has to make sense" {
   })) fails Fault.name_of_another
 }
 
-test "so do people, groups and scenes" {
+test "a person, a group or a scene has to make sense" {
   series = small_series()
   expect applied(series, :put_person(Person { id: cat, label: "ANN" })) fails Fault.name_taken
   expect applied(series, :put_person(Person { id: cat, label: " " })) fails Fault.unnamed

@@ -17,7 +17,7 @@ test "two rules that tie and disagree are pointed out, until a closer one settle
   expect explain(series, exchange_at(2, ann, bob)).cautions.is_empty()
 }
 
-test "so are two that disagree on the name" {
+test "two rules that tie and disagree on the name are pointed out" {
   var series = small_series()
   add_rule(edit series, :group(crew), :person(bob), :start, name: prince)
   series.groups.push(Group { ..series.groups[0], id: GroupId(90), label: "Band" })

@@ -22,7 +22,7 @@ test "a group's working name is quoted just when a note about two rules shows it
   expect giveaways(series, written).is_empty()
 }
 
-test "so is that of someone who's in no scene, but has a subtitle to fix" {
+test "the working name of someone in no scene is quoted just when they have a subtitle to fix" {
   var series = small_series()
   series.people[2].label = "The Prince's cat"
   add_rule(edit series, :anyone, :anyone, :start, form: vous)

@@ -89,7 +89,7 @@ test "no two rules that disagree give the wearer away" {
   }
 }
 
-test "nor does the announcement of a new name, whichever of the two it's given to" {
+test "no announcement links a disguise to its wearer too soon, whichever gets the new name" {
   for (owner, others) in [(monk, wearer_words), (bob, disguise_words)] {
     for text in others + ["Father"] {
       for unmasked in [Reveal.episode(episode_two), :episode(episode_three)] {
@@ -120,7 +120,7 @@ test "a reason is left out however it capitalizes a wearer or a secret name" {
   }
 }
 
-test "nor may a reason link a disguise to another that the same character wears" {
+test "no reason links a disguise to another that the same character wears" {
   pilot = PersonId(90)
   for (listener, why, is_shown) in [
     (monk, "He is the Pilot.", false),

@@ -28,8 +28,11 @@ pub fn figures(tab: BrowserTab) -> Text {
 
 const episode_titles: List<Text> = ["The Night Train", "Room Nineteen", "Masks", "The Heir"]
 
-// An episode of Hotel Meridian, as a menu has it.
-fn episode_option(number: Int) -> Text { "Episode {number}: {episode_titles[number - 1]}" }
+// An episode of Hotel Meridian, as a menu has it. One that a test adds has no title.
+fn episode_option(number: Int) -> Text {
+  title = episode_titles.get(number - 1) else return "Episode {number}"
+  "Episode {number}: {title}"
+}
 
 // Fills in a new subtitle's form, apart from its text, and leaves it open.
 pub fn begin_subtitle(tab: BrowserTab, episode: Int, at: Str, pair: (Str, Str)) {

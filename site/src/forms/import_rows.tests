@@ -92,6 +92,14 @@ test "another language's subtitles fill in pairs, unless a voice tag disagrees" 
   expect figures(tab) == "15, 12, 3, 0"
 }
 
+test "a row names both a voice tag and another language, if its pair came from both" {
+  tab = open_subtitles()
+  tab.type("Language", "German")
+  check_file(tab, 2, ["33:58 <v Nora>Haben Sie Angst, Felix?"], is_vtt: true)
+  expect pairs(tab) == ["Nora → Felix"] and tab.texts(verdicts) == ["Agrees"]
+  expect tab.texts(notes) == ["New. The pair came from its voice tag and French."]
+}
+
 test "a reply in the same subtitle is a row of its own" {
   set_time_limit(120s)
   tab = open_subtitles()
@@ -242,6 +250,27 @@ test "leaving a logged subtitle out removes it, and giving it a pair logs it aga
     tab.click("Save")
     expect figures(tab) == wanted
   }
+}
+
+test "removing the missing says that it forgets one that's left out, and settles the file" {
+  set_time_limit(120s)
+  tab = open_subtitles()
+  check_file(tab, 2, ["34:15 - Tu viens ?\n- Je vous suis."])
+  tab.type("Who speaks at 34:15: Tu viens ?", "Felix → Nora")
+  tab.type("Who speaks at 34:15: Je vous suis.", "Leave out")
+  tab.click("Save")
+  expect figures(tab) == "16, 13, 3, 0"
+
+  next_version: List<Text> = ["34:15 Tu viens avec moi ?"]
+  check_file(tab, 2, next_version)
+  expect check_summary(tab).starts_with("1 new, 0 reworded, 0 retimed, 0 unchanged and 6 missing.")
+  expect tab.texts(css(".missing > small"))
+    == ["That also forgets that “Je vous suis.” was left out at 34:15."]
+  tab.click("Remove the 6 missing subtitles")
+  tab.click("Save")
+  expect figures(tab) == "10, 8, 2, 0"
+  check_file(tab, 2, next_version)
+  expect tab.is_visible("Saving this changes nothing.")
 }
 
 fn boats(first_second: Int) -> List<Text> {

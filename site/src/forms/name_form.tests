@@ -1,8 +1,8 @@
 // Where a secret name is harmless, and where it's still a spoiler.
 import test_tabs { BrowserTab, css, open_tab }
 import ../page_steps {
-  agrees, anton_spoiler, begin_subtitle, check_file, check_summary, figures, logged_row, retype,
-  verdict_on,
+  agrees, anton_spoiler, begin_subtitle, check_file, check_summary, figures, log_subtitle,
+  logged_row, logged_verdict, retype, to_look_at, verdict_on,
 }
 
 with test_tabs
@@ -117,4 +117,14 @@ test "a name that the audience knows isn't taken as used within a harmless phras
   tab.type("Who speaks at 01:00", "Nora → Felix")
   tab.click("Save")
   expect logged_row(tab, "E4 01:00")[1..] == ["vous", "Agrees"]
+}
+
+test "a Spoiler that addresses nobody is No rule once its phrase is listed as harmless" {
+  set_time_limit(120s)
+  tab = open_tab("/")
+  log_subtitle(tab, 2, "34:00", ("Felix", "Nora"), "Il vient de Saint-Anton.")
+  expect logged_verdict(tab, "E2 34:00") == "Spoiler" and figures(tab) == "16, 12, 4, 0"
+  list_as_harmless(tab, "Anton", "Saint-Anton")
+  expect figures(tab) == "16, 12, 3, 1" and tab.count(to_look_at) == 0
+  expect logged_row(tab, "E2 34:00")[2] == "No rule It's logged with no form and no name."
 }

@@ -1,7 +1,7 @@
 import test_tabs { BrowserTab, css, open_tab }
 import ../page_steps {
-  agrees, begin_subtitle, check_file, check_summary, figures, log_subtitle, logged_verdict, respell,
-  retype, to_look_at, verdict_on,
+  agrees, begin_check, begin_subtitle, check_file, check_summary, choose_file, figures,
+  log_subtitle, logged_row, logged_verdict, respell, retype, to_look_at, verdict_on,
 }
 import ../rules/direction_model { arrows_leave_the_speaker, as_read }
 import ../rules/series_file
@@ -474,6 +474,47 @@ test "an entry has just its time and verdict, while its pair would unmask someon
     "      “Tu danses ?”",
     "      The guide says vous.",
   ]
+}
+
+test "a subtitle past the first hour is listed with its hour, and a file finds it there" {
+  set_time_limit(120s)
+  tab = open_tab("/")
+  log_subtitle(tab, 2, "62:03", ("Nora", "Felix"), "Tu dors ?")
+  expect logged_verdict(tab, "E2 1:02:03") == "Wrong form" and figures(tab) == "16, 12, 4, 0"
+  expect entries(list_to_fix(tab, 2))
+    == ["15:12  The Countess → Felix: Spoiler", "1:02:03  Nora → Felix: Wrong form"]
+  begin_check(tab, 2)
+  choose_file(tab, "1\n01:02:03,500 --> 01:02:05,000\nTu dors ?\n")
+  expect tab.texts(css(".note")) == ["Unchanged."]
+}
+
+test "a name that no episode reveals yet is held back from the last guide too" {
+  set_time_limit(120s)
+  tab = open_tab("/")
+  retype(tab, "Cast", "the name Anton", "The audience learns it", "Not in any episode yet")
+  expect tab.texts(css(".people .card:nth-child(2) .names button"))[2] == "Anton secret"
+  expect figures(tab) == "15, 11, 4, 0" and logged_verdict(tab, "E4 22:00") == "Spoiler"
+  expect tab.texts(to_look_at) == ["E4 22:00"]
+  expect tab.texts(css(".shift")) == ["Guide was tu Anton now tu Félix"]
+
+  copies = sheet_and_file(tab, 4)
+  expect copies.all(text => not text.contains("Anton"))
+  locket = copies[1].cut_text("  The locket\n").1?.lines() else []
+  expect locket[0].starts_with("  The Countess → Felix: tu, Félix")
+  expect locket[1] == "      Another name is held back, as no episode reveals it yet."
+  expect list_to_fix(tab, 4).last() == "  22:00  The Countess → Felix: Spoiler"
+}
+
+test "a subtitle of an episode that has no scenes can't be checked, and isn't to fix" {
+  set_time_limit(120s)
+  tab = open_tab("/?show=scenes")
+  tab.click("Add episode")
+  tab.click("Save")
+  log_subtitle(tab, 5, "01:00", ("Nora", "Felix"), "Tu dors ?")
+  expect logged_row(tab, "E5 01:00")[2]
+    == "No scene No scene has started by this point of the episode."
+  expect figures(tab) == "16, 12, 3, 1"
+  expect list_to_fix(tab, 5).is_empty() and tab.is_visible("This episode has no scenes yet.")
 }
 
 // These texts have the pair, and each draws its arrow the right way.

@@ -75,3 +75,15 @@ test "the page says so if what the browser has saved can't be read" {
   tab.reload()
   expect tab.count(css("main > .alert")) == 1 and tab.texts(css("h1")) == ["Hotel Meridian"]
 }
+
+test "Undo goes back 50 steps, and no further" {
+  set_time_limit(120s)
+  tab = open_tab("/?show=series")
+  for number in 1..=51 {
+    tab.type("Title of the series", "Title {number}")
+    tab.press("enter")
+  }
+
+  for _ in 0..50 { tab.click("Undo") }
+  expect tab.value("Title of the series") == "Title 1" and tab.is_disabled("Undo")
+}

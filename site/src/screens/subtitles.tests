@@ -1,5 +1,5 @@
 import random { Rng }
-import test_tabs { BrowserTab, css, open_tab }
+import test_tabs { BrowserTab, css, open_tab, wait }
 import ../page_steps {
   agrees, anton_spoiler, begin_subtitle, figures, go_to, logged_row, respell, retype, verdict_on,
 }
@@ -20,6 +20,16 @@ test "the sample's mistakes are found and explained" {
   tab.type("Language", "German")
   expect figures(tab) == "4, 3, 1, 0"
   expect tab.texts(css(".remark")) == ["The guide says Sie, Komtesse."]
+}
+
+test "a search narrows the rows and not the figures, and each row still edits its own subtitle" {
+  tab = open_tab("/?show=subtitles")
+  tab.type(css("input[type=search]"), "Countess")
+  wait(1s)
+  expect tab.texts(css("tbody .cue")) == ["E1 12:48", "E2 15:12", "E4 22:00"]
+  expect figures(tab) == "15, 12, 3, 0"
+  tab.click("Edit E2 15:12")
+  expect tab.value("Text in French") == "Anton, tu vas prendre froid."
 }
 
 test "a subtitle is read and checked as it's typed" {

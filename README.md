@@ -154,7 +154,7 @@ Three gaps run through them:
 - **A subtitle's form and name are those that it was logged with,** whether the page filled them in or someone picked them. That they fit its words isn't proved, and they aren't filled in afresh when a language gains a sign or the cast gains a name. Only secret names, old spellings and, if it has no form, signs of two are looked for each time.
 - **Each name under Cast is secret or known by itself.** A known name such as "Monsieur Anton" is recommended as it was typed, even while Anton is a secret.
 
-**The answer** (precedence.stet, promises.stet and explaining.stet)
+**The answer** (precedence_promises.stet, address_promises.stet and explaining.stet)
 
 - For any two people, in or out of disguise, the form and the name each come from the rule that wins by rule 3. There's none just when no rule offers one. That includes who is in a group at that point of the story, and who has seen through a disguise.
 - Once a disguise is unmasked, someone who has seen through it has the same answers with it as with its wearer. While it's masked, or still fools someone, adding or changing a turning point for the wearer changes nothing between the two.
@@ -162,7 +162,7 @@ Three gaps run through them:
 - Look up warns of a clash just when there is one, and names its two rules: the one that wins, and one that ties with it and disagrees.
 - No name is recommended before the episode that reveals it. A disguise is never given its wearer's name by someone whom it fools, or before the episode that unmasks it.
 
-**Edits** (edits.stet, edit_promises.stet, footprint.stet and wholeness.stet). These are about an edit that's accepted.
+**Edits** (edits.stet, edit_promises.stet, footprint_promises.stet and wholeness_promises.stet). These are about an edit that's accepted.
 
 - Saving, moving or removing one person's turning point changes nothing in how anyone else speaks, apart from that person's own disguises. No turning point changes anything in another language, or in a scene that's set before both its old place and its new one.
 - Each edit stores what it was given, and a removal takes just what belongs to the thing removed. Everything else stays, in the same order. Where a scene goes when it's placed as it airs is only tested.
@@ -186,7 +186,7 @@ Three gaps run through them:
 - It's Two forms just when it's logged with no form, signs of two are found in it, it isn't marked as on purpose, and it isn't a Spoiler, No scene or a Wrong name. The search never picks one of two forms by itself. Rule 11 is proved only that far: one that has a form is never Two forms, even if the page filled that form in.
 - It agrees just when it's in a scene, is no Spoiler, and is logged with a form or a name, each as the guide words it. It doesn't agree if it has no form and signs of two are found, or if an old spelling that it was logged with is found in place of the guide's.
 
-**A file** (file_check.stet, file_promises.stet, matching.stet, speakers.stet, edits.stet and footprint.stet)
+**A file** (file_check.stet, file_promises.stet, matching.stet, speakers.stet, edits.stet and footprint_promises.stet)
 
 - Reading the file isn't proved, so these cover just the subtitles and the words that were read from it.
 - Each subtitle in which a secret name is found, and counts by rule 8, has a row of its own. That's a Spoiler however it's matched or answered. One with two forms has a row too.
@@ -196,7 +196,7 @@ Three gaps run through them:
 - The pairs that are left for a subtitle are just those of its scene that fit its voice tag and the other languages. Which names are alike is only tested.
 - The rows are in the order that "Checking a file" gives, and answering moves none.
 
-**Guides** (guide.stet, guide_promises.stet, fixes.stet, secrecy.stet and giveaways.stet). Here a text *tells a secret* if a secret name is found in it, or if it's found to be about both a masked disguise and its wearer, as rules 9 and 10 have it. Naming just the wearer tells none, unless the disguise is in that entry or scene.
+**Guides** (guide.stet, guide_promises.stet, fixes.stet, secrecy_promises.stet and giveaways.stet). Here a text *tells a secret* if a secret name is found in it, or if it's found to be about both a masked disguise and its wearer, as rules 9 and 10 have it. Naming just the wearer tells none, unless the disguise is in that entry or scene.
 
 - A guide has each scene of its episode once, in the order that they air. Each has an entry for every two people in it, both ways, with their answer.
 - "Last time" is their answer in the last scene of the present that aired before and had them both, and it's given just when that differs. Which scenes count as the present is only tested.

@@ -1,7 +1,7 @@
 // Checks logged subtitles against the guide, and finds those that a change has affected.
 import ./address { Exchange, advice, is_mystery, is_revealed }
 import ./identity
-import ./precedence { is_out }
+import ./precedence_promises { is_out }
 import ./series {
   Address, EpisodeId, Form, Language, LanguageId, Line, Name, Series, Term, Wording,
 }

@@ -2,7 +2,7 @@
 import ./address { Exchange, Question, advice, answers, rule_for }
 import ./checking { needs_another_look, verdict }
 import ./edits { applied, with_rule }
-import ./precedence { wearer_of }
+import ./precedence_promises { wearer_of }
 import ./series { Line, LineId, Rule, RuleId, Series }
 
 // The turning point can't matter to this exchange: it's for another language, for a later scene of

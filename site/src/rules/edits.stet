@@ -1,14 +1,14 @@
 // Every change that can be made to a series.
 import ./checking
 import ./chronology
-import ./footprint
+import ./footprint_promises
 import ./series {
   Address, Episode, EpisodeId, Group, GroupId, Language, LanguageId, Line, LineId, Name, NameId,
   Omission, Party, Person, PersonId, Rule, RuleId, Scene, SceneId, Series,
 }
 import ./soundness { Fault }
 import ./timecode { Timecode }
-import ./wholeness
+import ./wholeness_promises
 import ./words
 
 // Where a scene goes in the story.
@@ -67,13 +67,13 @@ spec fn is_carried_over(before: Series, was: Line, after: Series, line: Line) ->
 
 // The series after an edit. It fails if that wouldn't be sound.
 pub fn applied(series: Series, change: Edit) -> Series fails Fault {
-  claim if succeeds { wholeness.is_whole(result) }
-  claim if succeeds { footprint.is_as_asked(series, change, result) }
+  claim if succeeds { wholeness_promises.is_whole(result) }
+  claim if succeeds { footprint_promises.is_as_asked(series, change, result) }
 
   // Only a look changes a subtitle, or what it remembers of the guide. So whichever other edit
   // changes the guide's words for it, it's listed.
   claim if succeeds and not is_a_look(change) {
-    spec kept = footprint.kept_lines(series, change)
+    spec kept = footprint_promises.kept_lines(series, change)
     result.lines.size == kept.size
       and every at, line in result.lines { is_carried_over(series, kept[at], result, line) }
   }
@@ -83,11 +83,17 @@ pub fn applied(series: Series, change: Edit) -> Series fails Fault {
     identical(result, Series { ..series, rules: result.rules })
   }
 
-  claim if succeeds and change is :put_lines(lines) { footprint.has_saved(series, lines, result) }
-  claim if succeeds and change is :mark_seen(ids) { footprint.has_marked(series, ids, result) }
+  claim if succeeds and change is :put_lines(lines) {
+    footprint_promises.has_saved(series, lines, result)
+  }
+
+  claim if succeeds and change is :mark_seen(ids) {
+    footprint_promises.has_marked(series, ids, result)
+  }
+
   claim if succeeds and change is :revise(revision) {
-    footprint.has_revised(series, revision, result)
-      and footprint.is_same_elsewhere(series, revision, result)
+    footprint_promises.has_revised(series, revision, result)
+      and footprint_promises.is_same_elsewhere(series, revision, result)
   }
 
   var after = copy series
@@ -95,7 +101,7 @@ pub fn applied(series: Series, change: Edit) -> Series fails Fault {
   if change is not :replace_all(_) { keep_wording(series, edit after) }
   soundness.check(after)
   if change is :revise(revision) {
-    proof footprint.a_file_keeps_to_its_episode(series, revision, after)
+    proof footprint_promises.a_file_keeps_to_its_episode(series, revision, after)
   }
 
   // This isn't asked of the subtitles that are there already, so that a language can drop a sign,
@@ -144,17 +150,17 @@ pub fn as_stored(series: Series, change: Edit) -> Edit? {
 }
 
 fn apply(edit series: Series, change: Edit) {
-  claim if succeeds { footprint.is_as_asked(old series, change, series) }
+  claim if succeeds { footprint_promises.is_as_asked(old series, change, series) }
   claim if succeeds and not is_a_look(change) {
-    series.lines == footprint.kept_lines(old series, change)
+    series.lines == footprint_promises.kept_lines(old series, change)
   }
 
-  claim if change is :put_lines(lines) { footprint.has_saved(old series, lines, series) }
-  claim if change is :mark_seen(ids) { footprint.has_marked(old series, ids, series) }
+  claim if change is :put_lines(lines) { footprint_promises.has_saved(old series, lines, series) }
+  claim if change is :mark_seen(ids) { footprint_promises.has_marked(old series, ids, series) }
   claim if succeeds and change is :revise(revision) {
     identical(series, Series { ..old series, lines: series.lines, left_out: series.left_out })
-      and footprint.has_revised(old series, revision, series)
-      and footprint.keeps_within(old series, revision)
+      and footprint_promises.has_revised(old series, revision, series)
+      and footprint_promises.keeps_within(old series, revision)
   }
 
   match change {
@@ -258,11 +264,11 @@ fn as_seen(series: Series, line: Line) -> Line {
 }
 
 fn put_lines(edit series: Series, lines: [Line]) {
-  claim footprint.has_saved(old series, lines, series)
+  claim footprint_promises.has_saved(old series, lines, series)
 
   checked = lines.map(line => as_saved(series, line))
   for at, saved in checked {
-    invariant footprint.has_saved(old series, lines[..at], series)
+    invariant footprint_promises.has_saved(old series, lines[..at], series)
 
     put(edit series.lines, saved, it => it.id)
   }
@@ -271,9 +277,12 @@ fn put_lines(edit series: Series, lines: [Line]) {
 // A retimed subtitle remembers what it did, so it needs another look if its answer has changed.
 fn revise(edit series: Series, revision: Revision) {
   claim identical(series, Series { ..old series, lines: series.lines, left_out: series.left_out })
-  claim if succeeds { footprint.is_as_asked(old series, :revise(revision), series) }
-  claim if succeeds { footprint.has_revised(old series, revision, series) }
-  claim if succeeds { footprint.keeps_within(old series, revision) }
+  claim if succeeds {
+    footprint_promises.is_as_asked(old series, :revise(revision), series)
+  }
+
+  claim if succeeds { footprint_promises.has_revised(old series, revision, series) }
+  claim if succeeds { footprint_promises.keeps_within(old series, revision) }
 
   if not keeps_to_its_episode(series, revision) { fail Fault.strays }
   series.lines = series.lines
@@ -288,7 +297,7 @@ fn revise(edit series: Series, revision: Revision) {
 
 // Another tab may have moved a subtitle to another episode since the file was checked.
 fn keeps_to_its_episode(series: Series, revision: Revision) -> Bool {
-  claim result == footprint.keeps_within(series, revision)
+  claim result == footprint_promises.keeps_within(series, revision)
 
   own = (revision.language, revision.episode)
   saved = Set.of(revision.saved.map(it => it.id))
@@ -303,7 +312,7 @@ fn keeps_to_its_episode(series: Series, revision: Revision) -> Bool {
 fn Revision.alters(self, id: LineId) -> Bool { @retimed.has(id) or @removed.has(id) }
 
 fn mark_seen(edit series: Series, ids: [LineId]) {
-  claim footprint.has_marked(old series, ids, series)
+  claim footprint_promises.has_marked(old series, ids, series)
 
   marked = Set.of(ids)
   series.lines =
@@ -311,8 +320,8 @@ fn mark_seen(edit series: Series, ids: [LineId]) {
 }
 
 fn remove_language(edit series: Series, id: LanguageId) {
-  claim footprint.is_as_asked(old series, :remove_language(id), series)
-  claim series.lines == footprint.kept_lines(old series, :remove_language(id))
+  claim footprint_promises.is_as_asked(old series, :remove_language(id), series)
+  claim series.lines == footprint_promises.kept_lines(old series, :remove_language(id))
 
   series.languages.retain(language => language.id != id)
   series.rules.retain(rule => rule.language != id)
@@ -326,17 +335,17 @@ fn remove_language(edit series: Series, id: LanguageId) {
 
 // A character's disguises go with them.
 fn remove_person(edit series: Series, id: PersonId) {
-  claim footprint.has_people(old series, :remove_person(id), series)
-  claim footprint.has_groups(old series, :remove_person(id), series)
-  claim footprint.has_names(old series, :remove_person(id), series)
-  claim footprint.has_scenes(old series, :remove_person(id), series)
-  claim footprint.has_rules(old series, :remove_person(id), series)
-  claim footprint.has_left_out(old series, :remove_person(id), series)
-  claim series.lines == footprint.kept_lines(old series, :remove_person(id))
+  claim footprint_promises.has_people(old series, :remove_person(id), series)
+  claim footprint_promises.has_groups(old series, :remove_person(id), series)
+  claim footprint_promises.has_names(old series, :remove_person(id), series)
+  claim footprint_promises.has_scenes(old series, :remove_person(id), series)
+  claim footprint_promises.has_rules(old series, :remove_person(id), series)
+  claim footprint_promises.has_left_out(old series, :remove_person(id), series)
+  claim series.lines == footprint_promises.kept_lines(old series, :remove_person(id))
 
   gone = series.people.filter(it => it.id == id or it.wearer == id).map(it => it.id)
   prove every who: PersonId {
-    gone.has(who) == footprint.takes_person(series, :remove_person(id), who)
+    gone.has(who) == footprint_promises.takes_person(series, :remove_person(id), who)
   }
 
   series.people.retain(person => not gone.has(person.id))

@@ -1,8 +1,8 @@
 // The advice for an exchange, with the reasons for it and anything that a translator should know.
 import ./address { Exchange, Question, advice, answers, beats, is_mystery_at, rule_for }
 import ./identity { sees_through }
-import ./precedence { is_masked_at }
-import ./secrecy
+import ./precedence_promises { is_masked_at }
+import ./secrecy_promises
 import ./series { Address, Party, Rule, Series }
 import ./words
 
@@ -56,8 +56,8 @@ pub fn explain(series: Series, exchange: Exchange, is_for_guide: Bool = false) -
     or is_masked_at(series, exchange.time, exchange.listener)
   claim result.address == advice(series, exchange)
   claim not is_for_guide or every caution in result.cautions {
-    secrecy.is_discreet(series, exchange, caution)
-      or (not has_mask and secrecy.names_two_rules(series, caution))
+    secrecy_promises.is_discreet(series, exchange, caution)
+      or (not has_mask and secrecy_promises.names_two_rules(series, caution))
   }
 
   // Look up warns of every clash by naming its two rules, and its only other warnings are of a name
@@ -66,7 +66,7 @@ pub fn explain(series: Series, exchange: Exchange, is_for_guide: Bool = false) -
     or (is_warned_of(series, exchange, :form, result.cautions)
       and is_warned_of(series, exchange, :name, result.cautions))
   claim is_for_guide or every caution in result.cautions {
-    secrecy.is_about_a_wait(caution)
+    secrecy_promises.is_about_a_wait(caution)
       or says_who_knows(series, exchange, caution)
       or names_a_clash(series, exchange, :form, caution)
       or names_a_clash(series, exchange, :name, caution)
@@ -96,7 +96,7 @@ pub fn explain(series: Series, exchange: Exchange, is_for_guide: Bool = false) -
 
 // This goes into translators' guides, so it mustn't say what the name is.
 fn held_back(series: Series, exchange: Exchange) -> Text? {
-  claim result is not some(caution) or secrecy.is_about_a_wait(caution)
+  claim result is not some(caution) or secrecy_promises.is_about_a_wait(caution)
 
   name = try series.name(try rule_for(series, exchange, :story_name)?.name)
   if advice(series, exchange).name == name.id { return none }

@@ -3,7 +3,7 @@ import ./address { is_mystery }
 import ./checking { Verdict }
 import ./guide { tells_a_secret }
 import ./identity
-import ./secrecy
+import ./secrecy_promises
 import ./series { EpisodeId, LanguageId, Line, LineId, PersonId, Series }
 import ./speakers { Pair }
 import ./timecode { Timecode }
@@ -24,14 +24,14 @@ spec fn is_entry_for(series: Series, line: Line, fix: Fix) -> Bool {
   pair = [line.speaker, line.listener]
   quoted = "“{line.text}”"
   sentence = checking.remark(series, line, is_for_guide: true)
-  has_pair = not secrecy.would_unmask(series, line.episode, line.at, line.speaker)
-    and not secrecy.would_unmask(series, line.episode, line.at, line.listener)
+  has_pair = not secrecy_promises.would_unmask(series, line.episode, line.at, line.speaker)
+    and not secrecy_promises.would_unmask(series, line.episode, line.at, line.listener)
   has_words = has_pair
     and not line.text.is_blank()
     and fix.verdict != :spoiler
-    and secrecy.is_fit(series, line.episode, quoted, pair)
-  has_sentence =
-    has_pair and (fix.verdict != :spoiler or secrecy.is_fit(series, line.episode, sentence, pair))
+    and secrecy_promises.is_fit(series, line.episode, quoted, pair)
+  has_sentence = has_pair
+    and (fix.verdict != :spoiler or secrecy_promises.is_fit(series, line.episode, sentence, pair))
   (fix.id, fix.at) == (line.id, line.at)
     and fix.pair == (if has_pair { some((line.speaker, line.listener)) } else { none })
     and fix.verdict == checking.verdict(series, line)
@@ -62,7 +62,9 @@ pub spec fn is_the_list(
 
 pub fn to_fix(series: Series, language: LanguageId, episode: EpisodeId) -> List<Fix> {
   claim is_the_list(series, language, episode, result)
-  claim every fix in result { secrecy.keeps_secrets(series, language, episode, fix) }
+  claim every fix in result {
+    secrecy_promises.keeps_secrets(series, language, episode, fix)
+  }
 
   wrong = series.lines.filter(line => {
     line.language == language
@@ -82,7 +84,7 @@ pub fn to_fix(series: Series, language: LanguageId, episode: EpisodeId) -> List<
 fn fix_for(series: Series, line: Line) -> Fix {
   claim is_entry_for(series, line, result) and (result.id, result.at) == (line.id, line.at)
   claim not result.verdict.is_problem
-    or secrecy.keeps_secrets(series, line.language, line.episode, result)
+    or secrecy_promises.keeps_secrets(series, line.language, line.episode, result)
 
   verdict = checking.verdict(series, line)
   pair = [line.speaker, line.listener]
@@ -112,7 +114,7 @@ fn fix_for(series: Series, line: Line) -> Fix {
 
 // They aren't in the subtitle's scene, but another self of theirs is, and that link is a secret.
 fn is_there_as_another(series: Series, line: Line, who: PersonId) -> Bool {
-  claim result == secrecy.would_unmask(series, line.episode, line.at, who)
+  claim result == secrecy_promises.would_unmask(series, line.episode, line.at, who)
 
   time = series.time_on_screen(line.episode, line.at) else return false
   cast = series.scenes[time].cast

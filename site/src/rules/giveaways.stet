@@ -1,6 +1,6 @@
 // The working names and titles that a guide shows as they were typed, though they tell a secret.
 import ./guide { Guide }
-import ./secrecy
+import ./secrecy_promises
 import ./series { Series }
 import ./words
 
@@ -35,7 +35,10 @@ fn working_names(series: Series, written: Guide) -> List<Text> {
 }
 
 pub fn giveaways(series: Series, written: Guide) -> List<Text> {
-  claim every text in result { not secrecy.is_fit(series, written.episode, text, []) }
+  claim every text in result {
+    not secrecy_promises.is_fit(series, written.episode, text, [])
+  }
+
   claim is_fit_or_quoted(series, written, series.title, result)
   claim series.episode_place(written.episode) is not some(place)
     or is_fit_or_quoted(series, written, series.episodes[place].title, result)
@@ -69,5 +72,5 @@ fn telling(series: Series, written: Guide, texts: [Text]) -> List<Text> {
 }
 
 spec fn is_fit_or_quoted(series: Series, written: Guide, text: Text, quoted: [Text]) -> Bool {
-  secrecy.is_fit(series, written.episode, text, []) or quoted.has(text)
+  secrecy_promises.is_fit(series, written.episode, text, []) or quoted.has(text)
 }

@@ -6,7 +6,7 @@ import ./explaining
 import ./fixes { Fix }
 import ./guide_promises
 import ./identity { pairs }
-import ./secrecy
+import ./secrecy_promises
 import ./series { Address, EpisodeId, LanguageId, Name, Party, PersonId, Rule, Scene, Series }
 import ./spotting { mentions_in_any_case }
 
@@ -48,7 +48,7 @@ pub fn guide(series: Series, language: LanguageId, episode: EpisodeId) -> Guide 
   claim every scene in result.scenes { guide_promises.is_full(series, language, episode, scene) }
 
   claim every at, scene in result.scenes {
-    secrecy.is_fit_heading(series, scene.airing.scene, at + 1, scene.heading)
+    secrecy_promises.is_fit_heading(series, scene.airing.scene, at + 1, scene.heading)
   }
 
   // Each scene looks back over just those that air before it.
@@ -57,7 +57,9 @@ pub fn guide(series: Series, language: LanguageId, episode: EpisodeId) -> Guide 
   }
 
   claim fixes.is_the_list(series, language, episode, result.to_fix)
-  claim every fix in result.to_fix { secrecy.keeps_secrets(series, language, episode, fix) }
+  claim every fix in result.to_fix {
+    secrecy_promises.keeps_secrets(series, language, episode, fix)
+  }
 
   aired = chronology.airings(series)
   var scenes = List<SceneGuide>()
@@ -83,7 +85,7 @@ fn scene_guide(
   proved require series.scenes.get(airing.time) == airing.scene
   proved require every it in earlier { guide_promises.is_before(series, it, airing.scene) }
   claim result.airing == airing
-  claim secrecy.is_fit_heading(series, airing.scene, place, result.heading)
+  claim secrecy_promises.is_fit_heading(series, airing.scene, place, result.heading)
   claim result.entries.all(it => guide_promises.recalls(series, earlier, it))
   claim guide_promises.is_full(series, language, airing.scene.episode, result)
 
@@ -95,7 +97,7 @@ fn scene_guide(
 }
 
 fn heading(series: Series, scene: Scene, place: Int) -> Text {
-  claim secrecy.is_fit_heading(series, scene, place, result)
+  claim secrecy_promises.is_fit_heading(series, scene, place, result)
 
   is_held_back = tells_a_secret(series, scene.episode, scene.title, about: scene.cast)
   if is_held_back { "Scene {place}" } else { scene.title }
@@ -112,7 +114,7 @@ fn entry(series: Series, exchange: Exchange, earlier: [Airing]) -> Entry {
 
   explained = explaining.explain(series, exchange, is_for_guide: true)
   notes = reasons(series, explained) + explained.cautions
-  prove secrecy.has_fit_notes(series, series.scenes[exchange.time], exchange, notes)
+  prove secrecy_promises.has_fit_notes(series, series.scenes[exchange.time], exchange, notes)
   last_time = last_address(series, exchange, earlier)
   Entry {
     exchange,
@@ -141,7 +143,8 @@ fn reasons(series: Series, explained: explaining.Explained) -> List<Text> {
   proved require explained.form_rule == rule_for(series, exchange, :form)
   proved require explained.name_rule == rule_for(series, exchange, :name)
   claim every note: Text {
-    result.has(note) == secrecy.is_fit_reason(series, series.scenes[exchange.time], exchange, note)
+    result.has(note)
+      == secrecy_promises.is_fit_reason(series, series.scenes[exchange.time], exchange, note)
   }
 
   for_form = reason(series, explained.exchange, explained.form_rule)
@@ -156,7 +159,7 @@ fn reason(series: Series, exchange: Exchange, settling: Rule?) -> Text? {
   proved require exchange.time < series.scenes.size
   claim result
     == if settling is some(rule)
-        and secrecy.has_fit_reason(series, series.scenes[exchange.time], exchange, rule) {
+        and secrecy_promises.has_fit_reason(series, series.scenes[exchange.time], exchange, rule) {
           some(rule.why)
         } else {
           none
@@ -175,7 +178,7 @@ pub fn tells_a_secret(
   text: Str,
   about: [PersonId] = [],
 ) -> Bool {
-  claim result == not secrecy.is_fit(series, episode, text, about)
+  claim result == not secrecy_promises.is_fit(series, episode, text, about)
 
   series.names.any(name => not is_revealed(series, name, episode) and is_named_in(text, name))
     or tells_a_wearer(series, episode, text, about: about)
@@ -184,7 +187,7 @@ pub fn tells_a_secret(
 // Whether a text links a disguise to its wearer, or to another of their disguises, before the
 // audience knows. It needn't name those whom it's `about`, since they're printed beside it.
 fn tells_a_wearer(series: Series, episode: EpisodeId, text: Str, about: [PersonId] = []) -> Bool {
-  claim result == secrecy.unmasks(series, episode, text, about)
+  claim result == secrecy_promises.unmasks(series, episode, text, about)
 
   series.people.any(disguise => {
     wearer = disguise.wearer else return false
@@ -201,7 +204,7 @@ fn refers_to_wearer(
   disguise: PersonId,
   wearer: PersonId,
 ) -> Bool {
-  claim result == secrecy.is_about_wearer(series, text, about, disguise, wearer)
+  claim result == secrecy_promises.is_about_wearer(series, text, about, disguise, wearer)
 
   refers_to(series, text, about, wearer) or series.people.any(other => {
     other.wearer == wearer and other.id != disguise and refers_to(series, text, about, other.id)
@@ -209,20 +212,20 @@ fn refers_to_wearer(
 }
 
 fn refers_to(series: Series, text: Str, about: [PersonId], id: PersonId) -> Bool {
-  claim result == secrecy.is_about(series, text, about, id)
+  claim result == secrecy_promises.is_about(series, text, about, id)
 
   about.has(id) or names_person(series, text, id)
 }
 
 fn names_person(series: Series, text: Str, id: PersonId) -> Bool {
-  claim result == secrecy.names(series, text, id)
+  claim result == secrecy_promises.names(series, text, id)
 
   (series.person(id) is some(person) and mentions_in_any_case(text, person.label))
     or series.names.any(name => name.owner == :person(id) and is_named_in(text, name))
 }
 
 fn is_named_in(text: Str, name: Name) -> Bool {
-  claim result == secrecy.has_name(text, name)
+  claim result == secrecy_promises.has_name(text, name)
 
   mentions_in_any_case(text, name.text)
     or name.spellings.any((_, it) => mentions_in_any_case(text, it))
@@ -234,7 +237,7 @@ pub fn names_revealed(series: Series, language: LanguageId, episode: EpisodeId) 
   claim every name in series.names {
     result.has(name)
       == (name.revealed == :episode(episode)
-        and not secrecy.unmasks(series, episode, name.spelled_in(language), []))
+        and not secrecy_promises.unmasks(series, episode, name.spelled_in(language), []))
   }
 
   series.names.filter(name => {

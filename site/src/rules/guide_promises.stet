@@ -3,8 +3,8 @@ import ./address { Exchange, advice }
 import ./chronology { Airing, airs_by }
 import ./guide { Entry, SceneGuide }
 import ./identity { are_two }
-import ./precedence { is_out }
-import ./secrecy { has_fit_notes, is_masked }
+import ./precedence_promises { is_out }
+import ./secrecy_promises { has_fit_notes, is_masked }
 import ./series { Address, EpisodeId, LanguageId, PersonId, Scene, Series }
 
 // It's a scene of the episode, with an entry for each two people in it, both ways, and no others.

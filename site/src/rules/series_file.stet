@@ -3,14 +3,14 @@ import json
 import ./series { Name, Series }
 import ./soundness
 import ./spotting
-import ./wholeness
+import ./wholeness_promises
 
 pub data Unreadable { reason: Text }
 
 pub fn write(series: Series) -> Text { json.encode(series) }
 
 pub fn read(text: Str) -> Series fails Unreadable {
-  claim if succeeds { wholeness.is_whole(result) }
+  claim if succeeds { wholeness_promises.is_whole(result) }
 
   var series = json.try_decode<Series>(text)
     else fail Unreadable { reason: "It isn't a series that this page saved." }

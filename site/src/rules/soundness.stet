@@ -5,7 +5,7 @@ import ./series {
   Since,
 }
 import ./spotting
-import ./wholeness
+import ./wholeness_promises
 
 // Each message has to make sense for a form, for a removal and for a file.
 pub table Fault       | message: Str {
@@ -41,7 +41,7 @@ pub table Fault       | message: Str {
 
 // Fails with the first fault that it finds.
 pub fn check(series: Series) {
-  claim if succeeds { wholeness.is_whole(series) }
+  claim if succeeds { wholeness_promises.is_whole(series) }
 
   ensure(not series.title.is_blank(), :untitled)
   ensure(not series.languages.is_empty(), :no_language)
@@ -51,15 +51,15 @@ pub fn check(series: Series) {
   for language in series.languages { check_language(language) }
   prove series.languages.all(language => language.forms.all_distinct(it => it.id))
   for person in series.people { check_person(series, person) }
-  prove series.people.all(it => wholeness.is_whole_person(series, it))
+  prove series.people.all(it => wholeness_promises.is_whole_person(series, it))
   for group in series.groups { check_group(series, group) }
-  prove series.groups.all(it => wholeness.is_whole_group(series, it))
+  prove series.groups.all(it => wholeness_promises.is_whole_group(series, it))
   for name in series.names { check_name(series, name) }
-  prove series.names.all(it => wholeness.is_whole_name(series, it))
+  prove series.names.all(it => wholeness_promises.is_whole_name(series, it))
   for scene in series.scenes { check_scene(series, scene) }
-  prove series.scenes.all(it => wholeness.is_whole_scene(series, it))
+  prove series.scenes.all(it => wholeness_promises.is_whole_scene(series, it))
   for rule in series.rules { check_rule(series, rule) }
-  prove series.rules.all(it => wholeness.is_whole_rule(series, it))
+  prove series.rules.all(it => wholeness_promises.is_whole_rule(series, it))
   for line in series.lines { check_line(series, line) }
   for omission in series.left_out { check_omission(series, omission) }
   ensure(are_distinct(series.scenes.map(it => (it.episode, it.starts))), :scenes_collide)
@@ -76,7 +76,7 @@ fn ensure(holds: Bool, fault: Fault) {
 fn are_distinct<T: Key + Copy>(items: [T]) -> Bool { Set.of(items).size == items.size }
 
 fn check_ids(series: Series) {
-  claim succeeds == wholeness.has_distinct_ids(series)
+  claim succeeds == wholeness_promises.has_distinct_ids(series)
 
   ensure(are_distinct(series.languages.map(it => it.id)), :repeated_id)
   ensure(are_distinct(series.people.map(it => it.id)), :repeated_id)
@@ -112,7 +112,7 @@ fn has_episode(series: Series, revelation: Reveal) -> Bool {
 }
 
 fn check_person(series: Series, person: Person) {
-  claim if succeeds { wholeness.is_whole_person(series, person) }
+  claim if succeeds { wholeness_promises.is_whole_person(series, person) }
 
   wearer = person.wearer
     else return ensure(person.insights.is_empty() and person.unmasked == :known, :bad_disguise)
@@ -129,7 +129,7 @@ fn check_person(series: Series, person: Person) {
 }
 
 fn check_group(series: Series, group: Group) {
-  claim if succeeds { wholeness.is_whole_group(series, group) }
+  claim if succeeds { wholeness_promises.is_whole_group(series, group) }
 
   ensure(are_distinct(group.members), :listed_twice)
   for member in group.members {
@@ -143,7 +143,7 @@ fn check_group(series: Series, group: Group) {
 }
 
 fn check_name(series: Series, name: Name) {
-  claim if succeeds { wholeness.is_whole_name(series, name) }
+  claim if succeeds { wholeness_promises.is_whole_name(series, name) }
 
   ensure(
     not name.text.is_blank() and name.spellings.all((_, text) => not text.is_blank()),
@@ -159,7 +159,7 @@ fn check_name(series: Series, name: Name) {
 }
 
 fn check_scene(series: Series, scene: Scene) {
-  claim if succeeds { wholeness.is_whole_scene(series, scene) }
+  claim if succeeds { wholeness_promises.is_whole_scene(series, scene) }
 
   ensure(not scene.title.is_blank(), :untitled)
   ensure(series.episode_place(scene.episode) is not none, :scene_lost_episode)
@@ -168,7 +168,7 @@ fn check_scene(series: Series, scene: Scene) {
 }
 
 fn check_rule(series: Series, rule: Rule) {
-  claim if succeeds { wholeness.is_whole_rule(series, rule) }
+  claim if succeeds { wholeness_promises.is_whole_rule(series, rule) }
 
   language = series.language(rule.language) else fail Fault.lost_language
   ensure(series.has_party(rule.speaker) and series.has_party(rule.listener), :lost_person)
@@ -183,7 +183,7 @@ fn check_rule(series: Series, rule: Rule) {
 }
 
 fn check_line(series: Series, line: Line) {
-  claim if succeeds { wholeness.is_whole_line(series, line) }
+  claim if succeeds { wholeness_promises.is_whole_line(series, line) }
 
   language = series.language(line.language) else fail Fault.lost_language
   ensure(series.episode_place(line.episode) is not none, :line_lost_episode)
@@ -195,7 +195,7 @@ fn check_line(series: Series, line: Line) {
 }
 
 fn check_omission(series: Series, omission: Omission) {
-  claim if succeeds { wholeness.is_whole_omission(series, omission) }
+  claim if succeeds { wholeness_promises.is_whole_omission(series, omission) }
 
   ensure(series.language(omission.language) is not none, :lost_language)
   ensure(series.episode_place(omission.episode) is not none, :line_lost_episode)

@@ -5,7 +5,7 @@ import ./fixes { Fix }
 import ./guide
 import ./guide_promises
 import ./identity { are_two }
-import ./precedence { is_masked_at, is_out }
+import ./precedence_promises { is_masked_at, is_out }
 import ./series { Address, EpisodeId, LanguageId, Name, Person, PersonId, Rule, Scene, Series }
 import ./spotting { mentions_in_any_case }
 import ./timecode { Timecode }

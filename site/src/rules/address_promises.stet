@@ -1,8 +1,8 @@
 // The brief's rules, each stated of `advice` and proved for every series. Nothing here runs.
 import ./address { Exchange, advice, is_revealed }
 import ./identity { real_self }
-import ./precedence { is_in_on, is_masked_at, wearer_of }
-import ./secrecy { is_masked }
+import ./precedence_promises { is_in_on, is_masked_at, wearer_of }
+import ./secrecy_promises { is_masked }
 import ./series { EpisodeId, NameId, Person, PersonId, Reveal, Rule, Series }
 
 spec fn is_disguise(series: Series, id: PersonId) -> Bool { real_self(series, id) != id }

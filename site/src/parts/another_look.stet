@@ -26,17 +26,17 @@ pub view AnotherLook() {
       </header>
       <ul>
         for line in @lines row_height 44 {
-          cue = words.cue(register.series, line)
+          when = words.episode_and_time(register.series, line)
           <Change
             line={line}
             was={checking.seen_wording(register.series, line)}
             now={checking.expected_wording(register.series, line)}
             verdict={checking.verdict(register.series, line)}
           >
-            <EditButton what="the subtitle at {cue}" on.click={@editing = line}/>
+            <EditButton what="the subtitle at {when}" on.click={@editing = line}/>
             <button
               class="small ghost"
-              aria-label="Mark {cue} as seen"
+              aria-label="Mark {when} as seen"
               on.click={mark_seen([line])}
             >
               <Icon name={icons.check}/>"Seen"
@@ -69,7 +69,7 @@ view OtherLanguages() {
 // One subtitle, with what the guide said for it and what it says now.
 pub view Change(line: Line, was: Wording, now: Wording, verdict: Verdict, children: view()) {
   <li class="change">
-    <span class="cue">{words.cue(register.series, line)}</span>
+    <span class="cue">{words.episode_and_time(register.series, line)}</span>
     <span class="words">
       <small>{words.pair(register.series, line.speaker, line.listener)}</small>
       <span>

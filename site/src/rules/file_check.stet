@@ -4,9 +4,10 @@ import ./checking { Verdict }
 import ./cues { Cue }
 import ./edits { Revision }
 import ./file_promises
+import ./identity { Pair }
 import ./matching { Mark }
 import ./series { Address, EpisodeId, Language, LanguageId, Line, LineId, Omission, Series }
-import ./speakers { Guess, Pair }
+import ./speakers { Guess }
 import ./spotting
 import ./timecode { Timecode }
 
@@ -199,11 +200,11 @@ fn has_something(series: Series, language: Language, episode: EpisodeId, text: S
 }
 
 // It was left out, and its words haven't changed.
-fn Draft.is_still_out(self) -> Bool { @was is some(:left_out(_)) and @status != :reworded }
+fn Draft.is_still_left_out(self) -> Bool { @was is some(:left_out(_)) and @status != :reworded }
 
 pub fn Draft.first_answer(self) -> Answer? {
   if @was is some(:logged(line)) { return :pair((line.speaker, line.listener)) }
-  if @is_still_out() { return :leave_out }
+  if @is_still_left_out() { return :leave_out }
   if @guess.pairs is [only] { :pair(only) } else { none }
 }
 
@@ -340,7 +341,7 @@ fn Row.rank(self) -> Int {
 
 // The series goes on having it as it was, at most at another time.
 fn Row.stays(self) -> Bool {
-  @outcome is :kept(_) or (@outcome == :left_out and @draft.is_still_out())
+  @outcome is :kept(_) or (@outcome == :left_out and @draft.is_still_left_out())
 }
 
 // The earlier version that saving takes out of the series, and doesn't just save over.

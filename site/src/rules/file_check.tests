@@ -5,6 +5,7 @@ import ./helpers {
   add_rule, ann, bob, bobby, cat, episode_one, episode_two, french, line_at, prince, small_series,
   tu, vous,
 }
+import ./identity { Pair }
 import ./series_file
 
 // Ann and Bob say vous, and their scene starts ten seconds into the first episode.

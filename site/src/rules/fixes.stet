@@ -2,10 +2,9 @@
 import ./address { is_mystery }
 import ./checking { Verdict }
 import ./guide { tells_a_secret }
-import ./identity
+import ./identity { Pair }
 import ./secrecy_promises
 import ./series { EpisodeId, LanguageId, Line, LineId, PersonId, Series }
-import ./speakers { Pair }
 import ./timecode { Timecode }
 
 // It has the subtitle's words only in `notes`, and only if they're fit to show. It has no pair, and

@@ -1,6 +1,9 @@
 // Who someone is at a point of the story: the groups that they're in, and whom they pass for.
 import ./series { Membership, Name, Party, PersonId, Series }
 
+// A speaker and a listener.
+pub type Pair = (PersonId, PersonId)
+
 pub fn is_current(series: Series, membership: Membership, time: Int) -> Bool {
   series.time_of(membership.since) <= time
     and (membership.until is not some(end) or time < series.time_of(:scene(end)))
@@ -70,13 +73,13 @@ pub spec fn are_two(series: Series, one: PersonId, other: PersonId) -> Bool {
 }
 
 // Everyone with everyone else, each followed by the reply.
-pub fn pairs(series: Series, cast: [PersonId]) -> List<(PersonId, PersonId)> {
+pub fn pairs(series: Series, cast: [PersonId]) -> List<Pair> {
   claim every pair in result { is_pair_of(series, cast, pair) }
   claim every one in cast {
     every other in cast { result.has((one, other)) == are_two(series, one, other) }
   }
 
-  var found = List<(PersonId, PersonId)>()
+  var found = List<Pair>()
   for at, one in cast {
     invariant every pair in found { is_pair_of(series, cast, pair) }
     invariant every done in 0..at {
@@ -93,15 +96,10 @@ pub fn pairs(series: Series, cast: [PersonId]) -> List<(PersonId, PersonId)> {
   found
 }
 
-spec fn is_pair_of(series: Series, cast: [PersonId], pair: (PersonId, PersonId)) -> Bool {
+spec fn is_pair_of(series: Series, cast: [PersonId], pair: Pair) -> Bool {
   cast.has(pair.0) and cast.has(pair.1) and are_two(series, pair.0, pair.1)
 }
 
-spec fn has_both_ways(
-  series: Series,
-  found: [(PersonId, PersonId)],
-  one: PersonId,
-  other: PersonId,
-) -> Bool {
+spec fn has_both_ways(series: Series, found: [Pair], one: PersonId, other: PersonId) -> Bool {
   not are_two(series, one, other) or (found.has((one, other)) and found.has((other, one)))
 }

@@ -1,11 +1,9 @@
 // Works out who says a file's new subtitle to whom, from its scene, its voice tag and the other
 // languages.
 import ./cues { Cue }
-import ./identity
+import ./identity { Pair }
 import ./series { EpisodeId, LanguageId, PersonId, Series }
 import ./spotting
-
-pub type Pair = (PersonId, PersonId)
 
 // The pairs that are left, and the other languages that had a say in that.
 pub data Guess { pairs: List<Pair> = [], languages: List<LanguageId> = [] }

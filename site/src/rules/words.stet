@@ -85,7 +85,7 @@ pub fn place(series: Series, since: Since) -> Text {
 }
 
 // As in "E2 33:41".
-pub fn cue(series: Series, line: Line) -> Text {
+pub fn episode_and_time(series: Series, line: Line) -> Text {
   "E{episode_number(series, line.episode)} {timecode.show(line.at)}"
 }
 

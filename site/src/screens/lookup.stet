@@ -8,12 +8,10 @@ import ../register
 import ../rules/address { Exchange, advice }
 import ../rules/chronology { Airing }
 import ../rules/explaining
-import ../rules/identity
+import ../rules/identity { Pair }
 import ../rules/series { Address, PersonId, Rule, SceneId }
 import ../rules/timecode
 import ../rules/words
-
-type Pair = (PersonId, PersonId)
 
 var chosen_scene: SceneId? = none
 var chosen_pair: Pair? = none

@@ -2,7 +2,7 @@
 import fields
 import icons { Icon }
 import extra/data_table { DataTable }
-import ../forms/import_form { ImportForm }
+import ../forms/file_check_form { FileCheckForm }
 import ../forms/line_form { LineForm }
 import ../parts/another_look { AnotherLook }
 import ../parts/buttons { AddButton, EditButton }
@@ -16,7 +16,7 @@ import ../rules/words
 data Row {
   place: Int,
   episode: Text,
-  cue: Text,
+  when: Text,
   pair: Text,
   text: Text,
   used: Text,
@@ -32,7 +32,7 @@ fn row_for(place: Int, line: Line) -> Row {
   Row {
     place,
     episode: words.episode(register.series, line.episode),
-    cue: words.cue(register.series, line),
+    when: words.episode_and_time(register.series, line),
     pair: words.pair(register.series, line.speaker, line.listener),
     text: line.text,
     used: if line.used == Address {} {
@@ -45,7 +45,7 @@ fn row_for(place: Int, line: Line) -> Row {
 }
 
 const columns = [
-  data_table.column("place", "Time", cell_class: "cue", searchable: false, also_shows: ["cue"]),
+  data_table.column("place", "Time", cell_class: "cue", searchable: false, also_shows: ["when"]),
   data_table.column("episode", "Episode", filter: true, hidden: true),
   data_table.column("pair", "Who to whom"),
   data_table.column("text", "Subtitle", cell_class: "wrap"),
@@ -81,7 +81,7 @@ fn new_line() -> Line? {
 
 pub view Subtitles() {
   var editing: Line? = none
-  var is_importing = false
+  var is_checking_a_file = false
 
   live can_log = register.series.people.size >= 2 and not register.series.episodes.is_empty()
   live table =
@@ -93,7 +93,7 @@ pub view Subtitles() {
       <p>"What has been written in {register.language.name}, checked against the guide."</p>
     </hgroup>
     <div class="row">
-      <button disabled={not @can_log} on.click={@is_importing = true}>
+      <button disabled={not @can_log} on.click={@is_checking_a_file = true}>
         <Icon name={icons.file_up}/>"Check a file"
       </button>
       <AddButton class="primary" disabled={not @can_log} on.click={@editing = new_line()}>
@@ -125,19 +125,19 @@ pub view Subtitles() {
     view cell(row, field) {
       if @lines.get(row.place) is some(line) {
         match field {
-          "place" => "{row.cue}"
+          "place" => "{row.when}"
           "used" if line.used != Address {} => <WordingMark
             wording={checking.used_wording(register.series, line)}
           />
           "verdict" => <Finding line={line} verdict={row.verdict}/>
-          "actions" => <EditButton what={row.cue} on.click={@editing = line}/>
+          "actions" => <EditButton what={row.when} on.click={@editing = line}/>
           else => "{@table.cell_text(row, field)}"
         }
       }
     }
   </DataTable>
-  if @is_importing and register.series.episodes.first() is some(first) {
-    <ImportForm key="file" first_episode={first.id} on.close={@is_importing = false}/>
+  if @is_checking_a_file and register.series.episodes.first() is some(first) {
+    <FileCheckForm key="file" first_episode={first.id} on.close={@is_checking_a_file = false}/>
   }
   if @editing is some(line) {
     <LineForm key={line.id} line={line} on.close={@editing = none}/>

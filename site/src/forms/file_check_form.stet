@@ -7,7 +7,7 @@ import ../rules/cues { Cue }
 import ../rules/file_check { Answer, Check, Draft, Status }
 import ../rules/series { EpisodeId, LineId }
 import ./editor { Editor }
-import ./import_rows { FileRows, MissingLines }
+import ./file_check_rows { FileRows, MissingLines }
 
 data Unusable { message: Text }
 
@@ -27,7 +27,7 @@ fn cues_in(name: Str, contents: Str?) -> List<Cue> {
   found
 }
 
-pub view ImportForm(first_episode: EpisodeId, on.close) {
+pub view FileCheckForm(first_episode: EpisodeId, on.close) {
   var episode = first_episode
   var found = List<Cue>()
   var first_id = register.new_id()

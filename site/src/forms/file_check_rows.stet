@@ -4,9 +4,9 @@ import ../parts/marks { VerdictMark }
 import ../register
 import ../rules/checking
 import ../rules/file_check { Answer, Draft, Row }
-import ../rules/identity
+import ../rules/identity { Pair }
 import ../rules/series { EpisodeId, Line, Omission }
-import ../rules/speakers { Pair }
+import ../rules/speakers
 import ../rules/timecode
 import ../rules/words
 

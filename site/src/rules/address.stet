@@ -22,8 +22,7 @@ fn Exchange.true_listener(self, series: Series) -> PersonId {
 // Who `person` counts as with `viewer`. A disguise is a separate person until the viewer has seen
 // through it and the audience has been told.
 fn seen_as(series: Series, person: PersonId, viewer: PersonId, time: Size) -> PersonId {
-  is_dropped =
-    sees_through(series, viewer, person, time) and not is_mystery_at(series, person, time)
+  is_dropped = sees_through(series, viewer, person, time) and not is_masked_at(series, person, time)
   if is_dropped { real_self(series, person) } else { person }
 }
 
@@ -45,16 +44,16 @@ pub fn is_revealed(series: Series, name: Name, episode: EpisodeId) -> Bool {
 }
 
 // Whether this is a disguise whose wearer the audience doesn't know yet.
-pub fn is_mystery(series: Series, id: PersonId, episode: EpisodeId) -> Bool {
+pub fn is_masked(series: Series, id: PersonId, episode: EpisodeId) -> Bool {
   series.person(id) is some(person) and not has_aired(series, person.unmasked, episode)
 }
 
-pub fn is_mystery_at(series: Series, id: PersonId, time: Size) -> Bool {
-  series.scenes.get(time) is some(scene) and is_mystery(series, id, scene.episode)
+pub fn is_masked_at(series: Series, id: PersonId, time: Size) -> Bool {
+  series.scenes.get(time) is some(scene) and is_masked(series, id, scene.episode)
 }
 
-pub fn Exchange.has_mystery(self, series: Series) -> Bool {
-  is_mystery_at(series, @speaker, @time) or is_mystery_at(series, @listener, @time)
+pub fn Exchange.has_mask(self, series: Series) -> Bool {
+  is_masked_at(series, @speaker, @time) or is_masked_at(series, @listener, @time)
 }
 
 // The weights make a rule that names one person beat any rule that names none.

@@ -1,8 +1,8 @@
 // The brief's rules, each stated of `advice` and proved for every series. Nothing here runs.
 import ./address { Exchange, advice, is_revealed }
 import ./identity { real_self }
-import ./precedence_promises { is_in_on, is_masked_at, wearer_of }
-import ./secrecy_promises { is_masked }
+import ./precedence_promises { is_masked_at_spec, is_masked_spec, sees_through_spec, wearer_of }
+import ./secrecy_promises
 import ./series { EpisodeId, NameId, Person, PersonId, Reveal, Rule, Series }
 
 spec fn is_disguise(series: Series, id: PersonId) -> Bool { real_self(series, id) != id }
@@ -104,7 +104,8 @@ pub proof fn a_pair_beats_its_groups_on_name(series: Series, exchange: Exchange,
 }
 
 // The audience has known it from the start, or the episode that reveals it is in the series and
-// `episode` doesn't air before that one.
+// `episode` doesn't air before that one. Unlike `has_aired_spec`, it doesn't rely on finding an
+// episode's place.
 spec fn is_known_by(series: Series, revelation: Reveal, episode: EpisodeId) -> Bool {
   match revelation {
     :known => true
@@ -164,8 +165,8 @@ pub proof fn a_disguise_has_its_own_rules(
   require at == before.rules.size or is_about(before.rules[at], wearer)
   require wearer_of(before, disguise) == wearer and disguise != wearer
   require other != wearer and wearer_of(before, other) != wearer
-  require is_masked_at(before, exchange.time, disguise)
-    or not is_in_on(before, other, disguise, exchange.time)
+  require is_masked_at_spec(before, disguise, exchange.time)
+    or not sees_through_spec(before, other, disguise, exchange.time)
   require (exchange.speaker, exchange.listener) == (disguise, other)
     or (exchange.speaker, exchange.listener) == (other, disguise)
   claim advice(after, exchange) == advice(before, exchange)
@@ -182,7 +183,7 @@ spec fn differs_in_who_knows(before: Series, after: Series, episode: EpisodeId) 
     and after.people.size == before.people.size
     and every at, was in before.people {
       after.people[at] == was
-        or (is_masked(before, episode, was.id)
+        or (is_masked_spec(before, was.id, episode)
           and after.people[at] == Person { ..was, insights: after.people[at].insights })
     }
 }

@@ -1,7 +1,7 @@
 // Checks logged subtitles against the guide, and finds those that a change has affected.
-import ./address { Exchange, advice, is_mystery, is_revealed }
+import ./address { Exchange, advice, is_masked, is_revealed }
 import ./identity
-import ./precedence_promises { is_out }
+import ./precedence_promises { has_aired_spec }
 import ./series {
   Address, EpisodeId, Form, Language, LanguageId, Line, Name, Series, Term, Wording,
 }
@@ -170,7 +170,7 @@ pub fn spoiled_name(series: Series, line: Line) -> read Name? {
 }
 
 fn is_spoiled(series: Series, name: Name, line: Line) -> Bool {
-  if is_revealed(series, name, line.episode) { return unmasks(series, name, line) }
+  if is_revealed(series, name, line.episode) { return calls_by_wearers_name(series, name, line) }
   line.used.name == name.id or is_let_slip(series, name, line.language, line.episode, line.text)
 }
 
@@ -183,7 +183,7 @@ pub fn name_let_slip(
 ) -> read Name? {
   // Any secret name that's found counts, whether it's translated or left as it's heard.
   claim (result is not none) == series.names.any(secret => {
-    not is_out(series, secret.revealed, episode)
+    not has_aired_spec(series, secret.revealed, episode)
       and (has_unknown(series, secret, language, episode, text, secret.spelled_in(language))
         or has_unknown(series, secret, language, episode, text, secret.text))
   })
@@ -194,9 +194,9 @@ pub fn name_let_slip(
 }
 
 // The subtitle calls a disguise by its wearer's name, before the audience knows who that is.
-fn unmasks(series: Series, name: Name, line: Line) -> Bool {
+fn calls_by_wearers_name(series: Series, name: Name, line: Line) -> Bool {
   line.used.name == name.id
-    and is_mystery(series, line.listener, line.episode)
+    and is_masked(series, line.listener, line.episode)
     and name.owner == :person(identity.real_self(series, line.listener))
 }
 
@@ -276,10 +276,10 @@ spec fn is_cut_from(was: Str, now: Str) -> Bool {
 }
 
 spec fn gives_away(series: Series, line: Line, name: Name) -> Bool {
-  if is_out(series, name.revealed, line.episode) {
+  if has_aired_spec(series, name.revealed, line.episode) {
     return line.used.name == name.id
       and series.person(line.listener) is some(listener)
-      and not is_out(series, listener.unmasked, line.episode)
+      and not has_aired_spec(series, listener.unmasked, line.episode)
       and name.owner == :person(listener.wearer else listener.id)
   }
 
@@ -311,7 +311,7 @@ spec fn is_sheltered(
     any outer in spotting.places(text, phrase) { is_within(place, outer) }
   })
     or any known in series.names {
-      is_out(series, known.revealed, episode)
+      has_aired_spec(series, known.revealed, episode)
         and any outer in spotting.places(text, known.spelled_in(language)) {
           is_within(place, outer) and outer.end - outer.start > place.end - place.start
         }
@@ -338,7 +338,7 @@ spec fn has_unknown(
     not is_sheltered(series, secret, language, episode, text, place)
   })
     and every name in series.names {
-      name.spelled_in(language) != spelling or not is_out(series, name.revealed, episode)
+      name.spelled_in(language) != spelling or not has_aired_spec(series, name.revealed, episode)
     }
 }
 

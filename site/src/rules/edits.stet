@@ -160,7 +160,7 @@ fn apply(edit series: Series, change: Edit) {
   claim if succeeds and change is :revise(revision) {
     identical(series, Series { ..old series, lines: series.lines, left_out: series.left_out })
       and footprint_promises.has_revised(old series, revision, series)
-      and footprint_promises.keeps_within(old series, revision)
+      and footprint_promises.keeps_to_its_episode_spec(old series, revision)
   }
 
   match change {
@@ -282,7 +282,9 @@ fn revise(edit series: Series, revision: Revision) {
   }
 
   claim if succeeds { footprint_promises.has_revised(old series, revision, series) }
-  claim if succeeds { footprint_promises.keeps_within(old series, revision) }
+  claim if succeeds {
+    footprint_promises.keeps_to_its_episode_spec(old series, revision)
+  }
 
   if not keeps_to_its_episode(series, revision) { fail Fault.strays }
   series.lines = series.lines
@@ -297,7 +299,7 @@ fn revise(edit series: Series, revision: Revision) {
 
 // Another tab may have moved a subtitle to another episode since the file was checked.
 fn keeps_to_its_episode(series: Series, revision: Revision) -> Bool {
-  claim result == footprint_promises.keeps_within(series, revision)
+  claim result == footprint_promises.keeps_to_its_episode_spec(series, revision)
 
   own = (revision.language, revision.episode)
   saved = Set.of(revision.saved.map(it => it.id))

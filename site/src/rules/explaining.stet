@@ -1,7 +1,7 @@
 // The advice for an exchange, with the reasons for it and anything that a translator should know.
-import ./address { Exchange, Question, advice, answers, beats, is_mystery_at, rule_for }
+import ./address { Exchange, Question, advice, answers, beats, is_masked_at, rule_for }
 import ./identity { sees_through }
-import ./precedence_promises { is_masked_at }
+import ./precedence_promises { is_masked_at_spec }
 import ./secrecy_promises
 import ./series { Address, Party, Rule, Series }
 import ./words
@@ -52,8 +52,8 @@ spec fn says_who_knows(series: Series, exchange: Exchange, note: Str) -> Bool {
 // A guide says less than Look up does about a disguise that's still masked: neither who has seen
 // through it, nor whose rules disagree under it.
 pub fn explain(series: Series, exchange: Exchange, is_for_guide: Bool = false) -> Explained {
-  spec has_mask = is_masked_at(series, exchange.time, exchange.speaker)
-    or is_masked_at(series, exchange.time, exchange.listener)
+  spec has_mask = is_masked_at_spec(series, exchange.speaker, exchange.time)
+    or is_masked_at_spec(series, exchange.listener, exchange.time)
   claim result.address == advice(series, exchange)
   claim not is_for_guide or every caution in result.cautions {
     secrecy_promises.is_discreet(series, exchange, caution)
@@ -72,7 +72,7 @@ pub fn explain(series: Series, exchange: Exchange, is_for_guide: Bool = false) -
       or names_a_clash(series, exchange, :name, caution)
   }
 
-  names_rules = not (is_for_guide and exchange.has_mystery(series))
+  names_rules = not (is_for_guide and exchange.has_mask(series))
   (on_form, on_name) = (clash(series, exchange, :form), clash(series, exchange, :name))
   cautions = [
     held_back(series, exchange),
@@ -110,7 +110,7 @@ fn held_back(series: Series, exchange: Exchange) -> Text? {
 fn unmasking(series: Series, exchange: Exchange, is_for_guide: Bool) -> Text? {
   (speaker, listener) = (exchange.speaker, exchange.listener)
   for (viewer, disguise) in [(speaker, listener), (listener, speaker)] {
-    if is_for_guide and is_mystery_at(series, disguise, exchange.time) { continue }
+    if is_for_guide and is_masked_at(series, disguise, exchange.time) { continue }
     if sees_through(series, viewer, disguise, exchange.time) {
       return "{words.person(series, viewer)} knows who {words.person(series, disguise)} is."
     }

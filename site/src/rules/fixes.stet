@@ -1,5 +1,5 @@
 // The subtitles that a guide asks its translator to fix.
-import ./address { is_mystery }
+import ./address { is_masked }
 import ./checking { Verdict }
 import ./guide { tells_a_secret }
 import ./identity { Pair }
@@ -23,8 +23,9 @@ spec fn is_entry_for(series: Series, line: Line, fix: Fix) -> Bool {
   pair = [line.speaker, line.listener]
   quoted = "“{line.text}”"
   sentence = checking.remark(series, line, is_for_guide: true)
-  has_pair = not secrecy_promises.would_unmask(series, line.episode, line.at, line.speaker)
-    and not secrecy_promises.would_unmask(series, line.episode, line.at, line.listener)
+  has_pair = not secrecy_promises.is_there_as_another_spec(
+    series, line.episode, line.at, line.speaker,
+  ) and not secrecy_promises.is_there_as_another_spec(series, line.episode, line.at, line.listener)
   has_words = has_pair
     and not line.text.is_blank()
     and fix.verdict != :spoiler
@@ -113,12 +114,12 @@ fn fix_for(series: Series, line: Line) -> Fix {
 
 // They aren't in the subtitle's scene, but another self of theirs is, and that link is a secret.
 fn is_there_as_another(series: Series, line: Line, who: PersonId) -> Bool {
-  claim result == secrecy_promises.would_unmask(series, line.episode, line.at, who)
+  claim result == secrecy_promises.is_there_as_another_spec(series, line.episode, line.at, who)
 
   time = series.time_on_screen(line.episode, line.at) else return false
   cast = series.scenes[time].cast
   not cast.has(who) and cast.any(other => {
     identity.real_self(series, other) == identity.real_self(series, who)
-      and (is_mystery(series, who, line.episode) or is_mystery(series, other, line.episode))
+      and (is_masked(series, who, line.episode) or is_masked(series, other, line.episode))
   })
 }

@@ -274,7 +274,7 @@ pub spec fn is_same_elsewhere(before: Series, revision: Revision, after: Series)
 }
 
 // All that it brings, and all that it names by id, is of its own language and episode.
-pub spec fn keeps_within(before: Series, revision: Revision) -> Bool {
+pub spec fn keeps_to_its_episode_spec(before: Series, revision: Revision) -> Bool {
   opaque
 
   spec own = (revision.language, revision.episode)
@@ -293,7 +293,7 @@ spec fn is_spared(revision: Revision, id: LineId) -> Bool {
 
 pub proof fn a_file_keeps_to_its_episode(before: Series, revision: Revision, after: Series) {
   require identical(after, Series { ..before, lines: after.lines, left_out: after.left_out })
-  require keeps_within(before, revision) and after.lines.all_distinct(it => it.id)
+  require keeps_to_its_episode_spec(before, revision) and after.lines.all_distinct(it => it.id)
   require has_revised(before, revision, after) and has_left_out(before, :revise(revision), after)
   claim is_same_elsewhere(before, revision, after)
 

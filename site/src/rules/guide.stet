@@ -1,6 +1,6 @@
 // What an episode's translator is told. It's made from the advice, and never straight from a rule,
 // so that it can't repeat a name that the advice has held back.
-import ./address { Exchange, advice, is_mystery, is_revealed, rule_for }
+import ./address { Exchange, advice, is_masked, is_revealed, rule_for }
 import ./chronology { Airing }
 import ./explaining
 import ./fixes { Fix }
@@ -187,11 +187,11 @@ pub fn tells_a_secret(
 // Whether a text links a disguise to its wearer, or to another of their disguises, before the
 // audience knows. It needn't name those whom it's `about`, since they're printed beside it.
 fn tells_a_wearer(series: Series, episode: EpisodeId, text: Str, about: [PersonId] = []) -> Bool {
-  claim result == secrecy_promises.unmasks(series, episode, text, about)
+  claim result == secrecy_promises.tells_a_wearer_spec(series, episode, text, about)
 
   series.people.any(disguise => {
     wearer = disguise.wearer else return false
-    is_mystery(series, disguise.id, episode)
+    is_masked(series, disguise.id, episode)
       and refers_to(series, text, about, disguise.id)
       and refers_to_wearer(series, text, about, disguise.id, wearer)
   })
@@ -204,7 +204,7 @@ fn refers_to_wearer(
   disguise: PersonId,
   wearer: PersonId,
 ) -> Bool {
-  claim result == secrecy_promises.is_about_wearer(series, text, about, disguise, wearer)
+  claim result == secrecy_promises.refers_to_wearer_spec(series, text, about, disguise, wearer)
 
   refers_to(series, text, about, wearer) or series.people.any(other => {
     other.wearer == wearer and other.id != disguise and refers_to(series, text, about, other.id)
@@ -212,20 +212,20 @@ fn refers_to_wearer(
 }
 
 fn refers_to(series: Series, text: Str, about: [PersonId], id: PersonId) -> Bool {
-  claim result == secrecy_promises.is_about(series, text, about, id)
+  claim result == secrecy_promises.refers_to_spec(series, text, about, id)
 
   about.has(id) or names_person(series, text, id)
 }
 
 fn names_person(series: Series, text: Str, id: PersonId) -> Bool {
-  claim result == secrecy_promises.names(series, text, id)
+  claim result == secrecy_promises.names_person_spec(series, text, id)
 
   (series.person(id) is some(person) and mentions_in_any_case(text, person.label))
     or series.names.any(name => name.owner == :person(id) and is_named_in(text, name))
 }
 
 fn is_named_in(text: Str, name: Name) -> Bool {
-  claim result == secrecy_promises.has_name(text, name)
+  claim result == secrecy_promises.is_named_in_spec(text, name)
 
   mentions_in_any_case(text, name.text)
     or name.spellings.any((_, it) => mentions_in_any_case(text, it))
@@ -237,7 +237,12 @@ pub fn names_revealed(series: Series, language: LanguageId, episode: EpisodeId) 
   claim every name in series.names {
     result.has(name)
       == (name.revealed == :episode(episode)
-        and not secrecy_promises.unmasks(series, episode, name.spelled_in(language), []))
+        and not secrecy_promises.tells_a_wearer_spec(
+          series,
+          episode,
+          name.spelled_in(language),
+          [],
+        ))
   }
 
   series.names.filter(name => {

@@ -2,9 +2,9 @@
 import ./address { Exchange, advice }
 import ./chronology { Airing, airs_by }
 import ./guide { Entry, SceneGuide }
-import ./identity { are_two }
-import ./precedence_promises { is_out }
-import ./secrecy_promises { has_fit_notes, is_masked }
+import ./identity { can_meet_spec }
+import ./precedence_promises { has_aired_spec, is_masked_spec }
+import ./secrecy_promises { has_fit_notes }
 import ./series { Address, EpisodeId, LanguageId, PersonId, Scene, Series }
 
 // It's a scene of the episode, with an entry for each two people in it, both ways, and no others.
@@ -21,7 +21,7 @@ pub spec fn is_full(
     and scene.episode == episode
     and (every speaker in scene.cast {
       every listener in scene.cast {
-        not are_two(series, speaker, listener)
+        not can_meet_spec(series, speaker, listener)
           or part.entries.any(it => it.exchange == Exchange { language, time, speaker, listener })
       }
     })
@@ -29,7 +29,7 @@ pub spec fn is_full(
       entry.exchange.language == language
         and entry.exchange.time == time
         and are_on_screen(scene, entry.exchange)
-        and are_two(series, entry.exchange.speaker, entry.exchange.listener)
+        and can_meet_spec(series, entry.exchange.speaker, entry.exchange.listener)
         and is_right(series, scene, entry)
     }
 }
@@ -90,8 +90,8 @@ pub spec fn is_spoiler_free(
 ) -> Bool {
   said.name is not some(id)
     or (series.name(id) is some(name)
-      and is_out(series, name.revealed, episode)
-      and (not is_masked(series, episode, listener)
+      and has_aired_spec(series, name.revealed, episode)
+      and (not is_masked_spec(series, listener, episode)
         or name.owner is not :person(owner)
         or owner == listener))
 }

@@ -68,7 +68,7 @@ pub fn names_heard_by(series: Series, listener: PersonId) -> List<Name> {
 }
 
 // They aren't the same character, in or out of disguise.
-pub spec fn are_two(series: Series, one: PersonId, other: PersonId) -> Bool {
+pub spec fn can_meet_spec(series: Series, one: PersonId, other: PersonId) -> Bool {
   (series.person(one)?.wearer else one) != (series.person(other)?.wearer else other)
 }
 
@@ -76,7 +76,9 @@ pub spec fn are_two(series: Series, one: PersonId, other: PersonId) -> Bool {
 pub fn pairs(series: Series, cast: [PersonId]) -> List<Pair> {
   claim every pair in result { is_pair_of(series, cast, pair) }
   claim every one in cast {
-    every other in cast { result.has((one, other)) == are_two(series, one, other) }
+    every other in cast {
+      result.has((one, other)) == can_meet_spec(series, one, other)
+    }
   }
 
   var found = List<Pair>()
@@ -97,9 +99,9 @@ pub fn pairs(series: Series, cast: [PersonId]) -> List<Pair> {
 }
 
 spec fn is_pair_of(series: Series, cast: [PersonId], pair: Pair) -> Bool {
-  cast.has(pair.0) and cast.has(pair.1) and are_two(series, pair.0, pair.1)
+  cast.has(pair.0) and cast.has(pair.1) and can_meet_spec(series, pair.0, pair.1)
 }
 
 spec fn has_both_ways(series: Series, found: [Pair], one: PersonId, other: PersonId) -> Bool {
-  not are_two(series, one, other) or (found.has((one, other)) and found.has((other, one)))
+  not can_meet_spec(series, one, other) or (found.has((one, other)) and found.has((other, one)))
 }

@@ -28,7 +28,7 @@ spec fn outranks(series: Series, one: Size, other: Size) -> Bool {
 }
 
 // Someone is in a group from the scene in which they join, and not in the one in which they leave.
-spec fn includes(series: Series, party: Party, who: PersonId, time: Size) -> Bool {
+spec fn covers_spec(series: Series, party: Party, who: PersonId, time: Size) -> Bool {
   party == :anyone
     or party == :person(who)
     or (party is :group(id) and series.group(id) is some(group) and any member in group.members {
@@ -41,27 +41,37 @@ spec fn includes(series: Series, party: Party, who: PersonId, time: Size) -> Boo
 pub spec fn wearer_of(series: Series, who: PersonId) -> PersonId? { series.person(who)?.wearer }
 
 // What a character has found out, they know in their own disguises too.
-pub spec fn is_in_on(series: Series, viewer: PersonId, disguise: PersonId, time: Size) -> Bool {
+pub spec fn sees_through_spec(
+  series: Series,
+  viewer: PersonId,
+  disguise: PersonId,
+  time: Size,
+) -> Bool {
   series.person(disguise) is some(worn) and any insight in worn.insights {
     insight.who == (wearer_of(series, viewer) else viewer) and series.time_of(insight.since) <= time
   }
 }
 
-// The scene at this time airs before the episode that tells the audience who is under the disguise.
-pub spec fn is_masked_at(series: Series, time: Size, who: PersonId) -> Bool {
-  series.scenes.get(time) is some(scene)
-    and series.person(who) is some(person)
-    and not is_out(series, person.unmasked, scene.episode)
+// The audience doesn't know yet who is under this disguise.
+pub spec fn is_masked_spec(series: Series, who: PersonId, episode: EpisodeId) -> Bool {
+  series.person(who) is some(person) and not has_aired_spec(series, person.unmasked, episode)
 }
 
-spec fn taken_for(series: Series, who: PersonId, viewer: PersonId, time: Size) -> PersonId {
+// The scene at this time airs before the episode that tells the audience who is under the disguise.
+pub spec fn is_masked_at_spec(series: Series, who: PersonId, time: Size) -> Bool {
+  series.scenes.get(time) is some(scene)
+    and series.person(who) is some(person)
+    and not has_aired_spec(series, person.unmasked, scene.episode)
+}
+
+spec fn seen_as_spec(series: Series, who: PersonId, viewer: PersonId, time: Size) -> PersonId {
   wearer = wearer_of(series, who) else return who
-  if is_masked_at(series, time, who) { return who }
-  if is_in_on(series, viewer, who, time) { wearer } else { who }
+  if is_masked_at_spec(series, who, time) { return who }
+  if sees_through_spec(series, viewer, who, time) { wearer } else { who }
 }
 
 // The audience has known it from the start, or `episode` airs no sooner than the one that tells it.
-pub spec fn is_out(series: Series, revelation: Reveal, episode: EpisodeId) -> Bool {
+pub spec fn has_aired_spec(series: Series, revelation: Reveal, episode: EpisodeId) -> Bool {
   revelation == :known
     or (revelation is :episode(id)
       and series.episode_place(id) is some(told)
@@ -71,25 +81,25 @@ pub spec fn is_out(series: Series, revelation: Reveal, episode: EpisodeId) -> Bo
 
 // The rule has begun, and is for this language, this speaker and someone who counts as `listener`.
 spec fn bears_on(series: Series, rule: Rule, exchange: Exchange, listener: PersonId) -> Bool {
-  speaker = taken_for(series, exchange.speaker, exchange.listener, exchange.time)
+  speaker = seen_as_spec(series, exchange.speaker, exchange.listener, exchange.time)
   rule.language == exchange.language
     and series.time_of(rule.since) <= exchange.time
-    and includes(series, rule.speaker, speaker, exchange.time)
-    and includes(series, rule.listener, listener, exchange.time)
+    and covers_spec(series, rule.speaker, speaker, exchange.time)
+    and covers_spec(series, rule.listener, listener, exchange.time)
 }
 
 spec fn offers_a_form(series: Series, rule: Rule, exchange: Exchange) -> Bool {
-  listener = taken_for(series, exchange.listener, exchange.speaker, exchange.time)
+  listener = seen_as_spec(series, exchange.listener, exchange.speaker, exchange.time)
   rule.form is not none and bears_on(series, rule, exchange, listener)
 }
 
 spec fn offers_a_name(series: Series, rule: Rule, exchange: Exchange) -> Bool {
   scene = series.scenes.get(exchange.time) else return false
-  listener = taken_for(series, exchange.listener, exchange.speaker, exchange.time)
+  listener = seen_as_spec(series, exchange.listener, exchange.speaker, exchange.time)
   rule.name is some(id)
     and series.name(id) is some(name)
-    and is_out(series, name.revealed, scene.episode)
-    and includes(series, name.owner, listener, exchange.time)
+    and has_aired_spec(series, name.revealed, scene.episode)
+    and covers_spec(series, name.owner, listener, exchange.time)
     and bears_on(series, rule, exchange, listener)
 }
 
@@ -131,7 +141,8 @@ pub proof fn a_seen_disguise_is_its_wearer(
   wearer: PersonId,
 ) {
   require wearer_of(series, disguise) == wearer and wearer_of(series, wearer) is none
-  require is_in_on(series, viewer, disguise, time) and not is_masked_at(series, time, disguise)
+  require sees_through_spec(series, viewer, disguise, time)
+    and not is_masked_at_spec(series, disguise, time)
   claim advice(series, Exchange { language, time, speaker: viewer, listener: disguise })
     == advice(series, Exchange { language, time, speaker: viewer, listener: wearer })
   claim advice(series, Exchange { language, time, speaker: disguise, listener: viewer })

@@ -4,36 +4,31 @@ import ./address { Exchange, Question, rule_for }
 import ./fixes { Fix }
 import ./guide
 import ./guide_promises
-import ./identity { are_two }
-import ./precedence_promises { is_masked_at, is_out }
+import ./identity { can_meet_spec }
+import ./precedence_promises { has_aired_spec, is_masked_at_spec, is_masked_spec }
 import ./series { Address, EpisodeId, LanguageId, Name, Person, PersonId, Rule, Scene, Series }
 import ./spotting { mentions_in_any_case }
 import ./timecode { Timecode }
 import ./words
 
-// The audience doesn't know yet who is under this disguise.
-pub spec fn is_masked(series: Series, episode: EpisodeId, who: PersonId) -> Bool {
-  series.person(who) is some(person) and not is_out(series, person.unmasked, episode)
-}
-
-pub spec fn has_name(text: Str, name: Name) -> Bool {
+pub spec fn is_named_in_spec(text: Str, name: Name) -> Bool {
   mentions_in_any_case(text, name.text)
     or any _, spelling in name.spellings { mentions_in_any_case(text, spelling) }
 }
 
 // To name someone is to have their working name, or any spelling of one of their own names.
-pub spec fn names(series: Series, text: Str, who: PersonId) -> Bool {
+pub spec fn names_person_spec(series: Series, text: Str, who: PersonId) -> Bool {
   (series.person(who) is some(person) and mentions_in_any_case(text, person.label))
-    or any name in series.names { name.owner == :person(who) and has_name(text, name) }
+    or any name in series.names { name.owner == :person(who) and is_named_in_spec(text, name) }
 }
 
 // A reader takes a text to be about whoever it names, and whoever it's printed beside.
-pub spec fn is_about(series: Series, text: Str, beside: [PersonId], who: PersonId) -> Bool {
-  beside.has(who) or names(series, text, who)
+pub spec fn refers_to_spec(series: Series, text: Str, beside: [PersonId], who: PersonId) -> Bool {
+  beside.has(who) or names_person_spec(series, text, who)
 }
 
 // That goes for a disguise's wearer in any other disguise too.
-pub spec fn is_about_wearer(
+pub spec fn refers_to_wearer_spec(
   series: Series,
   text: Str,
   beside: [PersonId],
@@ -42,18 +37,25 @@ pub spec fn is_about_wearer(
 ) -> Bool {
   opaque
 
-  is_about(series, text, beside, wearer) or any other in series.people {
-    other.wearer == wearer and other.id != disguise and is_about(series, text, beside, other.id)
+  refers_to_spec(series, text, beside, wearer) or any other in series.people {
+    other.wearer == wearer
+      and other.id != disguise
+      and refers_to_spec(series, text, beside, other.id)
   }
 }
 
 // The text is about both a disguise that's still masked and its wearer.
-pub spec fn unmasks(series: Series, episode: EpisodeId, text: Str, beside: [PersonId]) -> Bool {
+pub spec fn tells_a_wearer_spec(
+  series: Series,
+  episode: EpisodeId,
+  text: Str,
+  beside: [PersonId],
+) -> Bool {
   any disguise in series.people {
     disguise.wearer is some(wearer)
-      and is_masked(series, episode, disguise.id)
-      and is_about(series, text, beside, disguise.id)
-      and is_about_wearer(series, text, beside, disguise.id, wearer)
+      and is_masked_spec(series, disguise.id, episode)
+      and refers_to_spec(series, text, beside, disguise.id)
+      and refers_to_wearer_spec(series, text, beside, disguise.id, wearer)
   }
 }
 
@@ -62,8 +64,8 @@ pub spec fn is_fit(series: Series, episode: EpisodeId, text: Str, beside: [Perso
   opaque
 
   (every name in series.names {
-    is_out(series, name.revealed, episode) or not has_name(text, name)
-  }) and not unmasks(series, episode, text, beside)
+    has_aired_spec(series, name.revealed, episode) or not is_named_in_spec(text, name)
+  }) and not tells_a_wearer_spec(series, episode, text, beside)
 }
 
 // A scene's title is about everyone in it. `place` is the scene's in its episode, from 1.
@@ -103,9 +105,9 @@ pub spec fn is_discreet(series: Series, exchange: Exchange, note: Str) -> Bool {
   listener = words.person(series, exchange.listener)
   is_about_a_wait(note)
     or (note == "{speaker} knows who {listener} is."
-      and not is_masked_at(series, exchange.time, exchange.listener))
+      and not is_masked_at_spec(series, exchange.listener, exchange.time))
     or (note == "{listener} knows who {speaker} is."
-      and not is_masked_at(series, exchange.time, exchange.speaker))
+      and not is_masked_at_spec(series, exchange.speaker, exchange.time))
     or note == "Two rules disagree on the form. A rule for these two would settle it."
     or note == "Two rules disagree on the name. A rule for these two would settle it."
 }
@@ -131,8 +133,8 @@ pub spec fn names_two_rules(series: Series, note: Str) -> Bool {
 pub spec fn has_fit_notes(series: Series, scene: Scene, exchange: Exchange, notes: [Text]) -> Bool {
   opaque
 
-  has_mask = is_masked(series, scene.episode, exchange.speaker)
-    or is_masked(series, scene.episode, exchange.listener)
+  has_mask = is_masked_spec(series, exchange.speaker, scene.episode)
+    or is_masked_spec(series, exchange.listener, scene.episode)
   (every note in notes {
     is_fit_reason(series, scene, exchange, note)
       or is_discreet(series, exchange, note)
@@ -145,12 +147,17 @@ pub spec fn has_fit_notes(series: Series, scene: Scene, exchange: Exchange, note
 
 // A translator sees who is on screen at that time. If this person is said to be there instead,
 // they learn that the two are one.
-pub spec fn would_unmask(series: Series, episode: EpisodeId, at: Timecode, who: PersonId) -> Bool {
+pub spec fn is_there_as_another_spec(
+  series: Series,
+  episode: EpisodeId,
+  at: Timecode,
+  who: PersonId,
+) -> Bool {
   series.time_on_screen(episode, at) is some(time)
     and not series.scenes[time].cast.has(who)
     and any seen in series.scenes[time].cast {
-      not are_two(series, who, seen)
-        and (is_masked(series, episode, who) or is_masked(series, episode, seen))
+      not can_meet_spec(series, who, seen)
+        and (is_masked_spec(series, who, episode) or is_masked_spec(series, seen, episode))
     }
 }
 
@@ -166,8 +173,8 @@ pub spec fn keeps_secrets(
   opaque
 
   (speaker, listener) = fix.pair else return fix.notes.is_empty()
-  not would_unmask(series, episode, fix.at, speaker)
-    and not would_unmask(series, episode, fix.at, listener)
+  not is_there_as_another_spec(series, episode, fix.at, speaker)
+    and not is_there_as_another_spec(series, episode, fix.at, listener)
     and every note in fix.notes {
       is_fit(series, episode, note, [speaker, listener])
         or (fix.verdict == :two_forms and note.starts_with("It has signs of "))
@@ -193,20 +200,21 @@ pub proof fn an_announcement_unmasks_nobody(
   spec text = name.spelled_in(language)
 
   require series.people.has(disguise) and disguise.wearer == wearer
-  require is_masked(series, episode, disguise.id) and mentions_in_any_case(text, text) returns _
+  require is_masked_spec(series, disguise.id, episode)
+    and mentions_in_any_case(text, text) returns _
 
   claim if guide.names_revealed(series, language, episode) returns announced
       and announced.has(name) {
-    (name.owner != :person(disguise.id) or not names(series, text, wearer))
-      and (name.owner != :person(wearer) or not names(series, text, disguise.id))
+    (name.owner != :person(disguise.id) or not names_person_spec(series, text, wearer))
+      and (name.owner != :person(wearer) or not names_person_spec(series, text, disguise.id))
   }
 
-  prove if names(series, text, wearer) or names(series, text, disguise.id) {
+  prove if names_person_spec(series, text, wearer) or names_person_spec(series, text, disguise.id) {
     mentions_in_any_case(text, text)
   }
 
-  prove if mentions_in_any_case(text, text) { has_name(text, name) }
+  prove if mentions_in_any_case(text, text) { is_named_in_spec(text, name) }
   prove if name.owner is :person(who) and mentions_in_any_case(text, text) {
-    names(series, text, who)
+    names_person_spec(series, text, who)
   }
 }

@@ -12,10 +12,10 @@ spec fn is_on_screen(series: Series, episode: EpisodeId, cue: Cue, pair: Pair) -
   series.time_on_screen(episode, cue.at) is some(time)
     and series.scenes[time].cast.has(pair.0)
     and series.scenes[time].cast.has(pair.1)
-    and identity.are_two(series, pair.0, pair.1)
+    and identity.can_meet_spec(series, pair.0, pair.1)
 }
 
-spec fn goes_by(series: Series, who: PersonId, name: Str) -> Bool {
+spec fn answers_to_spec(series: Series, who: PersonId, name: Str) -> Bool {
   series.person(who) is some(person)
     and (spotting.are_alike(name, person.label)
       or (person.wearer is some(id)
@@ -55,7 +55,7 @@ pub fn guess(
   claim every pair: Pair {
     result.pairs.has(pair)
       == (is_on_screen(series, episode, cue, pair)
-        and (cue.voice is not some(name) or goes_by(series, pair.0, name))
+        and (cue.voice is not some(name) or answers_to_spec(series, pair.0, name))
         and (not is_alone or fits_other_languages(series, language, episode, cue, pair)))
   }
 

@@ -87,7 +87,7 @@ fn can_wrap_between(before: Char, after: Char) -> Bool {
 }
 
 // The phrase starts here in the text, and isn't part of a longer word there.
-spec fn stands_at(text: [Char], phrase: [Char], start: Int, needs_a_capital: Bool) -> Bool {
+spec fn is_at_spec(text: [Char], phrase: [Char], start: Int, needs_a_capital: Bool) -> Bool {
   require 0 <= start <= text.size - phrase.size
 
   end = start + phrase.size
@@ -101,7 +101,7 @@ fn has_phrase(text: [Char], phrase: [Char], needs_a_capital: Bool = false) -> Bo
   // No place is passed over, even one that overlaps a match inside a longer word.
   claim result
     == (not phrase.is_empty()
-      and any at in 0..=text.size - phrase.size { stands_at(text, phrase, at, needs_a_capital) })
+      and any at in 0..=text.size - phrase.size { is_at_spec(text, phrase, at, needs_a_capital) })
   claim if text == phrase and not text.is_empty() {
     result or (needs_a_capital and not phrase.any(unicode.is_upper))
   }
@@ -117,7 +117,7 @@ fn has_phrase(text: [Char], phrase: [Char], needs_a_capital: Bool = false) -> Bo
 fn places_of(text: [Char], phrase: [Char], needs_a_capital: Bool) -> List<Place> {
   claim every start in 0..=text.size - phrase.size {
     result.has(Place { start, end: start + phrase.size })
-      == (not phrase.is_empty() and stands_at(text, phrase, start, needs_a_capital))
+      == (not phrase.is_empty() and is_at_spec(text, phrase, start, needs_a_capital))
   }
 
   claim every place in result {
@@ -135,7 +135,7 @@ fn places_of(text: [Char], phrase: [Char], needs_a_capital: Bool) -> List<Place>
 
     invariant every done in 0..start {
       found.has(Place { start: done, end: done + phrase.size })
-        == stands_at(text, phrase, done, needs_a_capital)
+        == is_at_spec(text, phrase, done, needs_a_capital)
     }
 
     if is_at(text, phrase, start, needs_a_capital) {
@@ -144,13 +144,13 @@ fn places_of(text: [Char], phrase: [Char], needs_a_capital: Bool) -> List<Place>
   }
 
   // The first place, if there is one, shows that `has_phrase` holds.
-  prove found.is_empty() or stands_at(text, phrase, found[0].start, needs_a_capital)
+  prove found.is_empty() or is_at_spec(text, phrase, found[0].start, needs_a_capital)
   found
 }
 
 fn is_at(text: [Char], phrase: [Char], start: Int, needs_a_capital: Bool) -> Bool {
   proved require 0 <= start <= text.size - phrase.size
-  claim result == stands_at(text, phrase, start, needs_a_capital)
+  claim result == is_at_spec(text, phrase, start, needs_a_capital)
 
   end = start + phrase.size
   is_spelled_at(text, phrase, start)

@@ -2,8 +2,8 @@
 import storage
 import extra/undo
 import widgets/toasts
-import ./rules/checking
 import ./rules/edits { Edit }
+import ./rules/looks
 import ./rules/series { LanguageId, Series }
 import ./rules/series_file
 import ./rules/soundness { Fault }
@@ -33,7 +33,7 @@ var chosen_language = @last_language.value
 
 pub live series = @store.value
 pub live language = @series.language(@chosen_language) else @series.languages[0]
-pub live awaiting_a_look = checking.awaiting_a_look(@series)
+pub live awaiting_a_look = looks.awaiting_a_look(@series)
 pub live is_unreadable = @store.is_unreadable
 pub live is_unsaved = @store.has_failed and @series != @filed
 pub live can_undo = @history.can_undo()

@@ -2,6 +2,7 @@
 // step.
 import test_tabs { open_tab }
 import ./page_steps { check_summary, choose_file, figures }
+import ./rules/checking
 import ./rules/languages { Preset }
 import ./rules/series {
   Address, Episode, EpisodeId, FormId, Group, GroupId, Line, LineId, Membership, Name, NameId,

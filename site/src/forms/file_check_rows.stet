@@ -5,6 +5,7 @@ import ../register
 import ../rules/checking
 import ../rules/file_check { Answer, Draft, Row }
 import ../rules/identity { Pair }
+import ../rules/looks
 import ../rules/series { EpisodeId, Line, Omission }
 import ../rules/speakers
 import ../rules/timecode
@@ -65,7 +66,7 @@ fn note(row: Row) -> Text {
 
   if row.outcome == :dropped { sentences.push("Nothing is left to check.") }
   if row.removes() is some(:logged(_)) { sentences.push("It will be removed.") }
-  if row.outcome is :kept(line) and checking.needs_another_look(register.series, line) {
+  if row.outcome is :kept(line) and looks.needs_another_look(register.series, line) {
     sentences.push("It needs another look.")
   }
 

@@ -3,13 +3,13 @@ import icons { Icon }
 import ../forms/line_form { LineForm }
 import ../register
 import ../rules/checking { Verdict }
+import ../rules/looks
 import ../rules/series { Line, Wording }
 import ../rules/words
 import ./buttons { EditButton }
 import ./marks { AddressMark, VerdictMark, WordingMark }
 
-live lines =
-  checking.in_airing_order(register.series, register.awaiting_a_look, register.language.id)
+live lines = looks.in_airing_order(register.series, register.awaiting_a_look, register.language.id)
 
 fn mark_seen(seen: [Line]) {
   register.attempt(:mark_seen(seen.map(line => line.id)), "That couldn't be marked.")
@@ -29,7 +29,7 @@ pub view AnotherLook() {
           when = words.episode_and_time(register.series, line)
           <Change
             line={line}
-            was={checking.seen_wording(register.series, line)}
+            was={looks.seen_wording(register.series, line)}
             now={checking.expected_wording(register.series, line)}
             verdict={checking.verdict(register.series, line)}
           >

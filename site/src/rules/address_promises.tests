@@ -8,6 +8,7 @@ import ./helpers {
   add_rule, ann, bob, bobby, brother, cat, crew, episode_two, french, german, line_at, monk, prince,
   scene_at, since, small_series, tu, vous,
 }
+import ./looks
 import ./series { Address, EpisodeId, Line, LineId, Party, Person, RuleId, Since }
 import ./series_file
 
@@ -176,7 +177,7 @@ test "just the subtitles whose answer has changed since they were logged need an
   for step in steps {
     series = after_step(series, step)
     for line in series.lines[when_logged.size..] { when_logged.push(model_expected(series, line)) }
-    expect checking.awaiting_a_look(series)
+    expect looks.awaiting_a_look(series)
       == series.lines.filter(line => model_expected(series, line) != when_logged[Int(line.id)])
   }
 }
@@ -275,7 +276,7 @@ test "subtitles are listed and judged by the guide's words, whatever changes tho
       last_seen[at] = model_answer(series, series.lines[at])
     }
 
-    waiting = checking.awaiting_a_look(series)
+    waiting = looks.awaiting_a_look(series)
     for place, line in series.lines {
       expect waiting.has(line) == (model_answer(series, line) != last_seen[place])
       expect checking.verdict(series, line) == model_verdict(series, line)

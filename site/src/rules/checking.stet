@@ -1,10 +1,9 @@
-// Checks logged subtitles against the guide, and finds those that a change has affected.
+// Checks logged subtitles against the guide.
 import ./address { Exchange, advice, is_masked, is_revealed }
 import ./identity
+import ./old_spellings { is_left_behind_spec, logged_wording, outdated, used_wording }
 import ./precedence_promises { has_aired_spec }
-import ./series {
-  Address, EpisodeId, Form, Language, LanguageId, Line, Name, Series, Term, Wording,
-}
+import ./series { Address, EpisodeId, Form, Language, LanguageId, Line, Name, Series, Wording }
 import ./spotting { Place }
 import ./words
 
@@ -120,50 +119,6 @@ pub fn expected_wording(series: Series, line: Line) -> Wording {
   words.wording(series, line.language, expected(series, line))
 }
 
-// What the guide said when someone last looked at a subtitle, in the words that it had then.
-pub fn seen_wording(series: Series, line: Line) -> Wording {
-  line.seen_as else words.wording(series, line.language, line.seen)
-}
-
-// What a subtitle was logged with, in the words that it had then.
-pub fn logged_wording(series: Series, line: Line) -> Wording {
-  line.used_as else words.wording(series, line.language, line.used)
-}
-
-// The parts of that which the text still has, in place of today's words for them.
-pub fn outdated(series: Series, line: Line) -> Wording {
-  was = line.used_as else return Wording {}
-  now = words.wording(series, line.language, Address { form: was.form?.id, name: was.name?.id })
-  Wording {
-    form: if lags(line.text, was.form, now.form) { was.form } else { none },
-    name: if lags(line.text, was.name, now.name) { was.name } else { none },
-  }
-}
-
-fn lags<Id>(text: Str, was: Term<Id>?, now: Term<Id>?) -> Bool {
-  (some(before), some(today)) = (was, now) else return false
-  if before.text == today.text or not spotting.mentions(text, before.text) { return false }
-  is_shortened = spotting.mentions(before.text, today.text)
-    and not spotting.mentions_in_any_case(today.text, before.text)
-  is_shortened or not spotting.mentions(text, today.text)
-}
-
-// What a subtitle uses, in today's words unless its text has been left with the old ones.
-pub fn used_wording(series: Series, line: Line) -> Wording {
-  spec was = logged_wording(series, line)
-  spec now = words.wording(series, line.language, line.used)
-  claim result.form
-    == if is_left_behind(line.text, was.form, now.form) { was.form } else { now.form }
-  claim result.name
-    == if is_left_behind(line.text, was.name, now.name) { was.name } else { now.name }
-
-  (left, today) = (outdated(series, line), words.wording(series, line.language, line.used))
-  Wording {
-    form: if left.form?.id == line.used.form { left.form } else { today.form },
-    name: if left.name?.id == line.used.name { left.name } else { today.name },
-  }
-}
-
 // A secret that the subtitle gives away, whether it's said to its owner or only about them.
 pub fn spoiled_name(series: Series, line: Line) -> read Name? {
   series.names.first_where(name => is_spoiled(series, name, line))
@@ -259,20 +214,6 @@ fn is_excused(
       and spotting.places(text, known.spelled_in(language))
         .any(it => it.holds(place) and it != place)
   })
-}
-
-spec fn is_left_behind<Id: Equal>(text: Str, logged: Term<Id>?, wanted: Term<Id>?) -> Bool {
-  logged is some(was)
-    and wanted is some(now)
-    and was.id == now.id
-    and was.text != now.text
-    and spotting.mentions(text, was.text)
-    and (not spotting.mentions(text, now.text) or is_cut_from(was.text, now.text))
-}
-
-// Today's words are only a part of the old ones, so any text that has those seems to have both.
-spec fn is_cut_from(was: Str, now: Str) -> Bool {
-  spotting.mentions(was, now) and not spotting.mentions_in_any_case(now, was)
 }
 
 spec fn gives_away(series: Series, line: Line, name: Name) -> Bool {
@@ -390,8 +331,8 @@ pub fn verdict(series: Series, line: Line) -> Verdict {
   // It never passes if its text has the word that it was logged with, and lacks the guide's.
   claim if result == :agrees {
     spec (was, now) = (logged_wording(series, line), expected_wording(series, line))
-    not is_left_behind(line.text, was.form, now.form)
-      and (was.name?.id != line.used.name or not is_left_behind(line.text, was.name, now.name))
+    not is_left_behind_spec(line.text, was.form, now.form)
+      and (was.name?.id != line.used.name or not is_left_behind_spec(line.text, was.name, now.name))
   }
 
   // Nor does it pass with two forms, until someone picks one. That's to fix unless it's marked as
@@ -506,51 +447,4 @@ fn the_names(
 
 fn unguided_part(series: Series, line: Line) -> Str {
   if line.used.form != expected(series, line).form { "form" } else { "name" }
-}
-
-pub fn needs_another_look(series: Series, line: Line) -> Bool {
-  seen_wording(series, line) != expected_wording(series, line)
-}
-
-// The subtitles for which the guide says something different after a change, and no others.
-pub fn affected_lines(before: Series, after: Series) -> List<Line> {
-  claim every line in after.lines {
-    result.has(line) == (expected(before, line) != expected(after, line))
-  }
-
-  claim every line in result { after.lines.has(line) }
-
-  // One that had been looked at stays listed until someone looks again, or the change is taken
-  // back.
-  claim every line in result {
-    needs_another_look(before, line) or needs_another_look(after, line)
-  }
-
-  after.lines.filter(line => expected(before, line) != expected(after, line))
-}
-
-// The subtitles of every language for which the guide has changed since they were last looked at.
-pub fn awaiting_a_look(series: Series) -> List<Line> {
-  claim every line in series.lines {
-    result.has(line) == (seen_wording(series, line) != expected_wording(series, line))
-  }
-
-  claim every line in result { series.lines.has(line) }
-
-  series.lines.filter(line => needs_another_look(series, line))
-}
-
-spec fn airs_by(series: Series, one: Line, other: Line) -> Bool {
-  ours = series.episode_place(one.episode) else return true
-  theirs = series.episode_place(other.episode) else return true
-  ours < theirs or (ours == theirs and one.at <= other.at)
-}
-
-// One language's share of these subtitles, in the order that they air.
-pub fn in_airing_order(series: Series, lines: [Line], language: LanguageId) -> List<Line> {
-  claim is_permutation(result, lines.filter(line => line.language == language))
-  claim every at in 1..result.size { airs_by(series, result[at - 1], result[at]) }
-
-  own = lines.filter(line => line.language == language)
-  own.sorted_by(line => (words.episode_number(series, line.episode), line.at))
 }

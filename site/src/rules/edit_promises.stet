@@ -1,7 +1,8 @@
 // The brief's rules, stated of the edits that the page makes. Nothing here runs.
 import ./address { Exchange, Question, advice, answers, rule_for }
-import ./checking { needs_another_look, verdict }
+import ./checking { verdict }
 import ./edits { applied, with_rule }
+import ./looks { needs_another_look }
 import ./precedence_promises { wearer_of }
 import ./series { Line, LineId, Rule, RuleId, Series }
 

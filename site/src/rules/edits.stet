@@ -2,6 +2,8 @@
 import ./checking
 import ./chronology
 import ./footprint_promises
+import ./looks
+import ./old_spellings
 import ./series {
   Address, Episode, EpisodeId, Group, GroupId, Language, LanguageId, Line, LineId, Name, NameId,
   Omission, Party, Person, PersonId, Rule, RuleId, Scene, SceneId, Series,
@@ -61,8 +63,8 @@ spec fn is_a_look(change: Edit) -> Bool {
 // them.
 spec fn is_carried_over(before: Series, was: Line, after: Series, line: Line) -> Bool {
   line == Line { ..was, used_as: line.used_as, seen_as: line.seen_as }
-    and checking.seen_wording(after, line) == checking.seen_wording(before, was)
-    and checking.logged_wording(after, line) == checking.logged_wording(before, was)
+    and looks.seen_wording(after, line) == looks.seen_wording(before, was)
+    and old_spellings.logged_wording(after, line) == old_spellings.logged_wording(before, was)
 }
 
 // The series after an edit. It fails if that wouldn't be sound.
@@ -203,10 +205,10 @@ fn keep_wording(before: Series, edit after: Series) {
 }
 
 fn with_old_wording(before: Series, after: Series, line: Line) -> Line {
-  claim checking.logged_wording(after, result) == checking.logged_wording(before, line)
-  claim checking.seen_wording(after, result) == checking.seen_wording(before, line)
+  claim old_spellings.logged_wording(after, result) == old_spellings.logged_wording(before, line)
+  claim looks.seen_wording(after, result) == looks.seen_wording(before, line)
 
-  (used, seen) = (checking.logged_wording(before, line), checking.seen_wording(before, line))
+  (used, seen) = (old_spellings.logged_wording(before, line), looks.seen_wording(before, line))
   Line {
     ..line,
     used_as: if used == words.wording(after, line.language, line.used) { none } else { used },
@@ -247,18 +249,18 @@ fn put_episode(edit series: Series, episode: Episode, before: EpisodeId?) {
 // Whoever saves a subtitle has just looked at it, but any old words that are left in its text are
 // still old. Those come from the series, since they may have changed while its form was open.
 pub fn as_saved(series: Series, line: Line) -> Line {
-  claim not checking.needs_another_look(series, result)
-  claim if series.line(line.id) == line and checking.used_wording(series, result) returns now {
-    now == checking.used_wording(series, line)
+  claim not looks.needs_another_look(series, result)
+  claim if series.line(line.id) == line and old_spellings.used_wording(series, result) returns now {
+    now == old_spellings.used_wording(series, line)
   }
 
-  used = checking.used_wording(series, Line { ..line, used_as: series.line(line.id)?.used_as })
+  used = old_spellings.used_wording(series, Line { ..line, used_as: series.line(line.id)?.used_as })
   is_current = used == words.wording(series, line.language, line.used)
   as_seen(series, Line { ..line, used_as: if is_current { none } else { used } })
 }
 
 fn as_seen(series: Series, line: Line) -> Line {
-  claim not checking.needs_another_look(series, result)
+  claim not looks.needs_another_look(series, result)
 
   Line { ..line, seen: checking.expected(series, line), seen_as: none }
 }

@@ -19,7 +19,7 @@ fn logged_series() -> Series {
 }
 
 fn to_look_at(series: Series) -> List<Bool> {
-  series.lines.map(line => checking.needs_another_look(series, line))
+  series.lines.map(line => looks.needs_another_look(series, line))
 }
 
 test "a moved turning point's subtitles stay listed until they're seen, or it's moved back" {
@@ -134,7 +134,7 @@ test "the list keeps the spelling of a name that has since been removed" {
   series = applied(series, :put_lines([line_at(series, 3, name: prince)]))
   series = applied(series, :put_rule(Rule { ..series.rules[1], name: prince }))
   series = applied(series, :remove_name(bobby))
-  expect words.phrase(checking.seen_wording(series, series.lines[2])) == "Bobby"
+  expect words.phrase(looks.seen_wording(series, series.lines[2])) == "Bobby"
 }
 
 test "a text that has today's spelling too agrees, and so does one that only had a form's sign" {

@@ -3,6 +3,7 @@ import ./helpers {
   add_rule, ann, bob, bobby, cat, episode_one, french, german, line_at, monk, prince, small_series,
   tu, vous,
 }
+import ./looks
 import ./series { Address, Name, NameId, Person, Reveal }
 
 // Everyone says vous, and the monk is still a secret. He's on screen as well as Bob.
@@ -42,10 +43,9 @@ test "the list has what Subtitles counts as To fix, in the order that it has the
   series.lines = List.filled_by(lines.size, at => Line { ..lines[at], id: LineId(99 - at) })
   listed = to_fix(series, french, episode_one).map(fix => fix.id)
   expect listed == [96, 98, 97, 95, 99].map(id => LineId(id))
-  expect listed
-    == checking.in_airing_order(series, series.lines, french)
-      .map(line => line.id)
-      .filter(id => listed.has(id))
+  expect listed == looks.in_airing_order(series, series.lines, french)
+    .map(line => line.id)
+    .filter(id => listed.has(id))
 }
 
 test "the notes are the words, if it has any, and the sentence that's meant for a translator" {

@@ -105,6 +105,14 @@ pub fn add_rule(
   rule
 }
 
+// Ann says vous to Bob until time 2, and from then on tu and "Bobby".
+pub fn with_switch() -> Series {
+  var series = small_series()
+  add_rule(edit series, :anyone, :anyone, :start, form: vous)
+  add_rule(edit series, :person(ann), :person(bob), since(2), form: tu, name: bobby)
+  series
+}
+
 pub fn exchange_at(time: Size, speaker: PersonId, listener: PersonId) -> Exchange {
   Exchange { language: french, time, speaker, listener }
 }

@@ -3,11 +3,12 @@
 import random
 import ./checking { Verdict }
 import ./cues { Cue }
-import ./file_check
 import ./edits
+import ./file_check
 import ./giveaways { giveaways }
 import ./guide
 import ./guide_text
+import ./looks
 import ./random_edits { empty_series, gossip, random_edit, words_for }
 import ./series { Address, FormId, Insight, Line, LineId, Name, NameId, Person, Since }
 import ./series_file
@@ -195,7 +196,7 @@ test "after any edit, the subtitles are listed and judged as the model says" (se
       else => []
     }
 
-    waiting = checking.awaiting_a_look(series)
+    waiting = looks.awaiting_a_look(series)
     for line in series.lines {
       if looked_at.has(line.id) { last_seen[line.id] = model_answer(series, line) }
       expect waiting.has(line) == (last_seen.get(line.id) != model_answer(series, line))

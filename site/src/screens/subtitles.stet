@@ -9,6 +9,8 @@ import ../parts/buttons { AddButton, EditButton }
 import ../parts/marks { VerdictMark, WordingMark }
 import ../register
 import ../rules/checking { Verdict }
+import ../rules/looks
+import ../rules/old_spellings
 import ../rules/series { Address, Line, LineId }
 import ../rules/words
 
@@ -25,7 +27,7 @@ data Row {
 
 Row is fields.Fields
 
-live lines = checking.in_airing_order(register.series, register.series.lines, register.language.id)
+live lines = looks.in_airing_order(register.series, register.series.lines, register.language.id)
 live rows = List.filled_by(@lines.size, place => row_for(place, @lines[place]))
 
 fn row_for(place: Int, line: Line) -> Row {
@@ -38,7 +40,7 @@ fn row_for(place: Int, line: Line) -> Row {
     used: if line.used == Address {} {
       "none picked"
     } else {
-      words.phrase(checking.used_wording(register.series, line))
+      words.phrase(old_spellings.used_wording(register.series, line))
     },
     verdict: checking.verdict(register.series, line),
   }
@@ -127,7 +129,7 @@ pub view Subtitles() {
         match field {
           "place" => "{row.when}"
           "used" if line.used != Address {} => <WordingMark
-            wording={checking.used_wording(register.series, line)}
+            wording={old_spellings.used_wording(register.series, line)}
           />
           "verdict" => <Finding line={line} verdict={row.verdict}/>
           "actions" => <EditButton what={row.when} on.click={@editing = line}/>

@@ -9,6 +9,7 @@ import ../register
 import ../rules/checking
 import ../rules/edits
 import ../rules/lanes { Band, Lane }
+import ../rules/looks
 import ../rules/series { Party, Rule, RuleId, Series }
 import ../rules/words
 
@@ -213,7 +214,7 @@ view BandBar(band: Band, drag: dragging.drag<RuleId>, on.open) {
 // What dropping the turning point here would do.
 view Preview(rule: Rule, after: Series) {
   live lines =
-    checking.in_airing_order(after, checking.affected_lines(register.series, after), rule.language)
+    looks.in_airing_order(after, looks.affected_lines(register.series, after), rule.language)
 
   <section class="another-look preview">
     <header>

@@ -1,10 +1,10 @@
 // Checks logged subtitles against the guide.
-import ./address { Exchange, advice, is_masked, is_revealed }
+import ./address { Exchange, advice, is_revealed }
 import ./identity
 import ./old_spellings { is_left_behind_spec, logged_wording, outdated, used_wording }
-import ./precedence_promises { has_aired_spec }
 import ./series { Address, EpisodeId, Form, Language, LanguageId, Line, Name, Series, Wording }
-import ./spotting { Place }
+import ./spoilers { Reading, is_spoiled, is_spoiled_spec, name_let_slip, reading_of, spoiled_name }
+import ./spotting
 import ./words
 
 pub table Verdict | label: Str   | is_problem: Bool {
@@ -42,10 +42,9 @@ pub fn spotted_again(series: Series, language: Language, line: Line) -> Address 
   var found = spotted(series, language, line)
   left = outdated(series, line)
   if left.form is some(form) { found.form = form.id }
+  reading = Reading { series, language: language.id, episode: line.episode, text: line.text }
   if left.name is some(name)
-      and names.any(
-        it => it.id == name.id and not is_only_harmless(it, language.id, line.text, name.text)
-      ) {
+      and names.any(it => it.id == name.id and not reading.is_only_harmless(it, name.text)) {
     found.name = name.id
   }
 
@@ -73,26 +72,17 @@ pub fn address_in(
   text: Str,
   names: [Name],
 ) -> Address {
+  reading = Reading { series, language: language.id, episode, text }
   counted = names.filter(name => {
     spelling = name.spelled_in(language.id)
     if is_revealed(series, name, episode) {
-      not is_only_harmless(name, language.id, text, spelling)
+      not reading.is_only_harmless(name, spelling)
     } else {
-      counts_in(series, name, language.id, episode, text, spelling)
+      reading.has_unexcused(name, spelling)
     }
   })
 
   spotting.address_in(text, language, counted)
-}
-
-// The name has harmless phrases, and the text has this spelling of it nowhere outside them.
-fn is_only_harmless(name: Name, language: LanguageId, text: Str, spelling: Str) -> Bool {
-  name.harmless.has(language)
-    and spotting.places(text, spelling).all(place => is_harmless_at(name, language, text, place))
-}
-
-fn is_harmless_at(name: Name, language: LanguageId, text: Str, place: Place) -> Bool {
-  name.harmless_in(language).any(phrase => spotting.places(text, phrase).any(it => it.holds(place)))
 }
 
 // What the guide says for a subtitle. One that has no name in it can't get the name wrong, so the
@@ -117,170 +107,6 @@ pub fn expected(series: Series, line: Line) -> Address {
 
 pub fn expected_wording(series: Series, line: Line) -> Wording {
   words.wording(series, line.language, expected(series, line))
-}
-
-// A secret that the subtitle gives away, whether it's said to its owner or only about them.
-pub fn spoiled_name(series: Series, line: Line) -> read Name? {
-  series.names.first_where(name => is_spoiled(series, name, line))
-}
-
-fn is_spoiled(series: Series, name: Name, line: Line) -> Bool {
-  if is_revealed(series, name, line.episode) { return calls_by_wearers_name(series, name, line) }
-  line.used.name == name.id or is_let_slip(series, name, line.language, line.episode, line.text)
-}
-
-// A secret that these words give away, whoever says them and to whom.
-pub fn name_let_slip(
-  series: Series,
-  language: LanguageId,
-  episode: EpisodeId,
-  text: Str,
-) -> read Name? {
-  // Any secret name that's found counts, whether it's translated or left as it's heard.
-  claim (result is not none) == series.names.any(secret => {
-    not has_aired_spec(series, secret.revealed, episode)
-      and (has_unknown(series, secret, language, episode, text, secret.spelled_in(language))
-        or has_unknown(series, secret, language, episode, text, secret.text))
-  })
-
-  series.names.first_where(name => {
-    not is_revealed(series, name, episode) and is_let_slip(series, name, language, episode, text)
-  })
-}
-
-// The subtitle calls a disguise by its wearer's name, before the audience knows who that is.
-fn calls_by_wearers_name(series: Series, name: Name, line: Line) -> Bool {
-  line.used.name == name.id
-    and is_masked(series, line.listener, line.episode)
-    and name.owner == :person(identity.real_self(series, line.listener))
-}
-
-// A translator isn't told a secret's translation, so they may well write it as they hear it.
-fn is_let_slip(
-  series: Series,
-  secret: Name,
-  language: LanguageId,
-  episode: EpisodeId,
-  text: Str,
-) -> Bool {
-  spelling = secret.spelled_in(language)
-  is_telling(series, secret, language, episode, text, spelling)
-    or (secret.text != spelling
-      and is_telling(series, secret, language, episode, text, secret.text))
-}
-
-// A word that's also a name that the audience knows gives nothing away.
-fn is_telling(
-  series: Series,
-  secret: Name,
-  language: LanguageId,
-  episode: EpisodeId,
-  text: Str,
-  spelling: Str,
-) -> Bool {
-  claim result == has_unknown(series, secret, language, episode, text, spelling)
-
-  counts_in(series, secret, language, episode, text, spelling) and not series.names.any(other => {
-    other.spelled_in(language) == spelling and is_revealed(series, other, episode)
-  })
-}
-
-// Whether the text has this spelling of a secret in a place where nothing excuses it.
-fn counts_in(
-  series: Series,
-  secret: Name,
-  language: LanguageId,
-  episode: EpisodeId,
-  text: Str,
-  spelling: Str,
-) -> Bool {
-  spotting.places(text, spelling).any(place => {
-    not is_excused(series, secret, language, episode, text, place)
-  })
-}
-
-fn is_excused(
-  series: Series,
-  secret: Name,
-  language: LanguageId,
-  episode: EpisodeId,
-  text: Str,
-  place: Place,
-) -> Bool {
-  claim result == is_sheltered(series, secret, language, episode, text, place)
-
-  is_harmless_at(secret, language, text, place) or series.names.any(known => {
-    is_revealed(series, known, episode)
-      and spotting.places(text, known.spelled_in(language))
-        .any(it => it.holds(place) and it != place)
-  })
-}
-
-spec fn gives_away(series: Series, line: Line, name: Name) -> Bool {
-  if has_aired_spec(series, name.revealed, line.episode) {
-    return line.used.name == name.id
-      and series.person(line.listener) is some(listener)
-      and not has_aired_spec(series, listener.unmasked, line.episode)
-      and name.owner == :person(listener.wearer else listener.id)
-  }
-
-  line.used.name == name.id
-    or has_unknown(
-      series,
-      name,
-      line.language,
-      line.episode,
-      line.text,
-      name.spelled_in(line.language),
-    )
-    or has_unknown(series, name, line.language, line.episode, line.text, name.text)
-}
-
-// The place is within one of the secret's harmless phrases for this language, or within a longer
-// name that the audience knows, as this language spells it.
-spec fn is_sheltered(
-  series: Series,
-  secret: Name,
-  language: LanguageId,
-  episode: EpisodeId,
-  text: Str,
-  place: Place,
-) -> Bool {
-  opaque
-
-  (secret.harmless.get(language) is some(phrases) and any phrase in phrases {
-    any outer in spotting.places(text, phrase) { is_within(place, outer) }
-  })
-    or any known in series.names {
-      has_aired_spec(series, known.revealed, episode)
-        and any outer in spotting.places(text, known.spelled_in(language)) {
-          is_within(place, outer) and outer.end - outer.start > place.end - place.start
-        }
-    }
-}
-
-spec fn is_within(inner: Place, outer: Place) -> Bool {
-  inner.start >= outer.start and inner.end <= outer.end
-}
-
-// The text has this spelling somewhere unsheltered, and the audience knows no name that its
-// language spells that way.
-spec fn has_unknown(
-  series: Series,
-  secret: Name,
-  language: LanguageId,
-  episode: EpisodeId,
-  text: Str,
-  spelling: Str,
-) -> Bool {
-  opaque
-
-  (any place in spotting.places(text, spelling) {
-    not is_sheltered(series, secret, language, episode, text, place)
-  })
-    and every name in series.names {
-      name.spelled_in(language) != spelling or not has_aired_spec(series, name.revealed, episode)
-    }
 }
 
 // The text has signs of two of its language's forms, and nobody has picked one.
@@ -356,7 +182,7 @@ pub fn verdict(series: Series, line: Line) -> Verdict {
 
   // Nor calling a disguise by its wearer's name before the audience knows. Nothing else is a
   // spoiler, so a page that cried wolf wouldn't pass either.
-  claim (result == :spoiler) == any name in series.names { gives_away(series, line, name) }
+  claim (result == :spoiler) == any name in series.names { is_spoiled_spec(series, name, line) }
 
   // A slip is never passed over, unless it's marked as on purpose. One that's marked is no problem.
   claim if result != :spoiler {
@@ -409,36 +235,25 @@ fn spoiler_remark(series: Series, line: Line) -> Text {
   spoiled = series.names.filter(name => is_spoiled(series, name, line))
   secrets = spoiled.filter(name => not is_revealed(series, name, line.episode))
   var unknown = List<Text>()
-  if not secrets.is_empty() {
-    unknown.push(the_names(series, secrets, line.language, line.episode, line.text))
-  }
-
+  if not secrets.is_empty() { unknown.push(the_names(reading_of(series, line), secrets)) }
   if spoiled != secrets { unknown.push("who {words.person(series, line.listener)} is") }
   "The audience doesn't know {unknown.join(" or ")} yet."
 }
 
 // The same sentence, for words that give a secret away before anyone has said who speaks them.
 pub fn secret_remark(series: Series, language: LanguageId, episode: EpisodeId, text: Str) -> Text {
-  secrets = series.names.filter(name => {
-    not is_revealed(series, name, episode) and is_let_slip(series, name, language, episode, text)
-  })
-
-  "The audience doesn't know {the_names(series, secrets, language, episode, text)} yet."
+  reading = Reading { series, language, episode, text }
+  secrets = series.names.filter(name => reading.lets_slip(name))
+  "The audience doesn't know {the_names(reading, secrets)} yet."
 }
 
 // As in "the names Anton and mon fils". It spells each as the text does.
-fn the_names(
-  series: Series,
-  secrets: [Name],
-  language: LanguageId,
-  episode: EpisodeId,
-  text: Str,
-) -> Text {
+fn the_names(reading: Reading, secrets: [Name]) -> Text {
   var spellings = List<Text>()
   for secret in secrets {
-    own = secret.spelled_in(language)
-    is_as_heard = not is_telling(series, secret, language, episode, text, own)
-      and is_telling(series, secret, language, episode, text, secret.text)
+    own = secret.spelled_in(reading.language)
+    is_as_heard =
+      not reading.lets_slip_as(secret, own) and reading.lets_slip_as(secret, secret.text)
     spellings.push_unique(if is_as_heard { secret.text } else { own })
   }
 

@@ -8,6 +8,7 @@ import ./identity { Pair }
 import ./matching { Mark }
 import ./series { Address, EpisodeId, Language, LanguageId, Line, LineId, Omission, Series }
 import ./speakers { Guess }
+import ./spoilers
 import ./spotting
 import ./timecode { Timecode }
 
@@ -196,7 +197,7 @@ fn stranded(drafts: [Draft], left: [Known]) -> List<Omission> {
 fn has_something(series: Series, language: Language, episode: EpisodeId, text: Str) -> Bool {
   not spotting.forms_in(text, language).is_empty()
     or checking.address_in(series, language, episode, text, series.names) != Address {}
-    or checking.name_let_slip(series, language.id, episode, text) is not none
+    or spoilers.name_let_slip(series, language.id, episode, text) is not none
 }
 
 // It was left out, and its words haven't changed.
@@ -325,7 +326,7 @@ fn verdict_on(
   cue: Cue,
   outcome: Outcome,
 ) -> Verdict? {
-  if checking.name_let_slip(series, language, episode, cue.text) is not none { return :spoiler }
+  if spoilers.name_let_slip(series, language, episode, cue.text) is not none { return :spoiler }
   checking.verdict(series, try outcome.line())
 }
 

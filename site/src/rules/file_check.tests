@@ -59,7 +59,7 @@ test "a secret name that was typed with a no-break space is still found in a fil
   series.names[1].text = "Prince\u{a0}Igor"
   found = cues.read("00:15 --> 00:16\nVoici le Prince\u{a0}Igor.")
   expect checked(series, found).rows.map(it => it.verdict) == [Verdict.spoiler]
-  expect checking.name_let_slip(series, french, episode_one, found[0].text)?.id == prince
+  expect spoilers.name_let_slip(series, french, episode_one, found[0].text)?.id == prince
 }
 
 test "a gap in a secret name hides it only where it makes two words of one" {

@@ -4,6 +4,7 @@ import ./cues { Cue }
 import ./edits { applied }
 import ./file_check { Check, Row }
 import ./series { EpisodeId, Language, LanguageId, Line, LineId, Series }
+import ./spoilers
 import ./spotting
 
 pub spec fn has_a_secret(
@@ -12,7 +13,7 @@ pub spec fn has_a_secret(
   episode: EpisodeId,
   cue: Cue,
 ) -> Bool {
-  checking.name_let_slip(series, language, episode, cue.text) is not none
+  spoilers.name_let_slip(series, language, episode, cue.text) is not none
 }
 
 pub spec fn is_never_skipped(

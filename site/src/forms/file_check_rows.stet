@@ -6,6 +6,7 @@ import ../rules/checking
 import ../rules/file_check { Answer, Draft, Row }
 import ../rules/identity { Pair }
 import ../rules/looks
+import ../rules/remarks
 import ../rules/series { EpisodeId, Line, Omission }
 import ../rules/speakers
 import ../rules/timecode
@@ -75,10 +76,10 @@ fn note(row: Row) -> Text {
 
 fn remark(episode: EpisodeId, row: Row) -> Text {
   if row.outcome.line() is some(line) and checking.verdict(register.series, line) == row.verdict {
-    return checking.remark(register.series, line)
+    return remarks.remark(register.series, line)
   }
 
-  checking.secret_remark(register.series, register.language.id, episode, row.draft.cue.text)
+  remarks.secret_remark(register.series, register.language.id, episode, row.draft.cue.text)
 }
 
 // The pairs that are left come first. Where no scene has two people, it could be any two.

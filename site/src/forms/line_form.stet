@@ -7,8 +7,10 @@ import ../register
 import ../rules/checking
 import ../rules/edits
 import ../rules/identity
+import ../rules/remarks
 import ../rules/series { Address, Line, Name, PersonId }
 import ../rules/timecode
+import ../rules/usage
 import ./editor { Editor }
 
 fn names_for(line: Line) -> List<Name> { identity.names_heard_by(register.series, line.listener) }
@@ -42,8 +44,8 @@ pub view LineForm(line: Line, on.close) {
   live time = register.series.time_on_screen(@tidied.episode, @tidied.at)
 
   fn update(next: Line) {
-    form = checking.follow_text(register.series, register.language, @form_picked, next).used.form
-    name = checking.follow_text(register.series, register.language, @name_picked, next).used.name
+    form = usage.follow_text(register.series, register.language, @form_picked, next).used.form
+    name = usage.follow_text(register.series, register.language, @name_picked, next).used.name
     @draft = Line { ..next, used: Address { form, name } }
   }
 
@@ -128,7 +130,7 @@ pub view LineForm(line: Line, on.close) {
     <p class="alert verdict" role="status">
       if @is_complete or @verdict == :spoiler {
         <VerdictMark verdict={@verdict}/>
-        " {checking.remark(register.series, @checked)}"
+        " {remarks.remark(register.series, @checked)}"
       } else {
         "It's checked against the guide as you type."
       }

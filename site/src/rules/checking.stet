@@ -1,9 +1,8 @@
-// Checks logged subtitles against the guide.
+// Judges a logged subtitle against the guide.
 import ./address { Exchange, advice, is_revealed }
-import ./identity
-import ./old_spellings { is_left_behind_spec, logged_wording, outdated, used_wording }
-import ./series { Address, EpisodeId, Form, Language, LanguageId, Line, Name, Series, Wording }
-import ./spoilers { Reading, is_spoiled, is_spoiled_spec, name_let_slip, reading_of, spoiled_name }
+import ./old_spellings { is_left_behind_spec, logged_wording, used_wording }
+import ./series { Address, Form, Line, Series, Wording }
+import ./spoilers { is_spoiled_spec, name_let_slip, spoiled_name }
 import ./spotting
 import ./words
 
@@ -26,63 +25,6 @@ pub fn exchange_of(series: Series, line: Line) -> Exchange? {
 
   time = try series.time_on_screen(line.episode, line.at)
   Exchange { language: line.language, time, speaker: line.speaker, listener: line.listener }
-}
-
-// What a subtitle's text seems to use. Of two names that are spelled alike, it's taken to have the
-// one that the audience knows.
-pub fn spotted(series: Series, language: Language, line: Line) -> Address {
-  names = identity.names_heard_by(series, line.listener)
-  known_first = names.sorted_by(name => not is_revealed(series, name, line.episode))
-  address_in(series, language, line.episode, line.text, known_first)
-}
-
-// The same, but an old spelling that's left in the text still stands for its form or its name.
-pub fn spotted_again(series: Series, language: Language, line: Line) -> Address {
-  names = identity.names_heard_by(series, line.listener)
-  var found = spotted(series, language, line)
-  left = outdated(series, line)
-  if left.form is some(form) { found.form = form.id }
-  reading = Reading { series, language: language.id, episode: line.episode, text: line.text }
-  if left.name is some(name)
-      and names.any(it => it.id == name.id and not reading.is_only_harmless(it, name.text)) {
-    found.name = name.id
-  }
-
-  found
-}
-
-// The form and the name follow the text, but one that `before` had picked by hand stays unless the
-// text says something new about it.
-pub fn follow_text(series: Series, language: Language, before: Line, take after: Line) -> Line {
-  var line = Line { ..after, used: before.used }
-  (was, now) = (spotted_again(series, language, before), spotted_again(series, language, line))
-  if now.form != was.form { line.used.form = now.form }
-  is_misplaced = line.used.name is some(id)
-    and identity.names_heard_by(series, line.listener).all(name => name.id != id)
-  if now.name != was.name or is_misplaced { line.used.name = now.name }
-  line
-}
-
-// What a text seems to use, of these names. None is used within one of its harmless phrases, and
-// nor is a secret anywhere else that it doesn't count.
-pub fn address_in(
-  series: Series,
-  language: Language,
-  episode: EpisodeId,
-  text: Str,
-  names: [Name],
-) -> Address {
-  reading = Reading { series, language: language.id, episode, text }
-  counted = names.filter(name => {
-    spelling = name.spelled_in(language.id)
-    if is_revealed(series, name, episode) {
-      not reading.is_only_harmless(name, spelling)
-    } else {
-      reading.has_unexcused(name, spelling)
-    }
-  })
-
-  spotting.address_in(text, language, counted)
 }
 
 // What the guide says for a subtitle. One that has no name in it can't get the name wrong, so the
@@ -117,7 +59,7 @@ spec fn is_undecided(series: Series, line: Line) -> Bool {
 }
 
 // The forms that a subtitle has signs of, if none has been picked.
-fn unpicked_forms(series: Series, line: Line) -> List<Form> {
+pub fn unpicked_forms(series: Series, line: Line) -> List<Form> {
   claim (result.size >= 2) == is_undecided(series, line)
 
   if line.used.form is not none { return [] }
@@ -208,58 +150,4 @@ pub fn verdict(series: Series, line: Line) -> Verdict {
   if wanted.form is not none and used.form != wanted.form { return :wrong_form }
   if wanted.name is not none and not has_name { return :wrong_name }
   if is_mixed { :two_forms } else { :no_rule }
-}
-
-// The verdict's reason, as a sentence. A guide leaves off what's meant for the editor.
-pub fn remark(series: Series, line: Line, is_for_guide: Bool = false) -> Text {
-  wanted = words.address(series, line.language, expected(series, line))
-  match verdict(series, line) {
-    :spoiler => spoiler_remark(series, line)
-    :two_forms if is_for_guide => signs_remark(series, line)
-    :two_forms => "{signs_remark(series, line)} Pick its form, or mark it as on purpose."
-    :deliberate if verdict(series, Line { ..line, is_deliberate: false }) == :two_forms =>
-      signs_remark(series, line)
-    :wrong_form | :wrong_name | :deliberate => "The guide says {wanted}."
-    :no_scene => "No scene has started by this point of the episode."
-    :no_rule if line.used == Address {} => "It's logged with no form and no name."
-    :no_rule => "The guide has nothing to say about the {unguided_part(series, line)}."
-    :agrees => "That's what the guide says."
-  }
-}
-
-fn signs_remark(series: Series, line: Line) -> Text {
-  "It has signs of {words.listed(unpicked_forms(series, line).map(form => form.word))}."
-}
-
-fn spoiler_remark(series: Series, line: Line) -> Text {
-  spoiled = series.names.filter(name => is_spoiled(series, name, line))
-  secrets = spoiled.filter(name => not is_revealed(series, name, line.episode))
-  var unknown = List<Text>()
-  if not secrets.is_empty() { unknown.push(the_names(reading_of(series, line), secrets)) }
-  if spoiled != secrets { unknown.push("who {words.person(series, line.listener)} is") }
-  "The audience doesn't know {unknown.join(" or ")} yet."
-}
-
-// The same sentence, for words that give a secret away before anyone has said who speaks them.
-pub fn secret_remark(series: Series, language: LanguageId, episode: EpisodeId, text: Str) -> Text {
-  reading = Reading { series, language, episode, text }
-  secrets = series.names.filter(name => reading.lets_slip(name))
-  "The audience doesn't know {the_names(reading, secrets)} yet."
-}
-
-// As in "the names Anton and mon fils". It spells each as the text does.
-fn the_names(reading: Reading, secrets: [Name]) -> Text {
-  var spellings = List<Text>()
-  for secret in secrets {
-    own = secret.spelled_in(reading.language)
-    is_as_heard =
-      not reading.lets_slip_as(secret, own) and reading.lets_slip_as(secret, secret.text)
-    spellings.push_unique(if is_as_heard { secret.text } else { own })
-  }
-
-  "the {if spellings.size == 1 { "name" } else { "names" }} {words.listed(spellings)}"
-}
-
-fn unguided_part(series: Series, line: Line) -> Str {
-  if line.used.form != expected(series, line).form { "form" } else { "name" }
 }

@@ -2,6 +2,7 @@ import ./helpers {
   add_rule, ann, bob, bobby, cat, crew, du, episode_one, episode_three, episode_two, french, german,
   line_at, monk, prince, scene_at, since, small_series, tu, vous,
 }
+import ./remarks
 import ./series { Address, Insight, Membership }
 import ./series_file
 
@@ -234,7 +235,7 @@ test "a subtitle that was logged for its two forms doesn't stop its language fro
   language.forms[0].signs = []
   series = applied(series, :put_language(language))
   expect checking.verdict(series, line) == :no_rule
-  expect checking.remark(series, line) == "It's logged with no form and no name."
+  expect remarks.remark(series, line) == "It's logged with no form and no name."
   expect applied(series, :put_lines([line])) fails Fault.says_nothing
 }
 

@@ -11,6 +11,7 @@ import ./speakers { Guess }
 import ./spoilers
 import ./spotting
 import ./timecode { Timecode }
+import ./usage
 
 // A subtitle that the series has from an earlier version.
 pub type Known = logged(Line) | left_out(Omission)
@@ -196,7 +197,7 @@ fn stranded(drafts: [Draft], left: [Known]) -> List<Omission> {
 // Whether the words address someone or give a secret away.
 fn has_something(series: Series, language: Language, episode: EpisodeId, text: Str) -> Bool {
   not spotting.forms_in(text, language).is_empty()
-    or checking.address_in(series, language, episode, text, series.names) != Address {}
+    or usage.address_in(series, language, episode, text, series.names) != Address {}
     or spoilers.name_let_slip(series, language.id, episode, text) is not none
 }
 
@@ -288,9 +289,9 @@ fn line_for(
   some(:logged(was)) =
     draft.was else return line_from(series, language, episode, draft.cue, pair, draft.id)
   var line = Line { ..was, at: draft.cue.at, speaker: pair.0, listener: pair.1 }
-  if draft.status != :reworded { return checking.follow_text(series, language, was, line) }
+  if draft.status != :reworded { return usage.follow_text(series, language, was, line) }
   (line.text, line.is_deliberate) = (draft.cue.text, false)
-  line.used = checking.spotted_again(series, language, line)
+  line.used = usage.spotted_again(series, language, line)
   line
 }
 
@@ -314,7 +315,7 @@ pub fn line_from(
     used: Address {},
   }
 
-  line.used = checking.spotted(series, language, line)
+  line.used = usage.spotted(series, language, line)
   line
 }
 

@@ -3,6 +3,7 @@ import ./address { is_masked }
 import ./checking { Verdict }
 import ./guide { tells_a_secret }
 import ./identity { Pair }
+import ./remarks
 import ./secrecy_promises
 import ./series { EpisodeId, LanguageId, Line, LineId, PersonId, Series }
 import ./timecode { Timecode }
@@ -22,7 +23,7 @@ spec fn is_entry_for(series: Series, line: Line, fix: Fix) -> Bool {
 
   pair = [line.speaker, line.listener]
   quoted = "“{line.text}”"
-  sentence = checking.remark(series, line, is_for_guide: true)
+  sentence = remarks.remark(series, line, is_for_guide: true)
   has_pair = not secrecy_promises.is_there_as_another_spec(
     series, line.episode, line.at, line.speaker,
   ) and not secrecy_promises.is_there_as_another_spec(series, line.episode, line.at, line.listener)
@@ -104,7 +105,7 @@ fn fix_for(series: Series, line: Line) -> Fix {
   }
 
   // Any other verdict's sentence has only the guide's own answer, or the language's forms.
-  sentence = checking.remark(series, line, is_for_guide: true)
+  sentence = remarks.remark(series, line, is_for_guide: true)
   if verdict != :spoiler or not tells_a_secret(series, line.episode, sentence, about: pair) {
     notes.push(sentence)
   }

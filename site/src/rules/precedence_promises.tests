@@ -10,6 +10,7 @@ import ./guide
 import ./guide_text
 import ./looks
 import ./random_edits { empty_series, gossip, random_edit, words_for }
+import ./remarks
 import ./series { Address, FormId, Insight, Line, LineId, Name, NameId, Person, Since }
 import ./series_file
 
@@ -326,7 +327,7 @@ fn model_fix(series: Series, line: Line) -> List<Text> {
 
   var lines: List<Text> = ["  {time}  {speaker.label} → {listener.label}: {verdict.label}"]
   if verdict == :spoiler {
-    sentence = checking.remark(series, line)
+    sentence = remarks.remark(series, line)
     if not has_a_secret(series, sentence, pair, line.episode) { lines.push("      {sentence}") }
     return lines
   }
@@ -336,7 +337,7 @@ fn model_fix(series: Series, line: Line) -> List<Text> {
   }
 
   if verdict == :two_forms {
-    lines.push("      {checking.remark(series, line).cut_text(" Pick its form").0}")
+    lines.push("      {remarks.remark(series, line).cut_text(" Pick its form").0}")
   } else {
     lines.push("      The guide says {model_answer(series, line).1.join(", ")}.")
   }

@@ -11,6 +11,7 @@ import ../register
 import ../rules/checking { Verdict }
 import ../rules/looks
 import ../rules/old_spellings
+import ../rules/remarks
 import ../rules/series { Address, Line, LineId }
 import ../rules/words
 
@@ -149,6 +150,6 @@ pub view Subtitles() {
 view Finding(line: Line, verdict: Verdict) {
   <VerdictMark verdict={verdict}/>
   if verdict != :agrees {
-    <small class="remark">{checking.remark(register.series, line)}</small>
+    <small class="remark">{remarks.remark(register.series, line)}</small>
   }
 }

@@ -169,13 +169,13 @@ Three gaps run through them:
 - Nothing is left dangling, and no two entries of a kind share an id. That's checked on every edit and every file that's opened, which is refused otherwise. What's proved is that the check misses nothing.
 - The series that's previewed while a turning point is dragged is the one that saving it gives.
 
-**Another look** (checking.stet, edits.stet and edit_promises.stet)
+**Another look** (looks.stet, edits.stet and edit_promises.stet)
 
 - The subtitles that a move affects are exactly those whose answer it changes. Those that need another look are exactly those whose answer, or its wording, differs from the one that they remember. A language's list has all of its own, in the order that they air.
 - No edit changes what a subtitle remembers, apart from saving subtitles, by hand or from a file, marking them as seen and opening another series.
 - Saving a subtitle in its form, or marking some as seen, takes just those off the list. Marking changes no verdict. Saving changes no other subtitle's verdict, and saving one without a change keeps its own.
 
-**Verdicts** (checking.stet)
+**Verdicts** (verdicts.stet, spoilers.stet and old_spellings.stet)
 
 - A subtitle is judged by the scene of its episode that started last, at or before its timecode.
 - It's a Spoiler, on purpose or not, in just three cases:

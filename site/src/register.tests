@@ -2,12 +2,12 @@
 // step.
 import test_tabs { open_tab }
 import ./page_steps { check_summary, choose_file, figures }
-import ./rules/checking
 import ./rules/languages { Preset }
 import ./rules/series {
   Address, Episode, EpisodeId, FormId, Group, GroupId, Line, LineId, Membership, Name, NameId,
   Person, PersonId, Rule, RuleId, Scene, SceneId,
 }
+import ./rules/verdicts
 
 const person_count = 30
 const episode_count = 24
@@ -82,7 +82,7 @@ fn long_series() -> Series {
         used: Address { form: FormId(2) },
       }
 
-      built.lines.push(Line { ..line, seen: checking.expected(built, line) })
+      built.lines.push(Line { ..line, seen: verdicts.expected(built, line) })
     }
   }
 

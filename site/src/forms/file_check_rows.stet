@@ -2,7 +2,6 @@
 import ../parts/choice { Choice, Option }
 import ../parts/marks { VerdictMark }
 import ../register
-import ../rules/checking
 import ../rules/file_check { Answer, Draft, Row }
 import ../rules/identity { Pair }
 import ../rules/looks
@@ -10,6 +9,7 @@ import ../rules/remarks
 import ../rules/series { EpisodeId, Line, Omission }
 import ../rules/speakers
 import ../rules/timecode
+import ../rules/verdicts
 import ../rules/words
 
 pub view FileRows(episode: EpisodeId, rows: [Row], on.answer: (Draft, Answer?)) {
@@ -75,7 +75,7 @@ fn note(row: Row) -> Text {
 }
 
 fn remark(episode: EpisodeId, row: Row) -> Text {
-  if row.outcome.line() is some(line) and checking.verdict(register.series, line) == row.verdict {
+  if row.outcome.line() is some(line) and verdicts.verdict(register.series, line) == row.verdict {
     return remarks.remark(register.series, line)
   }
 

@@ -9,7 +9,7 @@ with test_tabs
 
 const times = css(".drafts time")
 const notes = css(".note")
-const verdicts = css(".finding .badge")
+const verdict_marks = css(".finding .badge")
 
 // It's tall enough for every row to be drawn.
 fn open_subtitles() -> BrowserTab {
@@ -51,7 +51,7 @@ test "voice tags fill in pairs, and the rows are in the order of what needs doin
   expect order == ["35:00", "34:10", "02:00", "34:20", "34:00"]
   expect pairs(tab)
     == ["Needs a pair", "Nora → Felix", "Needs a pair", "Needs a pair", "Felix → Nora"]
-  expect tab.texts(verdicts) == ["Spoiler", "Wrong form", "Agrees"]
+  expect tab.texts(verdict_marks) == ["Spoiler", "Wrong form", "Agrees"]
   expect tab.texts(notes)[..2] == ["New.", "New. The pair came from its voice tag."]
   expect offered(tab, "02:00")[1..4]
     == ["Mrs Brandt → Inspector Roux", "Mrs Brandt → Nora", "Inspector Roux → Nora"]
@@ -66,7 +66,7 @@ test "voice tags fill in pairs, and the rows are in the order of what needs doin
   expect figures(tab) == "17, 13, 4, 0"
 
   check_file(tab, 3, ["33:00 <v Clara>Tu me le jures ?"], is_vtt: true)
-  expect pairs(tab) == ["Mr Lark → Nora"] and tab.texts(verdicts) == ["Agrees"]
+  expect pairs(tab) == ["Mr Lark → Nora"] and tab.texts(verdict_marks) == ["Agrees"]
 }
 
 test "another language's subtitles fill in pairs, unless a voice tag disagrees" {
@@ -83,7 +83,7 @@ test "another language's subtitles fill in pairs, unless a voice tag disagrees" 
   ])
   expect tab.texts(times) == ["33:58", "36:11", "24:20"]
   expect pairs(tab) == ["Nora → Felix", "Needs a pair", "Nora → Mr Lark"]
-  expect tab.texts(verdicts) == ["Wrong form", "Agrees"]
+  expect tab.texts(verdict_marks) == ["Wrong form", "Agrees"]
   from_french = "New. The pair came from French."
   expect tab.texts(notes) == [from_french, "New.", from_french]
   tab.click("Save")
@@ -96,7 +96,7 @@ test "a row names both a voice tag and another language, if its pair came from b
   tab = open_subtitles()
   tab.type("Language", "German")
   check_file(tab, 2, ["33:58 <v Nora>Haben Sie Angst, Felix?"], is_vtt: true)
-  expect pairs(tab) == ["Nora → Felix"] and tab.texts(verdicts) == ["Agrees"]
+  expect pairs(tab) == ["Nora → Felix"] and tab.texts(verdict_marks) == ["Agrees"]
   expect tab.texts(notes) == ["New. The pair came from its voice tag and French."]
 }
 
@@ -114,7 +114,7 @@ test "a reply in the same subtitle is a row of its own" {
   expect pairs(tab) == ["Needs a pair", "Needs a pair"]
   tab.type("Who speaks at 34:15: Tu viens ?", "Felix → Nora")
   tab.type("Who speaks at 34:15: Je te suis.", "Nora → Felix")
-  expect tab.texts(verdicts) == ["Agrees", "Wrong form"]
+  expect tab.texts(verdict_marks) == ["Agrees", "Wrong form"]
   tab.click("Save")
   expect figures(tab) == "17, 13, 4, 0"
 }
@@ -197,7 +197,7 @@ test "an old spelling waits while it's unchanged, and is wrong until it's reword
   expect figures(tab) == "16, 12, 4, 0" and tab.texts(to_look_at) == ["E2 33:58"]
   for (name, verdict) in [("Félix", "Wrong name"), ("Firmin", "Agrees")] {
     check_file(tab, 2, ["33:58 Vous avez peur, {name} ?"])
-    expect tab.texts(verdicts) == [verdict]
+    expect tab.texts(verdict_marks) == [verdict]
     tab.click("Save")
     expect logged_verdict(tab, "E2 33:58") == verdict
   }
@@ -209,7 +209,7 @@ fn expect_both_left_out(tab: BrowserTab) {
   check_file(tab, 2, ["34:27 <v Nora>Tu parles !", "35:02 <v Nora>Anton est mort."], is_vtt: true)
   expect pairs(tab) == ["Leave out", "Leave out"] and tab.texts(times) == ["35:02", "34:27"]
   expect check_summary(tab).ends_with(" 0 need a pair. The file has 1 spoiler.")
-  expect tab.texts(verdicts) == ["Spoiler"]
+  expect tab.texts(verdict_marks) == ["Spoiler"]
   tab.click("Cancel")
 }
 
@@ -233,7 +233,7 @@ test "a subtitle stays left out until its words change, and is still shown if it
   expect_both_left_out(other)
 
   check_file(other, 2, ["34:25 <v Nora>Tu parles trop !"], is_vtt: true)
-  expect pairs(other) == ["Nora → Felix"] and other.texts(verdicts) == ["Wrong form"]
+  expect pairs(other) == ["Nora → Felix"] and other.texts(verdict_marks) == ["Wrong form"]
 }
 
 test "leaving a logged subtitle out removes it, and giving it a pair logs it again" {

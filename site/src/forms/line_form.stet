@@ -4,13 +4,13 @@ import ../parts/choice { Choice, Option }
 import ../parts/marks { VerdictMark }
 import ../parts/options
 import ../register
-import ../rules/checking
 import ../rules/edits
 import ../rules/identity
 import ../rules/remarks
 import ../rules/series { Address, Line, Name, PersonId }
 import ../rules/timecode
 import ../rules/usage
+import ../rules/verdicts
 import ./editor { Editor }
 
 fn names_for(line: Line) -> List<Name> { identity.names_heard_by(register.series, line.listener) }
@@ -38,9 +38,9 @@ pub view LineForm(line: Line, on.close) {
   live tidied = Line { ..@draft, text: unicode.trim(@draft.text), at: @at else line.at }
   live checked = edits.as_saved(register.series, @tidied)
   live is_complete = @at is not none
-    and checking.can_be_logged(register.series, @tidied)
+    and verdicts.can_be_logged(register.series, @tidied)
     and @tidied.speaker != @tidied.listener
-  live verdict = checking.verdict(register.series, @checked)
+  live verdict = verdicts.verdict(register.series, @checked)
   live time = register.series.time_on_screen(@tidied.episode, @tidied.at)
 
   fn update(next: Line) {

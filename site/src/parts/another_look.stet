@@ -2,9 +2,9 @@
 import icons { Icon }
 import ../forms/line_form { LineForm }
 import ../register
-import ../rules/checking { Verdict }
 import ../rules/looks
 import ../rules/series { Line, Wording }
+import ../rules/verdicts { Verdict }
 import ../rules/words
 import ./buttons { EditButton }
 import ./marks { AddressMark, VerdictMark, WordingMark }
@@ -30,8 +30,8 @@ pub view AnotherLook() {
           <Change
             line={line}
             was={looks.seen_wording(register.series, line)}
-            now={checking.expected_wording(register.series, line)}
-            verdict={checking.verdict(register.series, line)}
+            now={verdicts.expected_wording(register.series, line)}
+            verdict={verdicts.verdict(register.series, line)}
           >
             <EditButton what="the subtitle at {when}" on.click={@editing = line}/>
             <button

@@ -1,9 +1,9 @@
 // The small labels that every screen uses, so that a form has the same color everywhere.
 import icons { Icon }
 import ../register
-import ../rules/checking { Verdict }
 import ../rules/chronology { Tense }
 import ../rules/series { Address, FormId, Tone, Wording }
+import ../rules/verdicts { Verdict }
 import ../rules/words
 
 pub view FormWord(word: Str, tone: Tone?) {

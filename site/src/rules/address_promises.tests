@@ -1,6 +1,5 @@
 // Random edits to a small series, after which the page's answers are compared with a plain model.
 // The model plays the story from its beginning, and shares none of the code that it checks.
-import ./checking { Verdict }
 import ./edits { Edit }
 import ./guide
 import ./guide_text
@@ -11,6 +10,7 @@ import ./helpers {
 import ./looks
 import ./series { Address, EpisodeId, Line, LineId, Party, Person, RuleId, Since }
 import ./series_file
+import ./verdicts { Verdict }
 
 type Time = Int where 0 <= it <= 4
 type Who = Int where 0 <= it <= 3
@@ -279,7 +279,7 @@ test "subtitles are listed and judged by the guide's words, whatever changes tho
     waiting = looks.awaiting_a_look(series)
     for place, line in series.lines {
       expect waiting.has(line) == (model_answer(series, line) != last_seen[place])
-      expect checking.verdict(series, line) == model_verdict(series, line)
+      expect verdicts.verdict(series, line) == model_verdict(series, line)
     }
   }
 }

@@ -1,10 +1,10 @@
 // The brief's rules, stated of the edits that the page makes. Nothing here runs.
 import ./address { Exchange, Question, advice, answers, rule_for }
-import ./checking { verdict }
 import ./edits { applied, with_rule }
 import ./looks { needs_another_look }
 import ./precedence_promises { wearer_of }
 import ./series { Line, LineId, Rule, RuleId, Series }
+import ./verdicts { verdict }
 
 // The turning point can't matter to this exchange: it's for another language, for a later scene of
 // the story, or for one speaker who is neither this one nor under this one's disguise.
@@ -74,7 +74,7 @@ pub proof fn a_move_lists_what_it_changes(before: Series, rule: Rule, line: Line
   claim if applied(before, :put_rule(rule)) returns after {
     after.lines.has(line)
       and needs_another_look(after, line)
-        == (checking.expected(after, line) != checking.expected(before, line))
+        == (verdicts.expected(after, line) != verdicts.expected(before, line))
   }
 }
 

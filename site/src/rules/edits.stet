@@ -1,5 +1,4 @@
 // Every change that can be made to a series.
-import ./checking
 import ./chronology
 import ./footprint_promises
 import ./looks
@@ -10,6 +9,7 @@ import ./series {
 }
 import ./soundness { Fault }
 import ./timecode { Timecode }
+import ./verdicts
 import ./wholeness_promises
 import ./words
 
@@ -108,7 +108,7 @@ pub fn applied(series: Series, change: Edit) -> Series fails Fault {
 
   // This isn't asked of the subtitles that are there already, so that a language can drop a sign,
   // and a name can stop being a secret.
-  if not lines_saved_by(change).all(line => checking.can_be_logged(after, line)) {
+  if not lines_saved_by(change).all(line => verdicts.can_be_logged(after, line)) {
     fail Fault.says_nothing
   }
 
@@ -262,7 +262,7 @@ pub fn as_saved(series: Series, line: Line) -> Line {
 fn as_seen(series: Series, line: Line) -> Line {
   claim not looks.needs_another_look(series, result)
 
-  Line { ..line, seen: checking.expected(series, line), seen_as: none }
+  Line { ..line, seen: verdicts.expected(series, line), seen_as: none }
 }
 
 fn put_lines(edit series: Series, lines: [Line]) {

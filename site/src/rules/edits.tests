@@ -148,7 +148,7 @@ test "a text that has today's spelling too agrees, and so does one that only had
   language.forms[0].word = "thou"
   series = applied(series, :put_language(language))
   expect to_look_at(series) == [false, true, true]
-  expect series.lines.all(line => checking.verdict(series, line) == :agrees)
+  expect series.lines.all(line => verdicts.verdict(series, line) == :agrees)
 }
 
 test "a name that's corrected by hand isn't held to the spelling of the one that it replaces" {
@@ -157,7 +157,7 @@ test "a name that's corrected by hand isn't held to the spelling of the one that
     applied(series, :put_lines([Line { ..line_at(series, 2, name: prince), text: "Prince" }]))
   series = applied(series, :put_name(Name { ..series.names[1], text: "Duke" }))
   series = applied(series, :put_lines([Line { ..series.lines[1], used: Address { name: bobby } }]))
-  expect checking.verdict(series, series.lines[1]) == :agrees
+  expect verdicts.verdict(series, series.lines[1]) == :agrees
 }
 
 test "a subtitle that's given twice in one edit keeps its old spelling" {
@@ -165,7 +165,7 @@ test "a subtitle that's given twice in one edit keeps its old spelling" {
   var series = applied(logged_series(), :put_lines([line]))
   series = applied(series, :put_name(Name { ..series.names[0], text: "Robert" }))
   series = applied(series, :put_lines([Line { ..line, text: "" }, line]))
-  expect checking.verdict(series, series.lines[1]) == :wrong_name
+  expect verdicts.verdict(series, series.lines[1]) == :wrong_name
 }
 
 test "after any respelling, the new words agree and the old ones don't" {
@@ -184,8 +184,8 @@ test "after any respelling, the new words agree and the old ones don't" {
       series = applied(series, :put_language(language))
       series = applied(series, :put_name(Name { ..series.names[0], text: now }))
       for line in series.lines[1..] {
-        expect (checking.verdict(series, line) == :agrees) == (was == now)
-        expect checking.verdict(series, Line { ..line, text: "Oui, {now} !" }) == :agrees
+        expect (verdicts.verdict(series, line) == :agrees) == (was == now)
+        expect verdicts.verdict(series, Line { ..line, text: "Oui, {now} !" }) == :agrees
       }
     }
   }
@@ -230,11 +230,11 @@ test "one that differs from the name by a gap is refused too, and dropped from a
 test "a subtitle that was logged for its two forms doesn't stop its language from dropping a sign" {
   line = Line { ..line_at(small_series(), 2), text: "Vous et toi." }
   var series = applied(logged_series(), :put_lines([line]))
-  expect checking.verdict(series, line) == :two_forms
+  expect verdicts.verdict(series, line) == :two_forms
   var language = series.languages[0]
   language.forms[0].signs = []
   series = applied(series, :put_language(language))
-  expect checking.verdict(series, line) == :no_rule
+  expect verdicts.verdict(series, line) == :no_rule
   expect remarks.remark(series, line) == "It's logged with no form and no name."
   expect applied(series, :put_lines([line])) fails Fault.says_nothing
 }

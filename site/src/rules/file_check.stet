@@ -1,6 +1,5 @@
 // Checks a subtitle file against what its episode has, and works out what saving it changes.
 import unicode
-import ./checking { Verdict }
 import ./cues { Cue }
 import ./edits { Revision }
 import ./file_promises
@@ -12,6 +11,7 @@ import ./spoilers
 import ./spotting
 import ./timecode { Timecode }
 import ./usage
+import ./verdicts { Verdict }
 
 // A subtitle that the series has from an earlier version.
 pub type Known = logged(Line) | left_out(Omission)
@@ -269,7 +269,7 @@ fn outcome_of(
     }
 
     line = line_for(series, language, episode, draft, pair)
-    if checking.can_be_logged(series, line) { return :saved(line) }
+    if verdicts.can_be_logged(series, line) { return :saved(line) }
   }
 
   if draft.status == :reworded and not has_something(series, language, episode, draft.cue.text) {
@@ -328,7 +328,7 @@ fn verdict_on(
   outcome: Outcome,
 ) -> Verdict? {
   if spoilers.name_let_slip(series, language, episode, cue.text) is not none { return :spoiler }
-  checking.verdict(series, try outcome.line())
+  verdicts.verdict(series, try outcome.line())
 }
 
 pub fn Outcome.line(self) -> Line? {

@@ -1,11 +1,11 @@
 // What the check of a file shows, and what saving it may do. Nothing here runs.
-import ./checking
 import ./cues { Cue }
 import ./edits { applied }
 import ./file_check { Check, Row }
 import ./series { EpisodeId, Language, LanguageId, Line, LineId, Series }
 import ./spoilers
 import ./spotting
+import ./verdicts
 
 pub spec fn has_a_secret(
   series: Series,
@@ -34,7 +34,7 @@ pub spec fn is_right(series: Series, language: Language, episode: EpisodeId, row
   (not is_secret or row.verdict == :spoiler) and match row.outcome {
     :kept(line) | :saved(line) => row.answer == :pair((line.speaker, line.listener))
       and line.at == row.draft.cue.at
-      and (is_secret or row.verdict == checking.verdict(series, line))
+      and (is_secret or row.verdict == verdicts.verdict(series, line))
     else => is_secret or row.verdict is none
   }
 }

@@ -1,12 +1,12 @@
 // The subtitles that a guide asks its translator to fix.
 import ./address { is_masked }
-import ./checking { Verdict }
 import ./guide { tells_a_secret }
 import ./identity { Pair }
 import ./remarks
 import ./secrecy_promises
 import ./series { EpisodeId, LanguageId, Line, LineId, PersonId, Series }
 import ./timecode { Timecode }
+import ./verdicts { Verdict }
 
 // It has the subtitle's words only in `notes`, and only if they're fit to show. It has no pair, and
 // no notes, if its pair would unmask someone.
@@ -14,7 +14,7 @@ pub data Fix { key id: LineId, at: Timecode, pair: Pair?, verdict: Verdict, note
 
 spec fn is_to_fix(series: Series, language: LanguageId, episode: EpisodeId, line: Line) -> Bool {
   (line.language, line.episode) == (language, episode)
-    and checking.verdict(series, line) is :spoiler | :wrong_form | :wrong_name | :two_forms
+    and verdicts.verdict(series, line) is :spoiler | :wrong_form | :wrong_name | :two_forms
 }
 
 // The entry is this subtitle's. Its notes are the words and then the sentence, where each is fit.
@@ -35,7 +35,7 @@ spec fn is_entry_for(series: Series, line: Line, fix: Fix) -> Bool {
     and (fix.verdict != :spoiler or secrecy_promises.is_fit(series, line.episode, sentence, pair))
   (fix.id, fix.at) == (line.id, line.at)
     and fix.pair == (if has_pair { some((line.speaker, line.listener)) } else { none })
-    and fix.verdict == checking.verdict(series, line)
+    and fix.verdict == verdicts.verdict(series, line)
     and match (has_words, has_sentence) {
       (true, true) => fix.notes == [quoted, sentence]
       (true, false) => fix.notes == [quoted]
@@ -70,7 +70,7 @@ pub fn to_fix(series: Series, language: LanguageId, episode: EpisodeId) -> List<
   wrong = series.lines.filter(line => {
     line.language == language
       and line.episode == episode
-      and checking.verdict(series, line).is_problem
+      and verdicts.verdict(series, line).is_problem
   })
 
   spec unsorted = wrong
@@ -87,7 +87,7 @@ fn fix_for(series: Series, line: Line) -> Fix {
   claim not result.verdict.is_problem
     or secrecy_promises.keeps_secrets(series, line.language, line.episode, result)
 
-  verdict = checking.verdict(series, line)
+  verdict = verdicts.verdict(series, line)
   pair = [line.speaker, line.listener]
   if is_there_as_another(series, line, line.speaker)
       or is_there_as_another(series, line, line.listener) {

@@ -1,10 +1,10 @@
 // What each edit changes in each part of a series. It leaves all the rest alone, in the same order.
 // Nothing here runs.
-import ./checking
 import ./edits { Edit, Revision }
 import ./series {
   Group, LanguageId, Line, LineId, Name, Omission, Party, Person, PersonId, Rule, Scene, Series,
 }
+import ./verdicts
 
 // The entry takes the place of the one that has its id, or else goes at the end.
 pub spec fn with_entry<T: Exact, Id: Exact>(entries: [T], entry: T, id_of: fn(T) -> Id) -> [T] {
@@ -194,7 +194,7 @@ pub spec fn has_marked(before: Series, ids: [LineId], after: Series) -> Bool {
     and every at, was in before.lines {
       after.lines[at]
         == if ids.has(was.id) {
-          Line { ..was, seen: checking.expected(before, was), seen_as: none }
+          Line { ..was, seen: verdicts.expected(before, was), seen_as: none }
         } else {
           was
         }
@@ -224,7 +224,7 @@ spec fn is_stored(series: Series, given: Line, line: Line) -> Bool {
   line == edits.as_saved(series, given)
     and line == Line {
       ..given,
-      seen: checking.expected(series, given),
+      seen: verdicts.expected(series, given),
       seen_as: none,
       used_as: line.used_as,
     }
@@ -250,7 +250,7 @@ pub spec fn has_revised(before: Series, revision: Revision, after: Series) -> Bo
         or (after.line(given.id) is some(line)
           and line == Line {
             ..given,
-            seen: checking.expected(before, given),
+            seen: verdicts.expected(before, given),
             seen_as: none,
             used_as: line.used_as,
           })

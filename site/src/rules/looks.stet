@@ -1,7 +1,7 @@
 // Lists the subtitles that need another look, since the guide's answer for them has changed
 // (rule 6).
-import ./checking { expected, expected_wording }
 import ./series { LanguageId, Line, Series, Wording }
+import ./verdicts { expected, expected_wording }
 import ./words
 
 // What the guide said when someone last looked at a subtitle, in the words that it had then.

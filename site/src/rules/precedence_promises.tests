@@ -1,7 +1,6 @@
 // The answers, the subtitles and the guides of series that random edits build, beside a plain model
 // that plays the story from its beginning. It shares none of the code that it checks.
 import random
-import ./checking { Verdict }
 import ./cues { Cue }
 import ./edits
 import ./file_check
@@ -13,6 +12,7 @@ import ./random_edits { empty_series, gossip, random_edit, words_for }
 import ./remarks
 import ./series { Address, FormId, Insight, Line, LineId, Name, NameId, Person, Since }
 import ./series_file
+import ./verdicts { Verdict }
 
 fn person_in(series: Series, id: PersonId) -> Person {
   series.people.first_where(it => it.id == id) else panic("nothing is left dangling")
@@ -201,7 +201,7 @@ test "after any edit, the subtitles are listed and judged as the model says" (se
     for line in series.lines {
       if looked_at.has(line.id) { last_seen[line.id] = model_answer(series, line) }
       expect waiting.has(line) == (last_seen.get(line.id) != model_answer(series, line))
-      expect checking.verdict(series, line) == model_verdict(series, line)
+      expect verdicts.verdict(series, line) == model_verdict(series, line)
     }
   }
 }
@@ -450,7 +450,7 @@ test "a subtitle in the guide's own words agrees, though names share their spell
       cue = Cue { at: series.scenes[exchange.time].starts, text: said.join(", ") }
       pair = (exchange.speaker, exchange.listener)
       line = file_check.line_from(series, language, episode.id, cue, pair, LineId(99))
-      expect checking.can_be_logged(series, line) and checking.verdict(series, line) == :agrees
+      expect verdicts.can_be_logged(series, line) and verdicts.verdict(series, line) == :agrees
     }
   }
 }

@@ -1,8 +1,8 @@
 // The sentence that gives the reason for a subtitle's verdict.
 import ./address { is_revealed }
-import ./checking { expected, unpicked_forms, verdict }
 import ./series { Address, EpisodeId, LanguageId, Line, Name, Series }
 import ./spoilers { Reading, is_spoiled, reading_of }
+import ./verdicts { expected, unpicked_forms, verdict }
 import ./words
 
 // A guide leaves off what's meant for the editor.

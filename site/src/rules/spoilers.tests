@@ -1,11 +1,11 @@
 // Where a name counts in a text, among phrases and names that overlap it.
 import random { Rng }
-import ./checking { verdict }
 import ./helpers { bob, cat, episode_two, french, german, line_at, small_series, vous }
 import ./old_spellings { outdated }
 import ./remarks { remark }
 import ./series { Address, NameId, Reveal, Term, Wording }
 import ./usage { spotted, spotted_again }
+import ./verdicts { verdict }
 
 // With so few words, phrases often overlap and hold one another.
 fn some_words(edit rng: Rng, most: Int) -> Text {

@@ -1,9 +1,9 @@
 // The turning points and subtitles of the sample series. A few subtitles are wrong on purpose.
-import ../rules/checking
 import ../rules/series {
   Address, EpisodeId, FormId, LanguageId, Line, LineId, Party, Rule, RuleId, Series,
 }
 import ../rules/soundness
+import ../rules/verdicts
 import ./story { Beat, Called, Role, family, french, german, staff }
 
 const familiar = FormId(1)
@@ -111,7 +111,7 @@ fn Recorder.line(
     used: Address { form, name: name?.id() },
   }
 
-  @series.lines.push(Line { ..line, seen: checking.expected(@series, line) })
+  @series.lines.push(Line { ..line, seen: verdicts.expected(@series, line) })
 }
 
 fn Recorder.add_french_lines(edit self) {
@@ -170,7 +170,7 @@ fn Recorder.add_german_lines(edit self) {
 test "the sample is sound, and has just the mistakes that it's meant to" {
   series = hotel_meridian()
   soundness.check(series)
-  verdicts = series.lines.map(line => checking.verdict(series, line))
-  expect verdicts.filter(verdict => verdict != :agrees)
+  found = series.lines.map(line => verdicts.verdict(series, line))
+  expect found.filter(verdict => verdict != :agrees)
     == [:wrong_form, :spoiler, :wrong_form, :wrong_name]
 }

@@ -8,11 +8,11 @@ import ../parts/another_look { AnotherLook }
 import ../parts/buttons { AddButton, EditButton }
 import ../parts/marks { VerdictMark, WordingMark }
 import ../register
-import ../rules/checking { Verdict }
 import ../rules/looks
 import ../rules/old_spellings
 import ../rules/remarks
 import ../rules/series { Address, Line, LineId }
+import ../rules/verdicts { Verdict }
 import ../rules/words
 
 // The table sorts, searches and filters by these fields. `place` is a line's position in `lines`.
@@ -43,7 +43,7 @@ fn row_for(place: Int, line: Line) -> Row {
     } else {
       words.phrase(old_spellings.used_wording(register.series, line))
     },
-    verdict: checking.verdict(register.series, line),
+    verdict: verdicts.verdict(register.series, line),
   }
 }
 

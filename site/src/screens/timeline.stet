@@ -6,11 +6,11 @@ import ../parts/another_look { AnotherLook, Change }
 import ../parts/buttons { AddButton }
 import ../parts/scroll_hint { ScrollHint }
 import ../register
-import ../rules/checking
 import ../rules/edits
 import ../rules/lanes { Band, Lane }
 import ../rules/looks
 import ../rules/series { Party, Rule, RuleId, Series }
+import ../rules/verdicts
 import ../rules/words
 
 fn new_rule() -> Rule {
@@ -226,9 +226,9 @@ view Preview(rule: Rule, after: Series) {
       for line in @lines row_height 44 {
         <Change
           line={line}
-          was={checking.expected_wording(register.series, line)}
-          now={checking.expected_wording(after, line)}
-          verdict={checking.verdict(after, line)}
+          was={verdicts.expected_wording(register.series, line)}
+          now={verdicts.expected_wording(after, line)}
+          verdict={verdicts.verdict(after, line)}
         />
       }
     </ul>

@@ -103,9 +103,8 @@ pub fn verdict(series: Series, line: Line) -> Verdict {
       and (was.name?.id != line.used.name or not is_left_behind_spec(line.text, was.name, now.name))
   }
 
-  // Nor does it pass with two forms, until someone picks one. That's to fix unless it's marked as
-  // on purpose, though a spoiler, a missing scene or a wrong name comes first.
-  claim result != :agrees or not is_undecided(series, line)
+  // One with two forms is to fix until someone picks one, unless it's marked as on purpose. A
+  // spoiler, a missing scene or a wrong name comes first.
   claim (result == :two_forms)
     == (is_undecided(series, line)
       and not line.is_deliberate

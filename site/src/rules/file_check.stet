@@ -7,7 +7,7 @@ import ./identity { Pair }
 import ./matching { Mark }
 import ./series { Address, EpisodeId, Language, LanguageId, Line, LineId, Omission, Series }
 import ./speakers { Guess }
-import ./spoilers
+import ./spoilers { Reading }
 import ./spotting
 import ./timecode { Timecode }
 import ./usage
@@ -196,8 +196,9 @@ fn stranded(drafts: [Draft], left: [Known]) -> List<Omission> {
 
 // Whether the words address someone or give a secret away.
 fn has_something(series: Series, language: Language, episode: EpisodeId, text: Str) -> Bool {
+  reading = Reading { series, language: language.id, episode, text }
   not spotting.forms_in(text, language).is_empty()
-    or usage.address_in(series, language, episode, text, series.names) != Address {}
+    or usage.name_used(reading, series.names) is not none
     or spoilers.name_let_slip(series, language.id, episode, text) is not none
 }
 

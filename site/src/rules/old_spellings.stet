@@ -1,6 +1,6 @@
 // Notices a subtitle whose text was left with the old words when a form or a name was respelled
 // (rule 7).
-import ./series { Address, Line, Series, Term, Wording }
+import ./series { Address, FormId, Line, NameId, Series, Term, Wording }
 import ./spotting
 import ./words
 
@@ -9,19 +9,22 @@ pub fn logged_wording(series: Series, line: Line) -> Wording {
   line.used_as else words.wording(series, line.language, line.used)
 }
 
-// The parts of that which the text still has, in place of today's words for them.
-pub fn outdated(series: Series, line: Line) -> Wording {
-  was = line.used_as else return Wording {}
-  now = words.wording(series, line.language, Address { form: was.form?.id, name: was.name?.id })
-  Wording {
-    form: if is_left_behind(line.text, was.form, now.form) { was.form } else { none },
-    name: if is_left_behind(line.text, was.name, now.name) { was.name } else { none },
-  }
+// The form that it was logged with, if the text still has that word in place of today's.
+pub fn outdated_form(series: Series, line: Line) -> Term<FormId>? {
+  was = try line.used_as?.form
+  now = words.wording(series, line.language, Address { form: was.id }).form
+  if is_left_behind(line.text, was, now) { was } else { none }
+}
+
+pub fn outdated_name(series: Series, line: Line) -> Term<NameId>? {
+  was = try line.used_as?.name
+  now = words.wording(series, line.language, Address { name: was.id }).name
+  if is_left_behind(line.text, was, now) { was } else { none }
 }
 
 // The text has the old word, and doesn't have today's in its own right.
-fn is_left_behind<Id>(text: Str, was: Term<Id>?, now: Term<Id>?) -> Bool {
-  (some(before), some(today)) = (was, now) else return false
+fn is_left_behind<Id>(text: Str, before: Term<Id>, now: Term<Id>?) -> Bool {
+  today = now else return false
   if before.text == today.text or not spotting.mentions(text, before.text) { return false }
   is_shortened = spotting.mentions(before.text, today.text)
     and not spotting.mentions_in_any_case(today.text, before.text)
@@ -56,9 +59,10 @@ pub fn used_wording(series: Series, line: Line) -> Wording {
   claim result.name
     == if is_left_behind_spec(line.text, was.name, now.name) { was.name } else { now.name }
 
-  (left, today) = (outdated(series, line), words.wording(series, line.language, line.used))
+  (form, name) = (outdated_form(series, line), outdated_name(series, line))
+  today = words.wording(series, line.language, line.used)
   Wording {
-    form: if left.form?.id == line.used.form { left.form } else { today.form },
-    name: if left.name?.id == line.used.name { left.name } else { today.name },
+    form: if form?.id == line.used.form { form } else { today.form },
+    name: if name?.id == line.used.name { name } else { today.name },
   }
 }

@@ -1,7 +1,7 @@
 // Where a name counts in a text, among phrases and names that overlap it.
 import random { Rng }
 import ./helpers { bob, cat, episode_two, french, german, line_at, small_series, vous }
-import ./old_spellings { outdated }
+import ./old_spellings { outdated_name }
 import ./remarks { remark }
 import ./series { Address, NameId, Reveal, Term, Wording }
 import ./usage { spotted, spotted_again }
@@ -105,7 +105,7 @@ test "a known name is taken as used just where it stands outside its harmless ph
     // That goes for an old spelling that's left in a reworded subtitle too.
     former = Term { id: series.names[0].id, text: some_words(edit rng, 2) }
     stale = Line { ..line, used: Address { name: former.id }, used_as: Wording { name: former } }
-    is_left = outdated(series, stale).name is not none
+    is_left = outdated_name(series, stale) is not none
       and model_stands_free(series.names[0], line.text, former.text)
     expect spotted_again(series, series.languages[0], stale).name
       == if is_left { some(former.id) } else { wanted }

@@ -1,6 +1,6 @@
 // Finds forms and names in the words of a subtitle.
 import unicode
-import ./series { Address, Form, Language, Name }
+import ./series { Form, FormId, Language, LanguageId, Name, NameId }
 
 // A phrase in lower case matches any case. One with capitals has to keep at least one, on any of
 // its letters, which tells "Sie" from "sie" and Rose from a rose.
@@ -210,18 +210,19 @@ pub spec fn has_two_forms(text: Str, language: Language) -> Bool {
   language.forms.count(form => has_form(text, form)) >= 2
 }
 
-// What a subtitle seems to use, for its translator to confirm. It has no form if there are signs of
-// two, and it has the longest name that fits, so that "Miss Clara" isn't taken for "Clara". Of
-// those that are as long, it has the first.
-pub fn address_in(text: Str, language: Language, names: [Name]) -> Address {
-  claim not has_two_forms(text, language) or result.form is none
+// The form that a text seems to use, for its translator to confirm. There's none if it has signs of
+// two.
+pub fn form_in(text: Str, language: Language) -> FormId? {
+  claim not has_two_forms(text, language) or result is none
 
-  forms = forms_in(text, language)
-  found = names.filter(name => mentions(text, name.spelled_in(language.id)))
-  Address {
-    form: if forms is [only] { only.id } else { none },
-    name: found.max_by(name => name.spelled_in(language.id).size)?.id,
-  }
+  if forms_in(text, language) is [only] { only.id } else { none }
+}
+
+// The longest of these names that a text has, so that "Miss Clara" isn't taken for "Clara". Of
+// those that are as long, it's the first.
+pub fn name_in(text: Str, language: LanguageId, names: [Name]) -> NameId? {
+  found = names.filter(name => mentions(text, name.spelled_in(language)))
+  found.max_by(name => name.spelled_in(language).size)?.id
 }
 
 pub fn forms_in(text: Str, language: Language) -> List<Form> {

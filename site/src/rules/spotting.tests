@@ -37,8 +37,9 @@ test "a subtitle's form is guessed only if it's the one form there, and its long
   series = small_series()
   sir_bobby = Name { id: NameId(90), owner: :person(bob), text: "Sir Bobby" }
   (french, names) = (series.languages[0], series.names + [sir_bobby])
-  expect address_in("Et toi, Bobby ?", french, names) == Address { form: tu, name: bobby }
-  expect address_in("Tu ou vous, Sir Bobby ?", french, names) == Address { name: sir_bobby.id }
+  (plain, mixed) = ("Et toi, Bobby ?", "Tu ou vous, Sir Bobby ?")
+  expect form_in(plain, french) == tu and name_in(plain, french.id, names) == bobby
+  expect form_in(mixed, french) is none and name_in(mixed, french.id, names) == sir_bobby.id
 }
 
 // Each word in lower case, with a capital, and in the ways that its language writes it in capitals.

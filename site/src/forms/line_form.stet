@@ -7,9 +7,9 @@ import ../register
 import ../rules/edits
 import ../rules/identity
 import ../rules/remarks
-import ../rules/series { Address, Line, Name, PersonId }
+import ../rules/series { Line, Name, PersonId }
 import ../rules/timecode
-import ../rules/usage
+import ../rules/typing { Typing }
 import ../rules/verdicts
 import ./editor { Editor }
 
@@ -26,14 +26,10 @@ fn people_in(time: Size?) -> List<Option<PersonId>> {
 }
 
 pub view LineForm(line: Line, on.close) {
-  var draft = copy line
+  var typing = Typing(line)
   var typed_time = timecode.show(line.at)
 
-  // The draft as it was when each was last picked. The text is compared with that, and not with the
-  // last keystroke's, since a half-typed word may look like a form or a name.
-  var form_picked = copy line
-  var name_picked = copy line
-
+  live draft = @typing.line
   live at = timecode.read(@typed_time)
   live tidied = Line { ..@draft, text: unicode.trim(@draft.text), at: @at else line.at }
   live checked = edits.as_saved(register.series, @tidied)
@@ -43,11 +39,7 @@ pub view LineForm(line: Line, on.close) {
   live verdict = verdicts.verdict(register.series, @checked)
   live time = register.series.time_on_screen(@tidied.episode, @tidied.at)
 
-  fn update(next: Line) {
-    form = usage.follow_text(register.series, register.language, @form_picked, next).used.form
-    name = usage.follow_text(register.series, register.language, @name_picked, next).used.name
-    @draft = Line { ..next, used: Address { form, name } }
-  }
+  fn update(next: Line) { @typing.follow(register.series, register.language, next) }
 
   <Editor
     noun="subtitle"
@@ -84,7 +76,7 @@ pub view LineForm(line: Line, on.close) {
         <Choice
           options={people_in(@time)}
           chosen={@draft.speaker}
-          on.choose={@draft.speaker = value}
+          on.choose={@typing.line.speaker = value}
         />
       </label>
       <label>
@@ -106,10 +98,7 @@ pub view LineForm(line: Line, on.close) {
         <Choice
           options={options.forms(register.language, "None")}
           chosen={@draft.used.form}
-          on.choose={
-            @draft.used.form = value
-            @form_picked = @draft
-          }
+          on.choose={@typing.pick_form(value)}
         />
       </label>
       <label>
@@ -117,15 +106,13 @@ pub view LineForm(line: Line, on.close) {
         <Choice
           options={options.names(names_for(@draft), line.language, "None")}
           chosen={@draft.used.name}
-          on.choose={
-            @draft.used.name = value
-            @name_picked = @draft
-          }
+          on.choose={@typing.pick_name(value)}
         />
       </label>
     </div>
     <label>
-      <input type="checkbox" checked={edit @draft.is_deliberate}/>"It breaks the pattern on purpose"
+      <input type="checkbox" checked={edit @typing.line.is_deliberate}/>
+      "It breaks the pattern on purpose"
     </label>
     <p class="alert verdict" role="status">
       if @is_complete or @verdict == :spoiler {

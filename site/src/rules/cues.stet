@@ -155,26 +155,3 @@ fn shown_for(inside: Str) -> Str? {
   is_tag = tags_with_values.has(name) or (bare_tags.has(name) and value is none)
   if is_tag or inside.starts_with(`\`) or is_like_a_time(inside) { "" } else { none }
 }
-
-test "an SRT file is read, whatever its line endings and styling" {
-  file = "\u{feff}1\r\n00:01:35,900 --> 00:01:38,000\r\n\{\\an8}<i>Vous êtes</i>\r\ntrempée.\r\n\r\n2\r\n01:00:02,000 --> 01:00:03,000\r\n1 < 2\r\n"
-  expect read(file) == [Cue { at: 95, text: "Vous êtes trempée." }, Cue { at: 3602, text: "1 < 2" }]
-}
-
-test "a WebVTT file is read, without its header, its notes or its empty cues" {
-  file = "WEBVTT\n\nNOTE tu\n\nintro\n00:05.000 --> 00:06.000 line:0\n<v Nora>Toi &amp; moi\n\n00:07.000 --> 00:08.000\n\n"
-  expect read(file) == [Cue { at: 5, text: "Toi & moi", voice: "Nora" }]
-}
-
-expect read("00:01 --> 00:02\n\u{200d}").is_empty()
-
-test "any lines can be read, unless one has a bad time" (lines: List<Text>) {
-  file = "00:01 --> 00:02\n{lines.join("\n")}"
-  found = read(file) catch bad {
-    refused = file.lines()[bad.line_number - 1]
-    expect refused.contains("-->") or is_meant_as_times(refused)
-    return
-  }
-
-  expect found.all(cue => not cue.text.is_blank())
-}

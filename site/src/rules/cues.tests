@@ -1,5 +1,30 @@
 // Writes files in the ways that subtitles are really written, and reads their words back.
 
+test "an SRT file is read, whatever its line endings and styling" {
+  file = "\u{feff}1\r\n00:01:35,900 --> 00:01:38,000\r\n\{\\an8}<i>Vous êtes</i>\r\ntrempée.\r\n\r\n2\r\n01:00:02,000 --> 01:00:03,000\r\n1 < 2\r\n"
+  expect read(file) == [Cue { at: 95, text: "Vous êtes trempée." }, Cue { at: 3602, text: "1 < 2" }]
+}
+
+test "a WebVTT file is read, without its header, its notes or its empty cues" {
+  file = "WEBVTT\n\nNOTE tu\n\nintro\n00:05.000 --> 00:06.000 line:0\n<v Nora>Toi &amp; moi\n\n00:07.000 --> 00:08.000\n\n"
+  expect read(file) == [Cue { at: 5, text: "Toi & moi", voice: "Nora" }]
+}
+
+test "a cue that has nothing to see is dropped" {
+  expect read("00:01 --> 00:02\n\u{200d}").is_empty()
+}
+
+test "any lines can be read, unless one has a bad time" (lines: List<Text>) {
+  file = "00:01 --> 00:02\n{lines.join("\n")}"
+  found = read(file) catch bad {
+    refused = file.lines()[bad.line_number - 1]
+    expect refused.contains("-->") or is_meant_as_times(refused)
+    return
+  }
+
+  expect found.all(cue => not cue.text.is_blank())
+}
+
 // What a file has, and what a viewer sees of it.
 const pieces: List<(Text, Text)> = [
   ("Anton", "Anton"),

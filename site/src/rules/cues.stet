@@ -9,34 +9,57 @@ import ./timecode { Timecode }
 pub data Cue { at: Timecode, text: Text, voice: Text? = none }
 pub data BadTime { line_number: Int }
 
-// A cue is a line of times and the lines up to the next one, apart from that one's label and
-// WebVTT's notes. Words that are passed over go unchecked, so a stray blank line doesn't end a cue.
+// What a line of a file is.
+type Kind =
+  | times(start: Timecode)  // It begins a cue.
+  | bad_times               // It's meant as a line of times, but can't be read as one.
+  | label                   // It numbers or names the cue that begins on the next line.
+  | words                   // It's part of a cue.
+  | note                    // It's part of a WebVTT note.
+  | outside                 // It's before the first cue, or between a note and the next cue.
+
+// A cue is a line of times and the words up to the next one.
 pub fn read(file: Str) -> List<Cue> fails BadTime {
   lines = file.lines()
   is_vtt = lines.first()?.starts_with("WEBVTT") else false
-  var cues = List<Cue>(), is_in_cue = false, is_in_note = false
+  var cues = List<Cue>(), kind = Kind.outside
   for place, line in lines {
-    if start_of(line) is some(start) {
-      at = timecode.read(start) else fail BadTime { line_number: place + 1 }
-      cues.push(Cue { at, text: "" })
-      (is_in_cue, is_in_note) = (true, false)
-      continue
-    }
-
     starts_a_vtt_block = is_vtt and place > 0 and lines[place - 1].is_blank()
-    if starts_a_vtt_block and line.words().list().first() == "NOTE" {
-      (is_in_cue, is_in_note) = (false, true)
+    kind = kind_of(line, kind, lines.get(place + 1) else "", starts_a_vtt_block)
+    match kind {
+      :times(at) => cues.push(Cue { at, text: "" })
+      :bad_times => fail BadTime { line_number: place + 1 }
+      :words => cues[cues.size - 1].text.add(" \n{line}")
+      :label | :note | :outside => {}
     }
-
-    if line.is_blank() { is_in_note = false }
-    if not is_in_note and is_meant_as_times(line) { fail BadTime { line_number: place + 1 } }
-    is_label = lines.get(place + 1) is some(next)
-      and start_of(next) is not none
-      and (starts_a_vtt_block or line.trim().parse_digits(10) is not none)
-    if is_in_cue and not is_label and edit cues.last() is some(cue) { cue.text.add(" \n{line}") }
   }
 
   cues.flat_map(by_speaker).filter(cue => not cue.text.is_blank())
+}
+
+// The first of these that fits decides.
+fn kind_of(line: Str, previous: Kind, next_line: Str, starts_a_vtt_block: Bool) -> Kind {
+  if time_before_arrow(line) is some(start) {
+    return :times(timecode.read(start) else return :bad_times)
+  }
+
+  if starts_a_vtt_block and line.words().list().first() == "NOTE" { return :note }
+  if previous == :note and not line.is_blank() { return :note }
+
+  // One slip in a line of times leaves either its start whole, or its arrow and its end.
+  if line.split('>').list().any(timecode.begins_with_a_whole_time) { return :bad_times }
+
+  could_be_a_label = starts_a_vtt_block or line.trim().parse_digits(10) is not none
+  if could_be_a_label and time_before_arrow(next_line) is not none { return :label }
+
+  // Words that are passed over go unchecked, so a stray blank line doesn't end a cue.
+  if previous is :times(_) | :words { :words } else { :outside }
+}
+
+// What's before a line's arrow, if that's like a time, whether or not it can be read.
+fn time_before_arrow(line: Str) -> Str? {
+  (start, some(_)) = line.cut_text("-->") else return none
+  if timecode.is_like_a_time(start) { start } else { none }
 }
 
 // A new speaker begins at a voice tag with a different name, or at a line that starts with a dash.
@@ -101,27 +124,6 @@ fn voice_in(inside: Str) -> Text? {
   if tag.cut('.').0.lower_ascii() == "v" { html.unescape(name) } else { none }
 }
 
-// What's before the arrow in a line of times, whether or not it can be read.
-fn start_of(line: Str) -> Str? {
-  (start, some(_)) = line.cut_text("-->") else return none
-  if is_like_a_time(start) { start } else { none }
-}
-
-// One slip in a line of times leaves either its start whole, or its arrow and its end.
-fn is_meant_as_times(line: Str) -> Bool { line.split('>').list().any(begins_with_a_whole_time) }
-
-// That's one to the thousandth of a second, with at least two digits for its minutes.
-fn begins_with_a_whole_time(text: Str) -> Bool {
-  (time, _) = unicode.split_prefix_where(text.trim(), c => c.is_digit() or c is ':' | ',' | '.')
-  time.size >= "00:00,000".size
-    and time[time.size - 4] is ',' | '.'
-    and timecode.read(time) is not none
-}
-
-fn is_like_a_time(text: Str) -> Bool {
-  text.has(':') and text.chars.any(c => c.is_digit()) and not text.chars.any(unicode.is_letter)
-}
-
 const bare_tags: List<Text> = ["b", "c", "i", "rt", "ruby", "s", "u"]
 const tags_with_values: List<Text> = ["font", "lang", "span", "v"]
 
@@ -153,5 +155,5 @@ fn shown_for(inside: Str) -> Str? {
   name = tag.cut('.').0.lower_ascii()
   if name == "br" and value is none { return "\n" }
   is_tag = tags_with_values.has(name) or (bare_tags.has(name) and value is none)
-  if is_tag or inside.starts_with(`\`) or is_like_a_time(inside) { "" } else { none }
+  if is_tag or inside.starts_with(`\`) or timecode.is_like_a_time(inside) { "" } else { none }
 }

@@ -18,7 +18,8 @@ test "any lines can be read, unless one has a bad time" (lines: List<Text>) {
   file = "00:01 --> 00:02\n{lines.join("\n")}"
   found = read(file) catch bad {
     refused = file.lines()[bad.line_number - 1]
-    expect refused.contains("-->") or is_meant_as_times(refused)
+    expect refused.contains("-->")
+      or refused.split('>').list().any(timecode.begins_with_a_whole_time)
     return
   }
 

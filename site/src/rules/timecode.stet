@@ -1,4 +1,5 @@
 // A place in an episode, in whole seconds from its start.
+import unicode
 
 // A timecode has two digits for its hours.
 const last_second = 100 * 3600 - 1
@@ -29,6 +30,17 @@ pub fn read(text: Str) -> Timecode? {
 fn part(digits: Str, limit: Int) -> Int? {
   number = try digits.parse_digits(10)
   if number < limit { number } else { none }
+}
+
+// It has a colon, digits and no letters, though it may not be one that can be read.
+pub fn is_like_a_time(text: Str) -> Bool {
+  text.has(':') and text.chars.any(c => c.is_digit()) and not text.chars.any(unicode.is_letter)
+}
+
+// A whole time is to the thousandth of a second, with at least two digits for its minutes.
+pub fn begins_with_a_whole_time(text: Str) -> Bool {
+  (time, _) = unicode.split_prefix_where(text.trim(), c => c.is_digit() or c is ':' | ',' | '.')
+  time.size >= "00:00,000".size and time[time.size - 4] is ',' | '.' and read(time) is not none
 }
 
 expect show(245) == "04:05" and show(3845) == "1:04:05"

@@ -171,23 +171,6 @@ pub fn words_for(series: Series, language: LanguageId, said: Address) -> List<Te
   found
 }
 
-pub fn shows_two_forms(series: Series, line: Line) -> Bool {
-  forms = series.languages.filter(it => it.id == line.language).flat_map(it => it.forms)
-  forms.count(form => line.text.contains(form.word)) >= 2
-}
-
-// The only harmless phrase that a text here can have is a name's original, in capitals.
-pub fn shows_a_secret(series: Series, line: Line) -> Bool {
-  aired = series.episodes[..(series.episodes.find_where(it => it.id == line.episode) else -1) + 1]
-  series.names.any(name => {
-    is_told = name.revealed == :known or aired.any(it => name.revealed == :episode(it.id))
-    harmless = name.harmless.get(line.language) else []
-    spellings = words_for(series, line.language, Address { name: name.id }) + [name.text]
-    not is_told
-      and spellings.any(it => line.text.contains(it) and not harmless.has(it.upper_ascii()))
-  })
-}
-
 // An old one is saved again as it is. A new one's text is blank, or just the words that it uses,
 // which may be followed by those of two forms, and by anyone's name.
 fn line(edit rng: Rng, series: Series) -> Line {
@@ -274,4 +257,13 @@ pub fn random_edit(edit rng: Rng, series: Series) -> Edit {
     91..=95 => :revise(revision(edit rng, series))
     else => removal(edit rng)
   }
+}
+
+pub fn random_series(seed: Int) -> Series {
+  var rng = random.new(seed), series = empty_series()
+  for _ in 0..300 {
+    series = edits.applied(series, random_edit(edit rng, series)) catch _ { continue }
+  }
+
+  series
 }

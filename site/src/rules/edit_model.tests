@@ -1,9 +1,11 @@
 // The proofs say what an edit does once it's accepted, so one that refused everything would pass
 // them. Here a plain model says which edits are accepted, and what's left after each.
 import random
+import ./edits { Edit }
 import ./random_edits { empty_series, random_edit }
-import ./series { Address, Reveal, Since }
+import ./series { Address, LanguageId, Line, Party, PersonId, Reveal, Series, Since }
 import ./series_file
+import ./verdict_model { shows_a_secret, shows_two_forms }
 
 fn replaced<T: Copy + Owned>(entries: [T], entry: T, is_same: fn(T) -> Bool) -> List<T> {
   if not entries.any(it => is_same(it)) { return entries + [entry] }
@@ -40,9 +42,8 @@ fn model_edited(before: Series, change: Edit) -> Series? {
     :put_name(new) => series.names = replaced(series.names, new, it => it.id == new.id)
     :put_rule(new) => series.rules = replaced(series.rules, new, it => it.id == new.id)
     :put_lines(lines) => for new in lines {
-      has_something = new.used != Address {}
-        or random_edits.shows_two_forms(series, new)
-        or random_edits.shows_a_secret(series, new)
+      has_something =
+        new.used != Address {} or shows_two_forms(series, new) or shows_a_secret(series, new)
       if not has_something { return none }
       series.lines = replaced(series.lines, new, it => it.id == new.id)
     }

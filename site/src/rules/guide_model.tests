@@ -1,210 +1,17 @@
-// The answers, the subtitles and the guides of series that random edits build, beside a plain model
-// that plays the story from its beginning. It shares none of the code that it checks.
+// A plain model of a guide's file: its entries, its warnings, its list to fix and the secrets that
+// it keeps. It takes the answers from advice_model.tests and the verdicts from verdict_model.tests.
 import random
-import ./cues { Cue }
-import ./edits
-import ./file_check
+import ./address { Exchange }
+import ./advice_model {
+  character_of, has_been_told, is_secret_disguise, leaders, model_advice, model_entries, person_in,
+}
 import ./giveaways { giveaways }
 import ./guide
 import ./guide_text
-import ./looks
-import ./random_edits { empty_series, gossip, random_edit, words_for }
+import ./random_edits { gossip, random_series, words_for }
 import ./remarks
-import ./series { Address, FormId, Insight, Line, LineId, Name, NameId, Person, Since }
-import ./series_file
-import ./verdicts { Verdict }
-
-fn person_in(series: Series, id: PersonId) -> Person {
-  series.people.first_where(it => it.id == id) else panic("nothing is left dangling")
-}
-
-fn character_of(series: Series, id: PersonId) -> PersonId { person_in(series, id).wearer else id }
-
-fn has_been_told(series: Series, revelation: Reveal, now: EpisodeId) -> Bool {
-  var told: List<Reveal> = [:known]
-  for episode in series.episodes {
-    told.push(:episode(episode.id))
-    if episode.id == now { break }
-  }
-
-  told.has(revelation)
-}
-
-fn is_secret_disguise(series: Series, id: PersonId, now: EpisodeId) -> Bool {
-  not has_been_told(series, person_in(series, id).unmasked, now)
-}
-
-fn story_up_to(series: Series, time: Size) -> List<Since> {
-  var past: List<Since> = [:start]
-  for scene in series.scenes[..time + 1] { past.push(:scene(scene.id)) }
-  past
-}
-
-fn seems_to_be(series: Series, time: Size, id: PersonId, viewer: PersonId) -> PersonId {
-  if is_secret_disguise(series, id, series.scenes[time].episode) { return id }
-  past = story_up_to(series, time)
-  knowing = person_in(series, id).insights.filter(it => past.has(it.since)).map(it => it.who)
-  if knowing.has(character_of(series, viewer)) { character_of(series, id) } else { id }
-}
-
-fn parties_of(series: Series, past: [Since], id: PersonId) -> List<Party> {
-  var parties: List<Party> = [:person(id), :anyone]
-  for group in series.groups {
-    for member in group.members {
-      has_left = member.until is some(end) and past.has(:scene(end))
-      if member.who == id and past.has(member.since) and not has_left {
-        parties.push(:group(group.id))
-      }
-    }
-  }
-
-  parties
-}
-
-// From the weakest kind of rule to the strongest, by how many people and groups it names.
-const levels: List<(Int, Int)> = [(0, 0), (0, 1), (0, 2), (1, 0), (1, 1), (2, 0)]
-
-fn level_of(rule: Rule) -> (Int, Int) {
-  sides = [rule.speaker, rule.listener]
-  (sides.count(it => it is :person(_)), sides.count(it => it is :group(_)))
-}
-
-// The forms and the names of the rules that tie for the lead, in the order that they were recorded.
-data Leaders { forms: List<FormId> = [], names: List<NameId> = [] }
-
-fn leaders(series: Series, exchange: Exchange, keeps_secrets: Bool = true) -> Leaders {
-  (time, speaker, listener) = (exchange.time, exchange.speaker, exchange.listener)
-  (past, now) = (story_up_to(series, time), series.scenes[time].episode)
-  from = parties_of(series, past, seems_to_be(series, time, speaker, listener))
-  to = parties_of(series, past, seems_to_be(series, time, listener, speaker))
-  known = series.names.filter(
-    it => to.has(it.owner) and (not keeps_secrets or has_been_told(series, it.revealed, now))
-  )
-  own = series.rules.filter(it => it.language == exchange.language and from.has(it.speaker))
-
-  var found = Leaders {}
-  for level in levels {
-    for moment in past {
-      tied = own.filter(it => level_of(it) == level and it.since == moment)
-      forms = tied.filter(it => to.has(it.listener)).filter_map(it => it.form)
-      names = tied
-        .filter(it => to.has(it.listener) and known.any(name => name.id == it.name))
-        .filter_map(it => it.name)
-      if not forms.is_empty() { found.forms = forms }
-      if not names.is_empty() { found.names = names }
-    }
-  }
-
-  found
-}
-
-fn model_advice(series: Series, exchange: Exchange) -> Address {
-  found = leaders(series, exchange)
-  Address { form: found.forms.last(), name: found.names.last() }
-}
-
-fn random_series(seed: Int) -> Series {
-  var rng = random.new(seed), series = empty_series()
-  for _ in 0..300 {
-    series = edits.applied(series, random_edit(edit rng, series)) catch _ { continue }
-  }
-
-  series
-}
-
-test "any two people get the model's answer, in every scene and language" (seed: u32) {
-  series = random_series(seed)
-  for language in series.languages {
-    for time in 0..series.scenes.size {
-      for speaker in series.people {
-        for listener in series.people {
-          exchange = Exchange {
-            language: language.id,
-            time,
-            speaker: speaker.id,
-            listener: listener.id,
-          }
-
-          expect advice(series, exchange) == model_advice(series, exchange)
-        }
-      }
-    }
-  }
-}
-
-// It's none if no scene has started yet.
-fn model_expected(series: Series, line: Line) -> Address? {
-  scene = try series.scenes
-    .filter(it => it.episode == line.episode and it.starts <= line.at)
-    .max_by(it => it.starts)
-  time = try series.scenes.find(scene)
-  var said = model_advice(series, Exchange {
-    language: line.language,
-    time,
-    speaker: line.speaker,
-    listener: line.listener,
-  })
-
-  if line.used.form is none { said.form = none }
-  if line.used.name is none { said.name = none }
-  said
-}
-
-fn model_answer(series: Series, line: Line) -> (Address, List<Text>) {
-  said = model_expected(series, line) else Address {}
-  (said, words_for(series, line.language, said))
-}
-
-// A text here is blank, or else it has the words that the subtitle used when it was typed.
-fn has_words_for(series: Series, line: Line, part: Address) -> Bool {
-  line.text.is_empty() or words_for(series, line.language, part).all(it => line.text.contains(it))
-}
-
-fn model_verdict(series: Series, line: Line) -> Verdict {
-  if random_edits.shows_a_secret(series, line) { return :spoiler }
-  for name in series.names.filter(it => it.id == line.used.name) {
-    is_wearers = name.owner == :person(character_of(series, line.listener))
-    if not has_been_told(series, name.revealed, line.episode) { return :spoiler }
-    if is_wearers and is_secret_disguise(series, line.listener, line.episode) { return :spoiler }
-  }
-
-  wanted = model_expected(series, line) else return :no_scene
-  has_form =
-    line.used.form == wanted.form and has_words_for(series, line, Address { form: wanted.form })
-  has_name =
-    line.used.name == wanted.name and has_words_for(series, line, Address { name: wanted.name })
-  is_mixed = line.used.form is none and random_edits.shows_two_forms(series, line)
-  if line.used == Address {} and not is_mixed { return :no_rule }
-  if has_form and has_name and not is_mixed { return :agrees }
-  if line.is_deliberate { return :deliberate }
-  if wanted.form is not none and not has_form { return :wrong_form }
-  if wanted.name is not none and not has_name { return :wrong_name }
-  if is_mixed { :two_forms } else { :no_rule }
-}
-
-test "after any edit, the subtitles are listed and judged as the model says" (seed: u32) {
-  set_time_limit(120s)
-  var rng = random.new(seed), series = empty_series()
-  var last_seen = Map<LineId, (Address, List<Text>)>()
-  for step in 0..300 {
-    change = random_edit(edit rng, series)
-    series = edits.applied(series, change) catch _ { continue }
-    if step % 25 == 0 { series = series_file.read(series_file.write(series)) }
-    looked_at: List<LineId> = match change {
-      :put_lines(lines) => lines.map(it => it.id)
-      :revise(revision) => revision.saved.map(it => it.id)
-      :mark_seen(ids) => ids
-      else => []
-    }
-
-    waiting = looks.awaiting_a_look(series)
-    for line in series.lines {
-      if looked_at.has(line.id) { last_seen[line.id] = model_answer(series, line) }
-      expect waiting.has(line) == (last_seen.get(line.id) != model_answer(series, line))
-      expect verdicts.verdict(series, line) == model_verdict(series, line)
-    }
-  }
-}
+import ./series { Address, EpisodeId, Insight, Line, LineId, Name, PersonId, Series }
+import ./verdict_model { model_answer, model_verdict }
 
 fn spellings_of(series: Series, is_wanted: fn(Name) -> Bool) -> List<Text> {
   series.names.filter(it => is_wanted(it)).flat_map(it => it.spellings.values() + [it.text])
@@ -229,23 +36,6 @@ fn links_a_wearer(series: Series, text: Str, beside: [PersonId], now: EpisodeId)
 fn has_a_secret(series: Series, text: Str, beside: [PersonId], now: EpisodeId) -> Bool {
   secrets = spellings_of(series, it => not has_been_told(series, it.revealed, now))
   secrets.any(secret => text.contains(secret)) or links_a_wearer(series, text, beside, now)
-}
-
-// Each two people of each scene, as the scenes air.
-fn model_entries(series: Series, language: LanguageId, episode: EpisodeId) -> List<Exchange> {
-  var found = List<Exchange>()
-  for scene in series.scenes.filter(it => it.episode == episode).sorted_by(it => it.starts) {
-    time = series.scenes.find(scene) else panic("it came from that list")
-    for at, one in scene.cast {
-      for other in scene.cast[at + 1..] {
-        if character_of(series, one) == character_of(series, other) { continue }
-        found.push(Exchange { language, time, speaker: one, listener: other })
-        found.push(Exchange { language, time, speaker: other, listener: one })
-      }
-    }
-  }
-
-  found
 }
 
 // What's said of the name that they'd use if every name had been revealed.
@@ -432,25 +222,6 @@ test "until a disguise is unmasked, who has seen through it changes nothing in a
       }
 
       expect guide_text.text(other, guide.guide(other, language, episode.id)) == text
-    }
-  }
-}
-
-test "a subtitle in the guide's own words agrees, though names share their spellings" (seed: u32) {
-  var series = random_series(seed)
-  for edit name in series.names {
-    (name.text, name.spellings) = ("Name{Int(name.id) % 2}", Map())
-  }
-
-  language = series.languages[0]
-  for episode in series.episodes {
-    for exchange in model_entries(series, language.id, episode.id) {
-      said = words_for(series, language.id, model_advice(series, exchange))
-      if said.is_empty() { continue }
-      cue = Cue { at: series.scenes[exchange.time].starts, text: said.join(", ") }
-      pair = (exchange.speaker, exchange.listener)
-      line = file_check.line_from(series, language, episode.id, cue, pair, LineId(99))
-      expect verdicts.can_be_logged(series, line) and verdicts.verdict(series, line) == :agrees
     }
   }
 }

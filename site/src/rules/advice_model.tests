@@ -6,6 +6,7 @@ import ./series {
   Address, EpisodeId, FormId, LanguageId, NameId, Party, Person, PersonId, Reveal, Rule, Series,
   Since,
 }
+import ./small_edits { Step, after_steps }
 
 pub fn person_in(series: Series, id: PersonId) -> Person {
   series.people.first_where(it => it.id == id) else panic("nothing is left dangling")
@@ -115,22 +116,25 @@ pub fn model_entries(series: Series, language: LanguageId, episode: EpisodeId) -
   found
 }
 
-test "any two people get the model's answer, in every scene and language" (seed: u32) {
-  series = random_series(seed)
+fn expect_the_models_answers(series: Series) {
   for language in series.languages {
     for time in 0..series.scenes.size {
-      for speaker in series.people {
-        for listener in series.people {
-          exchange = Exchange {
-            language: language.id,
-            time,
-            speaker: speaker.id,
-            listener: listener.id,
-          }
-
+      for speaker in series.people.map(it => it.id) {
+        for listener in series.people.map(it => it.id) {
+          exchange = Exchange { language: language.id, time, speaker, listener }
           expect advice(series, exchange) == model_advice(series, exchange)
         }
       }
     }
   }
+}
+
+test "any two people get the model's answer, in every scene and language" (seed: u32) {
+  expect_the_models_answers(random_series(seed))
+}
+
+test "any two people get the model's answer, after any steps in the small series" (
+  steps: List<Step>,
+) {
+  expect_the_models_answers(after_steps(steps))
 }

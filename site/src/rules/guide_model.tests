@@ -8,9 +8,11 @@ import ./advice_model {
 import ./giveaways { giveaways }
 import ./guide
 import ./guide_text
+import ./helpers { episode_two, french }
 import ./random_edits { gossip, random_series, words_for }
 import ./remarks
 import ./series { Address, EpisodeId, Insight, Line, LineId, Name, PersonId, Series }
+import ./small_edits { Step, after_steps }
 import ./verdict_model { model_answer, model_verdict }
 
 fn spellings_of(series: Series, is_wanted: fn(Name) -> Bool) -> List<Text> {
@@ -95,6 +97,17 @@ test "a guide's file has the model's answers and warnings, and none of its secre
         expect not links_a_wearer(series, line, [speaker.id, listener.id], episode.id)
       }
     }
+  }
+}
+
+test "a guide has every scene and pair of its episode, and no secret" (steps: List<Step>) {
+  series = after_steps(steps)
+  for episode in series.episodes {
+    written = guide.guide(series, french, episode.id)
+    expect written.scenes.size == series.scenes.count(scene => scene.episode == episode.id)
+    expect written.scenes.all(scene => scene.entries.size == 2)
+    expect has_been_told(series, :episode(episode_two), episode.id)
+      or not guide_text.text(series, written).contains("Prince")
   }
 }
 

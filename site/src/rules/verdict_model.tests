@@ -8,10 +8,12 @@ import ./advice_model {
 import ./cues { Cue }
 import ./edits
 import ./file_check
+import ./helpers { small_series }
 import ./looks
 import ./random_edits { empty_series, random_edit, random_series, words_for }
 import ./series { Address, Line, LineId, Series }
 import ./series_file
+import ./small_edits { Step, WordStep, after_step, edit_of, with_subtitles }
 import ./verdicts { Verdict }
 
 // It's none if no scene has started yet.
@@ -39,7 +41,8 @@ pub fn model_answer(series: Series, line: Line) -> (Address, List<Text>) {
 
 // A text here is blank, or else it has the words that the subtitle used when it was typed.
 fn has_words_for(series: Series, line: Line, part: Address) -> Bool {
-  line.text.is_empty() or words_for(series, line.language, part).all(it => line.text.contains(it))
+  said = line.text.words().list()
+  line.text.is_empty() or words_for(series, line.language, part).all(it => said.has(it))
 }
 
 pub fn shows_two_forms(series: Series, line: Line) -> Bool {
@@ -100,6 +103,39 @@ test "after any edit, the subtitles are listed and judged as the model says" (se
     for line in series.lines {
       if looked_at.has(line.id) { last_seen[line.id] = model_answer(series, line) }
       expect waiting.has(line) == (last_seen.get(line.id) != model_answer(series, line))
+      expect verdicts.verdict(series, line) == model_verdict(series, line)
+    }
+  }
+}
+
+test "just the subtitles whose answer has changed since they were logged need another look" (
+  steps: List<Step>,
+) {
+  var series = small_series(), when_logged = List<Address?>()
+  for step in steps {
+    series = after_step(series, step)
+    for line in series.lines[when_logged.size..] { when_logged.push(model_expected(series, line)) }
+    expect looks.awaiting_a_look(series)
+      == series.lines.filter(line => model_expected(series, line) != when_logged[Int(line.id)])
+  }
+}
+
+test "subtitles are listed and judged by the guide's words, whatever changes those" (
+  steps: List<WordStep>,
+) {
+  var series = with_subtitles()
+  var last_seen = series.lines.map(line => model_answer(series, line))
+  for step in steps {
+    change = edit_of(series, step) else continue
+    series = edits.applied(series, change) catch _ { continue }
+    series = series_file.read(series_file.write(series))
+    if step is :see(at) | :save(at, _) | :retype(at, _) {
+      last_seen[at] = model_answer(series, series.lines[at])
+    }
+
+    waiting = looks.awaiting_a_look(series)
+    for place, line in series.lines {
+      expect waiting.has(line) == (model_answer(series, line) != last_seen[place])
       expect verdicts.verdict(series, line) == model_verdict(series, line)
     }
   }

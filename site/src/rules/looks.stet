@@ -1,5 +1,5 @@
 // Lists the subtitles that need another look, since the guide's answer for them has changed
-// (rule 6).
+// (rule 12).
 import ./series { LanguageId, Line, Series, Wording }
 import ./verdicts { expected, expected_wording }
 import ./words

@@ -1,5 +1,5 @@
 // Notices a subtitle whose text was left with the old words when a form or a name was respelled
-// (rule 7).
+// (rule 10).
 import ./series { Address, FormId, Line, NameId, Series, Term, Wording }
 import ./spotting
 import ./words

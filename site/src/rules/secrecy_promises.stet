@@ -1,4 +1,4 @@
-// What a guide's headings, notes and announcements may say (rules 9 and 10). Whether a text has a
+// What a guide's headings, notes and announcements may say (rules 13 and 14). Whether a text has a
 // phrase is left to `mentions_in_any_case`. Nothing here runs.
 import ./address { Exchange, Question, rule_for }
 import ./fixes { Fix }

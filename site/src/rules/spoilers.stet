@@ -1,4 +1,4 @@
-// Finds the secrets that a subtitle gives away (rule 8).
+// Finds the secrets that a subtitle gives away (rules 6 and 9).
 import ./address { is_masked, is_revealed }
 import ./identity
 import ./precedence_promises { has_aired_spec }

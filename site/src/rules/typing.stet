@@ -1,5 +1,5 @@
 // A subtitle while it's being typed. Its form and its name follow its text, and end up as they
-// would if the finished text had been pasted (rule 15).
+// would if the finished text had been pasted (rule 11).
 import ./series { Address, FormId, Language, Line, NameId, Series }
 import ./usage { followed_form, followed_name }
 

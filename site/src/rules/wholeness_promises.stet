@@ -1,4 +1,4 @@
-// What it means for nothing in a series to be left dangling (rule 12). Nothing here runs.
+// What it means for nothing in a series to be left dangling (rule 25). Nothing here runs.
 import ./series {
   EpisodeId, FormId, Group, LanguageId, Line, Name, NameId, Omission, Party, Person, PersonId,
   Reveal, Rule, Scene, SceneId, Series, Since,

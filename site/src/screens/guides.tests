@@ -256,6 +256,48 @@ fn entries(lines: [Text]) -> List<Text> {
   lines.filter(line => not line.starts_with("      ")).map(line => Text(line.trim()))
 }
 
+const roof_file = """
+  WEBVTT
+
+  33:41.000 --> 33:43.000
+  <v Felix>Attention, Nora, tu vas tomber !
+
+  34:10.000 --> 34:12.000
+  <v Nora>Tu as froid, Félix ?
+
+  35:00.000 --> 35:02.000
+  Anton est vivant.
+  """
+
+test "the example in README.md runs as it's shown" {
+  set_time_limit(120s)
+  tab = open_tab("/")
+  expect tab.texts(css(".said")) == ["tu Nora", "vous Félix"]
+  tab.click("Laundry at dawn")
+  expect tab.texts(css(".answer h3"))[0] == "Nora calls Felix"
+  expect tab.texts(css(".said"))[0] == "tu Félix"
+
+  begin_check(tab, 2)
+  choose_file(tab, roof_file, name: "roof.vtt")
+  expect check_summary(tab)
+    == "2 new, 0 reworded, 0 retimed, 1 unchanged and 4 missing. 1 needs a pair. The file has 1 spoiler."
+  expect tab.texts(css(".drafts time")) == ["35:00", "34:10", "33:41"]
+  expect tab.texts(css(".finding .badge")) == ["Spoiler", "Wrong form", "Agrees"]
+  tab.type("Who speaks at 35:00", "Felix → Nora")
+  tab.click("Save")
+  expect figures(tab) == "17, 12, 5, 0"
+
+  expect list_to_fix(tab, 2) == [
+    "  15:12  The Countess → Felix: Spoiler",
+    "  34:10  Nora → Felix: Wrong form",
+    "      “Tu as froid, Félix ?”",
+    "      The guide says vous, Félix.",
+    "  35:00  Felix → Nora: Spoiler",
+  ]
+  tab.click("Undo")
+  expect figures(tab) == "15, 12, 3, 0"
+}
+
 test "a guide ends with the subtitles to fix in its language and episode, if there are any" {
   tab = open_tab("/")
   expect sheet_and_file(tab, 1)[1].ends_with("""

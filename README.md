@@ -138,8 +138,8 @@ These hold for every series that the page can have open, apart from running out 
 **The answer** has its claims in precedence_promises.stet, address_promises.stet and explaining.stet.
 
 - For any two people, the form and the name each come from the turning point that wins by rule 3, with groups and disguises as rules 2 and 5 have them. There's none just when no turning point offers one.
-- Until a disguise is unmasked, who has seen through it changes no answer. While it's masked, or still fools someone, adding or changing a turning point for its wearer changes nothing between the two, and it isn't given its wearer's name.
-- No name is recommended before the episode that reveals it.
+- Until a disguise is unmasked, who has seen through it changes no answer. While it's masked, or still fools someone, adding or changing a turning point for its wearer changes nothing between the disguise and that person.
+- No name is recommended before the episode that reveals it. A disguise is never given its wearer's name while it's masked, or by someone whom it fools.
 - Look up warns of a clash just when there is one, and names the rule that wins and one that ties with it and disagrees.
 
 **An edit that's accepted** has its claims in edits.stet, edit_promises.stet, footprint_promises.stet and wholeness_promises.stet.
@@ -155,7 +155,7 @@ These hold for every series that the page can have open, apart from running out 
 - Only saving subtitles, marking them as seen and opening another series change what one remembers.
 - Saving a subtitle in its form, or marking some as seen, takes just those off the list. Marking changes no verdict. Saving changes no other subtitle's verdict, and saving one without a change keeps its own.
 
-**A verdict** has its claims in verdicts.stet, spoilers.stet and old_spellings.stet.
+**A verdict** has its claims in verdicts.stet, spoilers.stet, old_spellings.stet and spotting.stet.
 
 - A subtitle is judged by the scene of its episode that started last, at or before its timecode.
 - It's a Spoiler, on purpose or not, just when it's logged with a secret name, it's logged as calling a masked disguise by its wearer's name, or a secret name is found in its words, translated or in the original. One that's found doesn't count within a harmless phrase or a longer known name, or if the language spells a known name the same way.

@@ -2,7 +2,6 @@
 import ./address { Exchange, advice, is_revealed }
 import ./identity { real_self }
 import ./precedence_promises { is_masked_at_spec, is_masked_spec, sees_through_spec, wearer_of }
-import ./secrecy_promises
 import ./series { EpisodeId, NameId, Person, PersonId, Reveal, Rule, Series }
 
 spec fn is_disguise(series: Series, id: PersonId) -> Bool { real_self(series, id) != id }

@@ -27,10 +27,11 @@ fn signs_remark(series: Series, line: Line) -> Text {
 }
 
 fn spoiler_remark(series: Series, line: Line) -> Text {
-  spoiled = series.names.filter(name => is_spoiled(series, name, line))
+  reading = reading_of(series, line)
+  spoiled = series.names.filter(name => is_spoiled(reading, name, line))
   secrets = spoiled.filter(name => not is_revealed(series, name, line.episode))
   var unknown = List<Text>()
-  if not secrets.is_empty() { unknown.push(the_names(reading_of(series, line), secrets)) }
+  if not secrets.is_empty() { unknown.push(the_names(reading, secrets)) }
   if spoiled != secrets { unknown.push("who {words.person(series, line.listener)} is") }
   "The audience doesn't know {unknown.join(" or ")} yet."
 }

@@ -14,11 +14,13 @@ pub fn reading_of(series: Series, line: Line) -> Reading {
 
 // A secret that the subtitle gives away, whether it's said to its owner or only about them.
 pub fn spoiled_name(series: Series, line: Line) -> read Name? {
-  series.names.first_where(name => is_spoiled(series, name, line))
+  reading = reading_of(series, line)
+  series.names.first_where(name => is_spoiled(reading, name, line))
 }
 
-pub fn is_spoiled(series: Series, name: Name, line: Line) -> Bool {
-  is_used_too_soon(series, name, line) or reading_of(series, line).lets_slip(name)
+// `reading` is this subtitle's, which the caller makes once for all the names.
+pub fn is_spoiled(reading: Reading, name: Name, line: Line) -> Bool {
+  is_used_too_soon(reading.series, name, line) or reading.lets_slip(name)
 }
 
 pub spec fn is_spoiled_spec(series: Series, name: Name, line: Line) -> Bool {
